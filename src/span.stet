@@ -1,0 +1,28 @@
+// Ranges of whole numbers. Every clause, and every gate's travel, comes down to some of these.
+
+// Stands for a missing end. It's far beyond any flow or notch, and leaves room to add one.
+const unbounded = 1 << 60
+
+// The numbers from low to high, including both.
+pub data Span { low: Int, high: Int } where low <= high
+
+pub const everything = Span { low: -unbounded, high: unbounded }
+
+pub fn Span.at_least(low: Int) -> Span { Span { low, high: unbounded } }
+pub fn Span.at_most(high: Int) -> Span { Span { low: -unbounded, high } }
+
+pub fn Span.around(middle: Int, radius: Int) -> Span {
+  Span { low: middle - radius, high: middle + radius }
+}
+
+pub fn Span.has(self, number: Int) -> Bool { @low <= number <= @high }
+
+// Returns how far outside the span a number is.
+pub fn Span.miss(self, number: Int) -> Int {
+  claim result >= 0 and (result == 0) == @has(number)
+
+  if number < @low { @low - number } else if number > @high { number - @high } else { 0 }
+}
+
+expect [1, 2, 4, 7].map(number => Span.around(3, 1).miss(number)) == [1, 0, 0, 3]
+expect Span.at_least(5).miss(3) == 2 and Span.at_most(5).miss(3) == 0

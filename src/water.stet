@@ -1,0 +1,25 @@
+// The state of the river at a barrier. All of it is in whole numbers, so decisions are exact.
+
+// Both limits are beyond any river on Earth. They keep the arithmetic from overflowing.
+pub const max_level = 10_000_000
+pub const max_flow = 1_000_000
+
+// Millimeters above the agreement's datum.
+pub type Level = Int where -max_level <= it <= max_level
+
+// Cubic meters a second.
+pub type Flow = Int where 0 <= it <= max_flow
+
+pub data Water { upstream: Level, downstream: Level, inflow: Flow }
+
+// What an agreement can refer to.
+pub type Gauge = upstream | downstream | head | inflow
+
+pub fn Water.at(self, gauge: Gauge) -> Int {
+  match gauge {
+    :upstream => @upstream
+    :downstream => @downstream
+    :head => @upstream - @downstream
+    :inflow => @inflow
+  }
+}
