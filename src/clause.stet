@@ -1,0 +1,75 @@
+// The clauses of an agreement, and what each asks for in a given situation.
+
+import ./demand { Demand, PairLimit, ReleaseLimit }
+import ./gate { GateState }
+import ./span { Span }
+import ./water { Flow, Gauge, Level, Water }
+
+// Priority 1 is the highest. A clause is in force in its seasons, while all its conditions hold.
+pub data Clause {
+  name: Text,
+  title: Text,
+  priority: Int,
+  seasons: List<Size>?,  // This is none for all year.
+  conditions: List<Condition>,
+  rule: Rule,
+}
+
+pub data Condition { gauge: Gauge, range: Span }
+
+pub type Rule = bands(Bands) | at_least(Amount) | at_most(Amount) | neighbors(List<NeighborRule>)
+
+// `lowest` applies below the first of `higher`, and each of those applies up to the next. So every
+// upstream level is in exactly one band.
+pub data Bands { lowest: Amount, higher: List<Band>, tolerance: Flow }
+  where every i in 1..higher.size { higher[i - 1].from < higher[i].from }
+
+pub data Band { from: Level, amount: Amount }
+
+// A release, as a share of the inflow plus a fixed flow, which may be negative.
+pub data Amount { percent: Int = 0, fixed: Int = 0 }
+
+pub data NeighborRule { limit: PairLimit, unless_broken: Bool }
+
+pub data Situation { season: Size, water: Water, gates: [GateState] }
+
+pub fn Clause.demand(self, situation: Situation) -> Demand {
+  if not @is_in_force(situation) { return :nothing }
+
+  water = situation.water
+  match @rule {
+    :bands(bands) => {
+      aim = bands.amount_at(water.upstream).flow(water)
+      :release(ReleaseLimit { allowed: Span.around(aim, bands.tolerance), aim })
+    }
+    :at_least(amount) => :release(ReleaseLimit { allowed: Span.at_least(amount.flow(water)) })
+    :at_most(amount) => :release(ReleaseLimit { allowed: Span.at_most(amount.flow(water)) })
+    :neighbors(rules) => :pattern(rules.filter_map(rule => rule.limit_on(situation.gates)))
+  }
+}
+
+// Says whether the clause gives a target in this season, whatever the water does.
+pub fn Clause.always_aims_in(self, season: Size) -> Bool {
+  @rule is :bands(_) and @conditions.is_empty() and @covers(season)
+}
+
+fn Clause.covers(self, season: Size) -> Bool {
+  if @seasons is some(seasons) { seasons.has(season) } else { true }
+}
+
+fn Clause.is_in_force(self, situation: Situation) -> Bool {
+  @covers(situation.season)
+    and @conditions.all(condition => condition.range.has(situation.water.at(condition.gauge)))
+}
+
+fn Bands.amount_at(self, upstream: Level) -> Amount {
+  @higher.last_where(band => band.from <= upstream)?.amount else @lowest
+}
+
+// A barrier can't pump, so "inflow - 300" asks for nothing when the inflow is under 300.
+fn Amount.flow(self, water: Water) -> Int { max((water.inflow * @percent + 50) / 100 + @fixed, 0) }
+
+fn NeighborRule.limit_on(self, gates: [GateState]) -> PairLimit? {
+  has_broken_gate = gates[@limit.left].is_broken or gates[@limit.left + 1].is_broken
+  if @unless_broken and has_broken_gate { none } else { @limit }
+}
