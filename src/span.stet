@@ -15,6 +15,7 @@ pub fn Span.around(middle: Int, radius: Int) -> Span {
   Span { low: middle - radius, high: middle + radius }
 }
 
+pub fn Span.count(self) -> Int { @high - @low + 1 }
 pub fn Span.has(self, number: Int) -> Bool { @low <= number <= @high }
 
 // Returns how far outside the span a number is.
@@ -24,5 +25,14 @@ pub fn Span.miss(self, number: Int) -> Int {
   if number < @low { @low - number } else if number > @high { number - @high } else { 0 }
 }
 
+pub fn Span.widened(self, slack: Int) -> Span { Span { low: @low - slack, high: @high + slack } }
+
+pub fn Span.overlap(self, other: Span) -> Span? {
+  (low, high) = (max(@low, other.low), min(@high, other.high))
+  if low <= high { Span { low, high } } else { none }
+}
+
 expect [1, 2, 4, 7].map(number => Span.around(3, 1).miss(number)) == [1, 0, 0, 3]
 expect Span.at_least(5).miss(3) == 2 and Span.at_most(5).miss(3) == 0
+expect Span.at_least(5).overlap(Span.at_most(4)) is none
+expect Span.at_least(5).overlap(Span.at_most(4).widened(1)) == Span.around(5, 0)

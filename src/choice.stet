@@ -1,0 +1,26 @@
+// What one gate can do in this step, in the form that the searches need.
+//
+// There are too many patterns to try one by one. But a neighbor rule only links a gate to the one
+// before it, so both searches work along the row, and keep one entry for each total flow. They take
+// `rises`, where `rises[i]` limits how much further open gate i is than the gate before it.
+
+import ./span { Span }
+import ./water { Flow }
+
+pub type Choice {
+  pub readonly opening: Int,
+  pub readonly reach: Span,
+  flows: [Flow],  // There's one for each notch from 0 up, and none is less than the one before.
+}
+
+pub fn Choice.new(opening: Int, reach: Span, flows: [Flow]) -> Choice {
+  Choice { opening, reach, flows }
+}
+
+pub fn Choice.flow(self, notch: Int) -> Flow { @flows[notch] }
+
+// Flows are counted from the least that the gate can pass, to keep the searches' tables small.
+pub fn Choice.extra_flow(self, notch: Int) -> Size { @flow(notch) - @flow(@reach.low) }
+pub fn Choice.swing(self) -> Size { @extra_flow(@reach.high) }
+
+pub fn least_release(gates: [Choice]) -> Int { gates.sum(gate => gate.flow(gate.reach.low)) }
