@@ -32,6 +32,8 @@ pub fn Table.flows(self, water: Water) -> List<Flow>? {
   flows
 }
 
+pub fn Table.largest_flow(self) -> Int { @rows.flat_map(row => row.flows).max() else 0 }
+
 // Returns the flow that's `part / whole` of the way from one flow to another. A half rounds up.
 fn interpolate(from: Flow, to: Flow, part: Int, whole: Int) -> Flow {
   require 0 < part <= whole

@@ -1,0 +1,146 @@
+// Compiles an agreement's text. README.md describes the language.
+
+import ./calendar { Date, Season }
+import ./capacity { Row, Table }
+import ./gate { Gate }
+import ./gentlest { max_entries }
+import ./syntax { Line, Mistake, Statement, statements }
+import ./terms { Terms }
+import ./water { Flow, Gauge }
+
+// What has been declared so far. A name has to be declared above where it's used.
+type Draft {
+  barrier: Text? = none,
+  step_minutes: Int? = none,
+  seasons: List<Season> = [],
+  table_names: List<Text> = [],
+  tables: List<Table> = [],
+  gates: List<Gate> = [],
+}
+
+pub fn compile(source: [u8]) -> Terms {
+  var draft = Draft {}
+  for statement in statements(source) { draft.add(statement) }
+  draft.finish()
+}
+
+fn Draft.add(edit self, statement: Statement) {
+  var line = copy statement.head
+  if line.accept("capacity") { return @add_table(edit line, statement.body) }
+
+  if line.accept("barrier") {
+    if @barrier is not none { fail line.mistake("the barrier is already named") }
+    if line.is_done() { fail line.expected("the barrier's name") }
+    @barrier = line.rest()
+  } else if line.accept("step") {
+    if @step_minutes is not none { fail line.mistake("the step is already given") }
+    @step_minutes = line.whole_number(least: 1)
+    if not line.accept("minute") { line.keywords("minutes") }
+  } else if line.accept("season") {
+    @add_season(edit line)
+  } else if line.accept("gate") {
+    @add_gate(edit line)
+  } else {
+    fail line.expected("barrier, step, season, capacity or gate")
+  }
+
+  line.finish()
+  if statement.body.first() is some(stray) { fail stray.mistake("this line shouldn't be indented") }
+}
+
+const months = ["Jan", "Feb", "Mar", "Apr", "May", "Jun", "Jul", "Aug", "Sep", "Oct", "Nov", "Dec"]
+
+// season winter from Nov 15
+fn Draft.add_season(edit self, edit line: Line) {
+  name = line.new_name("season", word => @seasons.any(season => season.name == word))
+  line.keywords("from")
+  month = line.read("a month from Jan to Dec", word => months.find(word)) + 1
+  start = Date { month, day: line.read("a day of the month", word => word.to_int()) }
+  if not start.exists() { fail line.mistake("there's no such date") }
+  if @seasons.first_where(season => season.start == start) is some(other) {
+    fail line.mistake("{other.name} starts on the same day")
+  }
+
+  @seasons.push(Season { name, start })
+}
+
+// capacity radial by head
+fn Draft.add_table(edit self, edit head: Line, body: [Line]) {
+  name = head.new_name("capacity table", word => @table_names.has(word))
+  head.keywords("by")
+  gauge = head.read("head or upstream", word => {
+    found = try Gauge.from_name(word)
+    if found is :head | :upstream { some(found) } else { none }
+  })
+
+  head.finish()
+
+  var rows = List<Row>()
+  for line in body { rows.push(read_row(line, rows)) }
+  if rows.is_empty() {
+    fail head.mistake("a capacity table needs indented rows below it")
+  }
+
+  @table_names.push(name)
+  @tables.push(Table { gauge, top_notch: rows[0].flows.size, rows })
+}
+
+// at 2.50 flows 60 115 165
+fn read_row(take line: Line, earlier: [Row]) -> Row {
+  line.keywords("at")
+  level = line.level()
+  line.keywords("flows")
+  var flows: List<Flow> = [line.whole_number()]
+  while not line.is_done() { flows.push(line.whole_number()) }
+
+  if not flows.is_sorted() {
+    fail line.mistake("a gate can't pass less when it's further open")
+  }
+
+  if earlier.last() is some(above) {
+    if level <= above.level {
+      fail line.mistake("each row's level has to be higher than the last")
+    }
+
+    if flows.size != above.flows.size {
+      fail line.mistake("each row needs the same number of flows, one for each notch")
+    }
+  }
+
+  Row { level, flows }
+}
+
+// gate G1 capacity radial opens 2 closes 1
+fn Draft.add_gate(edit self, edit line: Line) {
+  name = line.new_name("gate", word => @gates.any(gate => gate.name == word))
+  line.keywords("capacity")
+  table = line.read("a capacity table that's declared above", word => @table_names.find(word))
+  line.keywords("opens")
+  opens = line.whole_number(least: 1)
+  line.keywords("closes")
+  closes = line.whole_number(least: 1)
+  @gates.push(Gate { name, table, top_notch: @tables[table].top_notch, opens, closes })
+}
+
+fn Draft.finish(take self) -> Terms {
+  barrier = @barrier else fail overall("there's no line like 'barrier Altwasser Weir'")
+  step_minutes = @step_minutes else fail overall("there's no line like 'step 15 minutes'")
+  if @seasons.is_empty() { fail overall("there's no season") }
+  if @gates.is_empty() { fail overall("there's no gate") }
+  if @most_search_entries() > max_entries {
+    fail overall("choosing among these gates' patterns could take over 1 GiB of memory")
+  }
+
+  // allow(slow-guard): it runs once for each agreement.
+  Terms { barrier, step_minutes, seasons: @seasons, tables: @tables, gates: @gates, clauses: [] }
+}
+
+// The search has at most an entry for each notch in reach and each release. It's better to refuse a
+// barrier now than to run out of memory, and so end the simulator, in the middle of a study.
+fn Draft.most_search_entries(self) -> i128 {
+  notches = @gates.sum(gate => min(gate.opens + gate.closes, gate.top_notch) + 1)
+  releases = @gates.sum(gate => @tables[gate.table].largest_flow()) + 1
+  i128(notches) * i128(releases)
+}
+
+fn overall(message: Str) -> Mistake { Mistake { line: 0, message } }

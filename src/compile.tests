@@ -1,0 +1,79 @@
+// The lines that a test adds to this start at line 8.
+const barrier = """
+  barrier Test Weir
+  step 15 minutes
+  season wet from Mar 1
+  capacity small by head
+    at 0 flows 0 0
+    at 2.5 flows 60 110
+  gate A capacity small opens 2 closes 1
+  """
+
+fn verdict(source: Str) -> Text {
+  _ = compile(source) catch mistake { return "{mistake}" }
+  "accepted"
+}
+
+fn adding(lines: Str) -> Text { verdict("{barrier}\n{lines}") }
+
+test "a barrier's declarations are read" {
+  terms = compile(barrier)
+  expect terms.barrier == "Test Weir" and terms.step_minutes == 15
+  expect terms.seasons == [Season { name: "wet", start: Date { month: 3, day: 1 } }]
+  expect terms.tables[0].rows[1] == Row { level: 2500, flows: [60, 110] }
+  expect terms.gates == [Gate { name: "A", table: 0, top_notch: 2, opens: 2, closes: 1 }]
+}
+
+test "each part of a barrier is needed" {
+  (part, message) = each(
+    ("barrier", "there's no line like 'barrier Altwasser Weir'"),
+    ("step", "there's no line like 'step 15 minutes'"),
+    ("season", "there's no season"),
+    ("gate", "there's no gate"),
+  )
+
+  expect verdict(barrier.replace(part, "#")) == "line 0: {message}"
+}
+
+test "nothing is declared twice" {
+  expect adding("barrier Other") == "line 8: the barrier is already named"
+  expect adding("step 1 minute") == "line 8: the step is already given"
+  expect adding("season wet from Apr 1") == "line 8: there's already a season named wet"
+  expect adding("season dry from Mar 1") == "line 8: wet starts on the same day"
+  expect adding("capacity small by head") == "line 8: there's already a capacity table named small"
+  expect adding("gate A") == "line 8: there's already a gate named A"
+}
+
+test "a line that can't be understood is refused" {
+  expect adding("season dry from Apr 31") == "line 8: there's no such date"
+  expect adding("season dry from Apr 1 2027")
+    == "line 8: expected the end of the line, but found '2027'"
+  expect adding("  opens 3") == "line 8: this line shouldn't be indented"
+  expect adding("gate B capacity big")
+    == "line 8: expected a capacity table that's declared above, but found 'big'"
+  expect adding("gate B capacity small opens 0")
+    == "line 8: expected a whole number from 1 to 1000000, but found '0'"
+  expect adding("gate B capacity small opens 1")
+    == "line 8: expected 'closes', but found the end of the line"
+}
+
+test "a capacity table has to be in order, and have no holes" {
+  table = "capacity big by upstream\n  at 1 flows 5 9\n"
+  expect adding(table) == "accepted"
+  expect adding("{table}  at 1 flows 5 9")
+    == "line 10: each row's level has to be higher than the last"
+  expect adding("{table}  at 2 flows 9 5")
+    == "line 10: a gate can't pass less when it's further open"
+  expect adding("{table}  at 2 flows 9")
+    == "line 10: each row needs the same number of flows, one for each notch"
+  expect adding("capacity big by head") == "line 8: a capacity table needs indented rows below it"
+  expect adding("capacity big by inflow") == "line 8: expected head or upstream, but found 'inflow'"
+}
+
+test "a barrier that could exhaust memory is refused" {
+  count = each(10, 11)
+  gates = List.filled_by(count, i => "gate G{i} capacity vast opens 1 closes 1").join("\n")
+  refusal = "line 0: choosing among these gates' patterns could take over 1 GiB of memory"
+  expected = if count == 10 { "accepted" } else { refusal }
+  expect adding("capacity vast by head\n  at 1 flows 1000000\n{gates}") == expected
+}

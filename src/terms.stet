@@ -1,0 +1,19 @@
+// Everything that an agreement says, once it's compiled.
+
+import ./calendar { Season }
+import ./capacity { Table }
+import ./clause { Clause }
+import ./gate { Gate }
+
+pub data Terms {
+  barrier: Text,
+  step_minutes: Int,
+  seasons: List<Season>,
+  tables: List<Table>,
+  gates: List<Gate>,  // These go from one bank to the other.
+  clauses: List<Clause>,
+}
+  where every gate in gates {
+    gate.table < tables.size and gate.top_notch == tables[gate.table].top_notch
+  },
+    every i in 1..clauses.size { clauses[i - 1].priority < clauses[i].priority }
