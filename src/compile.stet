@@ -2,6 +2,8 @@
 
 import ./calendar { Date, Season }
 import ./capacity { Row, Table }
+import ./clause { Clause }
+import ./compile_clause { compile_clause }
 import ./gate { Gate }
 import ./gentlest { max_entries }
 import ./syntax { Line, Mistake, Statement, statements }
@@ -16,6 +18,7 @@ type Draft {
   table_names: List<Text> = [],
   tables: List<Table> = [],
   gates: List<Gate> = [],
+  clauses: List<Clause> = [],
 }
 
 pub fn compile(source: [u8]) -> Terms {
@@ -27,6 +30,7 @@ pub fn compile(source: [u8]) -> Terms {
 fn Draft.add(edit self, statement: Statement) {
   var line = copy statement.head
   if line.accept("capacity") { return @add_table(edit line, statement.body) }
+  if line.accept("clause") { return @add_clause(edit line, statement.body) }
 
   if line.accept("barrier") {
     if @barrier is not none { fail line.mistake("the barrier is already named") }
@@ -41,7 +45,7 @@ fn Draft.add(edit self, statement: Statement) {
   } else if line.accept("gate") {
     @add_gate(edit line)
   } else {
-    fail line.expected("barrier, step, season, capacity or gate")
+    fail line.expected("barrier, step, season, capacity, gate or clause")
   }
 
   line.finish()
@@ -122,6 +126,19 @@ fn Draft.add_gate(edit self, edit line: Line) {
   @gates.push(Gate { name, table, top_notch: @tables[table].top_notch, opens, closes })
 }
 
+// clause 4.2 Protect the town
+fn Draft.add_clause(edit self, edit head: Line, body: [Line]) {
+  name = head.new_name("clause", word => @clauses.any(clause => clause.name == word))
+  clause = compile_clause(name, edit head, body, @seasons, @gates)
+
+  // With equal priorities, nothing that the commission agreed would settle a conflict.
+  if @clauses.first_where(other => other.priority == clause.priority) is some(rival) {
+    fail head.mistake("clause {rival.name} already has priority {clause.priority}")
+  }
+
+  @clauses.push(clause)
+}
+
 fn Draft.finish(take self) -> Terms {
   barrier = @barrier else fail overall("there's no line like 'barrier Altwasser Weir'")
   step_minutes = @step_minutes else fail overall("there's no line like 'step 15 minutes'")
@@ -131,8 +148,16 @@ fn Draft.finish(take self) -> Terms {
     fail overall("choosing among these gates' patterns could take over 1 GiB of memory")
   }
 
+  for i, season in @seasons {
+    if not @clauses.any(clause => clause.always_aims_in(i)) {
+      fail overall("{season.name} needs a clause with level bands and no 'when'")
+    }
+  }
+
+  clauses = @clauses.sorted_by(clause => clause.priority)
+
   // allow(slow-guard): it runs once for each agreement.
-  Terms { barrier, step_minutes, seasons: @seasons, tables: @tables, gates: @gates, clauses: [] }
+  Terms { barrier, step_minutes, seasons: @seasons, tables: @tables, gates: @gates, clauses }
 }
 
 // The search has at most an entry for each notch in reach and each release. It's better to refuse a

@@ -9,15 +9,17 @@ const barrier = """
   gate A capacity small opens 2 closes 1
   """
 
+const last_clause = "\nclause 9\n  priority 9\n  release inflow"
+
 fn verdict(source: Str) -> Text {
-  _ = compile(source) catch mistake { return "{mistake}" }
+  _ = compile(source + last_clause) catch mistake { return "{mistake}" }
   "accepted"
 }
 
 fn adding(lines: Str) -> Text { verdict("{barrier}\n{lines}") }
 
 test "a barrier's declarations are read" {
-  terms = compile(barrier)
+  terms = compile(barrier + last_clause)
   expect terms.barrier == "Test Weir" and terms.step_minutes == 15
   expect terms.seasons == [Season { name: "wet", start: Date { month: 3, day: 1 } }]
   expect terms.tables[0].rows[1] == Row { level: 2500, flows: [60, 110] }
@@ -76,4 +78,22 @@ test "a barrier that could exhaust memory is refused" {
   refusal = "line 0: choosing among these gates' patterns could take over 1 GiB of memory"
   expected = if count == 10 { "accepted" } else { refusal }
   expect adding("capacity vast by head\n  at 1 flows 1000000\n{gates}") == expected
+}
+
+test "clauses are put in order of priority, which no two may share" {
+  terms = compile("{barrier}{last_clause}\nclause 1\n  priority 2\n  release at most 50")
+  expect terms.clauses.map(clause => clause.name) == ["1", "9"]
+  expect adding("clause 1\n  priority 9\n  release 5") == "line 11: clause 1 already has priority 9"
+  expect adding("clause 9\n  priority 1\n  release 5")
+    == "line 11: there's already a clause named 9"
+}
+
+test "every season needs a target, whatever the water does" {
+  lines = each("in wet\n  release 5", "when inflow > 0\n  release 5", "release at most 5")
+  wet = "clause 1\n  priority 1\n  in wet\n  release 5"
+  source = "{barrier}\nseason dry from Jul 1\n{wet}\nclause 2\n  priority 2\n  {lines}"
+  expect compile(source) fails Mistake {
+    line: 0,
+    message: "dry needs a clause with level bands and no 'when'",
+  }
 }

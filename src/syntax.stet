@@ -47,14 +47,23 @@ pub fn Line.expected(self, what: Str) -> Mistake {
 
 pub fn Line.is_done(self) -> Bool { @next >= @words.size }
 
+pub fn Line.is_at(self, word: Str) -> Bool { @words.get(@next) == word }
+
 pub fn Line.finish(self) {
   if not @is_done() { fail @expected("the end of the line") }
 }
 
 // Reads the next word only if it's this one.
 pub fn Line.accept(edit self, word: Str) -> Bool {
-  if @words.get(@next) != word { return false }
+  if not @is_at(word) { return false }
   @next += 1
+  true
+}
+
+// If the next word ends with this, takes that off and leaves the rest of the word to be read.
+pub fn Line.accept_suffix(edit self, suffix: Str) -> Bool {
+  word = @words.get(@next) else return false
+  @words[@next] = word.strip_suffix(suffix) else return false
   true
 }
 
