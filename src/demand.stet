@@ -17,3 +17,13 @@ pub data PairLimit { left: Size, rise: Span }
 pub fn PairLimit.miss(self, openings: [Int]) -> Int {
   @rise.miss(openings[@left + 1] - openings[@left])
 }
+
+// Returns how far these openings and their release are from keeping the clause. For neighbor rules,
+// that's the worst pair's miss.
+pub fn Demand.miss(self, openings: [Int], release: Int) -> Int {
+  match self {
+    :nothing => 0
+    :release(limit) => limit.allowed.miss(release)
+    :pattern(limits) => limits.map(limit => limit.miss(openings)).max() else 0
+  }
+}

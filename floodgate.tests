@@ -1,0 +1,81 @@
+import ./src/calendar { Date }
+import ./src/gate { GateState }
+
+const altwasser: [u8] = embed "examples/altwasser.rules"
+
+const january = Date { month: 1, day: 8 }
+const july = Date { month: 7, day: 1 }
+
+fn states(openings: [Int], broken: [Int] = []) -> List<GateState> {
+  List.filled_by(openings.size, i => GateState { opening: openings[i], is_broken: broken.has(i) })
+}
+
+// Puts a decision at Altwasser into words. The head is 8 m, so flows can be read off the tables.
+fn outcome(date: Date, upstream: Int, inflow: Int, gates: [GateState]) -> Text {
+  agreement = Agreement.compile(altwasser)
+  names = agreement.outline().clauses.map(clause => clause.name)
+  reading = Reading { date, upstream, downstream: upstream - 8000, inflow, gates }
+  decision = agreement.decide(reading)
+  var text =
+    "{decision.target} by {names[decision.governing]}, {decision.openings}, gap {decision.gap}"
+  for override in decision.overridden {
+    winner = if override.by is :clause(clause) { names[clause] } else { "gates" }
+    text.add(", {winner} over {names[override.clause]} ({override.miss})")
+  }
+
+  text
+}
+
+test "gates that are within the tolerance rest, and the gap is still reported" {
+  expect outcome(january, 151_000, 2300, states([2; 6]))
+    == "2300 by 6.2, [2, 2, 2, 2, 2, 2], gap 42"
+}
+
+test "the middle of the river opens first" {
+  expect outcome(january, 151_000, 2500, states([2; 6]))
+    == "2500 by 6.2, [2, 2, 3, 2, 2, 2], gap 54"
+}
+
+test "the same water gets another target in another season" {
+  expect outcome(Date { month: 3, day: 10 }, 151_000, 2300, states([2; 6]))
+    == "2700 by 6.1, [2, 3, 3, 2, 2, 2], gap 66"
+}
+
+test "slow gates leave a gap" {
+  expect outcome(january, 151_000, 5000, states([2; 6]))
+    == "5000 by 6.2, [3, 3, 3, 3, 3, 3], gap -1544, gates over 6.2 (1444)"
+}
+
+test "a downstream limit overrides a band, and isn't passed to get nearer the target" {
+  // Staying put would release 4536.
+  expect outcome(july, 151_600, 6000, states([4; 6]))
+    == "4500 by 4.2, [3, 4, 5, 4, 4, 3], gap -21, 4.2 over 6.2 (1721)"
+}
+
+test "the dikes override the town, even before the gates get there" {
+  expect outcome(january, 152_500, 7000, states([4; 6]))
+    == "7200 by 2.1, [5, 5, 5, 5, 5, 5], gap -1618, gates over 2.1 (1618), 2.1 over 4.1 (0), gates over 6.2 (1618)"
+}
+
+test "a broken gate holds its neighbors back until a higher clause needs them" {
+  gates = states([0, 2, 4, 6, 6, 6], broken: [0])
+  expect outcome(january, 151_000, 5000, gates)
+    == "5000 by 6.2, [0, 2, 4, 6, 6, 6], gap -393, 5.2 over 6.2 (293)"
+  expect outcome(january, 152_500, 5303, gates)
+    == "5603 by 6.2, [0, 3, 5, 7, 7, 7], gap -99, 2.1 over 5.1 (1)"
+}
+
+test "an impossible reading is refused" {
+  agreement = Agreement.compile(altwasser)
+  gates = states([2; 6])
+  good = Reading { date: july, upstream: 151_000, downstream: 143_000, inflow: 2000, gates }
+  expect agreement.decide(Reading { ..good, date: Date { month: 6, day: 31 } }) fails :no_such_date
+  expect agreement.decide(Reading { ..good, upstream: Int.max_value() }) fails :level_out_of_range
+  expect agreement.decide(Reading { ..good, downstream: Int.min_value() }) fails :level_out_of_range
+  expect agreement.decide(Reading { ..good, inflow: -1 }) fails :inflow_out_of_range
+  expect agreement.decide(Reading { ..good, gates: gates[1..] }) fails :wrong_gate_count
+  expect agreement.decide(Reading { ..good, upstream: 157_001 }) fails :outside_capacity_table(0)
+
+  off_the_end = states([2, 2, 2, each(-1, 11), 2, 2])
+  expect agreement.decide(Reading { ..good, gates: off_the_end }) fails :no_such_notch(3)
+}
