@@ -1,0 +1,142 @@
+// Tests what only a caller in C can see: the types that cross over, threads, and a large barrier.
+#undef NDEBUG
+#include "floodgate.h"
+
+#include <assert.h>
+#include <pthread.h>
+#include <stdio.h>
+#include <stdlib.h>
+#include <string.h>
+
+static bool is_text(floodgate_Text text, const char *expected) {
+  return text.size == strlen(expected) && memcmp(text.data, expected, text.size) == 0;
+}
+
+static floodgate_AgreementOrMistake compile(const char *source) {
+  return floodgate_Agreement_compile((floodgate_Bytes){(const uint8_t *)source, strlen(source)});
+}
+
+static void test_mistake(void) {
+  floodgate_AgreementOrMistake compiled = compile("step 5 minutes\nbarrier Gr\xfcnau");
+  assert(compiled.kind == floodgate_AgreementOrMistake_failed);
+  assert(compiled.failed.line == 2 && is_text(compiled.failed.message, "this isn't UTF-8 text"));
+  floodgate_drop_Mistake(&compiled.failed);
+}
+
+static void test_decision(void) {
+  floodgate_AgreementOrMistake compiled = compile(
+      "barrier Mill Weir\nstep 5 minutes\nseason year from Jan 1\n"
+      "capacity flap by upstream\n at 0 flows 0 0 0\n at 2 flows 20 40 60\n"
+      "gate A capacity flap opens 2 closes 1\ngate B capacity flap opens 2 closes 1\n"
+      "clause pool\n priority 2\n release inflow\n"
+      "clause town Protect the town\n priority 1\n release at most 35\n");
+  assert(compiled.kind == floodgate_AgreementOrMistake_ok);
+  floodgate_Outline outline = floodgate_Agreement_outline(&compiled.ok);
+  assert(is_text(outline.barrier, "Mill Weir") && outline.step_minutes == 5 && outline.gates.size == 2);
+  floodgate_GateOutline b = outline.gates.data[1];
+  assert(is_text(b.name, "B") && b.top_notch == 3 && b.opens == 2 && b.closes == 1);
+
+  floodgate_GateState gates[] = {{.opening = 1, .is_broken = true}, {.opening = 1}};
+  floodgate_Reading reading = {.date = {1, 8}, .upstream = 1000, .inflow = 50, .gates = {gates, 2}};
+  floodgate_DecisionOrBadReading answer = floodgate_Agreement_decide(&compiled.ok, &reading);
+  assert(answer.kind == floodgate_DecisionOrBadReading_ok);
+  floodgate_Decision *decision = &answer.ok;
+  assert(decision->target == 35 && decision->release == 30 && decision->gap == -5);
+  assert(decision->openings.data[0] == 1 && decision->openings.data[1] == 2);
+  assert(is_text(outline.clauses.data[decision->governing].title, "Protect the town"));
+  assert(decision->overridden.size == 1);
+  floodgate_Override lost = decision->overridden.data[0];
+  assert(is_text(outline.clauses.data[lost.clause].name, "pool") && lost.miss == 20);
+  assert(lost.by.kind == floodgate_Cause_clause && lost.by.clause == decision->governing);
+  floodgate_drop_Decision(decision);
+
+  gates[1].opening = INT64_MIN;
+  answer = floodgate_Agreement_decide(&compiled.ok, &reading);
+  assert(answer.kind == floodgate_DecisionOrBadReading_failed);
+  assert(answer.failed.kind == floodgate_BadReading_no_such_notch && answer.failed.no_such_notch == 1);
+
+  floodgate_drop_Outline(&outline);
+  floodgate_drop_Agreement(&compiled.ok);
+}
+
+// This barrier has 5^24 patterns in a step, so it can't be searched one pattern at a time.
+enum { gate_count = 24, top_notch = 20, speed = 2, ceiling = 14000, steps = 200, thread_count = 4 };
+
+static floodgate_Agreement large_agreement(void) {
+  char *source;
+  size_t size;
+  FILE *out = open_memstream(&source, &size);
+  fputs("barrier Large\nstep 30 minutes\nseason year from Jan 1\n", out);
+  for (int gate = 0; gate < gate_count; gate++) {
+    fprintf(out, "capacity C%d by head\n at 5 flows", gate);
+    for (int notch = 1; notch <= top_notch; notch++) fprintf(out, " %d", notch * (55 + gate - notch));
+    fprintf(out, "\ngate G%d capacity C%d opens %d closes %d\n", gate, gate, speed, speed);
+  }
+
+  fprintf(out, "clause town\n priority 1\n release at most %d\n", ceiling);
+  fputs("clause pool\n priority 3\n release inflow\nclause scour\n priority 2\n neighbors", out);
+  for (int gate = 0; gate < gate_count; gate++) fprintf(out, " G%d", gate);
+  fputs(" differ by at most 2\n", out);
+  fclose(out);
+
+  floodgate_AgreementOrMistake compiled = compile(source);
+  free(source);
+  assert(compiled.kind == floodgate_AgreementOrMistake_ok);
+  return compiled.ok;
+}
+
+typedef struct {
+  const floodgate_Agreement *agreement;
+  int64_t openings[steps][gate_count];
+} Run;
+
+static void *run_flood(void *argument) {
+  Run *run = argument;
+  floodgate_GateState gates[gate_count] = {0};
+  for (int step = 0; step < steps; step++) {
+    gates[7].is_broken = step >= steps / 4;
+    floodgate_Reading reading = {
+        .date = {1, 8}, .upstream = 5000, .inflow = 2 * step * (steps - step), .gates = {gates, gate_count}};
+    floodgate_DecisionOrBadReading answer = floodgate_Agreement_decide(run->agreement, &reading);
+    assert(answer.kind == floodgate_DecisionOrBadReading_ok);
+
+    int64_t release = 0;
+    for (int gate = 0; gate < gate_count; gate++) {
+      int64_t notch = answer.ok.openings.data[gate];
+      assert(0 <= notch && notch <= top_notch);
+      assert(llabs(notch - gates[gate].opening) <= (gates[gate].is_broken ? 0 : speed));
+      release += notch * (55 + gate - notch);
+      gates[gate].opening = run->openings[step][gate] = notch;
+    }
+
+    assert(release == answer.ok.release && release <= ceiling);
+    assert(answer.ok.gap == release - (reading.inflow < ceiling ? reading.inflow : ceiling));
+    if (step == steps / 2) assert(release == ceiling);
+    floodgate_drop_Decision(&answer.ok);
+  }
+  return NULL;
+}
+
+static void test_threads_share_a_large_barrier(void) {
+  floodgate_Agreement agreement = large_agreement();
+  static Run alone, together[thread_count];
+  alone.agreement = &agreement;
+  run_flood(&alone);
+
+  pthread_t threads[thread_count];
+  for (int i = 0; i < thread_count; i++) {
+    together[i].agreement = &agreement;
+    assert(pthread_create(&threads[i], NULL, run_flood, &together[i]) == 0);
+  }
+  for (int i = 0; i < thread_count; i++) {
+    assert(pthread_join(threads[i], NULL) == 0);
+    assert(memcmp(together[i].openings, alone.openings, sizeof alone.openings) == 0);
+  }
+  floodgate_drop_Agreement(&agreement);
+}
+
+int main(void) {
+  test_mistake();
+  test_decision();
+  test_threads_share_a_large_barrier();
+}

@@ -1,0 +1,23 @@
+#!/bin/sh
+set -eu
+# Builds the library for C, and runs the C tests and the simulator. It runs in the package's folder.
+
+stet build floodgate.stet --lib c -o dist/c
+for program in test simulator; do
+  cc -O2 -Wall -Wextra -iquote dist/c hosts/c/$program.c dist/c/libfloodgate.a -pthread -lm -o dist/$program
+done
+
+dist/test
+
+# In this flood G4 jams, and the dikes come to outrank both the town and the riverbed.
+dist/simulator examples/altwasser.rules trace 684 > dist/trace.txt
+grep -F '2.1    10  10  10   2* 10  10  2.1 by gates, 4.1 by 2.1, 5.1 by 2.1' dist/trace.txt
+
+dist/simulator examples/altwasser.rules study 1000 > dist/study.txt
+grep -F 'The worst was flood 684, at 154.92 m.' dist/study.txt
+
+sed 's/priority 40/priority 30/' examples/altwasser.rules > dist/tie.rules
+status=0
+dist/simulator dist/tie.rules study 1 2> dist/error.txt || status=$?
+test $status = 1
+grep -F 'clause 4.1 already has priority 30' dist/error.txt
