@@ -29,6 +29,24 @@ export fn Agreement.compile(source: [u8]) -> Agreement fails Mistake {
 
 // Decides one step. The answer depends only on the agreement and the reading.
 export fn Agreement.decide(self, reading: Reading) -> Decision fails BadReading {
+  // Every opening is a notch that the gate has, and no gate moves faster than allowed.
+  claim if succeeds {
+    result.openings.size == @terms.gates.size == reading.gates.size
+      and every i, gate in @terms.gates {
+        0 <= result.openings[i] <= gate.top_notch
+          and -gate.closes <= result.openings[i] - reading.gates[i].opening <= gate.opens
+      }
+  }
+
+  // A broken gate never moves.
+  claim if succeeds {
+    every i, gate in reading.gates {
+      if gate.is_broken { result.openings[i] == gate.opening }
+    }
+  }
+
+  claim if succeeds { result.gap == result.release - result.target }
+
   decide(@terms, reading)
 }
 

@@ -3,9 +3,10 @@
 import ./calendar { Date, season_on }
 import ./choice { Choice }
 import ./clause { Situation }
+import ./demand { Demand }
 import ./gate { GateState }
 import ./priority { Ranking }
-import ./target { Target }
+import ./target { Target, follows_priority }
 import ./terms { Terms }
 import ./water { Flow, Level, Water }
 
@@ -52,7 +53,30 @@ pub fn decide(terms: Terms, reading: Reading) -> Decision {
   situation = check_reading(terms, reading)
   flows = terms.tables.map(table => table.flows(situation.water))
   gates = choices(terms, reading.gates, flows)
-  demands = terms.clauses.map(clause => clause.demand(situation))
+  resolve(gates, terms.clauses.map(clause => clause.demand(situation)))
+}
+
+fn resolve(gates: [Choice], demands: [Demand]) -> Decision {
+  claim result.openings.size == gates.size
+    and every i, gate in gates { gate.reach.has(result.openings[i]) }
+  claim result.release == range_list(0, gates.size).sum(i => gates[i].flow(result.openings[i]))
+  claim result.gap == result.release - result.target
+
+  claim follows_priority(demands, result.target, 0)
+
+  // The governing clause is in force, and the target keeps it.
+  claim demands[result.governing] is :release(limit) and limit.allowed.has(result.target)
+
+  // A clause is named exactly when the target or the openings break it.
+  claim every clause, demand in demands {
+    result.overridden.any(override => override.clause == clause)
+      == gives_way(demand, result.target, result.openings, result.release)
+  }
+
+  // No clause is said to give way to a lower one.
+  claim every override in result.overridden {
+    if override.by is :clause(winner) { winner < override.clause }
+  }
 
   target = Target.settle(demands)
   ranking = Ranking.of(gates, demands)
@@ -62,23 +86,39 @@ pub fn decide(terms: Terms, reading: Reading) -> Decision {
 
   var overridden = List<Override>()
   for clause, demand in demands {
-    miss = demand.miss(openings, release)
-    winner = target.overrider(clause, demands)
-    if winner is none and miss == 0 { continue }
-
-    by: Cause = match winner else ranking.overrider(clause, gates, demand) {
-      some(higher) => :clause(higher)
-      none => :gates
+    invariant every override in overridden {
+      override.clause < clause
+        and gives_way(demands[override.clause], target.flow, openings, release)
     }
 
-    overridden.push(Override { clause, by, miss })
+    invariant every earlier in 0..clause {
+      if gives_way(demands[earlier], target.flow, openings, release) {
+        overridden.any(override => override.clause == earlier)
+      }
+    }
+
+    miss = demand.miss(openings, release)
+    if target.overrider(clause, demands) is some(winner) {
+      overridden.push(Override { clause, by: :clause(winner), miss })
+    } else if miss > 0 {
+      by = ranking.overrider(clause, gates, demand).map(winner => Cause.clause(winner)) else :gates
+      overridden.push(Override { clause, by, miss })
+    }
   }
 
   gap = release - target.flow
   Decision { target: target.flow, governing: target.governing, openings, release, gap, overridden }
 }
 
+spec fn gives_way(demand: Demand, target: Int, openings: [Int], release: Int) -> Bool {
+  not demand.allows_flow(target)
+    or not demand.allows_flow(release)
+    or not demand.allows_pattern(openings)
+}
+
 fn check_reading(terms: Terms, reading: Reading) -> Situation {
+  claim if succeeds { reading.gates.size == terms.gates.size }
+
   if not reading.date.exists() { fail BadReading.no_such_date }
   upstream = Level.of(reading.upstream) else fail BadReading.level_out_of_range
   downstream = Level.of(reading.downstream) else fail BadReading.level_out_of_range
@@ -93,6 +133,11 @@ fn check_reading(terms: Terms, reading: Reading) -> Situation {
 }
 
 fn choices(terms: Terms, states: [GateState], table_flows: [List<Flow>?]) -> List<Choice> {
+  claim if succeeds {
+    result.size == terms.gates.size
+      and every i, gate in terms.gates { result[i].reach == gate.reach(states[i]) }
+  }
+
   var found = List<Choice>()
   for i, gate in terms.gates {
     flows = table_flows[gate.table] else fail BadReading.outside_capacity_table(i)

@@ -18,6 +18,8 @@ type Layer { notches: Span, totals: Span, moves: List<u32> }
 // there has to be one. A tie goes to the release that's nearest the target, then to the lower
 // release, and then to the pattern whose later gates are less open.
 pub fn gentlest_pattern(gates: [Choice], rises: [Span], window: Span, target: Int) -> List<Int> {
+  claim result.size == gates.size and every i, gate in gates { gate.reach.has(result[i]) }
+
   least = least_release(gates)
   layers = count_moves(gates, rises, Span { low: window.low - least, high: window.high - least })
 
@@ -102,6 +104,8 @@ fn Layer.best_total(self, wanted: Int) -> Int {
 }
 
 fn Layer.best_notch(self, total: Int, reach: Span, allowed: Span) -> Int {
+  claim reach.has(result)
+
   var best: Int? = none, fewest = impossible
   for notch in reach.low..=reach.high {
     moves = @moves[@position(notch, total)]

@@ -7,9 +7,14 @@ pub data Target { flow: Int, governing: Size }
 // Starts from the highest level band's aim, and lets each clause pull it in. The highest pulls
 // last, so it wins any conflict, and the loser is missed by as little as it can be.
 pub fn Target.settle(demands: [Demand]) -> Target {
+  claim demands[result.governing] is :release(limit) and limit.allowed.has(result.flow)
+  claim follows_priority(demands, result.flow, 0)
+
   band = highest_aim(demands)
   var flow = band.flow
-  for demand in reverse demands {
+  for i, demand in reverse demands {
+    invariant follows_priority(demands, flow, i)
+
     if demand is :release(limit) { flow = flow.clamp(limit.allowed.low, limit.allowed.high) }
   }
 
@@ -23,6 +28,13 @@ pub fn Target.settle(demands: [Demand]) -> Target {
 
 // If the target breaks a clause, returns the highest clause that keeps it from coming closer.
 pub fn Target.overrider(self, clause: Size, demands: [Demand]) -> Size? {
+  claim if follows_priority(demands, @flow, 0) {
+    (result is none) == demands[clause].allows_flow(@flow)
+      and if result is some(winner) {
+        winner < clause and blocks(demands[winner], demands[clause], @flow)
+      }
+  }
+
   :release(own) = demands[clause] else return none
   if own.allowed.has(@flow) { return none }
 
@@ -34,6 +46,8 @@ pub fn Target.overrider(self, clause: Size, demands: [Demand]) -> Size? {
 }
 
 fn highest_aim(demands: [Demand]) -> Target {
+  claim demands[result.governing] is :release(limit) and limit.aim == result.flow
+
   for clause, demand in demands {
     if demand is :release(limit) and limit.aim is some(flow) {
       return Target { flow, governing: clause }
@@ -41,4 +55,20 @@ fn highest_aim(demands: [Demand]) -> Target {
   }
 
   panic("a compiled agreement always has a level band in force")
+}
+
+// Of the clauses from `first` on, the flow breaks only those that a higher one stands in the way
+// of.
+pub spec fn follows_priority(demands: [Demand], flow: Int, first: Size) -> Bool {
+  every clause in first..demands.size {
+    demands[clause].allows_flow(flow)
+      or any higher in first..clause { blocks(demands[higher], demands[clause], flow) }
+  }
+}
+
+// Any move of the flow toward what the loser allows would be away from what the winner does.
+spec fn blocks(winner: Demand, loser: Demand, flow: Int) -> Bool {
+  :release(won) = winner else return false
+  :release(lost) = loser else return false
+  lost.allowed.high < flow <= won.allowed.low or won.allowed.high <= flow < lost.allowed.low
 }
