@@ -37,6 +37,7 @@ pub fn Table.largest_flow(self) -> Int { @rows.flat_map(row => row.flows).max() 
 // Returns the flow that's `part / whole` of the way from one flow to another. A half rounds up.
 fn interpolate(from: Flow, to: Flow, part: Int, whole: Int) -> Flow {
   require 0 < part <= whole
+  claim min(from, to) <= result <= max(from, to)
 
   (from * (whole - part) + to * part + whole / 2) / whole
 }

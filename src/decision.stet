@@ -86,11 +86,13 @@ fn resolve(gates: [Choice], demands: [Demand]) -> Decision {
 
   var overridden = List<Override>()
   for clause, demand in demands {
+    // So far, each clause that's named does give way.
     invariant every override in overridden {
       override.clause < clause
         and gives_way(demands[override.clause], target.flow, openings, release)
     }
 
+    // And each one that gives way is named.
     invariant every earlier in 0..clause {
       if gives_way(demands[earlier], target.flow, openings, release) {
         overridden.any(override => override.clause == earlier)
