@@ -79,3 +79,37 @@ test "an impossible reading is refused" {
   off_the_end = states([2, 2, 2, each(-1, 11), 2, 2])
   expect agreement.decide(Reading { ..good, gates: off_the_end }) fails :no_such_notch(3)
 }
+
+test "the largest numbers don't overflow" {
+  source = """
+    barrier Vast
+    step 1000000 minutes
+    season year from Feb 29
+    capacity vast by head
+      at -10000 flows 0
+      at 10000 flows 1000000
+    gate G capacity vast opens 1000000 closes 1000000
+    clause 1
+      priority 1000000
+      release 1000000% of inflow + 1000000
+      tolerance 1000000
+    """
+
+  gates = states([0])
+  reading = Reading { date: january, upstream: 10_000_000, downstream: 0, inflow: 1_000_000, gates }
+  decision = Agreement.compile(source).decide(reading)
+  expect (decision.target, decision.release, decision.gap)
+    == (10_001_000_000, 1_000_000, -10_000_000_000)
+}
+
+const slips = ["", "0", "-1", "1000000", "%", "G1", "open", "inflow", "\n", "\n ", "#"]
+
+test "a slip in an agreement is refused, or else its broken gate still stays" (place: u16) {
+  var words = altwasser.utf8_lossy().split(' ').map(word => "{word}")
+  words[Int(place) % words.size] = each(slips)
+  agreement = Agreement.compile(words.join(" ")) catch _ { return }
+
+  gates = states([0, 9, 2, 10, 0, 5], broken: [1])
+  reading = Reading { date: july, upstream: 152_600, downstream: 145_000, inflow: 3000, gates }
+  expect agreement.decide(reading).openings[1] == 9
+}

@@ -50,6 +50,9 @@ test "a line that can't be understood is refused" {
   expect adding("season dry from Apr 31") == "line 8: there's no such date"
   expect adding("season dry from Apr 1 2027")
     == "line 8: expected the end of the line, but found '2027'"
+  expect verdict("barrier") == "line 1: expected the barrier's name, but found the end of the line"
+  expect adding("release 5")
+    == "line 8: expected barrier, step, season, capacity, gate or clause, but found 'release'"
   expect adding("  opens 3") == "line 8: this line shouldn't be indented"
   expect adding("gate B capacity big")
     == "line 8: expected a capacity table that's declared above, but found 'big'"

@@ -69,6 +69,13 @@ test "a clause that's incomplete or ambiguous is refused" {
     ("priority 1; release at most 5; tolerance 1", "only level bands have a tolerance"),
     ("release at most 5; release at least 1", one_job),
     ("release 5; neighbors A B open in order", one_job),
+    ("release", "expected a whole number from 0 to 1000000, but found the end of the line"),
+    ("release at 5", "expected 'least' or 'most', but found '5'"),
+    ("when head = 2", "expected <, <=, > or >=, but found '='"),
+    (
+      "if head",
+      "expected priority, in, when, release, from, tolerance or neighbors, but found 'if'",
+    ),
     ("release inflow -5", "expected the end of the line, but found '-5'"),
     ("from 1 release 5", "the lowest band has to come first, as a line like 'release inflow'"),
     (
