@@ -6,10 +6,13 @@ SPEC.md is a brief, so these were decided here. The commission should confirm th
 - **How long is "faster than allowed" measured over?** Over one step, whose length the agreement
   declares. The library has no clock, so the simulator has to ask exactly once a step.
 - **May a clause outrank a gate's speed?** No. Speed, travel and broken gates bind every clause.
-- **Does an overridden clause still count?** Yes. It's missed by as little as the higher ones allow.
+- **Does an overridden clause still count?** Yes. It's missed by as little as the higher ones allow,
+  even if a few m³/s cost a lower clause dearly or move many gates. A tolerance no longer applies then.
 - **Does a broken gate hold its neighbors back?** Yes, unless the rule says `unless broken`.
 - **What if the water is outside a capacity table?** The reading is refused, since a guessed flow
   could hide a broken downstream limit. Below a first row that's all zeros, nothing flows.
+- **Can a downstream limit be a level?** Only as a condition on a release limit. Predicting a level is
+  the simulator's physics.
 - **Do barriers act together?** No. An agreement covers one barrier, and the simulator links them.
 
 ## Rules that must always hold
@@ -21,3 +24,18 @@ SPEC.md is a brief, so these were decided here. The commission should confirm th
    target is reported.
 6. An agreement that's ambiguous or leaves a day or a level without a target is refused, and so is
    an impossible reading. Neither crashes the simulator.
+
+## Other rules that a user would notice
+- If the target is its band's aim, that band governs. Otherwise it's the highest clause whose limit
+  the target is at, looking first at those that hold it back from the aim.
+- If the target breaks a clause, that's put down to the highest clause that keeps it from coming closer.
+- If only the openings break a clause, that's put down to the lowest of the higher clauses that made
+  the miss larger, or to the gates if none did.
+- A neighbor clause that can't be kept has its worst pair's miss made as small as possible, and then
+  each pair's, in the order that they're written.
+- Among patterns that tie on moves and on the gap's size, the lower release wins, and then the one
+  whose later gates are less open.
+- Interpolated flows and percentages round to the nearest m³/s, with a half going up.
+- An amount that works out below zero is zero.
+- A broken gate still passes what its table gives for its notch.
+- February 29 is always a valid date, since a reading has no year.
