@@ -1,0 +1,250 @@
+// Draws small agreements with a reading for each, and writes them in the agreement language.
+
+import random
+import /src/calendar { Date }
+import /src/gate { GateState }
+
+pub type Gauge = upstream | downstream | head | inflow
+
+// Levels are in millimeters, and `flows` begins with notch 0.
+pub data Row { level: Int, flows: List<Int> }
+pub data Table { gauge: Gauge, rows: List<Row> }
+pub data Gate { table: Int, opens: Int, closes: Int, state: GateState }
+
+// With no `percent`, it's just the `fixed` flow.
+pub data Amount { percent: Int?, fixed: Int }
+pub data Band { from: Int, amount: Amount }
+pub data Bands { lowest: Amount, higher: List<Band>, tolerance: Int }
+
+// One `neighbors` line. With no `difference`, the gates open in order.
+pub data Neighbors { gates: List<Int>, difference: Int?, unless_broken: Bool }
+
+pub type Rule = bands(Bands) | at_least(Amount) | at_most(Amount) | neighbors(List<Neighbors>)
+
+pub table Comparison | sign: Str {
+  below              | "<"
+  at_most            | "<="
+  above              | ">"
+  at_least           | ">="
+}
+
+pub data Condition { gauge: Gauge, comparison: Comparison, threshold: Int }
+
+// With no seasons, it applies all year.
+pub data Clause { seasons: List<Int>, conditions: List<Condition>, rule: Rule }
+
+pub data Water { upstream: Int, downstream: Int, inflow: Int }
+
+pub fn Water.at(self, gauge: Gauge) -> Int {
+  match gauge {
+    :upstream => @upstream
+    :downstream => @downstream
+    :head => @upstream - @downstream
+    :inflow => @inflow
+  }
+}
+
+// The clauses are in order of priority, and are written in the order of `written`.
+pub data Case {
+  season_starts: List<Date>,
+  tables: List<Table>,
+  gates: List<Gate>,
+  clauses: List<Clause>,
+  written: List<Int>,
+  date: Date,
+  water: Water,
+}
+
+// No amount that's drawn comes to more than this.
+pub const max_target = 110
+
+pub fn draw_case(edit rng: random.Rng) -> Case {
+  water = Water {
+    upstream: rng.below(6000) - 1000,
+    downstream: rng.below(4000) - 2000,
+    inflow: rng.below(50),
+  }
+
+  season_starts = Set.of(List.filled_by(1 + rng.below(3), _ => draw_date(edit rng))).keys()
+  tables = List.filled_by(1 + rng.below(4), _ => draw_table(edit rng, water))
+  gates = List.filled_by(1 + rng.below(4), _ => draw_gate(edit rng, tables))
+  var clauses = List.filled_by(rng.below(6), _ => {
+    seasons = List<Int>.filled_by(max(rng.below(6) - 3, 0), _ => rng.below(season_starts.size))
+    conditions = List.filled_by(max(rng.below(8) - 4, 0), _ => draw_condition(edit rng, water))
+    Clause { seasons, conditions, rule: draw_rule(edit rng, gates.size, water) }
+  })
+
+  // Each season needs level bands with no `when`, which may be its own.
+  var groups: List<List<Int>> = [[]]
+  if rng.below(3) == 0 {
+    groups = List.filled_by(season_starts.size, season => [season])
+  }
+
+  for seasons in groups {
+    bands = Clause { seasons, conditions: [], rule: draw_bands(edit rng, water) }
+    clauses.insert(rng.below(clauses.size + 1), bands)
+  }
+
+  var written = List<Int>.filled_by(clauses.size, i => i)
+  rng.shuffle(edit written)
+  Case { season_starts, tables, gates, clauses, written, date: draw_date(edit rng), water }
+}
+
+// There are few of these, so a reading is often on the day that a season starts, or next to it.
+fn draw_date(edit rng: random.Rng) -> Date {
+  (month, day) = [(1, 1), (2, 28), (2, 29), (3, 1), (7, 14), (7, 15), (12, 31)][rng.below(7)]
+  Date { month, day }
+}
+
+// Half of these are within 1 of the value, where a slip of `<` for `<=` would show.
+fn draw_near(edit rng: random.Rng, value: Int, spread: Int) -> Int {
+  value + if rng.below(2) == 0 { rng.below(3) - 1 } else { rng.below(2 * spread) - spread }
+}
+
+fn draw_levels(edit rng: random.Rng, count: Int, near: Int) -> List<Int> {
+  Set.of(List.filled_by(count, _ => draw_near(edit rng, near, 2000))).keys().sorted()
+}
+
+fn draw_table(edit rng: random.Rng, water: Water) -> Table {
+  gauge = if rng.below(2) == 0 { Gauge.head } else { :upstream }
+  level = water.at(gauge)
+  var levels = draw_levels(edit rng, 1 + rng.below(4), level)
+
+  // Most tables cover the water, since a reading that's refused tests nothing else.
+  if rng.below(8) != 0 {
+    if levels[0] > level { levels.insert(0, level - rng.below(2000)) }
+    if levels[levels.size - 1] < level { levels.push(level + rng.below(2000)) }
+  }
+
+  top_notch = 1 + rng.below(4)
+  rows = levels.map(row_level => {
+    most_gain = if rng.below(8) == 0 { 0 } else { 14 }
+    var flows: List<Int> = [0]
+    for notch in 0..top_notch { flows.push(flows[notch] + rng.below(most_gain + 1)) }
+    Row { level: row_level, flows }
+  })
+
+  Table { gauge, rows }
+}
+
+fn draw_gate(edit rng: random.Rng, tables: [Table]) -> Gate {
+  table = rng.below(tables.size)
+  opening = rng.below(tables[table].rows[0].flows.size)
+  state = GateState { opening, is_broken: rng.below(5) == 0 }
+  Gate { table, opens: 1 + rng.below(3), closes: 1 + rng.below(3), state }
+}
+
+fn draw_condition(edit rng: random.Rng, water: Water) -> Condition {
+  gauge = Gauge.all[rng.below(4)]
+  threshold = if gauge is :inflow {
+    max(draw_near(edit rng, water.inflow, 20), 0)
+  } else {
+    draw_near(edit rng, water.at(gauge), 2000)
+  }
+
+  Condition { gauge, comparison: Comparison.all[rng.below(4)], threshold }
+}
+
+fn draw_amount(edit rng: random.Rng) -> Amount {
+  fixed = if rng.below(3) == 0 { 0 } else { rng.below(21) - 10 }
+  match rng.below(4) {
+    0 => Amount { percent: none, fixed: rng.below(80) }
+    1 => Amount { percent: 100, fixed }
+    else => Amount { percent: Int(rng.below(200)), fixed }
+  }
+}
+
+fn draw_bands(edit rng: random.Rng, water: Water) -> Rule {
+  count = rng.below(4)
+  higher = draw_levels(edit rng, count, water.upstream)
+    .map(from => Band { from, amount: draw_amount(edit rng) })
+  :bands(Bands { lowest: draw_amount(edit rng), higher, tolerance: rng.below(3) * 5 })
+}
+
+fn draw_neighbors(edit rng: random.Rng, gate_count: Int) -> Neighbors {
+  first = rng.below(gate_count - 1)
+  var gates = List<Int>.filled_by(2 + rng.below(gate_count - first - 1), i => first + i)
+  if rng.below(2) == 0 { gates.reverse() }
+  difference = if rng.below(3) == 0 { none } else { some(Int(rng.below(4) / 2 * rng.below(3))) }
+  Neighbors { gates, difference, unless_broken: rng.below(3) == 0 }
+}
+
+fn draw_rule(edit rng: random.Rng, gate_count: Int, water: Water) -> Rule {
+  match rng.below(if gate_count == 1 { 3 } else { 6 }) {
+    0 => draw_bands(edit rng, water)
+    1 => :at_least(draw_amount(edit rng))
+    2 => :at_most(draw_amount(edit rng))
+    else => :neighbors(List.filled_by(1 + rng.below(3), _ => draw_neighbors(edit rng, gate_count)))
+  }
+}
+
+const months = ["Jan", "Feb", "Mar", "Apr", "May", "Jun", "Jul", "Aug", "Sep", "Oct", "Nov", "Dec"]
+
+pub fn Case.source(self) -> Text {
+  var text = "barrier B\nstep 1 minute\n"
+  for i, start in @season_starts {
+    text.add("season S{i} from {months[start.month - 1]} {start.day}\n")
+  }
+
+  for i, table in @tables {
+    text.add("capacity C{i} by {table.gauge.name}\n")
+    for row in table.rows {
+      text.add("  at {meters(row.level)} flows {words("", row.flows[1..])}\n")
+    }
+  }
+
+  for i, gate in @gates {
+    text.add("gate G{i} capacity C{gate.table} opens {gate.opens} closes {gate.closes}\n")
+  }
+
+  for i in @written {
+    text.add("clause {i}\n  priority {3 * i + 1}\n{@clauses[i].source()}")
+  }
+
+  text
+}
+
+fn meters(millimeters: Int) -> Text { (F64(millimeters) / 1000.0).to_fixed(3) }
+
+fn words(prefix: Str, numbers: [Int]) -> Text { numbers.map(n => "{prefix}{n}").join(" ") }
+
+fn Clause.source(self) -> Text {
+  var lines = List<Text>()
+  if not @seasons.is_empty() { lines.push("in {words("S", @seasons)}") }
+  for condition in @conditions { lines.push(condition.source()) }
+  match @rule {
+    :at_least(amount) => lines.push("release at least {amount.source()}")
+    :at_most(amount) => lines.push("release at most {amount.source()}")
+    :neighbors(rules) => lines.append(rules.map(rule => rule.source()))
+    :bands(bands) => {
+      lines.push("release {bands.lowest.source()}")
+      for band in bands.higher {
+        lines.push("from {meters(band.from)} release {band.amount.source()}")
+      }
+
+      if bands.tolerance > 0 { lines.push("tolerance {bands.tolerance}") }
+    }
+  }
+
+  lines.map(line => "  {line}\n").join("")
+}
+
+fn Condition.source(self) -> Text {
+  threshold = if @gauge is :inflow { "{@threshold}" } else { meters(@threshold) }
+  "when {@gauge.name} {@comparison.sign} {threshold}"
+}
+
+fn Amount.source(self) -> Text {
+  percent = @percent else return "{@fixed}"
+  share = if percent == 100 { "inflow" } else { "{percent}% of inflow" }
+  if @fixed == 0 {
+    share
+  } else {
+    "{share} {if @fixed < 0 { "-" } else { "+" }} {@fixed.abs()}"
+  }
+}
+
+fn Neighbors.source(self) -> Text {
+  kind = @difference.map(most => "differ by at most {most}") else "open in order"
+  "neighbors {words("G", @gates)} {kind} {if @unless_broken { "unless broken" } else { "" }}"
+}
