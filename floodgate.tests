@@ -80,6 +80,42 @@ test "an impossible reading is refused" {
   expect agreement.decide(Reading { ..good, gates: off_the_end }) fails :no_such_notch(3)
 }
 
+// C's table ends a meter lower than the others' does.
+const mill = """
+  barrier Mill
+  step 5 minutes
+  season year from Jan 1
+  capacity tall by upstream
+    at 0 flows 0 0
+    at 3 flows 30 60
+  capacity short by upstream
+    at 0 flows 0 0
+    at 2 flows 20 40
+  gate A capacity tall opens 2 closes 2
+  gate B capacity tall opens 2 closes 2
+  gate C capacity short opens 2 closes 2
+  gate D capacity tall opens 2 closes 2
+  clause pool
+    priority 2
+    release inflow
+  """
+
+test "a reading that's off one table is refused in the name of a gate that uses it" {
+  gates = states([0; 4])
+  reading = Reading { date: july, upstream: 2001, downstream: 0, inflow: 0, gates }
+  expect Agreement.compile(mill).decide(reading) fails :outside_capacity_table(2)
+}
+
+test "of two pairs that can't both be kept, the one that's written first is" {
+  // B can be level with A or with C, which are both broken.
+  (rows, notch_of_b) = each(("A B C;C D", 0), ("C B A;C D", 1), ("A B;B C D", 0), ("B C D;A B", 1))
+  lines = rows.split(';').map(row => "\n  neighbors {row} differ by at most 0").join("")
+  agreement = Agreement.compile("{mill}\nclause level\n  priority 1{lines}")
+  gates = states([0, 2, 1, 1], broken: [0, 2])
+  reading = Reading { date: july, upstream: 1000, downstream: 0, inflow: 0, gates }
+  expect agreement.decide(reading).openings == [0, notch_of_b, 1, 1]
+}
+
 test "the largest numbers don't overflow" {
   source = """
     barrier Vast
