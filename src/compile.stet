@@ -5,7 +5,7 @@ import ./capacity { Row, Table }
 import ./clause { Clause }
 import ./compile_clause { compile_clause }
 import ./gate { Gate }
-import ./gentlest { max_entries }
+import ./memory { fits_in_memory }
 import ./syntax { Line, Mistake, Statement, statements }
 import ./terms { Terms }
 import ./water { Flow, Gauge }
@@ -144,7 +144,7 @@ fn Draft.finish(take self) -> Terms {
   step_minutes = @step_minutes else fail overall("there's no line like 'step 15 minutes'")
   if @seasons.is_empty() { fail overall("there's no season") }
   if @gates.is_empty() { fail overall("there's no gate") }
-  if @most_search_entries() > max_entries {
+  if not fits_in_memory(@gates, @tables) {
     fail overall("choosing among these gates' patterns could take over 1 GiB of memory")
   }
 
@@ -158,14 +158,6 @@ fn Draft.finish(take self) -> Terms {
 
   // allow(slow-guard): it runs once for each agreement.
   Terms { barrier, step_minutes, seasons: @seasons, tables: @tables, gates: @gates, clauses }
-}
-
-// The search has at most an entry for each notch in reach and each release. It's better to refuse a
-// barrier now than to run out of memory, and so end the simulator, in the middle of a study.
-fn Draft.most_search_entries(self) -> i128 {
-  notches = @gates.sum(gate => min(gate.opens + gate.closes, gate.top_notch) + 1)
-  releases = @gates.sum(gate => @tables[gate.table].largest_flow()) + 1
-  i128(notches) * i128(releases)
 }
 
 fn overall(message: Str) -> Mistake { Mistake { line: 0, message } }

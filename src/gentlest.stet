@@ -3,11 +3,8 @@
 import ./choice { Choice, least_release }
 import ./span { Span, everything }
 
-// The search keeps 4 bytes for each entry, so this is 1 GiB. It also keeps a count of moves, which
-// is less than the number of entries, well below `impossible`.
-pub const max_entries = 1 << 28
-
-// An entry that's this or more has no pattern.
+// An entry that's this or more has no pattern. A count of moves is less than the number of entries,
+// which the limit on memory keeps well below this.
 const impossible: u32 = 1 << 30
 
 // For the gates up to and including one, the fewest notches that they must move between them. It

@@ -1,4 +1,5 @@
-import ./rows { DrawnRow, Row }
+import ./memory { most_search_entries }
+import ./rows { DrawnRow, Row, barrier_of }
 
 test "picks the pattern that trying every one does" (
   drawn: DrawnRow,
@@ -19,4 +20,17 @@ test "picks the pattern that trying every one does" (
   })
 
   expect expected == gentlest_pattern(row.choices(), row.rises, window, target)
+}
+
+test "the search has no more entries than were allowed for" (drawn: DrawnRow) {
+  row = Row.of(drawn)
+  layers = count_moves(row.choices(), row.rises, everything)
+  entries = layers[1..].sum(layer => layer.moves.size)
+  (gates, tables) = barrier_of(drawn)
+  expect entries <= most_search_entries(gates, tables)
+
+  // The allowance is no larger than it has to be: a lone gate with its full travel uses all of it.
+  if row.reaches == [Span { low: 0, high: 3 }] {
+    expect entries == most_search_entries(gates, tables)
+  }
 }

@@ -1,6 +1,8 @@
 // Generates short rows of gates, and lists their patterns one by one, to check the searches.
 
+import ./capacity
 import ./choice { Choice }
+import ./gate { Gate }
 import ./span { Span, everything }
 import ./water { Flow }
 
@@ -65,4 +67,21 @@ pub fn Row.release(self, pattern: [Int]) -> Int {
   var total = 0
   for i, notch in pattern { total += @flows[i][notch] }
   total
+}
+
+// Returns the gates and the capacity tables of a barrier that this row could be a step of.
+pub fn barrier_of(drawn: [DrawnGate]) -> (List<Gate>, List<capacity.Table>) {
+  gates = List.filled_by(drawn.size, i => {
+    Gate { name: "", table: i, top_notch: 3, opens: drawn[i].opens, closes: drawn[i].closes }
+  })
+
+  tables = Row.of(drawn).flows.map(flows => {
+    capacity.Table {
+      gauge: :head,
+      top_notch: 3,
+      rows: [capacity.Row { level: 0, flows: flows[1..] }],
+    }
+  })
+
+  (gates, tables)
 }
