@@ -99,7 +99,7 @@ A clause has either level bands, one limit or neighbor rules. An amount is a flo
 `N% of inflow` with an optional `+ N` or `- N`. Each season needs level bands that have no `when`.
 
 Whole numbers go up to 1,000,000, and levels to 10,000 m either side of the datum. A barrier is refused
-if one decision could need over 1 GiB, which takes flows or notches far beyond a real one's.
+if one decision could need over 1 GiB, which takes flows, notches or clauses far beyond a real one's.
 
 ## How it decides
 

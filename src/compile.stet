@@ -144,7 +144,7 @@ fn Draft.finish(take self) -> Terms {
   step_minutes = @step_minutes else fail overall("there's no line like 'step 15 minutes'")
   if @seasons.is_empty() { fail overall("there's no season") }
   if @gates.is_empty() { fail overall("there's no gate") }
-  if not fits_in_memory(@gates, @tables) {
+  if not fits_in_memory(@gates, @tables, @clauses.size) {
     fail overall("choosing among these gates' patterns could take over 1 GiB of memory")
   }
 

@@ -75,12 +75,22 @@ test "a capacity table has to be in order, and have no holes" {
   expect adding("capacity big by inflow") == "line 8: expected head or upstream, but found 'inflow'"
 }
 
+const refusal = "line 0: choosing among these gates' patterns could take over 1 GiB of memory"
+
 test "a barrier that could exhaust memory is refused" {
   count = each(10, 11)
   gates = List.filled_by(count, i => "gate G{i} capacity vast opens 1 closes 1").join("\n")
-  refusal = "line 0: choosing among these gates' patterns could take over 1 GiB of memory"
   expected = if count == 10 { "accepted" } else { refusal }
   expect adding("capacity vast by head\n  at 1 flows 1000000\n{gates}") == expected
+}
+
+test "so is one whose clauses could" {
+  // The search needs 920 MB, and the ranking 1.25 MB for each clause.
+  count = each(120, 121)
+  gates = List.filled_by(10, i => "gate G{i} capacity vast opens 1 closes 1").join("\n")
+  clauses = List.filled_by(count, i => "clause c{i}\n  priority {i + 10}\n  release 5").join("\n")
+  expected = if count == 120 { "accepted" } else { refusal }
+  expect adding("capacity vast by head\n  at 1 flows 1000000\n{gates}\n{clauses}") == expected
 }
 
 test "clauses are put in order of priority, which no two may share" {

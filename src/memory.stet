@@ -8,8 +8,9 @@ import ./gate { Gate }
 
 const max_bytes = 1 << 30
 
-pub fn fits_in_memory(gates: [Gate], tables: [Table]) -> Bool {
-  4 * most_search_entries(gates, tables) <= max_bytes
+pub fn fits_in_memory(gates: [Gate], tables: [Table], clause_count: Size) -> Bool {
+  search_bytes = 4 * most_search_entries(gates, tables)
+  search_bytes + most_ranking_bytes(gates, tables, clause_count) <= max_bytes
 }
 
 // The search for the gentlest pattern has at most an entry of 4 bytes for each notch in reach and
@@ -17,6 +18,13 @@ pub fn fits_in_memory(gates: [Gate], tables: [Table]) -> Bool {
 pub fn most_search_entries(gates: [Gate], tables: [Table]) -> i128 {
   notches = gates.sum(gate => min(gate.opens + gate.closes, gate.top_notch) + 1)
   i128(notches) * i128(most_releases(gates, tables))
+}
+
+// Before the first clause and after each one, the ranking keeps a bit for each release and a span
+// of 16 bytes for each gate.
+pub fn most_ranking_bytes(gates: [Gate], tables: [Table], clause_count: Size) -> i128 {
+  round_bytes = 8 * most_releases(gates, tables).ceil_div(64) + 16 * gates.size
+  i128(clause_count + 1) * i128(round_bytes)
 }
 
 fn most_releases(gates: [Gate], tables: [Table]) -> Int {

@@ -1,4 +1,6 @@
 import ./demand { ReleaseLimit }
+import ./memory { most_ranking_bytes }
+import ./rows { DrawnRow, Row, barrier_of }
 import ./water { Flow }
 
 const flows: List<Flow> = [0, 100, 200, 300, 400, 500]
@@ -44,4 +46,14 @@ test "a clause that made no difference isn't blamed" {
   (loose, tight) = (release(Span.at_most(900)), release(Span.at_most(200)))
   expect outcome([free(0)], [loose, tight, :nothing, loose, release(Span.at_least(400))]).1 == 1
   expect outcome([free(0)], [loose, release(Span.at_least(600))]) == ([5], none)
+}
+
+fn Patterns.bytes(self) -> Int { 16 * @rises.size + 8 * @releases.bits.size }
+
+test "a ranking keeps no more than was allowed for" (drawn: DrawnRow) {
+  demands = [release(Span.at_least(150)), within_a_notch(drawn.size), release(Span.at_most(300))]
+  ranking = Ranking.of(Row.of(drawn).choices(), demands)
+  bytes = ranking.reachable.bytes() + ranking.rounds.sum(round => round.patterns.bytes())
+  (gates, tables) = barrier_of(drawn)
+  expect bytes <= most_ranking_bytes(gates, tables, demands.size)
 }

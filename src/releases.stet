@@ -4,7 +4,7 @@ import ./choice { Choice, least_release }
 import ./span { Span }
 
 // Bit n is set if some pattern releases `least + n`.
-pub type Releases { least: Int, bits: List<u64> }
+pub type Releases { least: Int, pub readonly bits: List<u64> }
 
 pub fn Releases.of(gates: [Choice], rises: [Span]) -> Releases {
   words = gates.sum(gate => gate.swing()) / 64 + 1

@@ -135,8 +135,44 @@ static void test_threads_share_a_large_barrier(void) {
   floodgate_drop_Agreement(&agreement);
 }
 
+// Each gate passes up to 1,000,000 m3/s and may move to any notch, and no clause rules anything out.
+// So a decision needs all of the memory that such a barrier can.
+static floodgate_AgreementOrMistake vast_agreement(int gates, int notches, int clauses) {
+  char *source;
+  size_t size;
+  FILE *out = open_memstream(&source, &size);
+  fputs("barrier Vast\nstep 1 minute\nseason year from Jan 1\ncapacity vast by upstream\n at 0 flows", out);
+  for (int notch = 1; notch <= notches; notch++) fprintf(out, " %d", 1000000 * notch / notches);
+  for (int gate = 0; gate < gates; gate++) fprintf(out, "\ngate G%d capacity vast opens 999 closes 999", gate);
+  for (int i = 1; i <= clauses; i++) fprintf(out, "\nclause %d\n priority %d\n release 0\n tolerance 1000000", i, i);
+  fclose(out);
+
+  floodgate_AgreementOrMistake compiled = compile(source);
+  free(source);
+  return compiled;
+}
+
+static void expect_at_memory_limit(floodgate_AgreementOrMistake largest, floodgate_AgreementOrMistake larger,
+                                   size_t count) {
+  assert(largest.kind == floodgate_AgreementOrMistake_ok && larger.kind == floodgate_AgreementOrMistake_failed);
+  floodgate_GateState gates[] = {{.opening = 1}, {.opening = 0}};
+  floodgate_Reading reading = {.date = {1, 8}, .gates = {gates, count}};
+  floodgate_DecisionOrBadReading answer = floodgate_Agreement_decide(&largest.ok, &reading);
+  assert(answer.kind == floodgate_DecisionOrBadReading_ok);
+  assert(answer.ok.openings.data[0] == 1 && answer.ok.overridden.size == 0);
+  floodgate_drop_Decision(&answer.ok);
+  floodgate_drop_Agreement(&largest.ok);
+  floodgate_drop_Mistake(&larger.failed);
+}
+
+static void test_largest_barriers(void) {
+  expect_at_memory_limit(vast_agreement(1, 267, 1), vast_agreement(1, 268, 1), 1);
+  expect_at_memory_limit(vast_agreement(2, 1, 4165), vast_agreement(2, 1, 4166), 2);
+}
+
 int main(void) {
   test_mistake();
   test_decision();
   test_threads_share_a_large_barrier();
+  test_largest_barriers();
 }
