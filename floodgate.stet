@@ -3,6 +3,7 @@
 
 import ./src/compile { compile }
 import ./src/decision { BadReading, Decision, Reading, decide }
+import ./src/meaning { release_at }
 import ./src/syntax { Mistake }
 import ./src/terms { Terms }
 
@@ -43,6 +44,11 @@ export fn Agreement.decide(self, reading: Reading) -> Decision fails BadReading 
     every i, gate in reading.gates {
       if gate.is_broken { result.openings[i] == gate.opening }
     }
+  }
+
+  // The release is what the capacity tables give for the openings, and any gap is reported.
+  claim if succeeds {
+    result.release == release_at(@terms, reading, result.openings)
   }
 
   claim if succeeds { result.gap == result.release - result.target }

@@ -10,10 +10,13 @@ import ./water { Flow }
 pub type Choice {
   pub readonly opening: Int,
   pub readonly reach: Span,
-  flows: [Flow],  // There's one for each notch from 0 up, and none is less than the one before.
-}
+  pub readonly flows: [Flow],  // There's one for each notch from 0 up.
+} where 0 <= reach.low <= opening <= reach.high < flows.size
+  claim @flows.is_sorted()
 
 pub fn Choice.new(opening: Int, reach: Span, flows: [Flow]) -> Choice {
+  proved require flows.is_sorted()
+
   Choice { opening, reach, flows }
 }
 
@@ -24,3 +27,15 @@ pub fn Choice.extra_flow(self, notch: Int) -> Size { @flow(notch) - @flow(@reach
 pub fn Choice.swing(self) -> Size { @extra_flow(@reach.high) }
 
 pub fn least_release(gates: [Choice]) -> Int { gates.sum(gate => gate.flow(gate.reach.low)) }
+
+pub spec fn Choice.passes(self, notch: Int) -> Int { @flows.get(notch) else 0 }
+
+// What the gates pass between them at these openings.
+pub spec fn total_flow(gates: [Choice], openings: [Int]) -> Int {
+  range_list(0, gates.size).sum(i => gates[i].passes(openings.get(i) else 0))
+}
+
+pub spec fn is_in_reach(gates: [Choice], openings: [Int]) -> Bool {
+  openings.size == gates.size
+    and every i, gate in gates { gate.reach.low <= openings[i] <= gate.reach.high }
+}

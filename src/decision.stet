@@ -1,10 +1,11 @@
 // One step's decision: the target, the openings, and an account of what had to give way.
 
 import ./calendar { Date, season_on }
-import ./choice { Choice }
+import ./choice { Choice, is_in_reach, total_flow }
 import ./clause { Situation }
 import ./demand { Demand }
 import ./gate { GateState }
+import ./meaning { gate_passes, release_at }
 import ./priority { Ranking }
 import ./target { Target, follows_priority }
 import ./terms { Terms }
@@ -50,16 +51,23 @@ pub data Override {
 pub type Cause = clause(Size) | gates
 
 pub fn decide(terms: Terms, reading: Reading) -> Decision {
+  claim if succeeds {
+    result.release == release_at(terms, reading, result.openings)
+  }
+
   situation = check_reading(terms, reading)
   flows = terms.tables.map(table => table.flows(situation.water))
   gates = choices(terms, reading.gates, flows)
+  prove every i, gate in gates {
+    every notch: Int { gate.passes(notch) == gate_passes(terms, reading, i, notch) }
+  }
+
   resolve(gates, terms.clauses.map(clause => clause.demand(situation)))
 }
 
 fn resolve(gates: [Choice], demands: [Demand]) -> Decision {
-  claim result.openings.size == gates.size
-    and every i, gate in gates { gate.reach.has(result.openings[i]) }
-  claim result.release == range_list(0, gates.size).sum(i => gates[i].flow(result.openings[i]))
+  claim is_in_reach(gates, result.openings)
+  claim result.release == total_flow(gates, result.openings)
   claim result.gap == result.release - result.target
 
   claim follows_priority(demands, result.target, 0)
@@ -135,9 +143,16 @@ fn check_reading(terms: Terms, reading: Reading) -> Situation {
 }
 
 fn choices(terms: Terms, states: [GateState], table_flows: [List<Flow>?]) -> List<Choice> {
+  proved require every found in table_flows {
+    if found is some(flows) { flows.is_sorted() }
+  }
+
   claim if succeeds {
-    result.size == terms.gates.size
-      and every i, gate in terms.gates { result[i].reach == gate.reach(states[i]) }
+    result.size == terms.gates.size and every i, gate in terms.gates {
+      result[i].reach == gate.reach(states[i])
+        and table_flows[gate.table] is some(flows)
+        and result[i].flows == flows
+    }
   }
 
   var found = List<Choice>()
