@@ -29,6 +29,7 @@ pub fn Choice.swing(self) -> Size { @extra_flow(@reach.high) }
 pub fn least_release(gates: [Choice]) -> Int { gates.sum(gate => gate.flow(gate.reach.low)) }
 
 pub spec fn Choice.passes(self, notch: Int) -> Int { @flows.get(notch) else 0 }
+pub spec fn Choice.extra(self, notch: Int) -> Int { @passes(notch) - @passes(@reach.low) }
 
 // What the gates pass between them at these openings.
 pub spec fn total_flow(gates: [Choice], openings: [Int]) -> Int {
@@ -36,6 +37,5 @@ pub spec fn total_flow(gates: [Choice], openings: [Int]) -> Int {
 }
 
 pub spec fn is_in_reach(gates: [Choice], openings: [Int]) -> Bool {
-  openings.size == gates.size
-    and every i, gate in gates { gate.reach.low <= openings[i] <= gate.reach.high }
+  openings.size == gates.size and every i, gate in gates { gate.reach.holds(openings[i]) }
 }

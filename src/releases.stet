@@ -2,27 +2,43 @@
 
 import ./choice { Choice, least_release }
 import ./span { Span }
+import ./totals { can_release, can_total, last_reach, least_flow, release_is_total, swing_of }
 
 // Bit n is set if some pattern releases `least + n`.
 pub type Releases { least: Int, pub readonly bits: List<u64> }
 
+pub spec fn Releases.has(self, flow: Int) -> Bool { is_set(@bits, flow - @least) }
+
 pub fn Releases.of(gates: [Choice], rises: [Span]) -> Releases {
+  require rises.size == gates.size
+  claim every flow: Int { result.has(flow) == can_release(gates, rises, flow) }
+
   words = gates.sum(gate => gate.swing()) / 64 + 1
+  prove swing_of(gates, gates.size) < words * 64
 
   // There's a row of bits for each notch of the latest gate, with the totals of the gates so far.
   // The row of gates starts at the bank, which has one notch and passes nothing.
   var notches = Span.around(0, 0), rows = List.filled(words, u64(0)), next = List<u64>()
   rows[0] = 1
   for i, gate in gates {
+    invariant notches == last_reach(gates, i) and rows.size == notches.count() * words
+    invariant every notch in notches.low..=notches.high {
+      has_totals(row_of(rows, notch - notches.low, words), gates, rises, i, notch)
+    }
+
     next.clear()
     next.grow_to(gate.reach.count() * words, 0)
-    for notch in gate.reach.low..=gate.reach.high {
-      to = (notch - gate.reach.low) * words
-      for before in notches.low..=notches.high {
-        if not rises[i].has(notch - before) { continue }
-        from = (before - notches.low) * words
-        add_shifted(edit next[to..to + words], rows[from..from + words], gate.extra_flow(notch))
+    for notch in gate.reach.low..gate.reach.high + 1 {
+      invariant next.size == gate.reach.count() * words
+      invariant every done in gate.reach.low..notch {
+        has_totals(row_of(next, done - gate.reach.low, words), gates, rises, i + 1, done)
       }
+
+      invariant every k in (notch - gate.reach.low) * words..next.size { next[k] == 0 }
+
+      to = (notch - gate.reach.low) * words
+      fill_row(edit next[to..to + words], rows, notches, rises[i], notch, gate.extra_flow(notch))
+      prove has_totals(next[to..to + words], gates, rises, i + 1, notch)
     }
 
     swap(edit rows, edit next)
@@ -30,26 +46,92 @@ pub fn Releases.of(gates: [Choice], rises: [Span]) -> Releases {
   }
 
   var bits = List.filled(words, u64(0))
-  for row in rows.chunks(words) { add_shifted(edit bits, row, 0) }
-  Releases { least: least_release(gates), bits }
+  for row in 0..notches.count() {
+    invariant bits.size == words
+    invariant every total in 0..words * 64 {
+      is_set(bits, total) == any notch in notches.low..notches.low + row {
+        can_total(gates, rises, gates.size, notch, total)
+      }
+    }
+
+    add_shifted(edit bits, rows[row * words..row * words + words], 0)
+  }
+
+  releases = Releases { least: least_release(gates), bits }
+  prove releases.least == least_flow(gates, gates.size)
+  prove every flow: Int { releases.has(flow) == can_release(gates, rises, flow) } by {
+    release_is_total(gates, rises, flow)
+  }
+
+  releases
+}
+
+// Adds a gate's extra flow to the totals of each notch that the gate before it may be at.
+inline fn fill_row(
+  edit row: [u64],
+  rows: [u64],
+  notches: Span,
+  rise: Span,
+  notch: Int,
+  extra: Size,
+) {
+  proved require rows.size == notches.count() * row.size, every word in row { word == 0 }
+  claim every total in 0..row.size * 64 {
+    is_set(row, total) == any before in notches.low..=notches.high {
+      rise.holds(notch - before)
+        and is_set(row_of(rows, before - notches.low, row.size), total - extra)
+    }
+  }
+
+  for before in notches.low..notches.high + 1 {
+    invariant every total in 0..row.size * 64 {
+      is_set(row, total) == any done in notches.low..before {
+        rise.holds(notch - done)
+          and is_set(row_of(rows, done - notches.low, row.size), total - extra)
+      }
+    }
+
+    if not rise.has(notch - before) { continue }
+    from = (before - notches.low) * row.size
+    add_shifted(edit row, rows[from..from + row.size], extra)
+  }
 }
 
 // Sets bit `n + shift` of `into` for each bit n that's set in `from`.
 fn add_shifted(edit into: [u64], from: [u64], shift: Size) {
   require into.size == from.size
+  claim every n in 0..into.size * 64 {
+    is_set(into, n) == (is_set(old into, n) or is_set(from, n - shift))
+  }
 
   (words, bits) = (shift / 64, shift % 64)
   var carry: u64 = 0
   for i in words..into.size {
+    invariant carry == if i == words { 0 } else { (from[i - words - 1] >> 1) >> (63 - bits) }
+    invariant every k in i..into.size { into[k] == (old into)[k] }
+    invariant every n in 0..min(i, into.size) * 64 {
+      is_set(into, n) == (is_set(old into, n) or is_set(from, n - shift))
+    }
+
     word = from[i - words]
+    proof shifted_word(into[i], word, if i == words { 0 } else { from[i - words - 1] }, bits)
     into[i] |= (word <<% bits) | carry
     carry = (word >> 1) >> (63 - bits)  // One shift couldn't go all 64 places.
   }
 }
 
 pub fn Releases.lowest_in(self, span: Span) -> Int? {
+  claim if result is some(found) { span.holds(found) and @has(found) }
+  claim every flow: Int {
+    if span.holds(flow) and @has(flow) { result is some(found) and found <= flow }
+  }
+
   var at = max(span.low - @least, 0)
   while at < @bits.size * 64 {
+    invariant at >= max(span.low - @least, 0)
+    invariant every n in span.low - @least..at { not is_set(@bits, n) }
+
+    proof lowest_bit(@bits[at / 64], at % 64)
     rest = @bits[at / 64] >> (at % 64)
     if rest != 0 {
       found = @least + at + rest.trailing_zeros()
@@ -63,8 +145,17 @@ pub fn Releases.lowest_in(self, span: Span) -> Int? {
 }
 
 pub fn Releases.highest_in(self, span: Span) -> Int? {
+  claim if result is some(found) { span.holds(found) and @has(found) }
+  claim every flow: Int {
+    if span.holds(flow) and @has(flow) { result is some(found) and found >= flow }
+  }
+
   var at = min(span.high - @least, @bits.size * 64 - 1)
   while at >= 0 {
+    invariant at <= min(span.high - @least, @bits.size * 64 - 1)
+    invariant every n in at + 1..span.high - @least + 1 { not is_set(@bits, n) }
+
+    proof highest_bit(@bits[at / 64], at % 64)
     rest = @bits[at / 64] <<% (63 - at % 64)
     if rest != 0 {
       found = @least + at - rest.leading_zeros()
@@ -75,4 +166,51 @@ pub fn Releases.highest_in(self, span: Span) -> Int? {
   }
 
   none
+}
+
+spec fn is_set(bits: [u64], n: Int) -> Bool {
+  0 <= n < bits.size * 64 and has_bit(bits[n / 64], n % 64)
+}
+
+spec fn row_of(rows: [u64], row: Int, words: Int) -> [u64] {
+  if 0 <= row * words <= row * words + words <= rows.size {
+    rows[row * words..row * words + words]
+  } else {
+    []
+  }
+}
+
+spec fn has_totals(row: [u64], gates: [Choice], rises: [Span], count: Int, notch: Int) -> Bool {
+  every total in 0..row.size * 64 {
+    is_set(row, total) == can_total(gates, rises, count, notch, total)
+  }
+}
+
+proof fn shifted_word(into: u64, word: u64, lower: u64, bits: Int) {
+  require 0 <= bits < 64
+  claim every k in 0..64 {
+    has_bit(into | ((word <<% bits) | ((lower >> 1) >> (63 - bits))), k)
+      == (has_bit(into, k)
+        or if k >= bits { has_bit(word, k - bits) } else { has_bit(lower, k - bits + 64) })
+  } by bits
+}
+
+proof fn lowest_bit(word: u64, from: Int) {
+  require 0 <= from < 64
+
+  spec rest = word >> from
+  claim if rest != 0 { has_bit(word, from + rest.trailing_zeros()) } by bits
+  claim every k in 0..64 {
+    if k >= from and has_bit(word, k) { rest != 0 and from + rest.trailing_zeros() <= k }
+  } by bits
+}
+
+proof fn highest_bit(word: u64, from: Int) {
+  require 0 <= from < 64
+
+  spec rest = word <<% (63 - from)
+  claim if rest != 0 { has_bit(word, from - rest.leading_zeros()) } by bits
+  claim every k in 0..64 {
+    if k <= from and has_bit(word, k) { rest != 0 and from - rest.leading_zeros() >= k }
+  } by bits
 }

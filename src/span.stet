@@ -18,6 +18,9 @@ pub fn Span.around(middle: Int, radius: Int) -> Span {
 pub fn Span.count(self) -> Int { @high - @low + 1 }
 pub fn Span.has(self, number: Int) -> Bool { @low <= number <= @high }
 
+// The same as `has`, for claims, whose numbers have no limit.
+pub spec fn Span.holds(self, number: Int) -> Bool { @low <= number <= @high }
+
 // Returns how far outside the span a number is.
 pub fn Span.miss(self, number: Int) -> Int {
   claim result >= 0 and (result == 0) == @has(number)
