@@ -2,7 +2,9 @@
 
 import ./choice { Choice, least_release }
 import ./span { Span }
-import ./totals { can_release, can_total, last_reach, least_flow, release_is_total, swing_of }
+import ./totals {
+  can_release, can_total, last_reach, least_flow, release_is_total, row_of, swing_of,
+}
 
 // Bit n is set if some pattern releases `least + n`.
 pub type Releases { least: Int, pub readonly bits: List<u64> }
@@ -170,14 +172,6 @@ pub fn Releases.highest_in(self, span: Span) -> Int? {
 
 spec fn is_set(bits: [u64], n: Int) -> Bool {
   0 <= n < bits.size * 64 and has_bit(bits[n / 64], n % 64)
-}
-
-spec fn row_of(rows: [u64], row: Int, words: Int) -> [u64] {
-  if 0 <= row * words <= row * words + words <= rows.size {
-    rows[row * words..row * words + words]
-  } else {
-    []
-  }
 }
 
 spec fn has_totals(row: [u64], gates: [Choice], rises: [Span], count: Int, notch: Int) -> Bool {

@@ -128,3 +128,9 @@ pub proof fn release_is_total(gates: [Choice], rises: [Span], flow: Int) {
     prove is_permitted(gates, rises, found) and total_flow(gates, found) == flow
   }
 }
+
+// Both searches keep a table as one list, a row after a row.
+pub spec fn row_of<T: Exact>(table: [T], row: Int, width: Int) -> [T] {
+  start = row * width
+  if 0 <= start <= start + width <= table.size { table[start..start + width] } else { [] }
+}
