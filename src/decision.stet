@@ -3,7 +3,7 @@
 import ./calendar { Date, season_on }
 import ./choice { Choice, is_in_reach, total_flow }
 import ./clause { Situation }
-import ./demand { Demand }
+import ./demand { Demand, beats }
 import ./gate { GateState }
 import ./meaning { gate_passes, release_at }
 import ./priority { Ranking }
@@ -72,6 +72,13 @@ fn resolve(gates: [Choice], demands: [Demand]) -> Decision {
 
   claim follows_priority(demands, result.target, 0)
 
+  // Any pattern in reach that's better for a clause is worse for a higher one.
+  claim every other: List<Int> {
+    if is_in_reach(gates, other) {
+      beats(demands, demands.size, result.openings, result.release, other, total_flow(gates, other))
+    }
+  }
+
   // The governing clause is in force, and the target keeps it.
   claim demands[result.governing] is :release(limit) and limit.allowed.has(result.target)
 
@@ -91,6 +98,8 @@ fn resolve(gates: [Choice], demands: [Demand]) -> Decision {
   openings = ranking.best_pattern(gates, target.flow)
   var release = 0
   for i, gate in gates { release += gate.flow(openings[i]) }
+
+  prove release == total_flow(gates, openings)
 
   var overridden = List<Override>()
   for clause, demand in demands {

@@ -23,6 +23,7 @@ pub fn PairLimit.miss(self, openings: [Int]) -> Int {
 // that's the worst pair's miss.
 pub fn Demand.miss(self, openings: [Int], release: Int) -> Int {
   claim result >= 0 and (result == 0) == (@allows_flow(release) and @allows_pattern(openings))
+  claim result == @missed_by(openings, release)
 
   match self {
     :nothing => 0
@@ -40,5 +41,66 @@ pub spec fn Demand.allows_pattern(self, openings: [Int]) -> Bool {
   every limit in limits {
     limit.left + 1 < openings.size
       and limit.rise.low <= openings[limit.left + 1] - openings[limit.left] <= limit.rise.high
+  }
+}
+
+pub spec fn PairLimit.missed_by(self, openings: [Int]) -> Int {
+  @rise.distance((openings.get(@left + 1) else 0) - (openings.get(@left) else 0))
+}
+
+pub spec fn worst_miss(limits: [PairLimit], openings: [Int]) -> Int {
+  claim result >= 0 and every limit in limits { limit.missed_by(openings) <= result }
+  claim result == 0 or any limit in limits { limit.missed_by(openings) == result }
+
+  last = limits.last() else return 0
+  max(worst_miss(limits[..limits.size - 1], openings), last.missed_by(openings))
+}
+
+pub spec fn Demand.missed_by(self, openings: [Int], release: Int) -> Int {
+  match self {
+    :nothing => 0
+    :release(limit) => limit.allowed.distance(release)
+    :pattern(limits) => worst_miss(limits, openings)
+  }
+}
+
+// The clause is better off with `these` openings than with `those`. If they tie on the worst pair
+// of neighbors, the first pair on which they differ decides.
+pub spec fn Demand.prefers(
+  self,
+  these: [Int],
+  this_release: Int,
+  those: [Int],
+  that_release: Int,
+) -> Bool {
+  opaque
+
+  (this_miss, that_miss) = (@missed_by(these, this_release), @missed_by(those, that_release))
+  if this_miss != that_miss { return this_miss < that_miss }
+  :pattern(limits) = self else return false
+  any i, limit in limits {
+    limit.missed_by(these) < limit.missed_by(those)
+      and every j in 0..i { limits[j].missed_by(these) == limits[j].missed_by(those) }
+  }
+}
+
+// Of the first `count` clauses, any that would be better off with the other openings has one above
+// it that would be worse off.
+pub spec fn beats(
+  demands: [Demand],
+  count: Int,
+  chosen: [Int],
+  release: Int,
+  other: [Int],
+  other_release: Int,
+) -> Bool {
+  require 0 <= count <= demands.size
+
+  every clause in 0..count {
+    if demands[clause].prefers(other, other_release, chosen, release) {
+      any higher in 0..clause {
+        demands[higher].prefers(chosen, release, other, other_release)
+      }
+    }
   }
 }

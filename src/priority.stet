@@ -1,11 +1,14 @@
 // Applies the clauses to the patterns that the gates can reach, from the highest priority down.
 // Each clause keeps the patterns that miss it least, so it can never cost a higher one anything.
 
-import ./choice { Choice }
-import ./demand { Demand, PairLimit }
+part priority_proof
+
+import ./choice { Choice, is_in_reach, total_flow }
+import ./demand { Demand, PairLimit, beats, worst_miss }
 import ./gentlest { gentlest_pattern }
 import ./releases { Releases }
 import ./span { Span, everything }
+import ./totals { can_release, is_permitted, last_notch }
 
 // The patterns that keep `rises` and release a flow in `window`. There's always at least one.
 // `releases` is for all the patterns that keep `rises`.
@@ -17,12 +20,31 @@ type Round { clause: Size, patterns: Patterns, misses: List<Int> }
 pub type Ranking { reachable: Patterns, rounds: List<Round> }
 
 pub fn Ranking.of(gates: [Choice], demands: [Demand]) -> Ranking {
+  require gates.size <= 1 << 26
+  claim result.is_for(gates)
+    and result.before(result.rounds.size).are_best(gates, demands, demands.size)
+
   rises = List.filled(gates.size, everything)
   releases = Releases.of(gates, rises)
   var ranking = Ranking { reachable: Patterns { rises, window: everything, releases }, rounds: [] }
+  prove every openings: List<Int> {
+    if is_in_reach(gates, openings) { ranking.reachable.has(gates, openings) }
+  } by {
+    prove 0 <= total_flow(gates, openings) <= gates.size * 1_000_000
+  }
+
   for clause, demand in demands {
-    if demand is :nothing { continue }
+    invariant ranking.is_for(gates)
+    invariant ranking.before(ranking.rounds.size).are_best(gates, demands, clause)
+
+    spec left = ranking.before(ranking.rounds.size)
+    if demand is :nothing {
+      proof nothing_keeps_best(left, gates, demands, clause)
+      continue
+    }
+
     (patterns, misses) = ranking.before(ranking.rounds.size).best_for(demand, gates)
+    proof narrowing_keeps_best(left, patterns, gates, demands, clause)
     ranking.rounds.push(Round { clause, patterns, misses })
   }
 
@@ -30,6 +52,9 @@ pub fn Ranking.of(gates: [Choice], demands: [Demand]) -> Ranking {
 }
 
 pub fn Ranking.best_pattern(self, gates: [Choice], target: Int) -> List<Int> {
+  proved require @is_for(gates)
+  claim @before(@rounds.size).has(gates, result)
+
   left = @before(@rounds.size)
   gentlest_pattern(gates, left.rises, left.window, target)
 }
@@ -37,6 +62,8 @@ pub fn Ranking.best_pattern(self, gates: [Choice], target: Int) -> List<Int> {
 // Returns the last of the higher clauses that made this one's miss larger. That's none if the gates
 // couldn't have done better with no other clause at all.
 pub fn Ranking.overrider(self, clause: Size, gates: [Choice], demand: Demand) -> Size? {
+  proved require @is_for(gates)
+
   own = try @rounds.first_where(round => round.clause == clause)
   for i, round in reverse @rounds {
     if round.clause < clause and @before(i).best_for(demand, gates).1 != own.misses {
@@ -52,14 +79,32 @@ fn Ranking.before(self, round: Size) -> read Patterns {
 }
 
 fn Patterns.best_for(self, demand: Demand, gates: [Choice]) -> (Patterns, List<Int>) {
+  proved require @is_for(gates)
+  claim result.0.is_for(gates) and @narrows_to(result.0, demand, gates)
+
   match demand {
     :nothing => (self, [])
-    :release(limit) => @best_for_release(limit.allowed)
-    :pattern(limits) => @best_for_neighbors(limits, gates)
+    :release(limit) => {
+      (best, miss) = @best_for_release(limit.allowed)
+      proof nearest_are_best(self, best, miss, demand, gates)
+      (best, [miss])
+    }
+    :pattern(limits) => {
+      (best, misses) = @best_for_neighbors(limits, gates)
+      prove every worst: Int {
+        if @cannot_better(limits, misses, worst, gates) { @narrows_to(best, demand, gates) }
+      } by {
+        closest_are_best(self, best, misses, worst, demand, limits, gates)
+      }
+
+      (best, misses)
+    }
   }
 }
 
-fn Patterns.best_for_release(self, allowed: Span) -> (Patterns, List<Int>) {
+fn Patterns.best_for_release(self, allowed: Span) -> (Patterns, Int) {
+  claim @narrows_to_nearest(result.0, allowed, result.1)
+
   // The nearest release is the first on one side or the other of any point of `allowed`.
   point = allowed.low.clamp(@window.low, @window.high)
   below = @releases.highest_in(Span { low: @window.low, high: point })
@@ -71,7 +116,7 @@ fn Patterns.best_for_release(self, allowed: Span) -> (Patterns, List<Int>) {
   }
 
   window = @window.overlap(allowed.widened(miss)) else panic("the nearest release is in both")
-  (Patterns { ..self, window }, [miss])
+  (Patterns { ..self, window }, miss)
 }
 
 // Makes the worst pair's miss as small as it can be, and then each pair's in turn. Without that
@@ -81,32 +126,64 @@ fn Patterns.best_for_neighbors(
   limits: [PairLimit],
   gates: [Choice],
 ) -> (Patterns, List<Int>) {
+  proved require @is_for(gates)
+  claim result.0.is_for(gates) and @narrows_to_within(result.0, limits, result.1, gates)
+  claim any worst: Int { @cannot_better(limits, result.1, worst, gates) }
+
   var misses = List.filled(limits.size, 0)
-  if @keeping(limits, misses, gates) is some(patterns) { return (patterns, misses) }
+  if @keeping(limits, misses, gates) is some(patterns) {
+    prove @cannot_better(limits, misses, 0, gates)
+    return (patterns, misses)
+  }
 
   // Equal openings keep every rule, so no pair can miss by more than the highest notch in reach.
   highest = gates.map(gate => gate.reach.high).max() else panic("a barrier has a gate")
-  worst = least_where(
-    highest,
-    miss => @keeping(limits, List.filled(limits.size, miss), gates) is not none,
-  )
-  misses.fill(worst)
-  for i in 0..limits.size {
-    misses[i] = least_where(worst, miss => {
-      var tighter = copy misses
-      tighter[i] = miss
-      @keeping(limits, tighter, gates) is not none
-    })
+  worst = @least_miss(limits, misses, Span { low: 0, high: limits.size - 1 }, highest, gates)
+  prove every openings: List<Int> {
+    if @has(gates, openings) { worst_miss(limits, openings) >= worst }
   }
 
+  misses.fill(worst)
+  for i in 0..limits.size {
+    invariant misses.size == limits.size
+    invariant every j, miss in misses {
+      0 <= miss <= worst and if j >= i { miss == worst }
+    }
+
+    invariant every openings: List<Int> {
+      if @has(gates, openings) and worst_miss(limits, openings) <= worst {
+        is_no_closer(limits, misses, i, openings)
+      }
+    }
+
+    misses[i] = @least_miss(limits, misses, Span.around(i, 0), worst, gates)
+  }
+
+  prove @cannot_better(limits, misses, worst, gates)
   (@keeping(limits, misses, gates) else panic("each miss was found to be possible"), misses)
 }
 
 // Returns the patterns that miss each limit by no more than its entry in `misses`, if there are
 // any.
 fn Patterns.keeping(self, limits: [PairLimit], misses: [Int], gates: [Choice]) -> Patterns? {
+  proved require misses.size == limits.size, every miss in misses { miss >= 0 }
+  proved require @is_for(gates)
+  claim if result is some(kept) {
+    kept.is_for(gates) and @narrows_to_within(kept, limits, misses, gates)
+  }
+
+  claim (result is not none) == any openings: List<Int> {
+    @has(gates, openings) and is_within(limits, misses, limits.size, openings)
+  }
+
   var rises = @rises
   for i, limit in limits {
+    invariant rises.size == gates.size
+    invariant every openings: List<Int> {
+      is_permitted(gates, rises, openings)
+        == (is_permitted(gates, @rises, openings) and is_within(limits, misses, i, openings))
+    }
+
     rises[limit.left + 1] = try rises[limit.left + 1].overlap(limit.rise.widened(misses[i]))
   }
 
@@ -115,15 +192,53 @@ fn Patterns.keeping(self, limits: [PairLimit], misses: [Int], gates: [Choice]) -
   Patterns { rises, window: @window, releases }
 }
 
-// Returns the least number from 0 to `most` that's enough. `most` is known to be.
-fn least_where(most: Int, is_enough: fn(Int) -> Bool) -> Int {
-  if is_enough(0) { return 0 }  // This is by far the most common answer.
+// Returns the least miss that the limits in `pairs` can all be held to, while the others keep their
+// entries in `misses`. `most` is known to be possible.
+fn Patterns.least_miss(
+  self,
+  limits: [PairLimit],
+  misses: [Int],
+  pairs: Span,
+  most: Int,
+  gates: [Choice],
+) -> Int {
+  proved require @is_for(gates), most >= 0, 0 <= pairs.low, pairs.high < limits.size
+  proved require misses.size == limits.size, every miss in misses { miss >= 0 }
+  claim 0 <= result <= most
+  claim result == 0 or not @could_hold(limits, misses, pairs, result - 1, gates)
+  claim result == most or @could_hold(limits, misses, pairs, result, gates)
+
+  if @can_hold(limits, misses, pairs, 0, gates) { return 0 }  // This is by far the most common.
 
   var too_little = 0, enough = most
   while enough - too_little > 1 {
+    invariant 0 <= too_little <= enough <= most and (enough == 0 or too_little < enough)
+    invariant not @could_hold(limits, misses, pairs, too_little, gates)
+    invariant enough == most or @could_hold(limits, misses, pairs, enough, gates)
+
     middle = (too_little + enough) / 2
-    if is_enough(middle) { enough = middle } else { too_little = middle }
+    if @can_hold(limits, misses, pairs, middle, gates) {
+      enough = middle
+    } else {
+      too_little = middle
+    }
   }
 
   enough
+}
+
+fn Patterns.can_hold(
+  self,
+  limits: [PairLimit],
+  misses: [Int],
+  pairs: Span,
+  miss: Int,
+  gates: [Choice],
+) -> Bool {
+  proved require @is_for(gates), miss >= 0, 0 <= pairs.low, pairs.high < limits.size
+  proved require misses.size == limits.size, every other in misses { other >= 0 }
+  claim result == @could_hold(limits, misses, pairs, miss, gates)
+
+  tighter = List.filled_by(misses.size, i => if pairs.has(i) { miss } else { misses[i] })
+  @keeping(limits, tighter, gates) is not none
 }

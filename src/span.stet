@@ -24,9 +24,12 @@ pub spec fn Span.holds(self, number: Int) -> Bool { @low <= number <= @high }
 // Returns how far outside the span a number is.
 pub fn Span.miss(self, number: Int) -> Int {
   claim result >= 0 and (result == 0) == @has(number)
+  claim result == @distance(number)
 
   if number < @low { @low - number } else if number > @high { number - @high } else { 0 }
 }
+
+pub spec fn Span.distance(self, number: Int) -> Int { max(max(@low - number, number - @high), 0) }
 
 pub fn Span.widened(self, slack: Int) -> Span { Span { low: @low - slack, high: @high + slack } }
 
