@@ -3,8 +3,10 @@
 
 import ./src/compile { compile }
 import ./src/decision { BadReading, Decision, Reading, decide }
-import ./src/meaning { release_at }
+import ./src/demand { beats }
+import ./src/meaning { can_move_to, demands_at, has_notch, is_on_table, is_possible, release_at }
 import ./src/syntax { Mistake }
+import ./src/target { follows_priority }
 import ./src/terms { Terms }
 
 // A compiled agreement. It never changes, so several threads may use it at once.
@@ -30,6 +32,13 @@ export fn Agreement.compile(source: [u8]) -> Agreement fails Mistake {
 
 // Decides one step. The answer depends only on the agreement and the reading.
 export fn Agreement.decide(self, reading: Reading) -> Decision fails BadReading {
+  spec demands = demands_at(@terms, reading)
+
+  // Just the impossible readings are refused, and a gate that's named is at fault.
+  claim succeeds == is_possible(@terms, reading)
+  claim if fails :no_such_notch(gate) { not has_notch(@terms, reading, gate) }
+  claim if fails :outside_capacity_table(gate) { not is_on_table(@terms, reading, gate) }
+
   // Every opening is a notch that the gate has, and no gate moves faster than allowed.
   claim if succeeds {
     result.openings.size == @terms.gates.size == reading.gates.size
@@ -52,6 +61,30 @@ export fn Agreement.decide(self, reading: Reading) -> Decision fails BadReading 
   }
 
   claim if succeeds { result.gap == result.release - result.target }
+
+  // The target breaks a clause only if moving toward it would cost a higher one.
+  claim if succeeds { follows_priority(demands, result.target, 0) }
+
+  // Any other openings in reach that are better for a clause are worse for a higher one.
+  claim if succeeds {
+    every other: List<Int> {
+      if can_move_to(@terms, reading, other) {
+        beats(
+          demands,
+          demands.size,
+          result.openings,
+          result.release,
+          other,
+          release_at(@terms, reading, other),
+        )
+      }
+    }
+  }
+
+  // The clause that governed is named, and so is each one that gave way.
+  claim if succeeds {
+    result.names_governing(demands) and result.names_overridden(demands)
+  }
 
   decide(@terms, reading)
 }

@@ -3,7 +3,7 @@
 import ./demand { Demand, PairLimit, ReleaseLimit }
 import ./gate { GateState }
 import ./span { Span }
-import ./water { Flow, Gauge, Level, Water }
+import ./water { Flow, Gauge, Level, Water, max_flow }
 
 // Priority 1 is the highest. A clause is in force in its seasons, while all its conditions hold.
 pub data Clause {
@@ -28,6 +28,7 @@ pub data Band { from: Level, amount: Amount }
 
 // A release, as a share of the inflow plus a fixed flow, which may be negative.
 pub data Amount { percent: Int = 0, fixed: Int = 0 }
+  where 0 <= percent <= max_flow, -max_flow <= fixed <= max_flow
 
 pub data NeighborRule { limit: PairLimit, unless_broken: Bool }
 
@@ -44,7 +45,7 @@ pub fn Clause.demand(self, situation: Situation) -> Demand {
     }
     :at_least(amount) => :release(ReleaseLimit { allowed: Span.at_least(amount.flow(water)) })
     :at_most(amount) => :release(ReleaseLimit { allowed: Span.at_most(amount.flow(water)) })
-    :neighbors(rules) => :pattern(rules.filter_map(rule => rule.limit_on(situation.gates)))
+    :neighbors(rules) => :pattern(limits_on(rules, situation.gates))
   }
 }
 
@@ -63,13 +64,45 @@ fn Clause.is_in_force(self, situation: Situation) -> Bool {
 }
 
 fn Bands.amount_at(self, upstream: Level) -> Amount {
+  claim result == @band_at(upstream)
+
   @higher.last_where(band => band.from <= upstream)?.amount else @lowest
 }
 
 // A barrier can't pump, so "inflow - 300" asks for nothing when the inflow is under 300.
-fn Amount.flow(self, water: Water) -> Int { max((water.inflow * @percent + 50) / 100 + @fixed, 0) }
+fn Amount.flow(self, water: Water) -> Int {
+  claim result == @comes_to(water.inflow)
+
+  max((water.inflow * @percent + 50) / 100 + @fixed, 0)
+}
+
+fn limits_on(rules: [NeighborRule], gates: [GateState]) -> List<PairLimit> {
+  claim result == rules.filter(rule => not rule.is_let_off(gates)).map(rule => rule.limit)
+
+  rules.filter_map(rule => rule.limit_on(gates))
+}
 
 fn NeighborRule.limit_on(self, gates: [GateState]) -> PairLimit? {
+  claim result == if @is_let_off(gates) { none } else { some(@limit) }
+
   has_broken_gate = gates[@limit.left].is_broken or gates[@limit.left + 1].is_broken
   if @unless_broken and has_broken_gate { none } else { @limit }
+}
+
+// The band below the first one that starts above the water.
+pub spec fn Bands.band_at(self, upstream: Int) -> Amount {
+  above = @higher.find_where(band => band.from > upstream) else @higher.size
+  @higher.get(above - 1)?.amount else @lowest
+}
+
+pub spec fn Amount.comes_to(self, inflow: Int) -> Int {
+  hundredths = inflow * @percent
+  share = hundredths / 100 + if hundredths % 100 >= 50 { 1 } else { 0 }
+  max(share + @fixed, 0)
+}
+
+pub spec fn NeighborRule.is_let_off(self, gates: [GateState]) -> Bool {
+  @unless_broken and any i, gate in gates {
+    gate.is_broken and (i == @limit.left or i == @limit.left + 1)
+  }
 }

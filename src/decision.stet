@@ -5,7 +5,10 @@ import ./choice { Choice, is_in_reach, total_flow }
 import ./clause { Situation }
 import ./demand { Demand, beats }
 import ./gate { GateState }
-import ./meaning { gate_passes, release_at }
+import ./meaning {
+  can_move_to, demand_is_meant, is_sound, demands_at, describes, gate_passes, has_notch,
+  is_on_table, is_possible, release_at,
+}
 import ./priority { Ranking }
 import ./target { Target, follows_priority }
 import ./terms { Terms }
@@ -50,47 +53,72 @@ pub data Override {
 // A clause gives way to a higher clause, or to the gates' speed, capacity, notches or faults.
 pub type Cause = clause(Size) | gates
 
+// Agreement.decide has the same claims, and puts them into words.
 pub fn decide(terms: Terms, reading: Reading) -> Decision {
+  spec asked = demands_at(terms, reading)
+
+  claim succeeds == is_possible(terms, reading)
+  claim if fails BadReading.no_such_notch(gate) { not has_notch(terms, reading, gate) }
+  claim if fails BadReading.outside_capacity_table(gate) { not is_on_table(terms, reading, gate) }
   claim if succeeds {
-    result.release == release_at(terms, reading, result.openings)
+    can_move_to(terms, reading, result.openings)
+      and result.release == release_at(terms, reading, result.openings)
+      and result.gap == result.release - result.target
+      and follows_priority(asked, result.target, 0)
+      and result.names_governing(asked)
+      and result.names_overridden(asked)
+  }
+
+  claim if succeeds {
+    every other: List<Int> {
+      if can_move_to(terms, reading, other) {
+        beats(
+          asked,
+          asked.size,
+          result.openings,
+          result.release,
+          other,
+          release_at(terms, reading, other),
+        )
+      }
+    }
   }
 
   situation = check_reading(terms, reading)
   flows = terms.tables.map(table => table.flows(situation.water))
+  prove every i, gate in terms.gates {
+    (flows[gate.table] is not none) == is_on_table(terms, reading, i)
+  }
+
   gates = choices(terms, reading.gates, flows)
   prove every i, gate in gates {
     every notch: Int { gate.passes(notch) == gate_passes(terms, reading, i, notch) }
   }
 
-  resolve(gates, terms.clauses.map(clause => clause.demand(situation)))
+  prove every openings: List<Int> {
+    is_in_reach(gates, openings) == can_move_to(terms, reading, openings)
+      and total_flow(gates, openings) == release_at(terms, reading, openings)
+  }
+
+  demands = terms.clauses.map(clause => clause.demand(situation))
+  prove every i, clause in terms.clauses { demands[i] == asked[i] } by {
+    demand_is_meant(terms, reading, situation, clause)
+  }
+
+  prove demands == asked
+  resolve(gates, demands)
 }
 
 fn resolve(gates: [Choice], demands: [Demand]) -> Decision {
   claim is_in_reach(gates, result.openings)
   claim result.release == total_flow(gates, result.openings)
   claim result.gap == result.release - result.target
-
   claim follows_priority(demands, result.target, 0)
-
-  // Any pattern in reach that's better for a clause is worse for a higher one.
+  claim result.names_governing(demands) and result.names_overridden(demands)
   claim every other: List<Int> {
     if is_in_reach(gates, other) {
       beats(demands, demands.size, result.openings, result.release, other, total_flow(gates, other))
     }
-  }
-
-  // The governing clause is in force, and the target keeps it.
-  claim demands[result.governing] is :release(limit) and limit.allowed.has(result.target)
-
-  // A clause is named exactly when the target or the openings break it.
-  claim every clause, demand in demands {
-    result.overridden.any(override => override.clause == clause)
-      == gives_way(demand, result.target, result.openings, result.release)
-  }
-
-  // No clause is said to give way to a lower one.
-  claim every override in result.overridden {
-    if override.by is :clause(winner) { winner < override.clause }
   }
 
   target = Target.settle(demands)
@@ -107,6 +135,7 @@ fn resolve(gates: [Choice], demands: [Demand]) -> Decision {
     invariant every override in overridden {
       override.clause < clause
         and gives_way(demands[override.clause], target.flow, openings, release)
+        and override.miss == demands[override.clause].missed_by(openings, release)
     }
 
     // And each one that gives way is named.
@@ -129,6 +158,25 @@ fn resolve(gates: [Choice], demands: [Demand]) -> Decision {
   Decision { target: target.flow, governing: target.governing, openings, release, gap, overridden }
 }
 
+// The governing clause is in force, and the target keeps it.
+pub spec fn Decision.names_governing(self, demands: [Demand]) -> Bool {
+  demands.get(@governing) is some(:release(limit)) and limit.allowed.holds(@target)
+}
+
+// A clause is named exactly when the target or the openings break it. Its miss is the openings',
+// and it's never said to give way to a lower clause.
+pub spec fn Decision.names_overridden(self, demands: [Demand]) -> Bool {
+  (every clause, demand in demands {
+    @overridden.any(override => override.clause == clause)
+      == gives_way(demand, @target, @openings, @release)
+  })
+    and every override in @overridden {
+      override.clause < demands.size
+        and override.miss == demands[override.clause].missed_by(@openings, @release)
+        and if override.by is :clause(winner) { winner < override.clause }
+    }
+}
+
 spec fn gives_way(demand: Demand, target: Int, openings: [Int], release: Int) -> Bool {
   not demand.allows_flow(target)
     or not demand.allows_flow(release)
@@ -136,7 +184,10 @@ spec fn gives_way(demand: Demand, target: Int, openings: [Int], release: Int) ->
 }
 
 fn check_reading(terms: Terms, reading: Reading) -> Situation {
-  claim if succeeds { reading.gates.size == terms.gates.size }
+  claim succeeds == is_sound(terms, reading)
+  claim if succeeds { describes(result, terms, reading) }
+  claim if fails BadReading.no_such_notch(gate) { not has_notch(terms, reading, gate) }
+  claim never fails BadReading.outside_capacity_table(_)
 
   if not reading.date.exists() { fail BadReading.no_such_date }
   upstream = Level.of(reading.upstream) else fail BadReading.level_out_of_range
@@ -152,8 +203,16 @@ fn check_reading(terms: Terms, reading: Reading) -> Situation {
 }
 
 fn choices(terms: Terms, states: [GateState], table_flows: [List<Flow>?]) -> List<Choice> {
+  proved require table_flows.size == terms.tables.size
   proved require every found in table_flows {
     if found is some(flows) { flows.is_sorted() }
+  }
+
+  claim succeeds == every gate in terms.gates { table_flows[gate.table] is not none }
+  claim if fails {
+    fails BadReading.outside_capacity_table(i)
+      and i < terms.gates.size
+      and table_flows[terms.gates[i].table] is none
   }
 
   claim if succeeds {

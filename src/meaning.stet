@@ -1,9 +1,52 @@
 // What an agreement means for a reading, in the terms that the library's claims use. None of this
 // is built.
 
+import ./calendar { is_running }
+import ./clause { Amount, Clause, Situation }
 import ./decision { Reading }
+import ./demand { Demand, ReleaseLimit }
+import ./span { Span }
 import ./terms { Terms }
-import ./water { Gauge }
+import ./water { Gauge, max_flow, max_level }
+
+// The reading is one that the library has to answer.
+pub spec fn is_possible(terms: Terms, reading: Reading) -> Bool {
+  is_sound(terms, reading) and every i in 0..terms.gates.size { is_on_table(terms, reading, i) }
+}
+
+// It would be, if the capacity tables had no ends.
+pub spec fn is_sound(terms: Terms, reading: Reading) -> Bool {
+  reading.date.is_real()
+    and -max_level <= reading.upstream <= max_level
+    and -max_level <= reading.downstream <= max_level
+    and 0 <= reading.inflow <= max_flow
+    and reading.gates.size == terms.gates.size
+    and every i in 0..terms.gates.size { has_notch(terms, reading, i) }
+}
+
+pub spec fn has_notch(terms: Terms, reading: Reading, gate: Int) -> Bool {
+  0 <= gate < terms.gates.size == reading.gates.size
+    and 0 <= reading.gates[gate].opening <= terms.gates[gate].top_notch
+}
+
+pub spec fn is_on_table(terms: Terms, reading: Reading, gate: Int) -> Bool {
+  if not 0 <= gate < terms.gates.size { return false }
+  table = terms.tables[terms.gates[gate].table]
+  table.covers(gauge_shows(reading, table.gauge))
+}
+
+// Each opening is a notch that the gate has, and can get to in one step.
+pub spec fn can_move_to(terms: Terms, reading: Reading, openings: [Int]) -> Bool {
+  openings.size == terms.gates.size == reading.gates.size and every i, gate in terms.gates {
+    travel = openings[i] - reading.gates[i].opening
+    0 <= openings[i] <= gate.top_notch
+      and if reading.gates[i].is_broken {
+        travel == 0
+      } else {
+        -gate.closes <= travel <= gate.opens
+      }
+  }
+}
 
 pub spec fn gauge_shows(reading: Reading, gauge: Gauge) -> Int {
   match gauge {
@@ -24,4 +67,59 @@ pub spec fn gate_passes(terms: Terms, reading: Reading, gate: Int, notch: Int) -
 
 pub spec fn release_at(terms: Terms, reading: Reading, openings: [Int]) -> Int {
   range_list(0, terms.gates.size).sum(i => gate_passes(terms, reading, i, openings.get(i) else 0))
+}
+
+// What each clause asks for, from the highest priority down.
+pub spec fn demands_at(terms: Terms, reading: Reading) -> [Demand] {
+  terms.clauses.map(clause => demand_at(terms, reading, clause))
+}
+
+spec fn demand_at(terms: Terms, reading: Reading, clause: Clause) -> Demand {
+  if not is_in_force(terms, reading, clause) { return :nothing }
+
+  match clause.rule {
+    :bands(bands) => {
+      aim = amount_at(reading, bands.band_at(reading.upstream))
+      allowed = Span { low: aim - bands.tolerance, high: aim + bands.tolerance }
+      :release(ReleaseLimit { allowed, aim })
+    }
+    :at_least(amount) =>
+      :release(ReleaseLimit { allowed: Span.at_least(amount_at(reading, amount)) })
+    :at_most(amount) => :release(ReleaseLimit { allowed: Span.at_most(amount_at(reading, amount)) })
+    :neighbors(rules) =>
+      :pattern(rules.filter(rule => not rule.is_let_off(reading.gates)).map(rule => rule.limit))
+  }
+}
+
+spec fn is_in_force(terms: Terms, reading: Reading, clause: Clause) -> Bool {
+  (every condition in clause.conditions {
+    condition.range.holds(gauge_shows(reading, condition.gauge))
+  })
+    and if clause.seasons is some(seasons) {
+      any season in seasons { is_running(terms.seasons, season, reading.date) }
+    }
+}
+
+spec fn amount_at(reading: Reading, amount: Amount) -> Int {
+  claim 0 <= result <= 1 << 40
+
+  if 0 <= reading.inflow <= max_flow { amount.comes_to(reading.inflow) } else { 0 }
+}
+
+// The situation is the reading's.
+pub spec fn describes(situation: Situation, terms: Terms, reading: Reading) -> Bool {
+  is_running(terms.seasons, situation.season, reading.date)
+    and situation.water.upstream == reading.upstream
+    and situation.water.downstream == reading.downstream
+    and situation.water.inflow == reading.inflow
+    and situation.gates == reading.gates
+}
+
+pub proof fn demand_is_meant(terms: Terms, reading: Reading, situation: Situation, clause: Clause) {
+  require reading.date.is_real(), describes(situation, terms, reading)
+  claim if clause.demand(situation) returns demand { demand == demand_at(terms, reading, clause) }
+
+  prove every season: Size {
+    is_running(terms.seasons, season, reading.date) == (season == situation.season)
+  }
 }

@@ -16,4 +16,7 @@ pub data Terms {
   where every gate in gates {
     gate.table < tables.size and gate.top_notch == tables[gate.table].top_notch
   },
-    every i in 1..clauses.size { clauses[i - 1].priority < clauses[i].priority }
+    every i in 1..clauses.size { clauses[i - 1].priority < clauses[i].priority },
+    every i, season in seasons {
+      every j in 0..i { seasons[j].start != season.start }
+    }
