@@ -21,6 +21,10 @@ pub fn Table.flows(self, water: Water) -> List<Flow>? {
   // A gate never passes less for being further open.
   claim if result is some(flows) { flows.is_sorted() }
 
+  claim if result is some(flows) {
+    every flow in flows { flow <= @largest_flow() }
+  }
+
   level = water.at(@gauge)
   next = try @rows.find_where(row => row.level >= level)
   above = @rows[next]
@@ -57,7 +61,15 @@ pub fn Table.flows(self, water: Water) -> List<Flow>? {
   flows
 }
 
-pub fn Table.largest_flow(self) -> Int { @rows.flat_map(row => row.flows).max() else 0 }
+pub fn Table.largest_flow(self) -> Flow {
+  claim every row in @rows {
+    every flow in row.flows { flow <= result }
+  }
+
+  var largest: Flow = 0
+  for row in @rows { largest = max(largest, row.flows.last() else 0) }
+  largest
+}
 
 // Returns the flow that's `part / whole` of the way from one flow to another. A half rounds up.
 fn interpolate(from: Flow, to: Flow, part: Int, whole: Int) -> Flow {

@@ -9,6 +9,7 @@ import ./meaning {
   can_move_to, demand_is_meant, is_sound, demands_at, describes, gate_passes, has_notch,
   is_on_table, is_possible, release_at,
 }
+import ./memory { every_step_is_small, is_small }
 import ./priority { Ranking }
 import ./target { Target, follows_priority }
 import ./terms { Terms }
@@ -100,6 +101,8 @@ pub fn decide(terms: Terms, reading: Reading) -> Decision {
       and total_flow(gates, openings) == release_at(terms, reading, openings)
   }
 
+  proof every_step_is_small(terms.gates, terms.tables, terms.clauses.size, gates)
+
   demands = terms.clauses.map(clause => clause.demand(situation))
   prove every i, clause in terms.clauses { demands[i] == asked[i] } by {
     demand_is_meant(terms, reading, situation, clause)
@@ -110,6 +113,7 @@ pub fn decide(terms: Terms, reading: Reading) -> Decision {
 }
 
 fn resolve(gates: [Choice], demands: [Demand]) -> Decision {
+  proved require is_small(gates)
   claim is_in_reach(gates, result.openings)
   claim result.release == total_flow(gates, result.openings)
   claim result.gap == result.release - result.target

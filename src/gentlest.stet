@@ -1,8 +1,9 @@
 // Picks one pattern from those that the clauses rank equal.
 
 import ./choice { Choice, least_release, total_flow }
+import ./memory { is_small, max_entries }
 import ./span { Span, everything }
-import ./totals { can_total, is_permitted, last_reach, least_flow, row_of, swing_of }
+import ./totals { can_total, is_permitted, last_reach, least_flow, notches_of, row_of, swing_of }
 
 // An entry that's this or more has no pattern. A count of moves is less than the number of entries,
 // which the limit on memory keeps well below this.
@@ -17,7 +18,8 @@ type Layer { notches: Span, totals: Span, moves: List<u32> }
 // there has to be one. A tie goes to the release that's nearest the target, then to the lower
 // release, and then to the pattern whose later gates are less open.
 pub fn gentlest_pattern(gates: [Choice], rises: [Span], window: Span, target: Int) -> List<Int> {
-  require rises.size == gates.size >= 1
+  require rises.size == gates.size
+  proved require is_small(gates)
   claim is_permitted(gates, rises, result) and window.holds(total_flow(gates, result))
 
   least = least_release(gates)
@@ -54,7 +56,9 @@ pub fn gentlest_pattern(gates: [Choice], rises: [Span], window: Span, target: In
 // Returns a layer for the bank, where the row of gates starts, and then one for each gate.
 fn count_moves(gates: [Choice], rises: [Span], goal: Span) -> List<Layer> {
   require rises.size == gates.size
+  proved require is_small(gates)
   claim result.size == gates.size + 1
+  claim result[1..].sum(layer => layer.moves.size) <= max_entries
   claim every count, layer in result {
     layer.is_for(gates, rises, count) and layer.heads_for(goal, gates, count)
   }
@@ -64,6 +68,8 @@ fn count_moves(gates: [Choice], rises: [Span], goal: Span) -> List<Layer> {
   var swing_so_far = 0, swing_to_come = gates.sum(gate => gate.swing())
   for i, gate in gates {
     invariant layers.size == i + 1
+    invariant layers[1..].sum(layer => layer.moves.size)
+      <= notches_of(gates, i) * (swing_of(gates, gates.size) + 1)
     invariant swing_so_far == swing_of(gates, i)
       and swing_so_far + swing_to_come == swing_of(gates, gates.size)
     invariant every count, layer in layers {
@@ -77,6 +83,8 @@ fn count_moves(gates: [Choice], rises: [Span], goal: Span) -> List<Layer> {
     totals = Span { low: max(goal.low - swing_to_come, 0), high: min(goal.high, swing_so_far) }
     next = layers[i].with_gate(gate, rises[i], totals)
     prove next.is_for(gates, rises, i + 1)
+    prove notches_of(gates, i + 1) == notches_of(gates, i) + gate.reach.count()
+    prove next.moves.size <= gate.reach.count() * (swing_of(gates, gates.size) + 1)
     layers.push(next)
   }
 

@@ -4,11 +4,23 @@
 // This leaves out what grows no faster than the agreement's own text.
 
 import ./capacity { Table }
+import ./choice { Choice }
 import ./gate { Gate }
+import ./totals { notches_of, swing_of }
 
 const max_bytes = 1 << 30
+pub const max_entries = max_bytes / 4
+pub const max_gates = max_bytes / 16
 
 pub fn fits_in_memory(gates: [Gate], tables: [Table], clause_count: Size) -> Bool {
+  require every gate in gates { gate.table < tables.size }
+  claim if result {
+    gates.size <= max_gates and most_notches(gates) * most_releases(gates, tables) <= max_entries
+  }
+
+  // The ranking couldn't hold any more, and with this many the sums below can't overflow.
+  if gates.size > max_gates { return false }
+
   search_bytes = 4 * most_search_entries(gates, tables)
   search_bytes + most_ranking_bytes(gates, tables, clause_count) <= max_bytes
 }
@@ -16,17 +28,56 @@ pub fn fits_in_memory(gates: [Gate], tables: [Table], clause_count: Size) -> Boo
 // The search for the gentlest pattern has at most an entry of 4 bytes for each notch in reach and
 // each release.
 pub fn most_search_entries(gates: [Gate], tables: [Table]) -> i128 {
-  notches = gates.sum(gate => min(gate.opens + gate.closes, gate.top_notch) + 1)
-  i128(notches) * i128(most_releases(gates, tables))
+  require gates.size <= max_gates, every gate in gates { gate.table < tables.size }
+
+  i128(most_notches(gates)) * i128(most_releases(gates, tables))
 }
 
 // Before the first clause and after each one, the ranking keeps a bit for each release and a span
 // of 16 bytes for each gate.
 pub fn most_ranking_bytes(gates: [Gate], tables: [Table], clause_count: Size) -> i128 {
+  require gates.size <= max_gates, every gate in gates { gate.table < tables.size }
+
   round_bytes = 8 * most_releases(gates, tables).ceil_div(64) + 16 * gates.size
   i128(clause_count + 1) * i128(round_bytes)
 }
 
+fn most_notches(gates: [Gate]) -> Int {
+  require gates.size <= max_gates
+  claim 0 <= result <= 1 << 48
+
+  gates.sum(gate => min(gate.opens + gate.closes, gate.top_notch) + 1)
+}
+
 fn most_releases(gates: [Gate], tables: [Table]) -> Int {
+  require gates.size <= max_gates, every gate in gates { gate.table < tables.size }
+  claim 1 <= result <= 1 << 48
+
   gates.sum(gate => tables[gate.table].largest_flow()) + 1
+}
+
+// A search among these choices stays within the limit.
+pub spec fn is_small(gates: [Choice]) -> Bool {
+  1 <= gates.size <= max_gates
+    and notches_of(gates, gates.size) * (swing_of(gates, gates.size) + 1) <= max_entries
+}
+
+// The estimate covers every step that a barrier can be asked about.
+pub proof fn every_step_is_small(
+  gates: [Gate],
+  tables: [Table],
+  clause_count: Size,
+  choices: [Choice],
+) {
+  require every gate in gates { gate.table < tables.size }
+  require fits_in_memory(gates, tables, clause_count), choices.size == gates.size >= 1
+  require every i, gate in gates {
+    choices[i].reach.high - choices[i].reach.low <= min(gate.opens + gate.closes, gate.top_notch)
+      and choices[i].passes(choices[i].reach.high) <= tables[gate.table].largest_flow()
+  }
+
+  claim is_small(choices)
+
+  prove 0 <= notches_of(choices, choices.size) <= most_notches(gates)
+  prove 0 <= swing_of(choices, choices.size) < most_releases(gates, tables)
 }

@@ -6,6 +6,7 @@ part priority_proof
 import ./choice { Choice, is_in_reach, total_flow }
 import ./demand { Demand, PairLimit, beats, worst_miss }
 import ./gentlest { gentlest_pattern }
+import ./memory { is_small }
 import ./releases { Releases }
 import ./span { Span, everything }
 import ./totals { can_release, is_permitted, last_notch }
@@ -20,7 +21,7 @@ type Round { clause: Size, patterns: Patterns, misses: List<Int> }
 pub type Ranking { reachable: Patterns, rounds: List<Round> }
 
 pub fn Ranking.of(gates: [Choice], demands: [Demand]) -> Ranking {
-  require gates.size <= 1 << 26
+  proved require is_small(gates)
   claim result.is_for(gates)
     and result.before(result.rounds.size).are_best(gates, demands, demands.size)
 

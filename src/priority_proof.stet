@@ -7,7 +7,8 @@ spec fn Patterns.has(self, gates: [Choice], openings: [Int]) -> Bool {
 }
 
 spec fn Patterns.is_for(self, gates: [Choice]) -> Bool {
-  @rises.size == gates.size
+  is_small(gates)
+    and @rises.size == gates.size
     and every flow: Int { @releases.has(flow) == can_release(gates, @rises, flow) }
 }
 

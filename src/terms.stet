@@ -4,6 +4,7 @@ import ./calendar { Season }
 import ./capacity { Table }
 import ./clause { Clause }
 import ./gate { Gate }
+import ./memory { fits_in_memory }
 
 pub data Terms {
   barrier: Text,
@@ -16,6 +17,7 @@ pub data Terms {
   where every gate in gates {
     gate.table < tables.size and gate.top_notch == tables[gate.table].top_notch
   },
+    gates.size >= 1 and fits_in_memory(gates, tables, clauses.size),
     every i in 1..clauses.size { clauses[i - 1].priority < clauses[i].priority },
     every i, season in seasons {
       every j in 0..i { seasons[j].start != season.start }

@@ -52,6 +52,12 @@ pub spec fn swing_of(gates: [Choice], count: Int) -> Int {
   gates[..count].sum(gate => gate.extra(gate.reach.high))
 }
 
+pub spec fn notches_of(gates: [Choice], count: Int) -> Int {
+  require 0 <= count <= gates.size
+
+  gates[..count].sum(gate => gate.reach.high - gate.reach.low + 1)
+}
+
 spec fn flow_of(gates: [Choice], openings: [Int], count: Int) -> Int {
   require 0 <= count <= gates.size
 
