@@ -20,7 +20,7 @@ pub data Season { name: Text, start: Date } where start.exists()
 
 // Returns the position of the season that a date is in. The seasons may be in any order.
 pub fn season_on(seasons: [Season], date: Date) -> Size {
-  proved require date.is_real()
+  proved require date.is_real(), seasons.size >= 1
   claim is_running(seasons, result, date)
 
   // If no season has started yet this year, the last one of the year before is still running.

@@ -1,6 +1,6 @@
 // Capacity tables, which say how much water a gate passes at each notch.
 
-import ./water { Flow, Gauge, Level, Water }
+import ./water { Flow, Gauge, Level, Water, max_level }
 
 // The flows at one level. The first is for notch 1, since a gate at notch 0 is shut.
 pub data Row { level: Level, flows: List<Flow> } where flows.is_sorted()
@@ -73,7 +73,7 @@ pub fn Table.largest_flow(self) -> Flow {
 
 // Returns the flow that's `part / whole` of the way from one flow to another. A half rounds up.
 fn interpolate(from: Flow, to: Flow, part: Int, whole: Int) -> Flow {
-  require 0 < part <= whole
+  require 0 < part <= whole <= 2 * max_level
   claim min(from, to) <= result <= max(from, to)
   claim result == part_way(from, to, part, whole)
 

@@ -4,7 +4,9 @@
 // before it, so both searches work along the row, and keep one entry for each total flow. They take
 // `rises`, where `rises[i]` limits how much further open gate i is than the gate before it.
 
+import ./memory { max_gates }
 import ./span { Span }
+import ./totals { least_flow, swing_of }
 import ./water { Flow }
 
 pub type Choice {
@@ -15,18 +17,40 @@ pub type Choice {
   claim @flows.is_sorted()
 
 pub fn Choice.new(opening: Int, reach: Span, flows: [Flow]) -> Choice {
+  require 0 <= reach.low <= opening <= reach.high < flows.size
   proved require flows.is_sorted()
 
   Choice { opening, reach, flows }
 }
 
-pub fn Choice.flow(self, notch: Int) -> Flow { @flows[notch] }
+pub fn Choice.flow(self, notch: Int) -> Flow {
+  require @reach.has(notch)
+
+  @flows[notch]
+}
 
 // Flows are counted from the least that the gate can pass, to keep the searches' tables small.
-pub fn Choice.extra_flow(self, notch: Int) -> Size { @flow(notch) - @flow(@reach.low) }
-pub fn Choice.swing(self) -> Size { @extra_flow(@reach.high) }
+pub fn Choice.extra_flow(self, notch: Int) -> Size {
+  require @reach.has(notch)
 
-pub fn least_release(gates: [Choice]) -> Int { gates.sum(gate => gate.flow(gate.reach.low)) }
+  @flow(notch) - @flow(@reach.low)
+}
+
+pub fn Choice.swing(self) -> Flow { @extra_flow(@reach.high) }
+
+pub fn least_release(gates: [Choice]) -> Int {
+  require gates.size <= max_gates
+  claim 0 <= result <= 1 << 48 and result == least_flow(gates, gates.size)
+
+  gates.sum(gate => gate.flow(gate.reach.low))
+}
+
+pub fn total_swing(gates: [Choice]) -> Int {
+  require gates.size <= max_gates
+  claim 0 <= result <= 1 << 48 and result == swing_of(gates, gates.size)
+
+  gates.sum(gate => gate.swing())
+}
 
 pub spec fn Choice.passes(self, notch: Int) -> Int { @flows.get(notch) else 0 }
 pub spec fn Choice.extra(self, notch: Int) -> Int { @passes(notch) - @passes(@reach.low) }

@@ -35,6 +35,10 @@ pub data NeighborRule { limit: PairLimit, unless_broken: Bool }
 pub data Situation { season: Size, water: Water, gates: [GateState] }
 
 pub fn Clause.demand(self, situation: Situation) -> Demand {
+  proved require @rule.is_for(situation.gates.size)
+  claim result.is_for(situation.gates.size)
+  claim if @always_aims_in(situation.season) { result is :release(limit) and limit.aim is not none }
+
   if not @is_in_force(situation) { return :nothing }
 
   water = situation.water
@@ -52,6 +56,11 @@ pub fn Clause.demand(self, situation: Situation) -> Demand {
 // Says whether the clause gives a target in this season, whatever the water does.
 pub fn Clause.always_aims_in(self, season: Size) -> Bool {
   @rule is :bands(_) and @conditions.is_empty() and @covers(season)
+}
+
+// Says whether the rule names only gates that the barrier has.
+pub fn Rule.is_for(self, gate_count: Size) -> Bool {
+  if self is :neighbors(rules) { rules.all(rule => rule.limit.left + 1 < gate_count) } else { true }
 }
 
 fn Clause.covers(self, season: Size) -> Bool {
@@ -77,12 +86,14 @@ fn Amount.flow(self, water: Water) -> Int {
 }
 
 fn limits_on(rules: [NeighborRule], gates: [GateState]) -> List<PairLimit> {
+  proved require every rule in rules { rule.limit.left + 1 < gates.size }
   claim result == rules.filter(rule => not rule.is_let_off(gates)).map(rule => rule.limit)
 
   rules.filter_map(rule => rule.limit_on(gates))
 }
 
 fn NeighborRule.limit_on(self, gates: [GateState]) -> PairLimit? {
+  proved require @limit.left + 1 < gates.size
   claim result == if @is_let_off(gates) { none } else { some(@limit) }
 
   has_broken_gate = gates[@limit.left].is_broken or gates[@limit.left + 1].is_broken

@@ -1,5 +1,7 @@
 // One step's decision: the target, the openings, and an account of what had to give way.
 
+must not panic
+
 import ./calendar { Date, season_on }
 import ./choice { Choice, is_in_reach, total_flow }
 import ./clause { Situation }
@@ -11,7 +13,7 @@ import ./meaning {
 }
 import ./memory { every_step_is_small, is_small }
 import ./priority { Ranking }
-import ./target { Target, follows_priority }
+import ./target { Target, follows_priority, has_aim }
 import ./terms { Terms }
 import ./water { Flow, Level, Water }
 
@@ -113,7 +115,9 @@ pub fn decide(terms: Terms, reading: Reading) -> Decision {
 }
 
 fn resolve(gates: [Choice], demands: [Demand]) -> Decision {
-  proved require is_small(gates)
+  proved require is_small(gates),
+    has_aim(demands),
+    every demand in demands { demand.is_for(gates.size) }
   claim is_in_reach(gates, result.openings)
   claim result.release == total_flow(gates, result.openings)
   claim result.gap == result.release - result.target
@@ -207,7 +211,12 @@ fn check_reading(terms: Terms, reading: Reading) -> Situation {
 }
 
 fn choices(terms: Terms, states: [GateState], table_flows: [List<Flow>?]) -> List<Choice> {
-  proved require table_flows.size == terms.tables.size
+  proved require table_flows.size == terms.tables.size, states.size == terms.gates.size
+  proved require every i, gate in terms.gates {
+    0 <= states[i].opening <= gate.top_notch
+      and if table_flows[gate.table] is some(flows) { flows.size == gate.top_notch + 1 }
+  }
+
   proved require every found in table_flows {
     if found is some(flows) { flows.is_sorted() }
   }

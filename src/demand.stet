@@ -3,25 +3,30 @@
 // Demands are always listed from the highest priority down, one for each clause. So a position in
 // that list names a clause, and a lower position outranks a higher one.
 
-import ./span { Span }
+import ./span { Span, everything }
 
 pub type Demand = nothing | release(ReleaseLimit) | pattern(List<PairLimit>)
 
 // Any release in `allowed` keeps the clause. A level band also has a release that it aims for.
 pub data ReleaseLimit { allowed: Span, aim: Int? = none }
-  where if aim is some(flow) { allowed.has(flow) }
+  where allowed.is_bounded(), if aim is some(flow) { allowed.has(flow) }
 
-// Limits how many notches further open the gate after `left` is than `left`.
-pub data PairLimit { left: Size, rise: Span }
+// Limits how many notches further open the gate after `left` is than `left`. Equal openings always
+// keep it.
+pub data PairLimit { left: Size, rise: Span } where rise.is_bounded(), rise.has(0)
 
 // Returns how many notches these openings miss the limit by.
 pub fn PairLimit.miss(self, openings: [Int]) -> Int {
+  proved require @left + 1 < openings.size, every opening in openings { 0 <= opening <= 1 << 48 }
+
   @rise.miss(openings[@left + 1] - openings[@left])
 }
 
 // Returns how far these openings and their release are from keeping the clause. For neighbor rules,
 // that's the worst pair's miss.
 pub fn Demand.miss(self, openings: [Int], release: Int) -> Int {
+  proved require @is_for(openings.size), everything.holds(release)
+  proved require every opening in openings { 0 <= opening <= 1 << 48 }
   claim result >= 0 and (result == 0) == (@allows_flow(release) and @allows_pattern(openings))
   claim result == @missed_by(openings, release)
 
@@ -30,6 +35,15 @@ pub fn Demand.miss(self, openings: [Int], release: Int) -> Int {
     :release(limit) => limit.allowed.miss(release)
     :pattern(limits) => limits.map(limit => limit.miss(openings)).max() else 0
   }
+}
+
+// It names only gates that the barrier has.
+pub spec fn Demand.is_for(self, gate_count: Int) -> Bool {
+  if self is :pattern(limits) { are_pairs_of(limits, gate_count) } else { true }
+}
+
+pub spec fn are_pairs_of(limits: [PairLimit], gate_count: Int) -> Bool {
+  every limit in limits { limit.left + 1 < gate_count }
 }
 
 pub spec fn Demand.allows_flow(self, flow: Int) -> Bool {

@@ -1,9 +1,12 @@
 // Picks one pattern from those that the clauses rank equal.
 
-import ./choice { Choice, least_release, total_flow }
-import ./memory { is_small, max_entries }
+import ./choice { Choice, least_release, total_flow, total_swing }
+import ./memory { is_small, max_entries, parts_are_small }
 import ./span { Span, everything }
-import ./totals { can_total, is_permitted, last_reach, least_flow, notches_of, row_of, swing_of }
+import ./totals {
+  can_release, can_total, release_is_total, is_permitted, last_reach, least_flow, notches_of,
+  row_of, swing_of,
+}
 
 // An entry that's this or more has no pattern. A count of moves is less than the number of entries,
 // which the limit on memory keeps well below this.
@@ -13,20 +16,31 @@ const impossible: u32 = 1 << 30
 // has an entry for each notch of that gate, and each total of their extra flows.
 type Layer { notches: Span, totals: Span, moves: List<u32> }
   claim @moves.size == (@notches.high - @notches.low + 1) * (@totals.high - @totals.low + 1)
+  claim 0 <= @notches.low
+    and @notches.high < 1 << 48
+    and 0 <= @totals.low
+    and @totals.high < max_entries
+  claim every moves in @moves { moves <= impossible }
 
 // Returns the pattern that moves the fewest notches, of those that release a flow in `window`, and
 // there has to be one. A tie goes to the release that's nearest the target, then to the lower
 // release, and then to the pattern whose later gates are less open.
 pub fn gentlest_pattern(gates: [Choice], rises: [Span], window: Span, target: Int) -> List<Int> {
   require rises.size == gates.size
-  proved require is_small(gates)
+  proved require is_small(gates), window.is_bounded(), everything.holds(target)
+  proved require every rise in rises { rise.is_bounded() }
+  proved require any flow: Int { window.holds(flow) and can_release(gates, rises, flow) }
   claim is_permitted(gates, rises, result) and window.holds(total_flow(gates, result))
 
   least = least_release(gates)
-  prove least == least_flow(gates, gates.size)
   goal = Span { low: window.low - least, high: window.high - least }
+  proof goal_has_total(gates, rises, window, goal)
+  prove goal.low >= -(1 << 61)
+  prove goal.high >= 0
+  prove goal.low <= swing_of(gates, gates.size)
   layers = count_moves(gates, rises, goal)
 
+  proof parts_are_small(gates, gates.size - 1)
   var total = layers[gates.size].best_total(target - least)
   spec whole = total
   var openings = List.filled(gates.size, 0), allowed = everything
@@ -35,6 +49,7 @@ pub fn gentlest_pattern(gates: [Choice], rises: [Span], window: Span, target: In
     invariant total + extra_from(gates, openings, i) == whole
     invariant every j in i..gates.size { gates[j].reach.holds(openings[j]) }
     invariant every j in i + 1..gates.size { rises[j].holds(openings[j] - openings[j - 1]) }
+    invariant if i > 0 { layers[i].has_way(total, allowed) }
     invariant if i < gates.size {
       allowed.low == openings[i] - rises[i].high
         and allowed.high == openings[i] - rises[i].low
@@ -46,6 +61,7 @@ pub fn gentlest_pattern(gates: [Choice], rises: [Span], window: Span, target: In
     openings[i] = notch
     total -= gates[i].extra_flow(notch)
     allowed = Span { low: notch - rises[i].high, high: notch - rises[i].low }
+    proof way_leads_back(layers[i], gates, rises, i, notch, total, allowed)
   }
 
   prove total == 0 and rises[0].holds(openings[0])
@@ -56,7 +72,9 @@ pub fn gentlest_pattern(gates: [Choice], rises: [Span], window: Span, target: In
 // Returns a layer for the bank, where the row of gates starts, and then one for each gate.
 fn count_moves(gates: [Choice], rises: [Span], goal: Span) -> List<Layer> {
   require rises.size == gates.size
-  proved require is_small(gates)
+  proved require is_small(gates),
+    -(1 << 61) <= goal.low <= swing_of(gates, gates.size),
+    goal.high >= 0
   claim result.size == gates.size + 1
   claim result[1..].sum(layer => layer.moves.size) <= max_entries
   claim every count, layer in result {
@@ -65,7 +83,7 @@ fn count_moves(gates: [Choice], rises: [Span], goal: Span) -> List<Layer> {
 
   zero = Span.around(0, 0)
   var layers: List<Layer> = [Layer { notches: zero, totals: zero, moves: [0] }]
-  var swing_so_far = 0, swing_to_come = gates.sum(gate => gate.swing())
+  var swing_so_far = 0, swing_to_come = total_swing(gates)
   for i, gate in gates {
     invariant layers.size == i + 1
     invariant layers[1..].sum(layer => layer.moves.size)
@@ -76,14 +94,14 @@ fn count_moves(gates: [Choice], rises: [Span], goal: Span) -> List<Layer> {
       layer.is_for(gates, rises, count) and layer.heads_for(goal, gates, count)
     }
 
+    proof parts_are_small(gates, i)
     swing_so_far += gate.swing()
     swing_to_come -= gate.swing()
 
     // Only totals that can still end up in the goal are kept.
     totals = Span { low: max(goal.low - swing_to_come, 0), high: min(goal.high, swing_so_far) }
     next = layers[i].with_gate(gate, rises[i], totals)
-    prove next.is_for(gates, rises, i + 1)
-    prove notches_of(gates, i + 1) == notches_of(gates, i) + gate.reach.count()
+    proof next_layer_is_for(layers[i], next, goal, gates, rises, i)
     prove next.moves.size <= gate.reach.count() * (swing_of(gates, gates.size) + 1)
     layers.push(next)
   }
@@ -92,6 +110,9 @@ fn count_moves(gates: [Choice], rises: [Span], goal: Span) -> List<Layer> {
 }
 
 fn Layer.with_gate(self, gate: Choice, rise: Span, totals: Span) -> Layer {
+  proved require 0 <= totals.low,
+    totals.high < max_entries,
+    gate.reach.high - gate.reach.low < max_entries
   claim result.notches == gate.reach and result.totals == totals
   claim every notch in gate.reach.low..=gate.reach.high {
     @leads_to(result.row(notch), totals.low, gate, rise, notch, @notches.high + 1)
@@ -101,6 +122,7 @@ fn Layer.with_gate(self, gate: Choice, rise: Span, totals: Span) -> Layer {
   var moves = List.filled(gate.reach.count() * width, impossible)
   for notch in gate.reach.low..gate.reach.high + 1 {
     invariant moves.size == gate.reach.count() * width
+      and every entry in moves { entry <= impossible }
     invariant every k in (notch - gate.reach.low) * width..moves.size { moves[k] == impossible }
     invariant every done in gate.reach.low..notch {
       @leads_to(
@@ -122,6 +144,9 @@ fn Layer.with_gate(self, gate: Choice, rise: Span, totals: Span) -> Layer {
 
 // Fills in the next layer's row for one notch. Its first entry is for the total `first`.
 inline fn Layer.fill_row(self, edit row: [u32], first: Int, gate: Choice, rise: Span, notch: Int) {
+  proved require 0 <= first < max_entries,
+    row.size >= 1,
+    gate.reach.high - gate.reach.low < max_entries
   proved require gate.reach.holds(notch), every moves in row { moves == impossible }
   claim @leads_to(row, first, gate, rise, notch, @notches.high + 1)
 
@@ -144,22 +169,43 @@ inline fn Layer.fill_row(self, edit row: [u32], first: Int, gate: Choice, rise: 
 
 simd fn keep_fewer(edit moves: [u32], earlier_moves: [u32], travel: u32) {
   require moves.size == earlier_moves.size
+  proved require travel <= max_entries, every earlier in earlier_moves { earlier <= impossible }
   claim every i in 0..moves.size { moves[i] == min((old moves)[i], earlier_moves[i] + travel) }
 
   for i in 0..moves.size { moves[i] = min(moves[i], earlier_moves[i] + travel) }
 }
 
 fn Layer.position(self, notch: Int, total: Int) -> Int {
+  proved require @notches.holds(notch), @totals.holds(total)
+  claim 0 <= result and result + @totals.high - total < @moves.size
+
   (notch - @notches.low) * @totals.count() + total - @totals.low
 }
 
 fn Layer.best_total(self, wanted: Int) -> Int {
-  claim @totals.holds(result)
+  proved require -(1 << 61) <= wanted <= 1 << 61
+  proved require any total in @totals.low..=@totals.high { @has_way(total, everything) }
+  claim @totals.holds(result) and @has_way(result, everything)
 
   fewest = @moves.min() else panic("a layer has an entry")
+  prove fewest < impossible
   var best: Int? = none
-  for row in @moves.chunks(@totals.count()) {
-    for i, moves in row {
+  for notch in @notches.low..@notches.high + 1 {
+    invariant if best is some(found) {
+      @totals.holds(found) and @has_way(found, everything)
+    } else {
+      every k in 0..(notch - @notches.low) * @totals.count() { @moves[k] > fewest }
+    }
+
+    from = @position(notch, @totals.low)
+    for i, moves in @moves[from..from + @totals.count()] {
+      invariant if best is some(found) {
+        @totals.holds(found) and @has_way(found, everything)
+      } else {
+        every k in 0..from + i { @moves[k] > fewest }
+      }
+
+      prove moves == @entry(notch, @totals.low + i)
       if moves > fewest { continue }
       total = @totals.low + i
       if best is some(other) and ((other - wanted).abs(), other) < ((total - wanted).abs(), total) {
@@ -174,12 +220,18 @@ fn Layer.best_total(self, wanted: Int) -> Int {
 }
 
 fn Layer.best_notch(self, total: Int, allowed: Span) -> Int {
-  proved require @totals.holds(total)
+  proved require @totals.holds(total), @has_way(total, allowed)
   claim allowed.holds(result) and @entry(result, total) < impossible
 
   var best: Int? = none, fewest = impossible
   for notch in @notches.low..@notches.high + 1 {
     invariant fewest <= impossible
+    invariant if best is none {
+      fewest == impossible and every done in @notches.low..notch {
+        not allowed.holds(done) or @entry(done, total) >= impossible
+      }
+    }
+
     invariant if best is some(found) { allowed.holds(found) and @entry(found, total) < impossible }
 
     moves = @moves[@position(notch, total)]
@@ -197,6 +249,13 @@ spec fn Layer.row(self, notch: Int) -> [u32] {
 spec fn Layer.entry(self, notch: Int, total: Int) -> Int {
   if not @notches.holds(notch) { return impossible }
   @row(notch).get(total - @totals.low) else impossible
+}
+
+// Some pattern has this total, with its last gate at an allowed notch.
+spec fn Layer.has_way(self, total: Int, allowed: Span) -> Bool {
+  any notch in @notches.low..=@notches.high {
+    allowed.holds(notch) and @entry(notch, total) < impossible
+  }
 }
 
 // The row has the fewest moves by which the next gate gets to `notch`, from this layer's notches
@@ -223,12 +282,54 @@ spec fn Layer.leads_to(
   }
 }
 
-// This is the layer for the first `count` gates, and each entry that isn't impossible has a
+// This is the layer for the first `count` gates, and an entry is impossible just if it has no
 // pattern.
 spec fn Layer.is_for(self, gates: [Choice], rises: [Span], count: Int) -> Bool {
+  require 0 <= count <= gates.size
+
   @notches == last_reach(gates, count) and every notch in @notches.low..=@notches.high {
     every total in @totals.low..=@totals.high {
-      if @entry(notch, total) < impossible { can_total(gates, rises, count, notch, total) }
+      if can_total(gates, rises, count, notch, total) {
+        @entry(notch, total) <= notches_of(gates, count)
+      } else {
+        @entry(notch, total) >= impossible
+      }
+    }
+  }
+}
+
+proof fn next_layer_is_for(
+  layer: Layer,
+  next: Layer,
+  goal: Span,
+  gates: [Choice],
+  rises: [Span],
+  i: Int,
+) {
+  require 0 <= i < gates.size == rises.size, is_small(gates), next.notches == gates[i].reach
+  require layer.is_for(gates, rises, i),
+    layer.heads_for(goal, gates, i),
+    next.heads_for(goal, gates, i + 1)
+  require every notch in next.notches.low..=next.notches.high {
+    layer.leads_to(
+      next.row(notch),
+      next.totals.low,
+      gates[i],
+      rises[i],
+      notch,
+      layer.notches.high + 1,
+    )
+  }
+
+  claim next.is_for(gates, rises, i + 1)
+
+  parts_are_small(gates, i)
+  prove every notch in next.notches.low..=next.notches.high {
+    every total in next.totals.low..=next.totals.high {
+      next.entry(notch, total) == next.row(notch)[total - next.totals.low]
+        and if can_total(gates, rises, i + 1, notch, total) {
+          layer.totals.holds(total - gates[i].extra(notch))
+        }
     }
   }
 }
@@ -256,4 +357,45 @@ proof fn extra_from_one_more(gates: [Choice], openings: [Int], i: Int, notch: In
 
   prove extra_from(gates, openings.with_item_at(i, notch), i + 1)
     == extra_from(gates, openings, i + 1)
+}
+
+proof fn goal_has_total(gates: [Choice], rises: [Span], window: Span, goal: Span) {
+  spec least = least_flow(gates, gates.size)
+  spec last = last_reach(gates, gates.size)
+
+  require gates.size == rises.size <= 1 << 48,
+    goal.low == window.low - least,
+    goal.high == window.high - least
+  require any flow: Int { window.holds(flow) and can_release(gates, rises, flow) }
+
+  claim any total in goal.low..=goal.high {
+    any notch in last.low..=last.high { can_total(gates, rises, gates.size, notch, total) }
+  }
+
+  prove every flow: Int {
+    if can_release(gates, rises, flow) {
+      any notch in last.low..=last.high { can_total(gates, rises, gates.size, notch, flow - least) }
+    }
+  } by {
+    release_is_total(gates, rises, flow)
+  }
+}
+
+// If gate i can be at this notch, the layer before it has a way there.
+proof fn way_leads_back(
+  layer: Layer,
+  gates: [Choice],
+  rises: [Span],
+  i: Int,
+  notch: Int,
+  total: Int,
+  allowed: Span,
+) {
+  require 0 <= i < gates.size == rises.size, is_small(gates), layer.is_for(gates, rises, i)
+  require can_total(gates, rises, i + 1, notch, total + gates[i].extra(notch)),
+    layer.totals.holds(total)
+  require allowed.low == notch - rises[i].high, allowed.high == notch - rises[i].low
+  claim layer.has_way(total, allowed)
+
+  parts_are_small(gates, i)
 }

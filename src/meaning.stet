@@ -116,7 +116,9 @@ pub spec fn describes(situation: Situation, terms: Terms, reading: Reading) -> B
 }
 
 pub proof fn demand_is_meant(terms: Terms, reading: Reading, situation: Situation, clause: Clause) {
-  require reading.date.is_real(), describes(situation, terms, reading)
+  require reading.date.is_real(),
+    clause.rule.is_for(situation.gates.size),
+    describes(situation, terms, reading)
   claim if clause.demand(situation) returns demand { demand == demand_at(terms, reading, clause) }
 
   prove every season: Size {

@@ -62,6 +62,23 @@ pub spec fn is_small(gates: [Choice]) -> Bool {
     and notches_of(gates, gates.size) * (swing_of(gates, gates.size) + 1) <= max_entries
 }
 
+// Each factor of that product is at least 1, so neither is over the limit by itself.
+pub proof fn parts_are_small(gates: [Choice], i: Int) {
+  require is_small(gates), 0 <= i < gates.size
+
+  spec notches = gates[i].reach.high - gates[i].reach.low + 1
+  claim 0
+    <= swing_of(gates, i)
+    <= swing_of(gates, i + 1)
+    <= swing_of(gates, gates.size)
+    < max_entries
+  claim 0 <= notches_of(gates, i)
+    and notches_of(gates, i) + notches == notches_of(gates, i + 1) <= max_entries
+  claim notches * (swing_of(gates, gates.size) + 1) <= max_entries
+
+  prove notches <= notches_of(gates, i + 1) <= notches_of(gates, gates.size)
+}
+
 // The estimate covers every step that a barrier can be asked about.
 pub proof fn every_step_is_small(
   gates: [Gate],

@@ -4,7 +4,7 @@
 part priority_proof
 
 import ./choice { Choice, is_in_reach, total_flow }
-import ./demand { Demand, PairLimit, beats, worst_miss }
+import ./demand { Demand, PairLimit, are_pairs_of, beats, worst_miss }
 import ./gentlest { gentlest_pattern }
 import ./memory { is_small }
 import ./releases { Releases }
@@ -21,7 +21,7 @@ type Round { clause: Size, patterns: Patterns, misses: List<Int> }
 pub type Ranking { reachable: Patterns, rounds: List<Round> }
 
 pub fn Ranking.of(gates: [Choice], demands: [Demand]) -> Ranking {
-  proved require is_small(gates)
+  proved require is_small(gates), every demand in demands { demand.is_for(gates.size) }
   claim result.is_for(gates)
     and result.before(result.rounds.size).are_best(gates, demands, demands.size)
 
@@ -33,6 +33,13 @@ pub fn Ranking.of(gates: [Choice], demands: [Demand]) -> Ranking {
   } by {
     prove 0 <= total_flow(gates, openings) <= gates.size * 1_000_000
   }
+
+  prove is_in_reach(gates, gates.map(gate => gate.opening))
+  prove can_release(
+    gates,
+    ranking.reachable.rises,
+    total_flow(gates, gates.map(gate => gate.opening)),
+  )
 
   for clause, demand in demands {
     invariant ranking.is_for(gates)
@@ -53,7 +60,7 @@ pub fn Ranking.of(gates: [Choice], demands: [Demand]) -> Ranking {
 }
 
 pub fn Ranking.best_pattern(self, gates: [Choice], target: Int) -> List<Int> {
-  proved require @is_for(gates)
+  proved require @is_for(gates), everything.holds(target)
   claim @before(@rounds.size).has(gates, result)
 
   left = @before(@rounds.size)
@@ -63,7 +70,7 @@ pub fn Ranking.best_pattern(self, gates: [Choice], target: Int) -> List<Int> {
 // Returns the last of the higher clauses that made this one's miss larger. That's none if the gates
 // couldn't have done better with no other clause at all.
 pub fn Ranking.overrider(self, clause: Size, gates: [Choice], demand: Demand) -> Size? {
-  proved require @is_for(gates)
+  proved require @is_for(gates), demand.is_for(gates.size)
 
   own = try @rounds.first_where(round => round.clause == clause)
   for i, round in reverse @rounds {
@@ -76,11 +83,13 @@ pub fn Ranking.overrider(self, clause: Size, gates: [Choice], demand: Demand) ->
 }
 
 fn Ranking.before(self, round: Size) -> read Patterns {
+  require round <= @rounds.size
+
   if round == 0 { @reachable } else { @rounds[round - 1].patterns }
 }
 
 fn Patterns.best_for(self, demand: Demand, gates: [Choice]) -> (Patterns, List<Int>) {
-  proved require @is_for(gates)
+  proved require @is_for(gates), demand.is_for(gates.size)
   claim result.0.is_for(gates) and @narrows_to(result.0, demand, gates)
 
   match demand {
@@ -104,7 +113,8 @@ fn Patterns.best_for(self, demand: Demand, gates: [Choice]) -> (Patterns, List<I
 }
 
 fn Patterns.best_for_release(self, allowed: Span) -> (Patterns, Int) {
-  claim @narrows_to_nearest(result.0, allowed, result.1)
+  proved require allowed.is_bounded(), @window.is_bounded(), @has_release()
+  claim @narrows_to_nearest(result.0, allowed, result.1) and result.0.has_release()
 
   // The nearest release is the first on one side or the other of any point of `allowed`.
   point = allowed.low.clamp(@window.low, @window.high)
@@ -127,7 +137,7 @@ fn Patterns.best_for_neighbors(
   limits: [PairLimit],
   gates: [Choice],
 ) -> (Patterns, List<Int>) {
-  proved require @is_for(gates)
+  proved require @is_for(gates), are_pairs_of(limits, gates.size)
   claim result.0.is_for(gates) and @narrows_to_within(result.0, limits, result.1, gates)
   claim any worst: Int { @cannot_better(limits, result.1, worst, gates) }
 
@@ -139,6 +149,7 @@ fn Patterns.best_for_neighbors(
 
   // Equal openings keep every rule, so no pair can miss by more than the highest notch in reach.
   highest = gates.map(gate => gate.reach.high).max() else panic("a barrier has a gate")
+  proof highest_is_enough(self, limits, highest, gates)
   worst = @least_miss(limits, misses, Span { low: 0, high: limits.size - 1 }, highest, gates)
   prove every openings: List<Int> {
     if @has(gates, openings) { worst_miss(limits, openings) >= worst }
@@ -147,6 +158,10 @@ fn Patterns.best_for_neighbors(
   misses.fill(worst)
   for i in 0..limits.size {
     invariant misses.size == limits.size
+    invariant any openings: List<Int> {
+      @has(gates, openings) and is_within(limits, misses, limits.size, openings)
+    }
+
     invariant every j, miss in misses {
       0 <= miss <= worst and if j >= i { miss == worst }
     }
@@ -167,8 +182,8 @@ fn Patterns.best_for_neighbors(
 // Returns the patterns that miss each limit by no more than its entry in `misses`, if there are
 // any.
 fn Patterns.keeping(self, limits: [PairLimit], misses: [Int], gates: [Choice]) -> Patterns? {
-  proved require misses.size == limits.size, every miss in misses { miss >= 0 }
-  proved require @is_for(gates)
+  proved require misses.size == limits.size, every miss in misses { 0 <= miss <= 1 << 48 }
+  proved require @is_for(gates), are_pairs_of(limits, gates.size)
   claim if result is some(kept) {
     kept.is_for(gates) and @narrows_to_within(kept, limits, misses, gates)
   }
@@ -180,6 +195,7 @@ fn Patterns.keeping(self, limits: [PairLimit], misses: [Int], gates: [Choice]) -
   var rises = @rises
   for i, limit in limits {
     invariant rises.size == gates.size
+      and every rise in rises { rise.is_bounded() and rise.holds(0) }
     invariant every openings: List<Int> {
       is_permitted(gates, rises, openings)
         == (is_permitted(gates, @rises, openings) and is_within(limits, misses, i, openings))
@@ -203,8 +219,12 @@ fn Patterns.least_miss(
   most: Int,
   gates: [Choice],
 ) -> Int {
-  proved require @is_for(gates), most >= 0, 0 <= pairs.low, pairs.high < limits.size
-  proved require misses.size == limits.size, every miss in misses { miss >= 0 }
+  proved require @is_for(gates),
+    are_pairs_of(limits, gates.size),
+    0 <= most <= 1 << 48,
+    0 <= pairs.low,
+    pairs.high < limits.size
+  proved require misses.size == limits.size, every miss in misses { 0 <= miss <= 1 << 48 }
   claim 0 <= result <= most
   claim result == 0 or not @could_hold(limits, misses, pairs, result - 1, gates)
   claim result == most or @could_hold(limits, misses, pairs, result, gates)
@@ -236,8 +256,12 @@ fn Patterns.can_hold(
   miss: Int,
   gates: [Choice],
 ) -> Bool {
-  proved require @is_for(gates), miss >= 0, 0 <= pairs.low, pairs.high < limits.size
-  proved require misses.size == limits.size, every other in misses { other >= 0 }
+  proved require @is_for(gates),
+    are_pairs_of(limits, gates.size),
+    0 <= miss <= 1 << 48,
+    0 <= pairs.low,
+    pairs.high < limits.size
+  proved require misses.size == limits.size, every other in misses { 0 <= other <= 1 << 48 }
   claim result == @could_hold(limits, misses, pairs, miss, gates)
 
   tighter = List.filled_by(misses.size, i => if pairs.has(i) { miss } else { misses[i] })

@@ -9,7 +9,14 @@ spec fn Patterns.has(self, gates: [Choice], openings: [Int]) -> Bool {
 spec fn Patterns.is_for(self, gates: [Choice]) -> Bool {
   is_small(gates)
     and @rises.size == gates.size
-    and every flow: Int { @releases.has(flow) == can_release(gates, @rises, flow) }
+    and (every rise in @rises { rise.is_bounded() and rise.holds(0) })
+    and @window.is_bounded()
+    and (every flow: Int { @releases.has(flow) == can_release(gates, @rises, flow) })
+    and @has_release()
+}
+
+spec fn Patterns.has_release(self) -> Bool {
+  any flow: Int { @window.holds(flow) and @releases.has(flow) }
 }
 
 pub spec fn Ranking.is_for(self, gates: [Choice]) -> Bool {
@@ -218,6 +225,22 @@ proof fn closest_is_preferred(
       is some(first) {
     prove every i in 0..first { limits[i].missed_by(other) <= misses[i] } by {
       prove range_list(0, limits.size)[i] == i
+    }
+  }
+}
+
+// Equal openings keep every limit, so no pair can miss by more than the highest notch in reach.
+proof fn highest_is_enough(left: Patterns, limits: [PairLimit], highest: Int, gates: [Choice]) {
+  require left.is_for(gates), every gate in gates { gate.reach.high <= highest }
+  require are_pairs_of(limits, gates.size)
+  claim any openings: List<Int> {
+    left.has(gates, openings) and every limit in limits { limit.missed_by(openings) <= highest }
+  }
+
+  prove any openings: List<Int> { left.has(gates, openings) }
+  prove every openings: List<Int> {
+    if left.has(gates, openings) {
+      every limit in limits { limit.missed_by(openings) <= highest }
     }
   }
 }

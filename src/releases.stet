@@ -1,21 +1,23 @@
 // Finds every release that some pattern of openings gives.
 
-import ./choice { Choice, least_release }
+import ./choice { Choice, least_release, total_swing }
+import ./memory { is_small, parts_are_small }
 import ./span { Span }
 import ./totals {
   can_release, can_total, last_reach, least_flow, release_is_total, row_of, swing_of,
 }
 
 // Bit n is set if some pattern releases `least + n`.
-pub type Releases { least: Int, pub readonly bits: List<u64> }
+pub type Releases { least: Int, pub readonly bits: List<u64> } where 0 <= least <= 1 << 48
 
 pub spec fn Releases.has(self, flow: Int) -> Bool { is_set(@bits, flow - @least) }
 
 pub fn Releases.of(gates: [Choice], rises: [Span]) -> Releases {
   require rises.size == gates.size
+  proved require is_small(gates)
   claim every flow: Int { result.has(flow) == can_release(gates, rises, flow) }
 
-  words = gates.sum(gate => gate.swing()) / 64 + 1
+  words = total_swing(gates) / 64 + 1
   prove swing_of(gates, gates.size) < words * 64
 
   // There's a row of bits for each notch of the latest gate, with the totals of the gates so far.
@@ -28,6 +30,8 @@ pub fn Releases.of(gates: [Choice], rises: [Span]) -> Releases {
       has_totals(row_of(rows, notch - notches.low, words), gates, rises, i, notch)
     }
 
+    proof parts_are_small(gates, i)
+    prove words <= swing_of(gates, gates.size) + 1
     next.clear()
     next.grow_to(gate.reach.count() * words, 0)
     for notch in gate.reach.low..gate.reach.high + 1 {
@@ -40,7 +44,7 @@ pub fn Releases.of(gates: [Choice], rises: [Span]) -> Releases {
 
       to = (notch - gate.reach.low) * words
       fill_row(edit next[to..to + words], rows, notches, rises[i], notch, gate.extra_flow(notch))
-      prove has_totals(next[to..to + words], gates, rises, i + 1, notch)
+      proof filled_row_has_totals(next[to..to + words], rows, gates, rises, i, notch)
     }
 
     swap(edit rows, edit next)
@@ -78,20 +82,10 @@ inline fn fill_row(
   extra: Size,
 ) {
   proved require rows.size == notches.count() * row.size, every word in row { word == 0 }
-  claim every total in 0..row.size * 64 {
-    is_set(row, total) == any before in notches.low..=notches.high {
-      rise.holds(notch - before)
-        and is_set(row_of(rows, before - notches.low, row.size), total - extra)
-    }
-  }
+  claim is_filled(row, rows, notches, rise, notch, extra, notches.high + 1)
 
   for before in notches.low..notches.high + 1 {
-    invariant every total in 0..row.size * 64 {
-      is_set(row, total) == any done in notches.low..before {
-        rise.holds(notch - done)
-          and is_set(row_of(rows, done - notches.low, row.size), total - extra)
-      }
-    }
+    invariant is_filled(row, rows, notches, rise, notch, extra, before)
 
     if not rise.has(notch - before) { continue }
     from = (before - notches.low) * row.size
@@ -123,6 +117,7 @@ fn add_shifted(edit into: [u64], from: [u64], shift: Size) {
 }
 
 pub fn Releases.lowest_in(self, span: Span) -> Int? {
+  proved require span.is_bounded()
   claim if result is some(found) { span.holds(found) and @has(found) }
   claim every flow: Int {
     if span.holds(flow) and @has(flow) { result is some(found) and found <= flow }
@@ -147,6 +142,7 @@ pub fn Releases.lowest_in(self, span: Span) -> Int? {
 }
 
 pub fn Releases.highest_in(self, span: Span) -> Int? {
+  proved require span.is_bounded()
   claim if result is some(found) { span.holds(found) and @has(found) }
   claim every flow: Int {
     if span.holds(flow) and @has(flow) { result is some(found) and found >= flow }
@@ -178,6 +174,46 @@ spec fn has_totals(row: [u64], gates: [Choice], rises: [Span], count: Int, notch
   every total in 0..row.size * 64 {
     is_set(row, total) == can_total(gates, rises, count, notch, total)
   }
+}
+
+// The row has what `fill_row` gives it, from the notches that are below `end`.
+spec fn is_filled(
+  row: [u64],
+  rows: [u64],
+  notches: Span,
+  rise: Span,
+  notch: Int,
+  extra: Int,
+  end: Int,
+) -> Bool {
+  every total in 0..row.size * 64 {
+    is_set(row, total) == any before in notches.low..end {
+      rise.holds(notch - before)
+        and is_set(row_of(rows, before - notches.low, row.size), total - extra)
+    }
+  }
+}
+
+proof fn filled_row_has_totals(
+  row: [u64],
+  rows: [u64],
+  gates: [Choice],
+  rises: [Span],
+  i: Int,
+  notch: Int,
+) {
+  spec notches = last_reach(gates, i)
+
+  require 0 <= i < gates.size == rises.size, gates[i].reach.holds(notch)
+  require is_filled(row, rows, notches, rises[i], notch, gates[i].extra(notch), notches.high + 1)
+  require every before in notches.low..=notches.high {
+    earlier = row_of(rows, before - notches.low, row.size)
+    earlier.size == row.size and has_totals(earlier, gates, rises, i, before)
+  }
+
+  claim has_totals(row, gates, rises, i + 1, notch)
+
+  prove gates[i].extra(notch) >= 0
 }
 
 proof fn shifted_word(into: u64, word: u64, lower: u64, bits: Int) {

@@ -8,14 +8,33 @@ pub data Span { low: Int, high: Int } where low <= high
 
 pub const everything = Span { low: -unbounded, high: unbounded }
 
-pub fn Span.at_least(low: Int) -> Span { Span { low, high: unbounded } }
-pub fn Span.at_most(high: Int) -> Span { Span { low: -unbounded, high } }
+// Neither end is further out than a missing one.
+pub fn Span.is_bounded(self) -> Bool { -unbounded <= @low and @high <= unbounded }
+
+pub fn Span.at_least(low: Int) -> Span {
+  require low <= unbounded
+
+  Span { low, high: unbounded }
+}
+
+pub fn Span.at_most(high: Int) -> Span {
+  require high >= -unbounded
+
+  Span { low: -unbounded, high }
+}
 
 pub fn Span.around(middle: Int, radius: Int) -> Span {
+  require -unbounded <= middle <= unbounded, 0 <= radius <= unbounded
+
   Span { low: middle - radius, high: middle + radius }
 }
 
-pub fn Span.count(self) -> Int { @high - @low + 1 }
+pub fn Span.count(self) -> Int {
+  require @high - @low < Int.max_value()
+
+  @high - @low + 1
+}
+
 pub fn Span.has(self, number: Int) -> Bool { @low <= number <= @high }
 
 // The same as `has`, for claims, whose numbers have no limit.
@@ -23,6 +42,7 @@ pub spec fn Span.holds(self, number: Int) -> Bool { @low <= number <= @high }
 
 // Returns how far outside the span a number is.
 pub fn Span.miss(self, number: Int) -> Int {
+  require @is_bounded(), everything.has(number)
   claim result >= 0 and (result == 0) == @has(number)
   claim result == @distance(number)
 
@@ -31,7 +51,11 @@ pub fn Span.miss(self, number: Int) -> Int {
 
 pub spec fn Span.distance(self, number: Int) -> Int { max(max(@low - number, number - @high), 0) }
 
-pub fn Span.widened(self, slack: Int) -> Span { Span { low: @low - slack, high: @high + slack } }
+pub fn Span.widened(self, slack: Int) -> Span {
+  require @is_bounded(), 0 <= slack <= 2 * unbounded
+
+  Span { low: @low - slack, high: @high + slack }
+}
 
 pub fn Span.overlap(self, other: Span) -> Span? {
   (low, high) = (max(@low, other.low), min(@high, other.high))

@@ -7,6 +7,7 @@ pub data Target { flow: Int, governing: Size }
 // Starts from the highest level band's aim, and lets each clause pull it in. The highest pulls
 // last, so it wins any conflict, and the loser is missed by as little as it can be.
 pub fn Target.settle(demands: [Demand]) -> Target {
+  proved require has_aim(demands)
   claim demands[result.governing] is :release(limit) and limit.allowed.has(result.flow)
   claim follows_priority(demands, result.flow, 0)
 
@@ -14,6 +15,9 @@ pub fn Target.settle(demands: [Demand]) -> Target {
   var flow = band.flow
   for i, demand in reverse demands {
     invariant follows_priority(demands, flow, i)
+    invariant flow == band.flow or any demand_seen in demands {
+      demand_seen is :release(limit) and (limit.allowed.low == flow or limit.allowed.high == flow)
+    }
 
     if demand is :release(limit) { flow = flow.clamp(limit.allowed.low, limit.allowed.high) }
   }
@@ -28,6 +32,7 @@ pub fn Target.settle(demands: [Demand]) -> Target {
 
 // If the target breaks a clause, returns the highest clause that keeps it from coming closer.
 pub fn Target.overrider(self, clause: Size, demands: [Demand]) -> Size? {
+  require clause < demands.size
   claim if follows_priority(demands, @flow, 0) {
     (result is none) == demands[clause].allows_flow(@flow)
       and if result is some(winner) {
@@ -46,6 +51,7 @@ pub fn Target.overrider(self, clause: Size, demands: [Demand]) -> Size? {
 }
 
 fn highest_aim(demands: [Demand]) -> Target {
+  proved require has_aim(demands)
   claim demands[result.governing] is :release(limit) and limit.aim == result.flow
 
   for clause, demand in demands {
@@ -55,6 +61,10 @@ fn highest_aim(demands: [Demand]) -> Target {
   }
 
   panic("a compiled agreement always has a level band in force")
+}
+
+pub spec fn has_aim(demands: [Demand]) -> Bool {
+  any demand in demands { demand is :release(limit) and limit.aim is not none }
 }
 
 // Of the clauses from `first` on, the flow breaks only those that a higher one stands in the way

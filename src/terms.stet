@@ -19,6 +19,9 @@ pub data Terms {
   },
     gates.size >= 1 and fits_in_memory(gates, tables, clauses.size),
     every i in 1..clauses.size { clauses[i - 1].priority < clauses[i].priority },
+    every clause in clauses { clause.rule.is_for(gates.size) },
+    seasons.size >= 1,
     every i, season in seasons {
-      every j in 0..i { seasons[j].start != season.start }
+      (every j in 0..i { seasons[j].start != season.start })
+        and any clause in clauses { clause.always_aims_in(i) }
     }
