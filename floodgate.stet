@@ -1,6 +1,9 @@
 // Compiles a river barrier's operating agreement, and decides how to set its gates. The caller
 // keeps the water and the clock.
 
+// A panic would end the caller's process. This covers every module, and the parts of std they call.
+must not panic
+
 import ./src/compile { compile }
 import ./src/decision { BadReading, Decision, Reading, decide }
 import ./src/demand { beats }

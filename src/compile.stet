@@ -20,6 +20,17 @@ type Draft {
   gates: List<Gate> = [],
   clauses: List<Clause> = [],
 }
+  claim @table_names.size == @tables.size
+  claim every gate in @gates {
+    gate.table < @tables.size and gate.top_notch == @tables[gate.table].top_notch
+  }
+  claim every i, season in @seasons {
+    every j in 0..i { @seasons[j].start != season.start }
+  }
+  claim every i, clause in @clauses {
+    every j in 0..i { @clauses[j].priority != clause.priority }
+  }
+  claim every clause in @clauses { clause.rule.is_for(@gates.size) }
 
 pub fn compile(source: [u8]) -> Terms {
   var draft = Draft {}
@@ -144,20 +155,37 @@ fn Draft.finish(take self) -> Terms {
   step_minutes = @step_minutes else fail overall("there's no line like 'step 15 minutes'")
   if @seasons.is_empty() { fail overall("there's no season") }
   if @gates.is_empty() { fail overall("there's no gate") }
-  if not fits_in_memory(@gates, @tables, @clauses.size) {
+
+  clauses = in_priority_order(@clauses)
+  if not fits_in_memory(@gates, @tables, clauses.size) {
     fail overall("choosing among these gates' patterns could take over 1 GiB of memory")
   }
 
   for i, season in @seasons {
-    if not @clauses.any(clause => clause.always_aims_in(i)) {
+    invariant every earlier in 0..i {
+      any clause in clauses { clause.always_aims_in(earlier) }
+    }
+
+    if not clauses.any(clause => clause.always_aims_in(i)) {
       fail overall("{season.name} needs a clause with level bands and no 'when'")
     }
   }
 
-  clauses = @clauses.sorted_by(clause => clause.priority)
+  Terms.new(barrier, step_minutes, @seasons, @tables, @gates, clauses)
+}
 
-  // allow(slow-guard): it runs once for each agreement.
-  Terms { barrier, step_minutes, seasons: @seasons, tables: @tables, gates: @gates, clauses }
+fn in_priority_order(clauses: [Clause]) -> List<Clause> {
+  proved require every i, clause in clauses {
+    every j in 0..i { clauses[j].priority != clause.priority }
+  }
+
+  claim result.size == clauses.size
+    and every i in 1..result.size { result[i - 1].priority < result[i].priority }
+  claim every sorted in result {
+    any clause in clauses { identical(sorted, clause) }
+  }
+
+  clauses.sorted_by(clause => clause.priority)
 }
 
 fn overall(message: Str) -> Mistake { Mistake { line: 0, message } }

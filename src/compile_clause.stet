@@ -27,9 +27,15 @@ pub fn compile_clause(
   seasons: [Season],
   gates: [Gate],
 ) -> Clause {
+  claim if succeeds { result.rule.is_for(gates.size) }
+
   title = head.rest()
   var draft = Draft {}
-  for line in body { draft.add(line, seasons, gates) }
+  for line in body {
+    invariant draft.is_for(gates)
+
+    draft.add(line, seasons, gates)
+  }
 
   priority = draft.priority else fail head.mistake("clause {name} has no priority")
   var rule = draft.rule else fail head.mistake("clause {name} doesn't ask for anything")
@@ -42,6 +48,8 @@ pub fn compile_clause(
 }
 
 fn Draft.add(edit self, take line: Line, seasons: [Season], gates: [Gate]) {
+  claim if succeeds and (old self).is_for(gates) { @is_for(gates) }
+
   if line.accept("priority") {
     if @priority is not none { fail line.mistake("the priority is already given") }
     @priority = line.whole_number(least: 1)
@@ -151,6 +159,8 @@ fn read_amount(edit line: Line) -> Amount {
 // neighbors G1 G2 G3 differ by at most 1
 // neighbors G3 G2 G1 open in order unless broken
 fn Draft.add_neighbors(edit self, edit line: Line, gates: [Gate]) {
+  claim if succeeds and (old self).is_for(gates) { @is_for(gates) }
+
   var rules = match @rule {
     none => List<NeighborRule>()
     some(:neighbors(earlier)) => earlier
@@ -186,4 +196,8 @@ fn Draft.add_neighbors(edit self, edit line: Line, gates: [Gate]) {
   }
 
   @rule = :neighbors(rules)
+}
+
+spec fn Draft.is_for(self, gates: [Gate]) -> Bool {
+  if @rule is some(rule) { rule.is_for(gates.size) } else { true }
 }

@@ -1,7 +1,5 @@
 // One step's decision: the target, the openings, and an account of what had to give way.
 
-must not panic
-
 import ./calendar { Date, season_on }
 import ./choice { Choice, is_in_reach, total_flow }
 import ./clause { Situation }
@@ -103,7 +101,7 @@ pub fn decide(terms: Terms, reading: Reading) -> Decision {
       and total_flow(gates, openings) == release_at(terms, reading, openings)
   }
 
-  proof every_step_is_small(terms.gates, terms.tables, terms.clauses.size, gates)
+  proof every_step_is_small(terms.gates, terms.tables, gates)
 
   demands = terms.clauses.map(clause => clause.demand(situation))
   prove every i, clause in terms.clauses { demands[i] == asked[i] } by {

@@ -14,9 +14,7 @@ pub const max_gates = max_bytes / 16
 
 pub fn fits_in_memory(gates: [Gate], tables: [Table], clause_count: Size) -> Bool {
   require every gate in gates { gate.table < tables.size }
-  claim if result {
-    gates.size <= max_gates and most_notches(gates) * most_releases(gates, tables) <= max_entries
-  }
+  claim if result { is_searchable(gates, tables) }
 
   // The ranking couldn't hold any more, and with this many the sums below can't overflow.
   if gates.size > max_gates { return false }
@@ -56,6 +54,12 @@ fn most_releases(gates: [Gate], tables: [Table]) -> Int {
   gates.sum(gate => tables[gate.table].largest_flow()) + 1
 }
 
+pub spec fn is_searchable(gates: [Gate], tables: [Table]) -> Bool {
+  require every gate in gates { gate.table < tables.size }
+
+  gates.size <= max_gates and most_notches(gates) * most_releases(gates, tables) <= max_entries
+}
+
 // A search among these choices stays within the limit.
 pub spec fn is_small(gates: [Choice]) -> Bool {
   1 <= gates.size <= max_gates
@@ -80,14 +84,9 @@ pub proof fn parts_are_small(gates: [Choice], i: Int) {
 }
 
 // The estimate covers every step that a barrier can be asked about.
-pub proof fn every_step_is_small(
-  gates: [Gate],
-  tables: [Table],
-  clause_count: Size,
-  choices: [Choice],
-) {
+pub proof fn every_step_is_small(gates: [Gate], tables: [Table], choices: [Choice]) {
   require every gate in gates { gate.table < tables.size }
-  require fits_in_memory(gates, tables, clause_count), choices.size == gates.size >= 1
+  require is_searchable(gates, tables), choices.size == gates.size >= 1
   require every i, gate in gates {
     choices[i].reach.high - choices[i].reach.low <= min(gate.opens + gate.closes, gate.top_notch)
       and choices[i].passes(choices[i].reach.high) <= tables[gate.table].largest_flow()

@@ -14,6 +14,7 @@ pub data Statement { head: Line, body: List<Line> }
 
 // A line's words, which are read from left to right.
 pub type Line { pub readonly number: Int, words: List<Str>, next: Size = 0 }
+  where next <= words.size
 
 type Meters = Decimal(3)
 
