@@ -9,7 +9,7 @@ import ./src/decision { BadReading, Decision, Reading, decide }
 import ./src/demand { beats }
 import ./src/meaning { can_move_to, demands_at, has_notch, is_on_table, is_possible, release_at }
 import ./src/syntax { Mistake }
-import ./src/target { follows_priority }
+import ./src/target { follows_priority, seeks_aim }
 import ./src/terms { Terms }
 
 // A compiled agreement. It never changes, so several threads may use it at once.
@@ -30,12 +30,16 @@ pub data ClauseOutline { name: Text, title: Text, priority: Int, is_about_neighb
 
 // Compiles an agreement's text, or says where its first mistake is.
 export fn Agreement.compile(source: [u8]) -> Agreement fails Mistake {
+  claim terminates
+
   Agreement { terms: compile(source) }
 }
 
 // Decides one step. The answer depends only on the agreement and the reading.
 export fn Agreement.decide(self, reading: Reading) -> Decision fails BadReading {
   spec demands = demands_at(@terms, reading)
+
+  claim terminates
 
   // Just the impossible readings are refused, and a gate that's named is at fault.
   claim succeeds == is_possible(@terms, reading)
@@ -67,6 +71,9 @@ export fn Agreement.decide(self, reading: Reading) -> Decision fails BadReading 
 
   // The target breaks a clause only if moving toward it would cost a higher one.
   claim if succeeds { follows_priority(demands, result.target, 0) }
+
+  // And it leaves the aim of the highest level band only as far as some clause's limit holds it.
+  claim if succeeds { seeks_aim(demands, result.target) }
 
   // Any other openings in reach that are better for a clause are worse for a higher one.
   claim if succeeds {

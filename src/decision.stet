@@ -11,7 +11,7 @@ import ./meaning {
 }
 import ./memory { every_step_is_small, is_small }
 import ./priority { Ranking }
-import ./target { Target, follows_priority, has_aim }
+import ./target { Target, follows_priority, has_aim, seeks_aim }
 import ./terms { Terms }
 import ./water { Flow, Level, Water }
 
@@ -66,6 +66,7 @@ pub fn decide(terms: Terms, reading: Reading) -> Decision {
       and result.release == release_at(terms, reading, result.openings)
       and result.gap == result.release - result.target
       and follows_priority(asked, result.target, 0)
+      and seeks_aim(asked, result.target)
       and result.names_governing(asked)
       and result.names_overridden(asked)
   }
@@ -119,7 +120,7 @@ fn resolve(gates: [Choice], demands: [Demand]) -> Decision {
   claim is_in_reach(gates, result.openings)
   claim result.release == total_flow(gates, result.openings)
   claim result.gap == result.release - result.target
-  claim follows_priority(demands, result.target, 0)
+  claim follows_priority(demands, result.target, 0) and seeks_aim(demands, result.target)
   claim result.names_governing(demands) and result.names_overridden(demands)
   claim every other: List<Int> {
     if is_in_reach(gates, other) {
@@ -128,6 +129,7 @@ fn resolve(gates: [Choice], demands: [Demand]) -> Decision {
   }
 
   target = Target.settle(demands)
+  prove demands.get(target.governing) is some(:release(limit)) and limit.allowed.holds(target.flow)
   ranking = Ranking.of(gates, demands)
   openings = ranking.best_pattern(gates, target.flow)
   var release = 0

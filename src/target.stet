@@ -9,14 +9,15 @@ pub data Target { flow: Int, governing: Size }
 pub fn Target.settle(demands: [Demand]) -> Target {
   proved require has_aim(demands)
   claim demands[result.governing] is :release(limit) and limit.allowed.has(result.flow)
-  claim follows_priority(demands, result.flow, 0)
+  claim follows_priority(demands, result.flow, 0) and seeks_aim(demands, result.flow)
 
   band = highest_aim(demands)
   var flow = band.flow
   for i, demand in reverse demands {
     invariant follows_priority(demands, flow, i)
-    invariant flow == band.flow or any demand_seen in demands {
-      demand_seen is :release(limit) and (limit.allowed.low == flow or limit.allowed.high == flow)
+    invariant is_held_from(band.flow, flow, demands)
+    invariant flow == band.flow or any other in demands {
+      other is :release(limit) and (limit.allowed.low == flow or limit.allowed.high == flow)
     }
 
     if demand is :release(limit) { flow = flow.clamp(limit.allowed.low, limit.allowed.high) }
@@ -53,6 +54,7 @@ pub fn Target.overrider(self, clause: Size, demands: [Demand]) -> Size? {
 fn highest_aim(demands: [Demand]) -> Target {
   proved require has_aim(demands)
   claim demands[result.governing] is :release(limit) and limit.aim == result.flow
+  claim not has_aim(demands[..result.governing])
 
   for clause, demand in demands {
     if demand is :release(limit) and limit.aim is some(flow) {
@@ -65,6 +67,23 @@ fn highest_aim(demands: [Demand]) -> Target {
 
 pub spec fn has_aim(demands: [Demand]) -> Bool {
   any demand in demands { demand is :release(limit) and limit.aim is not none }
+}
+
+pub spec fn seeks_aim(demands: [Demand], flow: Int) -> Bool {
+  any band, demand in demands {
+    demand is :release(limit)
+      and limit.aim is some(aim)
+      and not has_aim(demands[..band])
+      and is_held_from(aim, flow, demands)
+  }
+}
+
+// The flow is at the aim, or else some clause would be worse off if it came any nearer.
+spec fn is_held_from(aim: Int, flow: Int, demands: [Demand]) -> Bool {
+  flow == aim or any demand in demands {
+    demand is :release(limit)
+      and (limit.allowed.high <= flow < aim or aim < flow <= limit.allowed.low)
+  }
 }
 
 // Of the clauses from `first` on, the flow breaks only those that a higher one stands in the way
