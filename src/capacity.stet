@@ -39,10 +39,6 @@ pub fn Table.flows(self, water: Water) -> List<Flow>? {
     prove @rows.find_last_where(row => row.level < level) == next - 1
     (part, whole) = (level - below.level, above.level - below.level)
     for i, flow in above.flows {
-      invariant every j in 0..i {
-        flows[j + 1] == part_way(below.flows[j], above.flows[j], part, whole)
-      }
-
       flows[i + 1] = interpolate(below.flows[i], flow, part, whole)
     }
 

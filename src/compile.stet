@@ -162,10 +162,6 @@ fn Draft.finish(take self) -> Terms {
   }
 
   for i, season in @seasons {
-    invariant every earlier in 0..i {
-      any clause in clauses { clause.always_aims_in(earlier) }
-    }
-
     if not clauses.any(clause => clause.always_aims_in(i)) {
       fail overall("{season.name} needs a clause with level bands and no 'when'")
     }

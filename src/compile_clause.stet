@@ -31,11 +31,7 @@ pub fn compile_clause(
 
   title = head.rest()
   var draft = Draft {}
-  for line in body {
-    invariant draft.is_for(gates)
-
-    draft.add(line, seasons, gates)
-  }
+  for line in body { draft.add(line, seasons, gates) }
 
   priority = draft.priority else fail head.mistake("clause {name} has no priority")
   var rule = draft.rule else fail head.mistake("clause {name} doesn't ask for anything")

@@ -88,10 +88,6 @@ pub fn decide(terms: Terms, reading: Reading) -> Decision {
 
   situation = check_reading(terms, reading)
   flows = terms.tables.map(table => table.flows(situation.water))
-  prove every i, gate in terms.gates {
-    (flows[gate.table] is not none) == is_on_table(terms, reading, i)
-  }
-
   gates = choices(terms, reading.gates, flows)
   prove every i, gate in gates {
     every notch: Int { gate.passes(notch) == gate_passes(terms, reading, i, notch) }
@@ -109,7 +105,6 @@ pub fn decide(terms: Terms, reading: Reading) -> Decision {
     demand_is_meant(terms, reading, situation, clause)
   }
 
-  prove demands == asked
   resolve(gates, demands)
 }
 

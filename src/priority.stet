@@ -30,19 +30,12 @@ pub fn Ranking.of(gates: [Choice], demands: [Demand]) -> Ranking {
   var ranking = Ranking { reachable: Patterns { rises, window: everything, releases }, rounds: [] }
   prove every openings: List<Int> {
     if is_in_reach(gates, openings) { ranking.reachable.has(gates, openings) }
-  } by {
-    prove 0 <= total_flow(gates, openings) <= gates.size * 1_000_000
   }
 
   prove is_in_reach(gates, gates.map(gate => gate.opening))
-  prove can_release(
-    gates,
-    ranking.reachable.rises,
-    total_flow(gates, gates.map(gate => gate.opening)),
-  )
 
   for clause, demand in demands {
-    invariant ranking.is_for(gates)
+    // The patterns that are left are just the best ones by the clauses so far.
     invariant ranking.before(ranking.rounds.size).are_best(gates, demands, clause)
 
     spec left = ranking.before(ranking.rounds.size)
@@ -194,8 +187,6 @@ fn Patterns.keeping(self, limits: [PairLimit], misses: [Int], gates: [Choice]) -
 
   var rises = @rises
   for i, limit in limits {
-    invariant rises.size == gates.size
-      and every rise in rises { rise.is_bounded() and rise.holds(0) }
     invariant every openings: List<Int> {
       is_permitted(gates, rises, openings)
         == (is_permitted(gates, @rises, openings) and is_within(limits, misses, i, openings))
@@ -234,8 +225,6 @@ fn Patterns.least_miss(
   var too_little = 0, enough = most
   while enough - too_little > 1 {
     invariant 0 <= too_little <= enough <= most and (enough == 0 or too_little < enough)
-    invariant not @could_hold(limits, misses, pairs, too_little, gates)
-    invariant enough == most or @could_hold(limits, misses, pairs, enough, gates)
 
     middle = (too_little + enough) / 2
     if @can_hold(limits, misses, pairs, middle, gates) {

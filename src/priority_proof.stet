@@ -91,15 +91,6 @@ proof fn nearest_are_best(
   require left.is_for(gates),
     demand is :release(limit) and left.narrows_to_nearest(best, limit.allowed, miss)
   claim left.narrows_to(best, demand, gates)
-
-  prove every openings: List<Int> {
-    if left.has(gates, openings) {
-      missed = demand.missed_by(openings, total_flow(gates, openings))
-      missed >= miss and best.has(gates, openings) == (missed == miss)
-    }
-  } by {
-    prove can_release(gates, left.rises, total_flow(gates, openings))
-  }
 }
 
 // The openings miss each of the first `count` limits by no more than its entry in `misses`.
@@ -219,13 +210,9 @@ proof fn closest_is_preferred(
   claim is_within(limits, misses, limits.size, other)
     or demand.prefers(kept, release, other, other_release)
 
-  prove every i, limit in limits { limit.missed_by(kept) == misses[i] }
-
   if range_list(0, limits.size).find_where(i => limits[i].missed_by(other) > misses[i])
       is some(first) {
-    prove every i in 0..first { limits[i].missed_by(other) <= misses[i] } by {
-      prove range_list(0, limits.size)[i] == i
-    }
+    prove every i in 0..first { limits[i].missed_by(other) <= misses[i] }
   }
 }
 
@@ -238,9 +225,4 @@ proof fn highest_is_enough(left: Patterns, limits: [PairLimit], highest: Int, ga
   }
 
   prove any openings: List<Int> { left.has(gates, openings) }
-  prove every openings: List<Int> {
-    if left.has(gates, openings) {
-      every limit in limits { limit.missed_by(openings) <= highest }
-    }
-  }
 }

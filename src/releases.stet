@@ -104,13 +104,13 @@ fn add_shifted(edit into: [u64], from: [u64], shift: Size) {
   var carry: u64 = 0
   for i in words..into.size {
     invariant carry == if i == words { 0 } else { (from[i - words - 1] >> 1) >> (63 - bits) }
-    invariant every k in i..into.size { into[k] == (old into)[k] }
+
+    // The words so far are finished.
     invariant every n in 0..min(i, into.size) * 64 {
       is_set(into, n) == (is_set(old into, n) or is_set(from, n - shift))
     }
 
     word = from[i - words]
-    proof shifted_word(into[i], word, if i == words { 0 } else { from[i - words - 1] }, bits)
     into[i] |= (word <<% bits) | carry
     carry = (word >> 1) >> (63 - bits)  // One shift couldn't go all 64 places.
   }
@@ -125,7 +125,6 @@ pub fn Releases.lowest_in(self, span: Span) -> Int? {
 
   var at = max(span.low - @least, 0)
   while at < @bits.size * 64 {
-    invariant at >= max(span.low - @least, 0)
     invariant every n in span.low - @least..at { not is_set(@bits, n) }
 
     proof lowest_bit(@bits[at / 64], at % 64)
@@ -150,7 +149,6 @@ pub fn Releases.highest_in(self, span: Span) -> Int? {
 
   var at = min(span.high - @least, @bits.size * 64 - 1)
   while at >= 0 {
-    invariant at <= min(span.high - @least, @bits.size * 64 - 1)
     invariant every n in at + 1..span.high - @least + 1 { not is_set(@bits, n) }
 
     proof highest_bit(@bits[at / 64], at % 64)
@@ -212,17 +210,6 @@ proof fn filled_row_has_totals(
   }
 
   claim has_totals(row, gates, rises, i + 1, notch)
-
-  prove gates[i].extra(notch) >= 0
-}
-
-proof fn shifted_word(into: u64, word: u64, lower: u64, bits: Int) {
-  require 0 <= bits < 64
-  claim every k in 0..64 {
-    has_bit(into | ((word <<% bits) | ((lower >> 1) >> (63 - bits))), k)
-      == (has_bit(into, k)
-        or if k >= bits { has_bit(word, k - bits) } else { has_bit(lower, k - bits + 64) })
-  } by bits
 }
 
 proof fn lowest_bit(word: u64, from: Int) {
