@@ -5,7 +5,7 @@
 must not panic
 
 import ./src/compile { compile }
-import ./src/decision { BadReading, Decision, Reading, decide }
+import ./src/decision { BadReading, Decision, Reading, blames_gates_fairly, decide }
 import ./src/demand { beats }
 import ./src/meaning { can_move_to, demands_at, has_notch, is_on_table, is_possible, release_at }
 import ./src/syntax { Mistake }
@@ -94,6 +94,15 @@ export fn Agreement.decide(self, reading: Reading) -> Decision fails BadReading 
   // The clause that governed is named, and so is each one that gave way.
   claim if succeeds {
     result.names_governing(demands) and result.names_overridden(demands)
+  }
+
+  // The gates are blamed only for a miss that no openings in reach would have made smaller.
+  claim if succeeds {
+    every other: List<Int> {
+      if can_move_to(@terms, reading, other) {
+        blames_gates_fairly(result.overridden, demands, other, release_at(@terms, reading, other))
+      }
+    }
   }
 
   decide(@terms, reading)

@@ -82,6 +82,12 @@ pub fn decide(terms: Terms, reading: Reading) -> Decision {
           other,
           release_at(terms, reading, other),
         )
+          and blames_gates_fairly(
+            result.overridden,
+            asked,
+            other,
+            release_at(terms, reading, other),
+          )
       }
     }
   }
@@ -120,6 +126,7 @@ fn resolve(gates: [Choice], demands: [Demand]) -> Decision {
   claim every other: List<Int> {
     if is_in_reach(gates, other) {
       beats(demands, demands.size, result.openings, result.release, other, total_flow(gates, other))
+        and blames_gates_fairly(result.overridden, demands, other, total_flow(gates, other))
     }
   }
 
@@ -148,11 +155,23 @@ fn resolve(gates: [Choice], demands: [Demand]) -> Decision {
       }
     }
 
+    invariant every other: List<Int> {
+      if is_in_reach(gates, other) {
+        blames_gates_fairly(overridden, demands, other, total_flow(gates, other))
+      }
+    }
+
     miss = demand.miss(openings, release)
     if target.overrider(clause, demands) is some(winner) {
       overridden.push(Override { clause, by: :clause(winner), miss })
     } else if miss > 0 {
-      by = ranking.overrider(clause, gates, demand).map(winner => Cause.clause(winner)) else :gates
+      by = ranking.overrider(clause, gates, demands).map(winner => Cause.clause(winner)) else :gates
+      prove if by is :gates {
+        every other: List<Int> {
+          if is_in_reach(gates, other) { demand.missed_by(other, total_flow(gates, other)) >= miss }
+        }
+      }
+
       overridden.push(Override { clause, by, miss })
     }
   }
@@ -178,6 +197,20 @@ pub spec fn Decision.names_overridden(self, demands: [Demand]) -> Bool {
         and override.miss == demands[override.clause].missed_by(@openings, @release)
         and if override.by is :clause(winner) { winner < override.clause }
     }
+}
+
+// The other openings don't reduce any miss that's put down to the gates.
+pub spec fn blames_gates_fairly(
+  overridden: [Override],
+  demands: [Demand],
+  other: [Int],
+  release: Int,
+) -> Bool {
+  every override in overridden {
+    if override.by is :gates and demands.get(override.clause) is some(demand) {
+      demand.missed_by(other, release) >= override.miss
+    }
+  }
 }
 
 spec fn gives_way(demand: Demand, target: Int, openings: [Int], release: Int) -> Bool {

@@ -24,6 +24,7 @@ pub fn Ranking.of(gates: [Choice], demands: [Demand]) -> Ranking {
   proved require is_small(gates), every demand in demands { demand.is_for(gates.size) }
   claim result.is_for(gates)
     and result.before(result.rounds.size).are_best(gates, demands, demands.size)
+  claim result.has_misses(gates, demands, demands.size)
 
   rises = List.filled(gates.size, everything)
   releases = Releases.of(gates, rises)
@@ -37,6 +38,7 @@ pub fn Ranking.of(gates: [Choice], demands: [Demand]) -> Ranking {
   for clause, demand in demands {
     // The patterns that are left are just the best ones by the clauses so far.
     invariant ranking.before(ranking.rounds.size).are_best(gates, demands, clause)
+    invariant ranking.is_for(gates) and ranking.has_misses(gates, demands, clause)
 
     spec left = ranking.before(ranking.rounds.size)
     if demand is :nothing {
@@ -46,7 +48,9 @@ pub fn Ranking.of(gates: [Choice], demands: [Demand]) -> Ranking {
 
     (patterns, misses) = ranking.before(ranking.rounds.size).best_for(demand, gates)
     proof narrowing_keeps_best(left, patterns, gates, demands, clause)
+    spec earlier = ranking
     ranking.rounds.push(Round { clause, patterns, misses })
+    proof round_keeps_misses(earlier, ranking, gates, demands, clause)
   }
 
   ranking
@@ -62,16 +66,29 @@ pub fn Ranking.best_pattern(self, gates: [Choice], target: Int) -> List<Int> {
 
 // Returns the last of the higher clauses that made this one's miss larger. That's none if the gates
 // couldn't have done better with no other clause at all.
-pub fn Ranking.overrider(self, clause: Size, gates: [Choice], demand: Demand) -> Size? {
-  proved require @is_for(gates), demand.is_for(gates.size)
+pub fn Ranking.overrider(self, clause: Size, gates: [Choice], demands: [Demand]) -> Size? {
+  proved require clause < demands.size, demands[clause].is_for(gates.size)
+  proved require @is_for(gates), @has_misses(gates, demands, demands.size)
+  claim if result is some(winner) {
+    winner < clause
+  } else {
+    @before(@rounds.size).miss_least(demands[clause], gates)
+  }
 
+  demand = demands[clause]
   own = try @rounds.first_where(round => round.clause == clause)
   for i, round in reverse @rounds {
+    invariant i > 0
+      or @rounds[0].clause >= clause
+      or @reachable.miss_at_least(own.misses, demand, gates)
+
     if round.clause < clause and @before(i).best_for(demand, gates).1 != own.misses {
       return round.clause
     }
   }
 
+  prove @reachable.miss_at_least(own.misses, demand, gates)
+  prove @before(@rounds.size).miss_at_most(own.misses, demand, gates)
   none
 }
 
@@ -84,6 +101,7 @@ fn Ranking.before(self, round: Size) -> read Patterns {
 fn Patterns.best_for(self, demand: Demand, gates: [Choice]) -> (Patterns, List<Int>) {
   proved require @is_for(gates), demand.is_for(gates.size)
   claim result.0.is_for(gates) and @narrows_to(result.0, demand, gates)
+  claim @miss_at_least(result.1, demand, gates) and result.0.miss_at_most(result.1, demand, gates)
 
   match demand {
     :nothing => (self, [])
@@ -95,7 +113,11 @@ fn Patterns.best_for(self, demand: Demand, gates: [Choice]) -> (Patterns, List<I
     :pattern(limits) => {
       (best, misses) = @best_for_neighbors(limits, gates)
       prove every worst: Int {
-        if @cannot_better(limits, misses, worst, gates) { @narrows_to(best, demand, gates) }
+        if @cannot_better(limits, misses, worst, gates) {
+          @narrows_to(best, demand, gates)
+            and @miss_at_least(misses, demand, gates)
+            and best.miss_at_most(misses, demand, gates)
+        }
       } by {
         closest_are_best(self, best, misses, worst, demand, limits, gates)
       }

@@ -18,7 +18,7 @@ fn within_a_notch(gate_count: Size) -> Demand {
 fn outcome(gates: [Choice], demands: [Demand]) -> (List<Int>, Size?) {
   ranking = Ranking.of(gates, demands)
   last = demands.size - 1
-  (ranking.best_pattern(gates, 0), ranking.overrider(last, gates, demands[last]))
+  (ranking.best_pattern(gates, 0), ranking.overrider(last, gates, demands))
 }
 
 test "priority decides between a release and a neighbor rule" {

@@ -91,6 +91,7 @@ proof fn nearest_are_best(
   require left.is_for(gates),
     demand is :release(limit) and left.narrows_to_nearest(best, limit.allowed, miss)
   claim left.narrows_to(best, demand, gates)
+  claim left.miss_at_least([miss], demand, gates) and best.miss_at_most([miss], demand, gates)
 }
 
 // The openings miss each of the first `count` limits by no more than its entry in `misses`.
@@ -171,6 +172,7 @@ proof fn closest_are_best(
   require left.narrows_to_within(best, limits, misses, gates),
     left.cannot_better(limits, misses, worst, gates)
   claim left.narrows_to(best, demand, gates)
+  claim left.miss_at_least(misses, demand, gates) and best.miss_at_most(misses, demand, gates)
 
   prove every kept: List<Int>, other: List<Int> {
     if best.has(gates, kept) and left.has(gates, other) {
@@ -225,4 +227,81 @@ proof fn highest_is_enough(left: Patterns, limits: [PairLimit], highest: Int, ga
   }
 
   prove any openings: List<Int> { left.has(gates, openings) }
+}
+
+// Each of these patterns misses the clause by at least the largest of `misses`.
+spec fn Patterns.miss_at_least(self, misses: [Int], demand: Demand, gates: [Choice]) -> Bool {
+  every openings: List<Int> {
+    if @has(gates, openings) {
+      every miss in misses {
+        miss <= demand.missed_by(openings, total_flow(gates, openings))
+      }
+    }
+  }
+}
+
+// None of them misses it by more than that.
+spec fn Patterns.miss_at_most(self, misses: [Int], demand: Demand, gates: [Choice]) -> Bool {
+  every openings: List<Int> {
+    missed = demand.missed_by(openings, total_flow(gates, openings))
+    if @has(gates, openings) and missed > 0 {
+      any miss in misses { missed <= miss }
+    }
+  }
+}
+
+// No pattern in reach misses the clause by less than these do.
+spec fn Patterns.miss_least(self, demand: Demand, gates: [Choice]) -> Bool {
+  every kept: List<Int>, other: List<Int> {
+    if @has(gates, kept) and is_in_reach(gates, other) {
+      demand.missed_by(kept, total_flow(gates, kept))
+        <= demand.missed_by(other, total_flow(gates, other))
+    }
+  }
+}
+
+// Each of the first `count` clauses that's in force has a round, with its miss of the patterns that
+// are left.
+spec fn Ranking.has_misses(self, gates: [Choice], demands: [Demand], count: Int) -> Bool {
+  require 0 <= count <= demands.size
+
+  (every openings: List<Int> {
+    if is_in_reach(gates, openings) { @reachable.has(gates, openings) }
+  })
+    and (every clause in 0..count {
+      demands[clause] is :nothing or any round in @rounds { round.clause == clause }
+    })
+    and (every round in @rounds {
+      @rounds[0].clause <= round.clause < count
+        and @before(@rounds.size).miss_at_most(round.misses, demands[round.clause], gates)
+    })
+    and if @rounds.first() is some(first) {
+      @reachable.miss_at_least(first.misses, demands[first.clause], gates)
+    }
+}
+
+proof fn round_keeps_misses(
+  earlier: Ranking,
+  later: Ranking,
+  gates: [Choice],
+  demands: [Demand],
+  clause: Int,
+) {
+  require 0 <= clause < demands.size, earlier.has_misses(gates, demands, clause)
+  require identical(later.reachable, earlier.reachable),
+    later.rounds.size == earlier.rounds.size + 1
+  require every i, round in earlier.rounds { identical(later.rounds[i], round) }
+
+  spec left = earlier.before(earlier.rounds.size)
+  spec latest = later.rounds[earlier.rounds.size]
+
+  require latest.clause == clause, left.narrows_to(latest.patterns, demands[clause], gates)
+  require left.miss_at_least(latest.misses, demands[clause], gates)
+  require latest.patterns.miss_at_most(latest.misses, demands[clause], gates)
+
+  claim later.has_misses(gates, demands, clause + 1)
+
+  prove every openings: List<Int> {
+    if latest.patterns.has(gates, openings) { left.has(gates, openings) }
+  }
 }
