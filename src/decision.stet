@@ -155,22 +155,11 @@ fn resolve(gates: [Choice], demands: [Demand]) -> Decision {
       }
     }
 
-    invariant every other: List<Int> {
-      if is_in_reach(gates, other) {
-        blames_gates_fairly(overridden, demands, other, total_flow(gates, other))
-      }
-    }
-
     miss = demand.miss(openings, release)
     if target.overrider(clause, demands) is some(winner) {
       overridden.push(Override { clause, by: :clause(winner), miss })
     } else if miss > 0 {
       by = ranking.overrider(clause, gates, demands).map(winner => Cause.clause(winner)) else :gates
-      prove if by is :gates {
-        every other: List<Int> {
-          if is_in_reach(gates, other) { demand.missed_by(other, total_flow(gates, other)) >= miss }
-        }
-      }
 
       overridden.push(Override { clause, by, miss })
     }

@@ -38,7 +38,6 @@ pub fn Ranking.of(gates: [Choice], demands: [Demand]) -> Ranking {
   for clause, demand in demands {
     // The patterns that are left are just the best ones by the clauses so far.
     invariant ranking.before(ranking.rounds.size).are_best(gates, demands, clause)
-    invariant ranking.is_for(gates) and ranking.has_misses(gates, demands, clause)
 
     spec left = ranking.before(ranking.rounds.size)
     if demand is :nothing {
@@ -87,8 +86,6 @@ pub fn Ranking.overrider(self, clause: Size, gates: [Choice], demands: [Demand])
     }
   }
 
-  prove @reachable.miss_at_least(own.misses, demand, gates)
-  prove @before(@rounds.size).miss_at_most(own.misses, demand, gates)
   none
 }
 

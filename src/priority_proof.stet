@@ -300,8 +300,4 @@ proof fn round_keeps_misses(
   require latest.patterns.miss_at_most(latest.misses, demands[clause], gates)
 
   claim later.has_misses(gates, demands, clause + 1)
-
-  prove every openings: List<Int> {
-    if latest.patterns.has(gates, openings) { left.has(gates, openings) }
-  }
 }

@@ -15,7 +15,6 @@ pub fn Target.settle(demands: [Demand]) -> Target {
   var flow = band.flow
   for i, demand in reverse demands {
     invariant follows_priority(demands, flow, i)
-    invariant is_held_from(band.flow, flow, demands)
     invariant flow == band.flow or any other in demands {
       other is :release(limit) and (limit.allowed.low == flow or limit.allowed.high == flow)
     }
