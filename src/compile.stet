@@ -97,6 +97,8 @@ fn Draft.add_table(edit self, edit head: Line, body: [Line]) {
   }
 
   @table_names.push(name)
+
+  // allow(slow-guard): it runs once for each table.
   @tables.push(Table { gauge, top_notch: rows[0].flows.size, rows })
 }
 
@@ -157,6 +159,8 @@ fn Draft.finish(take self) -> Terms {
   if @gates.is_empty() { fail overall("there's no gate") }
 
   clauses = in_priority_order(@clauses)
+
+  // allow(slow-guard): it runs once for each agreement.
   if not fits_in_memory(@gates, @tables, clauses.size) {
     fail overall("choosing among these gates' patterns could take over 1 GiB of memory")
   }
