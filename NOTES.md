@@ -38,4 +38,5 @@ SPEC.md is a brief, so these were decided here. The commission should confirm th
 - Interpolated flows and percentages round to the nearest m³/s, with a half going up.
 - An amount that works out below zero is zero.
 - A broken gate still passes what its table gives for its notch.
+- If the water is off several gates' tables, the refusal names the first of those gates.
 - February 29 is always a valid date, since a reading has no year.

@@ -115,23 +115,46 @@ if one decision could need over 1 GiB, which takes flows, notches or clauses far
 
 ## What's proved, and what's tested
 
-These are proved of every decision that's returned:
-- Each opening is a notch that the gate has, within the compiled speed of where it was.
-- A broken gate doesn't move.
-- The release is the sum of the flows that were looked up for the openings, and the gap is the release
-  minus the target. An interpolated flow lies between its two rows.
+The proofs start from the compiled agreement. The claims are on `Agreement.decide` in
+[floodgate.stet](floodgate.stet), and [src/meaning.stet](src/meaning.stet) says what its clauses and
+tables mean for a reading.
 
-These are proved too, given what each clause asks for in that step:
-- The target breaks a clause only if moving toward it would cost a higher clause.
+These are proved for every compiled agreement and every reading:
+- A reading is answered unless its date, a level, the inflow, the number of gates or an opening is
+  impossible, or the water is off a gate's table. Then it's refused, and a gate that's named is at fault.
+- Each opening is a notch that the gate has, within its speed of where it was. A broken gate doesn't move.
+- The release is the sum of what each gate's own table gives for its opening at the reading's levels,
+  interpolated and rounded. The gap is the release minus the target.
+- The target breaks a clause only if moving toward it would cost a higher clause. It leaves the aim of
+  the highest band in force only if coming nearer would cost some clause.
+- **The openings follow priority.** Any other openings in reach that are better for a clause are worse for
+  a higher one. For neighbor rules, better means on the worst pair, and then on each pair in turn.
+- A clause is named as overridden exactly when the target or the openings break it, with the size of
+  the openings' miss, and it's never put down to a lower clause. It's put down to the gates only if no
+  openings in reach would miss it by less.
 - The governing clause is in force, and the target keeps it.
-- A clause is named as overridden exactly when the target or the openings break it, and it's never put
-  down to a lower clause.
+
+Those cover which season it is, which clauses are in force, and what each asks for.
+
+These are proved for every text and every reading:
+- No index, sum or other check fails, and no `panic` is reached, in any of the three calls. Compiling and
+  deciding always come to an end, though there's no limit on how long they take.
+- An agreement that's accepted has no two clauses with the same priority, no two seasons that start on
+  the same day, and level bands with no `when` for each season.
+- The search for the pattern that moves least needs no more than 1 GiB for its tables.
 
 The rest is only tested:
-- Which clauses are in force and what they ask for, the table lookups, the exact target, **that the
-  openings are the best ones by priority**, which clause is credited or blamed, and the size of a miss.
-  All are compared with [a model](tests/model.tests) that tries every pattern of a small barrier.
-- Reading an agreement's text, and which agreements and readings are refused.
+- That the compiled agreement says what its text does, including the order of a clause's pairs, and that
+  a good agreement is accepted. [A model](tests/model.tests) that tries every pattern of a small barrier
+  is compared with the library through [generated texts](tests/cases.tests), which use every kind of line.
+  Examples test the other mistakes that are refused, their messages, and the outline.
+- Which of the patterns that the clauses rank equal is chosen, which clause is credited with the target,
+  and which higher clause is blamed for a miss. The model checks all three.
+- Which reason is given for refusing a reading, apart from the two that name a gate.
+- That the limit of 1 GiB also allows for what's kept after each clause. It leaves out memory that grows
+  no faster than the agreement's text. The largest barriers that are accepted measured 1,016 to 1,027 MiB
+  for the whole process.
 - The C interface, threads, and a barrier of 24 gates.
-- That no call crashes. Indexes and arithmetic are checked at run time, and a failed check or a lack of
-  memory ends the process, unless the call is inside the header's `floodgate_TRY`.
+
+No proof covers a bad pointer from C, or a machine that has less memory than a call needs. A lack of
+memory ends the process, unless the call is inside the header's `floodgate_TRY`.
