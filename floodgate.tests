@@ -116,6 +116,40 @@ test "of two pairs that can't both be kept, the one that's written first is" {
   expect agreement.decide(reading).openings == [0, notch_of_b, 1, 1]
 }
 
+// At a level of 1 m, a gate is dry up to notch 2, and clear of the water from notch 4.
+const flaps = """
+  barrier Flaps
+  step 5 minutes
+  season year from Jan 1
+  capacity flap by upstream
+    at 1 flows 0 0 30 80 80 80 80
+    at 3 flows 70 140 210 280 350 420 490
+  gate A capacity flap opens 1 closes 2
+  gate B capacity flap opens 1 closes 2
+  clause pool
+    priority 2
+    release inflow
+  """
+
+// Gives the openings after each of five steps, while the water stays at 1 m.
+fn course(source: Str, inflow: Int, start: [Int], broken: [Int] = []) -> Text {
+  agreement = Agreement.compile(source)
+  var openings = copy start, steps = List<Text>()
+  for _ in 0..5 {
+    gates = states(openings, broken)
+    reading = Reading { date: july, upstream: 1000, downstream: 0, inflow, gates }
+    openings = agreement.decide(reading).openings
+    steps.push("{openings}")
+  }
+
+  steps.join(" ")
+}
+
+test "gates cross notches that pass the same flow, to get to those that help" {
+  expect course(flaps, 160, [0, 0]) == "[1, 1] [2, 2] [3, 3] [4, 4] [4, 4]"
+  expect course(flaps, 60, [7, 7]) == "[5, 5] [3, 3] [3, 3] [3, 3] [3, 3]"
+}
+
 test "the largest numbers don't overflow" {
   source = """
     barrier Vast
