@@ -116,11 +116,16 @@ fn draw_table(edit rng: random.Rng, water: Water) -> Table {
     if levels[levels.size - 1] < level { levels.push(level + rng.below(2000)) }
   }
 
-  top_notch = 1 + rng.below(4)
+  // Some tables have long runs of notches that pass the same flow.
+  (top_notch, has_runs) = (1 + rng.below(4), rng.below(3) == 0)
   rows = levels.map(row_level => {
     most_gain = if rng.below(8) == 0 { 0 } else { 14 }
     var flows: List<Int> = [0]
-    for notch in 0..top_notch { flows.push(flows[notch] + rng.below(most_gain + 1)) }
+    for notch in 0..top_notch {
+      gain = if has_runs and rng.below(4) != 0 { 0 } else { rng.below(most_gain + 1) }
+      flows.push(flows[notch] + gain)
+    }
+
     Row { level: row_level, flows }
   })
 

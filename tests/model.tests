@@ -5,7 +5,8 @@ import random
 import /floodgate { Agreement }
 import /src/decision { Cause, Decision, Override, Reading }
 import /src/syntax { Mistake }
-import ./cases { Amount, Bands, Case, Clause, Condition, Rule, Table, draw_case, max_target }
+import /src/gate { GateState }
+import ./cases { Amount, Bands, Case, Clause, Condition, Gate, Rule, Table, draw_case, max_target }
 
 // Goes back a day at a time, to the first on which a season starts.
 fn Case.season(self) -> Int {
@@ -62,14 +63,13 @@ fn Case.passes(self, table: Table, notch: Int) -> Int? {
   rounded(F64(weighted) / F64(high.level - low.level))
 }
 
-fn Case.release(self, pattern: [Int]) -> Int {
-  var total = 0
-  for i, gate in @gates {
-    total += @passes(@tables[gate.table], pattern[i]) else panic("the reading was accepted")
-  }
-
-  total
+fn Case.flows(self, pattern: [Int]) -> List<Int> {
+  List.filled_by(@gates.size, i => {
+    @passes(@tables[@gates[i].table], pattern[i]) else panic("the reading was accepted")
+  })
 }
+
+fn Case.release(self, pattern: [Int]) -> Int { @flows(pattern).sum() }
 
 // Returns the case without the rules that aren't in force. Each of those becomes an empty one.
 fn Case.in_force(self) -> Case {
@@ -134,6 +134,16 @@ fn Case.patterns(self) -> List<List<Int>> {
 // A pattern, and its misses of each clause.
 data Scored { pattern: List<Int>, misses: List<List<Int>> }
 
+fn Case.score(self, pattern: [Int]) -> Scored {
+  release = @release(pattern)
+  Scored { pattern, misses: List.filled_by(@clauses.size, i => @misses(i, pattern, release)) }
+}
+
+// No gate goes against the direction, which is 1 for opening and -1 for closing.
+fn goes(direction: Int, from: [Int], to: [Int]) -> Bool {
+  every i, notch in from { (to[i] - notch) * direction >= 0 }
+}
+
 fn Case.decide(self) -> Decision {
   clauses = List<Int>.filled_by(@clauses.size, i => i)
   band = clauses.find_where(i => @clauses[i].rule is :bands(_)) else panic("one is drawn")
@@ -148,11 +158,7 @@ fn Case.decide(self) -> Decision {
   governing =
     @objector(kept, target, toward_aim) else @objector(kept, target, -toward_aim) else band
 
-  all = @patterns().map(pattern => {
-    passed = @release(pattern)
-    Scored { pattern, misses: clauses.map(i => @misses(i, pattern, passed)) }
-  })
-
+  all = @patterns().map(pattern => @score(pattern))
   best = all.min_by(scored => (scored.misses, @tie_break(scored.pattern, target)))
     else panic("the gates can stay put")
   release = @release(best.pattern)
@@ -198,6 +204,12 @@ fn cause(clause: Size, best: Scored, all: [Scored]) -> Cause {
   :gates
 }
 
+fn Case.ask(self, agreement: Agreement) -> Decision {
+  gates = @gates.map(gate => gate.state)
+  (upstream, downstream, inflow) = (@water.upstream, @water.downstream, @water.inflow)
+  agreement.decide(Reading { date: @date, upstream, downstream, inflow, gates })
+}
+
 fn check(case: Case) {
   if case.clauses.any(clause => clause.contradicts_itself()) {
     expect Agreement.compile(case.source()) fails Mistake { message, .. }
@@ -206,17 +218,63 @@ fn check(case: Case) {
   }
 
   agreement = Agreement.compile(case.source())
-  gates = case.gates.map(gate => gate.state)
-  (upstream, downstream, inflow) = (case.water.upstream, case.water.downstream, case.water.inflow)
-  reading = Reading { date: case.date, upstream, downstream, inflow, gates }
   if case.gates.find_where(gate => case.passes(case.tables[gate.table], 0) is none) is some(first) {
-    expect agreement.decide(reading) fails :outside_capacity_table(first)
+    expect case.ask(agreement) fails :outside_capacity_table(first)
   } else {
-    expect agreement.decide(reading) == case.in_force().decide()
+    expect case.ask(agreement) == case.in_force().decide()
   }
 }
 
 test "every part of a decision or a refusal is the model's" (seed: u32) {
   var rng = random.new(seed)
   for _ in 0..10 { check(draw_case(edit rng)) }
+}
+
+fn Case.with_openings(self, openings: [Int]) -> Case {
+  gates = List.filled_by(@gates.size, i => {
+    Gate { ..@gates[i], state: GateState { ..@gates[i].state, opening: openings[i] } }
+  })
+
+  Case { ..self, gates }
+}
+
+// Looks any number of steps ahead for a better pattern. The gates all go one way, and until the
+// last step no gate's flow changes and no clause is worse off.
+fn Case.better_ahead(self, start: [Int], direction: Int) -> List<Int>? {
+  misses = @score(start).misses
+  var found: List<List<Int>> = [copy start], next = 0
+  while next < found.size {
+    from = found[next]
+    next += 1
+    for to in @with_openings(from).patterns().filter(pattern => goes(direction, from, pattern)) {
+      if @score(to).misses < misses { return to }
+      if @score(to).misses == misses and @flows(to) == @flows(start) { found.push_unique(to) }
+    }
+  }
+
+  none
+}
+
+fn check_rest(case: Case) {
+  // `check` tests the refusals.
+  if case.clauses.any(clause => clause.contradicts_itself()) { return }
+  if case.gates.any(gate => case.passes(case.tables[gate.table], 0) is none) { return }
+
+  agreement = Agreement.compile(case.source())
+  var course: List<List<Int>> = [case.gates.map(gate => gate.state.opening)]
+  loop {
+    openings = course[course.size - 1]
+    next = case.with_openings(openings).ask(agreement).openings
+    if next == openings { break }
+    expect not course.has(next)
+    course.push(next)
+  }
+
+  rest = course[course.size - 1]
+  for direction in [-1, 1] { expect case.in_force().better_ahead(rest, direction) is none }
+}
+
+test "in steady water the gates come to rest, and not short of a better pattern" (seed: u32) {
+  var rng = random.new(seed)
+  for _ in 0..10 { check_rest(draw_case(edit rng)) }
 }
