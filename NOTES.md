@@ -3,6 +3,11 @@
 ## Open questions
 SPEC.md is a brief, so these were decided here. The commission should confirm them.
 
+- **May a lower clause be broken now, so that a higher one can be kept some steps later?** No. Each
+  step is judged alone. That matters where several notches pass the same flow: if a lower neighbor rule
+  ties a gate to a broken one, the gate can't cross those notches, and the higher clause stays broken
+  for as long as the level holds. The miss is put down to the gates. The alternative is to cross anyway,
+  and name the neighbor rule as overridden in steps that gain no water.
 - **How long is "faster than allowed" measured over?** Over one step, whose length the agreement
   declares. The library has no clock, so the simulator has to ask exactly once a step.
 - **May a clause outrank a gate's speed?** No. Speed, travel and broken gates bind every clause.
@@ -18,7 +23,7 @@ SPEC.md is a brief, so these were decided here. The commission should confirm th
 ## Rules that must always hold
 1. Every opening is a whole notch that the gate has, and no gate moves faster than allowed.
 2. A broken gate never moves.
-3. A clause gives way only to a clause of higher priority, or to what the gates can't do.
+3. A clause gives way only to a clause of higher priority, or to what the gates can't do in this step.
 4. Every clause that gives way is named, and so is the clause that governed the target.
 5. The release is what the capacity tables give for the openings, and any gap between it and the
    target is reported.
@@ -35,6 +40,9 @@ SPEC.md is a brief, so these were decided here. The commission should confirm th
   each pair's, in the order that they're written.
 - Among patterns that tie on moves and on the gap's size, the lower release wins, and then the one
   whose later gates are less open.
+- Gates cross notches that pass the same flow only while some clause would be better off with the target
+  than with the release. They go toward the target, as fast as they may, and only if another flow lies
+  ahead. A gate with none ahead goes along just as far as a neighbor rule needs.
 - Interpolated flows and percentages round to the nearest m³/s, with a half going up.
 - An amount that works out below zero is zero.
 - A broken gate still passes what its table gives for its notch.

@@ -108,6 +108,8 @@ if one decision could need over 1 GiB, which takes flows, notches or clauses far
 2. **The openings** are chosen from all the patterns that the gates can reach in this step. From the
    highest priority down, each clause keeps only the patterns that miss it least. Of those that are
    left, the one that moves the fewest notches wins, and then the one nearest the target.
+   If a clause still wants more or less water, gates also cross any notches that pass the same
+   flow, toward those that would help. They do that only where it costs no clause.
 3. **Each clause that the target or the openings break is named,** with the size of the miss and the
    higher clause that overrode it, or with `gates` if they couldn't do better anyway.
 
@@ -150,6 +152,8 @@ The rest is only tested:
   Examples test the other mistakes that are refused, their messages, and the outline.
 - Which of the patterns that the clauses rank equal is chosen, which clause is credited with the target,
   and which higher clause is blamed for a miss. The model checks all three.
+- That in steady water the gates come to rest, and don't stall on notches that pass the same flow.
+  The proofs are each about one step.
 - Which reason is given for refusing a reading, apart from the two that name a gate.
 - That the limit of 1 GiB also allows for what's kept after each clause. It leaves out memory that grows
   no faster than the agreement's text. The largest barriers that are accepted measured 1,016 to 1,027 MiB

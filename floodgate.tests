@@ -150,6 +150,25 @@ test "gates cross notches that pass the same flow, to get to those that help" {
   expect course(flaps, 60, [7, 7]) == "[5, 5] [3, 3] [3, 3] [3, 3] [3, 3]"
 }
 
+test "they rest on such notches while no clause wants another flow, or none is ahead" {
+  expect course("{flaps}\n  tolerance 20", 20, [0, 0]) == "[0, 0] [0, 0] [0, 0] [0, 0] [0, 0]"
+  expect course(flaps, 900, [4, 5]) == "[4, 5] [4, 5] [4, 5] [4, 5] [4, 5]"
+}
+
+const level = "clause level\n  priority 3\n  neighbors"
+
+test "a dry gate goes along with its neighbor, as far as a rule needs it to" {
+  dry = "capacity high by upstream\n  at 2 flows 0 0 0 0\ngate C capacity high opens 1 closes 1"
+  expect course("{flaps}\n{dry}\n{level} B C differ by at most 1", 160, [0, 0, 0])
+    == "[1, 1, 0] [2, 2, 1] [3, 3, 2] [4, 4, 3] [4, 4, 3]"
+}
+
+test "no clause is broken for a move that gains nothing in its own step" {
+  // This is an open question in NOTES.md, since the pool outranks the rule that holds B back.
+  expect course("{flaps}\n{level} A B differ by at most 1", 160, [0, 0], broken: [0])
+    == "[0, 1] [0, 1] [0, 1] [0, 1] [0, 1]"
+}
+
 test "the largest numbers don't overflow" {
   source = """
     barrier Vast

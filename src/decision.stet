@@ -133,11 +133,17 @@ fn resolve(gates: [Choice], demands: [Demand]) -> Decision {
   target = Target.settle(demands)
   prove demands.get(target.governing) is some(:release(limit)) and limit.allowed.holds(target.flow)
   ranking = Ranking.of(gates, demands)
-  openings = ranking.best_pattern(gates, target.flow)
+  gentlest = ranking.best_pattern(gates, target.flow)
   var release = 0
-  for i, gate in gates { release += gate.flow(openings[i]) }
+  for i, gate in gates { release += gate.flow(gentlest[i]) }
 
-  prove release == total_flow(gates, openings)
+  prove release == total_flow(gates, gentlest)
+
+  openings = if target.is_better_than(release, demands) {
+    ranking.cross(gates, gentlest, if release < target.flow { :open } else { :close })
+  } else {
+    gentlest
+  }
 
   var overridden = List<Override>()
   for clause, demand in demands {

@@ -4,6 +4,7 @@
 part priority_proof
 
 import ./choice { Choice, is_in_reach, total_flow }
+import ./crossing { Direction, cross_runs }
 import ./demand { Demand, PairLimit, are_pairs_of, beats, worst_miss }
 import ./gentlest { gentlest_pattern }
 import ./memory { is_small }
@@ -61,6 +62,15 @@ pub fn Ranking.best_pattern(self, gates: [Choice], target: Int) -> List<Int> {
 
   left = @before(@rounds.size)
   gentlest_pattern(gates, left.rises, left.window, target)
+}
+
+// Moves gates across runs of notches that pass the same flow, as far as that costs no clause.
+pub fn Ranking.cross(self, gates: [Choice], openings: [Int], direction: Direction) -> List<Int> {
+  proved require @is_for(gates), @before(@rounds.size).has(gates, openings)
+  claim @before(@rounds.size).has(gates, result)
+  claim total_flow(gates, result) == total_flow(gates, openings)
+
+  cross_runs(gates, @before(@rounds.size).rises, openings, direction)
 }
 
 // Returns the last of the higher clauses that made this one's miss larger. That's none if the gates

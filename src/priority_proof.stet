@@ -9,6 +9,7 @@ spec fn Patterns.has(self, gates: [Choice], openings: [Int]) -> Bool {
 spec fn Patterns.is_for(self, gates: [Choice]) -> Bool {
   is_small(gates)
     and @rises.size == gates.size
+    and @rises[0] == everything  // The bank doesn't limit the first gate.
     and (every rise in @rises { rise.is_bounded() and rise.holds(0) })
     and @window.is_bounded()
     and (every flow: Int { @releases.has(flow) == can_release(gates, @rises, flow) })

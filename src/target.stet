@@ -1,6 +1,7 @@
 // Settles the target release, which is what the clauses ask for before the gates are considered.
 
 import ./demand { Demand }
+import ./span { everything }
 
 pub data Target { flow: Int, governing: Size }
 
@@ -48,6 +49,15 @@ pub fn Target.overrider(self, clause: Size, demands: [Demand]) -> Size? {
   } else {
     demands.find_where(demand => demand is :release(limit) and limit.allowed.high <= @flow)
   }
+}
+
+// Says whether some clause would be better off with the target than with this release.
+pub fn Target.is_better_than(self, release: Int, demands: [Demand]) -> Bool {
+  proved require everything.holds(@flow), everything.holds(release)
+
+  demands.any(demand => {
+    demand is :release(limit) and limit.allowed.miss(@flow) < limit.allowed.miss(release)
+  })
 }
 
 fn highest_aim(demands: [Demand]) -> Target {

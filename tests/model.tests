@@ -162,6 +162,8 @@ fn Case.decide(self) -> Decision {
   best = all.min_by(scored => (scored.misses, @tie_break(scored.pattern, target)))
     else panic("the gates can stay put")
   release = @release(best.pattern)
+  is_wanting = clauses.any(i => @release_miss(i, target) < @release_miss(i, release))
+  openings = if is_wanting { @crossed(best, (target - release).sign(), all) } else { best.pattern }
 
   var overridden = List<Override>()
   for clause in 0..@clauses.size {
@@ -175,7 +177,7 @@ fn Case.decide(self) -> Decision {
     }
   }
 
-  Decision { target, governing, openings: best.pattern, release, gap: release - target, overridden }
+  Decision { target, governing, openings, release, gap: release - target, overridden }
 }
 
 // Returns the highest of these clauses that would be worse off if the target changed by this much.
@@ -190,6 +192,32 @@ fn Case.objector(self, clauses: [Int], target: Int, change: Int) -> Size? {
 fn Case.tie_break(self, pattern: [Int], target: Int) -> (Int, Int, Int, List<Int>) {
   moves = List.filled_by(pattern.size, i => (pattern[i] - @gates[i].state.opening).abs()).sum()
   (moves, (@release(pattern) - target).abs(), @release(pattern), pattern.reversed())
+}
+
+// Of the patterns that differ from the best only along runs of notches with the same flow, returns
+// the one in which the gates that have another flow ahead go furthest, and the rest least far.
+fn Case.crossed(self, best: Scored, direction: Int, all: [Scored]) -> List<Int> {
+  flows = @flows(best.pattern)
+  ends =
+    @gates.map(gate => if direction > 0 { @tables[gate.table].rows[0].flows.size - 1 } else { 0 })
+  last_flows = @flows(ends)
+  alike = all.filter(other => {
+    other.misses == best.misses
+      and @flows(other.pattern) == flows
+      and goes(direction, best.pattern, other.pattern)
+  })
+
+  chosen = alike.min_by(other => {
+    var useful = 0, idle = 0
+    for i, notch in other.pattern {
+      travel = (notch - best.pattern[i]).abs()
+      if last_flows[i] != flows[i] { useful += travel } else { idle += travel }
+    }
+
+    (-useful, idle)
+  }) else panic("the best is one of them")
+
+  chosen.pattern
 }
 
 // Each pattern that's better for the clause was ruled out by a higher one. This names the last.

@@ -1,0 +1,143 @@
+// Moves gates across runs of notches that all pass the same flow, as a flap's do while its crest is
+// above the water. Such a move gains nothing in its own step, so the searches never choose it, and
+// a gate that can't get to the end of a run in one step would never leave it.
+
+import ./choice { Choice, is_in_reach }
+import ./span { Span }
+
+pub type Direction = open | close
+
+// Takes each gate as far along its run as it can go, if there's a different flow beyond that run.
+// Any other gate moves only as much as `rises` makes it.
+pub fn cross_runs(
+  gates: [Choice],
+  rises: [Span],
+  openings: [Int],
+  direction: Direction,
+) -> List<Int> {
+  proved require is_in_reach(gates, openings), can_fit(openings, rises), keeps(rises, openings)
+  claim is_in_reach(gates, result) and keeps(rises, result)
+  claim every i, gate in gates { gate.passes(result[i]) == gate.passes(openings[i]) }
+
+  ends = List.filled_by(gates.size, i => end_of_run(gates[i], openings[i], direction))
+  furthest = match direction {
+    :open => lowered(ends, rises)
+    :close => raised(ends, rises)
+  }
+
+  wanted = List.filled_by(gates.size, i => {
+    if has_other_flow(gates[i], openings[i], direction) { furthest[i] } else { openings[i] }
+  })
+
+  match direction {
+    :open => raised(wanted, rises)
+    :close => lowered(wanted, rises)
+  }
+}
+
+// Returns the furthest notch in reach that passes what this one does.
+fn end_of_run(gate: Choice, from: Int, direction: Direction) -> Int {
+  proved require gate.reach.holds(from)
+  claim gate.reach.holds(result) and gate.passes(result) == gate.passes(from)
+  claim if direction is :open { result >= from } else { result <= from }
+
+  var notch = from
+  step = if direction is :open { 1 } else { -1 }
+  while gate.reach.has(notch + step) and gate.flow(notch + step) == gate.flow(from) {
+    decreases if direction is :open { gate.reach.high - notch } else { notch }
+
+    notch += step
+  }
+
+  notch
+}
+
+// Says whether the gate's flow would ever change if it went on from this notch.
+fn has_other_flow(gate: Choice, from: Int, direction: Direction) -> Bool {
+  proved require gate.reach.holds(from)
+
+  last = if direction is :open { gate.flows.size - 1 } else { 0 }
+  gate.flows[last] != gate.flow(from)
+}
+
+// Closes gates by as little as it takes to keep `rises`.
+fn lowered(openings: [Int], rises: [Span]) -> List<Int> {
+  proved require can_fit(openings, rises)
+  claim keeps(rises, result) and is_lowered(result, openings, rises)
+
+  var notches = copy openings
+  for i in 1..notches.size {
+    invariant is_lowered(notches, openings, rises)
+    invariant every j in 1..min(i, notches.size) { notches[j] - notches[j - 1] <= rises[j].high }
+
+    notches[i] = min(notches[i], notches[i - 1] + rises[i].high)
+  }
+
+  for i in reverse 1..notches.size {
+    invariant is_lowered(notches, openings, rises)
+    invariant every j in 1..notches.size {
+      notches[j] - notches[j - 1] <= rises[j].high
+        and if j >= i { notches[j] - notches[j - 1] >= rises[j].low }
+    }
+
+    notches[i - 1] = min(notches[i - 1], notches[i] - rises[i].low)
+  }
+
+  notches
+}
+
+// Opens gates by as little as it takes to keep `rises`.
+fn raised(openings: [Int], rises: [Span]) -> List<Int> {
+  proved require can_fit(openings, rises)
+  claim keeps(rises, result) and is_raised(result, openings, rises)
+
+  var notches = copy openings
+  for i in 1..notches.size {
+    invariant is_raised(notches, openings, rises)
+    invariant every j in 1..min(i, notches.size) { notches[j] - notches[j - 1] >= rises[j].low }
+
+    notches[i] = max(notches[i], notches[i - 1] + rises[i].low)
+  }
+
+  for i in reverse 1..notches.size {
+    invariant is_raised(notches, openings, rises)
+    invariant every j in 1..notches.size {
+      notches[j] - notches[j - 1] >= rises[j].low
+        and if j >= i { notches[j] - notches[j - 1] <= rises[j].high }
+    }
+
+    notches[i - 1] = max(notches[i - 1], notches[i] - rises[i].high)
+  }
+
+  notches
+}
+
+// No gate has opened, and none has closed further than `rises` made it.
+spec fn is_lowered(notches: [Int], openings: [Int], rises: [Span]) -> Bool {
+  can_fit(notches, rises) and is_at_most(notches, openings) and every other: List<Int> {
+    if keeps(rises, other) and is_at_most(other, openings) { is_at_most(other, notches) }
+  }
+}
+
+// No gate has closed, and none has opened further than `rises` made it.
+spec fn is_raised(notches: [Int], openings: [Int], rises: [Span]) -> Bool {
+  can_fit(notches, rises) and is_at_most(openings, notches) and every other: List<Int> {
+    if keeps(rises, other) and is_at_most(openings, other) { is_at_most(notches, other) }
+  }
+}
+
+// There's a rise for each gate, and equal openings would keep them all.
+spec fn can_fit(openings: [Int], rises: [Span]) -> Bool {
+  openings.size == rises.size
+    and (every opening in openings { 0 <= opening <= 1 << 48 })
+    and every rise in rises { rise.is_bounded() and rise.holds(0) }
+}
+
+spec fn keeps(rises: [Span], openings: [Int]) -> Bool {
+  openings.size == rises.size
+    and every i in 1..rises.size { rises[i].holds(openings[i] - openings[i - 1]) }
+}
+
+spec fn is_at_most(these: [Int], those: [Int]) -> Bool {
+  these.size == those.size and every i, notch in these { notch <= those[i] }
+}
