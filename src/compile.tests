@@ -62,6 +62,11 @@ test "a line that can't be understood is refused" {
     == "line 8: expected 'closes', but found the end of the line"
 }
 
+test "a clause isn't lost in a comment whose line ends with a lone carriage return" {
+  expect adding("# Added in 1998\rclause 1\r  priority 1\r  release at most 50")
+    == "line 8: this line has a break in it that isn't a newline"
+}
+
 test "a capacity table has to be in order, and have no holes" {
   table = "capacity big by upstream\n  at 1 flows 5 9\n"
   expect adding(table) == "accepted"
