@@ -67,6 +67,25 @@ test "a clause isn't lost in a comment whose line ends with a lone carriage retu
     == "line 8: this line has a break in it that isn't a newline"
 }
 
+const altwasser: [u8] = embed "../examples/altwasser.rules"
+
+test "whatever a line ends with, the agreement means what it shows or is refused" {
+  // These are all that Unicode counts as ending a line.
+  ending = each("\n", "\r\n", "\r", "\u{b}", "\u{c}", "\u{85}", "\u{2028}", "\u{2029}")
+  comment = each("", " # note")
+  lines = altwasser.utf8_lossy().lines().map(line => "{line}{comment}")
+  for at in 1..lines.size {
+    source = lines[..at].join("\n") + ending + lines[at..].join("\n")
+    terms = compile(source) catch _ {
+      expect not ending.ends_with("\n")
+      continue
+    }
+
+    is_same = terms == compile(altwasser)
+    expect is_same
+  }
+}
+
 test "a capacity table has to be in order, and have no holes" {
   table = "capacity big by upstream\n  at 1 flows 5 9\n"
   expect adding(table) == "accepted"
