@@ -47,4 +47,6 @@ SPEC.md is a brief, so these were decided here. The commission should confirm th
 - An amount that works out below zero is zero.
 - A broken gate still passes what its table gives for its notch.
 - If the water is off several gates' tables, the refusal names the first of those gates.
+- An agreement's lines end with LF or CR LF. One that has another kind of line break inside a line is
+  refused, even in a comment.
 - February 29 is always a valid date, since a reading has no year.

@@ -25,6 +25,10 @@ pub fn statements(source: [u8]) -> List<Statement> {
     number = index + 1
     text = bytes.utf8() else fail Mistake { line: number, message: "this isn't UTF-8 text" }
     line = Line { number, words: text.cut('#').0.words().list() }
+    if has_other_break(text) {
+      fail line.mistake("this line has a break in it that isn't a newline")
+    }
+
     if line.is_done() { continue }
 
     if text.starts_with(" ") or text.starts_with("\t") {
@@ -36,6 +40,12 @@ pub fn statements(source: [u8]) -> List<Statement> {
   }
 
   found
+}
+
+// Some editors start a new line at these and some don't. So what follows one could look like a rule
+// to the commission, and be read as part of a comment or a title.
+fn has_other_break(line: Str) -> Bool {
+  ["\r", "\u{b}", "\u{c}", "\u{85}", "\u{2028}", "\u{2029}"].any(mark => line.trim().contains(mark))
 }
 
 pub fn Line.mistake(self, message: Str) -> Mistake { Mistake { line: @number, message } }
