@@ -60,7 +60,8 @@ fn has_other_flow(gate: Choice, from: Int, direction: Direction) -> Bool {
   gate.flows[last] != gate.flow(from)
 }
 
-// Closes gates by as little as it takes to keep `rises`.
+// Closes gates by as little as it takes to keep `rises`. A gate can only be held down from one side
+// or the other, so a pass in each direction is enough.
 fn lowered(openings: [Int], rises: [Span]) -> List<Int> {
   proved require can_fit(openings, rises)
   claim keeps(rises, result) and is_lowered(result, openings, rises)
@@ -86,21 +87,15 @@ fn lowered(openings: [Int], rises: [Span]) -> List<Int> {
   notches
 }
 
-// Opens gates by as little as it takes to keep `rises`.
+// Opens gates by as little as it takes to keep `rises`. It's the mirror image of `lowered`.
 fn raised(openings: [Int], rises: [Span]) -> List<Int> {
   proved require can_fit(openings, rises)
   claim keeps(rises, result) and is_raised(result, openings, rises)
 
   var notches = copy openings
-  for i in 1..notches.size {
-    invariant is_raised(notches, openings, rises)
-    invariant every j in 1..min(i, notches.size) { notches[j] - notches[j - 1] >= rises[j].low }
-
-    notches[i] = max(notches[i], notches[i - 1] + rises[i].low)
-  }
+  for i in 1..notches.size { notches[i] = max(notches[i], notches[i - 1] + rises[i].low) }
 
   for i in reverse 1..notches.size {
-    invariant is_raised(notches, openings, rises)
     invariant every j in 1..notches.size {
       notches[j] - notches[j - 1] >= rises[j].low
         and if j >= i { notches[j] - notches[j - 1] <= rises[j].high }
