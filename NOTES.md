@@ -8,6 +8,12 @@ SPEC.md is a brief, so these were decided here. The commission should confirm th
   ties a gate to a broken one, the gate can't cross those notches, and the higher clause stays broken
   for as long as the level holds. The miss is put down to the gates. The alternative is to cross anyway,
   and name the neighbor rule as overridden in steps that gain no water.
+- **How fine are the notches, and how fast must a study be?** Notches are taken to be coarse, and nothing
+  limits a decision's time, which grows with the square of the notches in reach. README.md has figures.
+  The alternatives are to refuse a barrier that would be slow, or to rework the searches for fine notches.
+- **Should a higher level band replace a lower one?** No, both count. So a band for floods, with a `when`
+  and a tolerance, has its target pulled as far as that tolerance toward the season's everyday band, which
+  is also named as overridden. The alternative is for only the highest band in force to count.
 - **How long is "faster than allowed" measured over?** Over one step, whose length the agreement
   declares. The library has no clock, so the simulator has to ask exactly once a step.
 - **May a clause outrank a gate's speed?** No. Speed, travel and broken gates bind every clause.
@@ -15,7 +21,8 @@ SPEC.md is a brief, so these were decided here. The commission should confirm th
   even if a few m³/s cost a lower clause dearly or move many gates. A tolerance no longer applies then.
 - **Does a broken gate hold its neighbors back?** Yes, unless the rule says `unless broken`.
 - **What if the water is outside a capacity table?** The reading is refused, since a guessed flow
-  could hide a broken downstream limit. Below a first row that's all zeros, nothing flows.
+  could hide a broken downstream limit. That holds even if the gate is broken and shut. Below a first
+  row that's all zeros, nothing flows.
 - **Can a downstream limit be a level?** Only as a condition on a release limit. Predicting a level is
   the simulator's physics.
 - **Do barriers act together?** No. An agreement covers one barrier, and the simulator links them.
@@ -35,7 +42,8 @@ SPEC.md is a brief, so these were decided here. The commission should confirm th
   the target is at, looking first at those that hold it back from the aim.
 - If the target breaks a clause, that's put down to the highest clause that keeps it from coming closer.
 - If only the openings break a clause, that's put down to the lowest of the higher clauses that made
-  the miss larger, or to the gates if none did.
+  the miss larger, or to the gates if none did. For neighbor rules any pair's miss counts, though
+  the size that's reported is the worst pair's.
 - A neighbor clause that can't be kept has its worst pair's miss made as small as possible, and then
   each pair's, in the order that they're written.
 - Among patterns that tie on moves and on the gap's size, the lower release wins, and then the one
@@ -49,4 +57,6 @@ SPEC.md is a brief, so these were decided here. The commission should confirm th
 - If the water is off several gates' tables, the refusal names the first of those gates.
 - An agreement's lines end with LF or CR LF. One that has another kind of line break inside a line is
   refused, even in a comment.
+- A clause's `when` lines are refused as contradictory only if two compare the same thing. A clause that
+  can never apply for another reason, such as `when inflow < 0`, is accepted.
 - February 29 is always a valid date, since a reading has no year.

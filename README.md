@@ -101,6 +101,10 @@ A clause has either level bands, one limit or neighbor rules. An amount is a flo
 Whole numbers go up to 1,000,000, and levels to 10,000 m either side of the datum. A barrier is refused
 if one decision could need over 1 GiB, which takes flows, notches or clauses far beyond a real one's.
 
+**Keep notches coarse,** since a decision's time grows with the square of the notches that a gate can
+reach in a step. With 14 gates of 1,100 m³/s each, a decision took 1 ms at 5 notches a step, 50 ms at 45,
+and 10 s at 450. A barrier of two gates with 8,000 notches is accepted, and took 5 minutes.
+
 ## How it decides
 
 1. **The target** is the aim of the highest band in force, moved as little as it takes to keep the
@@ -121,7 +125,7 @@ The proofs start from the compiled agreement. The claims are on `Agreement.decid
 [floodgate.stet](floodgate.stet), and [src/meaning.stet](src/meaning.stet) says what its clauses and
 tables mean for a reading.
 
-These are proved for every compiled agreement and every reading:
+These are proved of one step, for every compiled agreement and every reading:
 - A reading is answered unless its date, a level, the inflow, the number of gates or an opening is
   impossible, or the water is off a gate's table. Then it's refused, and a gate that's named is at fault.
 - Each opening is a notch that the gate has, within its speed of where it was. A broken gate doesn't move.
@@ -153,7 +157,7 @@ The rest is only tested:
 - Which of the patterns that the clauses rank equal is chosen, which clause is credited with the target,
   and which higher clause is blamed for a miss. The model checks all three.
 - That in steady water the gates come to rest, and don't stall on notches that pass the same flow.
-  The proofs are each about one step.
+  A neighbor rule can still hold a gate there, even against a higher clause, as NOTES.md explains.
 - Which reason is given for refusing a reading, apart from the two that name a gate.
 - That the limit of 1 GiB also allows for what's kept after each clause. It leaves out memory that grows
   no faster than the agreement's text. The largest barriers that are accepted measured 1,016 to 1,027 MiB
