@@ -8,24 +8,6 @@ SPEC.md is a brief, so these were decided here. The commission should confirm th
   ties a gate to a broken one, the gate can't cross those notches, and the higher clause stays broken
   for as long as the level holds. The miss is put down to the gates. The alternative is to cross anyway,
   and name the neighbor rule as overridden in steps that gain no water.
-- **How fine are the notches, and how fast must a study be?** Notches are taken to be coarse, and nothing
-  limits a decision's time, which grows with the square of the notches in reach. README.md has figures.
-  The alternatives are to refuse a barrier that would be slow, or to rework the searches for fine notches.
-- **Should a higher level band replace a lower one?** No, both count. So a band for floods, with a `when`
-  and a tolerance, has its target pulled as far as that tolerance toward the season's everyday band, which
-  is also named as overridden. The alternative is for only the highest band in force to count.
-- **How long is "faster than allowed" measured over?** Over one step, whose length the agreement
-  declares. The library has no clock, so the simulator has to ask exactly once a step.
-- **May a clause outrank a gate's speed?** No. Speed, travel and broken gates bind every clause.
-- **Does an overridden clause still count?** Yes. It's missed by as little as the higher ones allow,
-  even if a few m³/s cost a lower clause dearly or move many gates. A tolerance no longer applies then.
-- **Does a broken gate hold its neighbors back?** Yes, unless the rule says `unless broken`.
-- **What if the water is outside a capacity table?** The reading is refused, since a guessed flow
-  could hide a broken downstream limit. That holds even if the gate is broken and shut. Below a first
-  row that's all zeros, nothing flows.
-- **Can a downstream limit be a level?** Only as a condition on a release limit. Predicting a level is
-  the simulator's physics.
-- **Do barriers act together?** No. An agreement covers one barrier, and the simulator links them.
 
 ## Rules that must always hold
 1. Every opening is a whole notch that the gate has, and no gate moves faster than allowed.
@@ -36,8 +18,21 @@ SPEC.md is a brief, so these were decided here. The commission should confirm th
    target is reported.
 6. An agreement that's ambiguous or leaves a day or a level without a target is refused, and so is
    an impossible reading. Neither crashes the simulator.
+7. Level bands below the highest in force never change the target or the openings.
 
 ## Other rules that a user would notice
+- A gate's speed is measured over one step, whose length the agreement declares. The library has no
+  clock, so the simulator has to ask exactly once a step.
+- Speed, travel and broken gates bind every clause, whatever its priority.
+- An overridden clause still counts. It's missed by as little as the higher ones allow, even if a few
+  m³/s cost a lower clause dearly or move many gates. A tolerance no longer applies then.
+- A broken gate holds its neighbors back, unless the rule says `unless broken`.
+- A reading is refused if the water is outside a capacity table, even that of a gate that's broken and
+  shut. Below a first row that's all zeros, nothing flows.
+- A downstream level can only be a condition on a release limit. Predicting one is the simulator's job.
+- An agreement covers one barrier, and the simulator links barriers together.
+- Level bands below the highest in force never govern, and are never blamed for a miss. They're named
+  when the target or the openings break them, always as overridden by the highest.
 - If the target is its band's aim, that band governs. Otherwise it's the highest clause whose limit
   the target is at, looking first at those that hold it back from the aim.
 - If the target breaks a clause, that's put down to the highest clause that keeps it from coming closer.
