@@ -108,7 +108,8 @@ and 10 s at 450. A barrier of two gates with 8,000 notches is accepted, and took
 ## How it decides
 
 1. **The target** is the aim of the highest band in force, moved as little as it takes to keep the
-   other limits and bands. Where they conflict, the higher wins.
+   limits. Where they conflict, the higher clause wins. The highest level bands in force replace any
+   lower ones, which have no say in the target or the openings.
 2. **The openings** are chosen from all the patterns that the gates can reach in this step. From the
    highest priority down, each clause keeps only the patterns that miss it least. Of those that are
    left, the one that moves the fewest notches wins, and then the one nearest the target.
@@ -139,6 +140,9 @@ These are proved of one step, for every compiled agreement and every reading:
   the openings' miss, and it's never put down to a lower clause. It's put down to the gates only if no
   openings in reach would miss it by less.
 - The governing clause is in force, and the target keeps it.
+- Level bands below the highest in force count as asking for nothing in what's said above of the target,
+  the openings and the governing clause. They're never blamed. They're named like any other clause, but
+  always as overridden by the highest bands.
 
 Those cover which season it is, which clauses are in force, and what each asks for.
 
@@ -158,6 +162,7 @@ The rest is only tested:
   and which higher clause is blamed for a miss. The model checks all three.
 - That in steady water the gates come to rest, and don't stall on notches that pass the same flow.
   A neighbor rule can still hold a gate there, even against a higher clause, as NOTES.md explains.
+- That changing what lower level bands ask for doesn't even change how a tie is broken.
 - Which reason is given for refusing a reading, apart from the two that name a gate.
 - That the limit of 1 GiB also allows for what's kept after each clause. It leaves out memory that grows
   no faster than the agreement's text. The largest barriers that are accepted measured 1,016 to 1,027 MiB

@@ -9,7 +9,7 @@ import ./src/decision { BadReading, Decision, Reading, blames_gates_fairly, deci
 import ./src/demand { beats }
 import ./src/meaning { can_move_to, demands_at, has_notch, is_on_table, is_possible, release_at }
 import ./src/syntax { Mistake }
-import ./src/target { follows_priority, seeks_aim }
+import ./src/target { follows_priority, seeks_aim, steering }
 import ./src/terms { Terms }
 
 // A compiled agreement. It never changes, so several threads may use it at once.
@@ -37,7 +37,10 @@ export fn Agreement.compile(source: [u8]) -> Agreement fails Mistake {
 
 // Decides one step. The answer depends only on the agreement and the reading.
 export fn Agreement.decide(self, reading: Reading) -> Decision fails BadReading {
-  spec demands = demands_at(@terms, reading)
+  spec asked = demands_at(@terms, reading)
+
+  // Level bands below the highest in force have no say in the target or the openings.
+  spec demands = steering(asked)
 
   claim terminates
 
@@ -93,14 +96,14 @@ export fn Agreement.decide(self, reading: Reading) -> Decision fails BadReading 
 
   // The clause that governed is named, and so is each one that gave way.
   claim if succeeds {
-    result.names_governing(demands) and result.names_overridden(demands)
+    result.names_governing(demands) and result.names_overridden(asked)
   }
 
   // The gates are blamed only for a miss that no openings in reach would have made smaller.
   claim if succeeds {
     every other: List<Int> {
       if can_move_to(@terms, reading, other) {
-        blames_gates_fairly(result.overridden, demands, other, release_at(@terms, reading, other))
+        blames_gates_fairly(result.overridden, asked, other, release_at(@terms, reading, other))
       }
     }
   }

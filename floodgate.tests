@@ -11,8 +11,8 @@ fn states(openings: [Int], broken: [Int] = []) -> List<GateState> {
 }
 
 // Puts a decision at Altwasser into words. The head is 8 m, so flows can be read off the tables.
-fn outcome(date: Date, upstream: Int, inflow: Int, gates: [GateState]) -> Text {
-  agreement = Agreement.compile(altwasser)
+fn outcome(date: Date, upstream: Int, inflow: Int, gates: [GateState], added: Str = "") -> Text {
+  agreement = Agreement.compile(concat([altwasser, added]))
   names = agreement.outline().clauses.map(clause => clause.name)
   reading = Reading { date, upstream, downstream: upstream - 8000, inflow, gates }
   decision = agreement.decide(reading)
@@ -63,6 +63,25 @@ test "a broken gate holds its neighbors back until a higher clause needs them" {
     == "5000 by 6.2, [0, 2, 4, 6, 6, 6], gap -393, 5.2 over 6.2 (293)"
   expect outcome(january, 152_500, 5303, gates)
     == "5603 by 6.2, [0, 3, 5, 7, 7, 7], gap -99, 2.1 over 5.1 (1)"
+}
+
+const flood_bands = """
+  clause 6.0
+    priority 65
+    when inflow >= 3000
+    release 80% of inflow
+    tolerance 300
+  """
+
+test "bands for floods replace the everyday ones, which are still named" {
+  expect outcome(january, 151_000, 5000, states([3, 3, 4, 4, 3, 3]), flood_bands)
+    == "4000 by 6.0, [3, 3, 4, 4, 3, 3], gap -132, 6.0 over 6.2 (1032)"
+}
+
+test "a lower limit still moves the target within their tolerance" {
+  added = "{flood_bands}\nclause 7\n  priority 90\n  release at most 3900"
+  expect outcome(january, 151_000, 5000, states([3, 3, 4, 4, 3, 3]), added)
+    == "3900 by 7, [3, 3, 4, 4, 3, 3], gap -32, 6.0 over 6.2 (1032)"
 }
 
 test "an impossible reading is refused" {

@@ -11,7 +11,10 @@ import ./meaning {
 }
 import ./memory { every_step_is_small, is_small }
 import ./priority { Ranking }
-import ./target { Target, follows_priority, has_aim, seeks_aim }
+import ./target {
+  Target, follows_priority, has_aim, highest_aim, is_highest_band, is_replaced, seeks_aim, steering,
+  without_replaced_bands,
+}
 import ./terms { Terms }
 import ./water { Flow, Level, Water }
 
@@ -65,9 +68,9 @@ pub fn decide(terms: Terms, reading: Reading) -> Decision {
     can_move_to(terms, reading, result.openings)
       and result.release == release_at(terms, reading, result.openings)
       and result.gap == result.release - result.target
-      and follows_priority(asked, result.target, 0)
-      and seeks_aim(asked, result.target)
-      and result.names_governing(asked)
+      and follows_priority(steering(asked), result.target, 0)
+      and seeks_aim(steering(asked), result.target)
+      and result.names_governing(steering(asked))
       and result.names_overridden(asked)
   }
 
@@ -75,7 +78,7 @@ pub fn decide(terms: Terms, reading: Reading) -> Decision {
     every other: List<Int> {
       if can_move_to(terms, reading, other) {
         beats(
-          asked,
+          steering(asked),
           asked.size,
           result.openings,
           result.release,
@@ -114,22 +117,30 @@ pub fn decide(terms: Terms, reading: Reading) -> Decision {
   resolve(gates, demands)
 }
 
-fn resolve(gates: [Choice], demands: [Demand]) -> Decision {
+fn resolve(gates: [Choice], asked: [Demand]) -> Decision {
   proved require is_small(gates),
-    has_aim(demands),
-    every demand in demands { demand.is_for(gates.size) }
+    has_aim(asked),
+    every demand in asked { demand.is_for(gates.size) }
   claim is_in_reach(gates, result.openings)
   claim result.release == total_flow(gates, result.openings)
   claim result.gap == result.release - result.target
-  claim follows_priority(demands, result.target, 0) and seeks_aim(demands, result.target)
-  claim result.names_governing(demands) and result.names_overridden(demands)
+  claim follows_priority(steering(asked), result.target, 0)
+    and seeks_aim(steering(asked), result.target)
+  claim result.names_governing(steering(asked)) and result.names_overridden(asked)
   claim every other: List<Int> {
     if is_in_reach(gates, other) {
-      beats(demands, demands.size, result.openings, result.release, other, total_flow(gates, other))
-        and blames_gates_fairly(result.overridden, demands, other, total_flow(gates, other))
+      beats(
+        steering(asked),
+        asked.size,
+        result.openings,
+        result.release,
+        other,
+        total_flow(gates, other),
+      ) and blames_gates_fairly(result.overridden, asked, other, total_flow(gates, other))
     }
   }
 
+  demands = without_replaced_bands(asked)
   target = Target.settle(demands)
   prove demands.get(target.governing) is some(:release(limit)) and limit.allowed.holds(target.flow)
   ranking = Ranking.of(gates, demands)
@@ -146,23 +157,27 @@ fn resolve(gates: [Choice], demands: [Demand]) -> Decision {
   }
 
   var overridden = List<Override>()
-  for clause, demand in demands {
+  for clause, demand in asked {
     // So far, each clause that's named does give way.
     invariant every override in overridden {
       override.clause < clause
-        and gives_way(demands[override.clause], target.flow, openings, release)
-        and override.miss == demands[override.clause].missed_by(openings, release)
+        and gives_way(asked[override.clause], target.flow, openings, release)
+        and override.miss == asked[override.clause].missed_by(openings, release)
     }
 
     // And each one that gives way is named.
     invariant every earlier in 0..clause {
-      if gives_way(demands[earlier], target.flow, openings, release) {
+      if gives_way(asked[earlier], target.flow, openings, release) {
         overridden.any(override => override.clause == earlier)
       }
     }
 
     miss = demand.miss(openings, release)
-    if target.overrider(clause, demands) is some(winner) {
+    if demand is :release(replaced) and demands[clause] is :nothing {
+      if miss > 0 or not replaced.allowed.has(target.flow) {
+        overridden.push(Override { clause, by: :clause(highest_aim(asked).governing), miss })
+      }
+    } else if target.overrider(clause, demands) is some(winner) {
       overridden.push(Override { clause, by: :clause(winner), miss })
     } else if miss > 0 {
       by = ranking.overrider(clause, gates, demands).map(winner => Cause.clause(winner)) else :gates
@@ -181,7 +196,8 @@ pub spec fn Decision.names_governing(self, demands: [Demand]) -> Bool {
 }
 
 // A clause is named exactly when the target or the openings break it. Its miss is the openings',
-// and it's never said to give way to a lower clause.
+// and it's never said to give way to a lower clause, or to level bands that have been replaced.
+// Those always give way to the highest bands.
 pub spec fn Decision.names_overridden(self, demands: [Demand]) -> Bool {
   (every clause, demand in demands {
     @overridden.any(override => override.clause == clause)
@@ -190,7 +206,12 @@ pub spec fn Decision.names_overridden(self, demands: [Demand]) -> Bool {
     and every override in @overridden {
       override.clause < demands.size
         and override.miss == demands[override.clause].missed_by(@openings, @release)
-        and if override.by is :clause(winner) { winner < override.clause }
+        and (if override.by is :clause(winner) {
+          winner < override.clause and not is_replaced(demands, winner)
+        })
+        and if is_replaced(demands, override.clause) {
+          override.by is :clause(winner) and is_highest_band(demands, winner)
+        }
     }
 }
 

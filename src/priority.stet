@@ -79,7 +79,7 @@ pub fn Ranking.overrider(self, clause: Size, gates: [Choice], demands: [Demand])
   proved require clause < demands.size, demands[clause].is_for(gates.size)
   proved require @is_for(gates), @has_misses(gates, demands, demands.size)
   claim if result is some(winner) {
-    winner < clause
+    winner < clause and demands[winner] is not :nothing
   } else {
     @before(@rounds.size).miss_least(demands[clause], gates)
   }

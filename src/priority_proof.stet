@@ -274,6 +274,7 @@ spec fn Ranking.has_misses(self, gates: [Choice], demands: [Demand], count: Int)
     })
     and (every round in @rounds {
       @rounds[0].clause <= round.clause < count
+        and demands[round.clause] is not :nothing
         and @before(@rounds.size).miss_at_most(round.misses, demands[round.clause], gates)
     })
     and if @rounds.first() is some(first) {
@@ -289,6 +290,7 @@ proof fn round_keeps_misses(
   clause: Int,
 ) {
   require 0 <= clause < demands.size, earlier.has_misses(gates, demands, clause)
+  require demands[clause] is not :nothing
   require identical(later.reachable, earlier.reachable),
     later.rounds.size == earlier.rounds.size + 1
   require every i, round in earlier.rounds { identical(later.rounds[i], round) }

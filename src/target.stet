@@ -5,6 +5,19 @@ import ./span { everything }
 
 pub data Target { flow: Int, governing: Size }
 
+// Returns the demands that steer the gates. The highest level bands in force replace any others,
+// which then ask for nothing.
+pub fn without_replaced_bands(demands: [Demand]) -> List<Demand> {
+  proved require has_aim(demands)
+  claim result == steering(demands) and has_aim(result)
+
+  highest = highest_aim(demands).governing
+  List.filled_by(demands.size, clause => {
+    is_band = demands[clause] is :release(limit) and limit.aim is not none
+    if is_band and clause != highest { Demand.nothing } else { demands[clause] }
+  })
+}
+
 // Starts from the highest level band's aim, and lets each clause pull it in. The highest pulls
 // last, so it wins any conflict, and the loser is missed by as little as it can be.
 pub fn Target.settle(demands: [Demand]) -> Target {
@@ -60,7 +73,7 @@ pub fn Target.is_better_than(self, release: Int, demands: [Demand]) -> Bool {
   })
 }
 
-fn highest_aim(demands: [Demand]) -> Target {
+pub fn highest_aim(demands: [Demand]) -> Target {
   proved require has_aim(demands)
   claim demands[result.governing] is :release(limit) and limit.aim == result.flow
   claim not has_aim(demands[..result.governing])
@@ -76,6 +89,24 @@ fn highest_aim(demands: [Demand]) -> Target {
 
 pub spec fn has_aim(demands: [Demand]) -> Bool {
   any demand in demands { demand is :release(limit) and limit.aim is not none }
+}
+
+// The clause has level bands in force, and so does a higher one.
+pub spec fn is_replaced(demands: [Demand], clause: Int) -> Bool {
+  demands.get(clause) is some(:release(limit))
+    and limit.aim is not none
+    and has_aim(demands[..clause])
+}
+
+pub spec fn is_highest_band(demands: [Demand], clause: Int) -> Bool {
+  demands.get(clause) is some(:release(limit))
+    and limit.aim is not none
+    and not has_aim(demands[..clause])
+}
+
+pub spec fn steering(demands: [Demand]) -> [Demand] {
+  range_list(0, demands.size)
+    .map(clause => if is_replaced(demands, clause) { Demand.nothing } else { demands[clause] })
 }
 
 pub spec fn seeks_aim(demands: [Demand], flow: Int) -> Bool {

@@ -31,7 +31,11 @@ test "a limit within a band's tolerance moves the target and overrides nothing" 
 test "the higher of two conflicting clauses wins" {
   expect outcome([at_least(800), at_most(500), band(500)]) == "800 by 0, 0>1, 0>2"
   expect outcome([at_most(500), at_least(800), band(500)]) == "500 by 2, 0>1"
-  expect outcome([band(1000), band(500)]) == "960 by 0, 0>1"
+}
+
+test "a lower band doesn't move the target, though a limit below both does" {
+  expect outcome(without_replaced_bands([band(1000), band(500)])) == "1000 by 0"
+  expect outcome(without_replaced_bands([band(1000), band(500), at_least(1010)])) == "1010 by 2"
 }
 
 test "a clause that's overridden can still override a lower one" {

@@ -144,9 +144,41 @@ fn goes(direction: Int, from: [Int], to: [Int]) -> Bool {
   every i, notch in from { (to[i] - notch) * direction >= 0 }
 }
 
+fn Case.highest_band(self) -> Size {
+  @clauses.find_where(clause => clause.rule is :bands(_)) else panic("one is drawn")
+}
+
+fn Case.is_replaced(self, clause: Int) -> Bool {
+  @clauses[clause].rule is :bands(_) and clause > @in_force().highest_band()
+}
+
+// Puts another rule in place of the level bands that are below the highest in force.
+fn Case.with_lower_bands(self, rule: Rule) -> Case {
+  clauses = List.filled_by(@clauses.size, i => {
+    if @is_replaced(i) { Clause { ..@clauses[i], rule } } else { @clauses[i] }
+  })
+
+  Case { ..self, clauses }
+}
+
+fn Case.steering(self) -> Case { @with_lower_bands(:neighbors([])) }
+
 fn Case.decide(self) -> Decision {
+  var decision = @steering().steer()
+  for clause in 0..@clauses.size {
+    miss = @release_miss(clause, decision.release)
+    if @is_replaced(clause) and miss + @release_miss(clause, decision.target) > 0 {
+      decision.overridden.push(Override { clause, by: :clause(@highest_band()), miss })
+    }
+  }
+
+  decision.overridden.sort_by(override => override.clause)
+  decision
+}
+
+fn Case.steer(self) -> Decision {
   clauses = List<Int>.filled_by(@clauses.size, i => i)
-  band = clauses.find_where(i => @clauses[i].rule is :bands(_)) else panic("one is drawn")
+  band = @highest_band()
   :bands(bands) = @clauses[band].rule else panic("it was just found")
   aim = @aim(bands)
   flows = List<Int>.filled_by(max_target + 1, flow => flow)
@@ -258,6 +290,27 @@ test "every part of a decision or a refusal is the model's" (seed: u32) {
   for _ in 0..10 { check(draw_case(edit rng)) }
 }
 
+// `check` tests the refusals.
+fn Case.is_refused(self) -> Bool {
+  @clauses.any(clause => clause.contradicts_itself())
+    or @gates.any(gate => @passes(@tables[gate.table], 0) is none)
+}
+
+fn Case.steered(self) -> (Int, Size, List<Int>) {
+  decision = @ask(Agreement.compile(@source()))
+  (decision.target, decision.governing, decision.openings)
+}
+
+test "what lower level bands ask for changes neither the target nor the openings" (seed: u32) {
+  var rng = random.new(seed)
+  for _ in 0..10 {
+    case = draw_case(edit rng)
+    lowest = Amount { percent: none, fixed: rng.below(max_target) }
+    other = case.with_lower_bands(:bands(Bands { lowest, higher: [], tolerance: 0 }))
+    if not case.is_refused() { expect other.steered() == case.steered() }
+  }
+}
+
 fn Case.with_openings(self, openings: [Int]) -> Case {
   gates = List.filled_by(@gates.size, i => {
     Gate { ..@gates[i], state: GateState { ..@gates[i].state, opening: openings[i] } }
@@ -284,9 +337,7 @@ fn Case.better_ahead(self, start: [Int], direction: Int) -> List<Int>? {
 }
 
 fn check_rest(case: Case) {
-  // `check` tests the refusals.
-  if case.clauses.any(clause => clause.contradicts_itself()) { return }
-  if case.gates.any(gate => case.passes(case.tables[gate.table], 0) is none) { return }
+  if case.is_refused() { return }
 
   agreement = Agreement.compile(case.source())
   var course: List<List<Int>> = [case.gates.map(gate => gate.state.opening)]
@@ -299,7 +350,9 @@ fn check_rest(case: Case) {
   }
 
   rest = course[course.size - 1]
-  for direction in [-1, 1] { expect case.in_force().better_ahead(rest, direction) is none }
+  for direction in [-1, 1] {
+    expect case.in_force().steering().better_ahead(rest, direction) is none
+  }
 }
 
 test "in steady water the gates come to rest, and not short of a better pattern" (seed: u32) {

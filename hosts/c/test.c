@@ -144,7 +144,8 @@ static floodgate_AgreementOrMistake vast_agreement(int gates, int notches, int c
   fputs("barrier Vast\nstep 1 minute\nseason year from Jan 1\ncapacity vast by upstream\n at 0 flows", out);
   for (int notch = 1; notch <= notches; notch++) fprintf(out, " %d", 1000000 * notch / notches);
   for (int gate = 0; gate < gates; gate++) fprintf(out, "\ngate G%d capacity vast opens 999 closes 999", gate);
-  for (int i = 1; i <= clauses; i++) fprintf(out, "\nclause %d\n priority %d\n release 0\n tolerance 1000000", i, i);
+  fputs("\nclause 1\n priority 1\n release 0\n tolerance 1000000", out);
+  for (int i = 2; i <= clauses; i++) fprintf(out, "\nclause %d\n priority %d\n release at most 1000000", i, i);
   fclose(out);
 
   floodgate_AgreementOrMistake compiled = compile(source);
