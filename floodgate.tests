@@ -182,10 +182,9 @@ test "a dry gate goes along with its neighbor, as far as a rule needs it to" {
     == "[1, 1, 0] [2, 2, 1] [3, 3, 2] [4, 4, 3] [4, 4, 3]"
 }
 
-test "no clause is broken for a move that gains nothing in its own step" {
-  // This is an open question in NOTES.md, since the pool outranks the rule that holds B back.
+test "a lower neighbor rule doesn't tie a gate to a broken one for good" {
   expect course("{flaps}\n{level} A B differ by at most 1", 160, [0, 0], broken: [0])
-    == "[0, 1] [0, 1] [0, 1] [0, 1] [0, 1]"
+    == "[0, 1] [0, 2] [0, 3] [0, 4] [0, 4]"
 }
 
 test "the largest numbers don't overflow" {
