@@ -90,6 +90,39 @@ pub fn draw_case(edit rng: random.Rng) -> Case {
   Case { season_starts, tables, gates, clauses, written, date: draw_date(edit rng), water }
 }
 
+// Draws a case in which gates have long runs of notches that pass the same flow, and neighbor rules
+// are likely to hold them there.
+pub fn draw_stall(edit rng: random.Rng) -> Case {
+  water = Water { upstream: 0, downstream: 0, inflow: rng.below(50) }
+  tables = List.filled_by(1 + rng.below(4), _ => {
+    var flows: List<Int> = [0]
+    for notch in 0..2 + rng.below(5) {
+      flows.push(flows[notch] + if rng.below(3) == 0 { 4 + 4 * rng.below(4) } else { 0 })
+    }
+
+    Table { gauge: :upstream, rows: [Row { level: 0, flows }] }
+  })
+
+  gates = List.filled_by(2 + rng.below(3), _ => {
+    Gate {
+      ..draw_gate(edit rng, tables),
+      opens: 1 + rng.below(3) / 2,
+      closes: 1 + rng.below(3) / 2,
+    }
+  })
+
+  var rules = List.filled_by(rng.below(4), _ => draw_rule(edit rng, gates.size, water))
+  rules.insert(rng.below(rules.size + 1), draw_bands(edit rng, water))
+  for _ in 0..1 + rng.below(3) {
+    rules.push(:neighbors([draw_neighbors(edit rng, gates.size)]))
+  }
+
+  date = Date { month: 1, day: 1 }
+  clauses = rules.map(rule => Clause { seasons: [], conditions: [], rule })
+  written = List<Int>.filled_by(clauses.size, i => i)
+  Case { season_starts: [date], tables, gates, clauses, written, date, water }
+}
+
 // There are few of these, so a reading is often on the day that a season starts, or next to it.
 fn draw_date(edit rng: random.Rng) -> Date {
   (month, day) = [(1, 1), (2, 28), (2, 29), (3, 1), (7, 14), (7, 15), (12, 31)][rng.below(7)]

@@ -6,7 +6,9 @@ import /floodgate { Agreement }
 import /src/decision { Cause, Decision, Override, Reading }
 import /src/syntax { Mistake }
 import /src/gate { GateState }
-import ./cases { Amount, Bands, Case, Clause, Condition, Gate, Rule, Table, draw_case, max_target }
+import ./cases {
+  Amount, Bands, Case, Clause, Condition, Gate, Rule, Table, draw_case, draw_stall, max_target,
+}
 
 // Goes back a day at a time, to the first on which a season starts.
 fn Case.season(self) -> Int {
@@ -336,6 +338,29 @@ fn Case.better_ahead(self, start: [Int], direction: Int) -> List<Int>? {
   none
 }
 
+// Returns the least that any crossing from `start` ends up missing the served clause by, however
+// many steps it takes. Neither that clause nor a higher one may be worse off on the way or at the
+// end.
+fn Case.best_end(self, start: [Int], served: Int) -> Int {
+  (misses, flows) = (@score(start).misses, @flows(start))
+  var least = misses[served][0]
+  for direction in [-1, 1] {
+    var found: List<List<Int>> = [copy start], next = 0
+    while next < found.size and least > 0 {
+      from = found[next]
+      next += 1
+      for to in @with_openings(from).patterns().filter(pattern => goes(direction, from, pattern)) {
+        later = @score(to).misses
+        if any clause in 0..=served { later[clause] > misses[clause] } { continue }
+        least = min(least, later[served][0])
+        if @flows(to) == flows { found.push_unique(to) }
+      }
+    }
+  }
+
+  least
+}
+
 fn check_rest(case: Case) {
   if case.is_refused() { return }
 
@@ -349,13 +374,22 @@ fn check_rest(case: Case) {
     course.push(next)
   }
 
-  rest = course[course.size - 1]
-  for direction in [-1, 1] {
-    expect case.in_force().steering().better_ahead(rest, direction) is none
+  (rest, rules) = (course[course.size - 1], case.in_force().steering())
+  for direction in [-1, 1] { expect rules.better_ahead(rest, direction) is none }
+
+  for served, clause in rules.clauses {
+    if clause.rule is not :neighbors(_) {
+      expect rules.best_end(rest, served) == rules.release_miss(served, rules.release(rest))
+    }
   }
 }
 
 test "in steady water the gates come to rest, and not short of a better pattern" (seed: u32) {
   var rng = random.new(seed)
   for _ in 0..10 { check_rest(draw_case(edit rng)) }
+}
+
+test "nor where a worthwhile crossing is open, whatever lower clauses ask" (seed: u32) {
+  var rng = random.new(seed)
+  for _ in 0..10 { check_rest(draw_stall(edit rng)) }
 }
