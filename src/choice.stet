@@ -11,16 +11,20 @@ import ./water { Flow }
 
 pub type Choice {
   pub readonly opening: Int,
-  pub readonly reach: Span,
+  pub readonly travel: Span,   // How much further open it can get in any one step.
+  pub readonly reach: Span,    // The notches that it can be at after this one.
   pub readonly flows: [Flow],  // There's one for each notch from 0 up.
-} where 0 <= reach.low <= opening <= reach.high < flows.size
+} where 0 <= reach.low <= opening <= reach.high < flows.size, travel.is_bounded(), travel.has(0)
   claim @flows.is_sorted()
+  claim @reach.low == max(@opening + @travel.low, 0)
+    and @reach.high == min(@opening + @travel.high, @flows.size - 1)
 
-pub fn Choice.new(opening: Int, reach: Span, flows: [Flow]) -> Choice {
-  require 0 <= reach.low <= opening <= reach.high < flows.size
+pub fn Choice.new(opening: Int, travel: Span, flows: [Flow]) -> Choice {
+  require 0 <= opening < flows.size, travel.is_bounded(), travel.has(0)
   proved require flows.is_sorted()
 
-  Choice { opening, reach, flows }
+  (low, high) = (max(opening + travel.low, 0), min(opening + travel.high, flows.size - 1))
+  Choice { opening, travel, reach: Span { low, high }, flows }
 }
 
 pub fn Choice.flow(self, notch: Int) -> Flow {
@@ -37,6 +41,15 @@ pub fn Choice.extra_flow(self, notch: Int) -> Size {
 }
 
 pub fn Choice.swing(self) -> Flow { @extra_flow(@reach.high) }
+
+pub fn release_of(gates: [Choice], openings: [Int]) -> Int {
+  proved require gates.size <= max_gates, is_in_reach(gates, openings)
+  claim 0 <= result <= 1 << 48 and result == total_flow(gates, openings)
+
+  var release = 0
+  for i, gate in gates { release += gate.flow(openings[i]) }
+  release
+}
 
 pub fn least_release(gates: [Choice]) -> Int {
   require gates.size <= max_gates

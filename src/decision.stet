@@ -1,7 +1,7 @@
 // One step's decision: the target, the openings, and an account of what had to give way.
 
 import ./calendar { Date, season_on }
-import ./choice { Choice, is_in_reach, total_flow }
+import ./choice { Choice, is_in_reach, release_of, total_flow }
 import ./clause { Situation }
 import ./demand { Demand, beats }
 import ./gate { GateState }
@@ -145,11 +145,7 @@ fn resolve(gates: [Choice], asked: [Demand]) -> Decision {
   prove demands.get(target.governing) is some(:release(limit)) and limit.allowed.holds(target.flow)
   ranking = Ranking.of(gates, demands)
   gentlest = ranking.best_pattern(gates, target.flow)
-  var release = 0
-  for i, gate in gates { release += gate.flow(gentlest[i]) }
-
-  prove release == total_flow(gates, gentlest)
-
+  release = release_of(gates, gentlest)
   openings = if target.is_better_than(release, demands) {
     ranking.cross(gates, gentlest, if release < target.flow { :open } else { :close })
   } else {
@@ -274,7 +270,8 @@ fn choices(terms: Terms, states: [GateState], table_flows: [List<Flow>?]) -> Lis
 
   claim if succeeds {
     result.size == terms.gates.size and every i, gate in terms.gates {
-      result[i].reach == gate.reach(states[i])
+      result[i].opening == states[i].opening
+        and result[i].travel == gate.travel(states[i])
         and table_flows[gate.table] is some(flows)
         and result[i].flows == flows
     }
@@ -283,7 +280,7 @@ fn choices(terms: Terms, states: [GateState], table_flows: [List<Flow>?]) -> Lis
   var found = List<Choice>()
   for i, gate in terms.gates {
     flows = table_flows[gate.table] else fail BadReading.outside_capacity_table(i)
-    found.push(Choice.new(states[i].opening, gate.reach(states[i]), flows))
+    found.push(Choice.new(states[i].opening, gate.travel(states[i]), flows))
   }
 
   found

@@ -11,10 +11,7 @@ pub type Speed = Int where 0 <= it <= 1_000_000
 // A gate as the simulator finds it. Notch 0 is shut.
 pub data GateState { opening: Int, is_broken: Bool = false }
 
-// Returns the notches that the gate can be at after this step.
-pub fn Gate.reach(self, state: GateState) -> Span {
-  require 0 <= state.opening <= @top_notch
-
-  if state.is_broken { return Span.around(state.opening, 0) }
-  Span { low: max(state.opening - @closes, 0), high: min(state.opening + @opens, @top_notch) }
+// Returns how many notches further open the gate can be after any one step.
+pub fn Gate.travel(self, state: GateState) -> Span {
+  if state.is_broken { Span.around(0, 0) } else { Span { low: -@closes, high: @opens } }
 }

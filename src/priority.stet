@@ -138,16 +138,7 @@ fn Patterns.best_for_release(self, allowed: Span) -> (Patterns, Int) {
   proved require allowed.is_bounded(), @window.is_bounded(), @has_release()
   claim @narrows_to_nearest(result.0, allowed, result.1) and result.0.has_release()
 
-  // The nearest release is the first on one side or the other of any point of `allowed`.
-  point = allowed.low.clamp(@window.low, @window.high)
-  below = @releases.highest_in(Span { low: @window.low, high: point })
-  above = @releases.lowest_in(Span { low: point, high: @window.high })
-  miss = match (below, above) {
-    (some(low), some(high)) => min(allowed.miss(low), allowed.miss(high))
-    (some(only), none) | (none, some(only)) => allowed.miss(only)
-    (none, none) => panic("a pattern is always left")
-  }
-
+  miss = @releases.least_miss(allowed, @window) else panic("a pattern is always left")
   window = @window.overlap(allowed.widened(miss)) else panic("the nearest release is in both")
   (Patterns { ..self, window }, miss)
 }

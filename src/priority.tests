@@ -5,8 +5,8 @@ import ./water { Flow }
 
 const flows: List<Flow> = [0, 100, 200, 300, 400, 500]
 
-fn free(opening: Int) -> Choice { Choice.new(opening, Span { low: 0, high: 5 }, flows) }
-fn stuck(opening: Int) -> Choice { Choice.new(opening, Span.around(opening, 0), flows) }
+fn free(opening: Int) -> Choice { Choice.new(opening, Span.around(0, 5), flows) }
+fn stuck(opening: Int) -> Choice { Choice.new(opening, Span.around(0, 0), flows) }
 
 fn release(allowed: Span) -> Demand { :release(ReleaseLimit { allowed }) }
 

@@ -116,6 +116,30 @@ fn add_shifted(edit into: [u64], from: [u64], shift: Size) {
   }
 }
 
+// Returns the least that a release in `window` misses `allowed` by, if there's any there.
+pub fn Releases.least_miss(self, allowed: Span, window: Span) -> Int? {
+  proved require allowed.is_bounded(), window.is_bounded()
+  claim if result is some(miss) {
+    any flow: Int {
+      window.holds(flow) and @has(flow) and allowed.distance(flow) == miss
+    }
+  }
+
+  claim every flow: Int {
+    if window.holds(flow) and @has(flow) { result is some(miss) and miss <= allowed.distance(flow) }
+  }
+
+  // The nearest release is the first on one side or the other of any point of `allowed`.
+  point = allowed.low.clamp(window.low, window.high)
+  below = @highest_in(Span { low: window.low, high: point })
+  above = @lowest_in(Span { low: point, high: window.high })
+  match (below, above) {
+    (some(low), some(high)) => min(allowed.miss(low), allowed.miss(high))
+    (some(only), none) | (none, some(only)) => allowed.miss(only)
+    (none, none) => none
+  }
+}
+
 pub fn Releases.lowest_in(self, span: Span) -> Int? {
   proved require span.is_bounded()
   claim if result is some(found) { span.holds(found) and @has(found) }

@@ -43,7 +43,11 @@ pub fn Row.of(drawn: [DrawnGate]) -> Row {
 
 pub fn Row.choices(self) -> List<Choice> {
   var choices = List<Choice>()
-  for i, opening in @openings { choices.push(Choice.new(opening, @reaches[i], @flows[i])) }
+  for i, opening in @openings {
+    travel = Span { low: @reaches[i].low - opening, high: @reaches[i].high - opening }
+    choices.push(Choice.new(opening, travel, @flows[i]))
+  }
+
   choices
 }
 
