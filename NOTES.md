@@ -1,13 +1,20 @@
 # Notes
 
 ## Open questions
-SPEC.md is a brief, so these were decided here. The commission should confirm them.
+These were decided here, where the rules on crossings could be read two ways. The commission should
+confirm them.
 
-- **May a lower clause be broken now, so that a higher one can be kept some steps later?** No. Each
-  step is judged alone. That matters where several notches pass the same flow: if a lower neighbor rule
-  ties a gate to a broken one, the gate can't cross those notches, and the higher clause stays broken
-  for as long as the level holds. The miss is put down to the gates. The alternative is to cross anyway,
-  and name the neighbor rule as overridden in steps that gain no water.
+- **May a lower limit have to wait for a crossing?** Only in one tie. Halfway through a crossing, a release
+  on the other side of the bands' aim may come into reach and miss them by just as much. If the neighbor
+  clause that's giving way would take the gates there, the crossing goes on, even if a still lower limit
+  prefers that release too. That limit is named as overridden by the clause that's served. The alternative
+  is to give the crossing up, and then the gates can go back and forth for ever.
+- **For whom must a crossing "end as well"?** For the clauses that it's worthwhile for. So a neighbor
+  clause doesn't give way just to spare a limit that's kept now, and that's below the clause served. The
+  alternative is to count every clause above the neighbor clause.
+- **Does a crossing wait while other gates can still gain water?** No. It starts at once, from the best
+  pattern of the step, even if those gates would have been enough by themselves some steps later. The
+  alternative breaks neighbor clauses less often, and keeps the higher clause waiting longer.
 
 ## Rules that must always hold
 1. Every opening is a whole notch that the gate has, and no gate moves faster than allowed.
@@ -19,6 +26,8 @@ SPEC.md is a brief, so these were decided here. The commission should confirm th
 6. An agreement that's ambiguous or leaves a day or a level without a target is refused, and so is
    an impossible reading. Neither crashes the simulator.
 7. Level bands below the highest in force never change the target or the openings.
+8. In steady water the gates come to rest, and never where a worthwhile crossing is still open to them.
+9. A clause gives way to a crossing only if that's worthwhile for a higher clause, and it's always named.
 
 ## Other rules that a user would notice
 - A gate's speed is measured over one step, whose length the agreement declares. The library has no
@@ -46,6 +55,16 @@ SPEC.md is a brief, so these were decided here. The commission should confirm th
 - Gates cross notches that pass the same flow only while some clause would be better off with the target
   than with the release. They go toward the target, as fast as they may, and only if another flow lies
   ahead. A gate with none ahead goes along just as far as a neighbor rule needs.
+- In a crossing, a neighbor clause is worse off if any of its pairs is. A crossing keeps the clause if, on
+  the way and at the end, it misses no pair by more than the gates would if they settled on the same runs.
+- A crossing that's worthwhile for several clauses ends as well as it can for the highest, and then for
+  each of the others that's above every clause that gives way.
+- Among crossings that end equally well and keep the same clauses, the one that misses the neighbor clauses
+  least wins, by priority, however long it takes. Then the last step's moves break the tie, as in any step.
+- While a clause gives way, the gates that needn't cross go where the neighbor clauses want them, and
+  otherwise cross or stay as usual. A clause that's kept can still slow those that need to.
+- A clause that gives way is put down to the highest clause whose crossing needs it to, in each step in
+  which the crossing changes a pair that it misses. In other steps its miss is put down as usual.
 - Interpolated flows and percentages round to the nearest m³/s, with a half going up.
 - An amount that works out below zero is zero.
 - A broken gate still passes what its table gives for its notch.

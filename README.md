@@ -114,8 +114,15 @@ and 10 s at 450. A barrier of two gates with 8,000 notches is accepted, and took
    highest priority down, each clause keeps only the patterns that miss it least. Of those that are
    left, the one that moves the fewest notches wins, and then the one nearest the target.
    If a clause still wants more or less water, gates also cross any notches that pass the same
-   flow, toward those that would help. They do that only where it costs no clause.
-3. **Each clause that the target or the openings break is named,** with the size of the miss and the
+   flow, toward those that would help, where that costs no clause.
+3. **A lower neighbor clause gives way to a worthwhile crossing.** A *crossing* takes working gates, all
+   one way, along notches that pass the same flow at the reading's levels, and then one step further.
+   It's *worthwhile* for a limit or for level bands if it ends with that clause missed by less than this
+   step can manage, and neither that clause nor a higher one is worse off on the way or at the end. The
+   gates that need to cross then go as fast as they may, and the neighbor clause is named as overridden
+   by the clause that's served. It doesn't give way if a crossing that keeps it would end as well,
+   however much later. If either of two would do, the lower gives way.
+4. **Each clause that the target or the openings break is named,** with the size of the miss and the
    higher clause that overrode it, or with `gates` if they couldn't do better anyway.
 
 [NOTES.md](NOTES.md) has the finer points, and the questions that the commission should confirm.
@@ -160,8 +167,7 @@ The rest is only tested:
   Examples test the other mistakes that are refused, their messages, and the outline.
 - Which of the patterns that the clauses rank equal is chosen, which clause is credited with the target,
   and which higher clause is blamed for a miss. The model checks all three.
-- That in steady water the gates come to rest, and don't stall on notches that pass the same flow.
-  A neighbor rule can still hold a gate there, even against a higher clause, as NOTES.md explains.
+- That in steady water the gates come to rest, and never where a worthwhile crossing is open to them.
 - That changing what lower level bands ask for doesn't even change how a tie is broken.
 - Which reason is given for refusing a reading, apart from the two that name a gate.
 - That the limit of 1 GiB also allows for what's kept after each clause. It leaves out memory that grows

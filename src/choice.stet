@@ -42,6 +42,11 @@ pub fn Choice.extra_flow(self, notch: Int) -> Size {
 
 pub fn Choice.swing(self) -> Flow { @extra_flow(@reach.high) }
 
+// Says whether two notches in reach pass the same flow.
+pub fn Choice.has_run(self) -> Bool {
+  any notch in @reach.low..@reach.high { @flow(notch) == @flow(notch + 1) }
+}
+
 pub fn release_of(gates: [Choice], openings: [Int]) -> Int {
   proved require gates.size <= max_gates, is_in_reach(gates, openings)
   claim 0 <= result <= 1 << 48 and result == total_flow(gates, openings)

@@ -7,6 +7,11 @@ import ./span { Span }
 
 pub type Direction = open | close
 
+// Says whether one notch is further in this direction than another.
+pub fn Direction.is_past(self, notch: Int, other: Int) -> Bool {
+  if self is :open { notch > other } else { notch < other }
+}
+
 // Takes each gate as far along its run as it can go, if there's a different flow beyond that run.
 // Any other gate moves only as much as `rises` makes it.
 pub fn cross_runs(
@@ -20,19 +25,40 @@ pub fn cross_runs(
   claim every i, gate in gates { gate.passes(result[i]) == gate.passes(openings[i]) }
 
   ends = List.filled_by(gates.size, i => end_of_run(gates[i], openings[i], direction))
-  furthest = match direction {
-    :open => lowered(ends, rises)
-    :close => raised(ends, rises)
-  }
-
+  furthest = held_back(ends, rises, direction)
   wanted = List.filled_by(gates.size, i => {
     if has_other_flow(gates[i], openings[i], direction) { furthest[i] } else { openings[i] }
   })
 
+  drawn_along(wanted, rises, direction)
+}
+
+// Moves gates against the direction, by as little as it takes to keep `rises`.
+pub fn held_back(openings: [Int], rises: [Span], direction: Direction) -> List<Int> {
+  proved require can_fit(openings, rises)
+
   match direction {
-    :open => raised(wanted, rises)
-    :close => lowered(wanted, rises)
+    :open => lowered(openings, rises)
+    :close => raised(openings, rises)
   }
+}
+
+// Moves gates in the direction, by as little as it takes to keep `rises`.
+pub fn drawn_along(openings: [Int], rises: [Span], direction: Direction) -> List<Int> {
+  proved require can_fit(openings, rises)
+
+  match direction {
+    :open => raised(openings, rises)
+    :close => lowered(openings, rises)
+  }
+}
+
+// Returns the notches that pass what this one does, and that the gate can get to in time.
+pub fn run_at(gate: Choice, notch: Int) -> Span {
+  var low = notch, high = notch
+  while gate.travel.low < 0 and gate.flows.get(low - 1) == gate.flow(notch) { low -= 1 }
+  while gate.travel.high > 0 and gate.flows.get(high + 1) == gate.flow(notch) { high += 1 }
+  Span { low, high }
 }
 
 // Returns the furthest notch in reach that passes what this one does.
@@ -53,7 +79,7 @@ fn end_of_run(gate: Choice, from: Int, direction: Direction) -> Int {
 }
 
 // Says whether the gate's flow would ever change if it went on from this notch.
-fn has_other_flow(gate: Choice, from: Int, direction: Direction) -> Bool {
+pub fn has_other_flow(gate: Choice, from: Int, direction: Direction) -> Bool {
   proved require gate.reach.holds(from)
 
   last = if direction is :open { gate.flows.size - 1 } else { 0 }

@@ -5,6 +5,7 @@ import ./choice { Choice, is_in_reach, release_of, total_flow }
 import ./clause { Situation }
 import ./demand { Demand, beats }
 import ./gate { GateState }
+import ./giving_way { Step }
 import ./meaning {
   can_move_to, demand_is_meant, is_sound, demands_at, describes, gate_passes, has_notch,
   is_on_table, is_possible, release_at,
@@ -145,13 +146,17 @@ fn resolve(gates: [Choice], asked: [Demand]) -> Decision {
   prove demands.get(target.governing) is some(:release(limit)) and limit.allowed.holds(target.flow)
   ranking = Ranking.of(gates, demands)
   gentlest = ranking.best_pattern(gates, target.flow)
-  release = release_of(gates, gentlest)
-  openings = if target.is_better_than(release, demands) {
-    ranking.cross(gates, gentlest, if release < target.flow { :open } else { :close })
+  best_release = release_of(gates, gentlest)
+  crossing = Step.instead_of(gentlest, gates, demands, target)
+  openings = if crossing is some(step) {
+    step.openings
+  } else if target.direction_from(best_release, demands) is some(direction) {
+    ranking.cross(gates, gentlest, direction)
   } else {
     gentlest
   }
 
+  release = release_of(gates, openings)
   var overridden = List<Override>()
   for clause, demand in asked {
     // So far, each clause that's named does give way.
@@ -175,6 +180,9 @@ fn resolve(gates: [Choice], asked: [Demand]) -> Decision {
       }
     } else if target.overrider(clause, demands) is some(winner) {
       overridden.push(Override { clause, by: :clause(winner), miss })
+    } else if crossing is some(step)
+        and step.overrider(clause, demand, gentlest, gates) is some(served) {
+      overridden.push(Override { clause, by: :clause(served), miss })
     } else if miss > 0 {
       by = ranking.overrider(clause, gates, demands).map(winner => Cause.clause(winner)) else :gates
 

@@ -19,7 +19,13 @@ pub data PairLimit { left: Size, rise: Span } where rise.is_bounded(), rise.has(
 pub fn PairLimit.miss(self, openings: [Int]) -> Int {
   proved require @left + 1 < openings.size, every opening in openings { 0 <= opening <= 1 << 48 }
 
-  @rise.miss(openings[@left + 1] - openings[@left])
+  @rise.miss(@rise_in(openings))
+}
+
+pub fn PairLimit.rise_in(self, openings: [Int]) -> Int {
+  proved require @left + 1 < openings.size, every opening in openings { 0 <= opening <= 1 << 48 }
+
+  openings[@left + 1] - openings[@left]
 }
 
 // Returns how far these openings and their release are from keeping the clause. For neighbor rules,
@@ -35,6 +41,25 @@ pub fn Demand.miss(self, openings: [Int], release: Int) -> Int {
     :release(limit) => limit.allowed.miss(release)
     :pattern(limits) => limits.map(limit => limit.miss(openings)).max() else 0
   }
+}
+
+// Says whether `these` openings miss the clause, or any of its pairs, by more than `those` do.
+pub fn Demand.is_worse_off(
+  self,
+  these: [Int],
+  this_release: Int,
+  those: [Int],
+  that_release: Int,
+) -> Bool {
+  match self {
+    :nothing => false
+    :release(limit) => limit.allowed.miss(this_release) > limit.allowed.miss(that_release)
+    :pattern(limits) => limits.any(limit => limit.miss(these) > limit.miss(those))
+  }
+}
+
+pub fn Demand.pair_limits(self) -> [PairLimit] {
+  if self is :pattern(limits) { limits } else { [] }
 }
 
 // It names only gates that the barrier has.

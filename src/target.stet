@@ -1,5 +1,6 @@
 // Settles the target release, which is what the clauses ask for before the gates are considered.
 
+import ./crossing { Direction }
 import ./demand { Demand }
 import ./span { everything }
 
@@ -64,13 +65,15 @@ pub fn Target.overrider(self, clause: Size, demands: [Demand]) -> Size? {
   }
 }
 
-// Says whether some clause would be better off with the target than with this release.
-pub fn Target.is_better_than(self, release: Int, demands: [Demand]) -> Bool {
+// Returns the way to the target, if some clause would be better off there than with this release.
+pub fn Target.direction_from(self, release: Int, demands: [Demand]) -> Direction? {
   proved require everything.holds(@flow), everything.holds(release)
 
-  demands.any(demand => {
+  is_better = demands.any(demand => {
     demand is :release(limit) and limit.allowed.miss(@flow) < limit.allowed.miss(release)
   })
+
+  if not is_better { none } else if release < @flow { :open } else { :close }
 }
 
 pub fn highest_aim(demands: [Demand]) -> Target {

@@ -106,3 +106,67 @@ test "a neighbor clause counts again once no crossing needs it to give way" {
   expect steps(weir([dry; 3], [pool, scour]), 0, [0, 3, 3], broken: [0])
     == ["[0, 2, 3] 0, scour by gates 1", "[0, 1, 3] 0", "[0, 1, 3] 0"]
 }
+
+const bank = "bank\n  neighbors C D differ by at most 1"
+
+test "nothing gives way to a crossing that's only sooner" {
+  source = weir([dry, "0 0 80", "0 0 0 0 0 80"], [pool, scour])
+  expect steps(source, 80, [0, 1, 1], broken: [0])[3..]
+    == ["[0, 1, 5] 0, pool by gates 80", "[0, 1, 6] 80", "[0, 1, 6] 80"]
+}
+
+test "if either of two neighbor clauses would do, the lower gives way" {
+  expect steps(weir([dry; 4], [pool, scour, bank]), 80, [0, 1, 1, 0], broken: [0, 3])[0]
+    == "[0, 1, 2, 0] 0, pool by gates 80, bank by pool 1"
+  expect steps(weir([dry; 4], [pool, bank, scour]), 80, [0, 1, 1, 0], broken: [0, 3])[0]
+    == "[0, 2, 1, 0] 0, pool by gates 80, scour by pool 1"
+}
+
+test "each neighbor clause is put down to the highest clause that needs it to give way" {
+  source = weir([dry, "0 0 0 40", dry, dry], ["fish\n  release at least 50", pool, scour, bank])
+  expect steps(source, 120, [0, 1, 1, 0], broken: [0, 3])[0]
+    == "[0, 2, 2, 0] 0, fish by gates 50, pool by gates 120, scour by pool 1, bank by fish 1"
+}
+
+test "nothing gives way to a crossing that would break a higher limit" {
+  expect steps(weir([dry, "0 0 0 500"], [town, pool, scour]), 400, [0, 1], broken: [0])
+    == ["[0, 1] 0, pool by gates 400"]
+}
+
+test "a gate crosses as fast as it may, while another is still gaining water" {
+  source = weir([dry, "0 0 0 0 0 0 80", "10 20 30"], [pool, scour], ["opens 3 closes 1"; 2])
+  expect steps(source, 110, [0, 0, 0], broken: [0])[..3] == [
+    "[0, 3, 1] 10, pool by gates 100, scour by pool 2",
+    "[0, 6, 2] 20, pool by gates 90, scour by pool 5",
+    "[0, 7, 3] 110, scour by pool 6",
+  ]
+}
+
+test "a clause that gives way still keeps the pairs that it can" {
+  source = weir([dry, dry, "0 0 0 0"], [pool, "scour\n  neighbors A B C differ by at most 1"])
+  expect steps(source, 80, [0, 2, 1], broken: [0])[0]
+    == "[0, 3, 2] 0, pool by gates 80, scour by pool 2"
+}
+
+test "two neighbor clauses that pull a gate opposite ways both give way" {
+  (left, right) =
+    ("left\n  neighbors A B differ by at most 0", "right\n  neighbors B C differ by at most 0")
+  source = weir(["4", "0 0 0 0 0 0 0 6", "0 2 2 2 2"], [pool, left, right])
+  expect steps(source, 12, [1, 5, 5], broken: [2])[..3] == [
+    "[1, 6, 5] 6, pool by gates 6, left by pool 5, right by pool 1",
+    "[1, 7, 5] 6, pool by gates 6, left by pool 6, right by pool 2",
+    "[1, 8, 5] 12, left by pool 7, right by pool 3",
+  ]
+}
+
+test "a crossing isn't given up halfway for a release that misses the bands by as much" {
+  // Opening C would miss the pool by 50 on the other side, which both lower clauses would prefer.
+  clauses = [pool, "scour\n  neighbors A B C differ by at most 0", "fish\n  release at least 40"]
+  source = weir([dry, "0 0 0 0 0 0 50", "100"], clauses, ["opens 2 closes 1"; 2])
+  expect steps(source, 50, [0, 0, 0], broken: [0])[..4] == [
+    "[0, 2, 0] 0, pool by gates 50, scour by pool 2, fish by scour 40",
+    "[0, 4, 0] 0, pool by gates 50, scour by pool 4, fish by pool 40",
+    "[0, 6, 0] 0, pool by gates 50, scour by pool 6, fish by pool 40",
+    "[0, 7, 0] 50, scour by pool 7",
+  ]
+}
