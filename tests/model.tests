@@ -96,10 +96,13 @@ fn Case.release_miss(self, clause: Int, release: Int) -> Int {
   max(excess, 0)
 }
 
-// The first is the miss that's reported, and any others are each pair of neighbors' own.
-fn Case.misses(self, clause: Int, pattern: [Int], release: Int) -> List<Int> {
-  :neighbors(rules) = @clauses[clause].rule else return [@release_miss(clause, release)]
-  var pairs = List<Int>()
+data Pair { first: Int, second: Int, difference: Int? }
+
+fn Pair.rise(self, pattern: [Int]) -> Int { pattern[@second] - pattern[@first] }
+
+fn Case.pairs(self, clause: Int) -> List<Pair> {
+  :neighbors(rules) = @clauses[clause].rule else return []
+  var pairs = List<Pair>()
   for rule in rules {
     for i in 1..rule.gates.size {
       (a, b) = (rule.gates[i - 1], rule.gates[i])
@@ -107,13 +110,23 @@ fn Case.misses(self, clause: Int, pattern: [Int], release: Int) -> List<Int> {
         continue
       }
 
-      rise = pattern[b] - pattern[a]
-      pairs.push(max(if rule.difference is some(most) { rise.abs() - most } else { rise }, 0))
+      pairs.push(Pair { first: a, second: b, difference: rule.difference })
     }
   }
 
-  pairs.insert(0, pairs.max() else 0)
   pairs
+}
+
+// The first is the miss that's reported, and any others are each pair of neighbors' own.
+fn Case.misses(self, clause: Int, pattern: [Int], release: Int) -> List<Int> {
+  if @clauses[clause].rule is not :neighbors(_) { return [@release_miss(clause, release)] }
+  var misses = @pairs(clause).map(pair => {
+    rise = pair.rise(pattern)
+    max(if pair.difference is some(most) { rise.abs() - most } else { rise }, 0)
+  })
+
+  misses.insert(0, misses.max() else 0)
+  misses
 }
 
 fn Case.patterns(self) -> List<List<Int>> {
@@ -195,17 +208,31 @@ fn Case.steer(self) -> Decision {
   all = @patterns().map(pattern => @score(pattern))
   best = all.min_by(scored => (scored.misses, @tie_break(scored.pattern, target)))
     else panic("the gates can stay put")
-  release = @release(best.pattern)
-  is_wanting = clauses.any(i => @release_miss(i, target) < @release_miss(i, release))
-  openings = if is_wanting { @crossed(best, (target - release).sign(), all) } else { best.pattern }
+  best_release = @release(best.pattern)
+  detour = @detour(best, target, all)
+  openings = if detour is some(found) {
+    found.pattern
+  } else if clauses.any(i => @release_miss(i, target) < @release_miss(i, best_release)) {
+    @crossed(best, (target - best_release).sign(), all)
+  } else {
+    best.pattern
+  }
+
+  (chosen, release) = (@score(openings), @release(openings))
 
   var overridden = List<Override>()
   for clause in 0..@clauses.size {
-    miss = best.misses[clause][0]
+    miss = chosen.misses[clause][0]
     if @release_miss(clause, target) > 0 {
       toward_clause = @release_miss(clause, target) - @release_miss(clause, target + 1)
       winner = @objector(clauses, target, toward_clause) else panic("the target would have moved")
       overridden.push(Override { clause, by: :clause(winner), miss })
+    } else if detour is some(found)
+        and found.served.get(clause) is some(served)
+        and @moves_missed_pair(clause, best, chosen) {
+      overridden.push(Override { clause, by: :clause(served), miss })
+    } else if detour is some(found) and not chosen.is_within(best, clause) {
+      overridden.push(Override { clause, by: :clause(found.served.values()[0]), miss })
     } else if miss > 0 {
       overridden.push(Override { clause, by: cause(clause, best, all), miss })
     }
@@ -228,13 +255,20 @@ fn Case.tie_break(self, pattern: [Int], target: Int) -> (Int, Int, Int, List<Int
   (moves, (@release(pattern) - target).abs(), @release(pattern), pattern.reversed())
 }
 
+// What each gate would pass if it went all the way in this direction.
+fn Case.last_flows(self, direction: Int) -> List<Int> {
+  @flows(@gates.map(gate => if direction > 0 {
+    @tables[gate.table].rows[0].flows.size - 1
+  } else {
+    0
+  }))
+}
+
 // Of the patterns that differ from the best only along runs of notches with the same flow, returns
 // the one in which the gates that have another flow ahead go furthest, and the rest least far.
 fn Case.crossed(self, best: Scored, direction: Int, all: [Scored]) -> List<Int> {
   flows = @flows(best.pattern)
-  ends =
-    @gates.map(gate => if direction > 0 { @tables[gate.table].rows[0].flows.size - 1 } else { 0 })
-  last_flows = @flows(ends)
+  last_flows = @last_flows(direction)
   alike = all.filter(other => {
     other.misses == best.misses
       and @flows(other.pattern) == flows
@@ -252,6 +286,150 @@ fn Case.crossed(self, best: Scored, direction: Int, all: [Scored]) -> List<Int> 
   }) else panic("the best is one of them")
 
   chosen.pattern
+}
+
+// Neither the clause nor any of its pairs is missed by more than in the other pattern.
+fn Scored.is_within(self, other: Scored, clause: Int) -> Bool {
+  every i, miss in @misses[clause] { miss <= other.misses[clause][i] }
+}
+
+// A crossing, by the patterns before and after its last step.
+data Route { brink: Scored, end: Scored }
+
+fn Route.is_within(self, other: Scored, clause: Int) -> Bool {
+  @brink.is_within(other, clause) and @end.is_within(other, clause)
+}
+
+// The larger of each two misses.
+fn Route.cost(self) -> List<List<Int>> {
+  List.filled_by(@end.misses.size, clause => {
+    (before, after) = (@brink.misses[clause], @end.misses[clause])
+    List.filled_by(after.size, i => max(before[i], after[i]))
+  })
+}
+
+// Every pattern that the gates can get to, in any number of steps, without a change in any flow.
+fn Case.along_runs(self, start: [Int]) -> List<Scored> {
+  swift = Case { ..self, gates: @gates.map(gate => Gate { ..gate, opens: 99, closes: 99 }) }
+  flows = @flows(start)
+  swift.patterns().filter(pattern => @flows(pattern) == flows).map(pattern => @score(pattern))
+}
+
+// The crossings that the clauses leave, and the lowest clause that they're worthwhile for. `served`
+// has an entry for each clause that they can't keep.
+data Prospect { routes: List<Route>, goal: Size, served: Map<Size, Size> }
+
+// This is none if no crossing is worthwhile, or one that costs nothing will do.
+fn Case.prospect(self, start: Scored, direction: Int, level: [Scored]) -> Prospect? {
+  all = level.flat_map(brink => {
+    @with_openings(brink.pattern)
+      .patterns()
+      .filter(end => goes(direction, brink.pattern, end))
+      .map(end => Route { brink, end: @score(end) })
+  })
+
+  // Each goal is a clause, with an end that's as good as there can be for it.
+  var goals = List<(Size, Scored)>(), served = Map<Size, Size>()
+  var routes = copy all, standard = copy start, is_harmless = true
+  for clause in 0..@clauses.size {
+    if @clauses[clause].rule is :neighbors(_) {
+      kept = routes.filter(route => route.is_within(standard, clause))
+      lost = goals.first_where(
+        ((goal, _)) => not kept.any(route => @meets(route.end, start, goals, goal))
+      )
+      if lost is some((goal, _)) { served[clause] = goal } else { routes = kept }
+      if lost is not none or not standard.is_within(start, clause) { is_harmless = false }
+    } else if is_harmless {
+      ends = routes.map(route => route.end).filter(end => @meets(end, start, goals, clause))
+      if ends.min_by(end => end.misses[clause]) is some(end)
+          and end.misses[clause] < start.misses[clause] {
+        if goals.is_empty() {
+          standard = level
+              .filter(other => every higher in 0..clause { other.is_within(start, higher) })
+              .min_by(other => other.misses)
+            else panic("the start is one")
+        }
+
+        goals.push((clause, end))
+      }
+    }
+  }
+
+  (goal, _) = try goals.last()
+  is_free = all.any(route => {
+    @meets(route.end, start, goals, goal) and every clause in 0..@clauses.size {
+      @pairs(clause).is_empty() or route.is_within(start, clause)
+    }
+  })
+
+  if is_free and served.is_empty() { return none }
+  Prospect { routes: routes.filter(route => @meets(route.end, start, goals, goal)), goal, served }
+}
+
+// Down to the `last` clause, no limit or band is worse off than at the start, or short of its goal.
+fn Case.meets(self, end: Scored, start: Scored, goals: [(Size, Scored)], last: Size) -> Bool {
+  (every clause in 0..=last {
+    @clauses[clause].rule is :neighbors(_) or end.is_within(start, clause)
+  }) and goals.all(((goal, best)) => goal > last or end.is_within(best, goal))
+}
+
+// A step in which clauses give way. `served` says which clause each gives way to.
+data Detour { pattern: List<Int>, served: Map<Size, Size> }
+
+fn Case.detour(self, best: Scored, target: Int, all: [Scored]) -> Detour? {
+  present = @score(@gates.map(gate => gate.state.opening))
+  clauses = List<Int>.filled_by(@clauses.size, i => i)
+  if @flows(present.pattern) != @flows(best.pattern)
+      and clauses.find_where(i => present.misses[i] != best.misses[i]) is some(puller)
+      and @clauses[puller].rule is :neighbors(_)
+      and @detour_from(present, target, all) is some(detour)
+      and detour.served.keys()[0] <= puller {
+    return detour
+  }
+
+  @detour_from(best, target, all)
+}
+
+fn Case.detour_from(self, start: Scored, target: Int, all: [Scored]) -> Detour? {
+  (direction, flows) = ((target - @release(start.pattern)).sign(), @flows(start.pattern))
+  var level = @along_runs(start.pattern)
+  prospect = try @prospect(start, direction, level)
+  route = prospect.routes.min_by(route => {
+    last_step = @with_openings(route.brink.pattern).tie_break(route.end.pattern, target)
+    (route.cost(), -direction * route.brink.pattern.sum(), last_step)
+  }) else panic("a goal has a route")
+
+  gates = List<Int>.filled_by(@gates.size, i => i)
+  needed = gates.filter(i => @flows(route.end.pattern)[i] != flows[i])
+  var served = Map<Size, Size>()
+  for clause in 0..@clauses.size {
+    kept = level.filter(other => other.is_within(start, clause))
+    gets_there = kept.any(
+      other => needed.all(i => (other.pattern[i] - route.brink.pattern[i]) * direction >= 0)
+    )
+    if gets_there and not prospect.served.has(clause) {
+      level = kept
+    } else {
+      served[clause] = prospect.served.get(clause) else prospect.goal
+    }
+  }
+
+  if served.is_empty() { return none }
+
+  useful = gates.filter(i => @last_flows(direction)[i] != flows[i])
+  chosen = all.filter(other => level.has(other)).min_by(other => {
+    travel = gates.map(i => (other.pattern[i] - @gates[i].state.opening) * direction)
+    backward = travel.sum(notches => max(-notches, 0))
+    (-needed.sum(i => travel[i]), other.misses, -useful.sum(i => travel[i]), backward, travel.sum())
+  }) else panic("the start is one")
+
+  Detour { pattern: chosen.pattern, served }
+}
+
+fn Case.moves_missed_pair(self, clause: Int, from: Scored, to: Scored) -> Bool {
+  any i, pair in @pairs(clause) {
+    to.misses[clause][i + 1] > 0 and pair.rise(to.pattern) != pair.rise(from.pattern)
+  }
 }
 
 // Each pattern that's better for the clause was ruled out by a higher one. This names the last.
@@ -290,6 +468,18 @@ fn check(case: Case) {
 test "every part of a decision or a refusal is the model's" (seed: u32) {
   var rng = random.new(seed)
   for _ in 0..10 { check(draw_case(edit rng)) }
+}
+
+fn check_course(seed: u32) {
+  var rng = random.new(seed)
+  case = draw_stall(edit rng)
+  for openings in case.course() { check(case.with_openings(openings)) }
+}
+
+test "that's also so in each step of a crossing" (seed: u32) { check_course(seed) }
+
+test "and where a crossing that's free now would cost more once the gates had settled" {
+  check_course(1_902_178_717)
 }
 
 // `check` tests the refusals.
@@ -361,19 +551,23 @@ fn Case.best_end(self, start: [Int], served: Int) -> Int {
   least
 }
 
-fn check_rest(case: Case) {
-  if case.is_refused() { return }
-
-  agreement = Agreement.compile(case.source())
-  var course: List<List<Int>> = [case.gates.map(gate => gate.state.opening)]
+// Returns the openings before each step in steady water, until the gates rest, as they must.
+fn Case.course(self) -> List<List<Int>> {
+  agreement = Agreement.compile(@source())
+  var course: List<List<Int>> = [@gates.map(gate => gate.state.opening)]
   loop {
     openings = course[course.size - 1]
-    next = case.with_openings(openings).ask(agreement).openings
-    if next == openings { break }
+    next = @with_openings(openings).ask(agreement).openings
+    if next == openings { return course }
     expect not course.has(next)
     course.push(next)
   }
+}
 
+fn check_rest(case: Case) {
+  if case.is_refused() { return }
+
+  course = case.course()
   (rest, rules) = (course[course.size - 1], case.in_force().steering())
   for direction in [-1, 1] { expect rules.better_ahead(rest, direction) is none }
 
@@ -392,4 +586,34 @@ test "in steady water the gates come to rest, and not short of a better pattern"
 test "nor where a worthwhile crossing is open, whatever lower clauses ask" (seed: u32) {
   var rng = random.new(seed)
   for _ in 0..10 { check_rest(draw_stall(edit rng)) }
+}
+
+// This doesn't use the model's plan, but follows the crossings a step at a time.
+fn check_concession(case: Case, decision: Decision) {
+  rules = case.in_force().steering()
+  best =
+    rules.patterns().map(pattern => rules.score(pattern).misses).min() else panic("they can stay")
+  misses = rules.score(decision.openings).misses
+  if misses == best { return }
+
+  loser = decision.overridden.first_where(
+    override => misses[override.clause] != best[override.clause]
+  ) else panic("the clause that gave way isn't named")
+  :clause(served) = loser.by else panic("the gates are blamed")
+  expect served < loser.clause and misses[..loser.clause] == best[..loser.clause]
+  expect rules.clauses[served].rule is not :neighbors(_)
+  expect rules.best_end(decision.openings, served) < best[served][0]
+}
+
+test "a clause gives way only to a crossing that's worthwhile for the one that's named" (
+  seed: u32,
+) {
+  var rng = random.new(seed)
+  for _ in 0..10 {
+    case = draw_stall(edit rng)
+    agreement = Agreement.compile(case.source())
+    for now in case.course().map(openings => case.with_openings(openings)) {
+      check_concession(now, now.ask(agreement))
+    }
+  }
 }
