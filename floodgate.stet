@@ -6,8 +6,10 @@ must not panic
 
 import ./src/compile { compile }
 import ./src/decision { BadReading, Decision, Reading, blames_gates_fairly, decide }
-import ./src/demand { beats }
-import ./src/meaning { can_move_to, demands_at, has_notch, is_on_table, is_possible, release_at }
+import ./src/meaning {
+  can_move_to, demands_at, departs_only_to_cross, has_notch, is_best_at, is_on_table, is_possible,
+  release_at,
+}
 import ./src/syntax { Mistake }
 import ./src/target { follows_priority, seeks_aim, steering }
 import ./src/terms { Terms }
@@ -78,19 +80,12 @@ export fn Agreement.decide(self, reading: Reading) -> Decision fails BadReading 
   // And it leaves the aim of the highest level band only as far as some clause's limit holds it.
   claim if succeeds { seeks_aim(demands, result.target) }
 
-  // Any other openings in reach that are better for a clause are worse for a higher one.
+  // The openings are as good for every clause as the best in reach by priority, except that a
+  // clause may give way to a crossing that's worthwhile for a higher one.
   claim if succeeds {
-    every other: List<Int> {
-      if can_move_to(@terms, reading, other) {
-        beats(
-          demands,
-          demands.size,
-          result.openings,
-          result.release,
-          other,
-          release_at(@terms, reading, other),
-        )
-      }
+    any best: List<Int> {
+      is_best_at(@terms, reading, demands, best)
+        and departs_only_to_cross(@terms, reading, demands, result, best)
     }
   }
 

@@ -78,6 +78,25 @@ pub spec fn total_flow(gates: [Choice], openings: [Int]) -> Int {
   range_list(0, gates.size).sum(i => gates[i].passes(openings.get(i) else 0))
 }
 
+pub spec fn present_flow(gates: [Choice]) -> Int {
+  total_flow(gates, gates.map(gate => gate.opening))
+}
+
 pub spec fn is_in_reach(gates: [Choice], openings: [Int]) -> Bool {
   openings.size == gates.size and every i, gate in gates { gate.reach.holds(openings[i]) }
+}
+
+// The gate has these notches, and they all pass the same flow. If it can't move, there's only one.
+pub spec fn Choice.is_run(self, notches: Span) -> Bool {
+  0 <= notches.low
+    and notches.high < @flows.size
+    and @passes(notches.low) == @passes(notches.high)
+    and if @travel.low == @travel.high { notches.low == notches.high }
+}
+
+// The gates have the notches of `to`, and could get there from `from` in one step.
+pub spec fn is_one_step(gates: [Choice], from: [Int], to: [Int]) -> Bool {
+  from.size == to.size == gates.size and every i, gate in gates {
+    0 <= to[i] < gate.flows.size and gate.travel.holds(to[i] - from[i])
+  }
 }

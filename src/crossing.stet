@@ -36,6 +36,10 @@ pub fn cross_runs(
 // Moves gates against the direction, by as little as it takes to keep `rises`.
 pub fn held_back(openings: [Int], rises: [Span], direction: Direction) -> List<Int> {
   proved require can_fit(openings, rises)
+  claim keeps(rises, result) and can_fit(result, rises) and direction.leads(result, openings)
+  claim every other: List<Int> {
+    if keeps(rises, other) and direction.leads(other, openings) { direction.leads(other, result) }
+  }
 
   match direction {
     :open => lowered(openings, rises)
@@ -46,6 +50,10 @@ pub fn held_back(openings: [Int], rises: [Span], direction: Direction) -> List<I
 // Moves gates in the direction, by as little as it takes to keep `rises`.
 pub fn drawn_along(openings: [Int], rises: [Span], direction: Direction) -> List<Int> {
   proved require can_fit(openings, rises)
+  claim keeps(rises, result) and direction.leads(openings, result)
+  claim every other: List<Int> {
+    if keeps(rises, other) and direction.leads(openings, other) { direction.leads(result, other) }
+  }
 
   match direction {
     :open => raised(openings, rises)
@@ -55,6 +63,9 @@ pub fn drawn_along(openings: [Int], rises: [Span], direction: Direction) -> List
 
 // Returns the notches that pass what this one does, and that the gate can get to in time.
 pub fn run_at(gate: Choice, notch: Int) -> Span {
+  proved require gate.reach.holds(notch)
+  claim result.holds(notch) and gate.is_run(result)
+
   var low = notch, high = notch
   while gate.travel.low < 0 and gate.flows.get(low - 1) == gate.flow(notch) { low -= 1 }
   while gate.travel.high > 0 and gate.flows.get(high + 1) == gate.flow(notch) { high += 1 }
@@ -80,10 +91,10 @@ fn end_of_run(gate: Choice, from: Int, direction: Direction) -> Int {
 
 // Says whether the gate's flow would ever change if it went on from this notch.
 pub fn has_other_flow(gate: Choice, from: Int, direction: Direction) -> Bool {
-  proved require gate.reach.holds(from)
+  proved require 0 <= from < gate.flows.size
 
   last = if direction is :open { gate.flows.size - 1 } else { 0 }
-  gate.flows[last] != gate.flow(from)
+  gate.flows[last] != gate.flows[from]
 }
 
 // Closes gates by as little as it takes to keep `rises`. A gate can only be held down from one side
@@ -154,7 +165,17 @@ spec fn can_fit(openings: [Int], rises: [Span]) -> Bool {
     and every rise in rises { rise.is_bounded() and rise.holds(0) }
 }
 
-spec fn keeps(rises: [Span], openings: [Int]) -> Bool {
+// No gate goes against this direction, from one pattern to the other.
+pub spec fn Direction.leads(self, from: [Int], to: [Int]) -> Bool {
+  if self is :open { is_at_most(from, to) } else { is_at_most(to, from) }
+}
+
+pub spec fn is_one_way(first: [Int], second: [Int], third: [Int]) -> Bool {
+  (is_at_most(first, second) and is_at_most(second, third))
+    or (is_at_most(third, second) and is_at_most(second, first))
+}
+
+pub spec fn keeps(rises: [Span], openings: [Int]) -> Bool {
   openings.size == rises.size
     and every i in 1..rises.size { rises[i].holds(openings[i] - openings[i - 1]) }
 }

@@ -1,16 +1,18 @@
 // One step's decision: the target, the openings, and an account of what had to give way.
 
+part decision_proof
+
 import ./calendar { Date, season_on }
-import ./choice { Choice, is_in_reach, release_of, total_flow }
+import ./choice { Choice, is_in_reach, present_flow, release_of, total_flow }
 import ./clause { Situation }
 import ./demand { Demand, beats }
 import ./gate { GateState }
-import ./giving_way { Step }
+import ./giving_way { Step, is_crossing, is_spared, is_worthwhile }
 import ./meaning {
-  can_move_to, demand_is_meant, is_sound, demands_at, describes, gate_passes, has_notch,
-  is_on_table, is_possible, release_at,
+  can_move_to, demand_is_meant, is_sound, demands_at, departs_only_to_cross, describes, is_best_at,
+  is_crossing_at, is_worthwhile_at, gate_passes, has_notch, is_on_table, is_possible, release_at,
 }
-import ./memory { every_step_is_small, is_small }
+import ./memory { every_step_is_small, is_always_small, is_small }
 import ./priority { Ranking }
 import ./target {
   Target, follows_priority, has_aim, highest_aim, is_highest_band, is_replaced, seeks_aim, steering,
@@ -76,22 +78,16 @@ pub fn decide(terms: Terms, reading: Reading) -> Decision {
   }
 
   claim if succeeds {
+    any best: List<Int> {
+      is_best_at(terms, reading, steering(asked), best)
+        and departs_only_to_cross(terms, reading, steering(asked), result, best)
+    }
+  }
+
+  claim if succeeds {
     every other: List<Int> {
       if can_move_to(terms, reading, other) {
-        beats(
-          steering(asked),
-          asked.size,
-          result.openings,
-          result.release,
-          other,
-          release_at(terms, reading, other),
-        )
-          and blames_gates_fairly(
-            result.overridden,
-            asked,
-            other,
-            release_at(terms, reading, other),
-          )
+        blames_gates_fairly(result.overridden, asked, other, release_at(terms, reading, other))
       }
     }
   }
@@ -115,11 +111,14 @@ pub fn decide(terms: Terms, reading: Reading) -> Decision {
     demand_is_meant(terms, reading, situation, clause)
   }
 
-  resolve(gates, demands)
+  decision = resolve(gates, demands)
+  proof choices_are_meant(terms, reading, gates, steering(asked), decision)
+  decision
 }
 
 fn resolve(gates: [Choice], asked: [Demand]) -> Decision {
   proved require is_small(gates),
+    is_always_small(gates),
     has_aim(asked),
     every demand in asked { demand.is_for(gates.size) }
   claim is_in_reach(gates, result.openings)
@@ -128,20 +127,18 @@ fn resolve(gates: [Choice], asked: [Demand]) -> Decision {
   claim follows_priority(steering(asked), result.target, 0)
     and seeks_aim(steering(asked), result.target)
   claim result.names_governing(steering(asked)) and result.names_overridden(asked)
+  claim any best: List<Int> {
+    is_best(gates, steering(asked), best) and result.departs_fairly(best, gates, steering(asked))
+  }
+
   claim every other: List<Int> {
     if is_in_reach(gates, other) {
-      beats(
-        steering(asked),
-        asked.size,
-        result.openings,
-        result.release,
-        other,
-        total_flow(gates, other),
-      ) and blames_gates_fairly(result.overridden, asked, other, total_flow(gates, other))
+      blames_gates_fairly(result.overridden, asked, other, total_flow(gates, other))
     }
   }
 
   demands = without_replaced_bands(asked)
+  prove demands.size == asked.size
   target = Target.settle(demands)
   prove demands.get(target.governing) is some(:release(limit)) and limit.allowed.holds(target.flow)
   ranking = Ranking.of(gates, demands)
@@ -157,6 +154,10 @@ fn resolve(gates: [Choice], asked: [Demand]) -> Decision {
   }
 
   release = release_of(gates, openings)
+  prove is_best(gates, demands, gentlest)
+  spec best = if crossing is none { openings } else { gentlest }
+  prove is_best(gates, demands, best)
+
   var overridden = List<Override>()
   for clause, demand in asked {
     // So far, each clause that's named does give way.
@@ -172,6 +173,12 @@ fn resolve(gates: [Choice], asked: [Demand]) -> Decision {
         overridden.any(override => override.clause == earlier)
       }
     }
+
+    invariant every earlier in 0..clause {
+      is_excused(earlier, overridden, target.flow, openings, best, gates, demands)
+    }
+
+    invariant every override in overridden { is_fair(override, gates, asked) }
 
     miss = demand.miss(openings, release)
     if demand is :release(replaced) and demands[clause] is :nothing {
@@ -191,7 +198,17 @@ fn resolve(gates: [Choice], asked: [Demand]) -> Decision {
   }
 
   gap = release - target.flow
-  Decision { target: target.flow, governing: target.governing, openings, release, gap, overridden }
+  decision = Decision {
+    target: target.flow,
+    governing: target.governing,
+    openings,
+    release,
+    gap,
+    overridden,
+  }
+
+  prove decision.departs_fairly(best, gates, demands)
+  decision
 }
 
 // The governing clause is in force, and the target keeps it.
@@ -217,6 +234,12 @@ pub spec fn Decision.names_overridden(self, demands: [Demand]) -> Bool {
           override.by is :clause(winner) and is_highest_band(demands, winner)
         }
     }
+}
+
+pub spec fn blames(overridden: [Override], clause: Int, winner: Int) -> Bool {
+  any override in overridden {
+    override.clause == clause and override.by is :clause(by) and by == winner
+  }
 }
 
 // The other openings don't reduce any miss that's put down to the gates.

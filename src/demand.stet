@@ -51,6 +51,13 @@ pub fn Demand.is_worse_off(
   those: [Int],
   that_release: Int,
 ) -> Bool {
+  proved require @is_for(these.size),
+    these.size == those.size,
+    are_notches(these),
+    are_notches(those)
+  proved require everything.holds(this_release), everything.holds(that_release)
+  claim result == not @is_no_worse(these, this_release, those, that_release)
+
   match self {
     :nothing => false
     :release(limit) => limit.allowed.miss(this_release) > limit.allowed.miss(that_release)
@@ -121,6 +128,47 @@ pub spec fn Demand.prefers(
     limit.missed_by(these) < limit.missed_by(those)
       and every j in 0..i { limits[j].missed_by(these) == limits[j].missed_by(those) }
   }
+}
+
+// `these` openings miss the clause, and each of its pairs, by no more than `those` do.
+pub spec fn Demand.is_no_worse(
+  self,
+  these: [Int],
+  this_release: Int,
+  those: [Int],
+  that_release: Int,
+) -> Bool {
+  match self {
+    :nothing => true
+    :release(limit) => limit.allowed.distance(this_release) <= limit.allowed.distance(that_release)
+    :pattern(limits) => are_no_worse(limits, these, those)
+  }
+}
+
+// That's so of the served clause and all those above it.
+pub spec fn spares(
+  demands: [Demand],
+  served: Int,
+  these: [Int],
+  this_release: Int,
+  those: [Int],
+  that_release: Int,
+) -> Bool {
+  every clause, demand in demands {
+    if clause <= served { demand.is_no_worse(these, this_release, those, that_release) }
+  }
+}
+
+pub spec fn are_no_worse(limits: [PairLimit], these: [Int], those: [Int]) -> Bool {
+  every limit in limits { limit.missed_by(these) <= limit.missed_by(those) }
+}
+
+pub spec fn are_notches(openings: [Int]) -> Bool {
+  every opening in openings { 0 <= opening <= 1 << 48 }
+}
+
+pub spec fn are_for(demands: [Demand], gate_count: Int) -> Bool {
+  every demand in demands { demand.is_for(gate_count) }
 }
 
 // Of the first `count` clauses, any that would be better off with the other openings has one above

@@ -1,12 +1,15 @@
 // Has lower neighbor clauses give way to a crossing that's worthwhile for a higher limit or for
 // level bands. Nothing is remembered between steps, so the crossing is planned again in each one.
 
-import ./choice { Choice, release_of }
-import ./crossing { drawn_along, has_other_flow }
-import ./demand { Demand }
-import ./leeway { Leeway }
-import ./plan { Concession, Crossing, Plan }
-import ./span { Span }
+part giving_way_proof
+
+import ./choice { Choice, is_in_reach, is_one_step, present_flow, release_of, total_flow }
+import ./crossing { Direction, is_one_way, keeps }
+import ./demand { Demand, are_for, spares }
+import ./leeway { Leeway, are_in }
+import ./memory { is_always_small }
+import ./plan { Concession, Crossing, Plan, gains, spares_limits, spares_neighbors }
+import ./span { Span, everything }
 import ./target { Target }
 
 // One step of a crossing. The concessions go from the highest clause down.
@@ -15,6 +18,14 @@ pub data Step { openings: List<Int>, concessions: List<Concession> } where conce
 // Returns the step to take in place of `best`, which is the best pattern in reach by priority.
 // That's none unless some clause has to give way.
 pub fn Step.instead_of(best: [Int], gates: [Choice], demands: [Demand], target: Target) -> Step? {
+  proved require is_always_small(gates), is_in_reach(gates, best)
+  proved require are_for(demands, gates.size), everything.holds(target.flow)
+  claim if result is some(step) {
+    step.can_replace(best, gates, demands)
+      and (total_flow(gates, step.openings) == total_flow(gates, best)
+        or total_flow(gates, step.openings) == present_flow(gates))
+  }
+
   if not gates.any(gate => gate.has_run()) { return none }
   if not demands.any(demand => demand is :pattern(_)) { return none }
 
@@ -24,6 +35,20 @@ pub fn Step.instead_of(best: [Int], gates: [Choice], demands: [Demand], target: 
 
 // Returns the clause that's served, if this one's miss comes of taking the step in place of `best`.
 pub fn Step.overrider(self, clause: Size, demand: Demand, best: [Int], gates: [Choice]) -> Size? {
+  proved require is_always_small(gates),
+    is_in_reach(gates, best),
+    is_in_reach(gates, @openings),
+    demand.is_for(gates.size)
+  claim if result is some(served) {
+    demand.missed_by(@openings, total_flow(gates, @openings)) > 0
+      and any concession in @concessions {
+        concession.served == served
+          and (concession.clause == clause or not is_spared(demand, gates, @openings, best))
+      }
+  } else {
+    is_spared(demand, gates, @openings, best)
+  }
+
   if @concessions.first_where(concession => concession.clause == clause) is some(concession)
       and demand.pair_limits().any(
         limit => limit.miss(@openings) > 0 and limit.rise_in(@openings) != limit.rise_in(best)
@@ -41,6 +66,13 @@ pub fn Step.overrider(self, clause: Size, demand: Demand, best: [Int], gates: [C
 // as good for the higher clauses, or they could go back and forth for ever. So then the crossing
 // goes on from where they are.
 fn Step.under_way(best: [Int], gates: [Choice], demands: [Demand], target: Target) -> Step? {
+  proved require is_always_small(gates), is_in_reach(gates, best)
+  proved require are_for(demands, gates.size), everything.holds(target.flow)
+  claim if result is some(step) {
+    step.can_replace(best, gates, demands)
+      and total_flow(gates, step.openings) == present_flow(gates)
+  }
+
   if every i, gate in gates { gate.flow(best[i]) == gate.flow(gate.opening) } { return none }
 
   present = gates.map(gate => gate.opening)
@@ -54,14 +86,28 @@ fn Step.under_way(best: [Int], gates: [Choice], demands: [Demand], target: Targe
 }
 
 fn Step.from(start: [Int], gates: [Choice], demands: [Demand], target: Target) -> Step? {
+  proved require is_always_small(gates), is_in_reach(gates, start)
+  proved require are_for(demands, gates.size), everything.holds(target.flow)
+  claim if result is some(step) {
+    step.can_replace(start, gates, demands)
+      and total_flow(gates, step.openings) == total_flow(gates, start)
+  }
+
   direction = try target.direction_from(release_of(gates, start), demands)
   runs = Leeway.around(start, gates, direction)
   plan = try Plan.of(runs, start, gates, demands)
   if plan.is_free(runs, start, gates, demands) { return none }
 
   crossing = plan.best_crossing(gates, demands, target.flow)
-  var leeway = runs, concessions = List<Concession>()
+  var leeway = copy runs, concessions = List<Concession>()
   for clause, demand in demands {
+    invariant runs.has_part(leeway) and leeway.has(start)
+    invariant spares_neighbors(leeway, start, demands, min(clause, plan.goal.clause + 1))
+    invariant every concession in concessions {
+      concession.served <= plan.goal.clause < concession.clause
+        and gains(plan.goal.window, total_flow(gates, start), demands, concession.served)
+    }
+
     kept = leeway.no_worse_than(start, demand.pair_limits())
     if plan.concessions.first_where(concession => concession.clause == clause) is some(planned) {
       concessions.push(planned)
@@ -74,30 +120,69 @@ fn Step.from(start: [Int], gates: [Choice], demands: [Demand], target: Target) -
   }
 
   if concessions.is_empty() { return none }
-  Step { openings: advance(leeway, crossing, gates, demands), concessions }
+  openings = advance(leeway, crossing, gates, demands)
+  proof runs_pass_the_same(runs, gates, openings, start)
+  prove every concession in concessions {
+    is_worthwhile(gates, demands, concession.served, openings, start)
+  } by {
+    step_is_worthwhile(plan, crossing, concession.served, openings, start, gates, demands)
+  }
+
+  Step { openings, concessions }
 }
 
 // The gates that need to cross go as fast as the leeway allows, and the others go where the
-// neighbor clauses then want them. Where those don't mind, a gate crosses too if it has another
-// flow ahead, and otherwise stays put.
+// neighbor clauses then want them.
 fn advance(leeway: Leeway, crossing: Crossing, gates: [Choice], demands: [Demand]) -> List<Int> {
+  proved require leeway.is_for(gates), crossing.is_for(gates), are_for(demands, gates.size)
+  proved require any start: List<Int> { leeway.has(start) and is_in_reach(gates, start) }
+  claim leeway.has(result) and is_in_reach(gates, result)
+
   in_reach = leeway.within(gates.map(gate => gate.reach))
+  proof part_of_run_is_run(leeway, in_reach, gates)
   fastest = in_reach.furthest()
   places = List.filled_by(gates.size, i => {
     if crossing.needs(i, gates) { Span.around(fastest[i], 0) } else { gates[i].reach }
   })
 
-  left = in_reach.within(places).by_priority(demands, gates)
-  furthest = left.furthest()
-  wanted = List.filled_by(gates.size, i => {
-    still = gates[i].opening.clamp(left.notches[i].low, left.notches[i].high)
-    can_stay = not left.direction.is_past(still, furthest[i])
-    if can_stay and not has_other_flow(gates[i], furthest[i], left.direction) {
-      still
-    } else {
-      furthest[i]
-    }
-  })
+  prove in_reach.has(fastest) and are_in(places, fastest)
+  pinned = in_reach.within(places)
+  proof part_of_run_is_run(in_reach, pinned, gates)
+  pinned.by_priority(demands, gates).pattern(gates)
+}
 
-  drawn_along(wanted, left.rises, left.direction)
+pub spec fn Step.can_replace(self, best: [Int], gates: [Choice], demands: [Demand]) -> Bool {
+  is_in_reach(gates, @openings) and every concession in @concessions {
+    concession.served < min(concession.clause, @concessions[0].clause)
+      and is_worthwhile(gates, demands, concession.served, @openings, best)
+  }
+}
+
+pub spec fn is_spared(demand: Demand, gates: [Choice], openings: [Int], best: [Int]) -> Bool {
+  demand.is_no_worse(openings, total_flow(gates, openings), best, total_flow(gates, best))
+}
+
+// These two are `is_worthwhile_at` and `is_crossing_at` from meaning.stet, in terms of choices.
+pub spec fn is_worthwhile(
+  gates: [Choice],
+  demands: [Demand],
+  served: Int,
+  openings: [Int],
+  best: [Int],
+) -> Bool {
+  release = total_flow(gates, best)
+  demands.get(served) is some(:release(limit)) and any brink: List<Int>, end: List<Int> {
+    is_crossing(gates, openings, brink, end)
+      and limit.allowed.distance(total_flow(gates, end)) < limit.allowed.distance(release)
+      and spares(demands, served, openings, total_flow(gates, openings), best, release)
+      and spares(demands, served, brink, total_flow(gates, brink), best, release)
+      and spares(demands, served, end, total_flow(gates, end), best, release)
+  }
+}
+
+pub spec fn is_crossing(gates: [Choice], from: [Int], brink: [Int], end: [Int]) -> Bool {
+  is_one_way(from, brink, end) and is_one_step(gates, brink, end) and every i, gate in gates {
+    gate.passes(brink[i]) == gate.passes(from[i])
+      and if gate.travel.low == gate.travel.high { brink[i] == from[i] }
+  }
 }

@@ -3,8 +3,9 @@
 
 import ./calendar { is_running }
 import ./clause { Amount, Clause, Situation }
-import ./decision { Reading }
-import ./demand { Demand, ReleaseLimit }
+import ./crossing { is_one_way }
+import ./decision { Decision, Reading, blames }
+import ./demand { Demand, ReleaseLimit, beats, spares }
 import ./span { Span }
 import ./terms { Terms }
 import ./water { Gauge, max_flow, max_level }
@@ -67,6 +68,84 @@ pub spec fn gate_passes(terms: Terms, reading: Reading, gate: Int, notch: Int) -
 
 pub spec fn release_at(terms: Terms, reading: Reading, openings: [Int]) -> Int {
   range_list(0, terms.gates.size).sum(i => gate_passes(terms, reading, i, openings.get(i) else 0))
+}
+
+// Any other openings in reach that are better for a clause are worse for a higher one.
+pub spec fn is_best_at(terms: Terms, reading: Reading, demands: [Demand], best: [Int]) -> Bool {
+  can_move_to(terms, reading, best) and every other: List<Int> {
+    if can_move_to(terms, reading, other) {
+      beats(
+        demands,
+        demands.size,
+        best,
+        release_at(terms, reading, best),
+        other,
+        release_at(terms, reading, other),
+      )
+    }
+  }
+}
+
+// A clause is worse off than with `best` only on the way to an end that's worthwhile for a higher
+// one. It's put down to that one, unless the target breaks it too. The release is the best
+// pattern's or the present one, so the most that it can cost a limit is to be kept waiting.
+pub spec fn departs_only_to_cross(
+  terms: Terms,
+  reading: Reading,
+  demands: [Demand],
+  decision: Decision,
+  best: [Int],
+) -> Bool {
+  best_release = release_at(terms, reading, best)
+  present_release = release_at(terms, reading, reading.gates.map(gate => gate.opening))
+  (decision.release == best_release or decision.release == present_release)
+    and every clause, demand in demands {
+      demand.is_no_worse(decision.openings, decision.release, best, best_release)
+        or any served in 0..clause {
+          is_worthwhile_at(terms, reading, demands, served, decision.openings, best)
+            and (blames(decision.overridden, clause, served)
+              or not demand.allows_flow(decision.target))
+        }
+    }
+}
+
+// Some crossing from these openings ends with the served clause missed by less than with `best`,
+// and neither it nor a higher one is worse off now, before the last step or after it.
+pub spec fn is_worthwhile_at(
+  terms: Terms,
+  reading: Reading,
+  demands: [Demand],
+  served: Int,
+  openings: [Int],
+  best: [Int],
+) -> Bool {
+  release = release_at(terms, reading, best)
+  demands.get(served) is some(:release(limit)) and any brink: List<Int>, end: List<Int> {
+    is_crossing_at(terms, reading, openings, brink, end)
+      and limit.allowed.distance(release_at(terms, reading, end)) < limit.allowed.distance(release)
+      and spares(demands, served, openings, release_at(terms, reading, openings), best, release)
+      and spares(demands, served, brink, release_at(terms, reading, brink), best, release)
+      and spares(demands, served, end, release_at(terms, reading, end), best, release)
+  }
+}
+
+// Working gates go all one way, along notches that pass the same flow to `brink`, and then one step
+// further to `end`.
+pub spec fn is_crossing_at(
+  terms: Terms,
+  reading: Reading,
+  from: [Int],
+  brink: [Int],
+  end: [Int],
+) -> Bool {
+  is_one_way(from, brink, end)
+    and end.size == terms.gates.size == reading.gates.size
+    and every i, gate in terms.gates {
+      gate_passes(terms, reading, i, brink[i]) == gate_passes(terms, reading, i, from[i])
+        and 0 <= end[i] <= gate.top_notch
+        and -gate.closes <= end[i] - brink[i] <= gate.opens
+        and if reading.gates[i].is_broken { end[i] == from[i] }
+    }
 }
 
 // What each clause asks for, from the highest priority down.

@@ -83,17 +83,48 @@ pub proof fn parts_are_small(gates: [Choice], i: Int) {
   prove notches <= notches_of(gates, i + 1) <= notches_of(gates, gates.size)
 }
 
+// So does a search from any other openings of the same gates.
+pub spec fn is_always_small(gates: [Choice]) -> Bool {
+  1 <= gates.size <= max_gates
+    and notches_in_any_step(gates) * (largest_release(gates) + 1) <= max_entries
+}
+
+spec fn notches_in_any_step(gates: [Choice]) -> Int {
+  gates.sum(gate => min(gate.travel.high - gate.travel.low + 1, gate.flows.size))
+}
+
+spec fn largest_release(gates: [Choice]) -> Int {
+  gates.sum(gate => gate.passes(gate.flows.size - 1))
+}
+
+pub proof fn step_is_small(gates: [Choice], step: [Choice]) {
+  require is_always_small(gates), step.size == gates.size
+  require every i, gate in gates {
+    step[i].flows == gate.flows
+      and gate.travel.low <= step[i].travel.low
+      and step[i].travel.high <= gate.travel.high
+  }
+
+  claim is_small(step)
+
+  prove 0 <= notches_of(step, step.size) <= notches_in_any_step(gates)
+  prove 0 <= swing_of(step, step.size) <= largest_release(gates)
+}
+
 // The estimate covers every step that a barrier can be asked about.
 pub proof fn every_step_is_small(gates: [Gate], tables: [Table], choices: [Choice]) {
   require every gate in gates { gate.table < tables.size }
   require is_searchable(gates, tables), choices.size == gates.size >= 1
   require every i, gate in gates {
-    choices[i].reach.high - choices[i].reach.low <= min(gate.opens + gate.closes, gate.top_notch)
-      and choices[i].passes(choices[i].reach.high) <= tables[gate.table].largest_flow()
+    choices[i].travel.high - choices[i].travel.low <= gate.opens + gate.closes
+      and choices[i].flows.size == gate.top_notch + 1
+      and choices[i].passes(gate.top_notch) <= tables[gate.table].largest_flow()
   }
 
-  claim is_small(choices)
+  claim is_always_small(choices) and is_small(choices)
 
-  prove 0 <= notches_of(choices, choices.size) <= most_notches(gates)
-  prove 0 <= swing_of(choices, choices.size) < most_releases(gates, tables)
+  prove 0 <= notches_in_any_step(choices) <= most_notches(gates)
+  prove 0 <= largest_release(choices) < most_releases(gates, tables)
+
+  step_is_small(choices, choices)
 }

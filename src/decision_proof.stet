@@ -1,0 +1,101 @@
+// The claims on priority in terms of choices, and why they say what those of meaning.stet do. None
+// of this is built.
+
+part of decision
+
+spec fn is_best(gates: [Choice], demands: [Demand], best: [Int]) -> Bool {
+  is_in_reach(gates, best) and every other: List<Int> {
+    if is_in_reach(gates, other) {
+      beats(demands, demands.size, best, total_flow(gates, best), other, total_flow(gates, other))
+    }
+  }
+}
+
+spec fn Decision.departs_fairly(self, best: [Int], gates: [Choice], demands: [Demand]) -> Bool {
+  (@release == total_flow(gates, best) or @release == present_flow(gates))
+    and every clause in 0..demands.size {
+      is_excused(clause, @overridden, @target, @openings, best, gates, demands)
+    }
+}
+
+spec fn is_excused(
+  clause: Int,
+  overridden: [Override],
+  target: Int,
+  openings: [Int],
+  best: [Int],
+  gates: [Choice],
+  demands: [Demand],
+) -> Bool {
+  require 0 <= clause < demands.size
+
+  is_spared(demands[clause], gates, openings, best) or any served in 0..clause {
+    is_worthwhile(gates, demands, served, openings, best)
+      and (blames(overridden, clause, served) or not demands[clause].allows_flow(target))
+  }
+}
+
+spec fn is_fair(override: Override, gates: [Choice], asked: [Demand]) -> Bool {
+  demand = asked.get(override.clause) else return false
+  match override.by {
+    :clause(winner) => winner < override.clause
+      and not is_replaced(asked, winner)
+      and if is_replaced(asked, override.clause) { is_highest_band(asked, winner) }
+    :gates => not is_replaced(asked, override.clause) and every other: List<Int> {
+      if is_in_reach(gates, other) {
+        demand.missed_by(other, total_flow(gates, other)) >= override.miss
+      }
+    }
+  }
+}
+
+proof fn choices_are_meant(
+  terms: Terms,
+  reading: Reading,
+  gates: [Choice],
+  demands: [Demand],
+  decision: Decision,
+) {
+  require gates.size == terms.gates.size == reading.gates.size
+  require every i, gate in gates {
+    gate.flows.size == terms.gates[i].top_notch + 1
+      and gate.opening == reading.gates[i].opening
+      and gate.travel == terms.gates[i].travel(reading.gates[i])
+      and every notch: Int { gate.passes(notch) == gate_passes(terms, reading, i, notch) }
+  }
+
+  require every openings: List<Int> {
+    is_in_reach(gates, openings) == can_move_to(terms, reading, openings)
+      and total_flow(gates, openings) == release_at(terms, reading, openings)
+  }
+
+  require decision.release == total_flow(gates, decision.openings)
+  require any best: List<Int> {
+    is_best(gates, demands, best) and decision.departs_fairly(best, gates, demands)
+  }
+
+  claim any best: List<Int> {
+    is_best_at(terms, reading, demands, best)
+      and departs_only_to_cross(terms, reading, demands, decision, best)
+  }
+
+  prove gates.map(gate => gate.opening) == reading.gates.map(gate => gate.opening)
+  prove every brink: List<Int>, end: List<Int> {
+    if is_crossing(gates, decision.openings, brink, end) {
+      is_crossing_at(terms, reading, decision.openings, brink, end)
+    }
+  }
+
+  prove every served: Int, best: List<Int> {
+    if is_worthwhile(gates, demands, served, decision.openings, best) {
+      is_worthwhile_at(terms, reading, demands, served, decision.openings, best)
+    }
+  }
+
+  prove every best: List<Int> {
+    if is_best(gates, demands, best) and decision.departs_fairly(best, gates, demands) {
+      is_best_at(terms, reading, demands, best)
+        and departs_only_to_cross(terms, reading, demands, decision, best)
+    }
+  }
+}
