@@ -59,6 +59,9 @@ pub fn gentlest_pattern(gates: [Choice], rises: [Span], window: Span, target: In
     }
 
     notch = layers[i + 1].best_notch(total, allowed)
+    prove can_total(gates, rises, i + 1, notch, total)
+    prove 0 <= total - gates[i].extra(notch) <= swing_of(gates, i)
+    prove 0 <= gates[i].extra(notch) <= swing_of(gates, i + 1) - swing_of(gates, i)
     proof extra_from_one_more(gates, openings, i, notch)
     openings[i] = notch
     total -= gates[i].extra_flow(notch)
