@@ -105,6 +105,7 @@ fn lowered(openings: [Int], rises: [Span]) -> List<Int> {
 
   var notches = copy openings
   for i in 1..notches.size {
+    // So far, no gate is too far above the one before it.
     invariant is_lowered(notches, openings, rises)
     invariant every j in 1..min(i, notches.size) { notches[j] - notches[j - 1] <= rises[j].high }
 

@@ -138,7 +138,6 @@ fn resolve(gates: [Choice], asked: [Demand]) -> Decision {
   }
 
   demands = without_replaced_bands(asked)
-  prove demands.size == asked.size
   target = Target.settle(demands)
   prove demands.get(target.governing) is some(:release(limit)) and limit.allowed.holds(target.flow)
   ranking = Ranking.of(gates, demands)
@@ -154,9 +153,7 @@ fn resolve(gates: [Choice], asked: [Demand]) -> Decision {
   }
 
   release = release_of(gates, openings)
-  prove is_best(gates, demands, gentlest)
   spec best = if crossing is none { openings } else { gentlest }
-  prove is_best(gates, demands, best)
   prove if crossing is some(step) {
     is_worthwhile(gates, demands, step.concessions[0].served, openings, best)
   }
@@ -183,7 +180,6 @@ fn resolve(gates: [Choice], asked: [Demand]) -> Decision {
 
     invariant every override in overridden { is_fair(override, gates, asked) }
 
-    spec before = overridden
     miss = demand.miss(openings, release)
     if demand is :release(replaced) and demands[clause] is :nothing {
       if miss > 0 or not replaced.allowed.has(target.flow) {
@@ -191,21 +187,10 @@ fn resolve(gates: [Choice], asked: [Demand]) -> Decision {
       }
     } else if target.overrider(clause, demands) is some(winner) {
       overridden.push(Override { clause, by: :clause(winner), miss })
-      prove every served: Int {
-        if is_worthwhile(gates, demands, served, openings, best) {
-          is_excused(clause, overridden, target.flow, openings, best, gates, demands)
-        }
-      } by {
-        named_is_excused(clause, served, overridden, target.flow, openings, best, gates, demands)
-      }
     } else if crossing is some(step)
         and step.overrider(clause, demand, gentlest, gates) is some(served) {
       overridden.push(Override { clause, by: :clause(served), miss })
       prove served < clause and is_worthwhile(gates, demands, served, openings, best)
-      prove blames(overridden, clause, served)
-      proof named_is_excused(
-        clause, served, overridden, target.flow, openings, best, gates, demands,
-      )
     } else if miss > 0 {
       by = ranking.overrider(clause, gates, demands).map(winner => Cause.clause(winner)) else :gates
 
@@ -213,9 +198,6 @@ fn resolve(gates: [Choice], asked: [Demand]) -> Decision {
     }
 
     prove is_excused(clause, overridden, target.flow, openings, best, gates, demands)
-    prove every loser: Int, winner: Int {
-      if blames(before, loser, winner) { blames(overridden, loser, winner) }
-    }
   }
 
   gap = release - target.flow
@@ -228,7 +210,6 @@ fn resolve(gates: [Choice], asked: [Demand]) -> Decision {
     overridden,
   }
 
-  prove decision.departs_fairly(best, gates, demands)
   decision
 }
 

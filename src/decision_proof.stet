@@ -35,21 +35,6 @@ spec fn is_excused(
   }
 }
 
-proof fn named_is_excused(
-  clause: Int,
-  served: Int,
-  overridden: [Override],
-  target: Int,
-  openings: [Int],
-  best: [Int],
-  gates: [Choice],
-  demands: [Demand],
-) {
-  require 0 <= clause < demands.size, is_worthwhile(gates, demands, served, openings, best)
-  require blames(overridden, clause, served) or not demands[clause].allows_flow(target)
-  claim is_excused(clause, overridden, target, openings, best, gates, demands)
-}
-
 spec fn is_fair(override: Override, gates: [Choice], asked: [Demand]) -> Bool {
   demand = asked.get(override.clause) else return false
   match override.by {

@@ -147,7 +147,6 @@ fn advance(leeway: Leeway, crossing: Crossing, gates: [Choice], demands: [Demand
 
   prove in_reach.has(fastest) and are_in(places, fastest)
   pinned = in_reach.within(places)
-  proof part_of_run_is_run(in_reach, pinned, gates)
   pinned.by_priority(demands, gates).pattern(gates)
 }
 

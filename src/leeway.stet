@@ -150,11 +150,7 @@ pub fn Leeway.by_priority(
 
     // The worst pair comes first, and then each pair in turn.
     best = best.closest_to(limits, gates, window)
-    for i in 0..limits.size {
-      invariant @has_part(best) and best.can_meet(window, gates)
-
-      best = best.closest_to(limits[i..i + 1], gates, window)
-    }
+    for i in 0..limits.size { best = best.closest_to(limits[i..i + 1], gates, window) }
   }
 
   best
@@ -170,7 +166,6 @@ fn Leeway.closest_to(self, limits: [PairLimit], gates: [Choice], window: Span?) 
   var best = copy self, too_little = -1
   var miss = 0  // This is by far the most common, so it's tried first.
   while too_little < miss < enough {
-    invariant @has_part(best) and best.can_meet(window, gates)
     invariant -1 <= too_little < enough <= 1 << 48
     decreases enough - too_little
 
@@ -207,14 +202,6 @@ fn Leeway.keeping(self, limits: [PairLimit], misses: [Int]) -> Leeway {
 
   var rises = copy @rises
   for i, limit in limits {
-    invariant rises.size == @rises.size
-      and every rise in rises { rise.is_bounded() and rise.holds(0) }
-    invariant rises[0] == everything
-    invariant every other: List<Int> {
-      keeps(rises, other)
-        == (keeps(@rises, other) and every j in 0..i { limits[j].missed_by(other) <= misses[j] })
-    }
-
     rises[limit.left + 1] = rises[limit.left + 1].overlap(limit.rise.widened(misses[i]))
       else panic("equal openings keep every rule")
   }

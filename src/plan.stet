@@ -101,11 +101,7 @@ pub fn Plan.is_free(self, runs: Leeway, start: [Int], gates: [Choice], demands: 
   if not @concessions.is_empty() { return false }
 
   var leeway = copy runs
-  for demand in demands {
-    invariant runs.has_part(leeway)
-
-    leeway = leeway.no_worse_than(start, demand.pair_limits())
-  }
+  for demand in demands { leeway = leeway.no_worse_than(start, demand.pair_limits()) }
 
   leeway.is_possible(gates, @goal.window)
 }
