@@ -19,7 +19,8 @@ confirm them.
 ## Rules that must always hold
 1. Every opening is a whole notch that the gate has, and no gate moves faster than allowed.
 2. A broken gate never moves.
-3. A clause gives way only to a clause of higher priority, or to what the gates can't do in this step.
+3. A clause gives way only to a clause of higher priority, now or at the end of a crossing, or to what the
+   gates can't do in this step.
 4. Every clause that gives way is named, and so is the clause that governed the target.
 5. The release is what the capacity tables give for the openings, and any gap between it and the
    target is reported.

@@ -103,7 +103,8 @@ if one decision could need over 1 GiB, which takes flows, notches or clauses far
 
 **Keep notches coarse,** since a decision's time grows with the square of the notches that a gate can
 reach in a step. With 14 gates of 1,100 m³/s each, a decision took 1 ms at 5 notches a step, 50 ms at 45,
-and 10 s at 450. A barrier of two gates with 8,000 notches is accepted, and took 5 minutes.
+and 10 s at 450. A barrier of two gates with 8,000 notches is accepted, and took 5 minutes. A step of a
+crossing can be slow in the same way, since it searches the step that would end the crossing.
 
 ## How it decides
 
@@ -141,17 +142,25 @@ These are proved of one step, for every compiled agreement and every reading:
   interpolated and rounded. The gap is the release minus the target.
 - The target breaks a clause only if moving toward it would cost a higher clause. It leaves the aim of
   the highest band in force only if coming nearer would cost some clause.
-- **The openings follow priority.** Any other openings in reach that are better for a clause are worse for
-  a higher one. For neighbor rules, better means on the worst pair, and then on each pair in turn.
+- **The openings follow priority.** They're as good for every clause as the best pattern in reach. Any
+  other pattern that's better than that for a clause is worse for a higher one. For neighbor rules, better
+  means on the worst pair, and then on each pair in turn.
 - A clause is named as overridden exactly when the target or the openings break it, with the size of
   the openings' miss, and it's never put down to a lower clause. It's put down to the gates only if no
   openings in reach would miss it by less.
 - The governing clause is in force, and the target keeps it.
-- Level bands below the highest in force count as asking for nothing in what's said above of the target,
-  the openings and the governing clause. They're never blamed. They're named like any other clause, but
-  always as overridden by the highest bands.
 
-Those cover which season it is, which clauses are in force, and what each asks for.
+Those have two exceptions, whose extent is proved too:
+- **Level bands below the highest in force** count as asking for nothing in what's said above of the
+  target, priority and the governing clause. They're never blamed. They're named like any other clause,
+  but always as overridden by the highest bands.
+- **A clause may give way to a crossing.** If it's worse off than with the best pattern, then some crossing
+  from the new openings ends with a higher limit or the bands missed by less than the best pattern does.
+  Neither that clause nor a higher one is worse off now, before the crossing's last step or after it. The
+  clause that gives way is put down to that one, unless the target breaks it too. The release is either the
+  best pattern's or the present one, so a limit can at most be kept waiting.
+
+The proofs cover which season it is, which clauses are in force, and what each asks for.
 
 These are proved for every text and every reading:
 - No index, sum or other check fails, and no `panic` is reached, in any of the three calls. Compiling and
@@ -168,6 +177,11 @@ The rest is only tested:
 - Which of the patterns that the clauses rank equal is chosen, which clause is credited with the target,
   and which higher clause is blamed for a miss. The model checks all three.
 - That in steady water the gates come to rest, and never where a worthwhile crossing is open to them.
+  A test follows every crossing from where they rest.
+- That a clause does give way when it should, and not if a crossing that keeps it would end as well. Also
+  which clause gives way and by how much, how fast the gates cross, and that a limit waits only in the one
+  tie. The model lists every crossing, and [examples](tests/giving_way.tests) go step by step. Another test
+  checks that a crossing's middle steps can spare the higher clauses too.
 - That changing what lower level bands ask for doesn't even change how a tie is broken.
 - Which reason is given for refusing a reading, apart from the two that name a gate.
 - That the limit of 1 GiB also allows for what's kept after each clause. It leaves out memory that grows

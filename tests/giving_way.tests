@@ -133,6 +133,14 @@ test "nothing gives way to a crossing that would break a higher limit" {
     == ["[0, 1] 0, pool by gates 400"]
 }
 
+test "if crossings pull opposite ways, the higher clause's wins" {
+  (flows, fish) = ("200 500 500 500 500 500 800", "fish\n  release at least 700")
+  expect steps(weir(["0 0 0 0", flows], [town, fish, scour, pool]), 500, [4, 4], broken: [0])[1]
+    == "[4, 2] 500, town by gates 50, fish by town 200, scour by town 1, pool by town 0"
+  expect steps(weir(["0 0 0 0", flows], [fish, town, scour, pool]), 500, [4, 4], broken: [0])[1]
+    == "[4, 6] 500, fish by gates 200, town by fish 50, scour by fish 1, pool by fish 0"
+}
+
 test "a gate crosses as fast as it may, while another is still gaining water" {
   source = weir([dry, "0 0 0 0 0 0 80", "10 20 30"], [pool, scour], ["opens 3 closes 1"; 2])
   expect steps(source, 110, [0, 0, 0], broken: [0])[..3] == [
