@@ -201,16 +201,7 @@ fn resolve(gates: [Choice], asked: [Demand]) -> Decision {
   }
 
   gap = release - target.flow
-  decision = Decision {
-    target: target.flow,
-    governing: target.governing,
-    openings,
-    release,
-    gap,
-    overridden,
-  }
-
-  decision
+  Decision { target: target.flow, governing: target.governing, openings, release, gap, overridden }
 }
 
 // The governing clause is in force, and the target keeps it.
