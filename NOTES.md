@@ -1,20 +1,13 @@
 # Notes
 
 ## Open questions
-These were decided here, where the rules on crossings could be read two ways. The commission should
-confirm them.
+This was decided here, and the commission should confirm it.
 
-- **May a lower limit have to wait for a crossing?** Only in one tie. Halfway through a crossing, a release
-  on the other side of the bands' aim may come into reach and miss them by just as much. If the neighbor
-  clause that's giving way would take the gates there, the crossing goes on, even if a still lower limit
-  prefers that release too. That limit is named as overridden by the clause that's served. The alternative
-  is to give the crossing up, and then the gates can go back and forth for ever.
-- **For whom must a crossing "end as well"?** For the clauses that it's worthwhile for. So a neighbor
-  clause doesn't give way just to spare a limit that's kept now, and that's below the clause served. The
-  alternative is to count every clause above the neighbor clause.
-- **Does a crossing wait while other gates can still gain water?** No. It starts at once, from the best
-  pattern of the step, even if those gates would have been enough by themselves some steps later. The
-  alternative breaks neighbor clauses less often, and keeps the higher clause waiting longer.
+- **Which memories are impossible?** One with another number of clauses, one that gives a clause a band or
+  a count of steps that it can't have, and one whose clauses in force fit no season. It isn't asked whether
+  any water could have left two clauses so at once, or which agreement a memory came from. So a study can
+  branch into a variant of its agreement, but a mix-up between two that are alike goes unnoticed. The
+  alternative is to tie each memory to the text that it was made for.
 
 ## Rules that must always hold
 1. Every opening is a whole notch that the gate has, and no gate moves faster than allowed.
@@ -25,14 +18,20 @@ confirm them.
 5. The release is what the capacity tables give for the openings, and any gap between it and the
    target is reported.
 6. An agreement that's ambiguous or leaves a day or a level without a target is refused, and so is
-   an impossible reading. Neither crashes the simulator.
+   an impossible reading or memory. None of them crashes the simulator, or changes the memory.
 7. Level bands below the highest in force never change the target or the openings.
 8. In steady water the gates come to rest, and never where a worthwhile crossing is still open to them.
 9. A clause gives way to a crossing only if that's worthwhile for a higher clause, and it's always named.
+10. Once in force, a clause stays for its whole `hold`, and while its `until` values allow, unless its
+    seasons end. It stays no longer than its lines call for.
+11. Memory never brings a clause into force, and never delays a clause, or the band that rising water
+    reaches.
+12. An answer depends only on the agreement, the reading and the memory. With no `until` or `hold`, the
+    memory makes no difference to it. The call that takes no memory refuses any other agreement.
 
 ## Other rules that a user would notice
 - A gate's speed is measured over one step, whose length the agreement declares. The library has no
-  clock, so the simulator has to ask exactly once a step.
+  clock, so the simulator has to ask exactly once a step. A `hold` is counted in those calls too.
 - Speed, travel and broken gates bind every clause, whatever its priority.
 - An overridden clause still counts. It's missed by as little as the higher ones allow, even if a few
   m³/s cost a lower clause dearly or move many gates. A tolerance no longer applies then.
@@ -56,6 +55,14 @@ confirm them.
 - Gates cross notches that pass the same flow only while some clause would be better off with the target
   than with the release. They go toward the target, as fast as they may, and only if another flow lies
   ahead. A gate with none ahead goes along just as far as a neighbor rule needs.
+- A crossing starts at once, from the best pattern of the step, even if other gates are still gaining water
+  and would have been enough by themselves some steps later.
+- A crossing has to "end as well" only for the clauses that it's worthwhile for. So a neighbor clause
+  doesn't give way just to spare a limit that's kept now, and that's below the clause served.
+- A lower limit waits for a crossing only in one tie. Halfway through, a release on the other side of the
+  bands' aim may come into reach and miss them by just as much. If the neighbor clause that's giving way
+  would take the gates there, the crossing goes on, even if a still lower limit prefers that release too.
+  That limit is named as overridden by the clause that's served.
 - In a crossing, a neighbor clause is worse off if any of its pairs is. A crossing keeps the clause if, on
   the way and at the end, it misses no pair by more than the gates would if they settled on the same runs.
 - A crossing that's worthwhile for several clauses ends as well as it can for the highest, and then for
@@ -73,5 +80,11 @@ confirm them.
 - An agreement's lines end with LF or CR LF. One that has another kind of line break inside a line is
   refused, even in a comment.
 - A clause's `when` lines are refused as contradictory only if two compare the same thing. A clause that
-  can never apply for another reason, such as `when inflow < 0`, is accepted.
+  can never apply for another reason, such as `when inflow < 0`, is accepted. `until` values play no part.
+- A `hold` keeps a clause in force, and not in its band, which follows the water.
+- A clause that goes from one of its seasons straight into another stays in force, with its count and band.
+- A `hold` of one step or less changes no answer, but the call that takes no memory still refuses it.
+- If a memory is impossible or missing, that's the reason given, whatever is wrong with the reading.
 - February 29 is always a valid date, since a reading has no year.
+- In the simulator's totals, a gate that rested in the step before can't reverse, and nor can one in a
+  flood's first step.
