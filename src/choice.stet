@@ -4,7 +4,7 @@
 // before it, so both searches work along the row, and keep one entry for each total flow. They take
 // `rises`, where `rises[i]` limits how much further open gate i is than the gate before it.
 
-import ./memory { max_gates }
+import ./footprint { max_gates }
 import ./span { Span }
 import ./totals { least_flow, swing_of }
 import ./water { Flow }

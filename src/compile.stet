@@ -4,8 +4,8 @@ import ./calendar { Date, Season }
 import ./capacity { Row, Table }
 import ./clause { Clause }
 import ./compile_clause { compile_clause }
+import ./footprint { fits_in_memory }
 import ./gate { Gate }
-import ./memory { fits_in_memory }
 import ./syntax { Line, Mistake, Statement, statements }
 import ./terms { Terms }
 import ./water { Flow, Gauge }

@@ -6,13 +6,13 @@ import ./calendar { Date, season_on }
 import ./choice { Choice, is_in_reach, present_flow, release_of, total_flow }
 import ./clause { Situation }
 import ./demand { Demand, beats }
+import ./footprint { every_step_is_small, is_always_small, is_small }
 import ./gate { GateState }
 import ./giving_way { Step, is_crossing, is_spared, is_worthwhile }
 import ./meaning {
   can_move_to, demand_is_meant, is_sound, demands_at, departs_only_to_cross, describes, is_best_at,
   is_crossing_at, is_worthwhile_at, gate_passes, has_notch, is_on_table, is_possible, release_at,
 }
-import ./memory { every_step_is_small, is_always_small, is_small }
 import ./priority { Ranking }
 import ./target {
   Target, follows_priority, has_aim, highest_aim, is_highest_band, is_replaced, seeks_aim, steering,

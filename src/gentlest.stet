@@ -3,7 +3,7 @@
 part gentlest_proof
 
 import ./choice { Choice, least_release, total_flow, total_swing }
-import ./memory { is_small, max_entries, parts_are_small }
+import ./footprint { is_small, max_entries, parts_are_small }
 import ./span { Span, everything }
 import ./totals {
   can_release, can_total, is_permitted, last_reach, least_flow, notches_of, release_is_total,

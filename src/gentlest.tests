@@ -1,4 +1,4 @@
-import ./memory { most_search_entries }
+import ./footprint { most_search_entries }
 import ./rows { DrawnRow, Row, barrier_of }
 
 test "picks the pattern that trying every one does" (

@@ -6,8 +6,8 @@ part giving_way_proof
 import ./choice { Choice, is_in_reach, is_one_step, present_flow, release_of, total_flow }
 import ./crossing { Direction, is_one_way, keeps }
 import ./demand { Demand, are_for, spares }
+import ./footprint { is_always_small }
 import ./leeway { Leeway, are_in }
-import ./memory { is_always_small }
 import ./plan { Concession, Crossing, Plan, gains, spares_limits, spares_neighbors }
 import ./span { Span, everything }
 import ./target { Target }

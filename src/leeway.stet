@@ -5,7 +5,7 @@
 import ./choice { Choice, is_in_reach, is_one_step, total_flow }
 import ./crossing { Direction, drawn_along, has_other_flow, held_back, keeps, run_at }
 import ./demand { Demand, PairLimit, are_for, are_no_worse, are_notches, are_pairs_of }
-import ./memory { is_always_small, is_small, step_is_small }
+import ./footprint { is_always_small, is_small, step_is_small }
 import ./releases { Releases }
 import ./span { Span, everything }
 import ./totals { can_release, is_permitted }

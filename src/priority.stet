@@ -6,8 +6,8 @@ part priority_proof
 import ./choice { Choice, is_in_reach, total_flow }
 import ./crossing { Direction, cross_runs }
 import ./demand { Demand, PairLimit, are_pairs_of, beats, worst_miss }
+import ./footprint { is_small }
 import ./gentlest { gentlest_pattern }
-import ./memory { is_small }
 import ./releases { Releases }
 import ./span { Span, everything }
 import ./totals { can_release, is_permitted, last_notch }

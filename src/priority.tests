@@ -1,5 +1,5 @@
 import ./demand { ReleaseLimit }
-import ./memory { most_ranking_bytes }
+import ./footprint { most_ranking_bytes }
 import ./rows { DrawnRow, Row, barrier_of }
 import ./water { Flow }
 

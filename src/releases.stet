@@ -1,7 +1,7 @@
 // Finds every release that some pattern of openings gives.
 
 import ./choice { Choice, least_release, total_swing }
-import ./memory { is_small, parts_are_small }
+import ./footprint { is_small, parts_are_small }
 import ./span { Span }
 import ./totals {
   can_release, can_total, last_reach, least_flow, release_is_total, row_of, swing_of,

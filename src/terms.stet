@@ -3,8 +3,8 @@
 import ./calendar { Season }
 import ./capacity { Table }
 import ./clause { Clause }
+import ./footprint { is_searchable }
 import ./gate { Gate }
-import ./memory { is_searchable }
 
 pub type Terms {
   pub readonly barrier: Text,
