@@ -16,6 +16,10 @@ grep -F '2.1    10  10  10   2* 10  10  2.1 by gates, 4.1 by 2.1, 5.1 by 2.1' di
 dist/simulator examples/altwasser.rules study 1000 > dist/study.txt
 grep -F 'The worst was flood 684, at 154.92 m.' dist/study.txt
 
+dist/simulator examples/altwasser.rules study 300 > dist/study.txt
+grep -F ': 17 of 300 floods topped the dikes.' dist/study.txt
+test "$(tail -n 1 dist/study.txt)" = 'The gates moved 70216 notches, with 18855 reversals.'
+
 sed 's/priority 40/priority 30/' examples/altwasser.rules > dist/tie.rules
 status=0
 dist/simulator dist/tie.rules study 1 2> dist/error.txt || status=$?

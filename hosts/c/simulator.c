@@ -30,6 +30,10 @@ typedef struct {
 // What became of a clause, in steps.
 typedef struct { long governed, lost_to_clause, lost_to_gates; } Tally;
 
+// How hard the gates worked. A reversal is a gate moving against the way that it moved in the step
+// just before.
+typedef struct { long notches, reversals; } Wear;
+
 static void *allocate(size_t count, size_t size) {
   void *memory = calloc(count, size);
   if (!memory) { perror("simulator"); exit(1); }
@@ -87,12 +91,13 @@ static void print_step(const Barrier *barrier, int minute, const floodgate_Readi
 }
 
 // Returns the highest level that the pool reached.
-static double run_flood(const Barrier *barrier, long number, bool is_traced, Tally *tallies) {
+static double run_flood(const Barrier *barrier, long number, bool is_traced, Tally *tallies, Wear *wear) {
   size_t gate_count = barrier->outline.gates.size;
   int step = (int)barrier->outline.step_minutes;
   Flood flood = imagine_flood((uint64_t)number, gate_count);
   floodgate_GateState *gates = allocate(gate_count, sizeof *gates);
   for (size_t i = 0; i < gate_count; i++) gates[i].opening = 1;
+  int64_t *last_moves = allocate(gate_count, sizeof *last_moves);
   double pool = 151, highest = pool, tailwater = steady_tailwater(flood.base);
 
   for (int minute = 0; minute < flood_minutes; minute += step) {
@@ -121,13 +126,21 @@ static double run_flood(const Barrier *barrier, long number, bool is_traced, Tal
       else tallies[lost.clause].lost_to_clause++;
     }
 
-    for (size_t i = 0; i < gate_count; i++) gates[i].opening = decision->openings.data[i];
+    for (size_t i = 0; i < gate_count; i++) {
+      int64_t move = decision->openings.data[i] - gates[i].opening;
+      wear->notches += llabs(move);
+      wear->reversals += move * last_moves[i] < 0;
+      last_moves[i] = move;
+      gates[i].opening = decision->openings.data[i];
+    }
+
     pool += (double)(reading.inflow - decision->release) * 60 * step / pool_area;
     tailwater += (steady_tailwater((double)decision->release) - tailwater) * (1 - exp(-step / 120.0));
     highest = fmax(highest, pool);
     floodgate_drop_Decision(decision);
   }
 
+  free(last_moves);
   free(gates);
   return highest;
 }
@@ -135,8 +148,9 @@ static double run_flood(const Barrier *barrier, long number, bool is_traced, Tal
 static void run_study(const Barrier *barrier, long floods, Tally *tallies) {
   long overtopped = 0, worst = 0;
   double highest = 0;
+  Wear wear = {0};
   for (long number = 1; number <= floods; number++) {
-    double level = run_flood(barrier, number, false, tallies);
+    double level = run_flood(barrier, number, false, tallies, &wear);
     overtopped += level > dike_crest;
     if (level > highest) { highest = level; worst = number; }
   }
@@ -150,6 +164,7 @@ static void run_study(const Barrier *barrier, long floods, Tally *tallies) {
     printf("%-6.*s %9ld %11ld %11ld  %.*s\n", TEXT(clause.name), tallies[i].governed,
            tallies[i].lost_to_clause, tallies[i].lost_to_gates, TEXT(clause.title));
   }
+  printf("\nThe gates moved %ld notches, with %ld reversals.\n", wear.notches, wear.reversals);
 }
 
 static Barrier load_barrier(const char *path) {
@@ -188,7 +203,7 @@ int main(int argc, char **argv) {
     run_study(&barrier, number, tallies);
   } else {
     puts("hour inflow   pool target   gap  clause  openings (* is broken), and what was overridden");
-    run_flood(&barrier, number, true, tallies);
+    run_flood(&barrier, number, true, tallies, &(Wear){0});
   }
 
   free(tallies);
