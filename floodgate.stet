@@ -8,8 +8,9 @@ import ./src/compile { compile }
 import ./src/decision { BadReading, Decision, Reading, blames_gates_fairly, decide }
 import ./src/meaning {
   can_move_to, demands_at, departs_only_to_cross, has_notch, is_best_at, is_on_table, is_possible,
-  release_at,
+  is_possible_memory, release_at,
 }
+import ./src/memory { Memory }
 import ./src/syntax { Mistake }
 import ./src/target { follows_priority, seeks_aim, steering }
 import ./src/terms { Terms }
@@ -37,17 +38,23 @@ export fn Agreement.compile(source: [u8]) -> Agreement fails Mistake {
   Agreement { terms: compile(source) }
 }
 
-// Decides one step. The answer depends only on the agreement and the reading.
-export fn Agreement.decide(self, reading: Reading) -> Decision fails BadReading {
-  spec asked = demands_at(@terms, reading)
+// Returns the memory that a run starts with, in which nothing was in force.
+export fn Agreement.fresh_memory(self) -> Memory { Memory.fresh(@terms) }
+
+// Decides one step, and brings the run's memory up to date. The answer depends only on the
+// agreement, the reading and the memory.
+export fn Agreement.decide_with(self, reading: Reading, edit memory: Memory) -> Decision
+    fails BadReading uses nothing {
+  spec last = old memory.clauses
+  spec asked = demands_at(@terms, reading, last)
 
   // Level bands below the highest in force have no say in the target or the openings.
   spec demands = steering(asked)
 
   claim terminates
 
-  // Just the impossible readings are refused, and a gate that's named is at fault.
-  claim succeeds == is_possible(@terms, reading)
+  // Just the impossible readings and memories are refused, and a gate that's named is at fault.
+  claim succeeds == (is_possible(@terms, reading) and is_possible_memory(@terms, last))
   claim if fails :no_such_notch(gate) { not has_notch(@terms, reading, gate) }
   claim if fails :outside_capacity_table(gate) { not is_on_table(@terms, reading, gate) }
 
@@ -103,7 +110,16 @@ export fn Agreement.decide(self, reading: Reading) -> Decision fails BadReading 
     }
   }
 
-  decide(@terms, reading)
+  decide(@terms, reading, edit memory)
+}
+
+// Decides one step of an agreement that has no `until` or `hold`, and refuses any other.
+export fn Agreement.decide(self, reading: Reading) -> Decision fails BadReading {
+  claim terminates
+
+  if @terms.clauses.any(clause => clause.needs_memory()) { fail :needs_memory }
+  var memory = @fresh_memory()
+  @decide_with(reading, edit memory)
 }
 
 export fn Agreement.outline(self) -> Outline {

@@ -3,9 +3,9 @@
 import ./demand { Demand, PairLimit, ReleaseLimit }
 import ./gate { GateState }
 import ./span { Span }
-import ./water { Flow, Gauge, Level, Water, max_flow }
+import ./water { Flow, Gauge, Level, Minutes, Water, max_flow }
 
-// Priority 1 is the highest. A clause is in force in its seasons, while all its conditions hold.
+// Priority 1 is the highest. A clause comes into force in its seasons, if all its conditions hold.
 pub data Clause {
   name: Text,
   title: Text,
@@ -13,6 +13,7 @@ pub data Clause {
   seasons: List<Size>?,  // This is none for all year.
   conditions: List<Condition>,
   rule: Rule,
+  hold: Minutes? = none,
 }
 
 pub data Condition { gauge: Gauge, range: Span }
@@ -34,12 +35,48 @@ pub data NeighborRule { limit: PairLimit, unless_broken: Bool }
 
 pub data Situation { season: Size, water: Water, gates: [GateState] }
 
-pub fn Clause.demand(self, situation: Situation) -> Demand {
+// How a clause stands in one step. It's in plain numbers so that a bad one from C is refused.
+pub data Standing {
+  // The steps that it has been in force, counted up to the length of its `hold`, or to 1 if it has
+  // none. It's 0 for a clause that's out of force.
+  steps: Int = 0,
+}
+
+pub fn Standing.is_in_force(self) -> Bool { @steps > 0 }
+
+// Returns how the clause stands in this step, given how it stood in the last.
+pub fn Clause.standing(self, last: Standing, situation: Situation, step: Minutes) -> Standing {
+  proved require @can_have(last, step)
+
+  least = @least_steps(step)
+  is_holding = 0 < last.steps < least
+  is_called_for = @conditions.all(condition => condition.is_met(situation.water))
+  if not (@covers(situation.season) and (is_holding or is_called_for)) { return Standing {} }
+
+  Standing { steps: min(last.steps + 1, least) }
+}
+
+pub fn Clause.can_have(self, standing: Standing, step: Minutes) -> Bool {
+  0 <= standing.steps <= @least_steps(step)
+}
+
+pub fn Clause.needs_memory(self) -> Bool { @hold is not none }
+
+// The fewest steps that the clause stays in force.
+fn Clause.least_steps(self, step: Minutes) -> Int {
+  if @hold is some(minutes) { minutes.ceil_div(step) } else { 1 }
+}
+
+fn Condition.is_met(self, water: Water) -> Bool { @range.has(water.at(@gauge)) }
+
+pub fn Clause.demand(self, standing: Standing, situation: Situation) -> Demand {
   proved require @rule.is_for(situation.gates.size)
   claim result.is_for(situation.gates.size)
-  claim if @always_aims_in(situation.season) { result is :release(limit) and limit.aim is not none }
+  claim if standing.is_in_force() and @rule is :bands(_) {
+    result is :release(limit) and limit.aim is not none
+  }
 
-  if not @is_in_force(situation) { return :nothing }
+  if not standing.is_in_force() { return :nothing }
 
   water = situation.water
   match @rule {
@@ -65,11 +102,6 @@ pub fn Rule.is_for(self, gate_count: Size) -> Bool {
 
 fn Clause.covers(self, season: Size) -> Bool {
   if @seasons is some(seasons) { seasons.has(season) } else { true }
-}
-
-fn Clause.is_in_force(self, situation: Situation) -> Bool {
-  @covers(situation.season)
-    and @conditions.all(condition => condition.range.has(situation.water.at(condition.gauge)))
 }
 
 fn Bands.amount_at(self, upstream: Level) -> Amount {

@@ -4,6 +4,11 @@ fn always_in_force(rule: Rule) -> Clause {
   Clause { name: "1", title: "", priority: 1, seasons: none, conditions: [], rule }
 }
 
+// What the clause asks for with a fresh memory.
+fn Clause.first_demand(self, situation: Situation) -> Demand {
+  @demand(@standing(Standing {}, situation, 1), situation)
+}
+
 fn aim_at(upstream: Level) -> Int? {
   higher: List<Band> = [
     Band { from: 4000, amount: Amount { percent: 75 } },
@@ -12,7 +17,7 @@ fn aim_at(upstream: Level) -> Int? {
 
   bands = Bands { lowest: Amount { percent: 100, fixed: -300 }, higher, tolerance: 10 }
   situation = Situation { season: 0, water: Water { ..calm, upstream }, gates: [] }
-  :release(limit) = always_in_force(:bands(bands)).demand(situation) else return none
+  :release(limit) = always_in_force(:bands(bands)).first_demand(situation) else return none
   limit.aim
 }
 
@@ -37,7 +42,7 @@ test "a clause needs its season and all of its conditions" {
 
   season = each(0, 1)
   water = each(calm, Water { ..calm, downstream: 1001 }, Water { ..calm, inflow: 251 })
-  demand = clause.demand(Situation { season, water, gates: [] })
+  demand = clause.first_demand(Situation { season, water, gates: [] })
   if season == 1 and water == calm {
     expect demand == :release(ReleaseLimit { allowed: Span.at_most(90) })
   } else {
@@ -52,5 +57,5 @@ test "a broken gate lifts only the neighbor rules that say so" {
   gates = List.filled_by(3, i => GateState { opening: 0, is_broken: i == broken })
   clause = always_in_force(:neighbors([NeighborRule { limit, unless_broken }]))
   expected: List<PairLimit> = if unless_broken and broken < 2 { [] } else { [limit] }
-  expect clause.demand(Situation { season: 0, water: calm, gates }) == :pattern(expected)
+  expect clause.first_demand(Situation { season: 0, water: calm, gates }) == :pattern(expected)
 }

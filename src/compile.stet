@@ -8,12 +8,12 @@ import ./footprint { fits_in_memory }
 import ./gate { Gate }
 import ./syntax { Line, Mistake, Statement, statements }
 import ./terms { Terms }
-import ./water { Flow, Gauge }
+import ./water { Flow, Gauge, Minutes }
 
 // What has been declared so far. A name has to be declared above where it's used.
 type Draft {
   barrier: Text? = none,
-  step_minutes: Int? = none,
+  step_minutes: Minutes? = none,
   seasons: List<Season> = [],
   table_names: List<Text> = [],
   tables: List<Table> = [],
@@ -49,8 +49,7 @@ fn Draft.add(edit self, statement: Statement) {
     @barrier = line.rest()
   } else if line.accept("step") {
     if @step_minutes is not none { fail line.mistake("the step is already given") }
-    @step_minutes = line.whole_number(least: 1)
-    if not line.accept("minute") { line.keywords("minutes") }
+    @step_minutes = line.minutes()
   } else if line.accept("season") {
     @add_season(edit line)
   } else if line.accept("gate") {

@@ -6,12 +6,13 @@ import ./demand { PairLimit }
 import ./gate { Gate }
 import ./span { Span }
 import ./syntax { Line }
-import ./water { Flow, Gauge }
+import ./water { Flow, Gauge, Minutes }
 
 type Draft {
   priority: Int? = none,
   seasons: List<Size>? = none,
   conditions: List<Condition> = [],
+  hold: Minutes? = none,
   tolerance: Flow? = none,
   rule: Rule? = none,
 }
@@ -40,7 +41,19 @@ pub fn compile_clause(
     rule = :bands(Bands { ..bands, tolerance })
   }
 
-  Clause { name, title, priority, seasons: draft.seasons, conditions: draft.conditions, rule }
+  if draft.conditions.is_empty() and body.first_where(line => line.is_at("hold")) is some(line) {
+    fail line.mistake("only a clause with a 'when' can have a hold")
+  }
+
+  Clause {
+    name,
+    title,
+    priority,
+    seasons: draft.seasons,
+    conditions: draft.conditions,
+    rule,
+    hold: draft.hold,
+  }
 }
 
 fn Draft.add(edit self, take line: Line, seasons: [Season], gates: [Gate]) {
@@ -57,6 +70,9 @@ fn Draft.add(edit self, take line: Line, seasons: [Season], gates: [Gate]) {
     @seasons = read_seasons(edit line, seasons)
   } else if line.accept("when") {
     @add_condition(edit line)
+  } else if line.accept("hold") {
+    if @hold is not none { fail line.mistake("the hold is already given") }
+    @hold = line.minutes()
   } else if line.accept("release") {
     if @rule is not none { fail line.mistake(one_job) }
     @rule = read_release(edit line)
@@ -65,7 +81,7 @@ fn Draft.add(edit self, take line: Line, seasons: [Season], gates: [Gate]) {
   } else if line.accept("neighbors") {
     @add_neighbors(edit line, gates)
   } else {
-    fail line.expected("priority, in, when, release, from, tolerance or neighbors")
+    fail line.expected("priority, in, when, hold, release, from, tolerance or neighbors")
   }
 
   line.finish()

@@ -74,7 +74,7 @@ test "a clause that's incomplete or ambiguous is refused" {
     ("when head = 2", "expected <, <=, > or >=, but found '='"),
     (
       "if head",
-      "expected priority, in, when, release, from, tolerance or neighbors, but found 'if'",
+      "expected priority, in, when, hold, release, from, tolerance or neighbors, but found 'if'",
     ),
     ("release inflow -5", "expected the end of the line, but found '-5'"),
     ("from 1 release 5", "the lowest band has to come first, as a line like 'release inflow'"),

@@ -11,8 +11,10 @@ import ./gate { GateState }
 import ./giving_way { Step, is_crossing, is_spared, is_worthwhile }
 import ./meaning {
   can_move_to, demand_is_meant, is_sound, demands_at, departs_only_to_cross, describes, is_best_at,
-  is_crossing_at, is_worthwhile_at, gate_passes, has_notch, is_on_table, is_possible, release_at,
+  is_crossing_at, is_worthwhile_at, gate_passes, has_notch, is_on_table, is_possible,
+  is_possible_memory, release_at,
 }
+import ./memory { Memory }
 import ./priority { Ranking }
 import ./target {
   Target, follows_priority, has_aim, highest_aim, is_highest_band, is_replaced, seeks_aim, steering,
@@ -38,6 +40,8 @@ pub type BadReading =
   | wrong_gate_count
   | no_such_notch(Size)           // This gate's opening isn't one that it has.
   | outside_capacity_table(Size)  // This gate's table doesn't cover the levels.
+  | impossible_memory             // The agreement's lines don't allow for it.
+  | needs_memory                  // The agreement has an `until` or a `hold`, so use `decide_with`.
 
 // Flows are in cubic meters a second. A clause is given by its position in the outline's clauses.
 pub data Decision {
@@ -47,6 +51,7 @@ pub data Decision {
   release: Int,                // What those openings pass at the reading's levels.
   gap: Int,                    // The release minus the target, so a shortfall is negative.
   overridden: List<Override>,  // Each clause that the target or the openings break.
+  held: List<Size> = [],       // Each clause that only the memory keeps in force, or in its band.
 }
 
 pub data Override {
@@ -60,11 +65,12 @@ pub data Override {
 // A clause gives way to a higher clause, or to the gates' speed, capacity, notches or faults.
 pub type Cause = clause(Size) | gates
 
-// Agreement.decide has the same claims, and puts them into words.
-pub fn decide(terms: Terms, reading: Reading) -> Decision {
-  spec asked = demands_at(terms, reading)
+// Agreement.decide_with has the same claims, and puts them into words.
+pub fn decide(terms: Terms, reading: Reading, edit memory: Memory) -> Decision {
+  spec last = old memory.clauses
+  spec asked = demands_at(terms, reading, last)
 
-  claim succeeds == is_possible(terms, reading)
+  claim succeeds == (is_possible(terms, reading) and is_possible_memory(terms, last))
   claim if fails BadReading.no_such_notch(gate) { not has_notch(terms, reading, gate) }
   claim if fails BadReading.outside_capacity_table(gate) { not is_on_table(terms, reading, gate) }
   claim if succeeds {
@@ -92,6 +98,7 @@ pub fn decide(terms: Terms, reading: Reading) -> Decision {
     }
   }
 
+  if not memory.fits(terms) { fail BadReading.impossible_memory }
   situation = check_reading(terms, reading)
   flows = terms.tables.map(table => table.flows(situation.water))
   gates = choices(terms, reading.gates, flows)
@@ -106,12 +113,15 @@ pub fn decide(terms: Terms, reading: Reading) -> Decision {
 
   proof every_step_is_small(terms.gates, terms.tables, gates)
 
-  demands = terms.clauses.map(clause => clause.demand(situation))
+  // Nothing is refused from here on, so the memory may change.
+  memory = memory.after(terms, situation)
+  demands =
+    List.filled_by(terms.clauses.size, i => terms.clauses[i].demand(memory.clauses[i], situation))
   prove every i, clause in terms.clauses { demands[i] == asked[i] } by {
-    demand_is_meant(terms, reading, situation, clause)
+    demand_is_meant(terms, reading, situation, clause, last[i])
   }
 
-  decision = resolve(gates, demands)
+  decision = Decision { ..resolve(gates, demands), held: memory.held(terms, situation) }
   proof choices_are_meant(terms, reading, gates, steering(asked), decision)
   decision
 }

@@ -2,7 +2,7 @@
 // is built.
 
 import ./calendar { is_running }
-import ./clause { Amount, Clause, Situation }
+import ./clause { Amount, Clause, Situation, Standing }
 import ./crossing { is_one_way }
 import ./decision { Decision, Reading, blames }
 import ./demand { Demand, ReleaseLimit, beats, spares }
@@ -23,6 +23,18 @@ pub spec fn is_sound(terms: Terms, reading: Reading) -> Bool {
     and 0 <= reading.inflow <= max_flow
     and reading.gates.size == terms.gates.size
     and every i in 0..terms.gates.size { has_notch(terms, reading, i) }
+}
+
+// The agreement's lines allow for each clause to have stood so in the last step.
+pub spec fn is_possible_memory(terms: Terms, last: [Standing]) -> Bool {
+  last.size == terms.clauses.size and every i, clause in terms.clauses {
+    last[i].steps == 0 or last[i].steps == 1 or is_within_hold(terms, clause, last[i].steps - 1)
+  }
+}
+
+// The clause has been in force for this many steps, and they don't make up its hold yet.
+pub spec fn is_within_hold(terms: Terms, clause: Clause, steps: Int) -> Bool {
+  steps >= 1 and clause.hold is some(minutes) and steps * terms.step_minutes < minutes
 }
 
 pub spec fn has_notch(terms: Terms, reading: Reading, gate: Int) -> Bool {
@@ -148,13 +160,16 @@ pub spec fn is_crossing_at(
     }
 }
 
-// What each clause asks for, from the highest priority down.
-pub spec fn demands_at(terms: Terms, reading: Reading) -> [Demand] {
-  terms.clauses.map(clause => demand_at(terms, reading, clause))
+// What each clause asks for, from the highest priority down. `last` is how each stood in the last
+// step, and is empty if there was none.
+pub spec fn demands_at(terms: Terms, reading: Reading, last: [Standing]) -> [Demand] {
+  range_list(0, terms.clauses.size).map(i => {
+    demand_at(terms, reading, terms.clauses[i], last.get(i) else Standing {})
+  })
 }
 
-spec fn demand_at(terms: Terms, reading: Reading, clause: Clause) -> Demand {
-  if not is_in_force(terms, reading, clause) { return :nothing }
+spec fn demand_at(terms: Terms, reading: Reading, clause: Clause, last: Standing) -> Demand {
+  if not is_in_force(terms, reading, clause, last) { return :nothing }
 
   match clause.rule {
     :bands(bands) => {
@@ -170,13 +185,17 @@ spec fn demand_at(terms: Terms, reading: Reading, clause: Clause) -> Demand {
   }
 }
 
-spec fn is_in_force(terms: Terms, reading: Reading, clause: Clause) -> Bool {
-  (every condition in clause.conditions {
-    condition.range.holds(gauge_shows(reading, condition.gauge))
-  })
-    and if clause.seasons is some(seasons) {
-      any season in seasons { is_running(terms.seasons, season, reading.date) }
-    }
+pub spec fn is_in_force(terms: Terms, reading: Reading, clause: Clause, last: Standing) -> Bool {
+  is_in_season(terms, reading, clause)
+    and (is_within_hold(terms, clause, last.steps) or every condition in clause.conditions {
+      condition.range.holds(gauge_shows(reading, condition.gauge))
+    })
+}
+
+pub spec fn is_in_season(terms: Terms, reading: Reading, clause: Clause) -> Bool {
+  if clause.seasons is some(seasons) {
+    any season in seasons { is_running(terms.seasons, season, reading.date) }
+  }
 }
 
 spec fn amount_at(reading: Reading, amount: Amount) -> Int {
@@ -194,11 +213,23 @@ pub spec fn describes(situation: Situation, terms: Terms, reading: Reading) -> B
     and situation.gates == reading.gates
 }
 
-pub proof fn demand_is_meant(terms: Terms, reading: Reading, situation: Situation, clause: Clause) {
+pub proof fn demand_is_meant(
+  terms: Terms,
+  reading: Reading,
+  situation: Situation,
+  clause: Clause,
+  last: Standing,
+) {
   require reading.date.is_real(),
+    clause.can_have(last, terms.step_minutes),
     clause.rule.is_for(situation.gates.size),
     describes(situation, terms, reading)
-  claim if clause.demand(situation) returns demand { demand == demand_at(terms, reading, clause) }
+  claim if clause.demand(
+    clause.standing(last, situation, terms.step_minutes),
+    situation,
+  ) returns demand {
+    demand == demand_at(terms, reading, clause, last)
+  }
 
   prove every season: Size {
     is_running(terms.seasons, season, reading.date) == (season == situation.season)

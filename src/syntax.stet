@@ -1,6 +1,6 @@
 // Splits an agreement's text into statements, and reads the words and numbers on their lines.
 
-import ./water { Level, max_flow }
+import ./water { Level, Minutes, max_flow }
 
 // Why an agreement was refused. Lines count from 1, and line 0 is the agreement as a whole.
 pub data Mistake { line: Int, message: Text }
@@ -109,6 +109,12 @@ pub fn Line.whole_number(edit self, least: Int = 0) -> Int {
     number = try word.to_int()
     if least <= number <= max_flow { some(number) } else { none }
   })
+}
+
+pub fn Line.minutes(edit self) -> Minutes {
+  minutes = @whole_number(least: 1)
+  if not @accept("minute") { @keywords("minutes") }
+  minutes
 }
 
 pub fn Line.level(edit self) -> Level {

@@ -5,10 +5,11 @@ import ./capacity { Table }
 import ./clause { Clause }
 import ./footprint { is_searchable }
 import ./gate { Gate }
+import ./water { Minutes }
 
 pub type Terms {
   pub readonly barrier: Text,
-  pub readonly step_minutes: Int,
+  pub readonly step_minutes: Minutes,
   pub readonly seasons: List<Season>,
   pub readonly tables: List<Table>,
   pub readonly gates: List<Gate>,      // These go from one bank to the other.
@@ -18,7 +19,7 @@ pub type Terms {
 
 pub fn Terms.new(
   barrier: Str,
-  step_minutes: Int,
+  step_minutes: Minutes,
   take seasons: List<Season>,
   take tables: List<Table>,
   take gates: List<Gate>,

@@ -10,6 +10,9 @@ pub type Level = Int where -max_level <= it <= max_level
 // Cubic meters a second.
 pub type Flow = Int where 0 <= it <= max_flow
 
+// The length of a step or a hold. It's limited like any whole number in an agreement.
+pub type Minutes = Int where 1 <= it <= max_flow
+
 pub data Water { upstream: Level, downstream: Level, inflow: Flow }
 
 // What an agreement can refer to.

@@ -1,0 +1,45 @@
+// What a run remembers from one step to the next.
+
+import ./clause { Situation, Standing }
+import ./terms { Terms }
+
+// How each clause stood in a run's last step, in the order of the outline's clauses.
+pub data Memory { clauses: List<Standing> }
+
+pub fn Memory.fresh(terms: Terms) -> Memory {
+  Memory { clauses: List.filled(terms.clauses.size, Standing {}) }
+}
+
+// Returns a copy that shares nothing with the original, so that a study can branch.
+export fn Memory.clone(self) -> Memory { self }
+
+// Says whether the agreement's lines allow for this memory.
+pub fn Memory.fits(self, terms: Terms) -> Bool {
+  @clauses.size == terms.clauses.size
+    and every i, clause in terms.clauses { clause.can_have(@clauses[i], terms.step_minutes) }
+}
+
+// Returns the memory after one more step.
+pub fn Memory.after(self, terms: Terms, situation: Situation) -> Memory {
+  proved require @fits(terms)
+
+  clauses = List.filled_by(@clauses.size, i => {
+    terms.clauses[i].standing(@clauses[i], situation, terms.step_minutes)
+  })
+
+  Memory { clauses }
+}
+
+// Returns the clauses in force that a fresh memory would have out of force. The memory has to be
+// the one after this situation.
+pub fn Memory.held(self, terms: Terms, situation: Situation) -> List<Size> {
+  proved require @clauses.size == terms.clauses.size
+
+  var held = List<Size>()
+  for i, clause in terms.clauses {
+    afresh = clause.standing(Standing {}, situation, terms.step_minutes)
+    if @clauses[i].is_in_force() and not afresh.is_in_force() { held.push(i) }
+  }
+
+  held
+}

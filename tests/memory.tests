@@ -1,0 +1,145 @@
+// Examples of what a run remembers, step by step.
+
+import /floodgate { Agreement }
+import /src/calendar { Date }
+import /src/clause { Standing }
+import /src/decision { Decision, Reading }
+import /src/gate { GateState }
+import /src/memory { Memory }
+
+const weir = """
+  barrier Weir
+  step 15 minutes
+  season wet from Jan 1
+  season dry from Jul 1
+  capacity flat by upstream
+    at 0 flows 100 200 300 400 500 600
+    at 9 flows 100 200 300 400 500 600
+  gate G capacity flat opens 6 closes 6
+  """
+
+const pool = "pool; release inflow"
+const dike = "dike; when upstream >= 3.00; release at least 500"
+const held_dike = "{dike}; hold 40 minutes"
+
+// The clauses go from the highest priority down, and semicolons separate their lines.
+fn source_of(clauses: [Str]) -> Text {
+  var text: Text = weir
+  for i, clause in clauses {
+    text.add("\nclause {clause}; priority {i + 1}".replace(";", "\n"))
+  }
+
+  text
+}
+
+fn agreement_of(clauses: [Str]) -> Agreement { Agreement.compile(source_of(clauses)) }
+
+const shut: List<GateState> = [GateState { opening: 0, is_broken: false }]
+
+fn at(
+  upstream: Int,
+  downstream: Int = 0,
+  inflow: Int = 300,
+  month: Int = 1,
+  day: Int = 8,
+) -> Reading {
+  Reading { date: Date { month, day }, upstream, downstream, inflow, gates: shut }
+}
+
+fn levels(upstream: [Int]) -> List<Reading> { upstream.map(level => at(level)) }
+
+fn run(clauses: [Str], readings: [Reading]) -> List<Decision> {
+  agreement = agreement_of(clauses)
+  var memory = agreement.fresh_memory()
+  readings.map(reading => agreement.decide_with(reading, edit memory))
+}
+
+fn targets(steps: [Decision]) -> List<Int> { steps.map(step => step.target) }
+
+fn held(steps: [Decision]) -> Text { steps.map(step => "{step.held}").join(" ") }
+
+test "a hold is rounded up to whole steps, and its count doesn't restart" {
+  steps = run([held_dike, pool], levels([3000, 2000, 2000, 2000]))
+  expect targets(steps) == [500, 500, 500, 300] and held(steps) == "[] [0] [0] []"
+
+  again = run([held_dike, pool], levels([3000, 2000, 3000, 2000]))
+  expect targets(again) == [500, 500, 500, 300] and held(again) == "[] [0] [] []"
+}
+
+test "a hold of whole steps gets no extra one" {
+  (hold, count) = each(("1 minute", 1), ("15 minutes", 1), ("16 minutes", 2), ("45 minutes", 3))
+  steps = run(["{dike}; hold {hold}", pool], levels([3000, 2000, 2000, 2000]))
+  expect targets(steps).count(target => target == 500) == count
+}
+
+test "a clause that comes back into force has its whole hold again" {
+  steps = run([held_dike, pool], levels([3000, 2000, 2000, 2000, 3000, 2000, 2000, 2000]))
+  expect targets(steps) == [500, 500, 500, 300, 500, 500, 500, 300]
+}
+
+test "a hold ends with the clause's seasons" {
+  (seasons, target) = each(("wet", 300), ("wet dry", 500))
+  readings = [at(3000, month: 6, day: 30), at(each(2000, 3000), month: 7, day: 1)]
+  expect targets(run(["{held_dike}; in {seasons}", pool], readings)) == [500, target]
+}
+
+test "a hold runs while its clause is overridden" {
+  town = "town; when inflow < 300; release at most 100"
+  readings = [at(3000, inflow: 200), at(2000, inflow: 200), at(2000), at(2000)]
+  expect targets(run([town, held_dike, pool], readings)) == [100, 100, 500, 300]
+}
+
+test "a refused reading leaves the memory as it was, and a copy goes its own way" {
+  agreement = agreement_of([held_dike, pool])
+  var memory = agreement.fresh_memory()
+  _ = agreement.decide_with(at(3000), edit memory)
+  var branch = memory.clone()
+  expect agreement.decide_with(at(2000, month: 2, day: 30), edit memory) fails :no_such_date
+  expect agreement.decide_with(at(9001), edit memory) fails :outside_capacity_table(0)
+
+  readings = levels([2000; 3])
+  steps = readings.map(reading => agreement.decide_with(reading, edit memory))
+  expect targets(steps) == [500, 500, 300]
+  expect readings.map(reading => agreement.decide_with(reading, edit branch)) == steps
+}
+
+fn expect_refused(clauses: [Str], before: Memory) {
+  var memory = before.clone()
+  expect agreement_of(clauses).decide_with(at(2000), edit memory) fails :impossible_memory
+  expect memory == before
+}
+
+test "a memory with another number of clauses is refused" {
+  expect_refused([held_dike, pool], Memory { clauses: List.filled(each(0, 1, 3), Standing {}) })
+}
+
+test "so is one with a count that its clause can't have" {
+  (first, second) = each((-1, 1), (4, 1), (Int.max_value(), 1), (Int.min_value(), 1), (1, 2))
+  clauses: List<Standing> = [Standing { steps: first }, Standing { steps: second }]
+  expect_refused([held_dike, pool], Memory { clauses })
+}
+
+test "the call that takes no memory refuses an agreement that has a hold" {
+  clause = each(held_dike, "{dike}; hold 1 minute")
+  expect agreement_of([clause, pool]).decide(at(3000)) fails :needs_memory
+}
+
+// Gives the line that's refused, and why.
+fn mistake_in(clause: Str) -> Text {
+  source = source_of([clause, "last; release inflow"])
+  _ = Agreement.compile(source) catch mistake {
+    return "{source.lines()[mistake.line - 1].trim()}: {mistake.message}"
+  }
+
+  "accepted"
+}
+
+test "a bad hold is refused at its line" {
+  expect mistake_in("{dike}; hold 0 minutes")
+    == "hold 0 minutes: expected a whole number from 1 to 1000000, but found '0'"
+  expect mistake_in("{dike}; hold 2 hours") == "hold 2 hours: expected 'minutes', but found 'hours'"
+  expect mistake_in("{held_dike}; hold 5 minutes") == "hold 5 minutes: the hold is already given"
+  expect mistake_in("{pool}; hold 5 minutes; in wet")
+    == "hold 5 minutes: only a clause with a 'when' can have a hold"
+  expect mistake_in("{pool}; hold 5 minutes; when head > 0") == "accepted"
+}
