@@ -16,7 +16,9 @@ pub data Clause {
   hold: Minutes? = none,
 }
 
-pub data Condition { gauge: Gauge, range: Span }
+// `until` takes the place of `range` if the clause was in force in the last step.
+pub data Condition { gauge: Gauge, range: Span, until: Span? = none }
+  where if until is some(wider) { wider.is_wider_than(range) }
 
 pub type Rule = bands(Bands) | at_least(Amount) | at_most(Amount) | neighbors(List<NeighborRule>)
 
@@ -50,7 +52,7 @@ pub fn Clause.standing(self, last: Standing, situation: Situation, step: Minutes
 
   least = @least_steps(step)
   is_holding = 0 < last.steps < least
-  is_called_for = @conditions.all(condition => condition.is_met(situation.water))
+  is_called_for = @conditions.all(condition => condition.is_met(last, situation.water))
   if not (@covers(situation.season) and (is_holding or is_called_for)) { return Standing {} }
 
   Standing { steps: min(last.steps + 1, least) }
@@ -60,14 +62,19 @@ pub fn Clause.can_have(self, standing: Standing, step: Minutes) -> Bool {
   0 <= standing.steps <= @least_steps(step)
 }
 
-pub fn Clause.needs_memory(self) -> Bool { @hold is not none }
+pub fn Clause.needs_memory(self) -> Bool {
+  @hold is not none or @conditions.any(condition => condition.until is not none)
+}
 
 // The fewest steps that the clause stays in force.
 fn Clause.least_steps(self, step: Minutes) -> Int {
   if @hold is some(minutes) { minutes.ceil_div(step) } else { 1 }
 }
 
-fn Condition.is_met(self, water: Water) -> Bool { @range.has(water.at(@gauge)) }
+fn Condition.is_met(self, last: Standing, water: Water) -> Bool {
+  range = if last.is_in_force() { @until else @range } else { @range }
+  range.has(water.at(@gauge))
+}
 
 pub fn Clause.demand(self, standing: Standing, situation: Situation) -> Demand {
   proved require @rule.is_for(situation.gates.size)

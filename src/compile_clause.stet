@@ -98,23 +98,31 @@ fn read_seasons(edit line: Line, seasons: [Season]) -> List<Size> {
   found
 }
 
-// when downstream >= 146.50
+// when downstream >= 146.50 until 146.30
 fn Draft.add_condition(edit self, edit line: Line) {
   gauge = line.read("upstream, downstream, head or inflow", word => Gauge.from_name(word))
   comparison = line.read("<, <=, > or >=", comparison_named)
+  range = read_range(edit line, gauge, comparison)
+  if @conditions.any(other => other.gauge == gauge and other.range.overlap(range) is none) {
+    fail line.mistake("this contradicts an earlier condition, so the clause would never apply")
+  }
+
+  until = if line.accept("until") { some(read_range(edit line, gauge, comparison)) } else { none }
+  if until is some(wider) and not wider.is_wider_than(range) {
+    fail line.mistake("'until' has to widen the range in which this line holds")
+  }
+
+  @conditions.push(Condition { gauge, range, until })
+}
+
+fn read_range(edit line: Line, gauge: Gauge, comparison: Comparison) -> Span {
   threshold = if gauge is :inflow { line.whole_number() } else { Int(line.level()) }
-  range = match comparison {
+  match comparison {
     :below => Span.at_most(threshold - 1)
     :at_most => Span.at_most(threshold)
     :above => Span.at_least(threshold + 1)
     :at_least => Span.at_least(threshold)
   }
-
-  if @conditions.any(other => other.gauge == gauge and other.range.overlap(range) is none) {
-    fail line.mistake("this contradicts an earlier condition, so the clause would never apply")
-  }
-
-  @conditions.push(Condition { gauge, range })
 }
 
 type Comparison = below | at_most | above | at_least

@@ -188,7 +188,12 @@ spec fn demand_at(terms: Terms, reading: Reading, clause: Clause, last: Standing
 pub spec fn is_in_force(terms: Terms, reading: Reading, clause: Clause, last: Standing) -> Bool {
   is_in_season(terms, reading, clause)
     and (is_within_hold(terms, clause, last.steps) or every condition in clause.conditions {
-      condition.range.holds(gauge_shows(reading, condition.gauge))
+      shown = gauge_shows(reading, condition.gauge)
+      if last.steps > 0 and condition.until is some(until) {
+        until.holds(shown)
+      } else {
+        condition.range.holds(shown)
+      }
     })
 }
 

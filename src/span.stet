@@ -57,6 +57,10 @@ pub fn Span.widened(self, slack: Int) -> Span {
   Span { low: @low - slack, high: @high + slack }
 }
 
+pub fn Span.is_wider_than(self, other: Span) -> Bool {
+  @low <= other.low and other.high <= @high and self != other
+}
+
 pub fn Span.overlap(self, other: Span) -> Span? {
   (low, high) = (max(@low, other.low), min(@high, other.high))
   if low <= high { Span { low, high } } else { none }

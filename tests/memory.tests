@@ -3,7 +3,7 @@
 import /floodgate { Agreement }
 import /src/calendar { Date }
 import /src/clause { Standing }
-import /src/decision { Decision, Reading }
+import /src/decision { Decision, Override, Reading }
 import /src/gate { GateState }
 import /src/memory { Memory }
 
@@ -19,7 +19,7 @@ const weir = """
   """
 
 const pool = "pool; release inflow"
-const dike = "dike; when upstream >= 3.00; release at least 500"
+const dike = "dike; when upstream >= 3.00 until 2.80; release at least 500"
 const held_dike = "{dike}; hold 40 minutes"
 
 // The clauses go from the highest priority down, and semicolons separate their lines.
@@ -58,12 +58,33 @@ fn targets(steps: [Decision]) -> List<Int> { steps.map(step => step.target) }
 
 fn held(steps: [Decision]) -> Text { steps.map(step => "{step.held}").join(" ") }
 
+test "a clause stays in force while its until value allows, and counts like any other" {
+  steps = run([dike, pool], levels([2900, 3000, 2900, 2800, 2799, 2900]))
+  expect targets(steps) == [300, 500, 500, 500, 300, 300] and held(steps) == "[] [] [0] [0] [] []"
+  for step in steps[2..4] {
+    expect step.governing == 0
+      and step.overridden == [Override { clause: 1, by: :clause(0), miss: 200 }]
+  }
+}
+
+test "each when line has its own until value, and one that fails ends them all" {
+  meadow = "meadow; when upstream < 3.00 until 3.20; when downstream >= 1.00 until 0.80"
+  readings = [at(2900, 1000), at(3100, 900), at(3200, 900), at(2900, 900), at(3100, 1000)]
+  expect targets(run(["{meadow}; release at most 200", pool], readings))
+    == [200, 200, 300, 300, 300]
+}
+
 test "a hold is rounded up to whole steps, and its count doesn't restart" {
   steps = run([held_dike, pool], levels([3000, 2000, 2000, 2000]))
   expect targets(steps) == [500, 500, 500, 300] and held(steps) == "[] [0] [0] []"
 
   again = run([held_dike, pool], levels([3000, 2000, 3000, 2000]))
   expect targets(again) == [500, 500, 500, 300] and held(again) == "[] [0] [] []"
+}
+
+test "after a hold, the until values still apply" {
+  steps = run([held_dike, pool], levels([3000, 2000, 2000, 2900, 2000]))
+  expect targets(steps) == [500, 500, 500, 500, 300]
 }
 
 test "a hold of whole steps gets no extra one" {
@@ -119,9 +140,9 @@ test "so is one with a count that its clause can't have" {
   expect_refused([held_dike, pool], Memory { clauses })
 }
 
-test "the call that takes no memory refuses an agreement that has a hold" {
-  clause = each(held_dike, "{dike}; hold 1 minute")
-  expect agreement_of([clause, pool]).decide(at(3000)) fails :needs_memory
+test "the call that takes no memory refuses an agreement that has an until or a hold" {
+  clause = each(dike, held_dike, "{pool}; when head > 0; hold 1 minute")
+  expect agreement_of([clause, "last; release inflow"]).decide(at(3000)) fails :needs_memory
 }
 
 // Gives the line that's refused, and why.
@@ -142,4 +163,15 @@ test "a bad hold is refused at its line" {
   expect mistake_in("{pool}; hold 5 minutes; in wet")
     == "hold 5 minutes: only a clause with a 'when' can have a hold"
   expect mistake_in("{pool}; hold 5 minutes; when head > 0") == "accepted"
+}
+
+test "so is an until that doesn't widen its line's range" {
+  line = each(
+    "when upstream >= 3.00 until 3.00",
+    "when inflow < 500 until 400",
+    "when head > 1 until 1.001",
+    "when downstream <= 1 until 1",
+  )
+  expect mistake_in("{pool}; {line}")
+    == "{line}: 'until' has to widen the range in which this line holds"
 }
