@@ -25,9 +25,13 @@ pub type Rule = bands(Bands) | at_least(Amount) | at_most(Amount) | neighbors(Li
 // `lowest` applies below the first of `higher`, and each of those applies up to the next. So every
 // upstream level is in exactly one band.
 pub data Bands { lowest: Amount, higher: List<Band>, tolerance: Flow }
-  where every i in 1..higher.size { higher[i - 1].from < higher[i].from }
+  where every i in 1..higher.size { higher[i - 1].from < higher[i].lowest_start() }
 
-pub data Band { from: Level, amount: Amount }
+// `until` takes the place of `from` if this band or a higher one was in use in the last step.
+pub data Band { from: Level, amount: Amount, until: Level? = none }
+  where if until is some(level) { level < from }
+
+pub fn Band.lowest_start(self) -> Level { @until else @from }
 
 // A release, as a share of the inflow plus a fixed flow, which may be negative.
 pub data Amount { percent: Int = 0, fixed: Int = 0 }
@@ -42,6 +46,8 @@ pub data Standing {
   // The steps that it has been in force, counted up to the length of its `hold`, or to 1 if it has
   // none. It's 0 for a clause that's out of force.
   steps: Int = 0,
+  // The level band in use, from 0 for the lowest. It's 0 if the clause has none or is out of force.
+  band: Int = 0,
 }
 
 pub fn Standing.is_in_force(self) -> Bool { @steps > 0 }
@@ -55,15 +61,19 @@ pub fn Clause.standing(self, last: Standing, situation: Situation, step: Minutes
   is_called_for = @conditions.all(condition => condition.is_met(last, situation.water))
   if not (@covers(situation.season) and (is_holding or is_called_for)) { return Standing {} }
 
-  Standing { steps: min(last.steps + 1, least) }
+  band = if @rule is :bands(bands) { bands.in_use(situation.water.upstream, last.band) } else { 0 }
+  Standing { steps: min(last.steps + 1, least), band }
 }
 
 pub fn Clause.can_have(self, standing: Standing, step: Minutes) -> Bool {
-  0 <= standing.steps <= @least_steps(step)
+  top_band = if standing.is_in_force() and @rule is :bands(bands) { bands.higher.size } else { 0 }
+  0 <= standing.steps <= @least_steps(step) and 0 <= standing.band <= top_band
 }
 
 pub fn Clause.needs_memory(self) -> Bool {
-  @hold is not none or @conditions.any(condition => condition.until is not none)
+  @hold is not none
+    or @conditions.any(condition => condition.until is not none)
+    or (@rule is :bands(bands) and bands.higher.any(band => band.until is not none))
 }
 
 // The fewest steps that the clause stays in force.
@@ -78,6 +88,7 @@ fn Condition.is_met(self, last: Standing, water: Water) -> Bool {
 
 pub fn Clause.demand(self, standing: Standing, situation: Situation) -> Demand {
   proved require @rule.is_for(situation.gates.size)
+  proved require if @rule is :bands(bands) { 0 <= standing.band <= bands.higher.size }
   claim result.is_for(situation.gates.size)
   claim if standing.is_in_force() and @rule is :bands(_) {
     result is :release(limit) and limit.aim is not none
@@ -88,7 +99,7 @@ pub fn Clause.demand(self, standing: Standing, situation: Situation) -> Demand {
   water = situation.water
   match @rule {
     :bands(bands) => {
-      aim = bands.amount_at(water.upstream).flow(water)
+      aim = bands.amount_in(standing.band).flow(water)
       :release(ReleaseLimit { allowed: Span.around(aim, bands.tolerance), aim })
     }
     :at_least(amount) => :release(ReleaseLimit { allowed: Span.at_least(amount.flow(water)) })
@@ -111,10 +122,22 @@ fn Clause.covers(self, season: Size) -> Bool {
   if @seasons is some(seasons) { seasons.has(season) } else { true }
 }
 
-fn Bands.amount_at(self, upstream: Level) -> Amount {
-  claim result == @band_at(upstream)
+// Returns the highest band whose start the water has reached. The lowest is band 0.
+fn Bands.in_use(self, upstream: Level, last_band: Int) -> Size {
+  claim result == @band_at(upstream, last_band)
 
-  @higher.last_where(band => band.from <= upstream)?.amount else @lowest
+  for i, band in reverse @higher {
+    start = if i < last_band { band.lowest_start() } else { band.from }
+    if start <= upstream { return i + 1 }
+  }
+
+  0
+}
+
+fn Bands.amount_in(self, band: Int) -> Amount {
+  proved require 0 <= band <= @higher.size
+
+  if band == 0 { @lowest } else { @higher[band - 1].amount }
 }
 
 // A barrier can't pump, so "inflow - 300" asks for nothing when the inflow is under 300.
@@ -140,9 +163,20 @@ fn NeighborRule.limit_on(self, gates: [GateState]) -> PairLimit? {
 }
 
 // The band below the first one that starts above the water.
-pub spec fn Bands.band_at(self, upstream: Int) -> Amount {
-  above = @higher.find_where(band => band.from > upstream) else @higher.size
-  @higher.get(above - 1)?.amount else @lowest
+pub spec fn Bands.band_at(self, upstream: Int, last_band: Int) -> Int {
+  range_list(0, @higher.size).find_where(i => @start_of(i + 1, last_band) > upstream)
+    else @higher.size
+}
+
+// For the last step's band and those beneath it, `until` counts as the start.
+pub spec fn Bands.start_of(self, band: Int, last_band: Int) -> Int {
+  require 1 <= band <= @higher.size
+
+  if band <= last_band and @higher[band - 1].until is some(until) {
+    until
+  } else {
+    @higher[band - 1].from
+  }
 }
 
 pub spec fn Amount.comes_to(self, inflow: Int) -> Int {

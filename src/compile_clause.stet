@@ -146,7 +146,7 @@ fn read_release(edit line: Line) -> Rule {
   fail line.expected("'least' or 'most'")
 }
 
-// from 151.20 release inflow + 300
+// from 151.20 release inflow + 300 until 151.10
 fn Draft.add_band(edit self, edit line: Line) {
   if edit @rule is some(:bands(bands)) {
     from = line.level()
@@ -155,7 +155,19 @@ fn Draft.add_band(edit self, edit line: Line) {
     }
 
     line.keywords("release")
-    bands.higher.push(Band { from, amount: read_amount(edit line) })
+    amount = read_amount(edit line)
+    until = if line.accept("until") { some(line.level()) } else { none }
+    if until is some(level) {
+      if level >= from {
+        fail line.mistake("'until' has to be below the band's start")
+      }
+
+      if bands.higher.last() is some(lower) and level <= lower.from {
+        fail line.mistake("'until' has to be above the start of the band beneath")
+      }
+    }
+
+    bands.higher.push(Band { from, amount, until })
   } else {
     fail line.mistake("the lowest band has to come first, as a line like 'release inflow'")
   }

@@ -28,7 +28,10 @@ pub spec fn is_sound(terms: Terms, reading: Reading) -> Bool {
 // The agreement's lines allow for each clause to have stood so in the last step.
 pub spec fn is_possible_memory(terms: Terms, last: [Standing]) -> Bool {
   last.size == terms.clauses.size and every i, clause in terms.clauses {
-    last[i].steps == 0 or last[i].steps == 1 or is_within_hold(terms, clause, last[i].steps - 1)
+    (steps, band) = (last[i].steps, last[i].band)
+    (steps == 0 or steps == 1 or is_within_hold(terms, clause, steps - 1))
+      and (band == 0
+        or (steps > 0 and clause.rule is :bands(bands) and 1 <= band <= bands.higher.size))
   }
 }
 
@@ -173,7 +176,8 @@ spec fn demand_at(terms: Terms, reading: Reading, clause: Clause, last: Standing
 
   match clause.rule {
     :bands(bands) => {
-      aim = amount_at(reading, bands.band_at(reading.upstream))
+      band = bands.band_at(reading.upstream, last.band)
+      aim = amount_at(reading, bands.higher.get(band - 1)?.amount else bands.lowest)
       allowed = Span { low: aim - bands.tolerance, high: aim + bands.tolerance }
       :release(ReleaseLimit { allowed, aim })
     }

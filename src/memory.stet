@@ -30,15 +30,16 @@ pub fn Memory.after(self, terms: Terms, situation: Situation) -> Memory {
   Memory { clauses }
 }
 
-// Returns the clauses in force that a fresh memory would have out of force. The memory has to be
-// the one after this situation.
+// Returns the clauses in force that a fresh memory would have out of force, or in another band.
+// The memory has to be the one after this situation.
 pub fn Memory.held(self, terms: Terms, situation: Situation) -> List<Size> {
   proved require @clauses.size == terms.clauses.size
 
   var held = List<Size>()
   for i, clause in terms.clauses {
     afresh = clause.standing(Standing {}, situation, terms.step_minutes)
-    if @clauses[i].is_in_force() and not afresh.is_in_force() { held.push(i) }
+    now = @clauses[i]
+    if now.is_in_force() and (not afresh.is_in_force() or afresh.band != now.band) { held.push(i) }
   }
 
   held

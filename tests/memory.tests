@@ -21,6 +21,8 @@ const weir = """
 const pool = "pool; release inflow"
 const dike = "dike; when upstream >= 3.00 until 2.80; release at least 500"
 const held_dike = "{dike}; hold 40 minutes"
+const two_bands = "pool; release 100; from 2.00 release 300 until 1.80"
+const three_bands = "{two_bands}; from 3.00 release 500 until 2.70"
 
 // The clauses go from the highest priority down, and semicolons separate their lines.
 fn source_of(clauses: [Str]) -> Text {
@@ -110,6 +112,32 @@ test "a hold runs while its clause is overridden" {
   expect targets(run([town, held_dike, pool], readings)) == [100, 100, 500, 300]
 }
 
+test "until counts as the start of the last step's band, and of those beneath it" {
+  steps = run([three_bands], levels([1900, 3000, 2700, 1900, 2900, 1799, 1900]))
+  expect targets(steps) == [100, 500, 500, 300, 300, 100, 100]
+  expect held(steps) == "[] [] [0] [0] [] [] []"
+}
+
+test "bands that are replaced still follow the water" {
+  flood = "flood; when inflow >= 1000; release 600"
+  steps = run([flood, three_bands], [at(3000, inflow: 1000), at(2800, inflow: 1000), at(2800)])
+  expect targets(steps) == [600, 600, 500] and held(steps) == "[] [1] [1]"
+  for step in steps[..2] {
+    expect step.overridden == [Override { clause: 1, by: :clause(0), miss: 100 }]
+  }
+}
+
+test "bands that weren't in force have no last band" {
+  clauses = ["{three_bands}; when inflow >= 300", "last; release 600"]
+  expect targets(run(clauses, [at(3000), at(2800, inflow: 200), at(2800)])) == [500, 600, 300]
+}
+
+test "a hold keeps bands in force, but not in their band" {
+  clauses = ["{three_bands}; when inflow >= 1000; hold 60 minutes", "last; release 600"]
+  steps = run(clauses, [at(3000, inflow: 1000)] + levels([1900, 1000, 3000, 3000]))
+  expect targets(steps) == [500, 300, 100, 500, 600] and held(steps) == "[] [0] [0] [0] []"
+}
+
 test "a refused reading leaves the memory as it was, and a copy goes its own way" {
   agreement = agreement_of([held_dike, pool])
   var memory = agreement.fresh_memory()
@@ -132,6 +160,7 @@ fn expect_refused(clauses: [Str], before: Memory) {
 
 test "a memory with another number of clauses is refused" {
   expect_refused([held_dike, pool], Memory { clauses: List.filled(each(0, 1, 3), Standing {}) })
+  expect_refused([held_dike, pool], agreement_of([three_bands]).fresh_memory())
 }
 
 test "so is one with a count that its clause can't have" {
@@ -140,8 +169,18 @@ test "so is one with a count that its clause can't have" {
   expect_refused([held_dike, pool], Memory { clauses })
 }
 
+test "or with a band that it can't have" {
+  (first, second) = each((0, -1), (0, 3), (0, Int.min_value()), (1, 0))
+  clauses: List<Standing> = [
+    Standing { steps: 1, band: first },
+    Standing { steps: 1, band: second },
+  ]
+  expect_refused([dike, three_bands], Memory { clauses })
+  expect_refused([three_bands], Memory { clauses: [Standing { steps: 0, band: 1 }] })
+}
+
 test "the call that takes no memory refuses an agreement that has an until or a hold" {
-  clause = each(dike, held_dike, "{pool}; when head > 0; hold 1 minute")
+  clause = each(dike, held_dike, two_bands, "{pool}; when head > 0; hold 1 minute")
   expect agreement_of([clause, "last; release inflow"]).decide(at(3000)) fails :needs_memory
 }
 
@@ -174,4 +213,17 @@ test "so is an until that doesn't widen its line's range" {
   )
   expect mistake_in("{pool}; {line}")
     == "{line}: 'until' has to widen the range in which this line holds"
+}
+
+test "and one that doesn't widen its band, or that reaches the band beneath" {
+  (until, message) = each(
+    ("3.10", "'until' has to be below the band's start"),
+    ("3.00", "'until' has to be below the band's start"),
+    ("2.00", "'until' has to be above the start of the band beneath"),
+    ("1.90", "'until' has to be above the start of the band beneath"),
+  )
+
+  line = "from 3.00 release 500 until {until}"
+  expect mistake_in("{two_bands}; {line}") == "{line}: {message}"
+  expect mistake_in("{two_bands}; from 3.00 release 500 until 2.001") == "accepted"
 }
