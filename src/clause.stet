@@ -70,6 +70,15 @@ pub fn Clause.can_have(self, standing: Standing, step: Minutes) -> Bool {
   0 <= standing.steps <= @least_steps(step) and 0 <= standing.band <= top_band
 }
 
+// A clause is in force only in its seasons, and all through them if it has no conditions.
+pub fn Clause.can_have_in(self, standing: Standing, season: Size) -> Bool {
+  if @covers(season) {
+    standing.is_in_force() or not @conditions.is_empty()
+  } else {
+    not standing.is_in_force()
+  }
+}
+
 pub fn Clause.needs_memory(self) -> Bool {
   @hold is not none
     or @conditions.any(condition => condition.until is not none)

@@ -25,14 +25,29 @@ pub spec fn is_sound(terms: Terms, reading: Reading) -> Bool {
     and every i in 0..terms.gates.size { has_notch(terms, reading, i) }
 }
 
-// The agreement's lines allow for each clause to have stood so in the last step.
+// Each clause has a count and a band that it can have. Either none was in force, or they stood as
+// they could in some season.
 pub spec fn is_possible_memory(terms: Terms, last: [Standing]) -> Bool {
-  last.size == terms.clauses.size and every i, clause in terms.clauses {
-    (steps, band) = (last[i].steps, last[i].band)
-    (steps == 0 or steps == 1 or is_within_hold(terms, clause, steps - 1))
-      and (band == 0
-        or (steps > 0 and clause.rule is :bands(bands) and 1 <= band <= bands.higher.size))
-  }
+  last.size == terms.clauses.size
+    and (every i, clause in terms.clauses { is_possible_standing(terms, clause, last[i]) })
+    and (is_fresh(last) or any season in 0..terms.seasons.size {
+      every i, clause in terms.clauses {
+        applies = if clause.seasons is some(seasons) { seasons.has(season) } else { true }
+        (if last[i].steps > 0 { applies })
+          and if applies and clause.conditions.is_empty() { last[i].steps > 0 }
+      }
+    })
+}
+
+pub spec fn is_fresh(last: [Standing]) -> Bool {
+  every standing in last { standing.steps == 0 and standing.band == 0 }
+}
+
+spec fn is_possible_standing(terms: Terms, clause: Clause, standing: Standing) -> Bool {
+  (steps, band) = (standing.steps, standing.band)
+  (steps == 0 or steps == 1 or is_within_hold(terms, clause, steps - 1))
+    and (band == 0
+      or (steps > 0 and clause.rule is :bands(bands) and 1 <= band <= bands.higher.size))
 }
 
 // The clause has been in force for this many steps, and they don't make up its hold yet.

@@ -16,7 +16,11 @@ export fn Memory.clone(self) -> Memory { self }
 // Says whether the agreement's lines allow for this memory.
 pub fn Memory.fits(self, terms: Terms) -> Bool {
   @clauses.size == terms.clauses.size
-    and every i, clause in terms.clauses { clause.can_have(@clauses[i], terms.step_minutes) }
+    and (every i, clause in terms.clauses { clause.can_have(@clauses[i], terms.step_minutes) })
+    and (not @clauses.any(standing => standing.is_in_force())
+      or any season in 0..terms.seasons.size {
+        every i, clause in terms.clauses { clause.can_have_in(@clauses[i], season) }
+      })
 }
 
 // Returns the memory after one more step.

@@ -179,6 +179,17 @@ test "or with a band that it can't have" {
   expect_refused([three_bands], Memory { clauses: [Standing { steps: 0, band: 1 }] })
 }
 
+test "or whose clauses in force fit no season" {
+  clauses = ["{dike}; in wet", "meadow; in dry; release at most 200", pool]
+  counts = [each(0, 1), each(0, 1), each(0, 1)]
+  var memory = Memory { clauses: counts.map(steps => Standing { steps }) }
+  if [[0, 0, 0], [0, 0, 1], [1, 0, 1], [0, 1, 1]].has(counts) {
+    expect agreement_of(clauses).decide_with(at(3000), edit memory).target == 500
+  } else {
+    expect_refused(clauses, memory)
+  }
+}
+
 test "the call that takes no memory refuses an agreement that has an until or a hold" {
   clause = each(dike, held_dike, two_bands, "{pool}; when head > 0; hold 1 minute")
   expect agreement_of([clause, "last; release inflow"]).decide(at(3000)) fails :needs_memory
