@@ -13,7 +13,7 @@ pub data Gate { table: Int, opens: Int, closes: Int, state: GateState }
 
 // With no `percent`, it's just the `fixed` flow.
 pub data Amount { percent: Int?, fixed: Int }
-pub data Band { from: Int, amount: Amount }
+pub data Band { from: Int, amount: Amount, until: Int? = none }
 pub data Bands { lowest: Amount, higher: List<Band>, tolerance: Int }
 
 // One `neighbors` line. With no `difference`, the gates open in order.
@@ -28,10 +28,10 @@ pub table Comparison | sign: Str {
   at_least           | ">="
 }
 
-pub data Condition { gauge: Gauge, comparison: Comparison, threshold: Int }
+pub data Condition { gauge: Gauge, comparison: Comparison, threshold: Int, until: Int? = none }
 
 // With no seasons, it applies all year.
-pub data Clause { seasons: List<Int>, conditions: List<Condition>, rule: Rule }
+pub data Clause { seasons: List<Int>, conditions: List<Condition>, rule: Rule, hold: Int? = none }
 
 pub data Water { upstream: Int, downstream: Int, inflow: Int }
 
@@ -53,6 +53,7 @@ pub data Case {
   written: List<Int>,
   date: Date,
   water: Water,
+  step_minutes: Int = 1,
 }
 
 // No amount that's drawn comes to more than this.
@@ -121,6 +122,73 @@ pub fn draw_stall(edit rng: random.Rng) -> Case {
   clauses = rules.map(rule => Clause { seasons: [], conditions: [], rule })
   written = List<Int>.filled_by(clauses.size, i => i)
   Case { season_starts: [date], tables, gates, clauses, written, date, water }
+}
+
+// Draws a case for a run of many steps. Most of its lines that can have an `until` or a `hold` do,
+// unless it's to be `plain`, and its tables cover any water that's drawn.
+pub fn draw_run(edit rng: random.Rng, plain: Bool) -> Case {
+  var case = Case { ..draw_case(edit rng), step_minutes: 1 + rng.below(15) }
+  for edit table in case.tables {
+    table.rows.insert(0, Row { ..table.rows[0], level: -1_000_000 })
+    table.rows.push(Row { ..table.rows[table.rows.size - 1], level: 1_000_000 })
+  }
+
+  if plain { return case }
+
+  longest_hold = 4 * case.step_minutes
+  for edit clause in case.clauses {
+    if not clause.conditions.is_empty() and rng.below(2) == 0 {
+      clause.hold = 1 + rng.below(longest_hold)
+    }
+
+    for edit condition in clause.conditions { condition.until = draw_until(edit rng, condition) }
+    if edit clause.rule is :bands(bands) {
+      var beneath = -5000
+      for edit band in bands.higher {
+        until = band.from - 1 - rng.below(if rng.below(2) == 0 { 2 } else { 1000 })
+        if until > beneath and rng.below(4) != 0 { band.until = until }
+        beneath = band.from
+      }
+    }
+  }
+
+  case
+}
+
+fn draw_until(edit rng: random.Rng, condition: Condition) -> Int? {
+  slack = 1 + rng.below(if condition.gauge is :inflow or rng.below(2) == 0 { 5 } else { 1000 })
+  until = condition.threshold
+    + if condition.comparison is :below | :at_most { slack } else { -slack }
+  if rng.below(4) == 0 or (condition.gauge is :inflow and until < 0) { none } else { until }
+}
+
+// Returns the case a step later. Its water tends to be near a level that the agreement names.
+pub fn draw_next(edit rng: random.Rng, case: Case) -> Case {
+  var marks = List<(Gauge, Int)>()
+  for clause in case.clauses {
+    for line in clause.conditions {
+      marks.extend([(line.gauge, line.threshold), (line.gauge, line.until else line.threshold)])
+    }
+
+    if clause.rule is :bands(bands) {
+      for band in bands.higher {
+        marks.extend([(Gauge.upstream, band.from), (Gauge.upstream, band.until else band.from)])
+      }
+    }
+  }
+
+  var water = case.water
+  for _ in 0..rng.below(3) {
+    (gauge, mark) = rng.choice(marks) else break
+    match gauge {
+      :upstream => water.upstream = draw_near(edit rng, mark, 500)
+      :downstream => water.downstream = draw_near(edit rng, mark, 500)
+      :head => water.downstream = water.upstream - draw_near(edit rng, mark, 500)
+      :inflow => water.inflow = draw_near(edit rng, mark, 5).clamp(0, 49)
+    }
+  }
+
+  Case { ..case, water, date: if rng.below(6) == 0 { draw_date(edit rng) } else { case.date } }
 }
 
 // There are few of these, so a reading is often on the day that a season starts, or next to it.
@@ -219,7 +287,7 @@ fn draw_rule(edit rng: random.Rng, gate_count: Int, water: Water) -> Rule {
 const months = ["Jan", "Feb", "Mar", "Apr", "May", "Jun", "Jul", "Aug", "Sep", "Oct", "Nov", "Dec"]
 
 pub fn Case.source(self) -> Text {
-  var text = "barrier B\nstep 1 minute\n"
+  var text = "barrier B\nstep {@step_minutes} minutes\n"
   for i, start in @season_starts {
     text.add("season S{i} from {months[start.month - 1]} {start.day}\n")
   }
@@ -249,6 +317,7 @@ fn words(prefix: Str, numbers: [Int]) -> Text { numbers.map(n => "{prefix}{n}").
 fn Clause.source(self) -> Text {
   var lines = List<Text>()
   if not @seasons.is_empty() { lines.push("in {words("S", @seasons)}") }
+  if @hold is some(minutes) { lines.push("hold {minutes} minutes") }
   for condition in @conditions { lines.push(condition.source()) }
   match @rule {
     :at_least(amount) => lines.push("release at least {amount.source()}")
@@ -257,7 +326,8 @@ fn Clause.source(self) -> Text {
     :bands(bands) => {
       lines.push("release {bands.lowest.source()}")
       for band in bands.higher {
-        lines.push("from {meters(band.from)} release {band.amount.source()}")
+        until = band.until.map(level => " until {meters(level)}") else ""
+        lines.push("from {meters(band.from)} release {band.amount.source()}{until}")
       }
 
       if bands.tolerance > 0 { lines.push("tolerance {bands.tolerance}") }
@@ -268,8 +338,12 @@ fn Clause.source(self) -> Text {
 }
 
 fn Condition.source(self) -> Text {
-  threshold = if @gauge is :inflow { "{@threshold}" } else { meters(@threshold) }
-  "when {@gauge.name} {@comparison.sign} {threshold}"
+  until = @until.map(value => " until {@gauge.written(value)}") else ""
+  "when {@gauge.name} {@comparison.sign} {@gauge.written(@threshold)}{until}"
+}
+
+fn Gauge.written(self, value: Int) -> Text {
+  if self is :inflow { "{value}" } else { meters(value) }
 }
 
 fn Amount.source(self) -> Text {
