@@ -87,7 +87,10 @@ static void print_step(const Barrier *barrier, int minute, const floodgate_Readi
     if (lost.by.kind == floodgate_Cause_gates) printf("gates");
     else printf("%.*s", TEXT(clauses[lost.by.clause].name));
   }
-  putchar('\n');
+
+  for (size_t i = 0; i < decision->held.size; i++)
+    printf("%s%.*s", i ? ", " : " (held: ", TEXT(clauses[decision->held.data[i]].name));
+  puts(decision->held.size ? ")" : "");
 }
 
 // Returns the highest level that the pool reached.
@@ -99,6 +102,7 @@ static double run_flood(const Barrier *barrier, long number, bool is_traced, Tal
   for (size_t i = 0; i < gate_count; i++) gates[i].opening = 1;
   int64_t *last_moves = allocate(gate_count, sizeof *last_moves);
   double pool = 151, highest = pool, tailwater = steady_tailwater(flood.base);
+  floodgate_Memory memory = floodgate_Agreement_fresh_memory(&barrier->agreement);
 
   for (int minute = 0; minute < flood_minutes; minute += step) {
     if (flood.jammed_gate >= 0 && minute >= flood.jam_minute) gates[flood.jammed_gate].is_broken = true;
@@ -109,7 +113,7 @@ static double run_flood(const Barrier *barrier, long number, bool is_traced, Tal
         .inflow = llround(inflow_at(&flood, minute)),
         .gates = {gates, gate_count},
     };
-    floodgate_DecisionOrBadReading answer = floodgate_Agreement_decide(&barrier->agreement, &reading);
+    floodgate_DecisionOrBadReading answer = floodgate_Agreement_decide_with(&barrier->agreement, &reading, &memory);
     if (answer.kind != floodgate_DecisionOrBadReading_ok) {
       bool is_off_table = answer.failed.kind == floodgate_BadReading_outside_capacity_table;
       fprintf(stderr, "flood %ld, hour %d: the reading with levels %.2f and %.2f is %s\n", number,
@@ -140,6 +144,7 @@ static double run_flood(const Barrier *barrier, long number, bool is_traced, Tal
     floodgate_drop_Decision(decision);
   }
 
+  floodgate_drop_Memory(&memory);
   free(last_moves);
   free(gates);
   return highest;
