@@ -59,6 +59,57 @@ static void test_decision(void) {
   floodgate_drop_Agreement(&compiled.ok);
 }
 
+static floodgate_Agreement holding_agreement(void) {
+  floodgate_AgreementOrMistake compiled = compile(
+      "barrier Weir\nstep 15 minutes\nseason year from Jan 1\n"
+      "capacity flat by upstream\n at 0 flows 100 300 500\n at 9 flows 100 300 500\n"
+      "gate G capacity flat opens 3 closes 3\n"
+      "clause dike\n priority 1\n when upstream >= 3.00 until 2.80\n hold 40 minutes\n release at least 500\n"
+      "clause pool\n priority 2\n release inflow\n");
+  assert(compiled.kind == floodgate_AgreementOrMistake_ok);
+  return compiled.ok;
+}
+
+static floodgate_Reading reading_at(int64_t upstream) {
+  static const floodgate_GateState shut = {0};
+  return (floodgate_Reading){.date = {1, 8}, .upstream = upstream, .inflow = 300, .gates = {&shut, 1}};
+}
+
+typedef struct {
+  const floodgate_Agreement *agreement;
+  floodgate_Memory memory;
+} Branch;
+
+static void expect_step(Branch *branch, int64_t upstream, int64_t target, bool is_dike_held) {
+  floodgate_Reading reading = reading_at(upstream);
+  floodgate_DecisionOrBadReading answer = floodgate_Agreement_decide_with(branch->agreement, &reading, &branch->memory);
+  assert(answer.kind == floodgate_DecisionOrBadReading_ok && answer.ok.target == target);
+  assert(answer.ok.held.size == (size_t)is_dike_held && (!is_dike_held || answer.ok.held.data[0] == 0));
+  floodgate_drop_Decision(&answer.ok);
+}
+
+static void expect_refusal(floodgate_DecisionOrBadReading answer, int kind) {
+  assert(answer.kind == floodgate_DecisionOrBadReading_failed && answer.failed.kind == kind);
+}
+
+static void test_memory(void) {
+  floodgate_Agreement agreement = holding_agreement();
+  floodgate_Reading reading = reading_at(2000);
+  expect_refusal(floodgate_Agreement_decide(&agreement, &reading), floodgate_BadReading_needs_memory);
+
+  // A caller can save a memory's numbers, and make a memory of them again.
+  floodgate_Standing saved[] = {{.steps = 2}, {.steps = 1}};
+  Branch restored = {&agreement, {.clauses = {.data = saved, .size = 2}}};
+  expect_step(&restored, 2000, 500, true);
+  expect_step(&restored, 2000, 300, false);
+
+  restored.memory.clauses.data[1].band = INT64_MAX;
+  expect_refusal(floodgate_Agreement_decide_with(&agreement, &reading, &restored.memory),
+                 floodgate_BadReading_impossible_memory);
+  floodgate_drop_Memory(&restored.memory);
+  floodgate_drop_Agreement(&agreement);
+}
+
 // This barrier has 5^24 patterns in a step, so it can't be searched one pattern at a time.
 enum { gate_count = 24, top_notch = 20, speed = 2, ceiling = 14000, steps = 200, thread_count = 4 };
 
@@ -135,6 +186,41 @@ static void test_threads_share_a_large_barrier(void) {
   floodgate_drop_Agreement(&agreement);
 }
 
+// The branch starts one step into the dike's hold, and each round leaves it there again.
+static void *run_branch(void *branch) {
+  for (int round = 0; round < 1000; round++) {
+    expect_step(branch, 2000, 500, true);
+    expect_step(branch, 2000, 500, true);
+    expect_step(branch, 2000, 300, false);
+    expect_step(branch, 3000, 500, false);
+  }
+  return NULL;
+}
+
+static void test_threads_branch_in_mid_flood(void) {
+  floodgate_Agreement agreement = holding_agreement();
+  Branch trunk = {&agreement, floodgate_Agreement_fresh_memory(&agreement)}, branches[thread_count];
+  expect_step(&trunk, 3000, 500, false);
+
+  pthread_t threads[thread_count];
+  for (int i = 0; i < thread_count; i++) {
+    branches[i] = (Branch){&agreement, floodgate_Memory_clone(&trunk.memory)};
+    assert(pthread_create(&threads[i], NULL, run_branch, &branches[i]) == 0);
+  }
+
+  floodgate_Reading reading = reading_at(2000);
+  reading.date = (floodgate_Date){2, 30};
+  expect_refusal(floodgate_Agreement_decide_with(&agreement, &reading, &trunk.memory), floodgate_BadReading_no_such_date);
+  run_branch(&trunk);
+  floodgate_drop_Memory(&trunk.memory);
+
+  for (int i = 0; i < thread_count; i++) {
+    assert(pthread_join(threads[i], NULL) == 0);
+    floodgate_drop_Memory(&branches[i].memory);
+  }
+  floodgate_drop_Agreement(&agreement);
+}
+
 // Each gate passes up to 1,000,000 m3/s and may move to any notch, and no clause rules anything out.
 // So a decision needs all of the memory that such a barrier can.
 static floodgate_AgreementOrMistake vast_agreement(int gates, int notches, int clauses) {
@@ -174,6 +260,8 @@ static void test_largest_barriers(void) {
 int main(void) {
   test_mistake();
   test_decision();
+  test_memory();
   test_threads_share_a_large_barrier();
+  test_threads_branch_in_mid_flood();
   test_largest_barriers();
 }
