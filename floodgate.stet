@@ -7,8 +7,8 @@ must not panic
 import ./src/compile { compile }
 import ./src/decision { BadReading, Decision, Reading, blames_gates_fairly, decide }
 import ./src/meaning {
-  can_move_to, demands_at, departs_only_to_cross, has_notch, is_best_at, is_on_table, is_possible,
-  is_possible_memory, release_at,
+  can_move_to, demands_at, departs_only_to_cross, has_notch, has_until_or_hold, is_best_at,
+  is_on_table, is_possible, is_possible_memory, is_right_for, release_at,
 }
 import ./src/memory { Memory }
 import ./src/syntax { Mistake }
@@ -116,9 +116,16 @@ export fn Agreement.decide_with(self, reading: Reading, edit memory: Memory) -> 
 // Decides one step of an agreement that has no `until` or `hold`, and refuses any other.
 export fn Agreement.decide(self, reading: Reading) -> Decision fails BadReading {
   claim terminates
+  claim succeeds == (is_possible(@terms, reading) and not has_until_or_hold(@terms))
+  claim if fails :no_such_notch(gate) { not has_notch(@terms, reading, gate) }
+  claim if fails :outside_capacity_table(gate) { not is_on_table(@terms, reading, gate) }
+  claim if succeeds {
+    is_right_for(@terms, reading, demands_at(@terms, reading, []), result)
+  }
 
   if @terms.clauses.any(clause => clause.needs_memory()) { fail :needs_memory }
   var memory = @fresh_memory()
+  prove demands_at(@terms, reading, memory.clauses) == demands_at(@terms, reading, [])
   @decide_with(reading, edit memory)
 }
 

@@ -12,7 +12,7 @@ import ./giving_way { Step, is_crossing, is_spared, is_worthwhile }
 import ./meaning {
   can_move_to, demand_is_meant, is_sound, demands_at, departs_only_to_cross, describes, is_best_at,
   is_crossing_at, is_worthwhile_at, gate_passes, has_notch, is_on_table, is_possible,
-  is_possible_memory, release_at,
+  is_possible_memory, is_right_for, release_at,
 }
 import ./memory { Memory }
 import ./priority { Ranking }
@@ -73,30 +73,7 @@ pub fn decide(terms: Terms, reading: Reading, edit memory: Memory) -> Decision {
   claim succeeds == (is_possible(terms, reading) and is_possible_memory(terms, last))
   claim if fails BadReading.no_such_notch(gate) { not has_notch(terms, reading, gate) }
   claim if fails BadReading.outside_capacity_table(gate) { not is_on_table(terms, reading, gate) }
-  claim if succeeds {
-    can_move_to(terms, reading, result.openings)
-      and result.release == release_at(terms, reading, result.openings)
-      and result.gap == result.release - result.target
-      and follows_priority(steering(asked), result.target, 0)
-      and seeks_aim(steering(asked), result.target)
-      and result.names_governing(steering(asked))
-      and result.names_overridden(asked)
-  }
-
-  claim if succeeds {
-    any best: List<Int> {
-      is_best_at(terms, reading, steering(asked), best)
-        and departs_only_to_cross(terms, reading, steering(asked), result, best)
-    }
-  }
-
-  claim if succeeds {
-    every other: List<Int> {
-      if can_move_to(terms, reading, other) {
-        blames_gates_fairly(result.overridden, asked, other, release_at(terms, reading, other))
-      }
-    }
-  }
+  claim if succeeds { is_right_for(terms, reading, asked, result) }
 
   if not memory.fits(terms) { fail BadReading.impossible_memory }
   situation = check_reading(terms, reading)

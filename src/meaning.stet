@@ -4,9 +4,10 @@
 import ./calendar { is_running }
 import ./clause { Amount, Clause, Situation, Standing }
 import ./crossing { is_one_way }
-import ./decision { Decision, Reading, blames }
+import ./decision { Decision, Reading, blames, blames_gates_fairly }
 import ./demand { Demand, ReleaseLimit, beats, spares }
 import ./span { Span }
+import ./target { follows_priority, seeks_aim, steering }
 import ./terms { Terms }
 import ./water { Gauge, max_flow, max_level }
 
@@ -30,20 +31,28 @@ pub spec fn is_sound(terms: Terms, reading: Reading) -> Bool {
 pub spec fn is_possible_memory(terms: Terms, last: [Standing]) -> Bool {
   last.size == terms.clauses.size
     and (every i, clause in terms.clauses { is_possible_standing(terms, clause, last[i]) })
-    and (is_fresh(last) or any season in 0..terms.seasons.size {
-      every i, clause in terms.clauses {
-        applies = if clause.seasons is some(seasons) { seasons.has(season) } else { true }
-        (if last[i].steps > 0 { applies })
-          and if applies and clause.conditions.is_empty() { last[i].steps > 0 }
-      }
-    })
+    and (is_fresh(last)
+      or any season in 0..terms.seasons.size { is_possible_in(terms, last, season) })
+}
+
+pub spec fn is_possible_in(terms: Terms, last: [Standing], season: Int) -> Bool {
+  last.size == terms.clauses.size and every i, clause in terms.clauses {
+    applies = if clause.seasons is some(seasons) {
+      any own in seasons { own == season }
+    } else {
+      true
+    }
+
+    (if last[i].steps > 0 { applies })
+      and if applies and clause.conditions.is_empty() { last[i].steps > 0 }
+  }
 }
 
 pub spec fn is_fresh(last: [Standing]) -> Bool {
   every standing in last { standing.steps == 0 and standing.band == 0 }
 }
 
-spec fn is_possible_standing(terms: Terms, clause: Clause, standing: Standing) -> Bool {
+pub spec fn is_possible_standing(terms: Terms, clause: Clause, standing: Standing) -> Bool {
   (steps, band) = (standing.steps, standing.band)
   (steps == 0 or steps == 1 or is_within_hold(terms, clause, steps - 1))
     and (band == 0
@@ -178,6 +187,32 @@ pub spec fn is_crossing_at(
     }
 }
 
+// The decision is all that Agreement.decide_with claims of it, if the clauses ask for this.
+pub spec fn is_right_for(
+  terms: Terms,
+  reading: Reading,
+  asked: [Demand],
+  decision: Decision,
+) -> Bool {
+  demands = steering(asked)
+  can_move_to(terms, reading, decision.openings)
+    and decision.release == release_at(terms, reading, decision.openings)
+    and decision.gap == decision.release - decision.target
+    and follows_priority(demands, decision.target, 0)
+    and seeks_aim(demands, decision.target)
+    and decision.names_governing(demands)
+    and decision.names_overridden(asked)
+    and (any best: List<Int> {
+      is_best_at(terms, reading, demands, best)
+        and departs_only_to_cross(terms, reading, demands, decision, best)
+    })
+    and every other: List<Int> {
+      if can_move_to(terms, reading, other) {
+        blames_gates_fairly(decision.overridden, asked, other, release_at(terms, reading, other))
+      }
+    }
+}
+
 // What each clause asks for, from the highest priority down. `last` is how each stood in the last
 // step, and is empty if there was none.
 pub spec fn demands_at(terms: Terms, reading: Reading, last: [Standing]) -> [Demand] {
@@ -226,6 +261,15 @@ spec fn amount_at(reading: Reading, amount: Amount) -> Int {
   claim 0 <= result <= 1 << 40
 
   if 0 <= reading.inflow <= max_flow { amount.comes_to(reading.inflow) } else { 0 }
+}
+
+// Some clause has an `until` or a `hold`.
+pub spec fn has_until_or_hold(terms: Terms) -> Bool {
+  any clause in terms.clauses {
+    clause.hold is not none
+      or (any condition in clause.conditions { condition.until is not none })
+      or (clause.rule is :bands(bands) and any band in bands.higher { band.until is not none })
+  }
 }
 
 // The situation is the reading's.

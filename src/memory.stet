@@ -1,12 +1,15 @@
 // What a run remembers from one step to the next.
 
 import ./clause { Situation, Standing }
+import ./meaning { is_fresh, is_possible_in, is_possible_memory }
 import ./terms { Terms }
 
 // How each clause stood in a run's last step, in the order of the outline's clauses.
 pub data Memory { clauses: List<Standing> }
 
 pub fn Memory.fresh(terms: Terms) -> Memory {
+  claim is_fresh(result.clauses) and is_possible_memory(terms, result.clauses)
+
   Memory { clauses: List.filled(terms.clauses.size, Standing {}) }
 }
 
@@ -15,17 +18,28 @@ export fn Memory.clone(self) -> Memory { self }
 
 // Says whether the agreement's lines allow for this memory.
 pub fn Memory.fits(self, terms: Terms) -> Bool {
-  @clauses.size == terms.clauses.size
-    and (every i, clause in terms.clauses { clause.can_have(@clauses[i], terms.step_minutes) })
-    and (not @clauses.any(standing => standing.is_in_force())
-      or any season in 0..terms.seasons.size {
-        every i, clause in terms.clauses { clause.can_have_in(@clauses[i], season) }
-      })
+  claim result == is_possible_memory(terms, @clauses)
+
+  if @clauses.size != terms.clauses.size { return false }
+  for i, clause in terms.clauses {
+    if not clause.can_have(@clauses[i], terms.step_minutes) { return false }
+  }
+
+  not @clauses.any(standing => standing.is_in_force())
+    or any season in 0..terms.seasons.size { @fits_season(terms, season) }
+}
+
+fn Memory.fits_season(self, terms: Terms, season: Size) -> Bool {
+  proved require @clauses.size == terms.clauses.size
+  claim result == is_possible_in(terms, @clauses, season)
+
+  every i, clause in terms.clauses { clause.can_have_in(@clauses[i], season) }
 }
 
 // Returns the memory after one more step.
 pub fn Memory.after(self, terms: Terms, situation: Situation) -> Memory {
-  proved require @fits(terms)
+  proved require is_possible_memory(terms, @clauses)
+  claim result.clauses.size == terms.clauses.size
 
   clauses = List.filled_by(@clauses.size, i => {
     terms.clauses[i].standing(@clauses[i], situation, terms.step_minutes)
