@@ -8,7 +8,8 @@ import ./src/compile { compile }
 import ./src/decision { BadReading, Decision, Reading, blames_gates_fairly, decide }
 import ./src/meaning {
   can_move_to, demands_at, departs_only_to_cross, has_notch, has_until_or_hold, is_best_at,
-  is_on_table, is_possible, is_possible_memory, is_right_for, release_at,
+  is_on_table, is_possible, is_fresh, is_memory_after, is_possible_memory, is_right_for, lists_held,
+  release_at,
 }
 import ./src/memory { Memory }
 import ./src/syntax { Mistake }
@@ -39,7 +40,11 @@ export fn Agreement.compile(source: [u8]) -> Agreement fails Mistake {
 }
 
 // Returns the memory that a run starts with, in which nothing was in force.
-export fn Agreement.fresh_memory(self) -> Memory { Memory.fresh(@terms) }
+export fn Agreement.fresh_memory(self) -> Memory {
+  claim is_fresh(result.clauses) and is_possible_memory(@terms, result.clauses)
+
+  Memory.fresh(@terms)
+}
 
 // Decides one step, and brings the run's memory up to date. The answer depends only on the
 // agreement, the reading and the memory.
@@ -108,6 +113,17 @@ export fn Agreement.decide_with(self, reading: Reading, edit memory: Memory) -> 
         blames_gates_fairly(result.overridden, asked, other, release_at(@terms, reading, other))
       }
     }
+  }
+
+  // A refusal leaves the memory as it was, and a step leaves one that the next step accepts.
+  claim if fails { memory.clauses == last }
+  claim if succeeds { is_possible_memory(@terms, memory.clauses) }
+
+  // The memory says which clauses are in force, for how long and in which band, and the decision
+  // lists those that are held.
+  claim if succeeds {
+    is_memory_after(@terms, reading, last, memory.clauses)
+      and lists_held(@terms, reading, last, result.held)
   }
 
   decide(@terms, reading, edit memory)

@@ -65,6 +65,13 @@ pub fn Clause.standing(self, last: Standing, situation: Situation, step: Minutes
   Standing { steps: min(last.steps + 1, least), band }
 }
 
+// Says whether the clause is in force where a fresh memory would have it out of force, or in
+// another band.
+pub fn Clause.is_held(self, now: Standing, situation: Situation, step: Minutes) -> Bool {
+  afresh = @standing(Standing {}, situation, step)
+  now.is_in_force() and (not afresh.is_in_force() or afresh.band != now.band)
+}
+
 pub fn Clause.can_have(self, standing: Standing, step: Minutes) -> Bool {
   top_band = if standing.is_in_force() and @rule is :bands(bands) { bands.higher.size } else { 0 }
   0 <= standing.steps <= @least_steps(step) and 0 <= standing.band <= top_band

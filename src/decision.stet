@@ -10,9 +10,9 @@ import ./footprint { every_step_is_small, is_always_small, is_small }
 import ./gate { GateState }
 import ./giving_way { Step, is_crossing, is_spared, is_worthwhile }
 import ./meaning {
-  can_move_to, demand_is_meant, is_sound, demands_at, departs_only_to_cross, describes, is_best_at,
-  is_crossing_at, is_worthwhile_at, gate_passes, has_notch, is_on_table, is_possible,
-  is_possible_memory, is_right_for, release_at,
+  can_move_to, clause_is_meant, is_sound, demands_at, departs_only_to_cross, describes, is_best_at,
+  is_crossing_at, is_worthwhile_at, gate_passes, has_notch, is_on_table, is_possible, is_held,
+  is_memory_after, is_possible_memory, is_right_for, is_standing_after, lists_held, release_at,
 }
 import ./memory { Memory }
 import ./priority { Ranking }
@@ -74,6 +74,12 @@ pub fn decide(terms: Terms, reading: Reading, edit memory: Memory) -> Decision {
   claim if fails BadReading.no_such_notch(gate) { not has_notch(terms, reading, gate) }
   claim if fails BadReading.outside_capacity_table(gate) { not is_on_table(terms, reading, gate) }
   claim if succeeds { is_right_for(terms, reading, asked, result) }
+  claim if fails { memory.clauses == last }
+  claim if succeeds {
+    is_memory_after(terms, reading, last, memory.clauses)
+      and is_possible_memory(terms, memory.clauses)
+      and lists_held(terms, reading, last, result.held)
+  }
 
   if not memory.fits(terms) { fail BadReading.impossible_memory }
   situation = check_reading(terms, reading)
@@ -92,13 +98,16 @@ pub fn decide(terms: Terms, reading: Reading, edit memory: Memory) -> Decision {
 
   // Nothing is refused from here on, so the memory may change.
   memory = memory.after(terms, situation)
-  demands =
-    List.filled_by(terms.clauses.size, i => terms.clauses[i].demand(memory.clauses[i], situation))
-  prove every i, clause in terms.clauses { demands[i] == asked[i] } by {
-    demand_is_meant(terms, reading, situation, clause, last[i])
+  (demands, held) = (memory.demands(terms, situation), memory.held(terms, situation))
+  prove every i, clause in terms.clauses {
+    is_standing_after(terms, reading, clause, last[i], memory.clauses[i])
+      and demands[i] == asked[i]
+      and (any listed in held { listed == i }) == is_held(terms, reading, clause, last[i])
+  } by {
+    clause_is_meant(terms, reading, situation, clause, last[i])
   }
 
-  decision = Decision { ..resolve(gates, demands), held: memory.held(terms, situation) }
+  decision = Decision { ..resolve(gates, demands), held }
   proof choices_are_meant(terms, reading, gates, steering(asked), decision)
   decision
 }

@@ -251,7 +251,54 @@ pub spec fn is_in_force(terms: Terms, reading: Reading, clause: Clause, last: St
     })
 }
 
-pub spec fn is_in_season(terms: Terms, reading: Reading, clause: Clause) -> Bool {
+// The band in use, from 0 for the lowest, if the clause is in force.
+pub spec fn band_in_use(reading: Reading, clause: Clause, last: Standing) -> Int {
+  if clause.rule is :bands(bands) { bands.band_at(reading.upstream, last.band) } else { 0 }
+}
+
+// `now` is how the clause stands after this step. Its count goes up until the hold is served.
+pub spec fn is_standing_after(
+  terms: Terms,
+  reading: Reading,
+  clause: Clause,
+  last: Standing,
+  now: Standing,
+) -> Bool {
+  if not is_in_force(terms, reading, clause, last) { return now.steps == 0 and now.band == 0 }
+  is_counting = last.steps == 0 or is_within_hold(terms, clause, last.steps)
+  now.steps == (if is_counting { last.steps + 1 } else { last.steps })
+    and now.band == band_in_use(reading, clause, last)
+}
+
+pub spec fn is_memory_after(
+  terms: Terms,
+  reading: Reading,
+  last: [Standing],
+  now: [Standing],
+) -> Bool {
+  now.size == last.size == terms.clauses.size and every i, clause in terms.clauses {
+    is_standing_after(terms, reading, clause, last[i], now[i])
+  }
+}
+
+// It lists, by priority, the clauses in force that a fresh memory would have out of force, or in
+// another band.
+pub spec fn lists_held(terms: Terms, reading: Reading, last: [Standing], held: [Size]) -> Bool {
+  last.size == terms.clauses.size
+    and (every i in 1..held.size { held[i - 1] < held[i] })
+    and (every listed in held { listed < terms.clauses.size })
+    and every i, clause in terms.clauses {
+      (any listed in held { listed == i }) == is_held(terms, reading, clause, last[i])
+    }
+}
+
+pub spec fn is_held(terms: Terms, reading: Reading, clause: Clause, last: Standing) -> Bool {
+  is_in_force(terms, reading, clause, last)
+    and (not is_in_force(terms, reading, clause, Standing {})
+      or band_in_use(reading, clause, last) != band_in_use(reading, clause, Standing {}))
+}
+
+spec fn is_in_season(terms: Terms, reading: Reading, clause: Clause) -> Bool {
   if clause.seasons is some(seasons) {
     any season in seasons { is_running(terms.seasons, season, reading.date) }
   }
@@ -281,23 +328,20 @@ pub spec fn describes(situation: Situation, terms: Terms, reading: Reading) -> B
     and situation.gates == reading.gates
 }
 
-pub proof fn demand_is_meant(
+pub proof fn clause_is_meant(
   terms: Terms,
   reading: Reading,
   situation: Situation,
   clause: Clause,
   last: Standing,
 ) {
-  require reading.date.is_real(),
-    clause.can_have(last, terms.step_minutes),
-    clause.rule.is_for(situation.gates.size),
-    describes(situation, terms, reading)
-  claim if clause.demand(
-    clause.standing(last, situation, terms.step_minutes),
-    situation,
-  ) returns demand {
-    demand == demand_at(terms, reading, clause, last)
-  }
+  require reading.date.is_real(), describes(situation, terms, reading)
+  require clause.rule.is_for(situation.gates.size), is_possible_standing(terms, clause, last)
+
+  spec now = clause.standing(last, situation, terms.step_minutes)
+  claim is_standing_after(terms, reading, clause, last, now)
+  claim clause.demand(now, situation) == demand_at(terms, reading, clause, last)
+  claim clause.is_held(now, situation, terms.step_minutes) == is_held(terms, reading, clause, last)
 
   prove every season: Size {
     is_running(terms.seasons, season, reading.date) == (season == situation.season)

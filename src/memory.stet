@@ -1,6 +1,7 @@
 // What a run remembers from one step to the next.
 
 import ./clause { Situation, Standing }
+import ./demand { Demand }
 import ./meaning { is_fresh, is_possible_in, is_possible_memory }
 import ./terms { Terms }
 
@@ -38,8 +39,12 @@ fn Memory.fits_season(self, terms: Terms, season: Size) -> Bool {
 
 // Returns the memory after one more step.
 pub fn Memory.after(self, terms: Terms, situation: Situation) -> Memory {
-  proved require is_possible_memory(terms, @clauses)
-  claim result.clauses.size == terms.clauses.size
+  proved require is_possible_memory(terms, @clauses), situation.season < terms.seasons.size
+  claim is_possible_in(terms, result.clauses, situation.season)
+  claim is_possible_memory(terms, result.clauses)
+  claim every i, clause in terms.clauses {
+    result.clauses[i] == clause.standing(@clauses[i], situation, terms.step_minutes)
+  }
 
   clauses = List.filled_by(@clauses.size, i => {
     terms.clauses[i].standing(@clauses[i], situation, terms.step_minutes)
@@ -48,16 +53,28 @@ pub fn Memory.after(self, terms: Terms, situation: Situation) -> Memory {
   Memory { clauses }
 }
 
-// Returns the clauses in force that a fresh memory would have out of force, or in another band.
-// The memory has to be the one after this situation.
+// Returns what each clause asks for. The memory has to be the one after this situation.
+pub fn Memory.demands(self, terms: Terms, situation: Situation) -> List<Demand> {
+  proved require is_possible_memory(terms, @clauses), situation.gates.size == terms.gates.size
+  claim result.size == terms.clauses.size
+  claim every i, clause in terms.clauses { result[i] == clause.demand(@clauses[i], situation) }
+
+  List.filled_by(@clauses.size, i => terms.clauses[i].demand(@clauses[i], situation))
+}
+
+// Returns the clauses that are held, likewise.
 pub fn Memory.held(self, terms: Terms, situation: Situation) -> List<Size> {
   proved require @clauses.size == terms.clauses.size
+  claim every i in 1..result.size { result[i - 1] < result[i] }
+  claim every listed in result { listed < terms.clauses.size }
+  claim every i, clause in terms.clauses {
+    (any listed in result { listed == i })
+      == clause.is_held(@clauses[i], situation, terms.step_minutes)
+  }
 
   var held = List<Size>()
   for i, clause in terms.clauses {
-    afresh = clause.standing(Standing {}, situation, terms.step_minutes)
-    now = @clauses[i]
-    if now.is_in_force() and (not afresh.is_in_force() or afresh.band != now.band) { held.push(i) }
+    if clause.is_held(@clauses[i], situation, terms.step_minutes) { held.push(i) }
   }
 
   held
