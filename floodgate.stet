@@ -4,12 +4,16 @@
 // A panic would end the caller's process. This covers every module, and the parts of std they call.
 must not panic
 
+part floodgate_proof
+
 import ./src/compile { compile }
-import ./src/decision { BadReading, Decision, Reading, blames_gates_fairly, decide }
+import ./src/decision {
+  BadReading, Decision, Reading, blames_gates_fairly, decide, is_resolved_from,
+}
 import ./src/meaning {
   can_move_to, demands_at, departs_only_to_cross, has_notch, has_until_or_hold, is_best_at,
-  is_on_table, is_possible, is_fresh, is_memory_after, is_possible_memory, is_right_for, lists_held,
-  release_at,
+  is_on_table, is_possible, is_fresh, is_memory_after, is_possible_memory, is_right_for, is_held,
+  is_in_season, is_within_hold, lists_held, meets_until, meets_when, release_at,
 }
 import ./src/memory { Memory }
 import ./src/syntax { Mistake }
@@ -115,6 +119,9 @@ export fn Agreement.decide_with(self, reading: Reading, edit memory: Memory) -> 
     }
   }
 
+  // The memory has no other say in the answer than through what the clauses ask for.
+  claim if succeeds { is_resolved_from(@terms, reading, asked, result) }
+
   // A refusal leaves the memory as it was, and a step leaves one that the next step accepts.
   claim if fails { memory.clauses == last }
   claim if succeeds { is_possible_memory(@terms, memory.clauses) }
@@ -124,6 +131,35 @@ export fn Agreement.decide_with(self, reading: Reading, edit memory: Memory) -> 
   claim if succeeds {
     is_memory_after(@terms, reading, last, memory.clauses)
       and lists_held(@terms, reading, last, result.held)
+  }
+
+  // Memory never brings a clause into force, and never delays one.
+  claim if succeeds {
+    every i, clause in @terms.clauses {
+      is_due = is_in_season(@terms, reading, clause) and meets_when(reading, clause)
+      if is_due {
+        memory.clauses[i].steps > 0
+      } else {
+        memory.clauses[i].steps == 0 or last[i].steps > 0
+      }
+    }
+  }
+
+  // Nor does it delay the band that the water has reached, or take a clause up to one that it
+  // hasn't.
+  claim if succeeds {
+    every i, clause in @terms.clauses {
+      now = memory.clauses[i]
+      if now.steps > 0 and clause.rule is :bands(bands) {
+        every below, band in bands.higher {
+          if reading.upstream >= band.from {
+            now.band > below
+          } else {
+            now.band <= below or last[i].band > below
+          }
+        }
+      }
+    }
   }
 
   decide(@terms, reading, edit memory)
@@ -137,6 +173,11 @@ export fn Agreement.decide(self, reading: Reading) -> Decision fails BadReading 
   claim if fails :outside_capacity_table(gate) { not is_on_table(@terms, reading, gate) }
   claim if succeeds {
     is_right_for(@terms, reading, demands_at(@terms, reading, []), result)
+  }
+
+  claim if succeeds {
+    is_resolved_from(@terms, reading, demands_at(@terms, reading, []), result)
+      and result.held.size == 0
   }
 
   if @terms.clauses.any(clause => clause.needs_memory()) { fail :needs_memory }

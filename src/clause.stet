@@ -180,6 +180,9 @@ fn NeighborRule.limit_on(self, gates: [GateState]) -> PairLimit? {
 
 // The band below the first one that starts above the water.
 pub spec fn Bands.band_at(self, upstream: Int, last_band: Int) -> Int {
+  claim 0 <= result <= @higher.size
+  claim every i in 0..@higher.size { (i < result) == (@start_of(i + 1, last_band) <= upstream) }
+
   range_list(0, @higher.size).find_where(i => @start_of(i + 1, last_band) > upstream)
     else @higher.size
 }

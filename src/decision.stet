@@ -5,7 +5,7 @@ part decision_proof
 import ./calendar { Date, season_on }
 import ./choice { Choice, is_in_reach, present_flow, release_of, total_flow }
 import ./clause { Situation }
-import ./demand { Demand, beats }
+import ./demand { Demand, are_for, beats }
 import ./footprint { every_step_is_small, is_always_small, is_small }
 import ./gate { GateState }
 import ./giving_way { Step, is_crossing, is_spared, is_worthwhile }
@@ -74,6 +74,7 @@ pub fn decide(terms: Terms, reading: Reading, edit memory: Memory) -> Decision {
   claim if fails BadReading.no_such_notch(gate) { not has_notch(terms, reading, gate) }
   claim if fails BadReading.outside_capacity_table(gate) { not is_on_table(terms, reading, gate) }
   claim if succeeds { is_right_for(terms, reading, asked, result) }
+  claim if succeeds { is_resolved_from(terms, reading, asked, result) }
   claim if fails { memory.clauses == last }
   claim if succeeds {
     is_memory_after(terms, reading, last, memory.clauses)
@@ -83,6 +84,35 @@ pub fn decide(terms: Terms, reading: Reading, edit memory: Memory) -> Decision {
 
   if not memory.fits(terms) { fail BadReading.impossible_memory }
   situation = check_reading(terms, reading)
+  next = memory.after(terms, situation)
+  (demands, held) = (next.demands(terms, situation), next.held(terms, situation))
+  prove every i, clause in terms.clauses {
+    is_standing_after(terms, reading, clause, last[i], next.clauses[i])
+      and demands[i] == asked[i]
+      and (any listed in held { listed == i }) == is_held(terms, reading, clause, last[i])
+  } by {
+    clause_is_meant(terms, reading, situation, clause, last[i])
+  }
+
+  prove demands == asked
+
+  // This can still refuse the reading, so the memory only changes after it.
+  decision = answer(terms, reading, situation, demands)
+  memory = next
+  Decision { ..decision, held }
+}
+
+// Decides the step, once it's known what each clause asks for.
+fn answer(terms: Terms, reading: Reading, situation: Situation, asked: [Demand]) -> Decision {
+  proved require is_sound(terms, reading), describes(situation, terms, reading)
+  proved require has_aim(asked), are_for(asked, terms.gates.size)
+  claim succeeds == is_possible(terms, reading)
+  claim if fails {
+    fails BadReading.outside_capacity_table(gate) and not is_on_table(terms, reading, gate)
+  }
+
+  claim if succeeds { is_right_for(terms, reading, asked, result) }
+
   flows = terms.tables.map(table => table.flows(situation.water))
   gates = choices(terms, reading.gates, flows)
   prove every i, gate in gates {
@@ -96,18 +126,7 @@ pub fn decide(terms: Terms, reading: Reading, edit memory: Memory) -> Decision {
 
   proof every_step_is_small(terms.gates, terms.tables, gates)
 
-  // Nothing is refused from here on, so the memory may change.
-  memory = memory.after(terms, situation)
-  (demands, held) = (memory.demands(terms, situation), memory.held(terms, situation))
-  prove every i, clause in terms.clauses {
-    is_standing_after(terms, reading, clause, last[i], memory.clauses[i])
-      and demands[i] == asked[i]
-      and (any listed in held { listed == i }) == is_held(terms, reading, clause, last[i])
-  } by {
-    clause_is_meant(terms, reading, situation, clause, last[i])
-  }
-
-  decision = Decision { ..resolve(gates, demands), held }
+  decision = resolve(gates, asked)
   proof choices_are_meant(terms, reading, gates, steering(asked), decision)
   decision
 }

@@ -99,3 +99,18 @@ proof fn choices_are_meant(
     }
   }
 }
+
+// Apart from its list of held clauses, the decision is a function of what the clauses ask for, and
+// of nothing else that the memory has.
+pub spec fn is_resolved_from(
+  terms: Terms,
+  reading: Reading,
+  asked: [Demand],
+  decision: Decision,
+) -> Bool {
+  check_reading(terms, reading) returns situation
+    and has_aim(asked)
+    and are_for(asked, terms.gates.size)
+    and answer(terms, reading, situation, asked) returns plain
+    and decision == Decision { ..plain, held: decision.held }
+}

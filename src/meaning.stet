@@ -286,9 +286,13 @@ pub spec fn is_memory_after(
 pub spec fn lists_held(terms: Terms, reading: Reading, last: [Standing], held: [Size]) -> Bool {
   last.size == terms.clauses.size
     and (every i in 1..held.size { held[i - 1] < held[i] })
-    and (every listed in held { listed < terms.clauses.size })
+    and (every listed in held {
+      listed < terms.clauses.size and is_held(terms, reading, terms.clauses[listed], last[listed])
+    })
     and every i, clause in terms.clauses {
-      (any listed in held { listed == i }) == is_held(terms, reading, clause, last[i])
+      if is_held(terms, reading, clause, last[i]) {
+        any listed in held { listed == i }
+      }
     }
 }
 
@@ -298,7 +302,22 @@ pub spec fn is_held(terms: Terms, reading: Reading, clause: Clause, last: Standi
       or band_in_use(reading, clause, last) != band_in_use(reading, clause, Standing {}))
 }
 
-spec fn is_in_season(terms: Terms, reading: Reading, clause: Clause) -> Bool {
+// The reading meets every `when` line, leaving `until` values aside.
+pub spec fn meets_when(reading: Reading, clause: Clause) -> Bool {
+  every condition in clause.conditions {
+    condition.range.holds(gauge_shows(reading, condition.gauge))
+  }
+}
+
+// Each line is met by its own value or by its `until`.
+pub spec fn meets_until(reading: Reading, clause: Clause) -> Bool {
+  every condition in clause.conditions {
+    shown = gauge_shows(reading, condition.gauge)
+    condition.range.holds(shown) or (condition.until is some(until) and until.holds(shown))
+  }
+}
+
+pub spec fn is_in_season(terms: Terms, reading: Reading, clause: Clause) -> Bool {
   if clause.seasons is some(seasons) {
     any season in seasons { is_running(terms.seasons, season, reading.date) }
   }
