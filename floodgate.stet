@@ -12,8 +12,8 @@ import ./src/decision {
 }
 import ./src/meaning {
   can_move_to, demands_at, departs_only_to_cross, has_notch, has_until_or_hold, is_best_at,
-  is_on_table, is_possible, is_fresh, is_memory_after, is_possible_memory, is_right_for, is_held,
-  is_in_season, is_within_hold, lists_held, meets_until, meets_when, release_at,
+  is_fresh, is_held, is_in_season, is_memory_after, is_on_table, is_possible, is_possible_memory,
+  is_right_for, is_within_hold, lists_held, meets_until, meets_when, release_at,
 }
 import ./src/memory { Memory }
 import ./src/syntax { Mistake }
@@ -145,8 +145,7 @@ export fn Agreement.decide_with(self, reading: Reading, edit memory: Memory) -> 
     }
   }
 
-  // Nor does it delay the band that the water has reached, or take a clause up to one that it
-  // hasn't.
+  // Nor does it delay a band that the water has reached, or bring in one that it hasn't.
   claim if succeeds {
     every i, clause in @terms.clauses {
       now = memory.clauses[i]

@@ -10,9 +10,10 @@ import ./footprint { every_step_is_small, is_always_small, is_small }
 import ./gate { GateState }
 import ./giving_way { Step, is_crossing, is_spared, is_worthwhile }
 import ./meaning {
-  can_move_to, clause_is_meant, is_sound, demands_at, departs_only_to_cross, describes, is_best_at,
-  is_crossing_at, is_worthwhile_at, gate_passes, has_notch, is_on_table, is_possible, is_held,
-  is_memory_after, is_possible_memory, is_right_for, is_standing_after, lists_held, release_at,
+  can_move_to, clause_is_meant, demands_at, departs_only_to_cross, describes, gate_passes,
+  has_notch, is_best_at, is_crossing_at, is_held, is_memory_after, is_on_table, is_possible,
+  is_possible_memory, is_right_for, is_sound, is_standing_after, is_worthwhile_at, lists_held,
+  release_at,
 }
 import ./memory { Memory }
 import ./priority { Ranking }
@@ -119,6 +120,7 @@ fn answer(terms: Terms, reading: Reading, situation: Situation, asked: [Demand])
     every notch: Int { gate.passes(notch) == gate_passes(terms, reading, i, notch) }
   }
 
+  // So the choices allow just the openings that the agreement does, and pass the same flows.
   prove every openings: List<Int> {
     is_in_reach(gates, openings) == can_move_to(terms, reading, openings)
       and total_flow(gates, openings) == release_at(terms, reading, openings)
