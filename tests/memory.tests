@@ -195,6 +195,13 @@ test "the call that takes no memory refuses an agreement that has an until or a 
   expect agreement_of([clause, "last; release inflow"]).decide(at(3000)) fails :needs_memory
 }
 
+test "a memory that's impossible or missing is the reason given, even with a bad reading" {
+  (agreement, reading) = (agreement_of([dike, pool]), at(3000, month: 13))
+  var memory = Memory { clauses: [] }
+  expect agreement.decide_with(reading, edit memory) fails :impossible_memory
+  expect agreement.decide(reading) fails :needs_memory
+}
+
 // Gives the line that's refused, and why.
 fn mistake_in(clause: Str) -> Text {
   source = source_of([clause, "last; release inflow"])
