@@ -15,8 +15,8 @@ out/simulator examples/altwasser.rules trace 684
 ```
 
 The study runs [a made-up agreement](examples/altwasser.rules) through 1,000 imagined floods, and
-counts how often each clause governed or gave way. That's 960,000 decisions, in about 7 seconds. The
-trace shows the worst flood, in which a gate jams. Here's part of it:
+counts how often each clause governed or gave way, and how much the gates moved. That's 960,000
+decisions, in about 7 seconds. The trace shows the worst flood, in which a gate jams. Here's part of it:
 
 ```text
 hour inflow   pool target   gap  clause  openings (* is broken), and what was overridden
@@ -24,6 +24,26 @@ hour inflow   pool target   gap  clause  openings (* is broken), and what was ov
   36   4122 150.40   4522  -647  6.1     4   4   4   2*  4   4  6.1 by 5.2
   48   6975 151.53   6500 -2382  4.1     4   4   4   2*  4   4  6.1 by 4.1
   60   9204 152.87   9404 -1501  2.1    10  10  10   2* 10  10  2.1 by gates, 4.1 by 2.1, 5.1 by 2.1, 6.1 by 4.1
+```
+
+That agreement's clauses flicker while the water sits at a threshold.
+[altwasser-until.rules](examples/altwasser-until.rules) is the same, except that each clause stays until
+the water is 20 cm past its threshold, and each band until it's 10 cm below its start. A *reversal* is a
+gate moving against the way that it moved in the step just before.
+
+| | altwasser.rules | altwasser-until.rules |
+|-|-:|-:|
+| Notches moved in `study 300` | 70,216 | 54,958 |
+| Reversals | 18,855 | 10,330 |
+| Floods that top the dikes | 17 | 16 |
+| Changes of governing clause in flood 207 | 102 | 10 |
+| Jumps of over 500 m³/s in flood 271's release | 95 | 11 |
+
+The last two rows count every step, where the trace prints one in 12 hours. It ends a line with any
+clauses that are held, as in `trace 207`:
+
+```text
+  96   5177 151.97   4500    -1  4.2     3   5   5   5   3   2  6.2 by 4.2 (held: 4.2)
 ```
 
 ## Call it from C
@@ -50,24 +70,32 @@ int main(void) {
       floodgate_Agreement_compile((floodgate_Bytes){source, sizeof source - 1});
   if (compiled.kind != floodgate_AgreementOrMistake_ok) return 1;  // .failed has a line and a message.
 
+  floodgate_Memory memory = floodgate_Agreement_fresh_memory(&compiled.ok);
   floodgate_GateState gates[] = {{.opening = 1, .is_broken = true}, {.opening = 1}};
   floodgate_Reading reading = {
       .date = {.month = 1, .day = 8}, .upstream = 1000, .downstream = 0, .inflow = 50, .gates = {gates, 2}};
-  floodgate_DecisionOrBadReading answer = floodgate_Agreement_decide(&compiled.ok, &reading);
+  floodgate_DecisionOrBadReading answer = floodgate_Agreement_decide_with(&compiled.ok, &reading, &memory);
   if (answer.kind == floodgate_DecisionOrBadReading_ok) {
     // This prints "target 50, gate B to notch 2, gap -20".
     printf("target %d, gate B to notch %d, gap %d\n", (int)answer.ok.target,
            (int)answer.ok.openings.data[1], (int)answer.ok.gap);
     floodgate_drop_Decision(&answer.ok);
   }
+  floodgate_drop_Memory(&memory);
   floodgate_drop_Agreement(&compiled.ok);
 }
 ```
 
-In C, levels are whole **millimeters** and flows are whole m³/s. Call `decide` **once for each of the
-agreement's steps**, since the gates' speeds assume that. `floodgate_Agreement_outline` gives the
-step's length, and the gates and clauses that a decision refers to by position. Threads may share an
-agreement. out/floodgate.h describes each field.
+In C, levels are whole **millimeters** and flows are whole m³/s. Call `decide_with` **once for each of
+the agreement's steps**, since the gates' speeds and the holds assume that. `floodgate_Agreement_outline`
+gives the step's length, and the gates and clauses that a decision refers to by position. Threads may share
+an agreement, but not a memory. out/floodgate.h describes each field.
+
+**Keep a memory for each run.** Start with a fresh one, and each step brings it up to date. A refusal leaves
+it as it was, and one that the agreement's lines don't allow for is refused as `impossible_memory`. To branch
+in mid-flood, copy it with `floodgate_Memory_clone`, since C's `=` would share its list. An agreement with
+no `until` or `hold` can also use `floodgate_Agreement_decide(&agreement, &reading)`, which refuses any
+other as `needs_memory`.
 
 ## Write an agreement
 
@@ -88,9 +116,12 @@ Declare a name above where it's used.
 | `priority 30` | Each clause needs its own. 1 is the highest. |
 | `in winter summer` | It applies only in these seasons. |
 | `when downstream >= 143.50` | It applies only while all such lines hold. Compare `upstream`, `downstream`, `head` or `inflow` by `<`, `<=`, `>` or `>=`. |
+| `when upstream >= 152.50 until 152.30` | If the clause was in force in the last step, the line compares with the `until` value, which has to widen its range. |
+| `hold 120 minutes` | Once in force, it stays at least this long, rounded up to whole steps and counting the first. The count doesn't restart while it stays. A clause may have one, if it has a `when`. |
 | `release at most 6500` | A limit. There's also `at least`. |
 | `release 80% of inflow` | The aim of the lowest level band. |
 | `from 150.40 release inflow + 400` | The aim from this upstream level up to the next band. |
+| `from 151.20 release inflow + 300 until 151.10` | If this band or a higher one was in use in the last step, it starts at the `until` level. That has to be below its `from`, and above that of the band beneath. |
 | `tolerance 100` | A release this near the aim keeps the bands. With none, any gap breaks them, and the gates move for every m³/s. |
 | `neighbors G1 G2 G3 differ by at most 2` | Each is within 2 notches of the next. |
 | `neighbors G3 G2 G1 open in order` | Each is at least as open as the next. End either rule with `unless broken` to let off pairs with a broken gate. |
@@ -107,6 +138,11 @@ and 10 s at 450. A barrier of two gates with 8,000 notches is accepted, and took
 crossing can be slow in the same way, since it searches the step that would end the crossing.
 
 ## How it decides
+
+The reading and the memory say which clauses are in force, and in which band. Outside its seasons a clause
+is out at once, even during a hold. One that's overridden or replaced is still in force, so its time runs
+and its band follows the water. A decision lists the *held* clauses, which are those in force that a fresh
+memory would have out of force, or in another band. They count like any others in what follows.
 
 1. **The target** is the aim of the highest band in force, moved as little as it takes to keep the
    limits. Where they conflict, the higher clause wins. The highest level bands in force replace any
@@ -126,17 +162,19 @@ crossing can be slow in the same way, since it searches the step that would end 
 4. **Each clause that the target or the openings break is named,** with the size of the miss and the
    higher clause that overrode it, or with `gates` if they couldn't do better anyway.
 
-[NOTES.md](NOTES.md) has the finer points, and the questions that the commission should confirm.
+[NOTES.md](NOTES.md) has the finer points, and the question that the commission should confirm.
 
 ## What's proved, and what's tested
 
-The proofs start from the compiled agreement. The claims are on `Agreement.decide` in
-[floodgate.stet](floodgate.stet), and [src/meaning.stet](src/meaning.stet) says what its clauses and
-tables mean for a reading.
+The proofs start from the compiled agreement. The claims are on `Agreement.decide_with` and `Agreement.decide`
+in [floodgate.stet](floodgate.stet), with those about several calls in [floodgate_proof.stet](floodgate_proof.stet).
+[src/meaning.stet](src/meaning.stet) says what the clauses and tables mean for a reading and a memory.
 
-These are proved of one step, for every compiled agreement and every reading:
+These are proved of one step, for every compiled agreement, reading and memory, and for both calls:
 - A reading is answered unless its date, a level, the inflow, the number of gates or an opening is
   impossible, or the water is off a gate's table. Then it's refused, and a gate that's named is at fault.
+  The only other refusals are of a memory that's impossible, as NOTES.md defines it, and of an `until` or
+  a `hold` by the call that takes no memory.
 - Each opening is a notch that the gate has, within its speed of where it was. A broken gate doesn't move.
 - The release is the sum of what each gate's own table gives for its opening at the reading's levels,
   interpolated and rounded. The gap is the release minus the target.
@@ -160,10 +198,19 @@ Those have two exceptions, whose extent is proved too:
   clause that gives way is put down to that one, unless the target breaks it too. The release is either the
   best pattern's or the present one, so a limit can at most be kept waiting.
 
-The proofs cover which season it is, which clauses are in force, and what each asks for.
+The proofs cover which season it is, which clauses are in force and in which band, and what each asks for.
+
+These are proved of the memory:
+- Through a run of any length, a clause that comes into force stays for its whole `hold`, and while its
+  `until` values allow, unless its seasons end. It stays no longer. A refused reading doesn't count as a step.
+- Memory never brings a clause into force, and never delays a clause, or a band that the water has reached.
+- A decision lists exactly the held clauses, by priority.
+- A refusal leaves the memory as it was. A fresh memory is accepted, and so is any that a step leaves.
+- A decision depends only on the agreement, the reading and the memory. With no `until` or `hold`, every
+  memory that's accepted gives the same decision as the call that takes none.
 
 These are proved for every text and every reading:
-- No index, sum or other check fails, and no `panic` is reached, in any of the three calls. Compiling and
+- No index, sum or other check fails, and no `panic` is reached, in any of the calls. Compiling and
   deciding always come to an end, though there's no limit on how long they take.
 - An agreement that's accepted has no two clauses with the same priority, no two seasons that start on
   the same day, and level bands with no `when` for each season.
@@ -173,21 +220,23 @@ The rest is only tested:
 - That the compiled agreement says what its text does, including the order of a clause's pairs, and that
   a good agreement is accepted. [A model](tests/model.tests) that tries every pattern of a small barrier
   is compared with the library through [generated texts](tests/cases.tests), which use every kind of line.
-  Examples test the other mistakes that are refused, their messages, and the outline.
+  It follows whole runs too, with `until` and `hold`. Examples test the other mistakes that are refused,
+  their messages, and the outline.
 - Which of the patterns that the clauses rank equal is chosen, which clause is credited with the target,
   and which higher clause is blamed for a miss. The model checks all three.
 - That in steady water the gates come to rest, and never where a worthwhile crossing is open to them.
-  A test follows every crossing from where they rest.
+  A test follows every crossing from where they rest, without a memory. With one, a test checks only that
+  the memory and the gates both come to rest.
 - That a clause does give way when it should, and not if a crossing that keeps it would end as well. Also
   which clause gives way and by how much, how fast the gates cross, and that a limit waits only in the one
   tie. The model lists every crossing, and [examples](tests/giving_way.tests) go step by step. Another test
   checks that a crossing's middle steps can spare the higher clauses too.
 - That changing what lower level bands ask for doesn't even change how a tie is broken.
-- Which reason is given for refusing a reading, apart from the two that name a gate.
+- Which reason is given for a refusal, apart from the two that name a gate.
 - That the limit of 1 GiB also allows for what's kept after each clause. It leaves out memory that grows
   no faster than the agreement's text. The largest barriers that are accepted measured 1,016 to 1,027 MiB
   for the whole process.
-- The C interface, threads, and a barrier of 24 gates.
+- The C interface, copying a memory, threads, a barrier of 24 gates, and the simulator.
 
 No proof covers a bad pointer from C, or a machine that has less memory than a call needs. A lack of
 memory ends the process, unless the call is inside the header's `floodgate_TRY`.
