@@ -3,11 +3,11 @@
 ## Open questions
 This was decided here, and the commission should confirm it.
 
-- **Which memories are impossible?** One with another number of clauses, one that gives a clause a band or
-  a count of steps that it can't have, and one whose clauses in force fit no season. It isn't asked whether
-  any water could have left two clauses so at once, or which agreement a memory came from. So a study can
-  branch into a variant of its agreement, but a mix-up between two that are alike goes unnoticed. The
-  alternative is to tie each memory to the text that it was made for.
+- **May the gates rest in a limit's range while that breaks a clause that the target keeps?** They may not.
+  Say that `at most 500` governs with `tolerance 100`, and the release is 400. A lower `at least 450`, or
+  bands that aim for 550 with `tolerance 100`, don't conflict with that limit, so by rule 3 the gates still
+  move to keep them. The alternative is to let the tolerance outrank every lower clause. That saves a few
+  more moves, but breaks clauses that could have been kept.
 
 ## Rules that must always hold
 1. Every opening is a whole notch that the gate has, and no gate moves faster than allowed.
@@ -28,13 +28,21 @@ This was decided here, and the commission should confirm it.
     reaches.
 12. An answer depends only on the agreement, the reading and the memory. With no `until` or `hold`, the
     memory makes no difference to it. The call that takes no memory refuses any other agreement.
+13. A tolerance on a limit never changes the target, or which clause governs.
+14. It never excuses a release on the wrong side of that limit.
+15. A limit's tolerance has no effect while another clause governs, and one of 0 has none at all.
 
 ## Other rules that a user would notice
 - A gate's speed is measured over one step, whose length the agreement declares. The library has no
   clock, so the simulator has to ask exactly once a step. A `hold` is counted in those calls too.
 - Speed, travel and broken gates bind every clause, whatever its priority.
 - An overridden clause still counts. It's missed by as little as the higher ones allow, even if a few
-  m³/s cost a lower clause dearly or move many gates. A tolerance no longer applies then.
+  m³/s cost a lower clause dearly or move many gates. Its own tolerance doesn't soften that, but the
+  governing limit's does.
+- A limit's tolerance never moves the gates by itself. They come back to its range only for a clause that
+  the target breaks, so they may rest outside it, on the safe side, if every clause is kept there.
+- A crossing that ends in the governing limit's range ends as well as one that ends at the target, for the
+  clauses that the target breaks. So no neighbor clause gives way just to end nearer.
 - A broken gate holds its neighbors back, unless the rule says `unless broken`.
 - A reading is refused if the water is outside a capacity table, even that of a gate that's broken and
   shut. Below a first row that's all zeros, nothing flows.
@@ -84,6 +92,10 @@ This was decided here, and the commission should confirm it.
 - A `hold` keeps a clause in force, and not in its band, which follows the water.
 - A clause that goes from one of its seasons straight into another stays in force, with its count and band.
 - A `hold` of one step or less changes no answer, but the call that takes no memory still refuses it.
+- A memory is impossible if it has another number of clauses, if it gives a clause a band or a count of
+  steps that it can't have, or if its clauses in force fit no season. It isn't asked whether any water could
+  have left two clauses so at once, or which agreement a memory came from. So a study can branch into a
+  variant of its agreement, but a mix-up between two that are alike goes unnoticed.
 - If a memory is impossible or missing, that's the reason given, whatever is wrong with the reading.
 - February 29 is always a valid date, since a reading has no year.
 - In the simulator's totals, a gate that rested in the step before can't reverse, and nor can one in a
