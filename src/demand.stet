@@ -3,13 +3,68 @@
 // Demands are always listed from the highest priority down, one for each clause. So a position in
 // that list names a clause, and a lower position outranks a higher one.
 
+import ./releases { Releases }
 import ./span { Span, everything }
 
 pub type Demand = nothing | release(ReleaseLimit) | pattern(List<PairLimit>)
 
 // Any release in `allowed` keeps the clause. A level band also has a release that it aims for.
-pub data ReleaseLimit { allowed: Span, aim: Int? = none }
-  where allowed.is_bounded(), if aim is some(flow) { allowed.has(flow) }
+// Each release in `close_enough` counts as the one there that misses the clause least.
+pub data ReleaseLimit { allowed: Span, aim: Int? = none, close_enough: Span? = none }
+  where allowed.is_bounded(),
+    if aim is some(flow) { allowed.has(flow) },
+    if close_enough is some(range) { range.is_bounded() }
+
+// Returns how far the release counts as being from keeping the clause.
+pub fn ReleaseLimit.miss(self, release: Int) -> Int {
+  proved require everything.holds(release)
+  claim result == @missed_by(release)
+
+  if @close_enough is some(range) and range.has(release) {
+    return @allowed.miss(@allowed.low.clamp(range.low, range.high))
+  }
+
+  @allowed.miss(release)
+}
+
+// Returns the releases that miss the clause by no more than this.
+pub fn ReleaseLimit.within(self, miss: Int) -> Span {
+  proved require 0 <= miss <= 1 << 61
+  claim every flow: Int { result.holds(flow) == (@missed_by(flow) <= miss) }
+
+  near = @allowed.widened(miss)
+  if @close_enough is some(range) and range.overlap(near) is not none {
+    near.joined(range)
+  } else {
+    near
+  }
+}
+
+// Returns the least that one of the releases in `window` misses the clause by, if there's any
+// there.
+pub fn ReleaseLimit.least_miss(self, releases: Releases, window: Span) -> Int? {
+  proved require window.is_bounded()
+  claim if result is some(miss) {
+    any flow: Int {
+      window.holds(flow) and releases.has(flow) and @missed_by(flow) == miss
+    }
+  }
+
+  claim every flow: Int {
+    if window.holds(flow) and releases.has(flow) {
+      result is some(miss) and miss <= @missed_by(flow)
+    }
+  }
+
+  least = try releases.least_miss(@allowed, window)
+  if @close_enough is some(range)
+      and range.overlap(window) is some(both)
+      and releases.lowest_in(both) is some(flow) {
+    return min(least, @miss(flow))
+  }
+
+  least
+}
 
 // Limits how many notches further open the gate after `left` is than `left`. Equal openings always
 // keep it.
@@ -33,12 +88,16 @@ pub fn PairLimit.rise_in(self, openings: [Int]) -> Int {
 pub fn Demand.miss(self, openings: [Int], release: Int) -> Int {
   proved require @is_for(openings.size), everything.holds(release)
   proved require every opening in openings { 0 <= opening <= 1 << 48 }
-  claim result >= 0 and (result == 0) == (@allows_flow(release) and @allows_pattern(openings))
+  claim result >= 0
+  claim if @is_strict() {
+    (result == 0) == (@allows_flow(release) and @allows_pattern(openings))
+  }
+
   claim result == @missed_by(openings, release)
 
   match self {
     :nothing => 0
-    :release(limit) => limit.allowed.miss(release)
+    :release(limit) => limit.miss(release)
     :pattern(limits) => limits.map(limit => limit.miss(openings)).max() else 0
   }
 }
@@ -60,7 +119,7 @@ pub fn Demand.is_worse_off(
 
   match self {
     :nothing => false
-    :release(limit) => limit.allowed.miss(this_release) > limit.allowed.miss(that_release)
+    :release(limit) => limit.miss(this_release) > limit.miss(that_release)
     :pattern(limits) => limits.any(limit => limit.miss(these) > limit.miss(those))
   }
 }
@@ -90,6 +149,19 @@ pub spec fn Demand.allows_pattern(self, openings: [Int]) -> Bool {
   }
 }
 
+// Every release counts as itself.
+pub spec fn Demand.is_strict(self) -> Bool {
+  if self is :release(limit) { limit.close_enough is none } else { true }
+}
+
+pub spec fn ReleaseLimit.missed_by(self, release: Int) -> Int {
+  if @close_enough is some(range) and range.holds(release) {
+    max(max(@allowed.low - range.high, range.low - @allowed.high), 0)
+  } else {
+    @allowed.distance(release)
+  }
+}
+
 pub spec fn PairLimit.missed_by(self, openings: [Int]) -> Int {
   @rise.distance((openings.get(@left + 1) else 0) - (openings.get(@left) else 0))
 }
@@ -105,7 +177,7 @@ pub spec fn worst_miss(limits: [PairLimit], openings: [Int]) -> Int {
 pub spec fn Demand.missed_by(self, openings: [Int], release: Int) -> Int {
   match self {
     :nothing => 0
-    :release(limit) => limit.allowed.distance(release)
+    :release(limit) => limit.missed_by(release)
     :pattern(limits) => worst_miss(limits, openings)
   }
 }
@@ -140,7 +212,7 @@ pub spec fn Demand.is_no_worse(
 ) -> Bool {
   match self {
     :nothing => true
-    :release(limit) => limit.allowed.distance(this_release) <= limit.allowed.distance(that_release)
+    :release(limit) => limit.missed_by(this_release) <= limit.missed_by(that_release)
     :pattern(limits) => are_no_worse(limits, these, those)
   }
 }

@@ -172,7 +172,7 @@ pub spec fn is_worthwhile(
   release = total_flow(gates, best)
   demands.get(served) is some(:release(limit)) and any brink: List<Int>, end: List<Int> {
     is_crossing(gates, openings, brink, end)
-      and limit.allowed.distance(total_flow(gates, end)) < limit.allowed.distance(release)
+      and limit.missed_by(total_flow(gates, end)) < limit.missed_by(release)
       and spares(demands, served, openings, total_flow(gates, openings), best, release)
       and spares(demands, served, brink, total_flow(gates, brink), best, release)
       and spares(demands, served, end, total_flow(gates, end), best, release)

@@ -161,7 +161,7 @@ pub spec fn is_worthwhile_at(
   release = release_at(terms, reading, best)
   demands.get(served) is some(:release(limit)) and any brink: List<Int>, end: List<Int> {
     is_crossing_at(terms, reading, openings, brink, end)
-      and limit.allowed.distance(release_at(terms, reading, end)) < limit.allowed.distance(release)
+      and limit.missed_by(release_at(terms, reading, end)) < limit.missed_by(release)
       and spares(demands, served, openings, release_at(terms, reading, openings), best, release)
       and spares(demands, served, brink, release_at(terms, reading, brink), best, release)
       and spares(demands, served, end, release_at(terms, reading, end), best, release)

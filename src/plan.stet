@@ -66,12 +66,10 @@ pub fn Plan.of(runs: Leeway, start: [Int], gates: [Choice], demands: [Demand]) -
     }
 
     if demand is :release(limit) and harmless is some(window) {
-      miss = limit.allowed.miss(release)
-      harmless = window.overlap(limit.allowed.widened(miss))
-      if miss > 0
-          and leeway.ends(gates).least_miss(limit.allowed, window) is some(least)
-          and least < miss {
-        better = window.overlap(limit.allowed.widened(least)) else panic("the best end is in both")
+      miss = limit.miss(release)
+      harmless = window.overlap(limit.within(miss))
+      if miss > 0 and limit.least_miss(leeway.ends(gates), window) is some(least) and least < miss {
+        better = window.overlap(limit.within(least)) else panic("the best end is in both")
         goals.push(Goal { clause, window: better })
         harmless = better
         standard = leeway.by_priority(demands, gates).furthest()
@@ -163,16 +161,14 @@ pub spec fn Plan.is_worthwhile(self, start: [Int], release: Int, demands: [Deman
 // Each flow in the window misses the clause by less than this release does.
 pub spec fn gains(window: Span, release: Int, demands: [Demand], clause: Int) -> Bool {
   demands.get(clause) is some(:release(limit))
-    and max(limit.allowed.distance(window.low), limit.allowed.distance(window.high))
-      < limit.allowed.distance(release)
+    and max(limit.missed_by(window.low), limit.missed_by(window.high)) < limit.missed_by(release)
 }
 
 // None of them misses any of the first `count` clauses by more.
 pub spec fn spares_limits(window: Span, release: Int, demands: [Demand], count: Int) -> Bool {
   every clause, demand in demands {
     if clause < count and demand is :release(limit) {
-      max(limit.allowed.distance(window.low), limit.allowed.distance(window.high))
-        <= limit.allowed.distance(release)
+      max(limit.missed_by(window.low), limit.missed_by(window.high)) <= limit.missed_by(release)
     }
   }
 }

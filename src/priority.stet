@@ -5,7 +5,7 @@ part priority_proof
 
 import ./choice { Choice, is_in_reach, total_flow }
 import ./crossing { Direction, cross_runs }
-import ./demand { Demand, PairLimit, are_pairs_of, beats, worst_miss }
+import ./demand { Demand, PairLimit, ReleaseLimit, are_pairs_of, beats, worst_miss }
 import ./footprint { is_small }
 import ./gentlest { gentlest_pattern }
 import ./releases { Releases }
@@ -113,7 +113,7 @@ fn Patterns.best_for(self, demand: Demand, gates: [Choice]) -> (Patterns, List<I
   match demand {
     :nothing => (self, [])
     :release(limit) => {
-      (best, miss) = @best_for_release(limit.allowed)
+      (best, miss) = @best_for_release(limit)
       proof nearest_are_best(self, best, miss, demand, gates)
       (best, [miss])
     }
@@ -134,12 +134,12 @@ fn Patterns.best_for(self, demand: Demand, gates: [Choice]) -> (Patterns, List<I
   }
 }
 
-fn Patterns.best_for_release(self, allowed: Span) -> (Patterns, Int) {
-  proved require allowed.is_bounded(), @window.is_bounded(), @has_release()
-  claim @narrows_to_nearest(result.0, allowed, result.1) and result.0.has_release()
+fn Patterns.best_for_release(self, limit: ReleaseLimit) -> (Patterns, Int) {
+  proved require @window.is_bounded(), @has_release()
+  claim @narrows_to_nearest(result.0, limit, result.1) and result.0.has_release()
 
-  miss = @releases.least_miss(allowed, @window) else panic("a pattern is always left")
-  window = @window.overlap(allowed.widened(miss)) else panic("the nearest release is in both")
+  miss = limit.least_miss(@releases, @window) else panic("a pattern is always left")
+  window = @window.overlap(limit.within(miss)) else panic("the nearest release is in both")
   (Patterns { ..self, window }, miss)
 }
 

@@ -1,4 +1,3 @@
-import ./demand { ReleaseLimit }
 import ./footprint { most_ranking_bytes }
 import ./rows { DrawnRow, Row, barrier_of }
 import ./water { Flow }
@@ -40,6 +39,14 @@ test "limits that conflict only because notches are whole are decided by priorit
   (floor, ceiling) = (release(Span.at_least(210)), release(Span.at_most(290)))
   expect outcome([free(0)], [floor, ceiling]) == ([3], some(0))
   expect outcome([free(0)], [ceiling, floor]) == ([2], some(0))
+}
+
+test "a clause that counts some releases alike leaves the choice among them to lower ones" {
+  close_enough = Span { low: 200, high: 400 }
+  pool = Demand.release(ReleaseLimit { allowed: Span.around(900, 0), close_enough })
+  (town, low) = (release(Span.at_most(400)), release(Span.at_most(0)))
+  expect outcome([free(0)], [town, pool, low]) == ([2], some(1))
+  expect outcome([free(0)], [pool, low]) == ([5], some(0))
 }
 
 test "a clause that made no difference isn't blamed" {

@@ -73,12 +73,12 @@ proof fn nothing_keeps_best(left: Patterns, gates: [Choice], demands: [Demand], 
   claim left.are_best(gates, demands, clause + 1)
 }
 
-// No release of these patterns misses `allowed` by less than `miss`, and `best` has those that miss
-// it by no more.
-spec fn Patterns.narrows_to_nearest(self, best: Patterns, allowed: Span, miss: Int) -> Bool {
+// No release of these patterns misses the clause by less than `miss`, and `best` has those that
+// miss it by no more.
+spec fn Patterns.narrows_to_nearest(self, best: Patterns, limit: ReleaseLimit, miss: Int) -> Bool {
   best.rises == @rises and identical(best.releases, @releases) and every flow: Int {
-    best.window.holds(flow) == (@window.holds(flow) and allowed.distance(flow) <= miss)
-      and if @window.holds(flow) and @releases.has(flow) { allowed.distance(flow) >= miss }
+    best.window.holds(flow) == (@window.holds(flow) and limit.missed_by(flow) <= miss)
+      and if @window.holds(flow) and @releases.has(flow) { limit.missed_by(flow) >= miss }
   }
 }
 
@@ -90,7 +90,7 @@ proof fn nearest_are_best(
   gates: [Choice],
 ) {
   require left.is_for(gates),
-    demand is :release(limit) and left.narrows_to_nearest(best, limit.allowed, miss)
+    demand is :release(limit) and left.narrows_to_nearest(best, limit, miss)
   claim left.narrows_to(best, demand, gates)
   claim left.miss_at_least([miss], demand, gates) and best.miss_at_most([miss], demand, gates)
 }

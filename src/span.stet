@@ -66,6 +66,11 @@ pub fn Span.overlap(self, other: Span) -> Span? {
   if low <= high { Span { low, high } } else { none }
 }
 
+// Returns the least span that has both.
+pub fn Span.joined(self, other: Span) -> Span {
+  Span { low: min(@low, other.low), high: max(@high, other.high) }
+}
+
 expect [1, 2, 4, 7].map(number => Span.around(3, 1).miss(number)) == [1, 0, 0, 3]
 expect Span.at_least(5).miss(3) == 2 and Span.at_most(5).miss(3) == 0
 expect Span.at_least(5).overlap(Span.at_most(4)) is none

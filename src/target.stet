@@ -70,7 +70,7 @@ pub fn Target.direction_from(self, release: Int, demands: [Demand]) -> Direction
   proved require everything.holds(@flow), everything.holds(release)
 
   is_better = demands.any(demand => {
-    demand is :release(limit) and limit.allowed.miss(@flow) < limit.allowed.miss(release)
+    demand is :release(limit) and limit.miss(@flow) < limit.miss(release)
   })
 
   if not is_better { none } else if release < @flow { :open } else { :close }
