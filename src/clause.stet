@@ -20,7 +20,10 @@ pub data Clause {
 pub data Condition { gauge: Gauge, range: Span, until: Span? = none }
   where if until is some(wider) { wider.is_wider_than(range) }
 
-pub type Rule = bands(Bands) | at_least(Amount) | at_most(Amount) | neighbors(List<NeighborRule>)
+pub type Rule = bands(Bands) | at_least(Limit) | at_most(Limit) | neighbors(List<NeighborRule>)
+
+// The tolerance lies on the safe side of the amount.
+pub data Limit { amount: Amount, tolerance: Flow = 0 }
 
 // `lowest` applies below the first of `higher`, and each of those applies up to the next. So every
 // upstream level is in exactly one band.
@@ -118,9 +121,25 @@ pub fn Clause.demand(self, standing: Standing, situation: Situation) -> Demand {
       aim = bands.amount_in(standing.band).flow(water)
       :release(ReleaseLimit { allowed: Span.around(aim, bands.tolerance), aim })
     }
-    :at_least(amount) => :release(ReleaseLimit { allowed: Span.at_least(amount.flow(water)) })
-    :at_most(amount) => :release(ReleaseLimit { allowed: Span.at_most(amount.flow(water)) })
+    :at_least(limit) => :release(ReleaseLimit { allowed: Span.at_least(limit.amount.flow(water)) })
+    :at_most(limit) => :release(ReleaseLimit { allowed: Span.at_most(limit.amount.flow(water)) })
     :neighbors(rules) => :pattern(limits_on(rules, situation.gates))
+  }
+}
+
+// Returns the releases that are close enough to the target while this clause governs. That's none
+// unless it's a limit with a tolerance.
+pub fn Clause.close_enough(self, water: Water) -> Span? {
+  match @rule {
+    :at_least(limit) if limit.tolerance > 0 => {
+      low = limit.amount.flow(water)
+      Span { low, high: low + limit.tolerance }
+    }
+    :at_most(limit) if limit.tolerance > 0 => {
+      high = limit.amount.flow(water)
+      Span { low: high - limit.tolerance, high }
+    }
+    else => none
   }
 }
 

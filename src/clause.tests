@@ -35,7 +35,7 @@ test "a clause needs its season and all of its conditions" {
   ]
 
   clause = Clause {
-    ..always_in_force(:at_most(Amount { fixed: 90 })),
+    ..always_in_force(:at_most(Limit { amount: Amount { fixed: 90 } })),
     seasons: some([1]),
     conditions,
   }

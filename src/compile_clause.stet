@@ -1,7 +1,7 @@
 // Compiles one clause of an agreement. README.md describes the language.
 
 import ./calendar { Season }
-import ./clause { Amount, Band, Bands, Clause, Condition, NeighborRule, Rule }
+import ./clause { Amount, Band, Bands, Clause, Condition, Limit, NeighborRule, Rule }
 import ./demand { PairLimit }
 import ./gate { Gate }
 import ./span { Span }
@@ -37,8 +37,11 @@ pub fn compile_clause(
   priority = draft.priority else fail head.mistake("clause {name} has no priority")
   var rule = draft.rule else fail head.mistake("clause {name} doesn't ask for anything")
   if draft.tolerance is some(tolerance) {
-    :bands(bands) = rule else fail head.mistake("only level bands have a tolerance")
-    rule = :bands(Bands { ..bands, tolerance })
+    match edit rule {
+      :bands(bands) => bands.tolerance = tolerance
+      :at_least(limit) | :at_most(limit) => limit.tolerance = tolerance
+      :neighbors(_) => fail head.mistake("only level bands and release limits have a tolerance")
+    }
   }
 
   if draft.conditions.is_empty() and body.first_where(line => line.is_at("hold")) is some(line) {
@@ -141,8 +144,8 @@ fn read_release(edit line: Line) -> Rule {
     return :bands(Bands { lowest: read_amount(edit line), higher: [], tolerance: 0 })
   }
 
-  if line.accept("least") { return :at_least(read_amount(edit line)) }
-  if line.accept("most") { return :at_most(read_amount(edit line)) }
+  if line.accept("least") { return :at_least(Limit { amount: read_amount(edit line) }) }
+  if line.accept("most") { return :at_most(Limit { amount: read_amount(edit line) }) }
   fail line.expected("'least' or 'most'")
 }
 

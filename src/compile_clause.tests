@@ -38,13 +38,20 @@ test "conditions are exact to the millimeter" {
 }
 
 test "limits and bands take any kind of amount" {
-  expect rule_of("release at most 600") == :at_most(Amount { fixed: 600 })
-  expect rule_of("release at least inflow + 5") == :at_least(Amount { percent: 100, fixed: 5 })
+  expect rule_of("release at most 600") == :at_most(Limit { amount: Amount { fixed: 600 } })
+  expect rule_of("release at least inflow + 5")
+    == :at_least(Limit { amount: Amount { percent: 100, fixed: 5 } })
 
   lowest = Amount { percent: 90, fixed: -5 }
   higher: List<Band> = [Band { from: 1500, amount: Amount { percent: 100 } }]
   expect rule_of("tolerance 9; release 90% of inflow - 5; from 1.5 release inflow")
     == :bands(Bands { lowest, higher, tolerance: 9 })
+}
+
+test "a limit may have a tolerance, above or below its line" {
+  limit = Limit { amount: Amount { fixed: 5 }, tolerance: 9 }
+  expect rule_of("release at most 5; tolerance 9") == :at_most(limit)
+  expect rule_of("tolerance 9; release at least 5") == :at_least(limit)
 }
 
 fn pair(left: Size, rise: Span, unless_broken: Bool = false) -> NeighborRule {
@@ -66,7 +73,15 @@ test "a clause that's incomplete or ambiguous is refused" {
     ("tolerance 1; tolerance 2", "the tolerance is already given"),
     ("in wet; in dry", "the seasons are already given"),
     ("in fall", "expected a season that's declared above, but found 'fall'"),
-    ("priority 1; release at most 5; tolerance 1", "only level bands have a tolerance"),
+    ("release at most 500; tolerance 100; tolerance 100", "the tolerance is already given"),
+    (
+      "release at most 500; tolerance -1",
+      "expected a whole number from 0 to 1000000, but found '-1'",
+    ),
+    (
+      "priority 1; neighbors A B open in order; tolerance 0",
+      "only level bands and release limits have a tolerance",
+    ),
     ("release at most 5; release at least 1", one_job),
     ("release 5; neighbors A B open in order", one_job),
     ("release", "expected a whole number from 0 to 1000000, but found the end of the line"),

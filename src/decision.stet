@@ -4,7 +4,7 @@ part decision_proof
 
 import ./calendar { Date, season_on }
 import ./choice { Choice, is_in_reach, present_flow, release_of, total_flow }
-import ./clause { Situation }
+import ./clause { Clause, Situation }
 import ./demand { Demand, are_for, beats }
 import ./footprint { every_step_is_small, is_always_small, is_small }
 import ./gate { GateState }
@@ -128,15 +128,16 @@ fn answer(terms: Terms, reading: Reading, situation: Situation, asked: [Demand])
 
   proof every_step_is_small(terms.gates, terms.tables, gates)
 
-  decision = resolve(gates, asked)
+  decision = resolve(gates, asked, terms.clauses, situation.water)
   proof choices_are_meant(terms, reading, gates, steering(asked), decision)
   decision
 }
 
-fn resolve(gates: [Choice], asked: [Demand]) -> Decision {
+fn resolve(gates: [Choice], asked: [Demand], clauses: [Clause], water: Water) -> Decision {
   proved require is_small(gates),
     is_always_small(gates),
     has_aim(asked),
+    asked.size == clauses.size,
     every demand in asked { demand.is_for(gates.size) }
   claim is_in_reach(gates, result.openings)
   claim result.release == total_flow(gates, result.openings)
@@ -154,8 +155,12 @@ fn resolve(gates: [Choice], asked: [Demand]) -> Decision {
     }
   }
 
-  demands = without_replaced_bands(asked)
+  var demands = without_replaced_bands(asked)
   target = Target.settle(demands)
+  if clauses[target.governing].close_enough(water) is some(range) {
+    target.ease(edit demands, range)
+  }
+
   prove demands.get(target.governing) is some(:release(limit)) and limit.allowed.holds(target.flow)
   ranking = Ranking.of(gates, demands)
   gentlest = ranking.best_pattern(gates, target.flow)

@@ -231,9 +231,10 @@ spec fn demand_at(terms: Terms, reading: Reading, clause: Clause, last: Standing
       allowed = Span { low: aim - bands.tolerance, high: aim + bands.tolerance }
       :release(ReleaseLimit { allowed, aim })
     }
-    :at_least(amount) =>
-      :release(ReleaseLimit { allowed: Span.at_least(amount_at(reading, amount)) })
-    :at_most(amount) => :release(ReleaseLimit { allowed: Span.at_most(amount_at(reading, amount)) })
+    :at_least(limit) =>
+      :release(ReleaseLimit { allowed: Span.at_least(amount_at(reading, limit.amount)) })
+    :at_most(limit) =>
+      :release(ReleaseLimit { allowed: Span.at_most(amount_at(reading, limit.amount)) })
     :neighbors(rules) =>
       :pattern(rules.filter(rule => not rule.is_let_off(reading.gates)).map(rule => rule.limit))
   }

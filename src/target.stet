@@ -1,8 +1,8 @@
 // Settles the target release, which is what the clauses ask for before the gates are considered.
 
 import ./crossing { Direction }
-import ./demand { Demand }
-import ./span { everything }
+import ./demand { Demand, ReleaseLimit }
+import ./span { Span, everything }
 
 pub data Target { flow: Int, governing: Size }
 
@@ -43,6 +43,19 @@ pub fn Target.settle(demands: [Demand]) -> Target {
   floor = demands.find_where(demand => demand is :release(limit) and limit.allowed.low == flow)
   governing = if flow < band.flow { ceiling else floor } else { floor else ceiling }
   Target { flow, governing: governing else panic("some clause moved the target") }
+}
+
+// Applies the governing limit's tolerance. It's the lower clauses that the target breaks which
+// would have the gates chase every last m³/s, so each of those stops telling the range's releases
+// apart. A clause that the target keeps is in no conflict with the limit, and loses nothing.
+pub fn Target.ease(self, edit demands: [Demand], range: Span) {
+  proved require range.is_bounded()
+
+  for clause in @governing + 1..demands.size {
+    if demands[clause] is :release(limit) and not limit.allowed.has(@flow) {
+      demands[clause] = :release(ReleaseLimit { ..limit, close_enough: range })
+    }
+  }
 }
 
 // If the target breaks a clause, returns the highest clause that keeps it from coming closer.
