@@ -167,6 +167,20 @@ test "two neighbor clauses that pull a gate opposite ways both give way" {
   ]
 }
 
+test "of crossings that end as well, the one that misses a neighbor clause least wins" {
+  // Closing B would end at 32, which is nearer the pool's aim than the 28 of closing C and D.
+  clauses = [
+    "town\n  release at most 35",
+    pool,
+    "twins\n  neighbors C D differ by at most 0",
+    "scour\n  neighbors D C B A differ by at most 0",
+  ]
+
+  flat = "8 8 8 8 8 8"
+  expect steps(weir([flat, "8 20 20 32 32", flat, flat], clauses), 47, [6, 3, 3, 3], broken: [0])[0]
+    == "[6, 3, 2, 2] 44, town by gates 9, pool by town 3, scour by town 3"
+}
+
 test "a crossing isn't given up halfway for a release that misses the bands by as much" {
   // Opening C would miss the pool by 50 on the other side, which both lower clauses would prefer.
   clauses = [pool, "scour\n  neighbors A B C differ by at most 0", "fish\n  release at least 40"]

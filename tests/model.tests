@@ -302,9 +302,10 @@ fn Route.is_within(self, other: Scored, clause: Int) -> Bool {
   @brink.is_within(other, clause) and @end.is_within(other, clause)
 }
 
-// The larger of each two misses.
-fn Route.cost(self) -> List<List<Int>> {
-  List.filled_by(@end.misses.size, clause => {
+// The larger of each two misses of the neighbor clauses.
+fn Route.cost(self, clauses: [Clause]) -> List<List<Int>> {
+  List.filled_by(clauses.size, clause => {
+    if clauses[clause].rule is not :neighbors(_) { return [] }
     (before, after) = (@brink.misses[clause], @end.misses[clause])
     List.filled_by(after.size, i => max(before[i], after[i]))
   })
@@ -398,7 +399,7 @@ fn Case.detour_from(self, start: Scored, target: Int, all: [Scored]) -> Detour? 
   prospect = try @prospect(start, direction, level)
   route = prospect.routes.min_by(route => {
     last_step = @with_openings(route.brink.pattern).tie_break(route.end.pattern, target)
-    (route.cost(), -direction * route.brink.pattern.sum(), last_step)
+    (route.cost(@clauses), -direction * route.brink.pattern.sum(), last_step)
   }) else panic("a goal has a route")
 
   gates = List<Int>.filled_by(@gates.size, i => i)
