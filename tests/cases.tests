@@ -19,7 +19,9 @@ pub data Bands { lowest: Amount, higher: List<Band>, tolerance: Int }
 // One `neighbors` line. With no `difference`, the gates open in order.
 pub data Neighbors { gates: List<Int>, difference: Int?, unless_broken: Bool }
 
-pub type Rule = bands(Bands) | at_least(Amount) | at_most(Amount) | neighbors(List<Neighbors>)
+pub data Limit { amount: Amount, tolerance: Int? = none }
+
+pub type Rule = bands(Bands) | at_least(Limit) | at_most(Limit) | neighbors(List<Neighbors>)
 
 pub table Comparison | sign: Str {
   below              | "<"
@@ -31,7 +33,13 @@ pub table Comparison | sign: Str {
 pub data Condition { gauge: Gauge, comparison: Comparison, threshold: Int, until: Int? = none }
 
 // With no seasons, it applies all year.
-pub data Clause { seasons: List<Int>, conditions: List<Condition>, rule: Rule, hold: Int? = none }
+pub data Clause {
+  seasons: List<Int>,
+  conditions: List<Condition>,
+  rule: Rule,
+  hold: Int? = none,
+  close_enough: List<Int> = [],  // The model notes here the releases that count alike in a step.
+}
 
 pub data Water { upstream: Int, downstream: Int, inflow: Int }
 
@@ -128,6 +136,7 @@ pub fn draw_stall(edit rng: random.Rng) -> Case {
 // unless it's to be `plain`, and its tables cover any water that's drawn.
 pub fn draw_run(edit rng: random.Rng, plain: Bool) -> Case {
   var case = Case { ..draw_case(edit rng), step_minutes: 1 + rng.below(15) }
+  case = draw_tolerances(edit rng, case)
   for edit table in case.tables {
     table.rows.insert(0, Row { ..table.rows[0], level: -1_000_000 })
     table.rows.push(Row { ..table.rows[table.rows.size - 1], level: 1_000_000 })
@@ -149,6 +158,17 @@ pub fn draw_run(edit rng: random.Rng, plain: Bool) -> Case {
         if until > beneath and rng.below(4) != 0 { band.until = until }
         beneath = band.from
       }
+    }
+  }
+
+  case
+}
+
+// Gives most of the case's limits a tolerance.
+pub fn draw_tolerances(edit rng: random.Rng, take case: Case) -> Case {
+  for edit clause in case.clauses {
+    if edit clause.rule is :at_least(limit) | :at_most(limit) and rng.below(4) != 0 {
+      limit.tolerance = rng.below(if rng.below(2) == 0 { 8 } else { 30 })
     }
   }
 
@@ -278,8 +298,8 @@ fn draw_neighbors(edit rng: random.Rng, gate_count: Int) -> Neighbors {
 fn draw_rule(edit rng: random.Rng, gate_count: Int, water: Water) -> Rule {
   match rng.below(if gate_count == 1 { 3 } else { 6 }) {
     0 => draw_bands(edit rng, water)
-    1 => :at_least(draw_amount(edit rng))
-    2 => :at_most(draw_amount(edit rng))
+    1 => :at_least(Limit { amount: draw_amount(edit rng) })
+    2 => :at_most(Limit { amount: draw_amount(edit rng) })
     else => :neighbors(List.filled_by(1 + rng.below(3), _ => draw_neighbors(edit rng, gate_count)))
   }
 }
@@ -320,8 +340,8 @@ fn Clause.source(self) -> Text {
   if @hold is some(minutes) { lines.push("hold {minutes} minutes") }
   for condition in @conditions { lines.push(condition.source()) }
   match @rule {
-    :at_least(amount) => lines.push("release at least {amount.source()}")
-    :at_most(amount) => lines.push("release at most {amount.source()}")
+    :at_least(limit) => lines.append(limit.lines("least"))
+    :at_most(limit) => lines.append(limit.lines("most"))
     :neighbors(rules) => lines.append(rules.map(rule => rule.source()))
     :bands(bands) => {
       lines.push("release {bands.lowest.source()}")
@@ -335,6 +355,12 @@ fn Clause.source(self) -> Text {
   }
 
   lines.map(line => "  {line}\n").join("")
+}
+
+fn Limit.lines(self, side: Str) -> List<Text> {
+  var lines: List<Text> = ["release at {side} {@amount.source()}"]
+  if @tolerance is some(tolerance) { lines.push("tolerance {tolerance}") }
+  lines
 }
 
 fn Condition.source(self) -> Text {

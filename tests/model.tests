@@ -9,7 +9,7 @@ import /src/syntax { Mistake }
 import /src/gate { GateState }
 import ./cases {
   Amount, Bands, Case, Clause, Condition, Gate, Rule, Table, draw_case, draw_next, draw_run,
-  draw_stall, max_target,
+  draw_stall, draw_tolerances, max_target,
 }
 
 // Goes back a day at a time, to the first on which a season starts.
@@ -89,13 +89,32 @@ fn Case.in_force(self) -> Case {
 
 fn Case.release_miss(self, clause: Int, release: Int) -> Int {
   excess = match @clauses[clause].rule {
-    :at_least(amount) => @flow(amount) - release
-    :at_most(amount) => release - @flow(amount)
+    :at_least(limit) => @flow(limit.amount) - release
+    :at_most(limit) => release - @flow(limit.amount)
     :bands(bands) => (release - @aim(bands)).abs() - bands.tolerance
     :neighbors(_) => 0
   }
 
   max(excess, 0)
+}
+
+// The miss by which patterns are ranked.
+fn Case.counted_miss(self, clause: Int, release: Int) -> Int {
+  alike = @clauses[clause].close_enough
+  if not alike.has(release) { return @release_miss(clause, release) }
+  alike.map(flow => @release_miss(clause, flow)).min() else panic("it has the release")
+}
+
+// Lists the releases in a limit's range. There are none if it has no tolerance.
+fn Case.range(self, clause: Int) -> List<Int> {
+  (limit, safe_way) = match @clauses[clause].rule {
+    :at_least(limit) => (limit, 1)
+    :at_most(limit) => (limit, -1)
+    else => return []
+  }
+
+  tolerance = limit.tolerance else return []
+  List.filled_by(tolerance + 1, i => @flow(limit.amount) + safe_way * i)
 }
 
 data Pair { first: Int, second: Int, difference: Int? }
@@ -121,7 +140,7 @@ fn Case.pairs(self, clause: Int) -> List<Pair> {
 
 // The first is the miss that's reported, and any others are each pair of neighbors' own.
 fn Case.misses(self, clause: Int, pattern: [Int], release: Int) -> List<Int> {
-  if @clauses[clause].rule is not :neighbors(_) { return [@release_miss(clause, release)] }
+  if @clauses[clause].rule is not :neighbors(_) { return [@counted_miss(clause, release)] }
   var misses = @pairs(clause).map(pair => {
     rise = pair.rise(pattern)
     max(if pair.difference is some(most) { rise.abs() - most } else { rise }, 0)
@@ -178,7 +197,19 @@ fn Case.with_lower_bands(self, rule: Rule) -> Case {
   Case { ..self, clauses }
 }
 
-fn Case.steering(self) -> Case { @with_lower_bands(:neighbors([])) }
+// Lower level bands have no say, and the governing limit's range is close enough for the clauses
+// that the target breaks.
+fn Case.steering(self) -> Case {
+  var case = @with_lower_bands(:neighbors([]))
+  (target, governing) = case.target()
+  for clause in 0..@clauses.size {
+    if case.release_miss(clause, target) > 0 {
+      case.clauses[clause].close_enough = @range(governing)
+    }
+  }
+
+  case
+}
 
 fn Case.decide(self) -> Decision {
   var decision = @steering().steer()
@@ -193,7 +224,8 @@ fn Case.decide(self) -> Decision {
   decision
 }
 
-fn Case.steer(self) -> Decision {
+// Returns the target, and the clause that governs.
+fn Case.target(self) -> (Int, Size) {
   clauses = List<Int>.filled_by(@clauses.size, i => i)
   band = @highest_band()
   :bands(bands) = @clauses[band].rule else panic("it was just found")
@@ -206,7 +238,12 @@ fn Case.steer(self) -> Decision {
   kept = clauses.filter(i => @release_miss(i, target) == 0)
   governing =
     @objector(kept, target, toward_aim) else @objector(kept, target, -toward_aim) else band
+  (target, governing)
+}
 
+fn Case.steer(self) -> Decision {
+  clauses = List<Int>.filled_by(@clauses.size, i => i)
+  (target, governing) = @target()
   all = @patterns().map(pattern => @score(pattern))
   best = all.min_by(scored => (scored.misses, @tie_break(scored.pattern, target)))
     else panic("the gates can stay put")
@@ -214,7 +251,7 @@ fn Case.steer(self) -> Decision {
   detour = @detour(best, target, all)
   openings = if detour is some(found) {
     found.pattern
-  } else if clauses.any(i => @release_miss(i, target) < @release_miss(i, best_release)) {
+  } else if clauses.any(i => @counted_miss(i, target) < @counted_miss(i, best_release)) {
     @crossed(best, (target - best_release).sign(), all)
   } else {
     best.pattern
@@ -228,7 +265,11 @@ fn Case.steer(self) -> Decision {
     if @release_miss(clause, target) > 0 {
       toward_clause = @release_miss(clause, target) - @release_miss(clause, target + 1)
       winner = @objector(clauses, target, toward_clause) else panic("the target would have moved")
-      overridden.push(Override { clause, by: :clause(winner), miss })
+      overridden.push(Override {
+        clause,
+        by: :clause(winner),
+        miss: @release_miss(clause, release),
+      })
     } else if detour is some(found)
         and found.served.get(clause) is some(served)
         and @moves_missed_pair(clause, best, chosen) {
@@ -311,11 +352,15 @@ fn Route.cost(self, clauses: [Clause]) -> List<List<Int>> {
   })
 }
 
+// Each working gate can get to any notch in one step.
+fn Case.swift(self) -> Case {
+  Case { ..self, gates: @gates.map(gate => Gate { ..gate, opens: 99, closes: 99 }) }
+}
+
 // Every pattern that the gates can get to, in any number of steps, without a change in any flow.
 fn Case.along_runs(self, start: [Int]) -> List<Scored> {
-  swift = Case { ..self, gates: @gates.map(gate => Gate { ..gate, opens: 99, closes: 99 }) }
   flows = @flows(start)
-  swift.patterns().filter(pattern => @flows(pattern) == flows).map(pattern => @score(pattern))
+  @swift().patterns().filter(pattern => @flows(pattern) == flows).map(pattern => @score(pattern))
 }
 
 // The crossings that the clauses leave, and the lowest clause that they're worthwhile for. `served`
@@ -456,6 +501,8 @@ fn Case.ask(self, agreement: Agreement) -> Decision {
   agreement.decide(@reading(@gates.map(gate => gate.state)))
 }
 
+fn Case.answer(self) -> Decision { @ask(Agreement.compile(@source())) }
+
 fn Case.ask_with(self, agreement: Agreement, edit memory: Memory) -> Decision {
   agreement.decide_with(@reading(@gates.map(gate => gate.state)), edit memory)
 }
@@ -499,7 +546,7 @@ fn Case.is_refused(self) -> Bool {
 }
 
 fn Case.steered(self) -> (Int, Size, List<Int>) {
-  decision = @ask(Agreement.compile(@source()))
+  decision = @answer()
   (decision.target, decision.governing, decision.openings)
 }
 
@@ -583,7 +630,7 @@ fn check_rest(case: Case) {
 
   for served, clause in rules.clauses {
     if clause.rule is not :neighbors(_) {
-      expect rules.best_end(rest, served) == rules.release_miss(served, rules.release(rest))
+      expect rules.best_end(rest, served) == rules.counted_miss(served, rules.release(rest))
     }
   }
 }
@@ -624,6 +671,88 @@ test "a clause gives way only to a crossing that's worthwhile for the one that's
     agreement = Agreement.compile(case.source())
     for now in case.course().map(openings => case.with_openings(openings)) {
       check_concession(now, now.ask(agreement))
+    }
+  }
+}
+
+// Draws cases until a limit with a tolerance governs one. Half of them are stalls.
+fn draw_tolerant(edit rng: random.Rng) -> Case {
+  is_stall = rng.below(2) == 0
+  loop {
+    drawn = if is_stall { draw_stall(edit rng) } else { draw_case(edit rng) }
+    case = draw_tolerances(edit rng, drawn)
+    if not case.is_refused() and not case.range(case.in_force().steering().target().1).is_empty() {
+      return case
+    }
+  }
+}
+
+test "where a limit's tolerance applies, each step is the model's, and the gates come to rest" (
+  seed: u32,
+) {
+  var rng = random.new(seed)
+  for _ in 0..3 {
+    case = draw_tolerant(edit rng)
+    agreement = Agreement.compile(case.source())
+    check_rest(case)
+    for now in case.course().map(openings => case.with_openings(openings)) {
+      check(now)
+      check_concession(now, now.ask(agreement))
+    }
+  }
+}
+
+fn Case.with_tolerances(self, tolerance: Int?) -> Case {
+  var case = copy self
+  for edit clause in case.clauses {
+    if edit clause.rule is :at_least(limit) | :at_most(limit) { limit.tolerance = tolerance }
+  }
+
+  case
+}
+
+// The next three tests don't use the model's choice of openings.
+test "tolerances on limits change no target, and nothing at all if they're 0 or don't govern" (
+  seed: u32,
+) {
+  var rng = random.new(seed)
+  for _ in 0..5 {
+    drawn = if rng.below(2) == 0 { draw_stall(edit rng) } else { draw_case(edit rng) }
+    if drawn.is_refused() { continue }
+
+    case = draw_tolerances(edit rng, drawn)
+    (before, after) = (drawn.answer(), case.answer())
+    expect (after.target, after.governing) == (before.target, before.governing)
+    expect drawn.with_tolerances(0).answer() == before
+    if case.range(after.governing).is_empty() { expect after == before }
+  }
+}
+
+test "nor if no openings at all are in the range" (seed: u32) {
+  var rng = random.new(seed)
+  for _ in 0..10 {
+    case = draw_tolerant(edit rng)
+    decision = case.answer()
+    range = case.range(decision.governing)
+    if not case.swift().patterns().any(pattern => range.has(case.release(pattern))) {
+      expect decision == case.with_tolerances(none).answer()
+    }
+  }
+}
+
+test "gates in the range stay, unless they break a clause that the target keeps" (seed: u32) {
+  var rng = random.new(seed)
+  case = draw_tolerant(edit rng)
+  agreement = Agreement.compile(case.source())
+  (rules, first) = (case.in_force(), case.ask(agreement))
+  for openings in case.patterns() {
+    release = case.release(openings)
+    is_content = case.range(first.governing).has(release) and every i in 0..case.clauses.size {
+      rules.misses(i, openings, release)[0] == 0 or rules.release_miss(i, first.target) > 0
+    }
+
+    if is_content {
+      expect case.with_openings(openings).ask(agreement).openings == openings
     }
   }
 }
