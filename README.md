@@ -28,16 +28,18 @@ hour inflow   pool target   gap  clause  openings (* is broken), and what was ov
 
 That agreement's clauses flicker while the water sits at a threshold.
 [altwasser-until.rules](examples/altwasser-until.rules) is the same, except that each clause stays until
-the water is 20 cm past its threshold, and each band until it's 10 cm below its start. A *reversal* is a
-gate moving against the way that it moved in the step just before.
+the water is 20 cm past its threshold, and each band until it's 10 cm below its start. Its gates
+still chase every last m³/s while a limit governs, so [altwasser-tolerance.rules](examples/altwasser-tolerance.rules)
+adds `tolerance 100` to each of the four limits. Over 300 floods, that saves 48% of the notches moved and
+93% of the reversals. A *reversal* is a gate moving against the way that it moved in the step just before.
 
-| | altwasser.rules | altwasser-until.rules |
-|-|-:|-:|
-| Notches moved in `study 300` | 70,216 | 54,958 |
-| Reversals | 18,855 | 10,330 |
-| Floods that top the dikes | 17 | 16 |
-| Changes of governing clause in flood 207 | 102 | 10 |
-| Jumps of over 500 m³/s in flood 271's release | 95 | 11 |
+| | altwasser.rules | altwasser-until.rules | altwasser-tolerance.rules |
+|-|-:|-:|-:|
+| Notches moved in `study 300` | 70,216 | 54,958 | 28,599 |
+| Reversals | 18,855 | 10,330 | 672 |
+| Floods that top the dikes | 17 | 16 | 16 |
+| Changes of governing clause in flood 207 | 102 | 10 | 10 |
+| Jumps of over 500 m³/s in flood 271's release | 95 | 11 | 15 |
 
 The last two rows count every step, where the trace prints one in 12 hours. It ends a line with any
 clauses that are held, as in `trace 207`:
@@ -122,7 +124,8 @@ Declare a name above where it's used.
 | `release 80% of inflow` | The aim of the lowest level band. |
 | `from 150.40 release inflow + 400` | The aim from this upstream level up to the next band. |
 | `from 151.20 release inflow + 300 until 151.10` | If this band or a higher one was in use in the last step, it starts at the `until` level. That has to be below its `from`, and above that of the band beneath. |
-| `tolerance 100` | A release this near the aim keeps the bands. With none, any gap breaks them, and the gates move for every m³/s. |
+| `tolerance 100` | With level bands, a release this near the aim keeps them. With none, any gap breaks them, and the gates move for every m³/s. |
+| `tolerance 100` | With a limit, it gives a *range* on the safe side: 6400 to 6500 for `at most 6500`, and 400 to 500 for `at least 400`. While that limit governs, a release in its range is close enough to the target. |
 | `neighbors G1 G2 G3 differ by at most 2` | Each is within 2 notches of the next. |
 | `neighbors G3 G2 G1 open in order` | Each is at least as open as the next. End either rule with `unless broken` to let off pairs with a broken gate. |
 
@@ -150,6 +153,8 @@ memory would have out of force, or in another band. They count like any others i
 2. **The openings** are chosen from all the patterns that the gates can reach in this step. From the
    highest priority down, each clause keeps only the patterns that miss it least. Of those that are
    left, the one that moves the fewest notches wins, and then the one nearest the target.
+   If a limit with a tolerance governs, each lower clause that the target breaks counts every release in
+   the range as the best one there, here and in a crossing. So the gates don't move just to come nearer.
    If a clause still wants more or less water, gates also cross any notches that pass the same
    flow, toward those that would help, where that costs no clause.
 3. **A lower neighbor clause gives way to a worthwhile crossing.** A *crossing* takes working gates, all
@@ -159,7 +164,7 @@ memory would have out of force, or in another band. They count like any others i
    gates that need to cross then go as fast as they may, and the neighbor clause is named as overridden
    by the clause that's served. It doesn't give way if a crossing that keeps it would end as well,
    however much later. If either of two would do, the lower gives way.
-4. **Each clause that the target or the openings break is named,** with the size of the miss and the
+4. **Each clause that the target or the openings break is named,** with the full size of the miss and the
    higher clause that overrode it, or with `gates` if they couldn't do better anyway.
 
 [NOTES.md](NOTES.md) has the finer points, and the question that the commission should confirm.

@@ -24,6 +24,10 @@ dist/simulator examples/altwasser-until.rules study 300 > dist/study.txt
 grep -F ': 16 of 300 floods topped the dikes.' dist/study.txt
 test "$(tail -n 1 dist/study.txt)" = 'The gates moved 54958 notches, with 10330 reversals.'
 
+dist/simulator examples/altwasser-tolerance.rules study 300 > dist/study.txt
+grep -F ': 16 of 300 floods topped the dikes.' dist/study.txt
+test "$(tail -n 1 dist/study.txt)" = 'The gates moved 28599 notches, with 672 reversals.'
+
 # At 151.97 m, only its `until` keeps the meadows' clause in force.
 dist/simulator examples/altwasser-until.rules trace 207 > dist/trace.txt
 grep -Fx '  96   5177 151.97   4500    -1  4.2     3   5   5   5   3   2  6.2 by 4.2 (held: 4.2)' dist/trace.txt
