@@ -13,7 +13,7 @@ import ./src/decision {
 import ./src/meaning {
   can_move_to, demands_at, departs_only_to_cross, has_notch, has_until_or_hold, is_best_at,
   is_fresh, is_held, is_in_season, is_memory_after, is_on_table, is_possible, is_possible_memory,
-  is_right_for, is_within_hold, lists_held, meets_until, meets_when, release_at,
+  is_right_for, is_within_hold, lists_held, meets_until, meets_when, release_at, with_tolerance,
 }
 import ./src/memory { Memory }
 import ./src/syntax { Mistake }
@@ -97,11 +97,13 @@ export fn Agreement.decide_with(self, reading: Reading, edit memory: Memory) -> 
   claim if succeeds { seeks_aim(demands, result.target) }
 
   // The openings are as good for every clause as the best in reach by priority, except that a
-  // clause may give way to a crossing that's worthwhile for a higher one.
+  // clause may give way to a crossing that's worthwhile for a higher one. The governing limit's
+  // range is close enough for the lower clauses that the target breaks.
   claim if succeeds {
+    ranked = with_tolerance(@terms, reading, demands, result)
     any best: List<Int> {
-      is_best_at(@terms, reading, demands, best)
-        and departs_only_to_cross(@terms, reading, demands, result, best)
+      is_best_at(@terms, reading, ranked, best)
+        and departs_only_to_cross(@terms, reading, ranked, result, best)
     }
   }
 

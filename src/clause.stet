@@ -130,6 +130,8 @@ pub fn Clause.demand(self, standing: Standing, situation: Situation) -> Demand {
 // Returns the releases that are close enough to the target while this clause governs. That's none
 // unless it's a limit with a tolerance.
 pub fn Clause.close_enough(self, water: Water) -> Span? {
+  claim if result is some(range) { range.is_bounded() }
+
   match @rule {
     :at_least(limit) if limit.tolerance > 0 => {
       low = limit.amount.flow(water)

@@ -5,7 +5,7 @@ part decision_proof
 import ./calendar { Date, season_on }
 import ./choice { Choice, is_in_reach, present_flow, release_of, total_flow }
 import ./clause { Clause, Situation }
-import ./demand { Demand, are_for, beats }
+import ./demand { Demand, are_for, are_strict, beats }
 import ./footprint { every_step_is_small, is_always_small, is_small }
 import ./gate { GateState }
 import ./giving_way { Step, is_crossing, is_spared, is_worthwhile }
@@ -13,13 +13,14 @@ import ./meaning {
   can_move_to, clause_is_meant, demands_at, departs_only_to_cross, describes, gate_passes,
   has_notch, is_best_at, is_crossing_at, is_held, is_memory_after, is_on_table, is_possible,
   is_possible_memory, is_right_for, is_sound, is_standing_after, is_worthwhile_at, lists_held,
-  release_at,
+  range_at, release_at, with_tolerance,
 }
 import ./memory { Memory }
 import ./priority { Ranking }
+import ./span { everything }
 import ./target {
-  Target, follows_priority, has_aim, highest_aim, is_highest_band, is_replaced, seeks_aim, steering,
-  without_replaced_bands,
+  Target, eased, follows_priority, has_aim, highest_aim, is_highest_band, is_replaced, seeks_aim,
+  steering, without_replaced_bands,
 }
 import ./terms { Terms }
 import ./water { Flow, Level, Water }
@@ -107,6 +108,7 @@ pub fn decide(terms: Terms, reading: Reading, edit memory: Memory) -> Decision {
 fn answer(terms: Terms, reading: Reading, situation: Situation, asked: [Demand]) -> Decision {
   proved require is_sound(terms, reading), describes(situation, terms, reading)
   proved require has_aim(asked), are_for(asked, terms.gates.size)
+  proved require are_strict(asked), asked.size == terms.clauses.size
   claim succeeds == is_possible(terms, reading)
   claim if fails {
     fails BadReading.outside_capacity_table(gate) and not is_on_table(terms, reading, gate)
@@ -128,25 +130,46 @@ fn answer(terms: Terms, reading: Reading, situation: Situation, asked: [Demand])
 
   proof every_step_is_small(terms.gates, terms.tables, gates)
 
-  decision = resolve(gates, asked, terms.clauses, situation.water)
-  proof choices_are_meant(terms, reading, gates, steering(asked), decision)
+  (target, demands) = steer(asked, terms.clauses, situation.water)
+  prove terms.clauses[target.governing].close_enough(situation.water)
+    == range_at(terms, reading, target.governing)
+  decision = resolve(gates, asked, target, demands)
+  prove demands == with_tolerance(terms, reading, steering(asked), decision)
+  proof choices_are_meant(terms, reading, gates, demands, decision)
   decision
 }
 
-fn resolve(gates: [Choice], asked: [Demand], clauses: [Clause], water: Water) -> Decision {
-  proved require is_small(gates),
-    is_always_small(gates),
-    has_aim(asked),
-    asked.size == clauses.size,
-    every demand in asked { demand.is_for(gates.size) }
+// Returns the target, and the demands as they count for the openings.
+fn steer(asked: [Demand], clauses: [Clause], water: Water) -> (Target, List<Demand>) {
+  proved require has_aim(asked), asked.size == clauses.size
+  claim follows_priority(steering(asked), result.0.flow, 0)
+    and seeks_aim(steering(asked), result.0.flow)
+  claim steering(asked).get(result.0.governing) is some(:release(limit))
+    and limit.allowed.holds(result.0.flow)
+  claim result.1
+    == eased(steering(asked), result.0, clauses[result.0.governing].close_enough(water))
+  claim stands_for(result.1, asked, result.0.flow)
+
+  var demands = without_replaced_bands(asked)
+  target = Target.settle(demands)
+  if clauses[target.governing].close_enough(water) is some(range) {
+    target.ease(edit demands, range)
+  }
+
+  (target, demands)
+}
+
+fn resolve(gates: [Choice], asked: [Demand], target: Target, demands: [Demand]) -> Decision {
+  proved require is_small(gates), is_always_small(gates), everything.holds(target.flow)
+  proved require has_aim(asked), are_strict(asked), are_for(asked, gates.size)
+  proved require stands_for(demands, asked, target.flow), are_for(demands, gates.size)
   claim is_in_reach(gates, result.openings)
   claim result.release == total_flow(gates, result.openings)
   claim result.gap == result.release - result.target
-  claim follows_priority(steering(asked), result.target, 0)
-    and seeks_aim(steering(asked), result.target)
-  claim result.names_governing(steering(asked)) and result.names_overridden(asked)
+  claim result.target == target.flow and result.governing == target.governing
+  claim result.names_overridden(asked)
   claim any best: List<Int> {
-    is_best(gates, steering(asked), best) and result.departs_fairly(best, gates, steering(asked))
+    is_best(gates, demands, best) and result.departs_fairly(best, gates, demands)
   }
 
   claim every other: List<Int> {
@@ -155,13 +178,6 @@ fn resolve(gates: [Choice], asked: [Demand], clauses: [Clause], water: Water) ->
     }
   }
 
-  var demands = without_replaced_bands(asked)
-  target = Target.settle(demands)
-  if clauses[target.governing].close_enough(water) is some(range) {
-    target.ease(edit demands, range)
-  }
-
-  prove demands.get(target.governing) is some(:release(limit)) and limit.allowed.holds(target.flow)
   ranking = Ranking.of(gates, demands)
   gentlest = ranking.best_pattern(gates, target.flow)
   best_release = release_of(gates, gentlest)

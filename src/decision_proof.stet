@@ -3,6 +3,22 @@
 
 part of decision
 
+// The demands are what was asked, but for replaced bands and clauses that the target breaks. Those
+// it breaks only by priority.
+spec fn stands_for(demands: [Demand], asked: [Demand], target: Int) -> Bool {
+  demands.size == asked.size
+    and follows_priority(demands, target, 0)
+    and every clause, demand in demands {
+      if is_replaced(asked, clause) {
+        demand is :nothing
+      } else if asked[clause].allows_flow(target) {
+        demand == asked[clause]
+      } else {
+        not demand.allows_flow(target)
+      }
+    }
+}
+
 spec fn is_best(gates: [Choice], demands: [Demand], best: [Int]) -> Bool {
   is_in_reach(gates, best) and every other: List<Int> {
     if is_in_reach(gates, other) {
@@ -111,6 +127,8 @@ pub spec fn is_resolved_from(
   check_reading(terms, reading) returns situation
     and has_aim(asked)
     and are_for(asked, terms.gates.size)
+    and are_strict(asked)
+    and asked.size == terms.clauses.size
     and answer(terms, reading, situation, asked) returns plain
     and decision == Decision { ..plain, held: decision.held }
 }

@@ -154,6 +154,10 @@ pub spec fn Demand.is_strict(self) -> Bool {
   if self is :release(limit) { limit.close_enough is none } else { true }
 }
 
+pub spec fn are_strict(demands: [Demand]) -> Bool {
+  every demand in demands { demand.is_strict() }
+}
+
 pub spec fn ReleaseLimit.missed_by(self, release: Int) -> Int {
   if @close_enough is some(range) and range.holds(release) {
     max(max(@allowed.low - range.high, range.low - @allowed.high), 0)

@@ -7,7 +7,7 @@ import ./crossing { is_one_way }
 import ./decision { Decision, Reading, blames, blames_gates_fairly }
 import ./demand { Demand, ReleaseLimit, beats, spares }
 import ./span { Span }
-import ./target { follows_priority, seeks_aim, steering }
+import ./target { Target, eased, follows_priority, seeks_aim, steering }
 import ./terms { Terms }
 import ./water { Gauge, max_flow, max_level }
 
@@ -195,6 +195,7 @@ pub spec fn is_right_for(
   decision: Decision,
 ) -> Bool {
   demands = steering(asked)
+  ranked = with_tolerance(terms, reading, demands, decision)
   can_move_to(terms, reading, decision.openings)
     and decision.release == release_at(terms, reading, decision.openings)
     and decision.gap == decision.release - decision.target
@@ -203,14 +204,39 @@ pub spec fn is_right_for(
     and decision.names_governing(demands)
     and decision.names_overridden(asked)
     and (any best: List<Int> {
-      is_best_at(terms, reading, demands, best)
-        and departs_only_to_cross(terms, reading, demands, decision, best)
+      is_best_at(terms, reading, ranked, best)
+        and departs_only_to_cross(terms, reading, ranked, decision, best)
     })
     and every other: List<Int> {
       if can_move_to(terms, reading, other) {
         blames_gates_fairly(decision.overridden, asked, other, release_at(terms, reading, other))
       }
     }
+}
+
+// The demands as they count for the openings, given the decision's target and governing clause.
+pub spec fn with_tolerance(
+  terms: Terms,
+  reading: Reading,
+  demands: [Demand],
+  decision: Decision,
+) -> [Demand] {
+  target = Target { flow: decision.target, governing: decision.governing }
+  eased(demands, target, range_at(terms, reading, decision.governing))
+}
+
+// A limit's range goes from its amount to its safe side. It has none without a tolerance above 0.
+pub spec fn range_at(terms: Terms, reading: Reading, clause: Int) -> Span? {
+  (limit, safe_way) = match terms.clauses.get(clause)?.rule {
+    some(:at_least(limit)) => (limit, 1)
+    some(:at_most(limit)) => (limit, -1)
+    else => return none
+  }
+
+  if limit.tolerance == 0 { return none }
+  near = amount_at(reading, limit.amount)
+  far = near + safe_way * limit.tolerance
+  Span { low: min(near, far), high: max(near, far) }
 }
 
 // What each clause asks for, from the highest priority down. `last` is how each stood in the last

@@ -50,6 +50,7 @@ pub fn Target.settle(demands: [Demand]) -> Target {
 // apart. A clause that the target keeps is in no conflict with the limit, and loses nothing.
 pub fn Target.ease(self, edit demands: [Demand], range: Span) {
   proved require range.is_bounded()
+  claim demands == eased(old demands, self, range)
 
   for clause in @governing + 1..demands.size {
     if demands[clause] is :release(limit) and not limit.allowed.has(@flow) {
@@ -123,6 +124,22 @@ pub spec fn is_highest_band(demands: [Demand], clause: Int) -> Bool {
 pub spec fn steering(demands: [Demand]) -> [Demand] {
   range_list(0, demands.size)
     .map(clause => if is_replaced(demands, clause) { Demand.nothing } else { demands[clause] })
+}
+
+// With a range, the clauses below the governing one that the target breaks count all of it alike.
+pub spec fn eased(demands: [Demand], target: Target, range: Span?) -> [Demand] {
+  require if range is some(span) { span.is_bounded() }
+
+  range_list(0, demands.size).map(clause => {
+    if range is not none
+        and clause > target.governing
+        and not demands[clause].allows_flow(target.flow)
+        and demands[clause] is :release(limit) {
+      Demand.release(ReleaseLimit { ..limit, close_enough: range })
+    } else {
+      demands[clause]
+    }
+  })
 }
 
 pub spec fn seeks_aim(demands: [Demand], flow: Int) -> Bool {
