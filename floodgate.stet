@@ -6,18 +6,21 @@ must not panic
 
 part floodgate_proof
 
+import ./src/clause { Standing }
 import ./src/compile { compile }
 import ./src/decision {
   BadReading, Decision, Reading, blames_gates_fairly, decide, is_resolved_from,
 }
+import ./src/demand { Demand }
 import ./src/meaning {
   can_move_to, demands_at, departs_only_to_cross, has_notch, has_until_or_hold, is_best_at,
   is_fresh, is_held, is_in_season, is_memory_after, is_on_table, is_possible, is_possible_memory,
-  is_right_for, is_within_hold, lists_held, meets_until, meets_when, release_at, with_tolerance,
+  is_right_for, is_within_hold, is_worthwhile_at, lists_held, meets_until, meets_when, range_at,
+  release_at, with_tolerance,
 }
 import ./src/memory { Memory }
 import ./src/syntax { Mistake }
-import ./src/target { follows_priority, seeks_aim, steering }
+import ./src/target { follows_priority, is_settled_from, seeks_aim, steering }
 import ./src/terms { Terms }
 
 // A compiled agreement. It never changes, so several threads may use it at once.
@@ -95,6 +98,10 @@ export fn Agreement.decide_with(self, reading: Reading, edit memory: Memory) -> 
 
   // And it leaves the aim of the highest level band only as far as some clause's limit holds it.
   claim if succeeds { seeks_aim(demands, result.target) }
+
+  // A limit's tolerance is no part of what it asks for, so it can't change the target or its
+  // clause.
+  claim if succeeds { is_settled_from(demands, result.target, result.governing) }
 
   // The openings are as good for every clause as the best in reach by priority, except that a
   // clause may give way to a crossing that's worthwhile for a higher one. The governing limit's

@@ -1,4 +1,4 @@
-// The claims that take more than one call. Nothing calls these functions, so they aren't built.
+// The claims that take more than one call, or follow from those of one. None of this is built.
 
 part of floodgate
 
@@ -50,4 +50,75 @@ pub fn ignores_memory(agreement: Agreement, reading: Reading, take memory: Memor
   remembering = agreement.decide_with(reading, edit memory)
   prove remembering.held.size == 0
   without == remembering
+}
+
+// A limit's tolerance never excuses a release on its wrong side. In a decision of either call, the
+// governing clause and those above it are served as well as if there were no tolerance.
+pub proof fn excuses_nothing(terms: Terms, reading: Reading, asked: [Demand], decision: Decision) {
+  require is_right_for(terms, reading, asked, decision)
+
+  spec highest = steering(asked)[..decision.governing + 1]
+  claim any best: List<Int> {
+    is_best_at(terms, reading, highest, best)
+      and departs_only_to_cross(terms, reading, highest, decision, best)
+  }
+
+  ranked = with_tolerance(terms, reading, steering(asked), decision)
+  prove every best: List<Int> {
+    if is_best_at(terms, reading, ranked, best)
+        and departs_only_to_cross(terms, reading, ranked, decision, best) {
+      is_best_at(terms, reading, highest, best)
+        and departs_only_to_cross(terms, reading, highest, decision, best)
+    }
+  } by {
+    best_for_all_is_best_for_highest(terms, reading, ranked, highest, decision, best)
+  }
+}
+
+proof fn best_for_all_is_best_for_highest(
+  terms: Terms,
+  reading: Reading,
+  all: [Demand],
+  highest: [Demand],
+  decision: Decision,
+  best: [Int],
+) {
+  require highest.size <= all.size, every i, demand in highest { demand == all[i] }
+  require is_best_at(terms, reading, all, best),
+    departs_only_to_cross(terms, reading, all, decision, best)
+  claim is_best_at(terms, reading, highest, best)
+  claim departs_only_to_cross(terms, reading, highest, decision, best)
+
+  prove every served in 0..highest.size {
+    if is_worthwhile_at(terms, reading, all, served, decision.openings, best) {
+      is_worthwhile_at(terms, reading, highest, served, decision.openings, best)
+    }
+  }
+}
+
+// What a limit's tolerance leaves alone, when the openings are ranked.
+pub proof fn tolerance_is_narrow(
+  terms: Terms,
+  reading: Reading,
+  last: [Standing],
+  decision: Decision,
+) {
+  spec demands = steering(demands_at(terms, reading, last))
+  spec ranked = with_tolerance(terms, reading, demands, decision)
+  spec rule = terms.clauses.get(decision.governing)?.rule
+
+  // It has no effect while another clause governs, or if it's 0.
+  claim (rule is some(:at_least(limit) | :at_most(limit)) and limit.tolerance > 0)
+    or ranked == demands
+
+  // It makes no difference to a clause that the target keeps, or to a release outside the range.
+  claim every clause, demand in demands {
+    every openings: List<Int>, release: Int {
+      is_in_range =
+        range_at(terms, reading, decision.governing) is some(range) and range.holds(release)
+      if demand.allows_flow(decision.target) or not is_in_range {
+        ranked[clause].missed_by(openings, release) == demand.missed_by(openings, release)
+      }
+    }
+  }
 }

@@ -19,8 +19,8 @@ import ./memory { Memory }
 import ./priority { Ranking }
 import ./span { everything }
 import ./target {
-  Target, eased, follows_priority, has_aim, highest_aim, is_highest_band, is_replaced, seeks_aim,
-  steering, without_replaced_bands,
+  Target, eased, follows_priority, has_aim, highest_aim, is_highest_band, is_replaced,
+  is_settled_from, seeks_aim, steering, without_replaced_bands,
 }
 import ./terms { Terms }
 import ./water { Flow, Level, Water }
@@ -148,6 +148,7 @@ fn steer(asked: [Demand], clauses: [Clause], water: Water) -> (Target, List<Dema
     and limit.allowed.holds(result.0.flow)
   claim result.1
     == eased(steering(asked), result.0, clauses[result.0.governing].close_enough(water))
+  claim is_settled_from(steering(asked), result.0.flow, result.0.governing)
   claim stands_for(result.1, asked, result.0.flow)
 
   var demands = without_replaced_bands(asked)

@@ -7,7 +7,7 @@ import ./crossing { is_one_way }
 import ./decision { Decision, Reading, blames, blames_gates_fairly }
 import ./demand { Demand, ReleaseLimit, beats, spares }
 import ./span { Span }
-import ./target { Target, eased, follows_priority, seeks_aim, steering }
+import ./target { Target, eased, follows_priority, is_settled_from, seeks_aim, steering }
 import ./terms { Terms }
 import ./water { Gauge, max_flow, max_level }
 
@@ -201,6 +201,7 @@ pub spec fn is_right_for(
     and decision.gap == decision.release - decision.target
     and follows_priority(demands, decision.target, 0)
     and seeks_aim(demands, decision.target)
+    and is_settled_from(demands, decision.target, decision.governing)
     and decision.names_governing(demands)
     and decision.names_overridden(asked)
     and (any best: List<Int> {

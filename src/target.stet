@@ -142,6 +142,15 @@ pub spec fn eased(demands: [Demand], target: Target, range: Span?) -> [Demand] {
   })
 }
 
+// The target and its clause are a function of these demands alone.
+pub spec fn is_settled_from(demands: [Demand], flow: Int, governing: Int) -> Bool {
+  has_aim(demands)
+    and demands.size <= 1 << 48
+    and Target.settle(demands) returns _
+    and Target.settle(demands).flow == flow
+    and Target.settle(demands).governing == governing
+}
+
 pub spec fn seeks_aim(demands: [Demand], flow: Int) -> Bool {
   any band, demand in demands {
     demand is :release(limit)
