@@ -6,8 +6,8 @@ This was decided here, and the commission should confirm it.
 - **May the gates rest in a limit's range while that breaks a clause that the target keeps?** They may not.
   Say that `at most 500` governs with `tolerance 100`, and the release is 400. A lower `at least 450`, or
   bands that aim for 550 with `tolerance 100`, don't conflict with that limit, so by rule 3 the gates still
-  move to keep them. The alternative is to let the tolerance outrank every lower clause. That saves a few
-  more moves, but breaks clauses that could have been kept.
+  move to keep them. The alternative is to let the tolerance outrank every lower clause. That breaks
+  clauses that could have been kept, and in Altwasser's 300 floods moves 27,573 notches in place of 28,599.
 
 ## Rules that must always hold
 1. Every opening is a whole notch that the gate has, and no gate moves faster than allowed.

@@ -172,7 +172,7 @@ memory would have out of force, or in another band. They count like any others i
 ## What's proved, and what's tested
 
 The proofs start from the compiled agreement. The claims are on `Agreement.decide_with` and `Agreement.decide`
-in [floodgate.stet](floodgate.stet), with those about several calls in [floodgate_proof.stet](floodgate_proof.stet).
+in [floodgate.stet](floodgate.stet), with those about several calls or a tolerance in [floodgate_proof.stet](floodgate_proof.stet).
 [src/meaning.stet](src/meaning.stet) says what the clauses and tables mean for a reading and a memory.
 
 These are proved of one step, for every compiled agreement, reading and memory, and for both calls:
@@ -193,7 +193,7 @@ These are proved of one step, for every compiled agreement, reading and memory, 
   openings in reach would miss it by less.
 - The governing clause is in force, and the target keeps it.
 
-Those have two exceptions, whose extent is proved too:
+Those have three exceptions, whose extent is proved too:
 - **Level bands below the highest in force** count as asking for nothing in what's said above of the
   target, priority and the governing clause. They're never blamed. They're named like any other clause,
   but always as overridden by the highest bands.
@@ -202,6 +202,11 @@ Those have two exceptions, whose extent is proved too:
   Neither that clause nor a higher one is worse off now, before the crossing's last step or after it. The
   clause that gives way is put down to that one, unless the target breaks it too. The release is either the
   best pattern's or the present one, so a limit can at most be kept waiting.
+- **The governing limit's range is close enough** for the lower clauses that the target breaks, in what's
+  said above of the best pattern and of crossings. Their misses are still reported in full. It makes no
+  difference to a clause that the target keeps, or to a release outside the range, and none at all if the
+  tolerance is 0. The limit itself and the clauses above it are served as well as with no tolerance, so
+  nothing on its wrong side is excused. The target and the governing clause don't depend on it.
 
 The proofs cover which season it is, which clauses are in force and in which band, and what each asks for.
 
@@ -236,6 +241,9 @@ The rest is only tested:
   which clause gives way and by how much, how fast the gates cross, and that a limit waits only in the one
   tie. The model lists every crossing, and [examples](tests/giving_way.tests) go step by step. Another test
   checks that a crossing's middle steps can spare the higher clauses too.
+- That gates in a limit's range stay there, unless they break a clause that the target keeps. Also that the
+  whole decision is the same as with no tolerance if that's 0, if another clause governs, or if no openings
+  at all are in the range. Generated cases test each, and there are [examples](tests/tolerance.tests).
 - That changing what lower level bands ask for doesn't even change how a tie is broken.
 - Which reason is given for a refusal, apart from the two that name a gate.
 - That the limit of 1 GiB also allows for what's kept after each clause. It leaves out memory that grows
