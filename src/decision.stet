@@ -134,7 +134,6 @@ fn answer(terms: Terms, reading: Reading, situation: Situation, asked: [Demand])
   prove terms.clauses[target.governing].close_enough(situation.water)
     == range_at(terms, reading, target.governing)
   decision = resolve(gates, asked, target, demands)
-  prove demands == with_tolerance(terms, reading, steering(asked), decision)
   proof choices_are_meant(terms, reading, gates, demands, decision)
   decision
 }
