@@ -82,7 +82,14 @@ fn Step.under_way(best: [Int], gates: [Choice], demands: [Demand], target: Targe
   if demands[puller] is not :pattern(_) { return none }
 
   step = try Step.from(present, gates, demands, target)
-  if step.concessions[0].clause <= puller { step } else { none }
+  if step.concessions[0].clause > puller { return none }
+  prove every concession in step.concessions {
+    is_worthwhile(gates, demands, concession.served, step.openings, best)
+  } by {
+    worthwhile_from_as_good(gates, demands, concession.served, step.openings, present, best)
+  }
+
+  step
 }
 
 fn Step.from(start: [Int], gates: [Choice], demands: [Demand], target: Target) -> Step? {

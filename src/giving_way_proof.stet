@@ -77,3 +77,24 @@ proof fn step_is_worthwhile(
   )
   prove is_crossing(gates, openings, brink, end)
 }
+
+// If the served clause and those above it are no worse off at `start` than with `best`, a crossing
+// that's worthwhile from the one is worthwhile in place of the other.
+proof fn worthwhile_from_as_good(
+  gates: [Choice],
+  demands: [Demand],
+  served: Int,
+  openings: [Int],
+  start: [Int],
+  best: [Int],
+) {
+  require is_worthwhile(gates, demands, served, openings, start)
+  require spares(demands, served, start, total_flow(gates, start), best, total_flow(gates, best))
+  claim is_worthwhile(gates, demands, served, openings, best)
+
+  prove every these: List<Int>, release: Int {
+    if spares(demands, served, these, release, start, total_flow(gates, start)) {
+      spares(demands, served, these, release, best, total_flow(gates, best))
+    }
+  }
+}
