@@ -185,9 +185,9 @@ These are proved of one step, for every compiled agreement, reading and memory, 
   interpolated and rounded. The gap is the release minus the target.
 - The target breaks a clause only if moving toward it would cost a higher clause. It leaves the aim of
   the highest band in force only if coming nearer would cost some clause.
-- **The openings follow priority.** They're as good for every clause as the best pattern in reach. Any
-  other pattern that's better than that for a clause is worse for a higher one. For neighbor rules, better
-  means on the worst pair, and then on each pair in turn.
+- **The openings follow priority.** They serve every clause as well as the *best pattern* in reach, which is
+  one that can't be made better for a clause without making it worse for a higher one. For neighbor rules,
+  better means on the worst pair, and then on each pair in turn.
 - A clause is named as overridden exactly when the target or the openings break it, with the size of
   the openings' miss, and it's never put down to a lower clause. It's put down to the gates only if no
   openings in reach would miss it by less.
@@ -197,16 +197,17 @@ Those have three exceptions, whose extent is proved too:
 - **Level bands below the highest in force** count as asking for nothing in what's said above of the
   target, priority and the governing clause. They're never blamed. They're named like any other clause,
   but always as overridden by the highest bands.
-- **A clause may give way to a crossing.** If it's worse off than with the best pattern, then some crossing
-  from the new openings ends with a higher limit or the bands missed by less than the best pattern does.
-  Neither that clause nor a higher one is worse off now, before the crossing's last step or after it. The
-  clause that gives way is put down to that one, unless the target breaks it too. The release is either the
-  best pattern's or the present one, so a limit can at most be kept waiting.
-- **The governing limit's range is close enough** for the lower clauses that the target breaks, in what's
-  said above of the best pattern and of crossings. Their misses are still reported in full. It makes no
-  difference to a clause that the target keeps, or to a release outside the range, and none at all if the
-  tolerance is 0. The limit itself and the clauses above it are served as well as with no tolerance, so
-  nothing on its wrong side is excused. The target and the governing clause don't depend on it.
+- **A clause may give way to a crossing,** but only if one is open from the new openings, and would end
+  better than the best pattern for a higher limit or higher bands. The clause that's served, and those above
+  it, are no worse off now, just before the crossing's last step or after it. The clause that gives way is
+  put down to the one that's served, unless the target breaks it too. Meanwhile the release is the best
+  pattern's, or stays as it is. That the gates then get across, so that no clause waits for ever, is only tested.
+- **The governing limit's range is close enough** for the lower clauses that the target breaks. When patterns
+  and crossings are compared, those clauses count every release in the range alike, though their misses are
+  reported in full. Any other miss counts as usual, and a tolerance of 0 gives no range. So the limit and the
+  clauses above it keep their full priority, and nothing on its wrong side is excused. The target and the
+  governing clause don't depend on the tolerance. But any lower clause can end up worse off for it, even one
+  that the target keeps, as [REVIEWS.md](REVIEWS.md) shows.
 
 The proofs cover which season it is, which clauses are in force and in which band, and what each asks for.
 
