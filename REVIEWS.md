@@ -43,3 +43,65 @@ Each of these follows README.md and NOTES.md, but could hurt a study.
 
 NOTES.md says that a downstream level "can only be a condition on a release limit". Level bands and neighbor
 clauses accept `when downstream` too, as README.md says, so that line could be plainer.
+
+## 2027-01-08, of b909f06: one bug found
+
+This looked where the review above didn't, again through the released C library.
+
+- **Whether giving way pays off:** I followed every start of about 2.3 million barriers of 2 to 5 gates to rest,
+  changing each barrier a little at a time toward odd behavior. The gates always came to rest, and never short of a
+  worthwhile crossing. But a clause can give way for nothing, which is the bug below.
+- **Changing water:** 18,420 runs of 80 steps, with `until`, `hold`, seasons that cross New Year and February 29,
+  gates that break and are mended, and refused readings. Targets, held clauses and releases matched a new model.
+  With no tolerance on a limit, or one of 0, each decision matched the library of 4fc72fd, from before the ticket.
+- **The simulator and README.md:** each example ran 10,000 floods with no refusal. The C sample and the figures for
+  floods 207 and 271 are right. `study 1000` took 5 s, so the 18 s above was probably the machine.
+
+### Bug: a limit is broken step after step for a crossing that's then given up
+```text
+barrier Weir
+step 15 minutes
+season year from Jan 1
+capacity a by upstream
+  at 2.00 flows 200
+capacity b by upstream
+  at 2.00 flows 100 100 100 100 100 100 100 100
+capacity c by upstream
+  at 2.00 flows 200 400
+gate A capacity a opens 1 closes 1
+gate B capacity b opens 1 closes 1
+gate C capacity c opens 1 closes 1
+clause pool
+  priority 1
+  release inflow
+clause scour
+  priority 2
+  neighbors B C differ by at most 0
+clause town
+  priority 3
+  release at most 650
+```
+Upstream stays at 2.00 m and the inflow at 600, so the target is 600. The gates start at (1, 8, 2), none is broken,
+and each step's openings go into the next reading.
+
+**What it did.** For six steps it closes B alone, from (1, 7, 2) to (1, 2, 2), and releases 700. Each time, town is
+named as overridden by pool (50), for a crossing that would shut B and release 600. In step 7, two notches short of
+that, it shuts A instead, and rests at (0, 2, 2) with 500. Pool is missed by 100 from first to last.
+
+**The right answer** for step 1 is (0, 7, 2), which releases 500. That misses pool and scour by just as much as
+(1, 7, 2) does, and keeps town. The same goes for steps 2 to 6. NOTES.md lets a lower limit wait "only in one tie",
+in which "the neighbor clause that's giving way would take the gates there". Here scour isn't giving way, and doesn't
+care whether A is open. And if town is to wait all the same, rule 3 needs the crossing to end, at (1, 0, 2) with 600.
+The library does one or the other at an inflow of 599 or 601.
+
+**A neighbor clause can give way for nothing too.** Give C the flows 100 400 600, and the openings are the same.
+Scour is then named by pool in steps 1 to 5, and missed by a notch more than it need be, as (0, 7, 3) shows for step 1.
+
+It's rare. In each case that I checked, releases on both sides of the bands' aim missed them by exactly as much.
+
+### For the owner to decide
+1. **In such a tie, the lowest clause can cost the highest its aim for good.** Take scour out of the agreement above.
+   The gates go to (1, 8, 1) for town, and rest at 500. With town gone too, they cross to 600, which keeps both.
+2. **A clause for each pair of neighbors is far slower than one for the row.** With 109 gates of 20 notches and
+   700 m³/s, which move 5 notches a step, the slowest step took 6 to 34 s with 108 such clauses. With two clauses
+   for the whole row, it took under 1 s. README.md's advice on time mentions only notches.
