@@ -192,3 +192,26 @@ test "a crossing isn't given up halfway for a release that misses the bands by a
     "[0, 7, 0] 50, scour by pool 7",
   ]
 }
+
+test "a neighbor clause isn't put down to a limit that's only served along the way" {
+  tables = ["100 200 400", "0 100 100 100 100", "100 100 200 200"]
+  (limit, level) = ("town\n  release at most 200", "scour\n  neighbors C B A differ by at most 0")
+  expect steps(weir(tables, [pool, limit, level]), 100, [0, 5, 4])[0]
+    == "[0, 4, 3] 300, pool by gates 200, town by gates 100, scour by pool 4"
+  expect steps(weir(tables, [pool, level]), 100, [0, 5, 4])[0]
+    == "[0, 4, 3] 300, pool by gates 200, scour by pool 4"
+}
+
+test "nor to one that only makes a higher neighbor clause give way too" {
+  // The pool needs B or D to cross, and so has scour give way, as the lower. The fish need both.
+  tables = ["0", "0 100 100 100 300 300", "300", "0 0 0 200"]
+  (loose, fish) = ("{pool}\n  tolerance 100", "fish\n  release at least 700")
+  neighbors = [
+    "bank\n  neighbors C D differ by at most 2",
+    "scour\n  neighbors A B differ by at most 0",
+  ]
+  expect steps(weir(tables, [loose, fish] + neighbors), 700, [1, 3, 1, 0])[0]
+    == "[1, 4, 1, 1] 400, pool by gates 200, fish by gates 300, scour by pool 3"
+  expect steps(weir(tables, [loose] + neighbors), 700, [1, 3, 1, 0])[0]
+    == "[1, 4, 1, 1] 400, pool by gates 200, scour by pool 3"
+}
