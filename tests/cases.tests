@@ -126,6 +126,42 @@ pub fn draw_stall(edit rng: random.Rng) -> Case {
     rules.push(:neighbors([draw_neighbors(edit rng, gates.size)]))
   }
 
+  steady(tables, gates, rules, water)
+}
+
+// Draws three slow gates with runs, whose flows are so round that releases often tie. The bands and
+// a limit near their aim both want crossings, and lower neighbor clauses get in each other's way.
+pub fn draw_tangle(edit rng: random.Rng) -> Case {
+  tables = List.filled_by(3, _ => {
+    var flows: List<Int> = [0]
+    for notch in 0..3 + rng.below(5) {
+      flows.push(flows[notch] + if rng.below(2) == 0 { 4 + 4 * rng.below(2) } else { 0 })
+    }
+
+    Table { gauge: :upstream, rows: [Row { level: 0, flows }] }
+  })
+
+  gates = List.filled_by(3, table => {
+    state = GateState { opening: 0, is_broken: false }
+    Gate { table, opens: 1 + rng.below(6) / 5, closes: 1 + rng.below(6) / 5, state }
+  })
+
+  most = tables.sum(table => table.rows[0].flows.max() else panic("it has notch 0"))
+  inflow = 2 * rng.below(min(most, 100) / 2 + 1)
+  limit = Limit { amount: Amount { percent: 100, fixed: 4 * rng.below(3) - 4 } }
+  var rules: List<Rule> = [
+    :bands(Bands { lowest: Amount { percent: 100, fixed: 0 }, higher: [], tolerance: 0 }),
+    if rng.below(2) == 0 { :at_least(limit) } else { :at_most(limit) },
+  ]
+
+  rng.shuffle(edit rules)
+  for _ in 0..3 { rules.push(:neighbors([draw_neighbors(edit rng, gates.size)])) }
+  if rng.below(4) == 0 { rng.shuffle(edit rules[1..]) }
+  steady(tables, gates, rules, Water { upstream: 0, downstream: 0, inflow })
+}
+
+// Makes a case with a clause for each rule, which is always in force.
+fn steady(tables: [Table], gates: [Gate], rules: [Rule], water: Water) -> Case {
   date = Date { month: 1, day: 1 }
   clauses = rules.map(rule => Clause { seasons: [], conditions: [], rule })
   written = List<Int>.filled_by(clauses.size, i => i)

@@ -168,7 +168,7 @@ fn Case.patterns(self) -> List<List<Int>> {
 }
 
 // A pattern, and its misses of each clause.
-data Scored { pattern: List<Int>, misses: List<List<Int>> }
+pub data Scored { pattern: List<Int>, misses: List<List<Int>> }
 
 fn Case.score(self, pattern: [Int]) -> Scored {
   release = @release(pattern)
@@ -176,7 +176,7 @@ fn Case.score(self, pattern: [Int]) -> Scored {
 }
 
 // No gate goes against the direction, which is 1 for opening and -1 for closing.
-fn goes(direction: Int, from: [Int], to: [Int]) -> Bool {
+pub fn goes(direction: Int, from: [Int], to: [Int]) -> Bool {
   every i, notch in from { (to[i] - notch) * direction >= 0 }
 }
 
@@ -332,7 +332,7 @@ fn Case.crossed(self, best: Scored, direction: Int, all: [Scored]) -> List<Int> 
 }
 
 // Neither the clause nor any of its pairs is missed by more than in the other pattern.
-fn Scored.is_within(self, other: Scored, clause: Int) -> Bool {
+pub fn Scored.is_within(self, other: Scored, clause: Int) -> Bool {
   every i, miss in @misses[clause] { miss <= other.misses[clause][i] }
 }
 
@@ -566,6 +566,34 @@ fn Case.with_openings(self, openings: [Int]) -> Case {
   })
 
   Case { ..self, gates }
+}
+
+// A pattern that the gates may be in, with those in reach of it and the best of those.
+pub data Place { scored: Scored, flows: List<Int>, reach: List<List<Int>>, best: List<Int> }
+
+// Lists every pattern that the gates have. Each of the case's clauses has to be in force.
+pub fn places(case: Case) -> Map<List<Int>, Place> {
+  (rules, target) = (case.steering(), case.steering().target().0)
+  scores = Map.of(case.swift().patterns(), pattern => (copy pattern, rules.score(pattern)))
+  var found = Map<List<Int>, Place>()
+  for pattern, scored in scores {
+    now = case.with_openings(pattern)
+    reach = now.patterns()
+    least = reach.min_by(other => scores[other].misses[..]) else panic("the gates can stay put")
+    tied = reach.filter(other => scores[other].misses == scores[least].misses)
+    best = tied.min_by(other => now.tie_break(other, target)) else panic("the least is one")
+    found[pattern] = Place { scored, flows: case.flows(pattern), reach, best }
+  }
+
+  found
+}
+
+pub fn ask_from(openings: [Int], case: Case, agreement: Agreement) -> Decision {
+  case.with_openings(openings).ask(agreement)
+}
+
+pub fn target_breaks(clause: Size, case: Case, target: Int) -> Bool {
+  case.release_miss(clause, target) > 0
 }
 
 // Looks any number of steps ahead for a better pattern. The gates all go one way, and until the
