@@ -21,7 +21,8 @@ This was decided here, and the commission should confirm it.
    an impossible reading or memory. None of them crashes the simulator, or changes the memory.
 7. Level bands below the highest in force never change the target or the openings.
 8. In steady water the gates come to rest, and never where a worthwhile crossing is still open to them.
-9. A clause gives way to a crossing only if that's worthwhile for a higher clause, and it's always named.
+9. A clause gives way to a crossing only if that's worthwhile for a higher clause. It's always named, and
+   put down to the highest clause that needs it to give way.
 10. Once in force, a clause stays for its whole `hold`, and while its `until` values allow, unless its
     seasons end. It stays no longer than its lines call for.
 11. Memory never brings a clause into force, and never delays a clause, or the band that rising water
@@ -79,8 +80,9 @@ This was decided here, and the commission should confirm it.
   least wins, by priority, however long it takes. Then the last step's moves break the tie, as in any step.
 - While a clause gives way, the gates that needn't cross go where the neighbor clauses want them, and
   otherwise cross or stay as usual. A clause that's kept can still slow those that need to.
-- A clause that gives way is put down to the highest clause whose crossing needs it to, in each step in
-  which the crossing changes a pair that it misses. In other steps its miss is put down as usual.
+- A clause that gives way is put down to the highest clause that needs it to, which is the highest for
+  which it would give way even if no lower one were served. That's so in each step in which the crossing
+  changes a pair that it misses. In other steps its miss is put down as usual.
 - Interpolated flows and percentages round to the nearest m³/s, with a half going up.
 - An amount that works out below zero is zero.
 - A broken gate still passes what its table gives for its notch.

@@ -8,9 +8,12 @@ import ./crossing { Direction, is_one_way, keeps }
 import ./demand { Demand, are_for, spares }
 import ./footprint { is_always_small }
 import ./leeway { Leeway, are_in }
-import ./plan { Concession, Crossing, Plan, gains, spares_limits, spares_neighbors }
+import ./plan { Crossing, Plan, gains, spares_limits, spares_neighbors }
 import ./span { Span, everything }
 import ./target { Target }
+
+// A clause that gives way, and the highest clause that needs it to.
+pub data Concession { clause: Size, served: Size }
 
 // One step of a crossing. The concessions go from the highest clause down.
 pub data Step { openings: List<Int>, concessions: List<Concession> } where concessions.size >= 1
@@ -100,42 +103,55 @@ fn Step.from(start: [Int], gates: [Choice], demands: [Demand], target: Target) -
       and total_flow(gates, step.openings) == total_flow(gates, start)
   }
 
-  direction = try target.direction_from(release_of(gates, start), demands)
-  runs = Leeway.around(start, gates, direction)
-  plan = try Plan.of(runs, start, gates, demands)
-  if plan.is_free(runs, start, gates, demands) { return none }
+  plan = try Plan.of(start, gates, demands, target)
+  if plan.is_free(gates, demands) { return none }
 
   crossing = plan.best_crossing(gates, demands, target.flow)
-  var leeway = copy runs, concessions = List<Concession>()
+  var leeway = copy plan.runs, losers = List<Size>()
   for clause, demand in demands {
-    invariant runs.has_part(leeway) and leeway.has(start)
-    invariant spares_neighbors(leeway, start, demands, min(clause, plan.goal.clause + 1))
-    invariant every concession in concessions {
-      concession.served <= plan.goal.clause < concession.clause
-        and gains(plan.goal.window, total_flow(gates, start), demands, concession.served)
-    }
+    invariant plan.runs.has_part(leeway) and leeway.has(start)
+    invariant spares_neighbors(leeway, start, demands, min(clause, plan.goal().clause + 1))
+    invariant every loser in losers { plan.goal().clause < loser }
 
+    // The plan may allow for a miss that another neighbor rule would force in time, but hasn't yet.
     kept = leeway.no_worse_than(start, demand.pair_limits())
-    if plan.concessions.first_where(concession => concession.clause == clause) is some(planned) {
-      concessions.push(planned)
-    } else if clause > plan.goal.clause and crossing.is_blocked_by(kept, gates) {
-      // The plan allowed for a miss that another neighbor rule would force in time, but hasn't yet.
-      concessions.push(Concession { clause, served: plan.goal.clause })
+    if plan.conceded.has(clause)
+        or (clause > plan.goal().clause and crossing.is_blocked_by(kept, gates)) {
+      losers.push(clause)
     } else {
       leeway = kept
     }
   }
 
-  if concessions.is_empty() { return none }
+  if losers.is_empty() { return none }
   openings = advance(leeway, crossing, gates, demands)
-  proof runs_pass_the_same(runs, gates, openings, start)
+  concessions = blame(losers, plan, gates, demands)
+  proof runs_pass_the_same(plan.runs, gates, openings, start)
   prove every concession in concessions {
     is_worthwhile(gates, demands, concession.served, openings, start)
   } by {
-    step_is_worthwhile(plan, crossing, concession.served, openings, start, gates, demands)
+    step_is_worthwhile(plan, crossing, concession.served, openings, gates, demands)
   }
 
   Step { openings, concessions }
+}
+
+// Puts each of these clauses down to the highest goal that needs it to give way.
+fn blame(losers: [Size], plan: Plan, gates: [Choice], demands: [Demand]) -> List<Concession> {
+  proved require plan.is_for(gates), are_for(demands, gates.size)
+  claim result.size == losers.size and every i, concession in result {
+    concession.clause == losers[i] and plan.goals.any(goal => goal.clause == concession.served)
+  }
+
+  var concessions = losers.map(clause => Concession { clause, served: plan.goal().clause })
+  for _, goal in reverse plan.goals[..plan.goals.size - 1] {
+    losses = plan.losses(goal, gates, demands)
+    for edit concession in concessions {
+      if losses.has(concession.clause) { concession.served = goal.clause }
+    }
+  }
+
+  concessions
 }
 
 // The gates that need to cross go as fast as the leeway allows, and the others go where the

@@ -45,17 +45,15 @@ proof fn step_is_worthwhile(
   crossing: Crossing,
   served: Int,
   openings: [Int],
-  start: [Int],
   gates: [Choice],
   demands: [Demand],
 ) {
   spec leeway = plan.leeway
+  spec start = plan.start
   spec release = total_flow(gates, start)
 
-  require leeway.is_for(gates),
-    are_for(demands, gates.size),
-    plan.is_worthwhile(start, release, demands)
-  require served <= plan.goal.clause, gains(plan.goal.window, release, demands, served)
+  require leeway.is_for(gates), are_for(demands, gates.size), plan.is_worthwhile(gates, demands)
+  require served <= plan.goal().clause, gains(plan.goal().window, release, demands, served)
   require plan.has(crossing, gates),
     are_in(leeway.notches, openings),
     total_flow(gates, openings) == release

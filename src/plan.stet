@@ -5,64 +5,69 @@
 import ./choice { Choice, is_in_reach, is_one_step, release_of, total_flow }
 import ./crossing { keeps }
 import ./demand { Demand, are_for, are_no_worse }
+import ./footprint { is_always_small }
 import ./gentlest { gentlest_pattern }
 import ./leeway { Leeway }
 import ./span { Span, everything }
+import ./target { Target }
 
 // A clause that a crossing is worthwhile for. The crossings that end with a release in `window` are
 // the best for it and for any higher goal, and leave no higher clause worse off.
 pub data Goal { clause: Size, window: Span }
 
-// A neighbor clause that gives way, and the higher clause that needs it to.
-pub data Concession { clause: Size, served: Size }
-
-// `goal` is the lowest of the goals, and `leeway` keeps the clauses that don't give way.
-pub data Plan { goal: Goal, leeway: Leeway, concessions: List<Concession> }
+pub data Plan {
+  start: List<Int>,
+  runs: Leeway,          // The patterns that have each gate on its run.
+  goals: List<Goal>,     // These go from the highest clause down.
+  settled: List<Int>,    // Where the neighbor clauses would take the gates on their runs, in time.
+  leeway: Leeway,        // The patterns that keep the clauses which don't give way.
+  conceded: List<Size>,  // The neighbor clauses that do.
+} where goals.size >= 1
 
 // The gates go along their runs to `brink`, and then one step further to `end`.
 pub data Crossing { brink: List<Int>, end: List<Int> }
 
 // Returns none if no crossing from `start` is worthwhile.
-pub fn Plan.of(runs: Leeway, start: [Int], gates: [Choice], demands: [Demand]) -> Plan? {
-  proved require runs.is_for(gates),
-    runs.has(start),
-    is_in_reach(gates, start),
-    are_for(demands, gates.size)
+pub fn Plan.of(start: [Int], gates: [Choice], demands: [Demand], target: Target) -> Plan? {
+  proved require is_always_small(gates), is_in_reach(gates, start)
+  proved require are_for(demands, gates.size), everything.holds(target.flow)
   claim if result is some(plan) {
-    runs.has_part(plan.leeway)
-      and plan.leeway.can_meet(plan.goal.window, gates)
-      and plan.is_worthwhile(start, total_flow(gates, start), demands)
+    plan.start == start and plan.is_for(gates) and plan.is_worthwhile(gates, demands)
   }
 
   release = release_of(gates, start)
-  var leeway = copy runs, goals = List<Goal>(), concessions = List<Concession>()
+  runs = Leeway.around(start, gates, try target.direction_from(release, demands))
+  var leeway = copy runs, goals = List<Goal>(), conceded = List<Size>()
 
   // The ends that meet the goals and cost no clause so far. Once there are none, no crossing that's
   // left is worthwhile for a lower clause.
   var harmless: Span? = everything
 
   // A crossing keeps a neighbor clause if it misses no pair by more than this pattern does. Below a
-  // goal, that's where the neighbor clauses would take the gates along their runs, given time.
+  // goal, that's the settled one.
   var standard = copy start
   for clause, demand in demands {
     invariant runs.has_part(leeway) and leeway.has(standard)
     invariant if harmless is some(window) {
       window.is_bounded()
-        and concessions.is_empty()
+        and conceded.is_empty()
         and spares_limits(window, release, demands, clause)
         and spares_neighbors(leeway, start, demands, clause)
         and every goal in goals { gains(window, release, demands, goal.clause) }
     }
 
-    invariant every goal in goals { leeway.can_meet(goal.window, gates) }
+    invariant every goal in goals { goal.window.is_bounded() }
     invariant if goals.last() is some(last) {
       last.clause < clause
-        and Plan { goal: last, leeway, concessions }.is_worthwhile(start, release, demands)
+        and leeway.can_meet(last.window, gates)
+        and spares_limits(last.window, release, demands, last.clause + 1)
+        and spares_neighbors(leeway, start, demands, last.clause + 1)
+        and (every loser in conceded { last.clause < loser })
         and every goal in goals {
           goal.clause <= last.clause and gains(last.window, release, demands, goal.clause)
         }
     } else {
-      concessions.is_empty()
+      conceded.is_empty()
     }
 
     if demand is :release(limit) and harmless is some(window) {
@@ -76,8 +81,8 @@ pub fn Plan.of(runs: Leeway, start: [Int], gates: [Choice], demands: [Demand]) -
       }
     } else if demand is :pattern(limits) {
       kept = leeway.no_worse_than(standard, limits)
-      if goals.first_where(goal => not kept.is_possible(gates, goal.window)) is some(goal) {
-        concessions.push(Concession { clause, served: goal.clause })
+      if goals.last() is some(goal) and not kept.is_possible(gates, goal.window) {
+        conceded.push(clause)
         harmless = none
       } else {
         leeway = kept
@@ -86,34 +91,54 @@ pub fn Plan.of(runs: Leeway, start: [Int], gates: [Choice], demands: [Demand]) -
     }
   }
 
-  Plan { goal: try goals.last(), leeway, concessions }
+  if goals.is_empty() { return none }
+  Plan { start, runs, goals, settled: standard, leeway, conceded }
 }
 
+// Returns the lowest of the goals. A crossing that meets it meets them all.
+pub fn Plan.goal(self) -> Goal { @goals[@goals.size - 1] }
+
 // Says whether the goals can be met at no cost to any clause.
-pub fn Plan.is_free(self, runs: Leeway, start: [Int], gates: [Choice], demands: [Demand]) -> Bool {
-  proved require runs.is_for(gates),
-    runs.has(start),
-    are_for(demands, gates.size),
-    @goal.window.is_bounded()
+pub fn Plan.is_free(self, gates: [Choice], demands: [Demand]) -> Bool {
+  proved require @is_for(gates), are_for(demands, gates.size)
 
-  if not @concessions.is_empty() { return false }
+  if not @conceded.is_empty() { return false }
 
-  var leeway = copy runs
-  for demand in demands { leeway = leeway.no_worse_than(start, demand.pair_limits()) }
+  var leeway = copy @runs
+  for demand in demands { leeway = leeway.no_worse_than(@start, demand.pair_limits()) }
 
-  leeway.is_possible(gates, @goal.window)
+  leeway.is_possible(gates, @goal().window)
+}
+
+// Lists the clauses that would have to give way to this goal, even if no lower one were served.
+// That's each one that no crossing leaves as well off as it is now, or as it would be if settled.
+pub fn Plan.losses(self, goal: Goal, gates: [Choice], demands: [Demand]) -> List<Size> {
+  proved require @is_for(gates), are_for(demands, gates.size), goal.window.is_bounded()
+
+  var as_now = copy @runs, as_settled = copy @runs, losses = List<Size>()
+  for clause, demand in demands {
+    invariant @runs.has_part(as_now) and @runs.has_part(as_settled)
+
+    :pattern(limits) = demand else continue
+    standard = if clause > @goals[0].clause { @settled } else { @start }
+    kept = (as_now.no_worse_than(@start, limits), as_settled.no_worse_than(standard, limits))
+    if kept.0.is_possible(gates, goal.window) and kept.1.is_possible(gates, goal.window) {
+      (as_now, as_settled) = kept
+    } else {
+      losses.push(clause)
+    }
+  }
+
+  losses
 }
 
 // Of the crossings that meet the goals, returns the one that misses the neighbor clauses least.
 pub fn Plan.best_crossing(self, gates: [Choice], demands: [Demand], target: Int) -> Crossing {
-  proved require @leeway.is_for(gates),
-    @leeway.can_meet(@goal.window, gates),
-    are_for(demands, gates.size),
-    everything.holds(target)
+  proved require @is_for(gates), are_for(demands, gates.size), everything.holds(target)
   claim @has(result, gates)
 
-  best = @leeway.by_priority(demands, gates, @goal.window)
-  end = gentlest_pattern(best.last_step(gates), best.rises, @goal.window, target)
+  best = @leeway.by_priority(demands, gates, @goal().window)
+  end = gentlest_pattern(best.last_step(gates), best.rises, @goal().window, target)
   Crossing { brink: best.furthest(), end }
 }
 
@@ -138,23 +163,33 @@ pub spec fn Crossing.is_for(self, gates: [Choice]) -> Bool {
   is_one_step(gates, @brink, @end) and every i, gate in gates { 0 <= @brink[i] < gate.flows.size }
 }
 
+pub spec fn Plan.is_for(self, gates: [Choice]) -> Bool {
+  is_in_reach(gates, @start)
+    and @runs.is_for(gates)
+    and @runs.has(@start)
+    and @runs.has(@settled)
+    and @runs.has_part(@leeway)
+    and @leeway.can_meet(@goal().window, gates)
+    and every goal in @goals { goal.window.is_bounded() }
+}
+
 pub spec fn Plan.has(self, crossing: Crossing, gates: [Choice]) -> Bool {
   crossing.is_for(gates)
     and @leeway.has(crossing.brink)
     and keeps(@leeway.rises, crossing.end)
     and @leeway.direction.leads(crossing.brink, crossing.end)
-    and @goal.window.holds(total_flow(gates, crossing.end))
+    and @goal().window.holds(total_flow(gates, crossing.end))
 }
 
 // Each of the plan's crossings is worthwhile for the clauses that are served, which are all above
 // those that give way.
-pub spec fn Plan.is_worthwhile(self, start: [Int], release: Int, demands: [Demand]) -> Bool {
-  gains(@goal.window, release, demands, @goal.clause)
-    and spares_limits(@goal.window, release, demands, @goal.clause + 1)
-    and spares_neighbors(@leeway, start, demands, @goal.clause + 1)
-    and every concession in @concessions {
-      concession.served <= @goal.clause < concession.clause
-        and gains(@goal.window, release, demands, concession.served)
+pub spec fn Plan.is_worthwhile(self, gates: [Choice], demands: [Demand]) -> Bool {
+  (lowest, release) = (@goal(), total_flow(gates, @start))
+  spares_limits(lowest.window, release, demands, lowest.clause + 1)
+    and spares_neighbors(@leeway, @start, demands, lowest.clause + 1)
+    and (every loser in @conceded { lowest.clause < loser })
+    and every goal in @goals {
+      goal.clause <= lowest.clause and gains(lowest.window, release, demands, goal.clause)
     }
 }
 

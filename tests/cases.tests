@@ -155,7 +155,10 @@ pub fn draw_tangle(edit rng: random.Rng) -> Case {
   ]
 
   rng.shuffle(edit rules)
-  for _ in 0..3 { rules.push(:neighbors([draw_neighbors(edit rng, gates.size)])) }
+  for _ in 0..3 {
+    rules.push(:neighbors([draw_neighbors(edit rng, gates.size)]))
+  }
+
   if rng.below(4) == 0 { rng.shuffle(edit rules[1..]) }
   steady(tables, gates, rules, Water { upstream: 0, downstream: 0, inflow })
 }

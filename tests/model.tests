@@ -9,7 +9,7 @@ import /src/syntax { Mistake }
 import /src/gate { GateState }
 import ./cases {
   Amount, Bands, Case, Clause, Condition, Gate, Rule, Table, draw_case, draw_next, draw_run,
-  draw_stall, draw_tolerances, max_target,
+  draw_stall, draw_tangle, draw_tolerances, max_target,
 }
 
 // Goes back a day at a time, to the first on which a season starts.
@@ -363,11 +363,21 @@ fn Case.along_runs(self, start: [Int]) -> List<Scored> {
   @swift().patterns().filter(pattern => @flows(pattern) == flows).map(pattern => @score(pattern))
 }
 
-// The crossings that the clauses leave, and the lowest clause that they're worthwhile for. `served`
-// has an entry for each clause that they can't keep.
-data Prospect { routes: List<Route>, goal: Size, served: Map<Size, Size> }
+// A clause that crossings are worthwhile for, with an end that's as good as there can be for it.
+type Goal = (Size, Scored)
 
-// This is none if no crossing is worthwhile, or one that costs nothing will do.
+// Of `all` the crossings from `start`, `routes` are those that the clauses leave. `conceded` lists
+// the clauses that those can't keep.
+data Prospect {
+  start: Scored,
+  settled: Scored,
+  all: List<Route>,
+  routes: List<Route>,
+  goals: List<Goal>,
+  conceded: List<Size>,
+}
+
+// This is none if no crossing is worthwhile.
 fn Case.prospect(self, start: Scored, direction: Int, level: [Scored]) -> Prospect? {
   all = level.flat_map(brink => {
     @with_openings(brink.pattern)
@@ -376,17 +386,15 @@ fn Case.prospect(self, start: Scored, direction: Int, level: [Scored]) -> Prospe
       .map(end => Route { brink, end: @score(end) })
   })
 
-  // Each goal is a clause, with an end that's as good as there can be for it.
-  var goals = List<(Size, Scored)>(), served = Map<Size, Size>()
+  var goals = List<Goal>(), conceded = List<Size>()
   var routes = copy all, standard = copy start, is_harmless = true
   for clause in 0..@clauses.size {
     if @clauses[clause].rule is :neighbors(_) {
       kept = routes.filter(route => route.is_within(standard, clause))
-      lost = goals.first_where(
-        ((goal, _)) => not kept.any(route => @meets(route.end, start, goals, goal))
-      )
-      if lost is some((goal, _)) { served[clause] = goal } else { routes = kept }
-      if lost is not none or not standard.is_within(start, clause) { is_harmless = false }
+      is_lost =
+        goals.any(((goal, _)) => not kept.any(route => @meets(route.end, start, goals, goal)))
+      if is_lost { conceded.push(clause) } else { routes = kept }
+      if is_lost or not standard.is_within(start, clause) { is_harmless = false }
     } else if is_harmless {
       ends = routes.map(route => route.end).filter(end => @meets(end, start, goals, clause))
       if ends.min_by(end => end.misses[clause]) is some(end)
@@ -404,18 +412,53 @@ fn Case.prospect(self, start: Scored, direction: Int, level: [Scored]) -> Prospe
   }
 
   (goal, _) = try goals.last()
-  is_free = all.any(route => {
-    @meets(route.end, start, goals, goal) and every clause in 0..@clauses.size {
-      @pairs(clause).is_empty() or route.is_within(start, clause)
+  routes.retain(route => @meets(route.end, start, goals, goal))
+  Prospect { start, settled: standard, all, routes, goals, conceded }
+}
+
+fn Prospect.lowest_goal(self) -> Size { @goals[@goals.size - 1].0 }
+
+// Lists the crossings that end as well as they can for this goal, and for those above it.
+fn Case.serving(self, prospect: Prospect, goal: Size) -> List<Route> {
+  prospect.all.filter(route => @meets(route.end, prospect.start, prospect.goals, goal))
+}
+
+// A crossing that costs nothing will do.
+fn Case.is_free(self, prospect: Prospect) -> Bool {
+  prospect.conceded.is_empty() and @serving(prospect, prospect.lowest_goal()).any(route => {
+    every clause in 0..@clauses.size {
+      @pairs(clause).is_empty() or route.is_within(prospect.start, clause)
     }
   })
+}
 
-  if is_free and served.is_empty() { return none }
-  Prospect { routes: routes.filter(route => @meets(route.end, start, goals, goal)), goal, served }
+// Lists the clauses that would give way to this goal, if no lower one were served.
+fn Case.losses(self, prospect: Prospect, goal: Size) -> List<Size> {
+  var as_now = @serving(prospect, goal), as_settled = @serving(prospect, goal)
+  var losses = List<Size>()
+  for clause in 0..@clauses.size {
+    if @pairs(clause).is_empty() { continue }
+    standard = if clause < prospect.goals[0].0 { prospect.start } else { prospect.settled }
+    now = as_now.filter(route => route.is_within(prospect.start, clause))
+    settled = as_settled.filter(route => route.is_within(standard, clause))
+    if now.is_empty() or settled.is_empty() {
+      losses.push(clause)
+    } else {
+      (as_now, as_settled) = (now, settled)
+    }
+  }
+
+  losses
+}
+
+// Returns the highest goal that needs this clause to give way.
+fn Case.served(self, clause: Size, prospect: Prospect) -> Size {
+  needy = prospect.goals.first_where(((goal, _)) => @losses(prospect, goal).has(clause))
+  needy?.0 else prospect.lowest_goal()
 }
 
 // Down to the `last` clause, no limit or band is worse off than at the start, or short of its goal.
-fn Case.meets(self, end: Scored, start: Scored, goals: [(Size, Scored)], last: Size) -> Bool {
+fn Case.meets(self, end: Scored, start: Scored, goals: [Goal], last: Size) -> Bool {
   (every clause in 0..=last {
     @clauses[clause].rule is :neighbors(_) or end.is_within(start, clause)
   }) and goals.all(((goal, best)) => goal > last or end.is_within(best, goal))
@@ -442,6 +485,8 @@ fn Case.detour_from(self, start: Scored, target: Int, all: [Scored]) -> Detour? 
   (direction, flows) = ((target - @release(start.pattern)).sign(), @flows(start.pattern))
   var level = @along_runs(start.pattern)
   prospect = try @prospect(start, direction, level)
+  if @is_free(prospect) { return none }
+
   route = prospect.routes.min_by(route => {
     last_step = @with_openings(route.brink.pattern).tie_break(route.end.pattern, target)
     (route.cost(@clauses), -direction * route.brink.pattern.sum(), last_step)
@@ -455,10 +500,10 @@ fn Case.detour_from(self, start: Scored, target: Int, all: [Scored]) -> Detour? 
     gets_there = kept.any(
       other => needed.all(i => (other.pattern[i] - route.brink.pattern[i]) * direction >= 0)
     )
-    if gets_there and not prospect.served.has(clause) {
+    if gets_there and not prospect.conceded.has(clause) {
       level = kept
     } else {
-      served[clause] = prospect.served.get(clause) else prospect.goal
+      served[clause] = @served(clause, prospect)
     }
   }
 
@@ -586,6 +631,21 @@ pub fn places(case: Case) -> Map<List<Int>, Place> {
   }
 
   found
+}
+
+test "each step in which a tangle of clauses departs from the best pattern is the model's" (
+  seed: u32,
+) {
+  var rng = random.new(seed)
+  case = draw_tangle(edit rng)
+  (agreement, all) = (Agreement.compile(case.source()), places(case))
+  for pattern, place in all {
+    now = case.with_openings(pattern)
+    decision = now.ask(agreement)
+    if all[decision.openings].scored.misses != all[place.best].scored.misses {
+      expect decision == now.decide()
+    }
+  }
 }
 
 pub fn ask_from(openings: [Int], case: Case, agreement: Agreement) -> Decision {
