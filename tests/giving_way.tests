@@ -195,10 +195,10 @@ test "a crossing isn't given up halfway for a release that misses the bands by a
 
 test "a neighbor clause isn't put down to a limit that's only served along the way" {
   tables = ["100 200 400", "0 100 100 100 100", "100 100 200 200"]
-  (limit, level) = ("town\n  release at most 200", "scour\n  neighbors C B A differ by at most 0")
-  expect steps(weir(tables, [pool, limit, level]), 100, [0, 5, 4])[0]
+  (limit, row) = ("town\n  release at most 200", "scour\n  neighbors C B A differ by at most 0")
+  expect steps(weir(tables, [pool, limit, row]), 100, [0, 5, 4])[0]
     == "[0, 4, 3] 300, pool by gates 200, town by gates 100, scour by pool 4"
-  expect steps(weir(tables, [pool, level]), 100, [0, 5, 4])[0]
+  expect steps(weir(tables, [pool, row]), 100, [0, 5, 4])[0]
     == "[0, 4, 3] 300, pool by gates 200, scour by pool 4"
 }
 
@@ -214,4 +214,41 @@ test "nor to one that only makes a higher neighbor clause give way too" {
     == "[1, 4, 1, 1] 400, pool by gates 200, fish by gates 300, scour by pool 3"
   expect steps(weir(tables, [loose] + neighbors), 700, [1, 3, 1, 0])[0]
     == "[1, 4, 1, 1] 400, pool by gates 200, scour by pool 3"
+}
+
+test "nothing gives way if a crossing from the best pattern keeps it and ends as well" {
+  ordered = "scour\n  neighbors B A open in order"
+  source = weir(["100 300 500 500 600", "0 200 400 500 600"], [pool, ordered])
+  expect steps(source, 770, [3, 2]) == [
+    "[2, 3] 700, pool by gates 70",
+    "[2, 4] 800, pool by gates 30",
+    "[2, 4] 800, pool by gates 30",
+  ]
+}
+
+const level = "scour\n  neighbors A B differ by at most 0"
+
+test "that's also so if the best pattern still misses the clause" {
+  expect steps(weir(["200 300 400", "100 200 200 400 400 500"], [pool, level]), 500, [0, 4])
+    == ["[1, 3] 400, pool by gates 100, scour by gates 2", "[2, 2] 500", "[2, 2] 500"]
+
+  // The gates could settle at (2, 2), but the crossing is no worse for scour than (3, 2) is.
+  source = weir(["100 200 200 200 200 300 300", "0 200"], [pool, level])
+  expect steps(source, 300, [4, 1]) == [
+    "[3, 2] 400, pool by gates 100, scour by gates 1",
+    "[2, 2] 400, pool by gates 100",
+    "[1, 2] 300, scour by pool 1",
+    "[1, 2] 300, scour by pool 1",
+  ]
+}
+
+test "a clause that holds up one crossing doesn't give way if another only needs a lower one to" {
+  // Scour holds up B, which would otherwise be the one to cross.
+  tables = ["100 200 400", "0 100 100 100 100", "100 100 200 200", "200 200 200 200", "0 0 0 0"]
+  neighbors = [
+    "scour\n  neighbors C B A differ by at most 0",
+    "bank\n  neighbors D E differ by at most 0",
+  ]
+  expect steps(weir(tables, [pool] + neighbors), 300, [0, 5, 4, 4, 4], broken: [0, 4])[0]
+    == "[0, 4, 4, 3, 4] 500, pool by gates 200, scour by gates 4, bank by pool 1"
 }
