@@ -133,3 +133,36 @@ test "no clause above the one that's named needs a clause to give way" (seed: u3
     }
   }
 }
+
+// Returns where the neighbor clauses would take the gates along their runs, at no cost to a clause
+// above the one that's served.
+fn Survey.settled(self, start: Scored, served: Size) -> Scored {
+  level = @places.keys().filter(other => @are_on_same_runs(other, start.pattern))
+  level
+      .map(other => @at(other))
+      .filter(other => down_to(served).all(clause => other.is_within(start, clause)))
+      .min_by(other => other.misses[..])
+    else panic("the start is one")
+}
+
+// Says whether a crossing from `start` has these gains, and leaves the clauses down to `last` as
+// well off as they'd be if the gates settled.
+fn Survey.keeps_settled(self, gains: [Gain], start: Scored, last: Size) -> Bool {
+  settled = @settled(start, gains[0].clause)
+  @can_gain(gains, settled, down_to(last), settled)
+}
+
+test "no clause gives way if a crossing that keeps it and those above it would end as well" (
+  seed: u32,
+) {
+  survey = Survey.draw(seed)
+  for move in survey.moves() {
+    loser = move.losers().first() else continue
+    gains = survey.gains(move.chosen, move.best, loser)
+    expect not gains.is_empty()
+    for start in [move.present, move.best] {
+      expect not survey.can_gain(gains, start, down_to(loser), move.best)
+        or not survey.keeps_settled(gains, start, loser)
+    }
+  }
+}
