@@ -22,7 +22,8 @@ This was decided here, and the commission should confirm it.
 7. Level bands below the highest in force never change the target or the openings.
 8. In steady water the gates come to rest, and never where a worthwhile crossing is still open to them.
 9. A clause gives way to a crossing only if that's worthwhile for a higher clause. It's always named, and
-   put down to the highest clause that needs it to give way.
+   put down to the highest clause that needs it to give way. It doesn't give way if a crossing that keeps
+   it and those above it would end as well, from the present openings or from the step's best pattern.
 10. Once in force, a clause stays for its whole `hold`, and while its `until` values allow, unless its
     seasons end. It stays no longer than its lines call for.
 11. Memory never brings a clause into force, and never delays a clause, or the band that rising water

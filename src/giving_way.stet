@@ -11,6 +11,7 @@ import ./leeway { Leeway, are_in }
 import ./plan { Crossing, Plan, gains, spares_limits, spares_neighbors }
 import ./span { Span, everything }
 import ./target { Target }
+import ./tie { Tie }
 
 // A clause that gives way, and the highest clause that needs it to.
 pub data Concession { clause: Size, served: Size }
@@ -33,7 +34,19 @@ pub fn Step.instead_of(best: [Int], gates: [Choice], demands: [Demand], target: 
   if not demands.any(demand => demand is :pattern(_)) { return none }
 
   // A crossing starts from the best pattern, so that it takes nothing from what this step can do.
-  Step.under_way(best, gates, demands, target) else Step.from(best, gates, demands, target)
+  fresh = Plan.of(best, gates, demands, target, demands.size)
+
+  // But a neighbor clause that gives way mustn't pull the gates off their runs, to a pattern that's
+  // only as good for the higher clauses, or they could go back and forth for ever.
+  under_way = Tie.with_best(best, gates, demands, target)
+  if under_way is some(tie)
+      and not (fresh is some(plan) and tie.yields_to(plan, gates, demands))
+      and Step.along(tie.plan, fresh, best, gates, demands, target) is some(step)
+      and step.concessions[0].clause <= tie.puller {
+    return step
+  }
+
+  Step.along(try fresh, under_way?.plan, best, gates, demands, target)
 }
 
 // Returns the clause that's served, if this one's miss comes of taking the step in place of `best`.
@@ -65,80 +78,104 @@ pub fn Step.overrider(self, clause: Size, demand: Demand, best: [Int], gates: [C
   if waits { @concessions[0].served } else { none }
 }
 
-// A neighbor clause that gives way mustn't pull the gates off their runs, to a pattern that's only
-// as good for the higher clauses, or they could go back and forth for ever. So then the crossing
-// goes on from where they are.
-fn Step.under_way(best: [Int], gates: [Choice], demands: [Demand], target: Target) -> Step? {
-  proved require is_always_small(gates), is_in_reach(gates, best)
-  proved require are_for(demands, gates.size), everything.holds(target.flow)
+// Takes the plan's next step. The rival is the plan that wasn't chosen, if there were two.
+fn Step.along(
+  plan: Plan,
+  rival: Plan?,
+  best: [Int],
+  gates: [Choice],
+  demands: [Demand],
+  target: Target,
+) -> Step? {
+  proved require plan.can_replace(best, gates, demands),
+    if rival is some(other) { other.is_for(gates) }
+  proved require is_in_reach(gates, best),
+    are_for(demands, gates.size),
+    everything.holds(target.flow)
   claim if result is some(step) {
     step.can_replace(best, gates, demands)
-      and total_flow(gates, step.openings) == present_flow(gates)
+      and total_flow(gates, step.openings) == total_flow(gates, plan.start)
   }
 
-  if every i, gate in gates { gate.flow(best[i]) == gate.flow(gate.opening) } { return none }
-
-  present = gates.map(gate => gate.opening)
-  (release, best_release) = (release_of(gates, present), release_of(gates, best))
-  puller =
-    try demands.find_where(demand => demand.is_worse_off(present, release, best, best_release))
-  if demands[puller] is not :pattern(_) { return none }
-
-  step = try Step.from(present, gates, demands, target)
-  if step.concessions[0].clause > puller { return none }
-  prove every concession in step.concessions {
-    is_worthwhile(gates, demands, concession.served, step.openings, best)
-  } by {
-    worthwhile_from_as_good(gates, demands, concession.served, step.openings, present, best)
-  }
-
-  step
-}
-
-fn Step.from(start: [Int], gates: [Choice], demands: [Demand], target: Target) -> Step? {
-  proved require is_always_small(gates), is_in_reach(gates, start)
-  proved require are_for(demands, gates.size), everything.holds(target.flow)
-  claim if result is some(step) {
-    step.can_replace(start, gates, demands)
-      and total_flow(gates, step.openings) == total_flow(gates, start)
-  }
-
-  plan = try Plan.of(start, gates, demands, target)
   if plan.is_free(gates, demands) { return none }
 
-  crossing = plan.best_crossing(gates, demands, target.flow)
-  var leeway = copy plan.runs, losers = List<Size>()
-  for clause, demand in demands {
-    invariant plan.runs.has_part(leeway) and leeway.has(start)
-    invariant spares_neighbors(leeway, start, demands, min(clause, plan.goal().clause + 1))
-    invariant every loser in losers { plan.goal().clause < loser }
-
-    // The plan may allow for a miss that another neighbor rule would force in time, but hasn't yet.
-    kept = leeway.no_worse_than(start, demand.pair_limits())
-    if plan.conceded.has(clause)
-        or (clause > plan.goal().clause and crossing.is_blocked_by(kept, gates)) {
-      losers.push(clause)
-    } else {
-      leeway = kept
-    }
-  }
-
+  (openings, losers) = follow(plan, gates, demands, target)
   if losers.is_empty() { return none }
-  openings = advance(leeway, crossing, gates, demands)
-  concessions = blame(losers, plan, gates, demands)
-  proof runs_pass_the_same(plan.runs, gates, openings, start)
+
+  concessions = blame(losers, plan, rival, best, gates, demands)
   prove every concession in concessions {
-    is_worthwhile(gates, demands, concession.served, openings, start)
+    is_worthwhile(gates, demands, concession.served, openings, best)
   } by {
-    step_is_worthwhile(plan, crossing, concession.served, openings, gates, demands)
+    worthwhile_from_as_good(gates, demands, concession.served, openings, plan.start, best)
   }
 
   Step { openings, concessions }
 }
 
-// Puts each of these clauses down to the highest goal that needs it to give way.
-fn blame(losers: [Size], plan: Plan, gates: [Choice], demands: [Demand]) -> List<Concession> {
-  proved require plan.is_for(gates), are_for(demands, gates.size)
+// Returns the next openings on the plan's runs, and the neighbor clauses that give way to them.
+fn follow(
+  plan: Plan,
+  gates: [Choice],
+  demands: [Demand],
+  target: Target,
+) -> (List<Int>, List<Size>) {
+  proved require plan.is_for(gates), plan.is_worthwhile(gates, demands)
+  proved require are_for(demands, gates.size), everything.holds(target.flow)
+  claim is_in_reach(gates, result.0)
+    and total_flow(gates, result.0) == total_flow(gates, plan.start)
+  claim every goal in plan.goals {
+    is_worthwhile(gates, demands, goal.clause, result.0, plan.start)
+  }
+
+  claim every loser in result.1 { plan.goal().clause < loser }
+
+  lowest = plan.goal()
+  var course = copy plan, crossing = plan.best_crossing(gates, demands, target.flow)
+  var leeway = copy plan.runs, losers = List<Size>()
+  for clause, demand in demands {
+    invariant plan.runs.has_part(leeway) and leeway.has(plan.start)
+    invariant spares_neighbors(leeway, plan.start, demands, min(clause, lowest.clause + 1))
+    invariant every loser in losers { lowest.clause < loser }
+
+    // The plan may allow for a miss that another neighbor rule would force in time, but hasn't yet.
+    kept = leeway.no_worse_than(plan.start, demand.pair_limits())
+    is_in_the_way = clause > lowest.clause and crossing.is_blocked_by(kept, gates)
+    if plan.conceded.has(clause) or (is_in_the_way and not kept.is_possible(gates, lowest.window)) {
+      losers.push(clause)
+      continue
+    }
+
+    leeway = kept
+    if is_in_the_way {
+      course.leeway = leeway
+      crossing = course.best_crossing(gates, demands, target.flow)
+    }
+  }
+
+  openings = advance(leeway, crossing, gates, demands)
+  proof runs_pass_the_same(plan.runs, gates, openings, plan.start)
+  prove every goal in plan.goals {
+    is_worthwhile(gates, demands, goal.clause, openings, plan.start)
+  } by {
+    step_is_worthwhile(course, crossing, goal.clause, openings, gates, demands)
+  }
+
+  (openings, losers)
+}
+
+// Puts each of these clauses down to the highest goal that needs it to give way. A goal doesn't if
+// the rival plan could meet it while keeping that clause and those above it.
+fn blame(
+  losers: [Size],
+  plan: Plan,
+  rival: Plan?,
+  best: [Int],
+  gates: [Choice],
+  demands: [Demand],
+) -> List<Concession> {
+  proved require plan.is_for(gates), if rival is some(other) { other.is_for(gates) }
+  proved require is_in_reach(gates, best), are_for(demands, gates.size)
+  proved require every loser in losers { loser < demands.size }
   claim result.size == losers.size and every i, concession in result {
     concession.clause == losers[i] and plan.goals.any(goal => goal.clause == concession.served)
   }
@@ -146,8 +183,12 @@ fn blame(losers: [Size], plan: Plan, gates: [Choice], demands: [Demand]) -> List
   var concessions = losers.map(clause => Concession { clause, served: plan.goal().clause })
   for _, goal in reverse plan.goals[..plan.goals.size - 1] {
     losses = plan.losses(goal, gates, demands)
-    for edit concession in concessions {
-      if losses.has(concession.clause) { concession.served = goal.clause }
+    for i, clause in losers {
+      if losses.has(clause)
+          and not (rival is some(other)
+            and other.can_keep(demands[..clause + 1], goal, best, gates)) {
+        concessions[i].served = goal.clause
+      }
     }
   }
 

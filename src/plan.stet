@@ -4,7 +4,7 @@
 
 import ./choice { Choice, is_in_reach, is_one_step, release_of, total_flow }
 import ./crossing { keeps }
-import ./demand { Demand, are_for, are_no_worse }
+import ./demand { Demand, are_for, are_no_worse, spares }
 import ./footprint { is_always_small }
 import ./gentlest { gentlest_pattern }
 import ./leeway { Leeway }
@@ -12,8 +12,9 @@ import ./span { Span, everything }
 import ./target { Target }
 
 // A clause that a crossing is worthwhile for. The crossings that end with a release in `window` are
-// the best for it and for any higher goal, and leave no higher clause worse off.
-pub data Goal { clause: Size, window: Span }
+// the best for it and for any higher goal, and leave no higher clause worse off. They miss it by
+// `miss`.
+pub data Goal { clause: Size, miss: Int, window: Span }
 
 pub data Plan {
   start: List<Int>,
@@ -27,12 +28,21 @@ pub data Plan {
 // The gates go along their runs to `brink`, and then one step further to `end`.
 pub data Crossing { brink: List<Int>, end: List<Int> }
 
-// Returns none if no crossing from `start` is worthwhile.
-pub fn Plan.of(start: [Int], gates: [Choice], demands: [Demand], target: Target) -> Plan? {
+// Returns none if no crossing from `start` is worthwhile for any of the first `count` clauses.
+pub fn Plan.of(
+  start: [Int],
+  gates: [Choice],
+  demands: [Demand],
+  target: Target,
+  count: Size,
+) -> Plan? {
   proved require is_always_small(gates), is_in_reach(gates, start)
   proved require are_for(demands, gates.size), everything.holds(target.flow)
   claim if result is some(plan) {
-    plan.start == start and plan.is_for(gates) and plan.is_worthwhile(gates, demands)
+    plan.start == start
+      and plan.goal().clause < count
+      and plan.is_for(gates)
+      and plan.is_worthwhile(gates, demands)
   }
 
   release = release_of(gates, start)
@@ -58,7 +68,7 @@ pub fn Plan.of(start: [Int], gates: [Choice], demands: [Demand], target: Target)
 
     invariant every goal in goals { goal.window.is_bounded() }
     invariant if goals.last() is some(last) {
-      last.clause < clause
+      last.clause < min(clause, count)
         and leeway.can_meet(last.window, gates)
         and spares_limits(last.window, release, demands, last.clause + 1)
         and spares_neighbors(leeway, start, demands, last.clause + 1)
@@ -70,12 +80,13 @@ pub fn Plan.of(start: [Int], gates: [Choice], demands: [Demand], target: Target)
       conceded.is_empty()
     }
 
+    if clause >= count { harmless = none }
     if demand is :release(limit) and harmless is some(window) {
       miss = limit.miss(release)
       harmless = window.overlap(limit.within(miss))
       if miss > 0 and limit.least_miss(leeway.ends(gates), window) is some(least) and least < miss {
         better = window.overlap(limit.within(least)) else panic("the best end is in both")
-        goals.push(Goal { clause, window: better })
+        goals.push(Goal { clause, miss: least, window: better })
         harmless = better
         standard = leeway.by_priority(demands, gates).furthest()
       }
@@ -97,6 +108,14 @@ pub fn Plan.of(start: [Int], gates: [Choice], demands: [Demand], target: Target)
 
 // Returns the lowest of the goals. A crossing that meets it meets them all.
 pub fn Plan.goal(self) -> Goal { @goals[@goals.size - 1] }
+
+// Gives the miss that each of the first `count` clauses ends with, so that the plan with the lesser
+// list ends better. One that gains nothing counts as missed by the most.
+pub fn Plan.end_misses(self, count: Size) -> List<Int> {
+  List.filled_by(count, clause => {
+    @goals.first_where(goal => goal.clause == clause)?.miss else Int.max_value()
+  })
+}
 
 // Says whether the goals can be met at no cost to any clause.
 pub fn Plan.is_free(self, gates: [Choice], demands: [Demand]) -> Bool {
@@ -130,6 +149,27 @@ pub fn Plan.losses(self, goal: Goal, gates: [Choice], demands: [Demand]) -> List
   }
 
   losses
+}
+
+// Says whether a crossing on these runs can meet the goal, which may be another plan's, with none
+// of these clauses worse off than with `best` on the way or at the end.
+pub fn Plan.can_keep(self, kept: [Demand], goal: Goal, best: [Int], gates: [Choice]) -> Bool {
+  proved require @is_for(gates), is_in_reach(gates, best)
+  proved require are_for(kept, gates.size), goal.window.is_bounded()
+
+  (release, best_release) = (release_of(gates, @start), release_of(gates, best))
+  var leeway = copy @runs, window = goal.window
+  for demand in kept {
+    invariant @runs.has_part(leeway) and window.is_bounded()
+
+    if demand.is_worse_off(@start, release, best, best_release) { return false }
+    leeway = leeway.no_worse_than(best, demand.pair_limits())
+    if demand is :release(limit) {
+      window = window.overlap(limit.within(limit.miss(best_release))) else return false
+    }
+  }
+
+  leeway.is_possible(gates, window)
 }
 
 // Of the crossings that meet the goals, returns the one that misses the neighbor clauses least.
@@ -191,6 +231,20 @@ pub spec fn Plan.is_worthwhile(self, gates: [Choice], demands: [Demand]) -> Bool
     and every goal in @goals {
       goal.clause <= lowest.clause and gains(lowest.window, release, demands, goal.clause)
     }
+}
+
+// And the goals and the clauses above them are as well off at the start as with `best`.
+pub spec fn Plan.can_replace(self, best: [Int], gates: [Choice], demands: [Demand]) -> Bool {
+  @is_for(gates)
+    and @is_worthwhile(gates, demands)
+    and spares(
+      demands,
+      @goal().clause,
+      @start,
+      total_flow(gates, @start),
+      best,
+      total_flow(gates, best),
+    )
 }
 
 // Each flow in the window misses the clause by less than this release does.

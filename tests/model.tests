@@ -377,8 +377,9 @@ data Prospect {
   conceded: List<Size>,
 }
 
-// This is none if no crossing is worthwhile.
-fn Case.prospect(self, start: Scored, direction: Int, level: [Scored]) -> Prospect? {
+// This is none if no crossing is worthwhile for any of the first `count` clauses.
+fn Case.prospect(self, start: Scored, target: Int, count: Size) -> Prospect? {
+  (direction, level) = ((target - @release(start.pattern)).sign(), @along_runs(start.pattern))
   all = level.flat_map(brink => {
     @with_openings(brink.pattern)
       .patterns()
@@ -395,7 +396,7 @@ fn Case.prospect(self, start: Scored, direction: Int, level: [Scored]) -> Prospe
         goals.any(((goal, _)) => not kept.any(route => @meets(route.end, start, goals, goal)))
       if is_lost { conceded.push(clause) } else { routes = kept }
       if is_lost or not standard.is_within(start, clause) { is_harmless = false }
-    } else if is_harmless {
+    } else if is_harmless and clause < count {
       ends = routes.map(route => route.end).filter(end => @meets(end, start, goals, clause))
       if ends.min_by(end => end.misses[clause]) is some(end)
           and end.misses[clause] < start.misses[clause] {
@@ -451,10 +452,54 @@ fn Case.losses(self, prospect: Prospect, goal: Size) -> List<Size> {
   losses
 }
 
+// Some crossing of the rival's ends as well for this goal of the prospect's, and leaves the clauses
+// down to `last` no worse off than the best pattern does.
+fn Case.can_keep(
+  self,
+  rival: Prospect,
+  last: Size,
+  prospect: Prospect,
+  goal: Size,
+  best: Scored,
+) -> Bool {
+  rival.all.any(route => {
+    @meets(route.end, prospect.start, prospect.goals, goal) and every clause in 0..=last {
+      rival.start.is_within(best, clause) and route.is_within(best, clause)
+    }
+  })
+}
+
 // Returns the highest goal that needs this clause to give way.
-fn Case.served(self, clause: Size, prospect: Prospect) -> Size {
-  needy = prospect.goals.first_where(((goal, _)) => @losses(prospect, goal).has(clause))
+fn Case.served(self, clause: Size, prospect: Prospect, rival: Prospect?, best: Scored) -> Size {
+  needy = prospect.goals.first_where(((goal, _)) => {
+    @losses(prospect, goal).has(clause)
+      and not (rival is some(other) and @can_keep(other, clause, prospect, goal, best))
+  })
+
   needy?.0 else prospect.lowest_goal()
+}
+
+// What each of the first `count` clauses is missed by at the end, as far as it's served.
+fn Prospect.outcome(self, count: Size) -> List<List<Int>> {
+  var misses = copy @start.misses[..count]
+  for (goal, end) in @goals {
+    if goal < count { misses[goal] = end.misses[goal] }
+  }
+
+  misses
+}
+
+// The crossing from the best pattern ends better than the one that's under way, or as well while it
+// keeps the highest clause that would give way to that one.
+fn Case.takes_over(self, fresh: Prospect, under_way: Prospect, puller: Size) -> Bool {
+  if fresh.outcome(puller) != under_way.outcome(puller) {
+    return fresh.outcome(puller) < under_way.outcome(puller)
+  }
+
+  goal = under_way.lowest_goal()
+  highest = min(@losses(under_way, goal).first() else puller, puller)
+  @can_keep(fresh, highest, under_way, goal, fresh.start)
+    and not fresh.conceded.any(clause => clause <= highest and clause < puller)
 }
 
 // Down to the `last` clause, no limit or band is worse off than at the start, or short of its goal.
@@ -470,45 +515,67 @@ data Detour { pattern: List<Int>, served: Map<Size, Size> }
 fn Case.detour(self, best: Scored, target: Int, all: [Scored]) -> Detour? {
   present = @score(@gates.map(gate => gate.state.opening))
   clauses = List<Int>.filled_by(@clauses.size, i => i)
-  if @flows(present.pattern) != @flows(best.pattern)
-      and clauses.find_where(i => present.misses[i] != best.misses[i]) is some(puller)
-      and @clauses[puller].rule is :neighbors(_)
-      and @detour_from(present, target, all) is some(detour)
+  fresh = @prospect(best, target, @clauses.size)
+  puller = clauses.find_where(i => present.misses[i] != best.misses[i]) else 0
+  is_tie = @flows(present.pattern) != @flows(best.pattern) and not @pairs(puller).is_empty()
+  under_way = if is_tie { @prospect(present, target, puller) } else { none }
+  if under_way is some(prospect)
+      and not (fresh is some(other) and @takes_over(other, prospect, puller))
+      and @detour_along(prospect, fresh, best, target, all) is some(detour)
       and detour.served.keys()[0] <= puller {
     return detour
   }
 
-  @detour_from(best, target, all)
+  @detour_along(try fresh, under_way, best, target, all)
 }
 
-fn Case.detour_from(self, start: Scored, target: Int, all: [Scored]) -> Detour? {
-  (direction, flows) = ((target - @release(start.pattern)).sign(), @flows(start.pattern))
-  var level = @along_runs(start.pattern)
-  prospect = try @prospect(start, direction, level)
-  if @is_free(prospect) { return none }
-
-  route = prospect.routes.min_by(route => {
+// Returns the route that misses the neighbor clauses least.
+fn Case.best_route(self, routes: [Route], direction: Int, target: Int) -> Route {
+  routes.min_by(route => {
     last_step = @with_openings(route.brink.pattern).tie_break(route.end.pattern, target)
     (route.cost(@clauses), -direction * route.brink.pattern.sum(), last_step)
   }) else panic("a goal has a route")
+}
 
-  gates = List<Int>.filled_by(@gates.size, i => i)
-  needed = gates.filter(i => @flows(route.end.pattern)[i] != flows[i])
-  var served = Map<Size, Size>()
+// Lists the gates whose flow the route changes.
+fn Case.needed(self, route: Route) -> List<Int> {
+  (before, after) = (@flows(route.brink.pattern), @flows(route.end.pattern))
+  List<Int>.filled_by(@gates.size, i => i).filter(i => before[i] != after[i])
+}
+
+fn Case.detour_along(
+  self,
+  prospect: Prospect,
+  rival: Prospect?,
+  best: Scored,
+  target: Int,
+  all: [Scored],
+) -> Detour? {
+  if @is_free(prospect) { return none }
+
+  start = prospect.start
+  (direction, flows) = ((target - @release(start.pattern)).sign(), @flows(start.pattern))
+  var level = @along_runs(start.pattern), routes = @serving(prospect, prospect.lowest_goal())
+  var route = @best_route(prospect.routes, direction, target), served = Map<Size, Size>()
   for clause in 0..@clauses.size {
+    if @pairs(clause).is_empty() { continue }
     kept = level.filter(other => other.is_within(start, clause))
-    gets_there = kept.any(
-      other => needed.all(i => (other.pattern[i] - route.brink.pattern[i]) * direction >= 0)
-    )
-    if gets_there and not prospect.conceded.has(clause) {
-      level = kept
+    others = routes.filter(other => other.is_within(start, clause))
+    gets_there = kept.any(other => {
+      @needed(route).all(i => (other.pattern[i] - route.brink.pattern[i]) * direction >= 0)
+    })
+
+    if prospect.conceded.has(clause) or (not gets_there and others.is_empty()) {
+      served[clause] = @served(clause, prospect, rival, best)
     } else {
-      served[clause] = @served(clause, prospect)
+      (level, routes) = (kept, others)
+      if not gets_there { route = @best_route(routes, direction, target) }
     }
   }
 
   if served.is_empty() { return none }
 
+  (gates, needed) = (List<Int>.filled_by(@gates.size, i => i), @needed(route))
   useful = gates.filter(i => @last_flows(direction)[i] != flows[i])
   chosen = all.filter(other => level.has(other)).min_by(other => {
     travel = gates.map(i => (other.pattern[i] - @gates[i].state.opening) * direction)
