@@ -252,3 +252,92 @@ test "a clause that holds up one crossing doesn't give way if another only needs
   expect steps(weir(tables, [pool] + neighbors), 300, [0, 5, 4, 4, 4], broken: [0, 4])[0]
     == "[0, 4, 4, 3, 4] 500, pool by gates 200, scour by gates 4, bank by pool 1"
 }
+
+// From (1, 2, 8), A or B could close to 500 at once, which misses an aim of 600 by as much as 700
+// does. Only C can get there.
+const tied = ["200", "200 400", "100 100 100 100 100 100 100 100"]
+const high_town = "town\n  release at most 650"
+const twins = "scour\n  neighbors B C differ by at most 0"
+
+// Gives the steps in which C closes from 7 down to `last` while the release stays at 700.
+fn closing_to(last: Int, named: Str) -> List<Text> {
+  List.filled_by(8 - last, step => "[1, 2, {7 - step}] 700, pool by gates 100, {named}")
+}
+
+test "a crossing that a lower limit has waited for is finished" {
+  expect steps(weir(tied, [pool, twins, high_town]), 600, [1, 2, 8]) == [
+    "[1, 2, 7] 700, pool by gates 100, scour by gates 5, town by pool 50",
+    "[1, 2, 6] 700, pool by gates 100, scour by gates 4, town by pool 50",
+    "[1, 2, 5] 700, pool by gates 100, scour by gates 3, town by pool 50",
+    "[1, 2, 4] 700, pool by gates 100, scour by gates 2, town by pool 50",
+    "[1, 2, 3] 700, pool by gates 100, scour by gates 1, town by pool 50",
+    "[1, 2, 2] 700, pool by gates 100, town by pool 50",
+    "[1, 2, 1] 700, pool by gates 100, scour by pool 1, town by pool 50",
+    "[1, 2, 0] 600, scour by pool 2",
+    "[1, 2, 0] 600, scour by pool 2",
+  ]
+}
+
+test "a lower limit waits for a crossing even if no neighbor clause gives way" {
+  expect steps(weir(tied, [pool, high_town]), 600, [1, 2, 8])
+    == closing_to(1, "town by pool 50") + ["[1, 2, 0] 600", "[1, 2, 0] 600"]
+}
+
+test "but not if the best pattern is better for the clause that would be served" {
+  expect steps(weir(tied, [pool, high_town]), 599, [1, 2, 8])
+    == ["[1, 1, 8] 500, pool by gates 99", "[1, 1, 8] 500, pool by gates 99"]
+}
+
+test "a neighbor clause waits too, though the crossing makes it no worse" {
+  expect steps(weir(tied, [pool, level]), 600, [1, 2, 8])
+    == closing_to(1, "scour by pool 1")
+      + ["[1, 2, 0] 600, scour by pool 1", "[1, 2, 0] 600, scour by pool 1"]
+}
+
+test "a crossing that a neighbor clause has given way to is finished" {
+  source = weir([tied[0], "100 400 600", tied[2]], [pool, twins, high_town])
+  expect steps(source, 600, [1, 2, 8]).last() == some("[1, 2, 0] 600, scour by pool 2")
+}
+
+test "no limit waits if a crossing from the best pattern keeps it and ends as well" {
+  source = weir(tied + ["0 0 0 100"], [pool, high_town])
+  expect steps(source, 600, [1, 2, 8, 0]) == [
+    "[1, 1, 8, 1] 500, pool by gates 100",
+    "[1, 1, 8, 2] 500, pool by gates 100",
+    "[1, 1, 8, 3] 500, pool by gates 100",
+    "[1, 1, 8, 4] 600",
+    "[1, 1, 8, 4] 600",
+  ]
+}
+
+test "it does wait if that crossing ends worse, or breaks it at the end" {
+  (flows, most) = each(("0 0 0 50", 650), ("0 0 0 100", 550))
+  source = weir(tied + [flows], [pool, "town\n  release at most {most}"])
+  expect steps(source, 600, [1, 2, 8, 0])[0]
+    == "[1, 2, 7, 0] 700, pool by gates 100, town by pool {700 - most}"
+}
+
+test "nothing waits if a crossing from the best pattern ends better, even one that breaks it" {
+  // Closing C would end at 620.
+  tables = ["200", "220 420", "80 80 80 80", "0 0 0 100"]
+  expect steps(weir(tables, [pool, "town\n  release at most 550"]), 600, [1, 2, 4, 0])[2..] == [
+    "[1, 1, 4, 3] 500, pool by gates 100, town by pool 0",
+    "[1, 1, 4, 4] 600, town by pool 50",
+    "[1, 1, 4, 4] 600, town by pool 50",
+  ]
+}
+
+test "a wait is put down to the highest clause that the best pattern's crossing would fail" {
+  // From the best pattern, (2, 3), a crossing that keeps scour ends at 300 and B's last flow.
+  (last_flow, served) = each((420, "fish"), (460, "pool"))
+  clauses = [
+    "town\n  release at most 800",
+    "fish\n  release at least 750",
+    pool,
+    "scour\n  neighbors B A open in order",
+  ]
+
+  source = weir(["100 300 500 500 600", "0 200 400 {last_flow}"], clauses)
+  expect steps(source, 800, [3, 2])[0]
+    == "[4, 2] 700, fish by town 50, pool by gates 100, scour by {served} 2"
+}
