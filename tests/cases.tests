@@ -135,7 +135,7 @@ pub fn draw_tangle(edit rng: random.Rng) -> Case {
   tables = List.filled_by(3, _ => {
     var flows: List<Int> = [0]
     for notch in 0..3 + rng.below(5) {
-      flows.push(flows[notch] + if rng.below(2) == 0 { 4 + 4 * rng.below(2) } else { 0 })
+      flows.push(flows[notch] + [0, 0, 0, 4, 8, 8][rng.below(6)])
     }
 
     Table { gauge: :upstream, rows: [Row { level: 0, flows }] }
@@ -147,7 +147,7 @@ pub fn draw_tangle(edit rng: random.Rng) -> Case {
   })
 
   most = tables.sum(table => table.rows[0].flows.max() else panic("it has notch 0"))
-  inflow = 2 * rng.below(min(most, 100) / 2 + 1)
+  inflow = 4 * rng.below(min(most, 100) / 4 + 1) + 2 * (rng.below(4) / 3)
   limit = Limit { amount: Amount { percent: 100, fixed: 4 * rng.below(3) - 4 } }
   var rules: List<Rule> = [
     :bands(Bands { lowest: Amount { percent: 100, fixed: 0 }, higher: [], tolerance: 0 }),

@@ -16,8 +16,9 @@ data Move { present: Scored, best: Scored, chosen: Scored, decision: Decision }
 // A clause that a crossing is worthwhile for, and the least that it can end up missed by.
 data Gain { clause: Size, miss: Int }
 
+// Few barriers have a tie that matters, so each seed is tried with several.
 fn Survey.draw(seed: u32) -> Survey {
-  var rng = random.new(seed)
+  var rng = random.new(u64(seed) * 4 + u64(each(0..4)))
   case = draw_tangle(edit rng)
   Survey { case, places: places(case) }
 }
@@ -163,6 +164,76 @@ test "no clause gives way if a crossing that keeps it and those above it would e
     for start in [move.present, move.best] {
       expect not survey.can_gain(gains, start, down_to(loser), move.best)
         or not survey.keeps_settled(gains, start, loser)
+    }
+  }
+}
+
+// Returns the highest clause that prefers the best pattern to the present openings.
+fn Move.puller(self) -> Size? {
+  down_to(@best.misses.size - 1).find_where(clause => not @present.is_within(@best, clause))
+}
+
+// Gives each clause's misses, as they'd be with these gains.
+fn Scored.after(self, gains: [Gain]) -> List<List<Int>> {
+  var misses = copy @misses
+  for gain in gains { misses[gain.clause] = [gain.miss] }
+  misses
+}
+
+test "a crossing goes on, unless one from the best pattern ends better or keeps more" (seed: u32) {
+  survey = Survey.draw(seed)
+  for move in survey.moves() {
+    if survey.are_on_same_runs(move.present.pattern, move.best.pattern) { continue }
+    (present, best) = (move.present, move.best)
+    puller = move.puller() else panic("the gates would have stayed put")
+    gains = survey.gains(present, best, puller)
+    lowest = gains.last() else continue
+
+    ends_better = best.after(survey.gains(best, best, puller)) < best.after(gains)
+    keeps_puller = survey.can_gain(gains, best, down_to(puller), best)
+    if survey.are_on_same_runs(present.pattern, move.chosen.pattern) {
+      expect not ends_better
+      expect not keeps_puller or not survey.keeps_settled(gains, best, puller - 1)
+    } else {
+      keeps_higher = any clause in lowest.clause..puller {
+        survey.is_about_neighbors(clause)
+          and survey.can_gain(gains, best, down_to(clause), best)
+          and not (survey.can_gain(gains, present, down_to(clause), best)
+            and survey.keeps_settled(gains, present, clause))
+      }
+
+      expect ends_better or keeps_puller or keeps_higher
+    }
+  }
+}
+
+// Follows the gates to rest, given where each step takes them.
+fn rest_from(start: [Int], next: Map<List<Int>, List<Int>>) -> List<Int> {
+  var openings = copy start
+  for _ in 0..next.size {
+    if next[openings] == openings { return openings }
+    openings = next[openings]
+  }
+
+  panic("the gates never rest")
+}
+
+test "the gates rest with what a crossing promised, or with a higher clause better off" (
+  seed: u32,
+) {
+  survey = Survey.draw(seed)
+  moves = survey.moves()
+  next = Map.of(moves, move => (move.present.pattern, move.chosen.pattern))
+  for move in moves {
+    rest = survey.at(rest_from(move.present.pattern, next))
+    for (_, served) in survey.concessions(move) {
+      expect rest.misses[..served + 1] < move.best.misses[..served + 1]
+    }
+
+    // So no lower clause can cost the highest one that stands to gain.
+    count = move.puller() else move.best.misses.size
+    if survey.gains(move.present, move.best, count).first() is some(gain) {
+      expect rest.misses[..gain.clause + 1] <= move.best.after([gain])[..gain.clause + 1]
     }
   }
 }
