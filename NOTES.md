@@ -21,6 +21,7 @@ This was decided here, and the commission should confirm it.
    an impossible reading or memory. None of them crashes the simulator, or changes the memory.
 7. Level bands below the highest in force never change the target or the openings.
 8. In steady water the gates come to rest, and never where a worthwhile crossing is still open to them.
+   If a clause gave way to a crossing, they rest with the clause served, or a higher one, better off.
 9. A clause gives way to a crossing only if that's worthwhile for a higher clause. It's always named, and
    put down to the highest clause that needs it to give way. It doesn't give way if a crossing that keeps
    it and those above it would end as well, from the present openings or from the step's best pattern.
@@ -69,10 +70,13 @@ This was decided here, and the commission should confirm it.
   and would have been enough by themselves some steps later.
 - A crossing has to "end as well" only for the clauses that it's worthwhile for. So a neighbor clause
   doesn't give way just to spare a limit that's kept now, and that's below the clause served.
-- A lower limit waits for a crossing only in one tie. Halfway through, a release on the other side of the
-  bands' aim may come into reach and miss them by just as much. If the neighbor clause that's giving way
-  would take the gates there, the crossing goes on, even if a still lower limit prefers that release too.
-  That limit is named as overridden by the clause that's served.
+- Crossings start only from the present openings and from the step's best pattern, which is the one that
+  wins the usual ties. Other patterns that the clauses rank equal to it aren't tried.
+- When a lower clause would wait, the two crossings' ends are compared for each limit or band above it, by
+  priority. If they end as well, the best pattern's has to leave that clause, and those above it, no worse
+  off than the best pattern does, on the way and at the end. So a limit that both ends break still waits.
+- If the crossing that's under way also needs a neighbor clause above that one to give way, it's enough
+  that the best pattern's ends as well and keeps the higher clause. Any other tie goes to the one under way.
 - In a crossing, a neighbor clause is worse off if any of its pairs is. A crossing keeps the clause if, on
   the way and at the end, it misses no pair by more than the gates would if they settled on the same runs.
 - A crossing that's worthwhile for several clauses ends as well as it can for the highest, and then for
@@ -82,8 +86,9 @@ This was decided here, and the commission should confirm it.
 - While a clause gives way, the gates that needn't cross go where the neighbor clauses want them, and
   otherwise cross or stay as usual. A clause that's kept can still slow those that need to.
 - A clause that gives way is put down to the highest clause that needs it to, which is the highest for
-  which it would give way even if no lower one were served. That's so in each step in which the crossing
-  changes a pair that it misses. In other steps its miss is put down as usual.
+  which it would give way even if no lower one were served. That's so in each step in which it's worse off
+  than with the best pattern, or the crossing changes a pair that it misses. In other steps, or if the
+  target breaks it too, its miss is put down as usual.
 - Interpolated flows and percentages round to the nearest m³/s, with a half going up.
 - An amount that works out below zero is zero.
 - A broken gate still passes what its table gives for its notch.

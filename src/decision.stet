@@ -192,9 +192,6 @@ fn resolve(gates: [Choice], asked: [Demand], target: Target, demands: [Demand]) 
 
   release = release_of(gates, openings)
   spec best = if crossing is none { openings } else { gentlest }
-  prove if crossing is some(step) {
-    is_worthwhile(gates, demands, step.concessions[0].served, openings, best)
-  }
 
   var overridden = List<Override>()
   for clause, demand in asked {

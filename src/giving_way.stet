@@ -1,5 +1,5 @@
-// Has lower neighbor clauses give way to a crossing that's worthwhile for a higher limit or for
-// level bands. Nothing is remembered between steps, so the crossing is planned again in each one.
+// Has lower clauses give way to a crossing that's worthwhile for a higher limit or for level bands.
+// Nothing is remembered between steps, so the crossing is planned again in each one.
 
 part giving_way_proof
 
@@ -17,10 +17,10 @@ import ./tie { Tie }
 pub data Concession { clause: Size, served: Size }
 
 // One step of a crossing. The concessions go from the highest clause down.
-pub data Step { openings: List<Int>, concessions: List<Concession> } where concessions.size >= 1
+pub data Step { openings: List<Int>, concessions: List<Concession> }
 
 // Returns the step to take in place of `best`, which is the best pattern in reach by priority.
-// That's none unless some clause has to give way.
+// That's none unless some clause has to give way, or the gates have to stay on their runs.
 pub fn Step.instead_of(best: [Int], gates: [Choice], demands: [Demand], target: Target) -> Step? {
   proved require is_always_small(gates), is_in_reach(gates, best)
   proved require are_for(demands, gates.size), everything.holds(target.flow)
@@ -31,22 +31,20 @@ pub fn Step.instead_of(best: [Int], gates: [Choice], demands: [Demand], target: 
   }
 
   if not gates.any(gate => gate.has_run()) { return none }
-  if not demands.any(demand => demand is :pattern(_)) { return none }
 
-  // A crossing starts from the best pattern, so that it takes nothing from what this step can do.
-  fresh = Plan.of(best, gates, demands, target, demands.size)
-
-  // But a neighbor clause that gives way mustn't pull the gates off their runs, to a pattern that's
-  // only as good for the higher clauses, or they could go back and forth for ever.
   under_way = Tie.with_best(best, gates, demands, target)
-  if under_way is some(tie)
-      and not (fresh is some(plan) and tie.yields_to(plan, gates, demands))
-      and Step.along(tie.plan, fresh, best, gates, demands, target) is some(step)
-      and step.concessions[0].clause <= tie.puller {
-    return step
+  if under_way is none and not demands.any(demand => demand is :pattern(_)) { return none }
+
+  // A fresh crossing starts from the best pattern, so that it takes nothing from this step.
+  fresh = Plan.of(best, gates, demands, target, demands.size)
+  if under_way is some(tie) and not (fresh is some(plan) and tie.yields_to(plan, gates, demands)) {
+    return Step.along(tie.plan, fresh, best, gates, demands, target)
   }
 
-  Step.along(try fresh, under_way?.plan, best, gates, demands, target)
+  plan = try fresh
+  if plan.is_free(gates, demands) { return none }
+  step = Step.along(plan, under_way?.plan, best, gates, demands, target)
+  if step.concessions.is_empty() { none } else { step }
 }
 
 // Returns the clause that's served, if this one's miss comes of taking the step in place of `best`.
@@ -58,24 +56,19 @@ pub fn Step.overrider(self, clause: Size, demand: Demand, best: [Int], gates: [C
   claim if result is some(served) {
     demand.missed_by(@openings, total_flow(gates, @openings)) > 0
       and any concession in @concessions {
-        concession.served == served
-          and (concession.clause == clause or not is_spared(demand, gates, @openings, best))
+        concession.clause == clause and concession.served == served
       }
   } else {
-    is_spared(demand, gates, @openings, best)
+    is_spared(demand, gates, @openings, best) or not @concedes(clause)
   }
 
-  if @concessions.first_where(concession => concession.clause == clause) is some(concession)
-      and demand.pair_limits().any(
-        limit => limit.miss(@openings) > 0 and limit.rise_in(@openings) != limit.rise_in(best)
-      ) {
-    return concession.served
-  }
-
-  // Other clauses may have to wait for a crossing that's under way.
-  waits =
+  concession = try @concessions.first_where(concession => concession.clause == clause)
+  is_worse_off =
     demand.is_worse_off(@openings, release_of(gates, @openings), best, release_of(gates, best))
-  if waits { @concessions[0].served } else { none }
+  moves_missed_pair = demand.pair_limits()
+    .any(limit => limit.miss(@openings) > 0 and limit.rise_in(@openings) != limit.rise_in(best))
+
+  if is_worse_off or moves_missed_pair { concession.served } else { none }
 }
 
 // Takes the plan's next step. The rival is the plan that wasn't chosen, if there were two.
@@ -86,30 +79,30 @@ fn Step.along(
   gates: [Choice],
   demands: [Demand],
   target: Target,
-) -> Step? {
+) -> Step {
   proved require plan.can_replace(best, gates, demands),
     if rival is some(other) { other.is_for(gates) }
   proved require is_in_reach(gates, best),
     are_for(demands, gates.size),
     everything.holds(target.flow)
-  claim if result is some(step) {
-    step.can_replace(best, gates, demands)
-      and total_flow(gates, step.openings) == total_flow(gates, plan.start)
+  claim result.can_replace(best, gates, demands)
+  claim total_flow(gates, result.openings) == total_flow(gates, plan.start)
+
+  (openings, conceded) = follow(plan, gates, demands, target)
+  prove every goal in plan.goals { is_worthwhile(gates, demands, goal.clause, openings, best) } by {
+    worthwhile_from_as_good(gates, demands, goal.clause, openings, plan.start, best)
   }
 
-  if plan.is_free(gates, demands) { return none }
-
-  (openings, losers) = follow(plan, gates, demands, target)
-  if losers.is_empty() { return none }
-
-  concessions = blame(losers, plan, rival, best, gates, demands)
-  prove every concession in concessions {
-    is_worthwhile(gates, demands, concession.served, openings, best)
-  } by {
-    worthwhile_from_as_good(gates, demands, concession.served, openings, plan.start, best)
+  // Other clauses have to wait if the plan doesn't start from the best pattern.
+  (release, best_release) = (release_of(gates, openings), release_of(gates, best))
+  var losers = List<Size>()
+  for clause, demand in demands {
+    if conceded.has(clause) or demand.is_worse_off(openings, release, best, best_release) {
+      losers.push(clause)
+    }
   }
 
-  Step { openings, concessions }
+  Step { openings, concessions: blame(losers, plan, rival, best, gates, demands) }
 }
 
 // Returns the next openings on the plan's runs, and the neighbor clauses that give way to them.
@@ -180,11 +173,13 @@ fn blame(
     concession.clause == losers[i] and plan.goals.any(goal => goal.clause == concession.served)
   }
 
+  (release, best_release) = (release_of(gates, plan.start), release_of(gates, best))
   var concessions = losers.map(clause => Concession { clause, served: plan.goal().clause })
   for _, goal in reverse plan.goals[..plan.goals.size - 1] {
     losses = plan.losses(goal, gates, demands)
     for i, clause in losers {
-      if losses.has(clause)
+      waits = demands[clause].is_worse_off(plan.start, release, best, best_release)
+      if (waits or losses.has(clause))
           and not (rival is some(other)
             and other.can_keep(demands[..clause + 1], goal, best, gates)) {
         concessions[i].served = goal.clause
@@ -214,11 +209,21 @@ fn advance(leeway: Leeway, crossing: Crossing, gates: [Choice], demands: [Demand
   pinned.by_priority(demands, gates).pattern(gates)
 }
 
+// Each clause that's worse off than with `best` gives way to a crossing that's worthwhile for a
+// higher one.
 pub spec fn Step.can_replace(self, best: [Int], gates: [Choice], demands: [Demand]) -> Bool {
-  is_in_reach(gates, @openings) and every concession in @concessions {
-    concession.served < min(concession.clause, @concessions[0].clause)
-      and is_worthwhile(gates, demands, concession.served, @openings, best)
-  }
+  is_in_reach(gates, @openings)
+    and (every clause, demand in demands {
+      is_spared(demand, gates, @openings, best) or @concedes(clause)
+    })
+    and every concession in @concessions {
+      concession.served < concession.clause
+        and is_worthwhile(gates, demands, concession.served, @openings, best)
+    }
+}
+
+pub spec fn Step.concedes(self, clause: Int) -> Bool {
+  any concession in @concessions { concession.clause == clause }
 }
 
 pub spec fn is_spared(demand: Demand, gates: [Choice], openings: [Int], best: [Int]) -> Bool {

@@ -27,7 +27,6 @@ pub fn Tie.with_best(best: [Int], gates: [Choice], demands: [Demand], target: Ta
   (release, best_release) = (release_of(gates, present), release_of(gates, best))
   puller =
     try demands.find_where(demand => demand.is_worse_off(present, release, best, best_release))
-  if demands[puller] is not :pattern(_) { return none }
   Tie { plan: try Plan.of(present, gates, demands, target, puller), puller }
 }
 
@@ -39,9 +38,8 @@ pub fn Tie.yields_to(self, fresh: Plan, gates: [Choice], demands: [Demand]) -> B
 
   if fresh.end_misses(@puller) < @plan.end_misses(@puller) { return true }
 
-  // The puller only has to stay as well off as in the best pattern. If that were enough for a
-  // higher clause, which could then give way all the same, the gates could go back and forth for
-  // ever.
+  // The puller only has to stay as well off as in the best pattern. A higher clause mustn't be
+  // conceded there at all, or the gates could go back and forth for ever.
   goal = @plan.goal()
   highest = @plan.losses(goal, gates, demands[..@puller]).first() else @puller
   fresh.conceded.all(clause => clause > highest or clause == @puller)

@@ -134,9 +134,7 @@ pub fn draw_stall(edit rng: random.Rng) -> Case {
 pub fn draw_tangle(edit rng: random.Rng) -> Case {
   tables = List.filled_by(3, _ => {
     var flows: List<Int> = [0]
-    for notch in 0..3 + rng.below(5) {
-      flows.push(flows[notch] + [0, 0, 0, 4, 8, 8][rng.below(6)])
-    }
+    for notch in 0..3 + rng.below(5) { flows.push(flows[notch] + [0, 0, 0, 4, 8, 8][rng.below(6)]) }
 
     Table { gauge: :upstream, rows: [Row { level: 0, flows }] }
   })

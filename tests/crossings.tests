@@ -218,9 +218,7 @@ fn rest_from(start: [Int], next: Map<List<Int>, List<Int>>) -> List<Int> {
   panic("the gates never rest")
 }
 
-test "the gates rest with what a crossing promised, or with a higher clause better off" (
-  seed: u32,
-) {
+test "the gates rest with the clause that's served, or a higher one, better off" (seed: u32) {
   survey = Survey.draw(seed)
   moves = survey.moves()
   next = Map.of(moves, move => (move.present.pattern, move.chosen.pattern))
@@ -233,7 +231,7 @@ test "the gates rest with what a crossing promised, or with a higher clause bett
     // So no lower clause can cost the highest one that stands to gain.
     count = move.puller() else move.best.misses.size
     if survey.gains(move.present, move.best, count).first() is some(gain) {
-      expect rest.misses[..gain.clause + 1] <= move.best.after([gain])[..gain.clause + 1]
+      expect rest.misses[..gain.clause + 1] < move.best.misses[..gain.clause + 1]
     }
   }
 }

@@ -272,10 +272,8 @@ fn Case.steer(self) -> Decision {
       })
     } else if detour is some(found)
         and found.served.get(clause) is some(served)
-        and @moves_missed_pair(clause, best, chosen) {
+        and (@moves_missed_pair(clause, best, chosen) or not chosen.is_within(best, clause)) {
       overridden.push(Override { clause, by: :clause(served), miss })
-    } else if detour is some(found) and not chosen.is_within(best, clause) {
-      overridden.push(Override { clause, by: :clause(found.served.values()[0]), miss })
     } else if miss > 0 {
       overridden.push(Override { clause, by: cause(clause, best, all), miss })
     }
@@ -472,7 +470,7 @@ fn Case.can_keep(
 // Returns the highest goal that needs this clause to give way.
 fn Case.served(self, clause: Size, prospect: Prospect, rival: Prospect?, best: Scored) -> Size {
   needy = prospect.goals.first_where(((goal, _)) => {
-    @losses(prospect, goal).has(clause)
+    (not prospect.start.is_within(best, clause) or @losses(prospect, goal).has(clause))
       and not (rival is some(other) and @can_keep(other, clause, prospect, goal, best))
   })
 
@@ -517,16 +515,17 @@ fn Case.detour(self, best: Scored, target: Int, all: [Scored]) -> Detour? {
   clauses = List<Int>.filled_by(@clauses.size, i => i)
   fresh = @prospect(best, target, @clauses.size)
   puller = clauses.find_where(i => present.misses[i] != best.misses[i]) else 0
-  is_tie = @flows(present.pattern) != @flows(best.pattern) and not @pairs(puller).is_empty()
+  is_tie = @flows(present.pattern) != @flows(best.pattern)
   under_way = if is_tie { @prospect(present, target, puller) } else { none }
   if under_way is some(prospect)
-      and not (fresh is some(other) and @takes_over(other, prospect, puller))
-      and @detour_along(prospect, fresh, best, target, all) is some(detour)
-      and detour.served.keys()[0] <= puller {
-    return detour
+      and not (fresh is some(other) and @takes_over(other, prospect, puller)) {
+    return @detour_along(prospect, fresh, best, target, all)
   }
 
-  @detour_along(try fresh, under_way, best, target, all)
+  prospect = try fresh
+  if @is_free(prospect) { return none }
+  detour = @detour_along(prospect, under_way, best, target, all)
+  if detour.served.is_empty() { none } else { detour }
 }
 
 // Returns the route that misses the neighbor clauses least.
@@ -550,9 +549,7 @@ fn Case.detour_along(
   best: Scored,
   target: Int,
   all: [Scored],
-) -> Detour? {
-  if @is_free(prospect) { return none }
-
+) -> Detour {
   start = prospect.start
   (direction, flows) = ((target - @release(start.pattern)).sign(), @flows(start.pattern))
   var level = @along_runs(start.pattern), routes = @serving(prospect, prospect.lowest_goal())
@@ -573,8 +570,6 @@ fn Case.detour_along(
     }
   }
 
-  if served.is_empty() { return none }
-
   (gates, needed) = (List<Int>.filled_by(@gates.size, i => i), @needed(route))
   useful = gates.filter(i => @last_flows(direction)[i] != flows[i])
   chosen = all.filter(other => level.has(other)).min_by(other => {
@@ -582,6 +577,12 @@ fn Case.detour_along(
     backward = travel.sum(notches => max(-notches, 0))
     (-needed.sum(i => travel[i]), other.misses, -useful.sum(i => travel[i]), backward, travel.sum())
   }) else panic("the start is one")
+
+  for clause in 0..@clauses.size {
+    if not chosen.is_within(best, clause) {
+      served[clause] = @served(clause, prospect, rival, best)
+    }
+  }
 
   Detour { pattern: chosen.pattern, served }
 }
