@@ -97,6 +97,11 @@ fn Step.along(
   (release, best_release) = (release_of(gates, openings), release_of(gates, best))
   var losers = List<Size>()
   for clause, demand in demands {
+    invariant every loser in losers { plan.goal().clause < loser < clause }
+    invariant every earlier in 0..clause {
+      is_spared(demands[earlier], gates, openings, best) or losers.has(earlier)
+    }
+
     if conceded.has(clause) or demand.is_worse_off(openings, release, best, best_release) {
       losers.push(clause)
     }
@@ -129,6 +134,8 @@ fn follow(
     invariant plan.runs.has_part(leeway) and leeway.has(plan.start)
     invariant spares_neighbors(leeway, plan.start, demands, min(clause, lowest.clause + 1))
     invariant every loser in losers { lowest.clause < loser }
+    invariant course == Plan { ..plan, leeway: course.leeway } and course.has(crossing, gates)
+    invariant course.is_for(gates) and course.is_worthwhile(gates, demands)
 
     // The plan may allow for a miss that another neighbor rule would force in time, but hasn't yet.
     kept = leeway.no_worse_than(plan.start, demand.pair_limits())

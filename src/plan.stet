@@ -133,6 +133,7 @@ pub fn Plan.is_free(self, gates: [Choice], demands: [Demand]) -> Bool {
 // That's each one that no crossing leaves as well off as it is now, or as it would be if settled.
 pub fn Plan.losses(self, goal: Goal, gates: [Choice], demands: [Demand]) -> List<Size> {
   proved require @is_for(gates), are_for(demands, gates.size), goal.window.is_bounded()
+  claim every clause in result { clause < demands.size }
 
   var as_now = copy @runs, as_settled = copy @runs, losses = List<Size>()
   for clause, demand in demands {
