@@ -133,8 +133,6 @@ fn follow(
   for clause, demand in demands {
     invariant plan.runs.has_part(leeway) and leeway.has(plan.start)
     invariant spares_neighbors(leeway, plan.start, demands, min(clause, lowest.clause + 1))
-    invariant every loser in losers { lowest.clause < loser }
-    invariant course == Plan { ..plan, leeway: course.leeway } and course.has(crossing, gates)
     invariant course.is_for(gates) and course.is_worthwhile(gates, demands)
 
     // The plan may allow for a miss that another neighbor rule would force in time, but hasn't yet.

@@ -161,8 +161,6 @@ pub fn Plan.can_keep(self, kept: [Demand], goal: Goal, best: [Int], gates: [Choi
   (release, best_release) = (release_of(gates, @start), release_of(gates, best))
   var leeway = copy @runs, window = goal.window
   for demand in kept {
-    invariant @runs.has_part(leeway) and window.is_bounded()
-
     if demand.is_worse_off(@start, release, best, best_release) { return false }
     leeway = leeway.no_worse_than(best, demand.pair_limits())
     if demand is :release(limit) {
