@@ -3,11 +3,11 @@
 ## Open questions
 This was decided here, and the commission should confirm it.
 
-- **May the gates rest in a limit's range while that breaks a clause that the target keeps?** They may not.
-  Say that `at most 500` governs with `tolerance 100`, and the release is 400. A lower `at least 450`, or
-  bands that aim for 550 with `tolerance 100`, don't conflict with that limit, so by rule 3 the gates still
-  move to keep them. The alternative is to let the tolerance outrank every lower clause. That breaks
-  clauses that could have been kept, and in Altwasser's 300 floods moves 27,573 notches in place of 28,599.
+- **Does a slower crossing keep a neighbor clause that's already missed, if it makes it no worse?** Not if
+  the gates could settle nearer on the same runs. Say that A has the flows 0 0 200 200 300 and B has 0 0 0,
+  under `release 300` and a lower `differ by at most 0`. From (3, 0) they could settle at (3, 3), so the
+  clause gives way, and they go by (4, 1) to (5, 2), missing it by 3. Waiting a step for B would never miss
+  it by more than 2. Only when the gates choose between two crossings does "no worse" count as keeping it.
 
 ## Rules that must always hold
 1. Every opening is a whole notch that the gate has, and no gate moves faster than allowed.

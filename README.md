@@ -162,9 +162,14 @@ memory would have out of force, or in another band. They count like any others i
    It's *worthwhile* for a limit or for level bands if it ends with that clause missed by less than this
    step can manage, and neither that clause nor a higher one is worse off on the way or at the end. The
    gates that need to cross then go as fast as they may, and the neighbor clause is named as overridden
-   by the clause that's served. It doesn't give way if a crossing that keeps it would end as well,
-   however much later. If either of two would do, the lower gives way.
-4. **Each clause that the target or the openings break is named,** with the full size of the miss and the
+   by the highest clause that needs it to give way. It doesn't give way if a crossing that keeps it would
+   end as well, however much later, even one that starts from the step's best pattern. If either of two
+   would do, the lower gives way.
+4. **A lower limit or neighbor clause waits for a worthwhile crossing** from the present openings, if the
+   step's best pattern is no better than they are for the clause that's served, or for any above it. Its
+   miss is put down to the clause that's served. The gates take the best pattern after all if a crossing
+   from there ends better, or ends as well while keeping that lower clause and those above it.
+5. **Each clause that the target or the openings break is named,** with the full size of the miss and the
    higher clause that overrode it, or with `gates` if they couldn't do better anyway.
 
 [NOTES.md](NOTES.md) has the finer points, and the question that the commission should confirm.
@@ -200,8 +205,9 @@ Those have three exceptions, whose extent is proved too:
 - **A clause may give way to a crossing,** but only if one is open from the new openings, and would end
   better than the best pattern for a higher limit or higher bands. The clause that's served, and those above
   it, are no worse off now, just before the crossing's last step or after it. The clause that gives way is
-  put down to the one that's served, unless the target breaks it too. Meanwhile the release is the best
-  pattern's, or stays as it is. That the gates then get across, so that no clause waits for ever, is only tested.
+  put down to one that's served in this way, unless the target breaks it too. Meanwhile the release is the best
+  pattern's, or stays as it is. That the highest clause which needs it is the one named, and that no clause
+  waits for ever or for nothing, is only tested.
 - **The governing limit's range is close enough** for the lower clauses that the target breaks. When patterns
   and crossings are compared, those clauses count every release in the range alike, though their misses are
   reported in full. Any other miss counts as usual, and a tolerance of 0 gives no range. So the limit and the
@@ -238,10 +244,13 @@ The rest is only tested:
 - That in steady water the gates come to rest, and never where a worthwhile crossing is open to them.
   A test follows every crossing from where they rest, without a memory. With one, a test checks only that
   the memory and the gates both come to rest.
-- That a clause does give way when it should, and not if a crossing that keeps it would end as well. Also
-  which clause gives way and by how much, how fast the gates cross, and that a limit waits only in the one
-  tie. The model lists every crossing, and [examples](tests/giving_way.tests) go step by step. Another test
-  checks that a crossing's middle steps can spare the higher clauses too.
+- That a clause does give way or wait when it should, and not if a crossing that keeps it would end as well.
+  Also that it's put down to the highest clause that needs it to, and that the gates then rest with that
+  clause or a higher one better off. [Tests](tests/crossings.tests) check these from every start of generated
+  barriers of three gates, by following each crossing a step at a time.
+- Which clause gives way and by how much, and how fast the gates cross. The model lists every crossing, and
+  [examples](tests/giving_way.tests) go step by step. Another test checks that a crossing's middle steps can
+  spare the higher clauses too.
 - That gates in a limit's range stay there, unless they break a clause that the target keeps. Also that the
   whole decision is the same as with no tolerance if that's 0, if another clause governs, or if no openings
   at all are in the range. Generated cases test each, and there are [examples](tests/tolerance.tests).

@@ -341,3 +341,12 @@ test "a wait is put down to the highest clause that the best pattern's crossing 
   expect steps(source, 800, [3, 2])[0]
     == "[4, 2] 700, fish by town 50, pool by gates 100, scour by {served} 2"
 }
+
+test "a clause that's already missed gives way if the gates could have settled nearer" {
+  expect steps(weir(["0 0 200 200 300", "0 0 0"], [pool, level]), 300, [3, 0]) == [
+    "[4, 1] 200, pool by gates 100, scour by pool 3",
+    "[5, 2] 300, scour by pool 3",
+    "[5, 3] 300, scour by pool 2",
+    "[5, 3] 300, scour by pool 2",
+  ]
+}
