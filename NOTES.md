@@ -42,6 +42,9 @@ This was decided here, and the commission should confirm it.
 - An overridden clause still counts. It's missed by as little as the higher ones allow, even if a few
   m³/s cost a lower clause dearly or move many gates. Its own tolerance doesn't soften that, but the
   governing limit's does.
+- The gates don't rest in the governing limit's range while that breaks a clause that the target keeps,
+  though a clause above that one may still hold them there. Under `at most 500` with `tolerance 100`, they
+  leave 400 for a lower `at least 450`, or for bands that aim for 550 with `tolerance 100`.
 - A limit's tolerance never moves the gates by itself. They come back to its range only for a clause that
   the target breaks, so they may rest outside it, on the safe side, if every clause is kept there.
 - A crossing that ends in the governing limit's range ends as well as one that ends at the target, for the
@@ -49,7 +52,8 @@ This was decided here, and the commission should confirm it.
 - A broken gate holds its neighbors back, unless the rule says `unless broken`.
 - A reading is refused if the water is outside a capacity table, even that of a gate that's broken and
   shut. Below a first row that's all zeros, nothing flows.
-- A downstream level can only be a condition on a release limit. Predicting one is the simulator's job.
+- Any kind of clause may have a condition on the downstream level, but none can ask for such a level.
+  Predicting one is the simulator's job.
 - An agreement covers one barrier, and the simulator links barriers together.
 - Level bands below the highest in force never govern, and are never blamed for a miss. They're named
   when the target or the openings break them, always as overridden by the highest.

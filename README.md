@@ -140,6 +140,13 @@ reach in a step. With 14 gates of 1,100 m³/s each, a decision took 1 ms at 5 no
 and 10 s at 450. A barrier of two gates with 8,000 notches is accepted, and took 5 minutes. A step of a
 crossing can be slow in the same way, since it searches the step that would end the crossing.
 
+**Write one neighbor clause for a row,** since a clause for each pair is far slower. With 109 gates of
+20 notches that move 5 a step, a step took 25 s with a clause for each pair, against 0.8 s.
+
+**The governing limit's tolerance can cost a lower limit water.** Under `at most 500` with `tolerance 100`,
+a lower `at least 500` gets 500, but `at least 501` may get 400, since the target breaks it and the whole
+range is then close enough. A tolerance as large as its limit can leave the river dry.
+
 ## How it decides
 
 The reading and the memory say which clauses are in force, and in which band. Outside its seasons a clause

@@ -126,6 +126,23 @@ test "but they don't come back to the range if every clause is kept outside it" 
     == "500 by town, [1], gap -200"
 }
 
+test "a lower limit that the target breaks can get less water for asking more, or none" {
+  expect step(weir([town, "fish; release at least 500", pool]), [3])
+    == "500 by town, [5], gap 0, pool by town 300"
+  expect step(weir([town, "fish; release at least 501", pool]), [3])
+    == "500 by town, [3], gap -100, fish by town 101, pool by town 400"
+
+  vast = "town; release at most 300; tolerance 300"
+  expect step(weir([vast, "fish; release at least 400", pool]), [0])
+    == "300 by town, [0], gap -300, fish by town 400, pool by town 800"
+}
+
+test "a higher clause can hold the gates in the range while they break one that the target keeps" {
+  clauses = [town, pool, "scour; neighbors A B differ by at most 0", "fish; release at least 450"]
+  expect step(weir(clauses, ["200 300", "200"]), [1, 1])
+    == "500 by town, [1, 1], gap -100, pool by town 400, fish by scour 50"
+}
+
 test "overridden clauses on both sides of the target leave the gates alone" {
   agreement = weir([dike, "town; release at most 300", "pool; release 800"])
   expect step(agreement, [4], inflow: 200)
