@@ -1,14 +1,5 @@
 # Notes
 
-## Open questions
-This was decided here, and the commission should confirm it.
-
-- **Does a slower crossing keep a neighbor clause that's already missed, if it makes it no worse?** Not if
-  the gates could settle nearer on the same runs. Say that A has the flows 0 0 200 200 300 and B has 0 0 0,
-  under `release 300` and a lower `differ by at most 0`. From (3, 0) they could settle at (3, 3), so the
-  clause gives way, and they go by (4, 1) to (5, 2), missing it by 3. Waiting a step for B would never miss
-  it by more than 2. Only when the gates choose between two crossings does "no worse" count as keeping it.
-
 ## Rules that must always hold
 1. Every opening is a whole notch that the gate has, and no gate moves faster than allowed.
 2. A broken gate never moves.
@@ -83,6 +74,11 @@ This was decided here, and the commission should confirm it.
   that the best pattern's ends as well and keeps the higher clause. Any other tie goes to the one under way.
 - In a crossing, a neighbor clause is worse off if any of its pairs is. A crossing keeps the clause if, on
   the way and at the end, it misses no pair by more than the gates would if they settled on the same runs.
+- So a neighbor clause that's already missed gives way if the gates could settle nearer, even where a slower
+  crossing would make it no worse. Say that A has the flows 0 0 200 200 300 and B has 0 0 0, under
+  `release 300` and a lower `differ by at most 0`. From (3, 0) they could settle at (3, 3), so the clause
+  gives way, and they go by (4, 1) to (5, 2), missing it by 3. Waiting a step for B would never miss it by
+  more than 2. Only when the gates choose between two crossings does "no worse" count as keeping it.
 - A crossing that's worthwhile for several clauses ends as well as it can for the highest, and then for
   each of the others that's above every clause that gives way.
 - Among crossings that end equally well and keep the same clauses, the one that misses the neighbor clauses

@@ -179,7 +179,7 @@ memory would have out of force, or in another band. They count like any others i
 5. **Each clause that the target or the openings break is named,** with the full size of the miss and the
    higher clause that overrode it, or with `gates` if they couldn't do better anyway.
 
-[NOTES.md](NOTES.md) has the finer points, and the question that the commission should confirm.
+[NOTES.md](NOTES.md) has the finer points.
 
 ## What's proved, and what's tested
 
