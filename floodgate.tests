@@ -1,68 +1,62 @@
 import ./src/calendar { Date }
 import ./src/gate { GateState }
+import ./tests/weir { states, target_and_outcome }
 
 const altwasser: [u8] = embed "examples/altwasser.rules"
 
 const january = Date { month: 1, day: 8 }
 const july = Date { month: 7, day: 1 }
 
-fn states(openings: [Int], broken: [Int] = []) -> List<GateState> {
-  List.filled_by(openings.size, i => GateState { opening: openings[i], is_broken: broken.has(i) })
-}
-
-// Puts a decision at Altwasser into words. The head is 8 m, so flows can be read off the tables.
-fn outcome(date: Date, upstream: Int, inflow: Int, gates: [GateState], added: Str = "") -> Text {
+// Decides one step at Altwasser. The head is 8 m, so flows can be read off the tables.
+fn at_altwasser(
+  date: Date,
+  upstream: Int,
+  inflow: Int,
+  gates: [GateState],
+  added: Str = "",
+) -> Text {
   agreement = Agreement.compile(concat([altwasser, added]))
-  names = agreement.outline().clauses.map(clause => clause.name)
   reading = Reading { date, upstream, downstream: upstream - 8000, inflow, gates }
-  decision = agreement.decide(reading)
-  var text =
-    "{decision.target} by {names[decision.governing]}, {decision.openings}, gap {decision.gap}"
-  for override in decision.overridden {
-    winner = if override.by is :clause(clause) { names[clause] } else { "gates" }
-    text.add(", {winner} over {names[override.clause]} ({override.miss})")
-  }
-
-  text
+  target_and_outcome(agreement, agreement.decide(reading))
 }
 
 test "gates that are within the tolerance rest, and the gap is still reported" {
-  expect outcome(january, 151_000, 2300, states([2; 6]))
-    == "2300 by 6.2, [2, 2, 2, 2, 2, 2], gap 42"
+  expect at_altwasser(january, 151_000, 2300, states([2; 6]))
+    == "2300 by 6.2, gap 42: [2, 2, 2, 2, 2, 2] 2342"
 }
 
 test "the middle of the river opens first" {
-  expect outcome(january, 151_000, 2500, states([2; 6]))
-    == "2500 by 6.2, [2, 2, 3, 2, 2, 2], gap 54"
+  expect at_altwasser(january, 151_000, 2500, states([2; 6]))
+    == "2500 by 6.2, gap 54: [2, 2, 3, 2, 2, 2] 2554"
 }
 
 test "the same water gets another target in another season" {
-  expect outcome(Date { month: 3, day: 10 }, 151_000, 2300, states([2; 6]))
-    == "2700 by 6.1, [2, 3, 3, 2, 2, 2], gap 66"
+  expect at_altwasser(Date { month: 3, day: 10 }, 151_000, 2300, states([2; 6]))
+    == "2700 by 6.1, gap 66: [2, 3, 3, 2, 2, 2] 2766"
 }
 
 test "slow gates leave a gap" {
-  expect outcome(january, 151_000, 5000, states([2; 6]))
-    == "5000 by 6.2, [3, 3, 3, 3, 3, 3], gap -1544, gates over 6.2 (1444)"
+  expect at_altwasser(january, 151_000, 5000, states([2; 6]))
+    == "5000 by 6.2, gap -1544: [3, 3, 3, 3, 3, 3] 3456, 6.2 by gates 1444"
 }
 
 test "a downstream limit overrides a band, and isn't passed to get nearer the target" {
   // Staying put would release 4536.
-  expect outcome(july, 151_600, 6000, states([4; 6]))
-    == "4500 by 4.2, [3, 4, 5, 4, 4, 3], gap -21, 4.2 over 6.2 (1721)"
+  expect at_altwasser(july, 151_600, 6000, states([4; 6]))
+    == "4500 by 4.2, gap -21: [3, 4, 5, 4, 4, 3] 4479, 6.2 by 4.2 1721"
 }
 
 test "the dikes override the town, even before the gates get there" {
-  expect outcome(january, 152_500, 7000, states([4; 6]))
-    == "7200 by 2.1, [5, 5, 5, 5, 5, 5], gap -1618, gates over 2.1 (1618), 2.1 over 4.1 (0), gates over 6.2 (1618)"
+  expect at_altwasser(january, 152_500, 7000, states([4; 6]))
+    == "7200 by 2.1, gap -1618: [5, 5, 5, 5, 5, 5] 5582, 2.1 by gates 1618, 4.1 by 2.1 0, 6.2 by gates 1618"
 }
 
 test "a broken gate holds its neighbors back until a higher clause needs them" {
   gates = states([0, 2, 4, 6, 6, 6], broken: [0])
-  expect outcome(january, 151_000, 5000, gates)
-    == "5000 by 6.2, [0, 2, 4, 6, 6, 6], gap -393, 5.2 over 6.2 (293)"
-  expect outcome(january, 152_500, 5303, gates)
-    == "5603 by 6.2, [0, 3, 5, 7, 7, 7], gap -99, 2.1 over 5.1 (1)"
+  expect at_altwasser(january, 151_000, 5000, gates)
+    == "5000 by 6.2, gap -393: [0, 2, 4, 6, 6, 6] 4607, 6.2 by 5.2 293"
+  expect at_altwasser(january, 152_500, 5303, gates)
+    == "5603 by 6.2, gap -99: [0, 3, 5, 7, 7, 7] 5504, 5.1 by 2.1 1"
 }
 
 const flood_bands = """
@@ -74,14 +68,14 @@ const flood_bands = """
   """
 
 test "bands for floods replace the everyday ones, which are still named" {
-  expect outcome(january, 151_000, 5000, states([3, 3, 4, 4, 3, 3]), flood_bands)
-    == "4000 by 6.0, [3, 3, 4, 4, 3, 3], gap -132, 6.0 over 6.2 (1032)"
+  expect at_altwasser(january, 151_000, 5000, states([3, 3, 4, 4, 3, 3]), flood_bands)
+    == "4000 by 6.0, gap -132: [3, 3, 4, 4, 3, 3] 3868, 6.2 by 6.0 1032"
 }
 
 test "a lower limit still moves the target within their tolerance" {
   added = "{flood_bands}\nclause 7\n  priority 90\n  release at most 3900"
-  expect outcome(january, 151_000, 5000, states([3, 3, 4, 4, 3, 3]), added)
-    == "3900 by 7, [3, 3, 4, 4, 3, 3], gap -32, 6.0 over 6.2 (1032)"
+  expect at_altwasser(january, 151_000, 5000, states([3, 3, 4, 4, 3, 3]), added)
+    == "3900 by 7, gap -32: [3, 3, 4, 4, 3, 3] 3868, 6.2 by 6.0 1032"
 }
 
 test "an impossible reading is refused" {
@@ -133,58 +127,6 @@ test "of two pairs that can't both be kept, the one that's written first is" {
   gates = states([0, 2, 1, 1], broken: [0, 2])
   reading = Reading { date: july, upstream: 1000, downstream: 0, inflow: 0, gates }
   expect agreement.decide(reading).openings == [0, notch_of_b, 1, 1]
-}
-
-// At a level of 1 m, a gate is dry up to notch 2, and clear of the water from notch 4.
-const flaps = """
-  barrier Flaps
-  step 5 minutes
-  season year from Jan 1
-  capacity flap by upstream
-    at 1 flows 0 0 30 80 80 80 80
-    at 3 flows 70 140 210 280 350 420 490
-  gate A capacity flap opens 1 closes 2
-  gate B capacity flap opens 1 closes 2
-  clause pool
-    priority 2
-    release inflow
-  """
-
-// Gives the openings after each of five steps, while the water stays at 1 m.
-fn course(source: Str, inflow: Int, start: [Int], broken: [Int] = []) -> Text {
-  agreement = Agreement.compile(source)
-  var openings = copy start, steps = List<Text>()
-  for _ in 0..5 {
-    gates = states(openings, broken)
-    reading = Reading { date: july, upstream: 1000, downstream: 0, inflow, gates }
-    openings = agreement.decide(reading).openings
-    steps.push("{openings}")
-  }
-
-  steps.join(" ")
-}
-
-test "gates cross notches that pass the same flow, to get to those that help" {
-  expect course(flaps, 160, [0, 0]) == "[1, 1] [2, 2] [3, 3] [4, 4] [4, 4]"
-  expect course(flaps, 60, [7, 7]) == "[5, 5] [3, 3] [3, 3] [3, 3] [3, 3]"
-}
-
-test "they rest on such notches while no clause wants another flow, or none is ahead" {
-  expect course("{flaps}\n  tolerance 20", 20, [0, 0]) == "[0, 0] [0, 0] [0, 0] [0, 0] [0, 0]"
-  expect course(flaps, 900, [4, 5]) == "[4, 5] [4, 5] [4, 5] [4, 5] [4, 5]"
-}
-
-const level = "clause level\n  priority 3\n  neighbors"
-
-test "a dry gate goes along with its neighbor, as far as a rule needs it to" {
-  dry = "capacity high by upstream\n  at 2 flows 0 0 0 0\ngate C capacity high opens 1 closes 1"
-  expect course("{flaps}\n{dry}\n{level} B C differ by at most 1", 160, [0, 0, 0])
-    == "[1, 1, 0] [2, 2, 1] [3, 3, 2] [4, 4, 3] [4, 4, 3]"
-}
-
-test "a lower neighbor rule doesn't tie a gate to a broken one for good" {
-  expect course("{flaps}\n{level} A B differ by at most 1", 160, [0, 0], broken: [0])
-    == "[0, 1] [0, 2] [0, 3] [0, 4] [0, 4]"
 }
 
 test "the largest numbers don't overflow" {

@@ -1,48 +1,60 @@
-// Examples of when a neighbor clause gives way to a crossing, step by step in steady water.
+// Examples of crossings, step by step in steady water. They show gates crossing at no cost,
+// neighbor clauses giving way, and lower limits and neighbor clauses waiting.
 
-import /floodgate { Agreement }
-import /src/calendar { Date }
-import /src/decision { Reading }
-import /src/gate { GateState }
+import ./weir { pool, steps, weir, with_clauses }
 
-const town = "town\n  release at most 450"
-const scour = "scour\n  neighbors A B differ by at most 1"
-const pool = "pool\n  release inflow"
+const town = "town; release at most 450"
+const scour = "scour; neighbors A B differ by at most 1"
 
-// Writes an agreement with a gate for each table. The clauses go from the highest priority down. A
-// gate moves one notch in a step, unless it has an entry in `speeds`.
-fn weir(tables: [Str], clauses: [Str], speeds: [Str] = []) -> Text {
-  var text = "barrier Weir\nstep 5 minutes\nseason year from Jan 1\n"
-  for i, flows in tables {
-    text.add("capacity T{i} by upstream\n  at 2.00 flows {flows}\n")
-    text.add("gate {"ABCDE"[i..i + 1]} capacity T{i} {speeds.get(i) else "opens 1 closes 1"}\n")
-  }
+// At 2 m, a flap is dry up to notch 2, and clear of the water from notch 4.
+const flaps = """
+  barrier Flaps
+  step 5 minutes
+  season year from Jan 1
+  capacity flap by upstream
+    at 2 flows 0 0 30 80 80 80 80
+    at 4 flows 70 140 210 280 350 420 490
+  gate A capacity flap opens 1 closes 2
+  gate B capacity flap opens 1 closes 2
+  """
 
-  for i, clause in clauses { text.add("clause {clause}\n  priority {i + 1}\n") }
-  text
+test "gates cross notches that pass the same flow, to get to those that help" {
+  expect steps(with_clauses(flaps, [pool]), 160, [0, 0]) == [
+    "[1, 1] 0, pool by gates 160",
+    "[2, 2] 0, pool by gates 160",
+    "[3, 3] 60, pool by gates 100",
+    "[4, 4] 160",
+    "[4, 4] 160",
+  ]
+  expect steps(with_clauses(flaps, [pool]), 60, [7, 7])
+    == ["[5, 5] 160, pool by gates 100", "[3, 3] 60", "[3, 3] 60"]
 }
 
-// Gives each step's openings, release and overridden clauses. In the last step no gate moves.
-fn steps(source: Str, inflow: Int, start: [Int], broken: [Int] = []) -> List<Text> {
-  agreement = Agreement.compile(source)
-  names = agreement.outline().clauses.map(clause => clause.name)
-  date = Date { month: 1, day: 8 }
-  var openings = copy start, lines = List<Text>()
-  loop {
-    gates =
-      List.filled_by(start.size, i => GateState { opening: openings[i], is_broken: broken.has(i) })
-    decision = agreement.decide(Reading { date, upstream: 2000, downstream: 0, inflow, gates })
-    var line = "{decision.openings} {decision.release}"
-    for override in decision.overridden {
-      winner = if override.by is :clause(clause) { names[clause] } else { "gates" }
-      line.add(", {names[override.clause]} by {winner} {override.miss}")
-    }
+test "gates rest on a run while no clause wants another flow, or none is ahead" {
+  expect steps(with_clauses(flaps, ["{pool}; tolerance 20"]), 20, [0, 0]) == ["[0, 0] 0"]
+  expect steps(with_clauses(flaps, [pool]), 900, [4, 5]) == ["[4, 5] 160, pool by gates 740"]
+}
 
-    lines.push(line)
-    if decision.openings == openings { return lines }
-    expect lines.size < 20
-    openings = decision.openings
-  }
+test "a dry gate goes along with its neighbor, as far as a rule needs it to" {
+  high = "capacity high by upstream\n  at 3 flows 0 0 0 0\ngate C capacity high opens 1 closes 1"
+  source = with_clauses("{flaps}\n{high}", [pool, "scour; neighbors B C differ by at most 1"])
+  expect steps(source, 160, [0, 0, 0]) == [
+    "[1, 1, 0] 0, pool by gates 160",
+    "[2, 2, 1] 0, pool by gates 160",
+    "[3, 3, 2] 60, pool by gates 100",
+    "[4, 4, 3] 160",
+    "[4, 4, 3] 160",
+  ]
+}
+
+test "a lower neighbor rule doesn't tie a gate to a broken one for good" {
+  expect steps(with_clauses(flaps, [pool, scour]), 160, [0, 0], broken: [0]) == [
+    "[0, 1] 0, pool by gates 160",
+    "[0, 2] 0, pool by gates 160, scour by pool 1",
+    "[0, 3] 30, pool by gates 130, scour by pool 2",
+    "[0, 4] 80, pool by gates 80, scour by pool 3",
+    "[0, 4] 80, pool by gates 80, scour by pool 3",
+  ]
 }
 
 const lifted = "100 200 300 300 300 300"
@@ -107,7 +119,7 @@ test "a neighbor clause counts again once no crossing needs it to give way" {
     == ["[0, 2, 3] 0, scour by gates 1", "[0, 1, 3] 0", "[0, 1, 3] 0"]
 }
 
-const bank = "bank\n  neighbors C D differ by at most 1"
+const bank = "bank; neighbors C D differ by at most 1"
 
 test "nothing gives way to a crossing that's only sooner" {
   source = weir([dry, "0 0 80", "0 0 0 0 0 80"], [pool, scour])
@@ -123,7 +135,7 @@ test "if either of two neighbor clauses would do, the lower gives way" {
 }
 
 test "each neighbor clause is put down to the highest clause that needs it to give way" {
-  source = weir([dry, "0 0 0 40", dry, dry], ["fish\n  release at least 50", pool, scour, bank])
+  source = weir([dry, "0 0 0 40", dry, dry], ["fish; release at least 50", pool, scour, bank])
   expect steps(source, 120, [0, 1, 1, 0], broken: [0, 3])[0]
     == "[0, 2, 2, 0] 0, fish by gates 50, pool by gates 120, scour by pool 1, bank by fish 1"
 }
@@ -134,7 +146,7 @@ test "nothing gives way to a crossing that would break a higher limit" {
 }
 
 test "if crossings pull opposite ways, the higher clause's wins" {
-  (flows, fish) = ("200 500 500 500 500 500 800", "fish\n  release at least 700")
+  (flows, fish) = ("200 500 500 500 500 500 800", "fish; release at least 700")
   expect steps(weir(["0 0 0 0", flows], [town, fish, scour, pool]), 500, [4, 4], broken: [0])[1]
     == "[4, 2] 500, town by gates 50, fish by town 200, scour by town 1, pool by town 0"
   expect steps(weir(["0 0 0 0", flows], [fish, town, scour, pool]), 500, [4, 4], broken: [0])[1]
@@ -151,14 +163,14 @@ test "a gate crosses as fast as it may, while another is still gaining water" {
 }
 
 test "a clause that gives way still keeps the pairs that it can" {
-  source = weir([dry, dry, "0 0 0 0"], [pool, "scour\n  neighbors A B C differ by at most 1"])
+  source = weir([dry, dry, "0 0 0 0"], [pool, "scour; neighbors A B C differ by at most 1"])
   expect steps(source, 80, [0, 2, 1], broken: [0])[0]
     == "[0, 3, 2] 0, pool by gates 80, scour by pool 2"
 }
 
 test "two neighbor clauses that pull a gate opposite ways both give way" {
   (left, right) =
-    ("left\n  neighbors A B differ by at most 0", "right\n  neighbors B C differ by at most 0")
+    ("left; neighbors A B differ by at most 0", "right; neighbors B C differ by at most 0")
   source = weir(["4", "0 0 0 0 0 0 0 6", "0 2 2 2 2"], [pool, left, right])
   expect steps(source, 12, [1, 5, 5], broken: [2])[..3] == [
     "[1, 6, 5] 6, pool by gates 6, left by pool 5, right by pool 1",
@@ -170,10 +182,10 @@ test "two neighbor clauses that pull a gate opposite ways both give way" {
 test "of crossings that end as well, the one that misses a neighbor clause least wins" {
   // Closing B would end at 32, which is nearer the pool's aim than the 28 of closing C and D.
   clauses = [
-    "town\n  release at most 35",
+    "town; release at most 35",
     pool,
-    "twins\n  neighbors C D differ by at most 0",
-    "scour\n  neighbors D C B A differ by at most 0",
+    "twins; neighbors C D differ by at most 0",
+    "scour; neighbors D C B A differ by at most 0",
   ]
 
   flat = "8 8 8 8 8 8"
@@ -183,7 +195,7 @@ test "of crossings that end as well, the one that misses a neighbor clause least
 
 test "a crossing isn't given up halfway for a release that misses the bands by as much" {
   // Opening C would miss the pool by 50 on the other side, which both lower clauses would prefer.
-  clauses = [pool, "scour\n  neighbors A B C differ by at most 0", "fish\n  release at least 40"]
+  clauses = [pool, "scour; neighbors A B C differ by at most 0", "fish; release at least 40"]
   source = weir([dry, "0 0 0 0 0 0 50", "100"], clauses, ["opens 2 closes 1"; 2])
   expect steps(source, 50, [0, 0, 0], broken: [0])[..4] == [
     "[0, 2, 0] 0, pool by gates 50, scour by pool 2, fish by scour 40",
@@ -195,7 +207,7 @@ test "a crossing isn't given up halfway for a release that misses the bands by a
 
 test "a neighbor clause isn't put down to a limit that's only served along the way" {
   tables = ["100 200 400", "0 100 100 100 100", "100 100 200 200"]
-  (limit, row) = ("town\n  release at most 200", "scour\n  neighbors C B A differ by at most 0")
+  (limit, row) = ("town; release at most 200", "scour; neighbors C B A differ by at most 0")
   expect steps(weir(tables, [pool, limit, row]), 100, [0, 5, 4])[0]
     == "[0, 4, 3] 300, pool by gates 200, town by gates 100, scour by pool 4"
   expect steps(weir(tables, [pool, row]), 100, [0, 5, 4])[0]
@@ -205,10 +217,10 @@ test "a neighbor clause isn't put down to a limit that's only served along the w
 test "nor to one that only makes a higher neighbor clause give way too" {
   // The pool needs B or D to cross, and so has scour give way, as the lower. The fish need both.
   tables = ["0", "0 100 100 100 300 300", "300", "0 0 0 200"]
-  (loose, fish) = ("{pool}\n  tolerance 100", "fish\n  release at least 700")
+  (loose, fish) = ("{pool}; tolerance 100", "fish; release at least 700")
   neighbors = [
-    "bank\n  neighbors C D differ by at most 2",
-    "scour\n  neighbors A B differ by at most 0",
+    "bank; neighbors C D differ by at most 2",
+    "scour; neighbors A B differ by at most 0",
   ]
   expect steps(weir(tables, [loose, fish] + neighbors), 700, [1, 3, 1, 0])[0]
     == "[1, 4, 1, 1] 400, pool by gates 200, fish by gates 300, scour by pool 3"
@@ -217,7 +229,7 @@ test "nor to one that only makes a higher neighbor clause give way too" {
 }
 
 test "nothing gives way if a crossing from the best pattern keeps it and ends as well" {
-  ordered = "scour\n  neighbors B A open in order"
+  ordered = "scour; neighbors B A open in order"
   source = weir(["100 300 500 500 600", "0 200 400 500 600"], [pool, ordered])
   expect steps(source, 770, [3, 2]) == [
     "[2, 3] 700, pool by gates 70",
@@ -226,7 +238,7 @@ test "nothing gives way if a crossing from the best pattern keeps it and ends as
   ]
 }
 
-const level = "scour\n  neighbors A B differ by at most 0"
+const level = "scour; neighbors A B differ by at most 0"
 
 test "that's also so if the best pattern still misses the clause" {
   expect steps(weir(["200 300 400", "100 200 200 400 400 500"], [pool, level]), 500, [0, 4])
@@ -246,8 +258,8 @@ test "a clause that holds up one crossing doesn't give way if another only needs
   // Scour holds up B, which would otherwise be the one to cross.
   tables = ["100 200 400", "0 100 100 100 100", "100 100 200 200", "200 200 200 200", "0 0 0 0"]
   neighbors = [
-    "scour\n  neighbors C B A differ by at most 0",
-    "bank\n  neighbors D E differ by at most 0",
+    "scour; neighbors C B A differ by at most 0",
+    "bank; neighbors D E differ by at most 0",
   ]
   expect steps(weir(tables, [pool] + neighbors), 300, [0, 5, 4, 4, 4], broken: [0, 4])[0]
     == "[0, 4, 4, 3, 4] 500, pool by gates 200, scour by gates 4, bank by pool 1"
@@ -256,8 +268,8 @@ test "a clause that holds up one crossing doesn't give way if another only needs
 // From (1, 2, 8), A or B could close to 500 at once, which misses an aim of 600 by as much as 700
 // does. Only C can get there.
 const tied = ["200", "200 400", "100 100 100 100 100 100 100 100"]
-const high_town = "town\n  release at most 650"
-const twins = "scour\n  neighbors B C differ by at most 0"
+const high_town = "town; release at most 650"
+const twins = "scour; neighbors B C differ by at most 0"
 
 // Gives the steps in which C closes from 7 down to `last` while the release stays at 700.
 fn closing_to(last: Int, named: Str) -> List<Text> {
@@ -312,7 +324,7 @@ test "no limit waits if a crossing from the best pattern keeps it and ends as we
 
 test "it does wait if that crossing ends worse, or breaks it at the end" {
   (flows, most) = each(("0 0 0 50", 650), ("0 0 0 100", 550))
-  source = weir(tied + [flows], [pool, "town\n  release at most {most}"])
+  source = weir(tied + [flows], [pool, "town; release at most {most}"])
   expect steps(source, 600, [1, 2, 8, 0])[0]
     == "[1, 2, 7, 0] 700, pool by gates 100, town by pool {700 - most}"
 }
@@ -320,7 +332,7 @@ test "it does wait if that crossing ends worse, or breaks it at the end" {
 test "nothing waits if a crossing from the best pattern ends better, even one that breaks it" {
   // Closing C would end at 620.
   tables = ["200", "220 420", "80 80 80 80", "0 0 0 100"]
-  expect steps(weir(tables, [pool, "town\n  release at most 550"]), 600, [1, 2, 4, 0])[2..] == [
+  expect steps(weir(tables, [pool, "town; release at most 550"]), 600, [1, 2, 4, 0])[2..] == [
     "[1, 1, 4, 3] 500, pool by gates 100, town by pool 0",
     "[1, 1, 4, 4] 600, town by pool 50",
     "[1, 1, 4, 4] 600, town by pool 50",
@@ -331,10 +343,10 @@ test "a wait is put down to the highest clause that the best pattern's crossing 
   // From the best pattern, (2, 3), a crossing that keeps scour ends at 300 and B's last flow.
   (last_flow, served) = each((420, "fish"), (460, "pool"))
   clauses = [
-    "town\n  release at most 800",
-    "fish\n  release at least 750",
+    "town; release at most 800",
+    "fish; release at least 750",
     pool,
-    "scour\n  neighbors B A open in order",
+    "scour; neighbors B A open in order",
   ]
 
   source = weir(["100 300 500 500 600", "0 200 400 {last_flow}"], clauses)

@@ -6,8 +6,9 @@ import /src/clause { Standing }
 import /src/decision { Decision, Override, Reading }
 import /src/gate { GateState }
 import /src/memory { Memory }
+import ./weir { pool, with_clauses }
 
-const weir = """
+const barrier = """
   barrier Weir
   step 15 minutes
   season wet from Jan 1
@@ -18,23 +19,12 @@ const weir = """
   gate G capacity flat opens 6 closes 6
   """
 
-const pool = "pool; release inflow"
 const dike = "dike; when upstream >= 3.00 until 2.80; release at least 500"
 const held_dike = "{dike}; hold 40 minutes"
 const two_bands = "pool; release 100; from 2.00 release 300 until 1.80"
 const three_bands = "{two_bands}; from 3.00 release 500 until 2.70"
 
-// The clauses go from the highest priority down, and semicolons separate their lines.
-fn source_of(clauses: [Str]) -> Text {
-  var text: Text = weir
-  for i, clause in clauses {
-    text.add("\nclause {clause}; priority {i + 1}".replace(";", "\n"))
-  }
-
-  text
-}
-
-fn agreement_of(clauses: [Str]) -> Agreement { Agreement.compile(source_of(clauses)) }
+fn agreement_of(clauses: [Str]) -> Agreement { Agreement.compile(with_clauses(barrier, clauses)) }
 
 const shut: List<GateState> = [GateState { opening: 0, is_broken: false }]
 
@@ -204,7 +194,7 @@ test "a memory that's impossible or missing is the reason given, even with a bad
 
 // Gives the line that's refused, and why.
 fn mistake_in(clause: Str) -> Text {
-  source = source_of([clause, "last; release inflow"])
+  source = with_clauses(barrier, [clause, "last; release inflow"])
   _ = Agreement.compile(source) catch mistake {
     return "{source.lines()[mistake.line - 1].trim()}: {mistake.message}"
   }
