@@ -72,7 +72,7 @@ test "bands for floods replace the everyday ones, which are still named" {
     == "4000 by 6.0, gap -132: [3, 3, 4, 4, 3, 3] 3868, 6.2 by 6.0 1032"
 }
 
-test "a lower limit still moves the target within their tolerance" {
+test "a lower limit still moves the target within the flood bands' tolerance" {
   added = "{flood_bands}\nclause 7\n  priority 90\n  release at most 3900"
   expect at_altwasser(january, 151_000, 5000, states([3, 3, 4, 4, 3, 3]), added)
     == "3900 by 7, gap -32: [3, 3, 4, 4, 3, 3] 3868, 6.2 by 6.0 1032"

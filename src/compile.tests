@@ -108,7 +108,7 @@ test "a barrier that could exhaust memory is refused" {
   expect adding("capacity vast by head\n  at 1 flows 1000000\n{gates}") == expected
 }
 
-test "so is one whose clauses could" {
+test "a barrier whose clauses could exhaust memory is refused" {
   // The search needs 920 MB, and the ranking 1.25 MB for each clause.
   count = each(120, 121)
   gates = List.filled_by(10, i => "gate G{i} capacity vast opens 1 closes 1").join("\n")

@@ -70,7 +70,7 @@ test "a jammed gate doesn't keep its neighbor from closing for a higher limit" {
   ]
 }
 
-test "it does if the neighbor clause is the higher" {
+test "a jammed gate keeps its neighbor from closing if the neighbor clause outranks the limit" {
   expect steps(weir([lifted; 2], [scour, town, pool]), 400, [6, 6], broken: [0]) == [
     "[6, 5] 600, town by gates 150, pool by gates 200",
     "[6, 5] 600, town by gates 150, pool by gates 200",
@@ -214,7 +214,7 @@ test "a neighbor clause isn't put down to a limit that's only served along the w
     == "[0, 4, 3] 300, pool by gates 200, scour by pool 4"
 }
 
-test "nor to one that only makes a higher neighbor clause give way too" {
+test "a neighbor clause isn't put down to a limit that only makes a higher one give way too" {
   // The pool needs B or D to cross, and so has scour give way, as the lower. The fish need both.
   tables = ["0", "0 100 100 100 300 300", "300", "0 0 0 200"]
   (loose, fish) = ("{pool}; tolerance 100", "fish; release at least 700")
@@ -228,7 +228,7 @@ test "nor to one that only makes a higher neighbor clause give way too" {
     == "[1, 4, 1, 1] 400, pool by gates 200, scour by pool 3"
 }
 
-test "nothing gives way if a crossing from the best pattern keeps it and ends as well" {
+test "no neighbor clause waits if a crossing from the best pattern keeps it and ends as well" {
   ordered = "scour; neighbors B A open in order"
   source = weir(["100 300 500 500 600", "0 200 400 500 600"], [pool, ordered])
   expect steps(source, 770, [3, 2]) == [
@@ -240,7 +240,7 @@ test "nothing gives way if a crossing from the best pattern keeps it and ends as
 
 const level = "scour; neighbors A B differ by at most 0"
 
-test "that's also so if the best pattern still misses the clause" {
+test "the gates take a best pattern that misses a neighbor clause, if its crossing ends as well" {
   expect steps(weir(["200 300 400", "100 200 200 400 400 500"], [pool, level]), 500, [0, 4])
     == ["[1, 3] 400, pool by gates 100, scour by gates 2", "[2, 2] 500", "[2, 2] 500"]
 
@@ -295,12 +295,12 @@ test "a lower limit waits for a crossing even if no neighbor clause gives way" {
     == closing_to(1, "town by pool 50") + ["[1, 2, 0] 600", "[1, 2, 0] 600"]
 }
 
-test "but not if the best pattern is better for the clause that would be served" {
+test "no limit waits if the best pattern is better for the clause that would be served" {
   expect steps(weir(tied, [pool, high_town]), 599, [1, 2, 8])
     == ["[1, 1, 8] 500, pool by gates 99", "[1, 1, 8] 500, pool by gates 99"]
 }
 
-test "a neighbor clause waits too, though the crossing makes it no worse" {
+test "a lower neighbor clause waits for a crossing, even one that makes it no worse" {
   expect steps(weir(tied, [pool, level]), 600, [1, 2, 8])
     == closing_to(1, "scour by pool 1")
       + ["[1, 2, 0] 600, scour by pool 1", "[1, 2, 0] 600, scour by pool 1"]
@@ -322,14 +322,14 @@ test "no limit waits if a crossing from the best pattern keeps it and ends as we
   ]
 }
 
-test "it does wait if that crossing ends worse, or breaks it at the end" {
+test "a limit waits if the best pattern's crossing ends worse, or breaks it at the end" {
   (flows, most) = each(("0 0 0 50", 650), ("0 0 0 100", 550))
   source = weir(tied + [flows], [pool, "town; release at most {most}"])
   expect steps(source, 600, [1, 2, 8, 0])[0]
     == "[1, 2, 7, 0] 700, pool by gates 100, town by pool {700 - most}"
 }
 
-test "nothing waits if a crossing from the best pattern ends better, even one that breaks it" {
+test "no limit waits if the best pattern's crossing ends better, even one that breaks it" {
   // Closing C would end at 620.
   tables = ["200", "220 420", "80 80 80 80", "0 0 0 100"]
   expect steps(weir(tables, [pool, "town; release at most 550"]), 600, [1, 2, 4, 0])[2..] == [

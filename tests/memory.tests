@@ -153,13 +153,13 @@ test "a memory with another number of clauses is refused" {
   expect_refused([held_dike, pool], agreement_of([three_bands]).fresh_memory())
 }
 
-test "so is one with a count that its clause can't have" {
+test "a memory with a count that its clause can't have is refused" {
   (first, second) = each((-1, 1), (4, 1), (Int.max_value(), 1), (Int.min_value(), 1), (1, 2))
   clauses: List<Standing> = [Standing { steps: first }, Standing { steps: second }]
   expect_refused([held_dike, pool], Memory { clauses })
 }
 
-test "or with a band that it can't have" {
+test "a memory with a band that its clause can't have is refused" {
   (first, second) = each((0, -1), (0, 3), (0, Int.min_value()), (1, 0))
   clauses: List<Standing> = [
     Standing { steps: 1, band: first },
@@ -169,7 +169,7 @@ test "or with a band that it can't have" {
   expect_refused([three_bands], Memory { clauses: [Standing { steps: 0, band: 1 }] })
 }
 
-test "or whose clauses in force fit no season" {
+test "a memory whose clauses in force fit no season is refused" {
   clauses = ["{dike}; in wet", "meadow; in dry; release at most 200", pool]
   counts = [each(0, 1), each(0, 1), each(0, 1)]
   var memory = Memory { clauses: counts.map(steps => Standing { steps }) }
@@ -212,7 +212,7 @@ test "a bad hold is refused at its line" {
   expect mistake_in("{pool}; hold 5 minutes; when head > 0") == "accepted"
 }
 
-test "so is an until that doesn't widen its line's range" {
+test "an until that doesn't widen its line's range is refused" {
   line = each(
     "when upstream >= 3.00 until 3.00",
     "when inflow < 500 until 400",
@@ -223,7 +223,7 @@ test "so is an until that doesn't widen its line's range" {
     == "{line}: 'until' has to widen the range in which this line holds"
 }
 
-test "and one that doesn't widen its band, or that reaches the band beneath" {
+test "an until that doesn't widen its band, or that reaches the band beneath, is refused" {
   (until, message) = each(
     ("3.10", "'until' has to be below the band's start"),
     ("3.00", "'until' has to be below the band's start"),

@@ -19,7 +19,7 @@ test "a gate rests anywhere in the governing limit's range, and each miss is giv
   expect step(source, 800, [5]) == "500 by town, gap 0: [5] 500, pool by town 300"
 }
 
-test "from outside the range, it comes back by the fewest notches" {
+test "a gate that's outside the range comes back to it by the fewest notches" {
   source = one_gate([town, pool])
   expect step(source, 800, [1]) == "500 by town, gap -100: [3] 400, pool by town 400"
   expect step(source, 800, [each(6, 8)]) == "500 by town, gap 0: [5] 500, pool by town 300"
@@ -45,7 +45,7 @@ test "the range of an at-least limit lies above it" {
   expect step(source, 200, [1]) == "400 by dike, gap 0: [3] 400, pool by dike 200"
 }
 
-test "while another clause governs, the tolerance has no effect" {
+test "a limit's tolerance has no effect while another clause governs" {
   source = one_gate([town, pool])
   expect step(source, 450, [3]) == "450 by pool, gap 0: [4] 450"
   expect step(source, 500, [3]) == "500 by pool, gap 0: [5] 500"
@@ -76,7 +76,7 @@ test "a limit that's held keeps its tolerance" {
   ]
 }
 
-test "the gates still move for a clause that the target keeps, whatever its priority" {
+test "gates in the range still move for a clause that the target keeps, whatever its priority" {
   fish = "fish; release at least 450"
   expect step(one_gate(each([fish, town, pool], [town, fish, pool], [town, pool, fish])), 800, [3])
     == "500 by town, gap -50: [4] 450, pool by town 350"
@@ -86,7 +86,7 @@ test "the gates still move for a clause that the target keeps, whatever its prio
     == "500 by town, gap -50: [4] 450"
 }
 
-test "but they don't come back to the range if every clause is kept outside it" {
+test "the gates don't come back to the range if every clause is kept outside it" {
   expect step(one_gate([town, "{pool}; tolerance 300"]), 550, [1])
     == "500 by town, gap -200: [1] 300"
 }
@@ -116,7 +116,7 @@ test "overridden clauses on both sides of the target leave the gates alone" {
     == "400 by dike, gap 100: [5] 500, town by dike 200, pool by town 300"
 }
 
-test "a lower neighbor clause isn't broken just to come nearer" {
+test "a lower neighbor clause isn't broken just to come nearer the target within the range" {
   clauses = [town, pool, "scour; neighbors A B differ by at most 0"]
   expect step(weir(["100 200 300"; 2], clauses, [fast; 2]), 800, [2, 3])
     == "500 by town, gap -100: [2, 2] 400, pool by town 400"
