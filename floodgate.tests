@@ -1,6 +1,6 @@
 import ./src/calendar { Date }
 import ./src/gate { GateState }
-import ./tests/weir { states, target_and_outcome }
+import ./tests/weir { pool, states, step, target_and_outcome, weir, weir_reading }
 
 const altwasser: [u8] = embed "examples/altwasser.rules"
 
@@ -117,6 +117,38 @@ test "a reading that's off one table is refused in the name of a gate that uses 
   gates = states([0; 4])
   reading = Reading { date: july, upstream: 2001, downstream: 0, inflow: 0, gates }
   expect Agreement.compile(mill).decide(reading) fails :outside_capacity_table(2)
+}
+
+test "a reading that's off a table is refused, even if its gate is broken and shut" {
+  source = """
+    barrier Weir
+    step 15 minutes
+    season year from Jan 1
+    capacity high by upstream
+      at 2.00 flows 100
+    capacity low by upstream
+      at 1.00 flows 100
+    gate A capacity high opens 1 closes 1
+    gate B capacity low opens 1 closes 1
+    clause pool
+      priority 1
+      release inflow
+    """
+
+  gates = states([1, 0], broken: [1])
+  expect Agreement.compile(source).decide(weir_reading(100, gates)) fails :outside_capacity_table(1)
+}
+
+test "a when on a clause's first line is its title, and a when that can't hold is accepted" {
+  clauses = [
+    "town when inflow > 900; release at most 100",
+    "shut; when inflow < 0; release at most 0",
+    pool,
+  ]
+
+  source = weir(["100 200"], clauses)
+  expect Agreement.compile(source).outline().clauses[0].title == "when inflow > 900"
+  expect step(source, 200, [1]) == "100 by town, gap 0: [1] 100, pool by town 100"
 }
 
 test "of two pairs that can't both be kept, the one that's written first is" {

@@ -37,3 +37,11 @@ status=0
 dist/simulator dist/tie.rules study 1 2> dist/error.txt || status=$?
 test $status = 1
 grep -F 'clause 4.1 already has priority 30' dist/error.txt
+
+# A study needs at least one flood.
+status=0
+dist/simulator examples/altwasser.rules study 0 > dist/study.txt 2> dist/error.txt || status=$?
+test $status = 2
+test ! -s dist/study.txt
+test "$(cat dist/error.txt)" = 'usage: simulator AGREEMENT study COUNT
+       simulator AGREEMENT trace FLOOD'

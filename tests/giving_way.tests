@@ -92,6 +92,36 @@ test "nothing gives way if the flow ahead wouldn't help" {
     == ["[1, 1] 50, pool by gates 10", "[1, 2] 50, pool by gates 10", "[1, 2] 50, pool by gates 10"]
 }
 
+test "any gain makes a crossing worthwhile, however much it costs a lower neighbor clause" {
+  expect steps(weir(["1000 1000 1000 1000 1000 1001", "1000"], [pool, scour]), 3000, [1, 1]) == [
+    "[2, 1] 2000, pool by gates 1000",
+    "[3, 1] 2000, pool by gates 1000, scour by pool 1",
+    "[4, 1] 2000, pool by gates 1000, scour by pool 2",
+    "[5, 1] 2000, pool by gates 1000, scour by pool 3",
+    "[6, 1] 2001, pool by gates 999, scour by pool 4",
+    "[6, 1] 2001, pool by gates 999, scour by pool 4",
+  ]
+}
+
+test "a crossing looks only one step past its runs" {
+  tables = ["200 200 200 200 200 400", "100 200 200 200"]
+  source = weir(tables, [pool, "scour; neighbors A B open in order"])
+
+  // A crossing that kept scour would end at (1, 1) with 300, which is a step short of (1, 0).
+  expect steps(source, 200, [3, 4]) == [
+    "[2, 3] 400, pool by gates 200, scour by pool 1",
+    "[1, 2] 400, pool by gates 200, scour by pool 1",
+    "[0, 2] 200, scour by pool 2",
+    "[0, 2] 200, scour by pool 2",
+  ]
+  expect steps(source, 200, [3, 3]) == [
+    "[2, 2] 400, pool by gates 200",
+    "[1, 1] 300, pool by gates 100",
+    "[1, 0] 200",
+    "[1, 0] 200",
+  ]
+}
+
 const dry = "0 0 0 80"
 
 test "nothing gives way if another gate is enough" {

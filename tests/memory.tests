@@ -6,7 +6,7 @@ import /src/clause { Standing }
 import /src/decision { Decision, Override, Reading }
 import /src/gate { GateState }
 import /src/memory { Memory }
-import ./weir { pool, with_clauses }
+import ./weir { outcome, pool, states, weir, weir_reading, with_clauses }
 
 const barrier = """
   barrier Weir
@@ -100,6 +100,31 @@ test "a hold runs while its clause is overridden" {
   town = "town; when inflow < 300; release at most 100"
   readings = [at(3000, inflow: 200), at(2000, inflow: 200), at(2000), at(2000)]
   expect targets(run([town, held_dike, pool], readings)) == [100, 100, 500, 300]
+}
+
+test "a crossing is given up when the hold of the clause that it serves ends" {
+  clauses = [
+    "flood; when inflow >= 80; hold 45 minutes; release at least 80",
+    "scour; neighbors A B differ by at most 1",
+    "shut; release 0",
+  ]
+
+  agreement = Agreement.compile(weir(["0 0 0 80"; 2], clauses))
+  var memory = agreement.fresh_memory(), gates = states([0, 0], broken: [0]), lines = List<Text>()
+  for inflow in [80, 0, 0, 0, 0, 0] {
+    decision = agreement.decide_with(weir_reading(inflow, gates), edit memory)
+    lines.push(outcome(agreement, decision))
+    gates = states(decision.openings, broken: [0])
+  }
+
+  expect lines == [
+    "[0, 1] 0, flood by gates 80, shut by flood 0",
+    "[0, 2] 0, flood by gates 80, scour by flood 1, shut by flood 0, flood held",
+    "[0, 3] 0, flood by gates 80, scour by flood 2, shut by flood 0, flood held",
+    "[0, 2] 0, scour by gates 1",
+    "[0, 1] 0",
+    "[0, 1] 0",
+  ]
 }
 
 test "until counts as the start of the last step's band, and of those beneath it" {

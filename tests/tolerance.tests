@@ -1,7 +1,7 @@
 // Examples of a tolerance on a limit.
 
 import /floodgate { Agreement }
-import ./weir { outcome, pool, states, step, weir, weir_reading }
+import ./weir { outcome, pool, states, step, steps, weir, weir_reading }
 
 const town = "town; release at most 500; tolerance 100"
 const dike = "dike; release at least inflow + 200; tolerance 100"
@@ -62,14 +62,14 @@ test "of the patterns that move as few notches, the one nearest the target wins"
 test "a limit that's held keeps its tolerance" {
   source = one_gate(["{town}; when downstream >= 1.00 until 0.80", pool])
   agreement = Agreement.compile(source)
-  var memory = agreement.fresh_memory(), gates = states([3]), steps = List<Text>()
+  var memory = agreement.fresh_memory(), gates = states([3]), lines = List<Text>()
   for downstream in [1000, 900, 700] {
     decision = agreement.decide_with(weir_reading(800, gates, downstream), edit memory)
-    steps.push(outcome(agreement, decision))
+    lines.push(outcome(agreement, decision))
     gates = states(decision.openings)
   }
 
-  expect steps == [
+  expect lines == [
     "[3] 400, pool by town 400",
     "[3] 400, pool by town 400, town held",
     "[8] 650, pool by gates 150",
@@ -106,6 +106,15 @@ test "a higher clause can hold the gates in the range while they break one that 
   clauses = [town, pool, "scour; neighbors A B differ by at most 0", "fish; release at least 450"]
   expect step(weir(["200 300", "200"], clauses, [fast; 2]), 800, [1, 1])
     == "500 by town, gap -100: [1, 1] 400, pool by town 400, fish by scour 50"
+}
+
+test "a limit's tolerance can leave even a lower clause that the target keeps worse off" {
+  tables = ["200 300", "200"]
+  lower = [pool, "scour; neighbors A B differ by at most 0", "fish; release at least 450"]
+  expect steps(weir(tables, ["town; release at most 500"] + lower), 800, [2, 1])
+    == ["[2, 1] 500, pool by town 300, scour by pool 1"]
+  expect steps(weir(tables, [town] + lower), 800, [2, 1])
+    == ["[1, 1] 400, pool by town 400, fish by scour 50"; 2]
 }
 
 test "overridden clauses on both sides of the target leave the gates alone" {
