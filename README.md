@@ -242,8 +242,8 @@ These are proved for every text and every reading:
 
 The rest is only tested:
 - That the compiled agreement says what its text does, including the order of a clause's pairs, and that
-  a good agreement is accepted. [A model](tests/model.tests) that tries every pattern of a small barrier
-  is compared with the library through [generated texts](tests/cases.tests), which use every kind of line.
+  a good agreement is accepted. [A model](tests/generated/step_model.tests) that tries every pattern of a small barrier
+  is compared with the library through [generated texts](tests/generated/case.tests), which use every kind of line.
   It follows whole runs too, with `until` and `hold`. Examples test the other mistakes that are refused,
   their messages, and the outline.
 - Which of the patterns that the clauses rank equal is chosen, which clause is credited with the target,
@@ -253,10 +253,10 @@ The rest is only tested:
   the memory and the gates both come to rest.
 - That a clause does give way or wait when it should, and not if a crossing that keeps it would end as well.
   Also that it's put down to the highest clause that needs it to, and that the gates then rest with that
-  clause or a higher one better off. [Tests](tests/crossings.tests) check these from every start of generated
+  clause or a higher one better off. [Tests](tests/generated/giving_way.tests) check these from every start of generated
   barriers of three gates, by following each crossing a step at a time.
 - Which clause gives way and by how much, and how fast the gates cross. The model lists every crossing, and
-  [examples](tests/giving_way.tests) go step by step. Another test checks that a crossing's middle steps can
+  [examples](tests/crossings.tests) go step by step. Another test checks that a crossing's middle steps can
   spare the higher clauses too.
 - That gates in a limit's range stay there, unless they break a clause that the target keeps. Also that the
   whole decision is the same as with no tolerance if that's 0, if another clause governs, or if no openings

@@ -1,237 +1,394 @@
-// Checks the rules on giving way from every start of a drawn barrier, by following each crossing a
-// step at a time. It borrows the model's measure of a miss, but none of its plans.
+// Examples of crossings, step by step in steady water. They show gates crossing at no cost,
+// neighbor clauses giving way, and lower limits and neighbor clauses waiting.
 
-import random
-import /floodgate { Agreement }
-import /src/decision { Decision }
-import ./cases { Amount, Case, Limit, draw_tangle }
-import ./model { Place, Scored, ask_from, goes, places, target_breaks }
+import ./weir { pool, steps, weir, with_clauses }
 
-// A barrier in steady water.
-data Survey { case: Case, places: Map<List<Int>, Place> }
+const town = "town; release at most 450"
+const scour = "scour; neighbors A B differ by at most 1"
 
-// One step from `present`, and the best pattern that was in reach.
-data Move { present: Scored, best: Scored, chosen: Scored, decision: Decision }
+// At 2 m, a flap is dry up to notch 2, and clear of the water from notch 4.
+const flaps = """
+  barrier Flaps
+  step 5 minutes
+  season year from Jan 1
+  capacity flap by upstream
+    at 2 flows 0 0 30 80 80 80 80
+    at 4 flows 70 140 210 280 350 420 490
+  gate A capacity flap opens 1 closes 2
+  gate B capacity flap opens 1 closes 2
+  """
 
-// A clause that a crossing is worthwhile for, and the least that it can end up missed by.
-data Gain { clause: Size, miss: Int }
-
-// Few barriers have a tie that matters, so each seed is tried with several.
-fn Survey.draw(seed: u32) -> Survey {
-  var rng = random.new(u64(seed) * 4 + u64(each(0..4)))
-  case = draw_tangle(edit rng)
-  Survey { case, places: places(case) }
+test "gates cross notches that pass the same flow, to get to those that help" {
+  expect steps(with_clauses(flaps, [pool]), 160, [0, 0]) == [
+    "[1, 1] 0, pool by gates 160",
+    "[2, 2] 0, pool by gates 160",
+    "[3, 3] 60, pool by gates 100",
+    "[4, 4] 160",
+    "[4, 4] 160",
+  ]
+  expect steps(with_clauses(flaps, [pool]), 60, [7, 7])
+    == ["[5, 5] 160, pool by gates 100", "[3, 3] 60", "[3, 3] 60"]
 }
 
-fn Survey.at(self, pattern: [Int]) -> read Scored { @places[pattern].scored }
-
-fn Survey.moves(self) -> List<Move> {
-  agreement = Agreement.compile(@case.source())
-  @places.map((openings, place) => {
-    decision = ask_from(openings, @case, agreement)
-    Move { present: place.scored, best: @at(place.best), chosen: @at(decision.openings), decision }
-  })
+test "gates rest on a run while no clause wants another flow, or none is ahead" {
+  expect steps(with_clauses(flaps, ["{pool}; tolerance 20"]), 20, [0, 0]) == ["[0, 0] 0"]
+  expect steps(with_clauses(flaps, [pool]), 900, [4, 5]) == ["[4, 5] 160, pool by gates 740"]
 }
 
-fn Survey.is_about_neighbors(self, clause: Size) -> Bool {
-  @case.clauses[clause].rule is :neighbors(_)
+test "a dry gate goes along with its neighbor, as far as a rule needs it to" {
+  high = "capacity high by upstream\n  at 3 flows 0 0 0 0\ngate C capacity high opens 1 closes 1"
+  source = with_clauses("{flaps}\n{high}", [pool, "scour; neighbors B C differ by at most 1"])
+  expect steps(source, 160, [0, 0, 0]) == [
+    "[1, 1, 0] 0, pool by gates 160",
+    "[2, 2, 1] 0, pool by gates 160",
+    "[3, 3, 2] 60, pool by gates 100",
+    "[4, 4, 3] 160",
+    "[4, 4, 3] 160",
+  ]
 }
 
-fn Survey.are_on_same_runs(self, these: [Int], those: [Int]) -> Bool {
-  @places[these].flows == @places[those].flows
+test "a lower neighbor rule doesn't tie a gate to a broken one for good" {
+  expect steps(with_clauses(flaps, [pool, scour]), 160, [0, 0], broken: [0]) == [
+    "[0, 1] 0, pool by gates 160",
+    "[0, 2] 0, pool by gates 160, scour by pool 1",
+    "[0, 3] 30, pool by gates 130, scour by pool 2",
+    "[0, 4] 80, pool by gates 80, scour by pool 3",
+    "[0, 4] 80, pool by gates 80, scour by pool 3",
+  ]
 }
 
-fn down_to(last: Int) -> List<Size> { List.filled_by(last + 1, clause => clause) }
+const lifted = "100 200 300 300 300 300"
 
-// Lists the ends of the crossings from `start` that keep these clauses. None of them is worse off
-// than in `standard`, at the start, on the way or at the end.
-fn Survey.ends(self, start: Scored, kept: [Size], standard: Scored) -> List<Scored> {
-  if not kept.all(clause => start.is_within(standard, clause)) { return [] }
-
-  var ends = Set<List<Int>>()
-  for direction in [-1, 1] {
-    var found: List<List<Int>> = [start.pattern], next = 0
-    while next < found.size {
-      from = found[next]
-      next += 1
-      for to in @places[from].reach {
-        if goes(direction, from, to) and kept.all(clause => @at(to).is_within(standard, clause)) {
-          ends.add(to)
-          if @are_on_same_runs(from, to) { found.push_unique(to) }
-        }
-      }
-    }
-  }
-
-  ends.keys().map(end => @at(end))
+test "a jammed gate doesn't keep its neighbor from closing for a higher limit" {
+  expect steps(weir([lifted; 2], [town, scour, pool]), 400, [6, 6], broken: [0]) == [
+    "[6, 5] 600, town by gates 150, pool by gates 200",
+    "[6, 4] 600, town by gates 150, scour by town 1, pool by gates 200",
+    "[6, 3] 600, town by gates 150, scour by town 2, pool by gates 200",
+    "[6, 2] 500, town by gates 50, scour by town 3, pool by gates 100",
+    "[6, 1] 400, scour by town 4",
+    "[6, 1] 400, scour by town 4",
+  ]
 }
 
-fn meets(end: Scored, gains: [Gain]) -> Bool {
-  gains.all(gain => end.misses[gain.clause][0] <= gain.miss)
+test "a jammed gate keeps its neighbor from closing if the neighbor clause outranks the limit" {
+  expect steps(weir([lifted; 2], [scour, town, pool]), 400, [6, 6], broken: [0]) == [
+    "[6, 5] 600, town by gates 150, pool by gates 200",
+    "[6, 5] 600, town by gates 150, pool by gates 200",
+  ]
 }
 
-// Says whether one of those crossings has all of these gains.
-fn Survey.can_gain(self, gains: [Gain], start: Scored, kept: [Size], standard: Scored) -> Bool {
-  @ends(start, kept, standard).any(end => meets(end, gains))
+test "a short gate doesn't keep its neighbor from opening for higher level bands" {
+  expect steps(weir(["50", "0 0 0 80 160"], [pool, scour]), 130, [0, 0]) == [
+    "[1, 1] 50, pool by gates 80",
+    "[1, 2] 50, pool by gates 80",
+    "[1, 3] 50, pool by gates 80, scour by pool 1",
+    "[1, 4] 130, scour by pool 2",
+    "[1, 4] 130, scour by pool 2",
+  ]
 }
 
-// Lists what crossings from `start` can gain over `best`, for the first `count` clauses in turn.
-fn Survey.gains(self, start: Scored, best: Scored, count: Size) -> List<Gain> {
-  var gains = List<Gain>()
-  for clause in 0..count {
-    if @is_about_neighbors(clause) or best.misses[clause][0] == 0 { continue }
-    ends = @ends(start, down_to(clause), best).filter(end => meets(end, gains))
-    if ends.map(end => end.misses[clause][0]).min() is some(miss)
-        and miss < best.misses[clause][0] {
-      gains.push(Gain { clause, miss })
-    }
-  }
-
-  gains
+test "nothing gives way if the flow ahead wouldn't help" {
+  expect steps(weir(["50", "0 0 0 80 160"], [pool, scour]), 60, [0, 0])
+    == ["[1, 1] 50, pool by gates 10", "[1, 2] 50, pool by gates 10", "[1, 2] 50, pool by gates 10"]
 }
 
-// Lists the clauses that are worse off than with the best pattern, from the highest down.
-fn Move.losers(self) -> List<Size> {
-  down_to(@best.misses.size - 1).filter(clause => not @chosen.is_within(@best, clause))
+test "any gain makes a crossing worthwhile, however much it costs a lower neighbor clause" {
+  expect steps(weir(["1000 1000 1000 1000 1000 1001", "1000"], [pool, scour]), 3000, [1, 1]) == [
+    "[2, 1] 2000, pool by gates 1000",
+    "[3, 1] 2000, pool by gates 1000, scour by pool 1",
+    "[4, 1] 2000, pool by gates 1000, scour by pool 2",
+    "[5, 1] 2000, pool by gates 1000, scour by pool 3",
+    "[6, 1] 2001, pool by gates 999, scour by pool 4",
+    "[6, 1] 2001, pool by gates 999, scour by pool 4",
+  ]
 }
 
-fn cause_of(clause: Size, decision: Decision) -> Size? {
-  override = try decision.overridden.first_where(override => override.clause == clause)
-  if override.by is :clause(winner) { winner } else { none }
+test "a crossing looks only one step past its runs" {
+  tables = ["200 200 200 200 200 400", "100 200 200 200"]
+  source = weir(tables, [pool, "scour; neighbors A B open in order"])
+
+  // A crossing that kept scour would end at (1, 1) with 300, which is a step short of (1, 0).
+  expect steps(source, 200, [3, 4]) == [
+    "[2, 3] 400, pool by gates 200, scour by pool 1",
+    "[1, 2] 400, pool by gates 200, scour by pool 1",
+    "[0, 2] 200, scour by pool 2",
+    "[0, 2] 200, scour by pool 2",
+  ]
+  expect steps(source, 200, [3, 3]) == [
+    "[2, 2] 400, pool by gates 200",
+    "[1, 1] 300, pool by gates 100",
+    "[1, 0] 200",
+    "[1, 0] 200",
+  ]
 }
 
-// Lists each clause that gives way, with the one that it's put down to. A clause that the target
-// breaks is put down as usual, so it's left out.
-fn Survey.concessions(self, move: Move) -> List<(Size, Size)> {
-  move.losers()
-    .filter(clause => not target_breaks(clause, @case, move.decision.target))
-    .map(clause => (clause, cause_of(clause, move.decision) else panic("no clause is named")))
+const dry = "0 0 0 80"
+
+test "nothing gives way if another gate is enough" {
+  expect steps(weir([dry; 3], [pool, scour]), 80, [0, 0, 0], broken: [0]) == [
+    "[0, 1, 1] 0, pool by gates 80",
+    "[0, 1, 2] 0, pool by gates 80",
+    "[0, 1, 3] 0, pool by gates 80",
+    "[0, 1, 4] 80",
+    "[0, 1, 4] 80",
+  ]
 }
 
-// Gives the step's decision as if the agreement didn't have this limit.
-fn Survey.without(self, limit: Size, move: Move) -> Decision {
-  var case = copy @case
-  case.clauses[limit].rule = :at_least(Limit { amount: Amount { percent: none, fixed: 0 } })
-  ask_from(move.present.pattern, case, Agreement.compile(case.source()))
+test "gates that are both needed cross together" {
+  expect steps(weir([dry; 3], [pool, scour]), 160, [0, 0, 0], broken: [0]) == [
+    "[0, 1, 1] 0, pool by gates 160",
+    "[0, 2, 2] 0, pool by gates 160, scour by pool 1",
+    "[0, 3, 3] 0, pool by gates 160, scour by pool 2",
+    "[0, 4, 4] 160, scour by pool 3",
+    "[0, 4, 4] 160, scour by pool 3",
+  ]
 }
 
-test "no clause above the one that's named needs a clause to give way" (seed: u32) {
-  survey = Survey.draw(seed)
-  for move in survey.moves() {
-    for (clause, served) in survey.concessions(move) {
-      gains = survey.gains(move.chosen, move.best, served)
-      if gains.last() is some(lowest) {
-        (starts, kept) = ([move.present, move.best], down_to(lowest.clause) + [clause])
-        expect starts.any(start => survey.can_gain(gains, start, kept, move.best))
-      }
-
-      // Nor is a higher one named if the gates do just the same without it.
-      if survey.case.clauses[served].rule is :bands(_) { continue }
-      other = survey.without(served, move)
-      if (other.target, other.openings) == (move.decision.target, move.decision.openings) {
-        expect not gains.any(gain => cause_of(clause, other) == some(gain.clause))
-      }
-    }
-  }
+test "a neighbor clause counts again once no crossing needs it to give way" {
+  expect steps(weir([dry; 3], [pool, scour]), 0, [0, 3, 3], broken: [0])
+    == ["[0, 2, 3] 0, scour by gates 1", "[0, 1, 3] 0", "[0, 1, 3] 0"]
 }
 
-// Returns where the neighbor clauses would take the gates along their runs, at no cost to a clause
-// above the one that's served.
-fn Survey.settled(self, start: Scored, served: Size) -> Scored {
-  level = @places.keys().filter(other => @are_on_same_runs(other, start.pattern))
-  level
-      .map(other => @at(other))
-      .filter(other => down_to(served).all(clause => other.is_within(start, clause)))
-      .min_by(other => other.misses[..])
-    else panic("the start is one")
+const bank = "bank; neighbors C D differ by at most 1"
+
+test "nothing gives way to a crossing that's only sooner" {
+  source = weir([dry, "0 0 80", "0 0 0 0 0 80"], [pool, scour])
+  expect steps(source, 80, [0, 1, 1], broken: [0])[3..]
+    == ["[0, 1, 5] 0, pool by gates 80", "[0, 1, 6] 80", "[0, 1, 6] 80"]
 }
 
-// Says whether a crossing from `start` has these gains, and leaves the clauses down to `last` as
-// well off as they'd be if the gates settled.
-fn Survey.keeps_settled(self, gains: [Gain], start: Scored, last: Size) -> Bool {
-  settled = @settled(start, gains[0].clause)
-  @can_gain(gains, settled, down_to(last), settled)
+test "if either of two neighbor clauses would do, the lower gives way" {
+  expect steps(weir([dry; 4], [pool, scour, bank]), 80, [0, 1, 1, 0], broken: [0, 3])[0]
+    == "[0, 1, 2, 0] 0, pool by gates 80, bank by pool 1"
+  expect steps(weir([dry; 4], [pool, bank, scour]), 80, [0, 1, 1, 0], broken: [0, 3])[0]
+    == "[0, 2, 1, 0] 0, pool by gates 80, scour by pool 1"
 }
 
-test "no clause gives way if a crossing that keeps it and those above it would end as well" (
-  seed: u32,
-) {
-  survey = Survey.draw(seed)
-  for move in survey.moves() {
-    loser = move.losers().first() else continue
-    gains = survey.gains(move.chosen, move.best, loser)
-    expect not gains.is_empty()
-    for start in [move.present, move.best] {
-      expect not survey.can_gain(gains, start, down_to(loser), move.best)
-        or not survey.keeps_settled(gains, start, loser)
-    }
-  }
+test "each neighbor clause is put down to the highest clause that needs it to give way" {
+  source = weir([dry, "0 0 0 40", dry, dry], ["fish; release at least 50", pool, scour, bank])
+  expect steps(source, 120, [0, 1, 1, 0], broken: [0, 3])[0]
+    == "[0, 2, 2, 0] 0, fish by gates 50, pool by gates 120, scour by pool 1, bank by fish 1"
 }
 
-// Returns the highest clause that prefers the best pattern to the present openings.
-fn Move.puller(self) -> Size? {
-  down_to(@best.misses.size - 1).find_where(clause => not @present.is_within(@best, clause))
+test "nothing gives way to a crossing that would break a higher limit" {
+  expect steps(weir([dry, "0 0 0 500"], [town, pool, scour]), 400, [0, 1], broken: [0])
+    == ["[0, 1] 0, pool by gates 400"]
 }
 
-// Gives each clause's misses, as they'd be with these gains.
-fn Scored.after(self, gains: [Gain]) -> List<List<Int>> {
-  var misses = copy @misses
-  for gain in gains { misses[gain.clause] = [gain.miss] }
-  misses
+test "if crossings pull opposite ways, the higher clause's wins" {
+  (flows, fish) = ("200 500 500 500 500 500 800", "fish; release at least 700")
+  expect steps(weir(["0 0 0 0", flows], [town, fish, scour, pool]), 500, [4, 4], broken: [0])[1]
+    == "[4, 2] 500, town by gates 50, fish by town 200, scour by town 1, pool by town 0"
+  expect steps(weir(["0 0 0 0", flows], [fish, town, scour, pool]), 500, [4, 4], broken: [0])[1]
+    == "[4, 6] 500, fish by gates 200, town by fish 50, scour by fish 1, pool by fish 0"
 }
 
-test "a crossing goes on, unless one from the best pattern ends better or keeps more" (seed: u32) {
-  survey = Survey.draw(seed)
-  for move in survey.moves() {
-    if survey.are_on_same_runs(move.present.pattern, move.best.pattern) { continue }
-    (present, best) = (move.present, move.best)
-    puller = move.puller() else panic("the gates would have stayed put")
-    gains = survey.gains(present, best, puller)
-    lowest = gains.last() else continue
-
-    ends_better = best.after(survey.gains(best, best, puller)) < best.after(gains)
-    keeps_puller = survey.can_gain(gains, best, down_to(puller), best)
-    if survey.are_on_same_runs(present.pattern, move.chosen.pattern) {
-      expect not ends_better
-      expect not keeps_puller or not survey.keeps_settled(gains, best, puller - 1)
-    } else {
-      keeps_higher = any clause in lowest.clause..puller {
-        survey.is_about_neighbors(clause)
-          and survey.can_gain(gains, best, down_to(clause), best)
-          and not (survey.can_gain(gains, present, down_to(clause), best)
-            and survey.keeps_settled(gains, present, clause))
-      }
-
-      expect ends_better or keeps_puller or keeps_higher
-    }
-  }
+test "a gate crosses as fast as it may, while another is still gaining water" {
+  source = weir([dry, "0 0 0 0 0 0 80", "10 20 30"], [pool, scour], ["opens 3 closes 1"; 2])
+  expect steps(source, 110, [0, 0, 0], broken: [0])[..3] == [
+    "[0, 3, 1] 10, pool by gates 100, scour by pool 2",
+    "[0, 6, 2] 20, pool by gates 90, scour by pool 5",
+    "[0, 7, 3] 110, scour by pool 6",
+  ]
 }
 
-// Follows the gates to rest, given where each step takes them.
-fn rest_from(start: [Int], next: Map<List<Int>, List<Int>>) -> List<Int> {
-  var openings = copy start
-  for _ in 0..next.size {
-    if next[openings] == openings { return openings }
-    openings = next[openings]
-  }
-
-  panic("the gates never rest")
+test "a clause that gives way still keeps the pairs that it can" {
+  source = weir([dry, dry, "0 0 0 0"], [pool, "scour; neighbors A B C differ by at most 1"])
+  expect steps(source, 80, [0, 2, 1], broken: [0])[0]
+    == "[0, 3, 2] 0, pool by gates 80, scour by pool 2"
 }
 
-test "the gates rest with the clause that's served, or a higher one, better off" (seed: u32) {
-  survey = Survey.draw(seed)
-  moves = survey.moves()
-  next = Map.of(moves, move => (move.present.pattern, move.chosen.pattern))
-  for move in moves {
-    rest = survey.at(rest_from(move.present.pattern, next))
-    for (_, served) in survey.concessions(move) {
-      expect rest.misses[..served + 1] < move.best.misses[..served + 1]
-    }
+test "two neighbor clauses that pull a gate opposite ways both give way" {
+  (left, right) =
+    ("left; neighbors A B differ by at most 0", "right; neighbors B C differ by at most 0")
+  source = weir(["4", "0 0 0 0 0 0 0 6", "0 2 2 2 2"], [pool, left, right])
+  expect steps(source, 12, [1, 5, 5], broken: [2])[..3] == [
+    "[1, 6, 5] 6, pool by gates 6, left by pool 5, right by pool 1",
+    "[1, 7, 5] 6, pool by gates 6, left by pool 6, right by pool 2",
+    "[1, 8, 5] 12, left by pool 7, right by pool 3",
+  ]
+}
 
-    // So no lower clause can cost the highest one that stands to gain.
-    count = move.puller() else move.best.misses.size
-    if survey.gains(move.present, move.best, count).first() is some(gain) {
-      expect rest.misses[..gain.clause + 1] < move.best.misses[..gain.clause + 1]
-    }
-  }
+test "of crossings that end as well, the one that misses a neighbor clause least wins" {
+  // Closing B would end at 32, which is nearer the pool's aim than the 28 of closing C and D.
+  clauses = [
+    "town; release at most 35",
+    pool,
+    "twins; neighbors C D differ by at most 0",
+    "scour; neighbors D C B A differ by at most 0",
+  ]
+
+  flat = "8 8 8 8 8 8"
+  expect steps(weir([flat, "8 20 20 32 32", flat, flat], clauses), 47, [6, 3, 3, 3], broken: [0])[0]
+    == "[6, 3, 2, 2] 44, town by gates 9, pool by town 3, scour by town 3"
+}
+
+test "a crossing isn't given up halfway for a release that misses the bands by as much" {
+  // Opening C would miss the pool by 50 on the other side, which both lower clauses would prefer.
+  clauses = [pool, "scour; neighbors A B C differ by at most 0", "fish; release at least 40"]
+  source = weir([dry, "0 0 0 0 0 0 50", "100"], clauses, ["opens 2 closes 1"; 2])
+  expect steps(source, 50, [0, 0, 0], broken: [0])[..4] == [
+    "[0, 2, 0] 0, pool by gates 50, scour by pool 2, fish by scour 40",
+    "[0, 4, 0] 0, pool by gates 50, scour by pool 4, fish by pool 40",
+    "[0, 6, 0] 0, pool by gates 50, scour by pool 6, fish by pool 40",
+    "[0, 7, 0] 50, scour by pool 7",
+  ]
+}
+
+test "a neighbor clause isn't put down to a limit that's only served along the way" {
+  tables = ["100 200 400", "0 100 100 100 100", "100 100 200 200"]
+  (limit, row) = ("town; release at most 200", "scour; neighbors C B A differ by at most 0")
+  expect steps(weir(tables, [pool, limit, row]), 100, [0, 5, 4])[0]
+    == "[0, 4, 3] 300, pool by gates 200, town by gates 100, scour by pool 4"
+  expect steps(weir(tables, [pool, row]), 100, [0, 5, 4])[0]
+    == "[0, 4, 3] 300, pool by gates 200, scour by pool 4"
+}
+
+test "a neighbor clause isn't put down to a limit that only makes a higher one give way too" {
+  // The pool needs B or D to cross, and so has scour give way, as the lower. The fish need both.
+  tables = ["0", "0 100 100 100 300 300", "300", "0 0 0 200"]
+  (loose, fish) = ("{pool}; tolerance 100", "fish; release at least 700")
+  neighbors = [
+    "bank; neighbors C D differ by at most 2",
+    "scour; neighbors A B differ by at most 0",
+  ]
+  expect steps(weir(tables, [loose, fish] + neighbors), 700, [1, 3, 1, 0])[0]
+    == "[1, 4, 1, 1] 400, pool by gates 200, fish by gates 300, scour by pool 3"
+  expect steps(weir(tables, [loose] + neighbors), 700, [1, 3, 1, 0])[0]
+    == "[1, 4, 1, 1] 400, pool by gates 200, scour by pool 3"
+}
+
+test "no neighbor clause waits if a crossing from the best pattern keeps it and ends as well" {
+  ordered = "scour; neighbors B A open in order"
+  source = weir(["100 300 500 500 600", "0 200 400 500 600"], [pool, ordered])
+  expect steps(source, 770, [3, 2]) == [
+    "[2, 3] 700, pool by gates 70",
+    "[2, 4] 800, pool by gates 30",
+    "[2, 4] 800, pool by gates 30",
+  ]
+}
+
+const level = "scour; neighbors A B differ by at most 0"
+
+test "the gates take a best pattern that misses a neighbor clause, if its crossing ends as well" {
+  expect steps(weir(["200 300 400", "100 200 200 400 400 500"], [pool, level]), 500, [0, 4])
+    == ["[1, 3] 400, pool by gates 100, scour by gates 2", "[2, 2] 500", "[2, 2] 500"]
+
+  // The gates could settle at (2, 2), but the crossing is no worse for scour than (3, 2) is.
+  source = weir(["100 200 200 200 200 300 300", "0 200"], [pool, level])
+  expect steps(source, 300, [4, 1]) == [
+    "[3, 2] 400, pool by gates 100, scour by gates 1",
+    "[2, 2] 400, pool by gates 100",
+    "[1, 2] 300, scour by pool 1",
+    "[1, 2] 300, scour by pool 1",
+  ]
+}
+
+test "a clause that holds up one crossing doesn't give way if another only needs a lower one to" {
+  // Scour holds up B, which would otherwise be the one to cross.
+  tables = ["100 200 400", "0 100 100 100 100", "100 100 200 200", "200 200 200 200", "0 0 0 0"]
+  neighbors = [
+    "scour; neighbors C B A differ by at most 0",
+    "bank; neighbors D E differ by at most 0",
+  ]
+  expect steps(weir(tables, [pool] + neighbors), 300, [0, 5, 4, 4, 4], broken: [0, 4])[0]
+    == "[0, 4, 4, 3, 4] 500, pool by gates 200, scour by gates 4, bank by pool 1"
+}
+
+// From (1, 2, 8), A or B could close to 500 at once, which misses an aim of 600 by as much as 700
+// does. Only C can get there.
+const tied = ["200", "200 400", "100 100 100 100 100 100 100 100"]
+const high_town = "town; release at most 650"
+const twins = "scour; neighbors B C differ by at most 0"
+
+// Gives the steps in which C closes from 7 down to `last` while the release stays at 700.
+fn closing_to(last: Int, named: Str) -> List<Text> {
+  List.filled_by(8 - last, step => "[1, 2, {7 - step}] 700, pool by gates 100, {named}")
+}
+
+test "a crossing that a lower limit has waited for is finished" {
+  expect steps(weir(tied, [pool, twins, high_town]), 600, [1, 2, 8]) == [
+    "[1, 2, 7] 700, pool by gates 100, scour by gates 5, town by pool 50",
+    "[1, 2, 6] 700, pool by gates 100, scour by gates 4, town by pool 50",
+    "[1, 2, 5] 700, pool by gates 100, scour by gates 3, town by pool 50",
+    "[1, 2, 4] 700, pool by gates 100, scour by gates 2, town by pool 50",
+    "[1, 2, 3] 700, pool by gates 100, scour by gates 1, town by pool 50",
+    "[1, 2, 2] 700, pool by gates 100, town by pool 50",
+    "[1, 2, 1] 700, pool by gates 100, scour by pool 1, town by pool 50",
+    "[1, 2, 0] 600, scour by pool 2",
+    "[1, 2, 0] 600, scour by pool 2",
+  ]
+}
+
+test "a lower limit waits for a crossing even if no neighbor clause gives way" {
+  expect steps(weir(tied, [pool, high_town]), 600, [1, 2, 8])
+    == closing_to(1, "town by pool 50") + ["[1, 2, 0] 600", "[1, 2, 0] 600"]
+}
+
+test "no limit waits if the best pattern is better for the clause that would be served" {
+  expect steps(weir(tied, [pool, high_town]), 599, [1, 2, 8])
+    == ["[1, 1, 8] 500, pool by gates 99", "[1, 1, 8] 500, pool by gates 99"]
+}
+
+test "a lower neighbor clause waits for a crossing, even one that makes it no worse" {
+  expect steps(weir(tied, [pool, level]), 600, [1, 2, 8])
+    == closing_to(1, "scour by pool 1")
+      + ["[1, 2, 0] 600, scour by pool 1", "[1, 2, 0] 600, scour by pool 1"]
+}
+
+test "a crossing that a neighbor clause has given way to is finished" {
+  source = weir([tied[0], "100 400 600", tied[2]], [pool, twins, high_town])
+  expect steps(source, 600, [1, 2, 8]).last() == some("[1, 2, 0] 600, scour by pool 2")
+}
+
+test "no limit waits if a crossing from the best pattern keeps it and ends as well" {
+  source = weir(tied + ["0 0 0 100"], [pool, high_town])
+  expect steps(source, 600, [1, 2, 8, 0]) == [
+    "[1, 1, 8, 1] 500, pool by gates 100",
+    "[1, 1, 8, 2] 500, pool by gates 100",
+    "[1, 1, 8, 3] 500, pool by gates 100",
+    "[1, 1, 8, 4] 600",
+    "[1, 1, 8, 4] 600",
+  ]
+}
+
+test "a limit waits if the best pattern's crossing ends worse, or breaks it at the end" {
+  (flows, most) = each(("0 0 0 50", 650), ("0 0 0 100", 550))
+  source = weir(tied + [flows], [pool, "town; release at most {most}"])
+  expect steps(source, 600, [1, 2, 8, 0])[0]
+    == "[1, 2, 7, 0] 700, pool by gates 100, town by pool {700 - most}"
+}
+
+test "no limit waits if the best pattern's crossing ends better, even one that breaks it" {
+  // Closing C would end at 620.
+  tables = ["200", "220 420", "80 80 80 80", "0 0 0 100"]
+  expect steps(weir(tables, [pool, "town; release at most 550"]), 600, [1, 2, 4, 0])[2..] == [
+    "[1, 1, 4, 3] 500, pool by gates 100, town by pool 0",
+    "[1, 1, 4, 4] 600, town by pool 50",
+    "[1, 1, 4, 4] 600, town by pool 50",
+  ]
+}
+
+test "a wait is put down to the highest clause that the best pattern's crossing would fail" {
+  // From the best pattern, (2, 3), a crossing that keeps scour ends at 300 and B's last flow.
+  (last_flow, served) = each((420, "fish"), (460, "pool"))
+  clauses = [
+    "town; release at most 800",
+    "fish; release at least 750",
+    pool,
+    "scour; neighbors B A open in order",
+  ]
+
+  source = weir(["100 300 500 500 600", "0 200 400 {last_flow}"], clauses)
+  expect steps(source, 800, [3, 2])[0]
+    == "[4, 2] 700, fish by town 50, pool by gates 100, scour by {served} 2"
+}
+
+test "a clause that's already missed gives way if the gates could have settled nearer" {
+  expect steps(weir(["0 0 200 200 300", "0 0 0"], [pool, level]), 300, [3, 0]) == [
+    "[4, 1] 200, pool by gates 100, scour by pool 3",
+    "[5, 2] 300, scour by pool 3",
+    "[5, 3] 300, scour by pool 2",
+    "[5, 3] 300, scour by pool 2",
+  ]
 }

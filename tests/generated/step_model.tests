@@ -7,7 +7,7 @@ import /src/decision { Cause, Decision, Override, Reading }
 import /src/memory { Memory }
 import /src/syntax { Mistake }
 import /src/gate { GateState }
-import ./cases {
+import ./case {
   Amount, Bands, Case, Clause, Condition, Gate, Rule, Table, draw_case, draw_next, draw_run,
   draw_stall, draw_tangle, draw_tolerances, max_target,
 }
