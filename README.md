@@ -243,7 +243,7 @@ These are proved for every text and every reading:
 The rest is only tested:
 - That the compiled agreement says what its text does, including the order of a clause's pairs, and that
   a good agreement is accepted. [A model](tests/generated/step_model.tests) that tries every pattern of a small barrier
-  is compared with the library through [generated texts](tests/generated/case.tests), which use every kind of line.
+  is compared with the library through [generated texts](tests/generated/draw.tests), which use every kind of line.
   It follows whole runs too, with `until` and `hold`. Examples test the other mistakes that are refused,
   their messages, and the outline.
 - Which of the patterns that the clauses rank equal is chosen, which clause is credited with the target,

@@ -1,6 +1,7 @@
-// Draws small agreements with a reading for each, and writes them in the agreement language.
+// A small agreement with a reading, and what its lines mean: which clauses are in force, what the
+// gates pass, and how far a pattern misses each clause. Every generated test measures by this. It's
+// written from README.md and NOTES.md, and shares no logic with the library.
 
-import random
 import /src/calendar { Date }
 import /src/gate { GateState }
 
@@ -67,359 +68,285 @@ pub data Case {
 // No amount that's drawn comes to more than this.
 pub const max_target = 110
 
-pub fn draw_case(edit rng: random.Rng) -> Case {
-  water = Water {
-    upstream: rng.below(6000) - 1000,
-    downstream: rng.below(4000) - 2000,
-    inflow: rng.below(50),
-  }
-
-  season_starts = Set.of(List.filled_by(1 + rng.below(3), _ => draw_date(edit rng))).keys()
-  tables = List.filled_by(1 + rng.below(4), _ => draw_table(edit rng, water))
-  gates = List.filled_by(1 + rng.below(4), _ => draw_gate(edit rng, tables))
-  var clauses = List.filled_by(rng.below(6), _ => {
-    seasons = List<Int>.filled_by(max(rng.below(6) - 3, 0), _ => rng.below(season_starts.size))
-    conditions = List.filled_by(max(rng.below(8) - 4, 0), _ => draw_condition(edit rng, water))
-    Clause { seasons, conditions, rule: draw_rule(edit rng, gates.size, water) }
+pub fn Case.with_openings(self, openings: [Int]) -> Case {
+  gates = List.filled_by(@gates.size, i => {
+    Gate { ..@gates[i], state: GateState { ..@gates[i].state, opening: openings[i] } }
   })
 
-  // Each season needs level bands with no `when`, which may be its own.
-  var groups: List<List<Int>> = [[]]
-  if rng.below(3) == 0 {
-    groups = List.filled_by(season_starts.size, season => [season])
-  }
-
-  for seasons in groups {
-    bands = Clause { seasons, conditions: [], rule: draw_bands(edit rng, water) }
-    clauses.insert(rng.below(clauses.size + 1), bands)
-  }
-
-  var written = List<Int>.filled_by(clauses.size, i => i)
-  rng.shuffle(edit written)
-  Case { season_starts, tables, gates, clauses, written, date: draw_date(edit rng), water }
+  Case { ..self, gates }
 }
 
-// Draws a case in which gates have long runs of notches that pass the same flow, and neighbor rules
-// are likely to hold them there.
-pub fn draw_stall(edit rng: random.Rng) -> Case {
-  water = Water { upstream: 0, downstream: 0, inflow: rng.below(50) }
-  tables = List.filled_by(1 + rng.below(4), _ => {
-    var flows: List<Int> = [0]
-    for notch in 0..2 + rng.below(5) {
-      flows.push(flows[notch] + if rng.below(3) == 0 { 4 + 4 * rng.below(4) } else { 0 })
+// Each working gate can get to any notch in one step.
+pub fn Case.swift(self) -> Case {
+  Case { ..self, gates: @gates.map(gate => Gate { ..gate, opens: 99, closes: 99 }) }
+}
+
+// Goes back a day at a time, to the first on which a season starts.
+pub fn Case.season(self) -> Int {
+  var month = @date.month, day = @date.day
+  loop {
+    if @season_starts.find_where(start => (start.month, start.day) == (month, day)) is some(found) {
+      return found
     }
 
-    Table { gauge: :upstream, rows: [Row { level: 0, flows }] }
-  })
-
-  gates = List.filled_by(2 + rng.below(3), _ => {
-    Gate {
-      ..draw_gate(edit rng, tables),
-      opens: 1 + rng.below(3) / 2,
-      closes: 1 + rng.below(3) / 2,
-    }
-  })
-
-  var rules = List.filled_by(rng.below(4), _ => draw_rule(edit rng, gates.size, water))
-  rules.insert(rng.below(rules.size + 1), draw_bands(edit rng, water))
-  for _ in 0..1 + rng.below(3) {
-    rules.push(:neighbors([draw_neighbors(edit rng, gates.size)]))
+    (month, day) = if day > 1 { (month, day - 1) } else { ((month + 10) % 12 + 1, 31) }
   }
-
-  steady(tables, gates, rules, water)
 }
 
-// Draws three slow gates with runs, whose flows are so round that releases often tie. The bands and
-// a limit near their aim both want crossings, and lower neighbor clauses get in each other's way.
-pub fn draw_tangle(edit rng: random.Rng) -> Case {
-  tables = List.filled_by(3, _ => {
-    var flows: List<Int> = [0]
-    for notch in 0..3 + rng.below(5) { flows.push(flows[notch] + [0, 0, 0, 4, 8, 8][rng.below(6)]) }
-
-    Table { gauge: :upstream, rows: [Row { level: 0, flows }] }
-  })
-
-  gates = List.filled_by(3, table => {
-    state = GateState { opening: 0, is_broken: false }
-    Gate { table, opens: 1 + rng.below(6) / 5, closes: 1 + rng.below(6) / 5, state }
-  })
-
-  most = tables.sum(table => table.rows[0].flows.max() else panic("it has notch 0"))
-  inflow = 4 * rng.below(min(most, 100) / 4 + 1) + 2 * (rng.below(4) / 3)
-  limit = Limit { amount: Amount { percent: 100, fixed: 4 * rng.below(3) - 4 } }
-  var rules: List<Rule> = [
-    :bands(Bands { lowest: Amount { percent: 100, fixed: 0 }, higher: [], tolerance: 0 }),
-    if rng.below(2) == 0 { :at_least(limit) } else { :at_most(limit) },
-  ]
-
-  rng.shuffle(edit rules)
-  for _ in 0..3 {
-    rules.push(:neighbors([draw_neighbors(edit rng, gates.size)]))
+pub fn Condition.holds_at(self, value: Int) -> Bool {
+  match @comparison {
+    :below => value < @threshold
+    :at_most => value <= @threshold
+    :above => value > @threshold
+    :at_least => value >= @threshold
   }
-
-  if rng.below(4) == 0 { rng.shuffle(edit rules[1..]) }
-  steady(tables, gates, rules, Water { upstream: 0, downstream: 0, inflow })
 }
 
-// Makes a case with a clause for each rule, which is always in force.
-fn steady(tables: [Table], gates: [Gate], rules: [Rule], water: Water) -> Case {
-  date = Date { month: 1, day: 1 }
-  clauses = rules.map(rule => Clause { seasons: [], conditions: [], rule })
-  written = List<Int>.filled_by(clauses.size, i => i)
-  Case { season_starts: [date], tables, gates, clauses, written, date, water }
+pub fn Clause.contradicts_itself(self) -> Bool {
+  @conditions.any(a => @conditions.any(b => {
+    values = [a.threshold - 1, a.threshold + 1, a.threshold, b.threshold - 1, b.threshold + 1]
+    a.gauge == b.gauge and not values.any(value => a.holds_at(value) and b.holds_at(value))
+  }))
 }
 
-// Draws a case for a run of many steps. Most of its lines that can have an `until` or a `hold` do,
-// unless it's to be `plain`, and its tables cover any water that's drawn.
-pub fn draw_run(edit rng: random.Rng, plain: Bool) -> Case {
-  var case = Case { ..draw_case(edit rng), step_minutes: 1 + rng.below(15) }
-  case = draw_tolerances(edit rng, case)
-  for edit table in case.tables {
-    table.rows.insert(0, Row { ..table.rows[0], level: -1_000_000 })
-    table.rows.push(Row { ..table.rows[table.rows.size - 1], level: 1_000_000 })
+// Says whether the library has to refuse the agreement or the reading.
+pub fn Case.is_refused(self) -> Bool {
+  @clauses.any(clause => clause.contradicts_itself())
+    or @gates.any(gate => @passes(@tables[gate.table], 0) is none)
+}
+
+fn rounded(number: F64) -> Int { number.round().to_int() else panic("it's small") }
+
+fn Case.flow(self, amount: Amount) -> Int {
+  max(rounded(F64(@water.inflow * (amount.percent else 0)) / 100.0) + amount.fixed, 0)
+}
+
+fn Case.aim(self, bands: Bands) -> Int {
+  var amount = bands.lowest
+  for band in bands.higher {
+    if @water.upstream >= band.from { amount = band.amount }
   }
 
-  if plain { return case }
+  @flow(amount)
+}
 
-  longest_hold = 4 * case.step_minutes
-  for edit clause in case.clauses {
-    if not clause.conditions.is_empty() and rng.below(2) == 0 {
-      clause.hold = 1 + rng.below(longest_hold)
-    }
+// This is none if the table doesn't cover the water.
+pub fn Case.passes(self, table: Table, notch: Int) -> Int? {
+  level = @water.at(table.gauge)
+  high = try table.rows.first_where(row => row.level >= level)
+  low = table.rows.last_where(row => row.level <= level)
+    else return if high.flows.sum() == 0 { 0 } else { none }
+  if low == high { return low.flows[notch] }
 
-    for edit condition in clause.conditions { condition.until = draw_until(edit rng, condition) }
-    if edit clause.rule is :bands(bands) {
-      var beneath = -5000
-      for edit band in bands.higher {
-        until = band.from - 1 - rng.below(if rng.below(2) == 0 { 2 } else { 1000 })
-        if until > beneath and rng.below(4) != 0 { band.until = until }
-        beneath = band.from
-      }
+  weighted = low.flows[notch] * (high.level - level) + high.flows[notch] * (level - low.level)
+  rounded(F64(weighted) / F64(high.level - low.level))
+}
+
+pub fn Case.flows(self, pattern: [Int]) -> List<Int> {
+  List.filled_by(@gates.size, i => {
+    @passes(@tables[@gates[i].table], pattern[i]) else panic("the reading was accepted")
+  })
+}
+
+pub fn Case.release(self, pattern: [Int]) -> Int { @flows(pattern).sum() }
+
+// What each gate would pass if it went all the way in this direction.
+pub fn Case.last_flows(self, direction: Int) -> List<Int> {
+  @flows(@gates.map(gate => if direction > 0 {
+    @tables[gate.table].rows[0].flows.size - 1
+  } else {
+    0
+  }))
+}
+
+// Returns the case without the rules that aren't in force. Each of those becomes an empty one.
+pub fn Case.in_force(self) -> Case {
+  season = @season()
+  clauses = @clauses.map(clause => {
+    applies = (clause.seasons.is_empty() or clause.seasons.has(season))
+      and clause.conditions.all(condition => condition.holds_at(@water.at(condition.gauge)))
+    if applies { clause } else { Clause { ..clause, rule: :neighbors([]) } }
+  })
+
+  Case { ..self, clauses }
+}
+
+pub fn Case.highest_band(self) -> Size {
+  @clauses.find_where(clause => clause.rule is :bands(_)) else panic("one is drawn")
+}
+
+pub fn Case.is_replaced(self, clause: Int) -> Bool {
+  @clauses[clause].rule is :bands(_) and clause > @in_force().highest_band()
+}
+
+// Puts another rule in place of the level bands that are below the highest in force.
+pub fn Case.with_lower_bands(self, rule: Rule) -> Case {
+  clauses = List.filled_by(@clauses.size, i => {
+    if @is_replaced(i) { Clause { ..@clauses[i], rule } } else { @clauses[i] }
+  })
+
+  Case { ..self, clauses }
+}
+
+// Returns the target, and the clause that governs.
+pub fn Case.target(self) -> (Int, Size) {
+  clauses = List<Int>.filled_by(@clauses.size, i => i)
+  band = @highest_band()
+  :bands(bands) = @clauses[band].rule else panic("it was just found")
+  aim = @aim(bands)
+  flows = List<Int>.filled_by(max_target + 1, flow => flow)
+  target = flows.find_min_by(flow => (clauses.map(i => @release_miss(i, flow)), (flow - aim).abs()))
+    else panic("there are flows")
+
+  toward_aim = (aim - target).sign()
+  kept = clauses.filter(i => @release_miss(i, target) == 0)
+  governing =
+    @objector(kept, target, toward_aim) else @objector(kept, target, -toward_aim) else band
+  (target, governing)
+}
+
+// Returns the highest of these clauses that would be worse off if the target changed by this much.
+pub fn Case.objector(self, clauses: [Int], target: Int, change: Int) -> Size? {
+  for clause in clauses {
+    if @release_miss(clause, target + change) > @release_miss(clause, target) { return clause }
+  }
+
+  none
+}
+
+// Lower level bands have no say, and the governing limit's range is close enough for the clauses
+// that the target breaks.
+pub fn Case.steering(self) -> Case {
+  var case = @with_lower_bands(:neighbors([]))
+  (target, governing) = case.target()
+  for clause in 0..@clauses.size {
+    if case.release_miss(clause, target) > 0 {
+      case.clauses[clause].close_enough = @range(governing)
     }
   }
 
   case
 }
 
-// Gives most of the case's limits a tolerance.
-pub fn draw_tolerances(edit rng: random.Rng, take case: Case) -> Case {
-  for edit clause in case.clauses {
-    if edit clause.rule is :at_least(limit) | :at_most(limit) and rng.below(4) != 0 {
-      limit.tolerance = rng.below(if rng.below(2) == 0 { 8 } else { 30 })
-    }
+// Lists the releases in a limit's range. There are none if it has no tolerance.
+pub fn Case.range(self, clause: Int) -> List<Int> {
+  (limit, safe_way) = match @clauses[clause].rule {
+    :at_least(limit) => (limit, 1)
+    :at_most(limit) => (limit, -1)
+    else => return []
   }
 
-  case
+  tolerance = limit.tolerance else return []
+  List.filled_by(tolerance + 1, i => @flow(limit.amount) + safe_way * i)
 }
 
-fn draw_until(edit rng: random.Rng, condition: Condition) -> Int? {
-  slack = 1 + rng.below(if condition.gauge is :inflow or rng.below(2) == 0 { 5 } else { 1000 })
-  until = condition.threshold
-    + if condition.comparison is :below | :at_most { slack } else { -slack }
-  if rng.below(4) == 0 or (condition.gauge is :inflow and until < 0) { none } else { until }
+pub fn Case.release_miss(self, clause: Int, release: Int) -> Int {
+  excess = match @clauses[clause].rule {
+    :at_least(limit) => @flow(limit.amount) - release
+    :at_most(limit) => release - @flow(limit.amount)
+    :bands(bands) => (release - @aim(bands)).abs() - bands.tolerance
+    :neighbors(_) => 0
+  }
+
+  max(excess, 0)
 }
 
-// Returns the case a step later. Its water tends to be near a level that the agreement names.
-pub fn draw_next(edit rng: random.Rng, case: Case) -> Case {
-  var marks = List<(Gauge, Int)>()
-  for clause in case.clauses {
-    for line in clause.conditions {
-      marks.extend([(line.gauge, line.threshold), (line.gauge, line.until else line.threshold)])
-    }
+// The miss by which patterns are ranked.
+pub fn Case.counted_miss(self, clause: Int, release: Int) -> Int {
+  alike = @clauses[clause].close_enough
+  if not alike.has(release) { return @release_miss(clause, release) }
+  alike.map(flow => @release_miss(clause, flow)).min() else panic("it has the release")
+}
 
-    if clause.rule is :bands(bands) {
-      for band in bands.higher {
-        marks.extend([(Gauge.upstream, band.from), (Gauge.upstream, band.until else band.from)])
+pub data Pair { first: Int, second: Int, difference: Int? }
+
+pub fn Pair.rise(self, pattern: [Int]) -> Int { pattern[@second] - pattern[@first] }
+
+pub fn Case.pairs(self, clause: Int) -> List<Pair> {
+  :neighbors(rules) = @clauses[clause].rule else return []
+  var pairs = List<Pair>()
+  for rule in rules {
+    for i in 1..rule.gates.size {
+      (a, b) = (rule.gates[i - 1], rule.gates[i])
+      if rule.unless_broken and (@gates[a].state.is_broken or @gates[b].state.is_broken) {
+        continue
       }
+
+      pairs.push(Pair { first: a, second: b, difference: rule.difference })
     }
   }
 
-  var water = case.water
-  for _ in 0..rng.below(3) {
-    (gauge, mark) = rng.choice(marks) else break
-    match gauge {
-      :upstream => water.upstream = draw_near(edit rng, mark, 500)
-      :downstream => water.downstream = draw_near(edit rng, mark, 500)
-      :head => water.downstream = water.upstream - draw_near(edit rng, mark, 500)
-      :inflow => water.inflow = draw_near(edit rng, mark, 5).clamp(0, 49)
-    }
-  }
-
-  Case { ..case, water, date: if rng.below(6) == 0 { draw_date(edit rng) } else { case.date } }
+  pairs
 }
 
-// There are few of these, so a reading is often on the day that a season starts, or next to it.
-fn draw_date(edit rng: random.Rng) -> Date {
-  (month, day) = [(1, 1), (2, 28), (2, 29), (3, 1), (7, 14), (7, 15), (12, 31)][rng.below(7)]
-  Date { month, day }
-}
-
-// Half of these are within 1 of the value, where a slip of `<` for `<=` would show.
-fn draw_near(edit rng: random.Rng, value: Int, spread: Int) -> Int {
-  value + if rng.below(2) == 0 { rng.below(3) - 1 } else { rng.below(2 * spread) - spread }
-}
-
-fn draw_levels(edit rng: random.Rng, count: Int, near: Int) -> List<Int> {
-  Set.of(List.filled_by(count, _ => draw_near(edit rng, near, 2000))).keys().sorted()
-}
-
-fn draw_table(edit rng: random.Rng, water: Water) -> Table {
-  gauge = if rng.below(2) == 0 { Gauge.head } else { :upstream }
-  level = water.at(gauge)
-  var levels = draw_levels(edit rng, 1 + rng.below(4), level)
-
-  // Most tables cover the water, since a reading that's refused tests nothing else.
-  if rng.below(8) != 0 {
-    if levels[0] > level { levels.insert(0, level - rng.below(2000)) }
-    if levels[levels.size - 1] < level { levels.push(level + rng.below(2000)) }
-  }
-
-  // Some tables have long runs of notches that pass the same flow.
-  (top_notch, has_runs) = (1 + rng.below(4), rng.below(3) == 0)
-  rows = levels.map(row_level => {
-    most_gain = if rng.below(8) == 0 { 0 } else { 14 }
-    var flows: List<Int> = [0]
-    for notch in 0..top_notch {
-      gain = if has_runs and rng.below(4) != 0 { 0 } else { rng.below(most_gain + 1) }
-      flows.push(flows[notch] + gain)
-    }
-
-    Row { level: row_level, flows }
+// The first is the miss that's reported, and any others are each pair of neighbors' own.
+pub fn Case.misses(self, clause: Int, pattern: [Int], release: Int) -> List<Int> {
+  if @clauses[clause].rule is not :neighbors(_) { return [@counted_miss(clause, release)] }
+  var misses = @pairs(clause).map(pair => {
+    rise = pair.rise(pattern)
+    max(if pair.difference is some(most) { rise.abs() - most } else { rise }, 0)
   })
 
-  Table { gauge, rows }
+  misses.insert(0, misses.max() else 0)
+  misses
 }
 
-fn draw_gate(edit rng: random.Rng, tables: [Table]) -> Gate {
-  table = rng.below(tables.size)
-  opening = rng.below(tables[table].rows[0].flows.size)
-  state = GateState { opening, is_broken: rng.below(5) == 0 }
-  Gate { table, opens: 1 + rng.below(3), closes: 1 + rng.below(3), state }
-}
-
-fn draw_condition(edit rng: random.Rng, water: Water) -> Condition {
-  gauge = Gauge.all[rng.below(4)]
-  threshold = if gauge is :inflow {
-    max(draw_near(edit rng, water.inflow, 20), 0)
-  } else {
-    draw_near(edit rng, water.at(gauge), 2000)
-  }
-
-  Condition { gauge, comparison: Comparison.all[rng.below(4)], threshold }
-}
-
-fn draw_amount(edit rng: random.Rng) -> Amount {
-  fixed = if rng.below(3) == 0 { 0 } else { rng.below(21) - 10 }
-  match rng.below(4) {
-    0 => Amount { percent: none, fixed: rng.below(80) }
-    1 => Amount { percent: 100, fixed }
-    else => Amount { percent: Int(rng.below(200)), fixed }
-  }
-}
-
-fn draw_bands(edit rng: random.Rng, water: Water) -> Rule {
-  count = rng.below(4)
-  higher = draw_levels(edit rng, count, water.upstream)
-    .map(from => Band { from, amount: draw_amount(edit rng) })
-  :bands(Bands { lowest: draw_amount(edit rng), higher, tolerance: rng.below(3) * 5 })
-}
-
-fn draw_neighbors(edit rng: random.Rng, gate_count: Int) -> Neighbors {
-  first = rng.below(gate_count - 1)
-  var gates = List<Int>.filled_by(2 + rng.below(gate_count - first - 1), i => first + i)
-  if rng.below(2) == 0 { gates.reverse() }
-  difference = if rng.below(3) == 0 { none } else { some(Int(rng.below(4) / 2 * rng.below(3))) }
-  Neighbors { gates, difference, unless_broken: rng.below(3) == 0 }
-}
-
-fn draw_rule(edit rng: random.Rng, gate_count: Int, water: Water) -> Rule {
-  match rng.below(if gate_count == 1 { 3 } else { 6 }) {
-    0 => draw_bands(edit rng, water)
-    1 => :at_least(Limit { amount: draw_amount(edit rng) })
-    2 => :at_most(Limit { amount: draw_amount(edit rng) })
-    else => :neighbors(List.filled_by(1 + rng.below(3), _ => draw_neighbors(edit rng, gate_count)))
-  }
-}
-
-const months = ["Jan", "Feb", "Mar", "Apr", "May", "Jun", "Jul", "Aug", "Sep", "Oct", "Nov", "Dec"]
-
-pub fn Case.source(self) -> Text {
-  var text = "barrier B\nstep {@step_minutes} minutes\n"
-  for i, start in @season_starts {
-    text.add("season S{i} from {months[start.month - 1]} {start.day}\n")
-  }
-
-  for i, table in @tables {
-    text.add("capacity C{i} by {table.gauge.name}\n")
-    for row in table.rows {
-      text.add("  at {meters(row.level)} flows {words("", row.flows[1..])}\n")
-    }
-  }
-
-  for i, gate in @gates {
-    text.add("gate G{i} capacity C{gate.table} opens {gate.opens} closes {gate.closes}\n")
-  }
-
-  for i in @written {
-    text.add("clause {i}\n  priority {3 * i + 1}\n{@clauses[i].source()}")
-  }
-
-  text
-}
-
-fn meters(millimeters: Int) -> Text { (F64(millimeters) / 1000.0).to_fixed(3) }
-
-fn words(prefix: Str, numbers: [Int]) -> Text { numbers.map(n => "{prefix}{n}").join(" ") }
-
-fn Clause.source(self) -> Text {
-  var lines = List<Text>()
-  if not @seasons.is_empty() { lines.push("in {words("S", @seasons)}") }
-  if @hold is some(minutes) { lines.push("hold {minutes} minutes") }
-  for condition in @conditions { lines.push(condition.source()) }
-  match @rule {
-    :at_least(limit) => lines.append(limit.lines("least"))
-    :at_most(limit) => lines.append(limit.lines("most"))
-    :neighbors(rules) => lines.append(rules.map(rule => rule.source()))
-    :bands(bands) => {
-      lines.push("release {bands.lowest.source()}")
-      for band in bands.higher {
-        until = band.until.map(level => " until {meters(level)}") else ""
-        lines.push("from {meters(band.from)} release {band.amount.source()}{until}")
+pub fn Case.patterns(self) -> List<List<Int>> {
+  var patterns: List<List<Int>> = [[]]
+  for gate in @gates {
+    var longer = List<List<Int>>()
+    for notch in 0..@tables[gate.table].rows[0].flows.size {
+      change = notch - gate.state.opening
+      if change == 0 or (not gate.state.is_broken and -gate.closes <= change <= gate.opens) {
+        for pattern in patterns { longer.push(pattern + [notch]) }
       }
-
-      if bands.tolerance > 0 { lines.push("tolerance {bands.tolerance}") }
     }
+
+    patterns = longer
   }
 
-  lines.map(line => "  {line}\n").join("")
+  patterns
 }
 
-fn Limit.lines(self, side: Str) -> List<Text> {
-  var lines: List<Text> = ["release at {side} {@amount.source()}"]
-  if @tolerance is some(tolerance) { lines.push("tolerance {tolerance}") }
-  lines
+// A pattern, and its misses of each clause.
+pub data Scored { pattern: List<Int>, misses: List<List<Int>> }
+
+pub fn Case.score(self, pattern: [Int]) -> Scored {
+  release = @release(pattern)
+  Scored { pattern, misses: List.filled_by(@clauses.size, i => @misses(i, pattern, release)) }
 }
 
-fn Condition.source(self) -> Text {
-  until = @until.map(value => " until {@gauge.written(value)}") else ""
-  "when {@gauge.name} {@comparison.sign} {@gauge.written(@threshold)}{until}"
+// Neither the clause nor any of its pairs is missed by more than in the other pattern.
+pub fn Scored.is_within(self, other: Scored, clause: Int) -> Bool {
+  every i, miss in @misses[clause] { miss <= other.misses[clause][i] }
 }
 
-fn Gauge.written(self, value: Int) -> Text {
-  if self is :inflow { "{value}" } else { meters(value) }
+pub fn Case.tie_break(self, pattern: [Int], target: Int) -> (Int, Int, Int, List<Int>) {
+  moves = List.filled_by(pattern.size, i => (pattern[i] - @gates[i].state.opening).abs()).sum()
+  (moves, (@release(pattern) - target).abs(), @release(pattern), pattern.reversed())
 }
 
-fn Amount.source(self) -> Text {
-  percent = @percent else return "{@fixed}"
-  share = if percent == 100 { "inflow" } else { "{percent}% of inflow" }
-  if @fixed == 0 {
-    share
-  } else {
-    "{share} {if @fixed < 0 { "-" } else { "+" }} {@fixed.abs()}"
+// No gate goes against the direction, which is 1 for opening and -1 for closing.
+pub fn goes(direction: Int, from: [Int], to: [Int]) -> Bool {
+  every i, notch in from { (to[i] - notch) * direction >= 0 }
+}
+
+// A pattern that the gates may be in, with those in reach of it and the best of those.
+pub data Place { scored: Scored, flows: List<Int>, reach: List<List<Int>>, best: List<Int> }
+
+// Lists every pattern that the gates have. Each of the case's clauses has to be in force.
+pub fn Case.places(self) -> Map<List<Int>, Place> {
+  (rules, target) = (@steering(), @steering().target().0)
+  scores = Map.of(@swift().patterns(), pattern => (copy pattern, rules.score(pattern)))
+  var found = Map<List<Int>, Place>()
+  for pattern, scored in scores {
+    now = @with_openings(pattern)
+    reach = now.patterns()
+    least = reach.min_by(other => scores[other].misses[..]) else panic("the gates can stay put")
+    tied = reach.filter(other => scores[other].misses == scores[least].misses)
+    best = tied.min_by(other => now.tie_break(other, target)) else panic("the least is one")
+    found[pattern] = Place { scored, flows: @flows(pattern), reach, best }
   }
-}
 
-fn Neighbors.source(self) -> Text {
-  kind = @difference.map(most => "differ by at most {most}") else "open in order"
-  "neighbors {words("G", @gates)} {kind} {if @unless_broken { "unless broken" } else { "" }}"
+  found
 }

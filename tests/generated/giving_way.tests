@@ -1,11 +1,11 @@
 // Checks the rules on giving way from every start of a drawn barrier, by following each crossing a
-// step at a time. It borrows the model's measure of a miss, but none of its plans.
+// step at a time. It uses neither the model of a step nor that of a plan.
 
 import random
-import /floodgate { Agreement }
 import /src/decision { Decision }
-import ./case { Amount, Case, Limit, draw_tangle }
-import ./step_model { Place, Scored, ask_from, goes, places, target_breaks }
+import ./ask { agreement_of, answer, ask }
+import ./case { Amount, Case, Limit, Place, Scored, goes }
+import ./draw { draw_tangle }
 
 // A barrier in steady water.
 data Survey { case: Case, places: Map<List<Int>, Place> }
@@ -20,15 +20,15 @@ data Gain { clause: Size, miss: Int }
 fn Survey.draw(seed: u32) -> Survey {
   var rng = random.new(u64(seed) * 4 + u64(each(0..4)))
   case = draw_tangle(edit rng)
-  Survey { case, places: places(case) }
+  Survey { case, places: case.places() }
 }
 
 fn Survey.at(self, pattern: [Int]) -> read Scored { @places[pattern].scored }
 
 fn Survey.moves(self) -> List<Move> {
-  agreement = Agreement.compile(@case.source())
+  agreement = agreement_of(@case)
   @places.map((openings, place) => {
-    decision = ask_from(openings, @case, agreement)
+    decision = ask(agreement, @case.with_openings(openings))
     Move { present: place.scored, best: @at(place.best), chosen: @at(decision.openings), decision }
   })
 }
@@ -104,7 +104,7 @@ fn cause_of(clause: Size, decision: Decision) -> Size? {
 // breaks is put down as usual, so it's left out.
 fn Survey.concessions(self, move: Move) -> List<(Size, Size)> {
   move.losers()
-    .filter(clause => not target_breaks(clause, @case, move.decision.target))
+    .filter(clause => @case.release_miss(clause, move.decision.target) == 0)
     .map(clause => (clause, cause_of(clause, move.decision) else panic("no clause is named")))
 }
 
@@ -112,7 +112,7 @@ fn Survey.concessions(self, move: Move) -> List<(Size, Size)> {
 fn Survey.without(self, limit: Size, move: Move) -> Decision {
   var case = copy @case
   case.clauses[limit].rule = :at_least(Limit { amount: Amount { percent: none, fixed: 0 } })
-  ask_from(move.present.pattern, case, Agreement.compile(case.source()))
+  answer(case.with_openings(move.present.pattern))
 }
 
 test "no clause above the one that's named needs a clause to give way" (seed: u32) {

@@ -2,214 +2,12 @@
 // written from README.md and NOTES.md, and only reaches the library through an agreement's text.
 
 import random
-import /floodgate { Agreement }
-import /src/decision { Cause, Decision, Override, Reading }
+import /src/decision { Cause, Decision, Override }
 import /src/memory { Memory }
 import /src/syntax { Mistake }
-import /src/gate { GateState }
-import ./case {
-  Amount, Bands, Case, Clause, Condition, Gate, Rule, Table, draw_case, draw_next, draw_run,
-  draw_stall, draw_tangle, draw_tolerances, max_target,
-}
-
-// Goes back a day at a time, to the first on which a season starts.
-fn Case.season(self) -> Int {
-  var month = @date.month, day = @date.day
-  loop {
-    if @season_starts.find_where(start => (start.month, start.day) == (month, day)) is some(found) {
-      return found
-    }
-
-    (month, day) = if day > 1 { (month, day - 1) } else { ((month + 10) % 12 + 1, 31) }
-  }
-}
-
-fn Condition.holds_at(self, value: Int) -> Bool {
-  match @comparison {
-    :below => value < @threshold
-    :at_most => value <= @threshold
-    :above => value > @threshold
-    :at_least => value >= @threshold
-  }
-}
-
-fn Clause.contradicts_itself(self) -> Bool {
-  @conditions.any(a => @conditions.any(b => {
-    values = [a.threshold - 1, a.threshold + 1, a.threshold, b.threshold - 1, b.threshold + 1]
-    a.gauge == b.gauge and not values.any(value => a.holds_at(value) and b.holds_at(value))
-  }))
-}
-
-fn rounded(number: F64) -> Int { number.round().to_int() else panic("it's small") }
-
-fn Case.flow(self, amount: Amount) -> Int {
-  max(rounded(F64(@water.inflow * (amount.percent else 0)) / 100.0) + amount.fixed, 0)
-}
-
-fn Case.aim(self, bands: Bands) -> Int {
-  var amount = bands.lowest
-  for band in bands.higher {
-    if @water.upstream >= band.from { amount = band.amount }
-  }
-
-  @flow(amount)
-}
-
-// This is none if the table doesn't cover the water.
-fn Case.passes(self, table: Table, notch: Int) -> Int? {
-  level = @water.at(table.gauge)
-  high = try table.rows.first_where(row => row.level >= level)
-  low = table.rows.last_where(row => row.level <= level)
-    else return if high.flows.sum() == 0 { 0 } else { none }
-  if low == high { return low.flows[notch] }
-
-  weighted = low.flows[notch] * (high.level - level) + high.flows[notch] * (level - low.level)
-  rounded(F64(weighted) / F64(high.level - low.level))
-}
-
-fn Case.flows(self, pattern: [Int]) -> List<Int> {
-  List.filled_by(@gates.size, i => {
-    @passes(@tables[@gates[i].table], pattern[i]) else panic("the reading was accepted")
-  })
-}
-
-fn Case.release(self, pattern: [Int]) -> Int { @flows(pattern).sum() }
-
-// Returns the case without the rules that aren't in force. Each of those becomes an empty one.
-fn Case.in_force(self) -> Case {
-  season = @season()
-  clauses = @clauses.map(clause => {
-    applies = (clause.seasons.is_empty() or clause.seasons.has(season))
-      and clause.conditions.all(condition => condition.holds_at(@water.at(condition.gauge)))
-    if applies { clause } else { Clause { ..clause, rule: :neighbors([]) } }
-  })
-
-  Case { ..self, clauses }
-}
-
-fn Case.release_miss(self, clause: Int, release: Int) -> Int {
-  excess = match @clauses[clause].rule {
-    :at_least(limit) => @flow(limit.amount) - release
-    :at_most(limit) => release - @flow(limit.amount)
-    :bands(bands) => (release - @aim(bands)).abs() - bands.tolerance
-    :neighbors(_) => 0
-  }
-
-  max(excess, 0)
-}
-
-// The miss by which patterns are ranked.
-fn Case.counted_miss(self, clause: Int, release: Int) -> Int {
-  alike = @clauses[clause].close_enough
-  if not alike.has(release) { return @release_miss(clause, release) }
-  alike.map(flow => @release_miss(clause, flow)).min() else panic("it has the release")
-}
-
-// Lists the releases in a limit's range. There are none if it has no tolerance.
-fn Case.range(self, clause: Int) -> List<Int> {
-  (limit, safe_way) = match @clauses[clause].rule {
-    :at_least(limit) => (limit, 1)
-    :at_most(limit) => (limit, -1)
-    else => return []
-  }
-
-  tolerance = limit.tolerance else return []
-  List.filled_by(tolerance + 1, i => @flow(limit.amount) + safe_way * i)
-}
-
-data Pair { first: Int, second: Int, difference: Int? }
-
-fn Pair.rise(self, pattern: [Int]) -> Int { pattern[@second] - pattern[@first] }
-
-fn Case.pairs(self, clause: Int) -> List<Pair> {
-  :neighbors(rules) = @clauses[clause].rule else return []
-  var pairs = List<Pair>()
-  for rule in rules {
-    for i in 1..rule.gates.size {
-      (a, b) = (rule.gates[i - 1], rule.gates[i])
-      if rule.unless_broken and (@gates[a].state.is_broken or @gates[b].state.is_broken) {
-        continue
-      }
-
-      pairs.push(Pair { first: a, second: b, difference: rule.difference })
-    }
-  }
-
-  pairs
-}
-
-// The first is the miss that's reported, and any others are each pair of neighbors' own.
-fn Case.misses(self, clause: Int, pattern: [Int], release: Int) -> List<Int> {
-  if @clauses[clause].rule is not :neighbors(_) { return [@counted_miss(clause, release)] }
-  var misses = @pairs(clause).map(pair => {
-    rise = pair.rise(pattern)
-    max(if pair.difference is some(most) { rise.abs() - most } else { rise }, 0)
-  })
-
-  misses.insert(0, misses.max() else 0)
-  misses
-}
-
-fn Case.patterns(self) -> List<List<Int>> {
-  var patterns: List<List<Int>> = [[]]
-  for gate in @gates {
-    var longer = List<List<Int>>()
-    for notch in 0..@tables[gate.table].rows[0].flows.size {
-      change = notch - gate.state.opening
-      if change == 0 or (not gate.state.is_broken and -gate.closes <= change <= gate.opens) {
-        for pattern in patterns { longer.push(pattern + [notch]) }
-      }
-    }
-
-    patterns = longer
-  }
-
-  patterns
-}
-
-// A pattern, and its misses of each clause.
-pub data Scored { pattern: List<Int>, misses: List<List<Int>> }
-
-fn Case.score(self, pattern: [Int]) -> Scored {
-  release = @release(pattern)
-  Scored { pattern, misses: List.filled_by(@clauses.size, i => @misses(i, pattern, release)) }
-}
-
-// No gate goes against the direction, which is 1 for opening and -1 for closing.
-pub fn goes(direction: Int, from: [Int], to: [Int]) -> Bool {
-  every i, notch in from { (to[i] - notch) * direction >= 0 }
-}
-
-fn Case.highest_band(self) -> Size {
-  @clauses.find_where(clause => clause.rule is :bands(_)) else panic("one is drawn")
-}
-
-fn Case.is_replaced(self, clause: Int) -> Bool {
-  @clauses[clause].rule is :bands(_) and clause > @in_force().highest_band()
-}
-
-// Puts another rule in place of the level bands that are below the highest in force.
-fn Case.with_lower_bands(self, rule: Rule) -> Case {
-  clauses = List.filled_by(@clauses.size, i => {
-    if @is_replaced(i) { Clause { ..@clauses[i], rule } } else { @clauses[i] }
-  })
-
-  Case { ..self, clauses }
-}
-
-// Lower level bands have no say, and the governing limit's range is close enough for the clauses
-// that the target breaks.
-fn Case.steering(self) -> Case {
-  var case = @with_lower_bands(:neighbors([]))
-  (target, governing) = case.target()
-  for clause in 0..@clauses.size {
-    if case.release_miss(clause, target) > 0 {
-      case.clauses[clause].close_enough = @range(governing)
-    }
-  }
-
-  case
-}
+import ./ask { agreement_of, answer, ask, ask_with, course_of }
+import ./case { Amount, Bands, Case, Clause, Condition, Rule, Scored, goes, max_target }
+import ./draw { draw_case, draw_next, draw_run, draw_stall, draw_tangle, draw_tolerances }
 
 fn Case.decide(self) -> Decision {
   var decision = @steering().steer()
@@ -222,23 +20,6 @@ fn Case.decide(self) -> Decision {
 
   decision.overridden.sort_by(override => override.clause)
   decision
-}
-
-// Returns the target, and the clause that governs.
-fn Case.target(self) -> (Int, Size) {
-  clauses = List<Int>.filled_by(@clauses.size, i => i)
-  band = @highest_band()
-  :bands(bands) = @clauses[band].rule else panic("it was just found")
-  aim = @aim(bands)
-  flows = List<Int>.filled_by(max_target + 1, flow => flow)
-  target = flows.find_min_by(flow => (clauses.map(i => @release_miss(i, flow)), (flow - aim).abs()))
-    else panic("there are flows")
-
-  toward_aim = (aim - target).sign()
-  kept = clauses.filter(i => @release_miss(i, target) == 0)
-  governing =
-    @objector(kept, target, toward_aim) else @objector(kept, target, -toward_aim) else band
-  (target, governing)
 }
 
 fn Case.steer(self) -> Decision {
@@ -282,29 +63,6 @@ fn Case.steer(self) -> Decision {
   Decision { target, governing, openings, release, gap: release - target, overridden }
 }
 
-// Returns the highest of these clauses that would be worse off if the target changed by this much.
-fn Case.objector(self, clauses: [Int], target: Int, change: Int) -> Size? {
-  for clause in clauses {
-    if @release_miss(clause, target + change) > @release_miss(clause, target) { return clause }
-  }
-
-  none
-}
-
-fn Case.tie_break(self, pattern: [Int], target: Int) -> (Int, Int, Int, List<Int>) {
-  moves = List.filled_by(pattern.size, i => (pattern[i] - @gates[i].state.opening).abs()).sum()
-  (moves, (@release(pattern) - target).abs(), @release(pattern), pattern.reversed())
-}
-
-// What each gate would pass if it went all the way in this direction.
-fn Case.last_flows(self, direction: Int) -> List<Int> {
-  @flows(@gates.map(gate => if direction > 0 {
-    @tables[gate.table].rows[0].flows.size - 1
-  } else {
-    0
-  }))
-}
-
 // Of the patterns that differ from the best only along runs of notches with the same flow, returns
 // the one in which the gates that have another flow ahead go furthest, and the rest least far.
 fn Case.crossed(self, best: Scored, direction: Int, all: [Scored]) -> List<Int> {
@@ -329,11 +87,6 @@ fn Case.crossed(self, best: Scored, direction: Int, all: [Scored]) -> List<Int> 
   chosen.pattern
 }
 
-// Neither the clause nor any of its pairs is missed by more than in the other pattern.
-pub fn Scored.is_within(self, other: Scored, clause: Int) -> Bool {
-  every i, miss in @misses[clause] { miss <= other.misses[clause][i] }
-}
-
 // A crossing, by the patterns before and after its last step.
 data Route { brink: Scored, end: Scored }
 
@@ -348,11 +101,6 @@ fn Route.cost(self, clauses: [Clause]) -> List<List<Int>> {
     (before, after) = (@brink.misses[clause], @end.misses[clause])
     List.filled_by(after.size, i => max(before[i], after[i]))
   })
-}
-
-// Each working gate can get to any notch in one step.
-fn Case.swift(self) -> Case {
-  Case { ..self, gates: @gates.map(gate => Gate { ..gate, opens: 99, closes: 99 }) }
 }
 
 // Every pattern that the gates can get to, in any number of steps, without a change in any flow.
@@ -605,33 +353,18 @@ fn cause(clause: Size, best: Scored, all: [Scored]) -> Cause {
   :gates
 }
 
-fn Case.reading(self, gates: [GateState]) -> Reading {
-  (upstream, downstream, inflow) = (@water.upstream, @water.downstream, @water.inflow)
-  Reading { date: @date, upstream, downstream, inflow, gates }
-}
-
-fn Case.ask(self, agreement: Agreement) -> Decision {
-  agreement.decide(@reading(@gates.map(gate => gate.state)))
-}
-
-fn Case.answer(self) -> Decision { @ask(Agreement.compile(@source())) }
-
-fn Case.ask_with(self, agreement: Agreement, edit memory: Memory) -> Decision {
-  agreement.decide_with(@reading(@gates.map(gate => gate.state)), edit memory)
-}
-
 fn check(case: Case) {
   if case.clauses.any(clause => clause.contradicts_itself()) {
-    expect Agreement.compile(case.source()) fails Mistake { message, .. }
+    expect agreement_of(case) fails Mistake { message, .. }
       and message.starts_with("this contradicts an earlier condition")
     return
   }
 
-  agreement = Agreement.compile(case.source())
+  agreement = agreement_of(case)
   if case.gates.find_where(gate => case.passes(case.tables[gate.table], 0) is none) is some(first) {
-    expect case.ask(agreement) fails :outside_capacity_table(first)
+    expect ask(agreement, case) fails :outside_capacity_table(first)
   } else {
-    expect case.ask(agreement) == case.in_force().decide()
+    expect ask(agreement, case) == case.in_force().decide()
   }
 }
 
@@ -643,7 +376,7 @@ test "every part of a decision or a refusal is the model's" (seed: u32) {
 fn check_course(seed: u32) {
   var rng = random.new(seed)
   case = draw_stall(edit rng)
-  for openings in case.course() { check(case.with_openings(openings)) }
+  for openings in course_of(case) { check(case.with_openings(openings)) }
 }
 
 test "that's also so in each step of a crossing" (seed: u32) { check_course(seed) }
@@ -652,14 +385,8 @@ test "and where a crossing that's free now would cost more once the gates had se
   check_course(1_902_178_717)
 }
 
-// `check` tests the refusals.
-fn Case.is_refused(self) -> Bool {
-  @clauses.any(clause => clause.contradicts_itself())
-    or @gates.any(gate => @passes(@tables[gate.table], 0) is none)
-}
-
 fn Case.steered(self) -> (Int, Size, List<Int>) {
-  decision = @answer()
+  decision = answer(self)
   (decision.target, decision.governing, decision.openings)
 }
 
@@ -673,55 +400,19 @@ test "what lower level bands ask for changes neither the target nor the openings
   }
 }
 
-fn Case.with_openings(self, openings: [Int]) -> Case {
-  gates = List.filled_by(@gates.size, i => {
-    Gate { ..@gates[i], state: GateState { ..@gates[i].state, opening: openings[i] } }
-  })
-
-  Case { ..self, gates }
-}
-
-// A pattern that the gates may be in, with those in reach of it and the best of those.
-pub data Place { scored: Scored, flows: List<Int>, reach: List<List<Int>>, best: List<Int> }
-
-// Lists every pattern that the gates have. Each of the case's clauses has to be in force.
-pub fn places(case: Case) -> Map<List<Int>, Place> {
-  (rules, target) = (case.steering(), case.steering().target().0)
-  scores = Map.of(case.swift().patterns(), pattern => (copy pattern, rules.score(pattern)))
-  var found = Map<List<Int>, Place>()
-  for pattern, scored in scores {
-    now = case.with_openings(pattern)
-    reach = now.patterns()
-    least = reach.min_by(other => scores[other].misses[..]) else panic("the gates can stay put")
-    tied = reach.filter(other => scores[other].misses == scores[least].misses)
-    best = tied.min_by(other => now.tie_break(other, target)) else panic("the least is one")
-    found[pattern] = Place { scored, flows: case.flows(pattern), reach, best }
-  }
-
-  found
-}
-
 test "each step in which a tangle of clauses departs from the best pattern is the model's" (
   seed: u32,
 ) {
   var rng = random.new(seed)
   case = draw_tangle(edit rng)
-  (agreement, all) = (Agreement.compile(case.source()), places(case))
+  (agreement, all) = (agreement_of(case), case.places())
   for pattern, place in all {
     now = case.with_openings(pattern)
-    decision = now.ask(agreement)
+    decision = ask(agreement, now)
     if all[decision.openings].scored.misses != all[place.best].scored.misses {
       expect decision == now.decide()
     }
   }
-}
-
-pub fn ask_from(openings: [Int], case: Case, agreement: Agreement) -> Decision {
-  case.with_openings(openings).ask(agreement)
-}
-
-pub fn target_breaks(clause: Size, case: Case, target: Int) -> Bool {
-  case.release_miss(clause, target) > 0
 }
 
 // Looks any number of steps ahead for a better pattern. The gates all go one way, and until the
@@ -764,23 +455,10 @@ fn Case.best_end(self, start: [Int], served: Int) -> Int {
   least
 }
 
-// Returns the openings before each step in steady water, until the gates rest, as they must.
-fn Case.course(self) -> List<List<Int>> {
-  agreement = Agreement.compile(@source())
-  var course: List<List<Int>> = [@gates.map(gate => gate.state.opening)]
-  loop {
-    openings = course[course.size - 1]
-    next = @with_openings(openings).ask(agreement).openings
-    if next == openings { return course }
-    expect not course.has(next)
-    course.push(next)
-  }
-}
-
 fn check_rest(case: Case) {
   if case.is_refused() { return }
 
-  course = case.course()
+  course = course_of(case)
   (rest, rules) = (course[course.size - 1], case.in_force().steering())
   for direction in [-1, 1] { expect rules.better_ahead(rest, direction) is none }
 
@@ -824,9 +502,9 @@ test "a clause gives way only to a crossing that's worthwhile for the one that's
   var rng = random.new(seed)
   for _ in 0..10 {
     case = draw_stall(edit rng)
-    agreement = Agreement.compile(case.source())
-    for now in case.course().map(openings => case.with_openings(openings)) {
-      check_concession(now, now.ask(agreement))
+    agreement = agreement_of(case)
+    for now in course_of(case).map(openings => case.with_openings(openings)) {
+      check_concession(now, ask(agreement, now))
     }
   }
 }
@@ -849,11 +527,11 @@ test "where a limit's tolerance applies, each step is the model's, and the gates
   var rng = random.new(seed)
   for _ in 0..3 {
     case = draw_tolerant(edit rng)
-    agreement = Agreement.compile(case.source())
+    agreement = agreement_of(case)
     check_rest(case)
-    for now in case.course().map(openings => case.with_openings(openings)) {
+    for now in course_of(case).map(openings => case.with_openings(openings)) {
       check(now)
-      check_concession(now, now.ask(agreement))
+      check_concession(now, ask(agreement, now))
     }
   }
 }
@@ -877,9 +555,9 @@ test "tolerances on limits change no target, and nothing at all if they're 0 or 
     if drawn.is_refused() { continue }
 
     case = draw_tolerances(edit rng, drawn)
-    (before, after) = (drawn.answer(), case.answer())
+    (before, after) = (answer(drawn), answer(case))
     expect (after.target, after.governing) == (before.target, before.governing)
-    expect drawn.with_tolerances(0).answer() == before
+    expect answer(drawn.with_tolerances(0)) == before
     if case.range(after.governing).is_empty() { expect after == before }
   }
 }
@@ -888,10 +566,10 @@ test "nor if no openings at all are in the range" (seed: u32) {
   var rng = random.new(seed)
   for _ in 0..10 {
     case = draw_tolerant(edit rng)
-    decision = case.answer()
+    decision = answer(case)
     range = case.range(decision.governing)
     if not case.swift().patterns().any(pattern => range.has(case.release(pattern))) {
-      expect decision == case.with_tolerances(none).answer()
+      expect decision == answer(case.with_tolerances(none))
     }
   }
 }
@@ -899,8 +577,8 @@ test "nor if no openings at all are in the range" (seed: u32) {
 test "gates in the range stay, unless they break a clause that the target keeps" (seed: u32) {
   var rng = random.new(seed)
   case = draw_tolerant(edit rng)
-  agreement = Agreement.compile(case.source())
-  (rules, first) = (case.in_force(), case.ask(agreement))
+  agreement = agreement_of(case)
+  (rules, first) = (case.in_force(), ask(agreement, case))
   for openings in case.patterns() {
     release = case.release(openings)
     is_content = case.range(first.governing).has(release) and every i in 0..case.clauses.size {
@@ -908,7 +586,7 @@ test "gates in the range stay, unless they break a clause that the target keeps"
     }
 
     if is_content {
-      expect case.with_openings(openings).ask(agreement).openings == openings
+      expect ask(agreement, case.with_openings(openings)).openings == openings
     }
   }
 }
@@ -968,7 +646,7 @@ test "every decision of a run with a memory is the model's" (seed: u32) {
   var case = draw_run(edit rng, plain: false)
   if case.is_refused() { return }
 
-  agreement = Agreement.compile(case.source())
+  agreement = agreement_of(case)
   var memory = agreement.fresh_memory(), spells = List<Spell?>.filled(case.clauses.size, none)
   for step in 0..30 {
     minute = step * case.step_minutes
@@ -978,7 +656,7 @@ test "every decision of a run with a memory is the model's" (seed: u32) {
         and case.spell(case.clauses[i], none, minute)?.band != some(spell.band)
     })
 
-    decision = case.ask_with(agreement, edit memory)
+    decision = ask_with(agreement, case, edit memory)
     expect decision == Decision { ..case.during(spells).decide(), held }
     case = draw_next(edit rng, case.with_openings(decision.openings))
   }
@@ -989,11 +667,11 @@ test "with no until or hold, a memory changes no answer" (seed: u32) {
   var case = draw_run(edit rng, plain: true)
   if case.is_refused() { return }
 
-  agreement = Agreement.compile(case.source())
+  agreement = agreement_of(case)
   var memory = agreement.fresh_memory()
   for _ in 0..30 {
-    decision = case.ask_with(agreement, edit memory)
-    expect decision == case.ask(agreement) and decision.held.is_empty()
+    decision = ask_with(agreement, case, edit memory)
+    expect decision == ask(agreement, case) and decision.held.is_empty()
     case = draw_next(edit rng, case.with_openings(decision.openings))
   }
 }
@@ -1003,14 +681,14 @@ test "once the water is steady, the memory and the gates come to rest" (seed: u3
   var case = draw_run(edit rng, plain: false)
   if case.is_refused() { return }
 
-  agreement = Agreement.compile(case.source())
+  agreement = agreement_of(case)
   var memory = agreement.fresh_memory(), course = List<(List<Int>, Memory)>()
   for _ in 0..10 {
-    case = draw_next(edit rng, case.with_openings(case.ask_with(agreement, edit memory).openings))
+    case = draw_next(edit rng, case.with_openings(ask_with(agreement, case, edit memory).openings))
   }
 
   loop {
-    openings = case.ask_with(agreement, edit memory).openings
+    openings = ask_with(agreement, case, edit memory).openings
     state = (copy openings, memory.clone())
     if course.last() == some(state) { return }
     expect not course.has(state)
