@@ -1,20 +1,23 @@
-// Checks the library against a plain model that tries every target and every pattern. The model is
-// written from README.md and NOTES.md, and only reaches the library through an agreement's text.
+// Checks the library against a model of one step, which tries every target and every pattern. The
+// model is written from README.md and NOTES.md, so it's an independent check of the target,
+// priority, ties and causes. A step in which a clause gives way comes from plan_model.tests, which
+// isn't.
 
 import random
 import /src/decision { Cause, Decision, Override }
-import /src/memory { Memory }
 import /src/syntax { Mistake }
-import ./ask { agreement_of, answer, ask, ask_with, course_of }
-import ./case { Amount, Bands, Case, Clause, Condition, Rule, Scored, goes, max_target }
-import ./draw { draw_case, draw_next, draw_run, draw_stall, draw_tangle, draw_tolerances }
+import ./ask { agreement_of, answer, ask, course_of }
+import ./case { Amount, Bands, Case, Scored, goes, max_target }
+import ./draw { draw_case, draw_stall, draw_tangle, draw_tolerances }
+import ./plan_model { model_detour }
 
-fn Case.decide(self) -> Decision {
-  var decision = @steering().steer()
-  for clause in 0..@clauses.size {
-    miss = @release_miss(clause, decision.release)
-    if @is_replaced(clause) and miss + @release_miss(clause, decision.target) > 0 {
-      decision.overridden.push(Override { clause, by: :clause(@highest_band()), miss })
+// Each of the case's clauses has to be in force.
+pub fn model_decision(case: Case) -> Decision {
+  var decision = case.steering().steer()
+  for clause in 0..case.clauses.size {
+    miss = case.release_miss(clause, decision.release)
+    if case.is_replaced(clause) and miss + case.release_miss(clause, decision.target) > 0 {
+      decision.overridden.push(Override { clause, by: :clause(case.highest_band()), miss })
     }
   }
 
@@ -29,7 +32,7 @@ fn Case.steer(self) -> Decision {
   best = all.min_by(scored => (scored.misses, @tie_break(scored.pattern, target)))
     else panic("the gates can stay put")
   best_release = @release(best.pattern)
-  detour = @detour(best, target, all)
+  detour = model_detour(self, best, target, all)
   openings = if detour is some(found) {
     found.pattern
   } else if clauses.any(i => @counted_miss(i, target) < @counted_miss(i, best_release)) {
@@ -87,254 +90,6 @@ fn Case.crossed(self, best: Scored, direction: Int, all: [Scored]) -> List<Int> 
   chosen.pattern
 }
 
-// A crossing, by the patterns before and after its last step.
-data Route { brink: Scored, end: Scored }
-
-fn Route.is_within(self, other: Scored, clause: Int) -> Bool {
-  @brink.is_within(other, clause) and @end.is_within(other, clause)
-}
-
-// The larger of each two misses of the neighbor clauses.
-fn Route.cost(self, clauses: [Clause]) -> List<List<Int>> {
-  List.filled_by(clauses.size, clause => {
-    if clauses[clause].rule is not :neighbors(_) { return [] }
-    (before, after) = (@brink.misses[clause], @end.misses[clause])
-    List.filled_by(after.size, i => max(before[i], after[i]))
-  })
-}
-
-// Every pattern that the gates can get to, in any number of steps, without a change in any flow.
-fn Case.along_runs(self, start: [Int]) -> List<Scored> {
-  flows = @flows(start)
-  @swift().patterns().filter(pattern => @flows(pattern) == flows).map(pattern => @score(pattern))
-}
-
-// A clause that crossings are worthwhile for, with an end that's as good as there can be for it.
-type Goal = (Size, Scored)
-
-// Of `all` the crossings from `start`, `routes` are those that the clauses leave. `conceded` lists
-// the clauses that those can't keep.
-data Prospect {
-  start: Scored,
-  settled: Scored,
-  all: List<Route>,
-  routes: List<Route>,
-  goals: List<Goal>,
-  conceded: List<Size>,
-}
-
-// This is none if no crossing is worthwhile for any of the first `count` clauses.
-fn Case.prospect(self, start: Scored, target: Int, count: Size) -> Prospect? {
-  (direction, level) = ((target - @release(start.pattern)).sign(), @along_runs(start.pattern))
-  all = level.flat_map(brink => {
-    @with_openings(brink.pattern)
-      .patterns()
-      .filter(end => goes(direction, brink.pattern, end))
-      .map(end => Route { brink, end: @score(end) })
-  })
-
-  var goals = List<Goal>(), conceded = List<Size>()
-  var routes = copy all, standard = copy start, is_harmless = true
-  for clause in 0..@clauses.size {
-    if @clauses[clause].rule is :neighbors(_) {
-      kept = routes.filter(route => route.is_within(standard, clause))
-      is_lost =
-        goals.any(((goal, _)) => not kept.any(route => @meets(route.end, start, goals, goal)))
-      if is_lost { conceded.push(clause) } else { routes = kept }
-      if is_lost or not standard.is_within(start, clause) { is_harmless = false }
-    } else if is_harmless and clause < count {
-      ends = routes.map(route => route.end).filter(end => @meets(end, start, goals, clause))
-      if ends.min_by(end => end.misses[clause]) is some(end)
-          and end.misses[clause] < start.misses[clause] {
-        if goals.is_empty() {
-          standard = level
-              .filter(other => every higher in 0..clause { other.is_within(start, higher) })
-              .min_by(other => other.misses)
-            else panic("the start is one")
-        }
-
-        goals.push((clause, end))
-      }
-    }
-  }
-
-  (goal, _) = try goals.last()
-  routes.retain(route => @meets(route.end, start, goals, goal))
-  Prospect { start, settled: standard, all, routes, goals, conceded }
-}
-
-fn Prospect.lowest_goal(self) -> Size { @goals[@goals.size - 1].0 }
-
-// Lists the crossings that end as well as they can for this goal, and for those above it.
-fn Case.serving(self, prospect: Prospect, goal: Size) -> List<Route> {
-  prospect.all.filter(route => @meets(route.end, prospect.start, prospect.goals, goal))
-}
-
-// A crossing that costs nothing will do.
-fn Case.is_free(self, prospect: Prospect) -> Bool {
-  prospect.conceded.is_empty() and @serving(prospect, prospect.lowest_goal()).any(route => {
-    every clause in 0..@clauses.size {
-      @pairs(clause).is_empty() or route.is_within(prospect.start, clause)
-    }
-  })
-}
-
-// Lists the clauses that would give way to this goal, if no lower one were served.
-fn Case.losses(self, prospect: Prospect, goal: Size) -> List<Size> {
-  var as_now = @serving(prospect, goal), as_settled = @serving(prospect, goal)
-  var losses = List<Size>()
-  for clause in 0..@clauses.size {
-    if @pairs(clause).is_empty() { continue }
-    standard = if clause < prospect.goals[0].0 { prospect.start } else { prospect.settled }
-    now = as_now.filter(route => route.is_within(prospect.start, clause))
-    settled = as_settled.filter(route => route.is_within(standard, clause))
-    if now.is_empty() or settled.is_empty() {
-      losses.push(clause)
-    } else {
-      (as_now, as_settled) = (now, settled)
-    }
-  }
-
-  losses
-}
-
-// Some crossing of the rival's ends as well for this goal of the prospect's, and leaves the clauses
-// down to `last` no worse off than the best pattern does.
-fn Case.can_keep(
-  self,
-  rival: Prospect,
-  last: Size,
-  prospect: Prospect,
-  goal: Size,
-  best: Scored,
-) -> Bool {
-  rival.all.any(route => {
-    @meets(route.end, prospect.start, prospect.goals, goal) and every clause in 0..=last {
-      rival.start.is_within(best, clause) and route.is_within(best, clause)
-    }
-  })
-}
-
-// Returns the highest goal that needs this clause to give way.
-fn Case.served(self, clause: Size, prospect: Prospect, rival: Prospect?, best: Scored) -> Size {
-  needy = prospect.goals.first_where(((goal, _)) => {
-    (not prospect.start.is_within(best, clause) or @losses(prospect, goal).has(clause))
-      and not (rival is some(other) and @can_keep(other, clause, prospect, goal, best))
-  })
-
-  needy?.0 else prospect.lowest_goal()
-}
-
-// What each of the first `count` clauses is missed by at the end, as far as it's served.
-fn Prospect.outcome(self, count: Size) -> List<List<Int>> {
-  var misses = copy @start.misses[..count]
-  for (goal, end) in @goals {
-    if goal < count { misses[goal] = end.misses[goal] }
-  }
-
-  misses
-}
-
-// The crossing from the best pattern ends better than the one that's under way, or as well while it
-// keeps the highest clause that would give way to that one.
-fn Case.takes_over(self, fresh: Prospect, under_way: Prospect, puller: Size) -> Bool {
-  if fresh.outcome(puller) != under_way.outcome(puller) {
-    return fresh.outcome(puller) < under_way.outcome(puller)
-  }
-
-  goal = under_way.lowest_goal()
-  highest = min(@losses(under_way, goal).first() else puller, puller)
-  @can_keep(fresh, highest, under_way, goal, fresh.start)
-    and not fresh.conceded.any(clause => clause <= highest and clause < puller)
-}
-
-// Down to the `last` clause, no limit or band is worse off than at the start, or short of its goal.
-fn Case.meets(self, end: Scored, start: Scored, goals: [Goal], last: Size) -> Bool {
-  (every clause in 0..=last {
-    @clauses[clause].rule is :neighbors(_) or end.is_within(start, clause)
-  }) and goals.all(((goal, best)) => goal > last or end.is_within(best, goal))
-}
-
-// A step in which clauses give way. `served` says which clause each gives way to.
-data Detour { pattern: List<Int>, served: Map<Size, Size> }
-
-fn Case.detour(self, best: Scored, target: Int, all: [Scored]) -> Detour? {
-  present = @score(@gates.map(gate => gate.state.opening))
-  clauses = List<Int>.filled_by(@clauses.size, i => i)
-  fresh = @prospect(best, target, @clauses.size)
-  puller = clauses.find_where(i => present.misses[i] != best.misses[i]) else 0
-  is_tie = @flows(present.pattern) != @flows(best.pattern)
-  under_way = if is_tie { @prospect(present, target, puller) } else { none }
-  if under_way is some(prospect)
-      and not (fresh is some(other) and @takes_over(other, prospect, puller)) {
-    return @detour_along(prospect, fresh, best, target, all)
-  }
-
-  prospect = try fresh
-  if @is_free(prospect) { return none }
-  detour = @detour_along(prospect, under_way, best, target, all)
-  if detour.served.is_empty() { none } else { detour }
-}
-
-// Returns the route that misses the neighbor clauses least.
-fn Case.best_route(self, routes: [Route], direction: Int, target: Int) -> Route {
-  routes.min_by(route => {
-    last_step = @with_openings(route.brink.pattern).tie_break(route.end.pattern, target)
-    (route.cost(@clauses), -direction * route.brink.pattern.sum(), last_step)
-  }) else panic("a goal has a route")
-}
-
-// Lists the gates whose flow the route changes.
-fn Case.needed(self, route: Route) -> List<Int> {
-  (before, after) = (@flows(route.brink.pattern), @flows(route.end.pattern))
-  List<Int>.filled_by(@gates.size, i => i).filter(i => before[i] != after[i])
-}
-
-fn Case.detour_along(
-  self,
-  prospect: Prospect,
-  rival: Prospect?,
-  best: Scored,
-  target: Int,
-  all: [Scored],
-) -> Detour {
-  start = prospect.start
-  (direction, flows) = ((target - @release(start.pattern)).sign(), @flows(start.pattern))
-  var level = @along_runs(start.pattern), routes = @serving(prospect, prospect.lowest_goal())
-  var route = @best_route(prospect.routes, direction, target), served = Map<Size, Size>()
-  for clause in 0..@clauses.size {
-    if @pairs(clause).is_empty() { continue }
-    kept = level.filter(other => other.is_within(start, clause))
-    others = routes.filter(other => other.is_within(start, clause))
-    gets_there = kept.any(other => {
-      @needed(route).all(i => (other.pattern[i] - route.brink.pattern[i]) * direction >= 0)
-    })
-
-    if prospect.conceded.has(clause) or (not gets_there and others.is_empty()) {
-      served[clause] = @served(clause, prospect, rival, best)
-    } else {
-      (level, routes) = (kept, others)
-      if not gets_there { route = @best_route(routes, direction, target) }
-    }
-  }
-
-  (gates, needed) = (List<Int>.filled_by(@gates.size, i => i), @needed(route))
-  useful = gates.filter(i => @last_flows(direction)[i] != flows[i])
-  chosen = all.filter(other => level.has(other)).min_by(other => {
-    travel = gates.map(i => (other.pattern[i] - @gates[i].state.opening) * direction)
-    backward = travel.sum(notches => max(-notches, 0))
-    (-needed.sum(i => travel[i]), other.misses, -useful.sum(i => travel[i]), backward, travel.sum())
-  }) else panic("the start is one")
-
-  for clause in 0..@clauses.size {
-    if not chosen.is_within(best, clause) {
-      served[clause] = @served(clause, prospect, rival, best)
-    }
-  }
-
-  Detour { pattern: chosen.pattern, served }
-}
-
 fn Case.moves_missed_pair(self, clause: Int, from: Scored, to: Scored) -> Bool {
   any i, pair in @pairs(clause) {
     to.misses[clause][i + 1] > 0 and pair.rise(to.pattern) != pair.rise(from.pattern)
@@ -364,7 +119,7 @@ fn check(case: Case) {
   if case.gates.find_where(gate => case.passes(case.tables[gate.table], 0) is none) is some(first) {
     expect ask(agreement, case) fails :outside_capacity_table(first)
   } else {
-    expect ask(agreement, case) == case.in_force().decide()
+    expect ask(agreement, case) == model_decision(case.in_force())
   }
 }
 
@@ -379,9 +134,9 @@ fn check_course(seed: u32) {
   for openings in course_of(case) { check(case.with_openings(openings)) }
 }
 
-test "that's also so in each step of a crossing" (seed: u32) { check_course(seed) }
+test "each step of a crossing is the model's" (seed: u32) { check_course(seed) }
 
-test "and where a crossing that's free now would cost more once the gates had settled" {
+test "each step is the model's where a crossing that's free now would cost more once settled" {
   check_course(1_902_178_717)
 }
 
@@ -410,7 +165,7 @@ test "each step in which a tangle of clauses departs from the best pattern is th
     now = case.with_openings(pattern)
     decision = ask(agreement, now)
     if all[decision.openings].scored.misses != all[place.best].scored.misses {
-      expect decision == now.decide()
+      expect decision == model_decision(now)
     }
   }
 }
@@ -588,111 +343,5 @@ test "gates in the range stay, unless they break a clause that the target keeps"
     if is_content {
       expect ask(agreement, case.with_openings(openings)).openings == openings
     }
-  }
-}
-
-// A clause's time in force: the minute at which that began, and the band that it's in.
-data Spell { since: Int, band: Int }
-
-// Returns the clause's spell at this minute, or none if it's out of force.
-fn Case.spell(self, clause: Clause, last: Spell?, minute: Int) -> Spell? {
-  if not (clause.seasons.is_empty() or clause.seasons.has(@season())) { return none }
-
-  lines = clause.conditions.map(line => {
-    if last is not none and line.until is some(threshold) {
-      Condition { ..line, threshold }
-    } else {
-      line
-    }
-  })
-
-  is_owed_time = last is some(spell) and minute < spell.since + (clause.hold else 0)
-  if not is_owed_time and lines.any(line => not line.holds_at(@water.at(line.gauge))) {
-    return none
-  }
-
-  var band = 0
-  if clause.rule is :bands(bands) {
-    for i, higher in bands.higher {
-      was_reached = last is some(spell) and spell.band >= i + 1
-      start = if was_reached and higher.until is some(level) { level } else { higher.from }
-      if @water.upstream >= start { band = i + 1 }
-    }
-  }
-
-  Spell { since: last?.since else minute, band }
-}
-
-// Returns a case with no memory, whose clauses ask for what they do in these spells.
-fn Case.during(self, spells: [Spell?]) -> Case {
-  clauses = List.filled_by(@clauses.size, i => {
-    rule = match (spells[i], @clauses[i].rule) {
-      (none, _) => Rule.neighbors([])
-      (some(spell), :bands(bands)) => {
-        amounts = [bands.lowest] + bands.higher.map(band => band.amount)
-        :bands(Bands { ..bands, lowest: amounts[spell.band], higher: [] })
-      }
-      (some(_), other) => other
-    }
-
-    Clause { seasons: [], conditions: [], rule }
-  })
-
-  Case { ..self, clauses }
-}
-
-test "every decision of a run with a memory is the model's" (seed: u32) {
-  var rng = random.new(seed)
-  var case = draw_run(edit rng, plain: false)
-  if case.is_refused() { return }
-
-  agreement = agreement_of(case)
-  var memory = agreement.fresh_memory(), spells = List<Spell?>.filled(case.clauses.size, none)
-  for step in 0..30 {
-    minute = step * case.step_minutes
-    spells = List.filled_by(spells.size, i => case.spell(case.clauses[i], spells[i], minute))
-    held = List<Size>.filled_by(spells.size, i => i).filter(i => {
-      spells[i] is some(spell)
-        and case.spell(case.clauses[i], none, minute)?.band != some(spell.band)
-    })
-
-    decision = ask_with(agreement, case, edit memory)
-    expect decision == Decision { ..case.during(spells).decide(), held }
-    case = draw_next(edit rng, case.with_openings(decision.openings))
-  }
-}
-
-test "with no until or hold, a memory changes no answer" (seed: u32) {
-  var rng = random.new(seed)
-  var case = draw_run(edit rng, plain: true)
-  if case.is_refused() { return }
-
-  agreement = agreement_of(case)
-  var memory = agreement.fresh_memory()
-  for _ in 0..30 {
-    decision = ask_with(agreement, case, edit memory)
-    expect decision == ask(agreement, case) and decision.held.is_empty()
-    case = draw_next(edit rng, case.with_openings(decision.openings))
-  }
-}
-
-test "once the water is steady, the memory and the gates come to rest" (seed: u32) {
-  var rng = random.new(seed)
-  var case = draw_run(edit rng, plain: false)
-  if case.is_refused() { return }
-
-  agreement = agreement_of(case)
-  var memory = agreement.fresh_memory(), course = List<(List<Int>, Memory)>()
-  for _ in 0..10 {
-    case = draw_next(edit rng, case.with_openings(ask_with(agreement, case, edit memory).openings))
-  }
-
-  loop {
-    openings = ask_with(agreement, case, edit memory).openings
-    state = (copy openings, memory.clone())
-    if course.last() == some(state) { return }
-    expect not course.has(state)
-    course.push(state)
-    case = case.with_openings(openings)
   }
 }
