@@ -1,11 +1,43 @@
-// Checks the rules on giving way from every start of a drawn barrier, by following each crossing a
-// step at a time. It uses neither the model of a step nor that of a plan.
+// Checks the rules on giving way, by following each crossing a step at a time. Most of the tests
+// try every start of a drawn barrier. None uses the model of a step or that of a plan.
 
 import random
 import /src/decision { Decision }
-import ./ask { agreement_of, answer, ask }
-import ./case { Amount, Case, Limit, Place, Scored, goes }
-import ./draw { draw_tangle }
+import ./ask { agreement_of, answer, ask, course_of }
+import ./case { Amount, Case, Limit, Place, Scored }
+import ./draw { draw_stall, draw_tangle }
+import ./walk { best_end, crossing_ends }
+
+// The highest clause that gives way is put down to a higher one, for which a crossing is
+// worthwhile.
+pub fn check_concession(case: Case, decision: Decision) {
+  rules = case.in_force().steering()
+  best =
+    rules.patterns().map(pattern => rules.score(pattern).misses).min() else panic("they can stay")
+  misses = rules.score(decision.openings).misses
+  if misses == best { return }
+
+  loser = decision.overridden.first_where(
+    override => misses[override.clause] != best[override.clause]
+  ) else panic("the clause that gave way isn't named")
+  :clause(served) = loser.by else panic("the gates are blamed")
+  expect served < loser.clause and misses[..loser.clause] == best[..loser.clause]
+  expect rules.clauses[served].rule is not :neighbors(_)
+  expect best_end(rules, decision.openings, served) < best[served][0]
+}
+
+test "a clause gives way only to a crossing that's worthwhile for the one that's named" (
+  seed: u32,
+) {
+  var rng = random.new(seed)
+  for _ in 0..10 {
+    case = draw_stall(edit rng)
+    agreement = agreement_of(case)
+    for now in course_of(case).map(openings => case.with_openings(openings)) {
+      check_concession(now, ask(agreement, now))
+    }
+  }
+}
 
 // A barrier in steady water.
 data Survey { case: Case, places: Map<List<Int>, Place> }
@@ -48,22 +80,14 @@ fn down_to(last: Int) -> List<Size> { List.filled_by(last + 1, clause => clause)
 fn Survey.ends(self, start: Scored, kept: [Size], standard: Scored) -> List<Scored> {
   if not kept.all(clause => start.is_within(standard, clause)) { return [] }
 
-  var ends = Set<List<Int>>()
-  for direction in [-1, 1] {
-    var found: List<List<Int>> = [start.pattern], next = 0
-    while next < found.size {
-      from = found[next]
-      next += 1
-      for to in @places[from].reach {
-        if goes(direction, from, to) and kept.all(clause => @at(to).is_within(standard, clause)) {
-          ends.add(to)
-          if @are_on_same_runs(from, to) { found.push_unique(to) }
-        }
-      }
-    }
-  }
+  ends = crossing_ends(
+    start.pattern,
+    from => @places[from].reach,
+    to => @are_on_same_runs(start.pattern, to),
+    to => kept.all(clause => @at(to).is_within(standard, clause)),
+  )
 
-  ends.keys().map(end => @at(end))
+  ends.map(end => @at(end))
 }
 
 fn meets(end: Scored, gains: [Gain]) -> Bool {
