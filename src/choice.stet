@@ -4,6 +4,7 @@
 // before it, so both searches work along the row, and keep one entry for each total flow. They take
 // `rises`, where `rises[i]` limits how much further open gate i is than the gate before it.
 
+import ./bounds { max_total }
 import ./footprint { max_gates }
 import ./span { Span }
 import ./totals { least_flow, swing_of }
@@ -49,7 +50,7 @@ pub fn Choice.has_run(self) -> Bool {
 
 pub fn release_of(gates: [Choice], openings: [Int]) -> Int {
   proved require gates.size <= max_gates, is_in_reach(gates, openings)
-  claim 0 <= result <= 1 << 48 and result == total_flow(gates, openings)
+  claim 0 <= result <= max_total and result == total_flow(gates, openings)
 
   var release = 0
   for i, gate in gates { release += gate.flow(openings[i]) }
@@ -58,14 +59,14 @@ pub fn release_of(gates: [Choice], openings: [Int]) -> Int {
 
 pub fn least_release(gates: [Choice]) -> Int {
   require gates.size <= max_gates
-  claim 0 <= result <= 1 << 48 and result == least_flow(gates, gates.size)
+  claim 0 <= result <= max_total and result == least_flow(gates, gates.size)
 
   gates.sum(gate => gate.flow(gate.reach.low))
 }
 
 pub fn total_swing(gates: [Choice]) -> Int {
   require gates.size <= max_gates
-  claim 0 <= result <= 1 << 48 and result == swing_of(gates, gates.size)
+  claim 0 <= result <= max_total and result == swing_of(gates, gates.size)
 
   gates.sum(gate => gate.swing())
 }

@@ -1,5 +1,6 @@
 // The clauses of an agreement, and what each asks for in a given situation.
 
+import ./bounds { max_whole_number }
 import ./demand { Demand, PairLimit, ReleaseLimit }
 import ./gate { GateState }
 import ./span { Span }
@@ -38,7 +39,7 @@ pub fn Band.lowest_start(self) -> Level { @until else @from }
 
 // A release, as a share of the inflow plus a fixed flow, which may be negative.
 pub data Amount { percent: Int = 0, fixed: Int = 0 }
-  where 0 <= percent <= max_flow, -max_flow <= fixed <= max_flow
+  where 0 <= percent <= max_whole_number, -max_flow <= fixed <= max_flow
 
 pub data NeighborRule { limit: PairLimit, unless_broken: Bool }
 

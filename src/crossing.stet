@@ -2,6 +2,7 @@
 // above the water. Such a move gains nothing in its own step, so the searches never choose it, and
 // a gate that can't get to the end of a run in one step would never leave it.
 
+import ./bounds { are_notches }
 import ./choice { Choice, is_in_reach }
 import ./span { Span }
 
@@ -162,7 +163,7 @@ spec fn is_raised(notches: [Int], openings: [Int], rises: [Span]) -> Bool {
 // There's a rise for each gate, and equal openings would keep them all.
 spec fn can_fit(openings: [Int], rises: [Span]) -> Bool {
   openings.size == rises.size
-    and (every opening in openings { 0 <= opening <= 1 << 48 })
+    and are_notches(openings)
     and every rise in rises { rise.is_bounded() and rise.holds(0) }
 }
 

@@ -6,7 +6,7 @@ import ./calendar { Date, season_on }
 import ./choice { Choice, is_in_reach, present_flow, release_of, total_flow }
 import ./clause { Clause, Situation }
 import ./demand { Demand, are_for, are_strict, beats }
-import ./footprint { every_step_is_small, is_always_small, is_small }
+import ./footprint { every_step_is_small, is_always_small, step_is_small }
 import ./gate { GateState }
 import ./giving_way { Step, is_crossing, is_spared, is_worthwhile }
 import ./meaning {
@@ -160,7 +160,7 @@ fn steer(asked: [Demand], clauses: [Clause], water: Water) -> (Target, List<Dema
 }
 
 fn resolve(gates: [Choice], asked: [Demand], target: Target, demands: [Demand]) -> Decision {
-  proved require is_small(gates), is_always_small(gates), everything.holds(target.flow)
+  proved require is_always_small(gates), everything.holds(target.flow)
   proved require has_aim(asked), are_strict(asked), are_for(asked, gates.size)
   proved require stands_for(demands, asked, target.flow), are_for(demands, gates.size)
   claim is_in_reach(gates, result.openings)
@@ -178,6 +178,7 @@ fn resolve(gates: [Choice], asked: [Demand], target: Target, demands: [Demand]) 
     }
   }
 
+  proof step_is_small(gates, gates)
   ranking = Ranking.of(gates, demands)
   gentlest = ranking.best_pattern(gates, target.flow)
   best_release = release_of(gates, gentlest)

@@ -3,8 +3,9 @@
 // Demands are always listed from the highest priority down, one for each clause. So a position in
 // that list names a clause, and a lower position outranks a higher one.
 
+import ./bounds { are_notches }
 import ./releases { Releases }
-import ./span { Span, everything }
+import ./span { Span, everything, max_distance }
 
 pub type Demand = nothing | release(ReleaseLimit) | pattern(List<PairLimit>)
 
@@ -29,7 +30,7 @@ pub fn ReleaseLimit.miss(self, release: Int) -> Int {
 
 // Returns the releases that miss the clause by no more than this.
 pub fn ReleaseLimit.within(self, miss: Int) -> Span {
-  proved require 0 <= miss <= 1 << 61
+  proved require 0 <= miss <= max_distance
   claim every flow: Int { result.holds(flow) == (@missed_by(flow) <= miss) }
 
   near = @allowed.widened(miss)
@@ -72,13 +73,13 @@ pub data PairLimit { left: Size, rise: Span } where rise.is_bounded(), rise.has(
 
 // Returns how many notches these openings miss the limit by.
 pub fn PairLimit.miss(self, openings: [Int]) -> Int {
-  proved require @left + 1 < openings.size, every opening in openings { 0 <= opening <= 1 << 48 }
+  proved require @left + 1 < openings.size, are_notches(openings)
 
   @rise.miss(@rise_in(openings))
 }
 
 pub fn PairLimit.rise_in(self, openings: [Int]) -> Int {
-  proved require @left + 1 < openings.size, every opening in openings { 0 <= opening <= 1 << 48 }
+  proved require @left + 1 < openings.size, are_notches(openings)
 
   openings[@left + 1] - openings[@left]
 }
@@ -86,8 +87,7 @@ pub fn PairLimit.rise_in(self, openings: [Int]) -> Int {
 // Returns how far these openings and their release are from keeping the clause. For neighbor rules,
 // that's the worst pair's miss.
 pub fn Demand.miss(self, openings: [Int], release: Int) -> Int {
-  proved require @is_for(openings.size), everything.holds(release)
-  proved require every opening in openings { 0 <= opening <= 1 << 48 }
+  proved require @is_for(openings.size), are_notches(openings), everything.holds(release)
   claim result >= 0
   claim if @is_strict() {
     (result == 0) == (@allows_flow(release) and @allows_pattern(openings))
@@ -237,10 +237,6 @@ pub spec fn spares(
 
 pub spec fn are_no_worse(limits: [PairLimit], these: [Int], those: [Int]) -> Bool {
   every limit in limits { limit.missed_by(these) <= limit.missed_by(those) }
-}
-
-pub spec fn are_notches(openings: [Int]) -> Bool {
-  every opening in openings { 0 <= opening <= 1 << 48 }
 }
 
 pub spec fn are_for(demands: [Demand], gate_count: Int) -> Bool {

@@ -3,6 +3,7 @@
 //
 // This leaves out what grows no faster than the agreement's own text.
 
+import ./bounds { max_total }
 import ./capacity { Table }
 import ./choice { Choice }
 import ./gate { Gate }
@@ -42,14 +43,14 @@ pub fn most_ranking_bytes(gates: [Gate], tables: [Table], clause_count: Size) ->
 
 fn most_notches(gates: [Gate]) -> Int {
   require gates.size <= max_gates
-  claim 0 <= result <= 1 << 48
+  claim 0 <= result <= max_total
 
   gates.sum(gate => min(gate.opens + gate.closes, gate.top_notch) + 1)
 }
 
 fn most_releases(gates: [Gate], tables: [Table]) -> Int {
   require gates.size <= max_gates, every gate in gates { gate.table < tables.size }
-  claim 1 <= result <= 1 << 48
+  claim 1 <= result <= max_total
 
   gates.sum(gate => tables[gate.table].largest_flow()) + 1
 }
@@ -83,7 +84,7 @@ pub proof fn parts_are_small(gates: [Choice], i: Int) {
   prove notches <= notches_of(gates, i + 1) <= notches_of(gates, gates.size)
 }
 
-// So does a search from any other openings of the same gates.
+// So does a search from any openings of the same gates, these included.
 pub spec fn is_always_small(gates: [Choice]) -> Bool {
   1 <= gates.size <= max_gates
     and notches_in_any_step(gates) * (largest_release(gates) + 1) <= max_entries
@@ -121,10 +122,8 @@ pub proof fn every_step_is_small(gates: [Gate], tables: [Table], choices: [Choic
       and choices[i].passes(gate.top_notch) <= tables[gate.table].largest_flow()
   }
 
-  claim is_always_small(choices) and is_small(choices)
+  claim is_always_small(choices)
 
   prove 0 <= notches_in_any_step(choices) <= most_notches(gates)
   prove 0 <= largest_release(choices) < most_releases(gates, tables)
-
-  step_is_small(choices, choices)
 }

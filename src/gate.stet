@@ -1,12 +1,13 @@
 // What a gate can physically do in one step. No clause outranks this.
 
+import ./bounds { max_whole_number }
 import ./span { Span }
 
 // `table` is a position among the agreement's capacity tables. `opens` and `closes` are the most
 // notches that the gate may travel in a step.
 pub data Gate { name: Text, table: Size, top_notch: Size, opens: Speed, closes: Speed }
 
-pub type Speed = Int where 0 <= it <= 1_000_000
+pub type Speed = Int where 0 <= it <= max_whole_number
 
 // A gate as the simulator finds it. Notch 0 is shut.
 pub data GateState { opening: Int, is_broken: Bool = false }

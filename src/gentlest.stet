@@ -2,9 +2,10 @@
 
 part gentlest_proof
 
+import ./bounds { max_list_size, max_notch }
 import ./choice { Choice, least_release, total_flow, total_swing }
 import ./footprint { is_small, max_entries, parts_are_small }
-import ./span { Span, everything }
+import ./span { Span, everything, max_distance }
 import ./totals {
   can_release, can_total, is_permitted, last_reach, least_flow, notches_of, release_is_total,
   row_of, swing_of,
@@ -19,7 +20,7 @@ const impossible: u32 = 1 << 30
 type Layer { notches: Span, totals: Span, moves: List<u32> }
   claim @moves.size == (@notches.high - @notches.low + 1) * (@totals.high - @totals.low + 1)
   claim 0 <= @notches.low
-    and @notches.high < 1 << 48
+    and @notches.high < max_notch
     and 0 <= @totals.low
     and @totals.high < max_entries
   claim every moves in @moves { moves <= impossible }
@@ -37,7 +38,7 @@ pub fn gentlest_pattern(gates: [Choice], rises: [Span], window: Span, target: In
   least = least_release(gates)
   goal = Span { low: window.low - least, high: window.high - least }
   proof goal_has_total(gates, rises, window, goal)
-  prove goal.low >= -(1 << 61)
+  prove goal.low >= -max_distance
   prove goal.high >= 0
   prove goal.low <= swing_of(gates, gates.size)
   layers = count_moves(gates, rises, goal)
@@ -78,7 +79,7 @@ pub fn gentlest_pattern(gates: [Choice], rises: [Span], window: Span, target: In
 fn count_moves(gates: [Choice], rises: [Span], goal: Span) -> List<Layer> {
   require rises.size == gates.size
   proved require is_small(gates),
-    -(1 << 61) <= goal.low <= swing_of(gates, gates.size),
+    -max_distance <= goal.low <= swing_of(gates, gates.size),
     goal.high >= 0
   claim result.size == gates.size + 1
   claim result[1..].sum(layer => layer.moves.size) <= max_entries
@@ -182,7 +183,7 @@ fn Layer.position(self, notch: Int, total: Int) -> Int {
 }
 
 fn Layer.best_total(self, wanted: Int) -> Int {
-  proved require -(1 << 61) <= wanted <= 1 << 61
+  proved require -max_distance <= wanted <= max_distance
   proved require any total in @totals.low..=@totals.high { @has_way(total, everything) }
   claim @totals.holds(result) and @has_way(result, everything)
 

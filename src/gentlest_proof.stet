@@ -124,7 +124,7 @@ proof fn goal_has_total(gates: [Choice], rises: [Span], window: Span, goal: Span
   spec least = least_flow(gates, gates.size)
   spec last = last_reach(gates, gates.size)
 
-  require gates.size == rises.size <= 1 << 48,
+  require gates.size == rises.size <= max_list_size,
     goal.low == window.low - least,
     goal.high == window.high - least
   require any flow: Int { window.holds(flow) and can_release(gates, rises, flow) }

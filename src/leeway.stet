@@ -2,9 +2,10 @@
 // flow. Whatever neighbor rules they keep, one of them has every gate furthest along at once, and
 // the gates can get there a notch at a time. So that one pattern says where any crossing can end.
 
+import ./bounds { are_notches, max_notch }
 import ./choice { Choice, is_in_reach, is_one_step, total_flow }
 import ./crossing { Direction, drawn_along, has_other_flow, held_back, keeps, run_at }
-import ./demand { Demand, PairLimit, are_for, are_no_worse, are_notches, are_pairs_of }
+import ./demand { Demand, PairLimit, are_for, are_no_worse, are_pairs_of }
 import ./footprint { is_always_small, is_small, step_is_small }
 import ./releases { Releases }
 import ./span { Span, everything }
@@ -166,7 +167,7 @@ fn Leeway.closest_to(self, limits: [PairLimit], gates: [Choice], window: Span?) 
   var best = copy self, too_little = -1
   var miss = 0  // This is by far the most common, so it's tried first.
   while too_little < miss < enough {
-    invariant -1 <= too_little < enough <= 1 << 48
+    invariant -1 <= too_little < enough <= max_notch
     decreases enough - too_little
 
     tighter = @keeping(limits, List.filled(limits.size, miss))
@@ -193,7 +194,7 @@ pub fn Leeway.is_possible(self, gates: [Choice], window: Span?) -> Bool {
 
 fn Leeway.keeping(self, limits: [PairLimit], misses: [Int]) -> Leeway {
   proved require @is_valid(), are_pairs_of(limits, @notches.size)
-  proved require misses.size == limits.size, every miss in misses { 0 <= miss <= 1 << 48 }
+  proved require misses.size == limits.size, are_notches(misses)
   claim @has_part(result)
   claim every other: List<Int> {
     keeps(result.rises, other)
@@ -213,7 +214,7 @@ pub spec fn Leeway.is_valid(self) -> Bool {
   @rises.size == @notches.size >= 1
     and @rises[0] == everything  // The bank doesn't limit the first gate.
     and (every rise in @rises { rise.is_bounded() and rise.holds(0) })
-    and every span in @notches { 0 <= span.low and span.high <= 1 << 48 }
+    and every span in @notches { 0 <= span.low and span.high <= max_notch }
 }
 
 pub spec fn Leeway.is_for(self, gates: [Choice]) -> Bool {

@@ -351,8 +351,11 @@ pub spec fn is_in_season(terms: Terms, reading: Reading, clause: Clause) -> Bool
   }
 }
 
+// The largest percentage of the largest inflow, plus the largest fixed flow, is well below this.
+const max_amount = 1 << 40
+
 spec fn amount_at(reading: Reading, amount: Amount) -> Int {
-  claim 0 <= result <= 1 << 40
+  claim 0 <= result <= max_amount
 
   if 0 <= reading.inflow <= max_flow { amount.comes_to(reading.inflow) } else { 0 }
 }

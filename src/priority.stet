@@ -3,6 +3,7 @@
 
 part priority_proof
 
+import ./bounds { are_notches, max_notch }
 import ./choice { Choice, is_in_reach, total_flow }
 import ./crossing { Direction, cross_runs }
 import ./demand { Demand, PairLimit, ReleaseLimit, are_pairs_of, beats, worst_miss }
@@ -195,7 +196,7 @@ fn Patterns.best_for_neighbors(
 // Returns the patterns that miss each limit by no more than its entry in `misses`, if there are
 // any.
 fn Patterns.keeping(self, limits: [PairLimit], misses: [Int], gates: [Choice]) -> Patterns? {
-  proved require misses.size == limits.size, every miss in misses { 0 <= miss <= 1 << 48 }
+  proved require misses.size == limits.size, are_notches(misses)
   proved require @is_for(gates), are_pairs_of(limits, gates.size)
   claim if result is some(kept) {
     kept.is_for(gates) and @narrows_to_within(kept, limits, misses, gates)
@@ -232,10 +233,10 @@ fn Patterns.least_miss(
 ) -> Int {
   proved require @is_for(gates),
     are_pairs_of(limits, gates.size),
-    0 <= most <= 1 << 48,
+    0 <= most <= max_notch,
     0 <= pairs.low,
     pairs.high < limits.size
-  proved require misses.size == limits.size, every miss in misses { 0 <= miss <= 1 << 48 }
+  proved require misses.size == limits.size, are_notches(misses)
   claim 0 <= result <= most
   claim result == 0 or not @could_hold(limits, misses, pairs, result - 1, gates)
   claim result == most or @could_hold(limits, misses, pairs, result, gates)
@@ -267,10 +268,10 @@ fn Patterns.can_hold(
 ) -> Bool {
   proved require @is_for(gates),
     are_pairs_of(limits, gates.size),
-    0 <= miss <= 1 << 48,
+    0 <= miss <= max_notch,
     0 <= pairs.low,
     pairs.high < limits.size
-  proved require misses.size == limits.size, every other in misses { 0 <= other <= 1 << 48 }
+  proved require misses.size == limits.size, are_notches(misses)
   claim result == @could_hold(limits, misses, pairs, miss, gates)
 
   tighter = List.filled_by(misses.size, i => if pairs.has(i) { miss } else { misses[i] })

@@ -1,5 +1,6 @@
 // Finds every release that some pattern of openings gives.
 
+import ./bounds { max_total }
 import ./choice { Choice, least_release, total_swing }
 import ./footprint { is_small, parts_are_small }
 import ./span { Span }
@@ -8,7 +9,7 @@ import ./totals {
 }
 
 // Bit n is set if some pattern releases `least + n`.
-pub type Releases { least: Int, pub readonly bits: List<u64> } where 0 <= least <= 1 << 48
+pub type Releases { least: Int, pub readonly bits: List<u64> } where 0 <= least <= max_total
 
 pub spec fn Releases.has(self, flow: Int) -> Bool { is_set(@bits, flow - @least) }
 

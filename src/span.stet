@@ -3,6 +3,9 @@
 // Stands for a missing end. It's far beyond any flow or notch, and leaves room to add one.
 const unbounded = 1 << 60
 
+// No two numbers between the missing ends are further apart than this.
+pub const max_distance = 2 * unbounded
+
 // The numbers from low to high, including both.
 pub data Span { low: Int, high: Int } where low <= high
 
@@ -52,7 +55,7 @@ pub fn Span.miss(self, number: Int) -> Int {
 pub spec fn Span.distance(self, number: Int) -> Int { max(max(@low - number, number - @high), 0) }
 
 pub fn Span.widened(self, slack: Int) -> Span {
-  require @is_bounded(), 0 <= slack <= 2 * unbounded
+  require @is_bounded(), 0 <= slack <= max_distance
 
   Span { low: @low - slack, high: @high + slack }
 }

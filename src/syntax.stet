@@ -1,6 +1,7 @@
 // Splits an agreement's text into statements, and reads the words and numbers on their lines.
 
-import ./water { Level, Minutes, max_flow }
+import ./bounds { max_whole_number }
+import ./water { Level, Minutes }
 
 // Why an agreement was refused. Lines count from 1, and line 0 is the agreement as a whole.
 pub data Mistake { line: Int, message: Text }
@@ -105,9 +106,9 @@ pub fn Line.rest(edit self) -> Text {
 }
 
 pub fn Line.whole_number(edit self, least: Int = 0) -> Int {
-  @read("a whole number from {least} to {max_flow}", word => {
+  @read("a whole number from {least} to {max_whole_number}", word => {
     number = try word.to_int()
-    if least <= number <= max_flow { some(number) } else { none }
+    if least <= number <= max_whole_number { some(number) } else { none }
   })
 }
 

@@ -1,5 +1,6 @@
 // Settles the target release, which is what the clauses ask for before the gates are considered.
 
+import ./bounds { max_list_size }
 import ./crossing { Direction }
 import ./demand { Demand, ReleaseLimit }
 import ./span { Span, everything }
@@ -145,7 +146,7 @@ pub spec fn eased(demands: [Demand], target: Target, range: Span?) -> [Demand] {
 // The target and its clause are a function of these demands alone.
 pub spec fn is_settled_from(demands: [Demand], flow: Int, governing: Int) -> Bool {
   has_aim(demands)
-    and demands.size <= 1 << 48
+    and demands.size <= max_list_size
     and Target.settle(demands) returns _
     and Target.settle(demands).flow == flow
     and Target.settle(demands).governing == governing

@@ -1,5 +1,6 @@
 // What both searches work out, and how that relates to whole patterns. None of this is built.
 
+import ./bounds { max_list_size }
 import ./choice { Choice, is_in_reach, total_flow }
 import ./span { Span }
 
@@ -112,7 +113,7 @@ pub spec fn can_release(gates: [Choice], rises: [Span], flow: Int) -> Bool {
 }
 
 pub proof fn release_is_total(gates: [Choice], rises: [Span], flow: Int) {
-  require gates.size == rises.size <= 1 << 48
+  require gates.size == rises.size <= max_list_size
 
   spec last = last_reach(gates, gates.size)
   spec total = flow - least_flow(gates, gates.size)
