@@ -25,7 +25,11 @@ pub fn cross_runs(
   claim is_in_reach(gates, result) and keeps(rises, result)
   claim every i, gate in gates { gate.passes(result[i]) == gate.passes(openings[i]) }
 
-  ends = List.filled_by(gates.size, i => end_of_run(gates[i], openings[i], direction))
+  ends = List.filled_by(gates.size, i => {
+    reach = gates[i].reach
+    end_of_run(gates[i], openings[i], if direction is :open { reach.high } else { reach.low })
+  })
+
   furthest = held_back(ends, rises, direction)
   wanted = List.filled_by(gates.size, i => {
     if has_other_flow(gates[i], openings[i], direction) { furthest[i] } else { openings[i] }
@@ -67,26 +71,19 @@ pub fn run_at(gate: Choice, notch: Int) -> Span {
   proved require gate.reach.holds(notch)
   claim result.holds(notch) and gate.is_run(result)
 
-  var low = notch, high = notch
-  while gate.travel.low < 0 and gate.flows.get(low - 1) == gate.flow(notch) { low -= 1 }
-  while gate.travel.high > 0 and gate.flows.get(high + 1) == gate.flow(notch) { high += 1 }
+  low = end_of_run(gate, notch, if gate.travel.low < 0 { 0 } else { notch })
+  high = end_of_run(gate, notch, if gate.travel.high > 0 { gate.flows.size - 1 } else { notch })
   Span { low, high }
 }
 
-// Returns the furthest notch in reach that passes what this one does.
-fn end_of_run(gate: Choice, from: Int, direction: Direction) -> Int {
-  proved require gate.reach.holds(from)
-  claim gate.reach.holds(result) and gate.passes(result) == gate.passes(from)
-  claim if direction is :open { result >= from } else { result <= from }
+// Goes from one notch toward `last`, and returns the furthest that passes the same flow.
+fn end_of_run(gate: Choice, from: Int, last: Int) -> Int {
+  proved require 0 <= from < gate.flows.size, 0 <= last < gate.flows.size
+  claim min(from, last) <= result <= max(from, last) and gate.passes(result) == gate.passes(from)
 
   var notch = from
-  step = if direction is :open { 1 } else { -1 }
-  while gate.reach.has(notch + step) and gate.flow(notch + step) == gate.flow(from) {
-    decreases if direction is :open { gate.reach.high - notch } else { notch }
-
-    notch += step
-  }
-
+  while notch < last and gate.flows[notch + 1] == gate.flows[from] { notch += 1 }
+  while notch > last and gate.flows[notch - 1] == gate.flows[from] { notch -= 1 }
   notch
 }
 

@@ -7,6 +7,7 @@ import ./choice { Choice, is_in_reach, is_one_step, total_flow }
 import ./crossing { Direction, drawn_along, has_other_flow, held_back, keeps, run_at }
 import ./demand { Demand, PairLimit, are_for, are_no_worse, are_pairs_of }
 import ./footprint { is_always_small, is_small, step_is_small }
+import ./neighbors { are_rises, least_possible, tightened }
 import ./releases { Releases }
 import ./span { Span, everything }
 import ./totals { can_release, is_permitted }
@@ -112,7 +113,7 @@ pub fn Leeway.no_worse_than(self, openings: [Int], limits: [PairLimit]) -> Leewa
     keeps(result.rises, other) == (keeps(@rises, other) and are_no_worse(limits, other, openings))
   }
 
-  @keeping(limits, limits.map(limit => limit.miss(openings)))
+  @with_rises(tightened(@rises, limits, limits.map(limit => limit.miss(openings))))
 }
 
 // Keeps the patterns that have each gate in its place. There has to be one.
@@ -163,24 +164,14 @@ fn Leeway.closest_to(self, limits: [PairLimit], gates: [Choice], window: Span?) 
   claim @has_part(result) and result.can_meet(window, gates)
 
   // No pair can miss by more notches than a gate has.
-  var enough = gates.map(gate => gate.flows.size).max() else panic("a barrier has a gate")
-  var best = copy self, too_little = -1
-  var miss = 0  // This is by far the most common, so it's tried first.
-  while too_little < miss < enough {
-    invariant -1 <= too_little < enough <= max_notch
-    decreases enough - too_little
+  most = gates.map(gate => gate.flows.size).max() else panic("a barrier has a gate")
+  least = least_possible(most, miss => {
+    rises = tightened(@rises, limits, List.filled(limits.size, miss))
+    rises == @rises or @with_rises(rises).is_possible(gates, window)
+  })
 
-    tighter = @keeping(limits, List.filled(limits.size, miss))
-    if tighter.rises == @rises or tighter.is_possible(gates, window) {
-      (best, enough) = (tighter, miss)
-    } else {
-      too_little = miss
-    }
-
-    miss = (too_little + enough) / 2
-  }
-
-  best
+  if least == most { return self }
+  @with_rises(tightened(@rises, limits, List.filled(limits.size, least)))
 }
 
 pub fn Leeway.is_possible(self, gates: [Choice], window: Span?) -> Bool {
@@ -192,28 +183,13 @@ pub fn Leeway.is_possible(self, gates: [Choice], window: Span?) -> Bool {
   if window is some(wanted) { @ends(gates).lowest_in(wanted) is not none } else { true }
 }
 
-fn Leeway.keeping(self, limits: [PairLimit], misses: [Int]) -> Leeway {
-  proved require @is_valid(), are_pairs_of(limits, @notches.size)
-  proved require misses.size == limits.size, are_notches(misses)
-  claim @has_part(result)
-  claim every other: List<Int> {
-    keeps(result.rises, other)
-      == (keeps(@rises, other) and every i, limit in limits { limit.missed_by(other) <= misses[i] })
-  }
-
-  var rises = copy @rises
-  for i, limit in limits {
-    rises[limit.left + 1] = rises[limit.left + 1].overlap(limit.rise.widened(misses[i]))
-      else panic("equal openings keep every rule")
-  }
-
-  Leeway { ..copy self, rises }
+fn Leeway.with_rises(self, take rises: List<Span>) -> Leeway {
+  Leeway { direction: @direction, notches: @notches, rises }
 }
 
 pub spec fn Leeway.is_valid(self) -> Bool {
-  @rises.size == @notches.size >= 1
-    and @rises[0] == everything  // The bank doesn't limit the first gate.
-    and (every rise in @rises { rise.is_bounded() and rise.holds(0) })
+  are_rises(@rises)
+    and @rises.size == @notches.size
     and every span in @notches { 0 <= span.low and span.high <= max_notch }
 }
 

@@ -9,6 +9,7 @@ import ./crossing { Direction, cross_runs }
 import ./demand { Demand, PairLimit, ReleaseLimit, are_pairs_of, beats, worst_miss }
 import ./footprint { is_small }
 import ./gentlest { gentlest_pattern }
+import ./neighbors { are_rises, is_within, least_possible, tightened }
 import ./releases { Releases }
 import ./span { Span, everything }
 import ./totals { can_release, is_permitted, last_notch }
@@ -206,16 +207,7 @@ fn Patterns.keeping(self, limits: [PairLimit], misses: [Int], gates: [Choice]) -
     @has(gates, openings) and is_within(limits, misses, limits.size, openings)
   }
 
-  var rises = @rises
-  for i, limit in limits {
-    invariant every openings: List<Int> {
-      is_permitted(gates, rises, openings)
-        == (is_permitted(gates, @rises, openings) and is_within(limits, misses, i, openings))
-    }
-
-    rises[limit.left + 1] = try rises[limit.left + 1].overlap(limit.rise.widened(misses[i]))
-  }
-
+  rises = tightened(@rises, limits, misses)
   releases = Releases.of(gates, rises)
   if releases.lowest_in(@window) is none { return none }
   Patterns { rises, window: @window, releases }
@@ -241,21 +233,7 @@ fn Patterns.least_miss(
   claim result == 0 or not @could_hold(limits, misses, pairs, result - 1, gates)
   claim result == most or @could_hold(limits, misses, pairs, result, gates)
 
-  if @can_hold(limits, misses, pairs, 0, gates) { return 0 }  // This is by far the most common.
-
-  var too_little = 0, enough = most
-  while enough - too_little > 1 {
-    invariant 0 <= too_little <= enough <= most and (enough == 0 or too_little < enough)
-
-    middle = (too_little + enough) / 2
-    if @can_hold(limits, misses, pairs, middle, gates) {
-      enough = middle
-    } else {
-      too_little = middle
-    }
-  }
-
-  enough
+  least_possible(most, miss => @can_hold(limits, misses, pairs, miss, gates))
 }
 
 fn Patterns.can_hold(

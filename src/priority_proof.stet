@@ -9,8 +9,7 @@ spec fn Patterns.has(self, gates: [Choice], openings: [Int]) -> Bool {
 spec fn Patterns.is_for(self, gates: [Choice]) -> Bool {
   is_small(gates)
     and @rises.size == gates.size
-    and @rises[0] == everything  // The bank doesn't limit the first gate.
-    and (every rise in @rises { rise.is_bounded() and rise.holds(0) })
+    and are_rises(@rises)
     and @window.is_bounded()
     and (every flow: Int { @releases.has(flow) == can_release(gates, @rises, flow) })
     and @has_release()
@@ -93,12 +92,6 @@ proof fn nearest_are_best(
     demand is :release(limit) and left.narrows_to_nearest(best, limit, miss)
   claim left.narrows_to(best, demand, gates)
   claim left.miss_at_least([miss], demand, gates) and best.miss_at_most([miss], demand, gates)
-}
-
-// The openings miss each of the first `count` limits by no more than its entry in `misses`.
-spec fn is_within(limits: [PairLimit], misses: [Int], count: Int, openings: [Int]) -> Bool {
-  count <= limits.size == misses.size
-    and every i in 0..count { limits[i].missed_by(openings) <= misses[i] }
 }
 
 // One of these patterns misses the limits in `pairs` by at most `miss`, and is within `misses` on
