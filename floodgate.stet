@@ -16,11 +16,11 @@ import ./src/meaning {
   can_move_to, demands_at, departs_only_to_cross, has_notch, has_until_or_hold, is_best_at,
   is_fresh, is_held, is_in_season, is_memory_after, is_on_table, is_possible, is_possible_memory,
   is_right_for, is_within_hold, is_worthwhile_at, lists_held, meets_until, meets_when, range_at,
-  release_at, with_tolerance,
+  release_at, with_range_at,
 }
 import ./src/memory { Memory }
 import ./src/syntax { Mistake }
-import ./src/target { follows_priority, is_settled_from, seeks_aim, steering }
+import ./src/target { follows_priority, is_settled_from, seeks_aim, steering_of }
 import ./src/terms { Terms }
 
 // A compiled agreement. It never changes, so several threads may use it at once.
@@ -61,7 +61,7 @@ export fn Agreement.decide_with(self, reading: Reading, edit memory: Memory) -> 
   spec asked = demands_at(@terms, reading, last)
 
   // Level bands below the highest in force have no say in the target or the openings.
-  spec demands = steering(asked)
+  spec steering = steering_of(asked)
 
   claim terminates
 
@@ -94,20 +94,20 @@ export fn Agreement.decide_with(self, reading: Reading, edit memory: Memory) -> 
   claim if succeeds { result.gap == result.release - result.target }
 
   // The target breaks a clause only if moving toward it would cost a higher one.
-  claim if succeeds { follows_priority(demands, result.target, 0) }
+  claim if succeeds { follows_priority(steering, result.target, 0) }
 
   // And it leaves the aim of the highest level band only as far as some clause's limit holds it.
-  claim if succeeds { seeks_aim(demands, result.target) }
+  claim if succeeds { seeks_aim(steering, result.target) }
 
   // A limit's tolerance is no part of what it asks for, so it can't change the target or its
   // clause.
-  claim if succeeds { is_settled_from(demands, result.target, result.governing) }
+  claim if succeeds { is_settled_from(steering, result.target, result.governing) }
 
   // The openings are as good for every clause as the best in reach by priority, except that a
   // clause may give way to a crossing that's worthwhile for a higher one. The governing limit's
   // range is close enough for the lower clauses that the target breaks.
   claim if succeeds {
-    ranked = with_tolerance(@terms, reading, demands, result)
+    ranked = with_range_at(@terms, reading, steering, result)
     any best: List<Int> {
       is_best_at(@terms, reading, ranked, best)
         and departs_only_to_cross(@terms, reading, ranked, result, best)
@@ -116,7 +116,7 @@ export fn Agreement.decide_with(self, reading: Reading, edit memory: Memory) -> 
 
   // The clause that governed is named, and so is each one that gave way.
   claim if succeeds {
-    result.names_governing(demands) and result.names_overridden(asked)
+    result.names_governing(steering) and result.names_overridden(asked)
   }
 
   // The gates are blamed only for a miss that no openings in reach would have made smaller.

@@ -57,13 +57,13 @@ pub fn ignores_memory(agreement: Agreement, reading: Reading, take memory: Memor
 pub proof fn excuses_nothing(terms: Terms, reading: Reading, asked: [Demand], decision: Decision) {
   require is_right_for(terms, reading, asked, decision)
 
-  spec highest = steering(asked)[..decision.governing + 1]
+  spec highest = steering_of(asked)[..decision.governing + 1]
   claim any best: List<Int> {
     is_best_at(terms, reading, highest, best)
       and departs_only_to_cross(terms, reading, highest, decision, best)
   }
 
-  ranked = with_tolerance(terms, reading, steering(asked), decision)
+  ranked = with_range_at(terms, reading, steering_of(asked), decision)
   prove every best: List<Int> {
     if is_best_at(terms, reading, ranked, best)
         and departs_only_to_cross(terms, reading, ranked, decision, best) {
@@ -103,16 +103,16 @@ pub proof fn tolerance_is_narrow(
   last: [Standing],
   decision: Decision,
 ) {
-  spec demands = steering(demands_at(terms, reading, last))
-  spec ranked = with_tolerance(terms, reading, demands, decision)
+  spec steering = steering_of(demands_at(terms, reading, last))
+  spec ranked = with_range_at(terms, reading, steering, decision)
   spec rule = terms.clauses.get(decision.governing)?.rule
 
   // It has no effect while another clause governs, or if it's 0.
   claim (rule is some(:at_least(limit) | :at_most(limit)) and limit.tolerance > 0)
-    or ranked == demands
+    or ranked == steering
 
   // It makes no difference to a clause that the target keeps, or to a release outside the range.
-  claim every clause, demand in demands {
+  claim every clause, demand in steering {
     every openings: List<Int>, release: Int {
       is_in_range =
         range_at(terms, reading, decision.governing) is some(range) and range.holds(release)

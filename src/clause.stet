@@ -128,9 +128,9 @@ pub fn Clause.demand(self, standing: Standing, situation: Situation) -> Demand {
   }
 }
 
-// Returns the releases that are close enough to the target while this clause governs. That's none
-// unless it's a limit with a tolerance.
-pub fn Clause.close_enough(self, water: Water) -> Span? {
+// Returns the range that a limit's tolerance gives it, if it has one. While the limit governs,
+// those releases are close enough to the target.
+pub fn Clause.range(self, water: Water) -> Span? {
   claim if result is some(range) { range.is_bounded() }
 
   match @rule {

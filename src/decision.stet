@@ -5,7 +5,7 @@ part decision_proof
 import ./calendar { Date, season_on }
 import ./choice { Choice, is_in_reach, present_flow, release_of, total_flow }
 import ./clause { Clause, Situation }
-import ./demand { Demand, are_for, are_strict, beats }
+import ./demand { Demand, are_for, beats, have_no_range }
 import ./footprint { every_step_is_small, is_always_small, step_is_small }
 import ./gate { GateState }
 import ./giving_way { Step, is_crossing, is_spared, is_worthwhile }
@@ -13,14 +13,14 @@ import ./meaning {
   can_move_to, clause_is_meant, demands_at, departs_only_to_cross, describes, gate_passes,
   has_notch, is_best_at, is_crossing_at, is_held, is_memory_after, is_on_table, is_possible,
   is_possible_memory, is_right_for, is_sound, is_standing_after, is_worthwhile_at, lists_held,
-  range_at, release_at, with_tolerance,
+  range_at, release_at, with_range_at,
 }
 import ./memory { Memory }
 import ./priority { Ranking }
 import ./span { everything }
 import ./target {
-  Target, eased, follows_priority, has_aim, highest_aim, is_highest_band, is_replaced,
-  is_settled_from, seeks_aim, steering, without_replaced_bands,
+  Target, follows_priority, has_aim, highest_aim, is_highest_band, is_replaced, is_settled_from,
+  seeks_aim, steering_of, with_range, without_replaced_bands,
 }
 import ./terms { Terms }
 import ./water { Flow, Level, Water }
@@ -70,13 +70,13 @@ pub type Cause = clause(Size) | gates
 // Agreement.decide_with has the same claims, and puts them into words.
 pub fn decide(terms: Terms, reading: Reading, edit memory: Memory) -> Decision {
   spec last = old memory.clauses
-  spec asked = demands_at(terms, reading, last)
+  spec meant = demands_at(terms, reading, last)  // `asked` is proved to be this, below.
 
   claim succeeds == (is_possible(terms, reading) and is_possible_memory(terms, last))
   claim if fails BadReading.no_such_notch(gate) { not has_notch(terms, reading, gate) }
   claim if fails BadReading.outside_capacity_table(gate) { not is_on_table(terms, reading, gate) }
-  claim if succeeds { is_right_for(terms, reading, asked, result) }
-  claim if succeeds { is_resolved_from(terms, reading, asked, result) }
+  claim if succeeds { is_right_for(terms, reading, meant, result) }
+  claim if succeeds { is_resolved_from(terms, reading, meant, result) }
   claim if fails { memory.clauses == last }
   claim if succeeds {
     is_memory_after(terms, reading, last, memory.clauses)
@@ -87,19 +87,19 @@ pub fn decide(terms: Terms, reading: Reading, edit memory: Memory) -> Decision {
   if not memory.fits(terms) { fail BadReading.impossible_memory }
   situation = check_reading(terms, reading)
   next = memory.after(terms, situation)
-  (demands, held) = (next.demands(terms, situation), next.held(terms, situation))
+  (asked, held) = (next.demands(terms, situation), next.held(terms, situation))
   prove every i, clause in terms.clauses {
     is_standing_after(terms, reading, clause, last[i], next.clauses[i])
-      and demands[i] == asked[i]
+      and asked[i] == meant[i]
       and (any listed in held { listed == i }) == is_held(terms, reading, clause, last[i])
   } by {
     clause_is_meant(terms, reading, situation, clause, last[i])
   }
 
-  prove demands == asked
+  prove asked == meant
 
   // This can still refuse the reading, so the memory only changes after it.
-  decision = answer(terms, reading, situation, demands)
+  decision = answer(terms, reading, situation, asked)
   memory = next
   Decision { ..decision, held }
 }
@@ -108,7 +108,7 @@ pub fn decide(terms: Terms, reading: Reading, edit memory: Memory) -> Decision {
 fn answer(terms: Terms, reading: Reading, situation: Situation, asked: [Demand]) -> Decision {
   proved require is_sound(terms, reading), describes(situation, terms, reading)
   proved require has_aim(asked), are_for(asked, terms.gates.size)
-  proved require are_strict(asked), asked.size == terms.clauses.size
+  proved require have_no_range(asked), asked.size == terms.clauses.size
   claim succeeds == is_possible(terms, reading)
   claim if fails {
     fails BadReading.outside_capacity_table(gate) and not is_on_table(terms, reading, gate)
@@ -130,46 +130,47 @@ fn answer(terms: Terms, reading: Reading, situation: Situation, asked: [Demand])
 
   proof every_step_is_small(terms.gates, terms.tables, gates)
 
-  (target, demands) = steer(asked, terms.clauses, situation.water)
-  prove terms.clauses[target.governing].close_enough(situation.water)
+  (target, ranked) = steer(asked, terms.clauses, situation.water)
+  prove terms.clauses[target.governing].range(situation.water)
     == range_at(terms, reading, target.governing)
-  decision = resolve(gates, asked, target, demands)
-  proof choices_are_meant(terms, reading, gates, demands, decision)
+  decision = resolve(gates, asked, target, ranked)
+  proof choices_are_meant(terms, reading, gates, ranked, decision)
   decision
 }
 
-// Returns the target, and the demands as they count for the openings.
+// Returns the target, and the demands as they're ranked for the openings.
 fn steer(asked: [Demand], clauses: [Clause], water: Water) -> (Target, List<Demand>) {
   proved require has_aim(asked), asked.size == clauses.size
-  claim follows_priority(steering(asked), result.0.flow, 0)
-    and seeks_aim(steering(asked), result.0.flow)
-  claim steering(asked).get(result.0.governing) is some(:release(limit))
+  claim follows_priority(steering_of(asked), result.0.flow, 0)
+    and seeks_aim(steering_of(asked), result.0.flow)
+  claim steering_of(asked).get(result.0.governing) is some(:release(limit))
     and limit.allowed.holds(result.0.flow)
   claim result.1
-    == eased(steering(asked), result.0, clauses[result.0.governing].close_enough(water))
-  claim is_settled_from(steering(asked), result.0.flow, result.0.governing)
+    == with_range(steering_of(asked), result.0, clauses[result.0.governing].range(water))
+  claim is_settled_from(steering_of(asked), result.0.flow, result.0.governing)
   claim stands_for(result.1, asked, result.0.flow)
 
-  var demands = without_replaced_bands(asked)
-  target = Target.settle(demands)
-  if clauses[target.governing].close_enough(water) is some(range) {
-    target.ease(edit demands, range)
+  steering = without_replaced_bands(asked)
+  target = Target.settle(steering)
+  var ranked = steering
+  if clauses[target.governing].range(water) is some(range) {
+    target.apply_range(edit ranked, range)
   }
 
-  (target, demands)
+  (target, ranked)
 }
 
-fn resolve(gates: [Choice], asked: [Demand], target: Target, demands: [Demand]) -> Decision {
+fn resolve(gates: [Choice], asked: [Demand], target: Target, ranked: [Demand]) -> Decision {
   proved require is_always_small(gates), everything.holds(target.flow)
-  proved require has_aim(asked), are_strict(asked), are_for(asked, gates.size)
-  proved require stands_for(demands, asked, target.flow), are_for(demands, gates.size)
+  proved require has_aim(asked), have_no_range(asked), are_for(asked, gates.size)
+  proved require stands_for(ranked, asked, target.flow), are_for(ranked, gates.size)
   claim is_in_reach(gates, result.openings)
   claim result.release == total_flow(gates, result.openings)
   claim result.gap == result.release - result.target
   claim result.target == target.flow and result.governing == target.governing
   claim result.names_overridden(asked)
   claim any best: List<Int> {
-    is_best(gates, demands, best) and result.departs_fairly(best, gates, demands)
+    is_best(gates, ranked, best) and result.departs_fairly(best, gates, ranked)
   }
 
   claim every other: List<Int> {
@@ -179,13 +180,13 @@ fn resolve(gates: [Choice], asked: [Demand], target: Target, demands: [Demand]) 
   }
 
   proof step_is_small(gates, gates)
-  ranking = Ranking.of(gates, demands)
+  ranking = Ranking.of(gates, ranked)
   gentlest = ranking.best_pattern(gates, target.flow)
   best_release = release_of(gates, gentlest)
-  crossing = Step.instead_of(gentlest, gates, demands, target)
+  crossing = Step.instead_of(gentlest, gates, ranked, target)
   openings = if crossing is some(step) {
     step.openings
-  } else if target.direction_from(best_release, demands) is some(direction) {
+  } else if target.direction_from(best_release, ranked) is some(direction) {
     ranking.cross(gates, gentlest, direction)
   } else {
     gentlest
@@ -211,29 +212,29 @@ fn resolve(gates: [Choice], asked: [Demand], target: Target, demands: [Demand]) 
     }
 
     invariant every earlier in 0..clause {
-      is_excused(earlier, overridden, target.flow, openings, best, gates, demands)
+      is_excused(earlier, overridden, target.flow, openings, best, gates, ranked)
     }
 
     invariant every override in overridden { is_fair(override, gates, asked) }
 
     miss = demand.miss(openings, release)
-    if demand is :release(replaced) and demands[clause] is :nothing {
+    if demand is :release(replaced) and ranked[clause] is :nothing {
       if miss > 0 or not replaced.allowed.has(target.flow) {
         overridden.push(Override { clause, by: :clause(highest_aim(asked).governing), miss })
       }
-    } else if target.overrider(clause, demands) is some(winner) {
+    } else if target.overrider(clause, ranked) is some(winner) {
       overridden.push(Override { clause, by: :clause(winner), miss })
     } else if crossing is some(step)
         and step.overrider(clause, demand, gentlest, gates) is some(served) {
       overridden.push(Override { clause, by: :clause(served), miss })
-      prove served < clause and is_worthwhile(gates, demands, served, openings, best)
+      prove served < clause and is_worthwhile(gates, ranked, served, openings, best)
     } else if miss > 0 {
-      by = ranking.overrider(clause, gates, demands).map(winner => Cause.clause(winner)) else :gates
+      by = ranking.overrider(clause, gates, ranked).map(winner => Cause.clause(winner)) else :gates
 
       overridden.push(Override { clause, by, miss })
     }
 
-    prove is_excused(clause, overridden, target.flow, openings, best, gates, demands)
+    prove is_excused(clause, overridden, target.flow, openings, best, gates, ranked)
   }
 
   gap = release - target.flow
@@ -241,26 +242,26 @@ fn resolve(gates: [Choice], asked: [Demand], target: Target, demands: [Demand]) 
 }
 
 // The governing clause is in force, and the target keeps it.
-pub spec fn Decision.names_governing(self, demands: [Demand]) -> Bool {
-  demands.get(@governing) is some(:release(limit)) and limit.allowed.holds(@target)
+pub spec fn Decision.names_governing(self, steering: [Demand]) -> Bool {
+  steering.get(@governing) is some(:release(limit)) and limit.allowed.holds(@target)
 }
 
 // A clause is named exactly when the target or the openings break it. Its miss is the openings',
 // and it's never said to give way to a lower clause, or to level bands that have been replaced.
 // Those always give way to the highest bands.
-pub spec fn Decision.names_overridden(self, demands: [Demand]) -> Bool {
-  (every clause, demand in demands {
+pub spec fn Decision.names_overridden(self, asked: [Demand]) -> Bool {
+  (every clause, demand in asked {
     @overridden.any(override => override.clause == clause)
       == gives_way(demand, @target, @openings, @release)
   })
     and every override in @overridden {
-      override.clause < demands.size
-        and override.miss == demands[override.clause].missed_by(@openings, @release)
+      override.clause < asked.size
+        and override.miss == asked[override.clause].missed_by(@openings, @release)
         and (if override.by is :clause(winner) {
-          winner < override.clause and not is_replaced(demands, winner)
+          winner < override.clause and not is_replaced(asked, winner)
         })
-        and if is_replaced(demands, override.clause) {
-          override.by is :clause(winner) and is_highest_band(demands, winner)
+        and if is_replaced(asked, override.clause) {
+          override.by is :clause(winner) and is_highest_band(asked, winner)
         }
     }
 }
@@ -274,12 +275,12 @@ pub spec fn blames(overridden: [Override], clause: Int, winner: Int) -> Bool {
 // The other openings don't reduce any miss that's put down to the gates.
 pub spec fn blames_gates_fairly(
   overridden: [Override],
-  demands: [Demand],
+  asked: [Demand],
   other: [Int],
   release: Int,
 ) -> Bool {
   every override in overridden {
-    if override.by is :gates and demands.get(override.clause) is some(demand) {
+    if override.by is :gates and asked.get(override.clause) is some(demand) {
       demand.missed_by(other, release) >= override.miss
     }
   }

@@ -3,12 +3,12 @@
 
 part of decision
 
-// The demands are what was asked, but for replaced bands and clauses that the target breaks. Those
-// it breaks only by priority.
-spec fn stands_for(demands: [Demand], asked: [Demand], target: Int) -> Bool {
-  demands.size == asked.size
-    and follows_priority(demands, target, 0)
-    and every clause, demand in demands {
+// The ranked demands are what was asked, but for replaced bands and clauses that the target breaks.
+// Those it breaks only by priority.
+spec fn stands_for(ranked: [Demand], asked: [Demand], target: Int) -> Bool {
+  ranked.size == asked.size
+    and follows_priority(ranked, target, 0)
+    and every clause, demand in ranked {
       if is_replaced(asked, clause) {
         demand is :nothing
       } else if asked[clause].allows_flow(target) {
@@ -19,18 +19,18 @@ spec fn stands_for(demands: [Demand], asked: [Demand], target: Int) -> Bool {
     }
 }
 
-spec fn is_best(gates: [Choice], demands: [Demand], best: [Int]) -> Bool {
+spec fn is_best(gates: [Choice], ranked: [Demand], best: [Int]) -> Bool {
   is_in_reach(gates, best) and every other: List<Int> {
     if is_in_reach(gates, other) {
-      beats(demands, demands.size, best, total_flow(gates, best), other, total_flow(gates, other))
+      beats(ranked, ranked.size, best, total_flow(gates, best), other, total_flow(gates, other))
     }
   }
 }
 
-spec fn Decision.departs_fairly(self, best: [Int], gates: [Choice], demands: [Demand]) -> Bool {
+spec fn Decision.departs_fairly(self, best: [Int], gates: [Choice], ranked: [Demand]) -> Bool {
   (@release == total_flow(gates, best) or @release == present_flow(gates))
-    and every clause in 0..demands.size {
-      is_excused(clause, @overridden, @target, @openings, best, gates, demands)
+    and every clause in 0..ranked.size {
+      is_excused(clause, @overridden, @target, @openings, best, gates, ranked)
     }
 }
 
@@ -41,13 +41,13 @@ spec fn is_excused(
   openings: [Int],
   best: [Int],
   gates: [Choice],
-  demands: [Demand],
+  ranked: [Demand],
 ) -> Bool {
-  require 0 <= clause < demands.size
+  require 0 <= clause < ranked.size
 
-  is_spared(demands[clause], gates, openings, best) or any served in 0..clause {
-    is_worthwhile(gates, demands, served, openings, best)
-      and (blames(overridden, clause, served) or not demands[clause].allows_flow(target))
+  is_spared(ranked[clause], gates, openings, best) or any served in 0..clause {
+    is_worthwhile(gates, ranked, served, openings, best)
+      and (blames(overridden, clause, served) or not ranked[clause].allows_flow(target))
   }
 }
 
@@ -69,7 +69,7 @@ proof fn choices_are_meant(
   terms: Terms,
   reading: Reading,
   gates: [Choice],
-  demands: [Demand],
+  ranked: [Demand],
   decision: Decision,
 ) {
   require gates.size == terms.gates.size == reading.gates.size
@@ -87,12 +87,12 @@ proof fn choices_are_meant(
 
   require decision.release == total_flow(gates, decision.openings)
   require any best: List<Int> {
-    is_best(gates, demands, best) and decision.departs_fairly(best, gates, demands)
+    is_best(gates, ranked, best) and decision.departs_fairly(best, gates, ranked)
   }
 
   claim any best: List<Int> {
-    is_best_at(terms, reading, demands, best)
-      and departs_only_to_cross(terms, reading, demands, decision, best)
+    is_best_at(terms, reading, ranked, best)
+      and departs_only_to_cross(terms, reading, ranked, decision, best)
   }
 
   prove gates.map(gate => gate.opening) == reading.gates.map(gate => gate.opening)
@@ -103,15 +103,15 @@ proof fn choices_are_meant(
   }
 
   prove every served: Int, best: List<Int> {
-    if is_worthwhile(gates, demands, served, decision.openings, best) {
-      is_worthwhile_at(terms, reading, demands, served, decision.openings, best)
+    if is_worthwhile(gates, ranked, served, decision.openings, best) {
+      is_worthwhile_at(terms, reading, ranked, served, decision.openings, best)
     }
   }
 
   prove every best: List<Int> {
-    if is_best(gates, demands, best) and decision.departs_fairly(best, gates, demands) {
-      is_best_at(terms, reading, demands, best)
-        and departs_only_to_cross(terms, reading, demands, decision, best)
+    if is_best(gates, ranked, best) and decision.departs_fairly(best, gates, ranked) {
+      is_best_at(terms, reading, ranked, best)
+        and departs_only_to_cross(terms, reading, ranked, decision, best)
     }
   }
 }
@@ -127,7 +127,7 @@ pub spec fn is_resolved_from(
   check_reading(terms, reading) returns situation
     and has_aim(asked)
     and are_for(asked, terms.gates.size)
-    and are_strict(asked)
+    and have_no_range(asked)
     and asked.size == terms.clauses.size
     and answer(terms, reading, situation, asked) returns plain
     and decision == Decision { ..plain, held: decision.held }

@@ -2,6 +2,12 @@
 //
 // Demands are always listed from the highest priority down, one for each clause. So a position in
 // that list names a clause, and a lower position outranks a higher one.
+//
+// A step has three such lists, and each has its own name wherever they meet:
+// - `asked` is what each clause asks for. Misses are reported by this.
+// - `steering` is that without the level bands that higher ones replace. It settles the target.
+// - `ranked` is that with the governing limit's range applied. It chooses the openings, so it's the
+//   list that the searches and the plans are given.
 
 import ./bounds { are_notches }
 import ./releases { Releases }
@@ -10,18 +16,19 @@ import ./span { Span, everything, max_distance }
 pub type Demand = nothing | release(ReleaseLimit) | pattern(List<PairLimit>)
 
 // Any release in `allowed` keeps the clause. A level band also has a release that it aims for.
-// Each release in `close_enough` counts as the one there that misses the clause least.
-pub data ReleaseLimit { allowed: Span, aim: Int? = none, close_enough: Span? = none }
+// `range` is what the governing limit's tolerance allows, if that applies to this clause. Each
+// release in it counts as the one there that misses the clause least.
+pub data ReleaseLimit { allowed: Span, aim: Int? = none, range: Span? = none }
   where allowed.is_bounded(),
     if aim is some(flow) { allowed.has(flow) },
-    if close_enough is some(range) { range.is_bounded() }
+    if range is some(span) { span.is_bounded() }
 
 // Returns how far the release counts as being from keeping the clause.
 pub fn ReleaseLimit.miss(self, release: Int) -> Int {
   proved require everything.holds(release)
   claim result == @missed_by(release)
 
-  if @close_enough is some(range) and range.has(release) {
+  if @range is some(range) and range.has(release) {
     return @allowed.miss(@allowed.low.clamp(range.low, range.high))
   }
 
@@ -34,11 +41,7 @@ pub fn ReleaseLimit.within(self, miss: Int) -> Span {
   claim every flow: Int { result.holds(flow) == (@missed_by(flow) <= miss) }
 
   near = @allowed.widened(miss)
-  if @close_enough is some(range) and range.overlap(near) is not none {
-    near.joined(range)
-  } else {
-    near
-  }
+  if @range is some(range) and range.overlap(near) is not none { near.joined(range) } else { near }
 }
 
 // Returns the least that one of the releases in `window` misses the clause by, if there's any
@@ -58,7 +61,7 @@ pub fn ReleaseLimit.least_miss(self, releases: Releases, window: Span) -> Int? {
   }
 
   least = try releases.least_miss(@allowed, window)
-  if @close_enough is some(range)
+  if @range is some(range)
       and range.overlap(window) is some(both)
       and releases.lowest_in(both) is some(flow) {
     return min(least, @miss(flow))
@@ -89,7 +92,7 @@ pub fn PairLimit.rise_in(self, openings: [Int]) -> Int {
 pub fn Demand.miss(self, openings: [Int], release: Int) -> Int {
   proved require @is_for(openings.size), are_notches(openings), everything.holds(release)
   claim result >= 0
-  claim if @is_strict() {
+  claim if @has_no_range() {
     (result == 0) == (@allows_flow(release) and @allows_pattern(openings))
   }
 
@@ -150,16 +153,16 @@ pub spec fn Demand.allows_pattern(self, openings: [Int]) -> Bool {
 }
 
 // Every release counts as itself.
-pub spec fn Demand.is_strict(self) -> Bool {
-  if self is :release(limit) { limit.close_enough is none } else { true }
+pub spec fn Demand.has_no_range(self) -> Bool {
+  if self is :release(limit) { limit.range is none } else { true }
 }
 
-pub spec fn are_strict(demands: [Demand]) -> Bool {
-  every demand in demands { demand.is_strict() }
+pub spec fn have_no_range(demands: [Demand]) -> Bool {
+  every demand in demands { demand.has_no_range() }
 }
 
 pub spec fn ReleaseLimit.missed_by(self, release: Int) -> Int {
-  if @close_enough is some(range) and range.holds(release) {
+  if @range is some(range) and range.holds(release) {
     max(max(@allowed.low - range.high, range.low - @allowed.high), 0)
   } else {
     @allowed.distance(release)

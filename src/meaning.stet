@@ -7,7 +7,7 @@ import ./crossing { is_one_way }
 import ./decision { Decision, Reading, blames, blames_gates_fairly }
 import ./demand { Demand, ReleaseLimit, beats, spares }
 import ./span { Span }
-import ./target { Target, eased, follows_priority, is_settled_from, seeks_aim, steering }
+import ./target { Target, follows_priority, is_settled_from, seeks_aim, steering_of, with_range }
 import ./terms { Terms }
 import ./water { Gauge, max_flow, max_level }
 
@@ -110,12 +110,12 @@ pub spec fn release_at(terms: Terms, reading: Reading, openings: [Int]) -> Int {
 }
 
 // Any other openings in reach that are better for a clause are worse for a higher one.
-pub spec fn is_best_at(terms: Terms, reading: Reading, demands: [Demand], best: [Int]) -> Bool {
+pub spec fn is_best_at(terms: Terms, reading: Reading, ranked: [Demand], best: [Int]) -> Bool {
   can_move_to(terms, reading, best) and every other: List<Int> {
     if can_move_to(terms, reading, other) {
       beats(
-        demands,
-        demands.size,
+        ranked,
+        ranked.size,
         best,
         release_at(terms, reading, best),
         other,
@@ -131,17 +131,17 @@ pub spec fn is_best_at(terms: Terms, reading: Reading, demands: [Demand], best: 
 pub spec fn departs_only_to_cross(
   terms: Terms,
   reading: Reading,
-  demands: [Demand],
+  ranked: [Demand],
   decision: Decision,
   best: [Int],
 ) -> Bool {
   best_release = release_at(terms, reading, best)
   present_release = release_at(terms, reading, reading.gates.map(gate => gate.opening))
   (decision.release == best_release or decision.release == present_release)
-    and every clause, demand in demands {
+    and every clause, demand in ranked {
       demand.is_no_worse(decision.openings, decision.release, best, best_release)
         or any served in 0..clause {
-          is_worthwhile_at(terms, reading, demands, served, decision.openings, best)
+          is_worthwhile_at(terms, reading, ranked, served, decision.openings, best)
             and (blames(decision.overridden, clause, served)
               or not demand.allows_flow(decision.target))
         }
@@ -153,18 +153,18 @@ pub spec fn departs_only_to_cross(
 pub spec fn is_worthwhile_at(
   terms: Terms,
   reading: Reading,
-  demands: [Demand],
+  ranked: [Demand],
   served: Int,
   openings: [Int],
   best: [Int],
 ) -> Bool {
   release = release_at(terms, reading, best)
-  demands.get(served) is some(:release(limit)) and any brink: List<Int>, end: List<Int> {
+  ranked.get(served) is some(:release(limit)) and any brink: List<Int>, end: List<Int> {
     is_crossing_at(terms, reading, openings, brink, end)
       and limit.missed_by(release_at(terms, reading, end)) < limit.missed_by(release)
-      and spares(demands, served, openings, release_at(terms, reading, openings), best, release)
-      and spares(demands, served, brink, release_at(terms, reading, brink), best, release)
-      and spares(demands, served, end, release_at(terms, reading, end), best, release)
+      and spares(ranked, served, openings, release_at(terms, reading, openings), best, release)
+      and spares(ranked, served, brink, release_at(terms, reading, brink), best, release)
+      and spares(ranked, served, end, release_at(terms, reading, end), best, release)
   }
 }
 
@@ -194,15 +194,15 @@ pub spec fn is_right_for(
   asked: [Demand],
   decision: Decision,
 ) -> Bool {
-  demands = steering(asked)
-  ranked = with_tolerance(terms, reading, demands, decision)
+  steering = steering_of(asked)
+  ranked = with_range_at(terms, reading, steering, decision)
   can_move_to(terms, reading, decision.openings)
     and decision.release == release_at(terms, reading, decision.openings)
     and decision.gap == decision.release - decision.target
-    and follows_priority(demands, decision.target, 0)
-    and seeks_aim(demands, decision.target)
-    and is_settled_from(demands, decision.target, decision.governing)
-    and decision.names_governing(demands)
+    and follows_priority(steering, decision.target, 0)
+    and seeks_aim(steering, decision.target)
+    and is_settled_from(steering, decision.target, decision.governing)
+    and decision.names_governing(steering)
     and decision.names_overridden(asked)
     and (any best: List<Int> {
       is_best_at(terms, reading, ranked, best)
@@ -215,15 +215,15 @@ pub spec fn is_right_for(
     }
 }
 
-// The demands as they count for the openings, given the decision's target and governing clause.
-pub spec fn with_tolerance(
+// The demands as they're ranked for the openings, given the decision's target and governing clause.
+pub spec fn with_range_at(
   terms: Terms,
   reading: Reading,
-  demands: [Demand],
+  steering: [Demand],
   decision: Decision,
 ) -> [Demand] {
   target = Target { flow: decision.target, governing: decision.governing }
-  eased(demands, target, range_at(terms, reading, decision.governing))
+  with_range(steering, target, range_at(terms, reading, decision.governing))
 }
 
 // A limit's range goes from its amount to its safe side. It has none without a tolerance above 0.

@@ -42,8 +42,8 @@ test "limits that conflict only because notches are whole are decided by priorit
 }
 
 test "a clause that counts some releases alike leaves the choice among them to lower ones" {
-  close_enough = Span { low: 200, high: 400 }
-  pool = Demand.release(ReleaseLimit { allowed: Span.around(900, 0), close_enough })
+  range = Span { low: 200, high: 400 }
+  pool = Demand.release(ReleaseLimit { allowed: Span.around(900, 0), range })
   (town, low) = (release(Span.at_most(400)), release(Span.at_most(0)))
   expect outcome([free(0)], [town, pool, low]) == ([2], some(1))
   expect outcome([free(0)], [pool, low]) == ([5], some(0))

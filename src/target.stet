@@ -9,14 +9,14 @@ pub data Target { flow: Int, governing: Size }
 
 // Returns the demands that steer the gates. The highest level bands in force replace any others,
 // which then ask for nothing.
-pub fn without_replaced_bands(demands: [Demand]) -> List<Demand> {
-  proved require has_aim(demands)
-  claim result == steering(demands) and has_aim(result)
+pub fn without_replaced_bands(asked: [Demand]) -> List<Demand> {
+  proved require has_aim(asked)
+  claim result == steering_of(asked) and has_aim(result)
 
-  highest = highest_aim(demands).governing
-  List.filled_by(demands.size, clause => {
-    is_band = demands[clause] is :release(limit) and limit.aim is not none
-    if is_band and clause != highest { Demand.nothing } else { demands[clause] }
+  highest = highest_aim(asked).governing
+  List.filled_by(asked.size, clause => {
+    is_band = asked[clause] is :release(limit) and limit.aim is not none
+    if is_band and clause != highest { Demand.nothing } else { asked[clause] }
   })
 }
 
@@ -46,16 +46,16 @@ pub fn Target.settle(demands: [Demand]) -> Target {
   Target { flow, governing: governing else panic("some clause moved the target") }
 }
 
-// Applies the governing limit's tolerance. It's the lower clauses that the target breaks which
-// would have the gates chase every last m³/s, so each of those stops telling the range's releases
-// apart. A clause that the target keeps is in no conflict with the limit, and loses nothing.
-pub fn Target.ease(self, edit demands: [Demand], range: Span) {
+// Applies the governing limit's range. It's the lower clauses that the target breaks which would
+// have the gates chase every last m³/s, so each of those stops telling the range's releases apart.
+// A clause that the target keeps is in no conflict with the limit, and loses nothing.
+pub fn Target.apply_range(self, edit demands: [Demand], range: Span) {
   proved require range.is_bounded()
-  claim demands == eased(old demands, self, range)
+  claim demands == with_range(old demands, self, range)
 
   for clause in @governing + 1..demands.size {
     if demands[clause] is :release(limit) and not limit.allowed.has(@flow) {
-      demands[clause] = :release(ReleaseLimit { ..limit, close_enough: range })
+      demands[clause] = :release(ReleaseLimit { ..limit, range })
     }
   }
 }
@@ -122,23 +122,23 @@ pub spec fn is_highest_band(demands: [Demand], clause: Int) -> Bool {
     and not has_aim(demands[..clause])
 }
 
-pub spec fn steering(demands: [Demand]) -> [Demand] {
-  range_list(0, demands.size)
-    .map(clause => if is_replaced(demands, clause) { Demand.nothing } else { demands[clause] })
+pub spec fn steering_of(asked: [Demand]) -> [Demand] {
+  range_list(0, asked.size)
+    .map(clause => if is_replaced(asked, clause) { Demand.nothing } else { asked[clause] })
 }
 
 // With a range, the clauses below the governing one that the target breaks count all of it alike.
-pub spec fn eased(demands: [Demand], target: Target, range: Span?) -> [Demand] {
+pub spec fn with_range(steering: [Demand], target: Target, range: Span?) -> [Demand] {
   require if range is some(span) { span.is_bounded() }
 
-  range_list(0, demands.size).map(clause => {
+  range_list(0, steering.size).map(clause => {
     if range is not none
         and clause > target.governing
-        and not demands[clause].allows_flow(target.flow)
-        and demands[clause] is :release(limit) {
-      Demand.release(ReleaseLimit { ..limit, close_enough: range })
+        and not steering[clause].allows_flow(target.flow)
+        and steering[clause] is :release(limit) {
+      Demand.release(ReleaseLimit { ..limit, range })
     } else {
-      demands[clause]
+      steering[clause]
     }
   })
 }

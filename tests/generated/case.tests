@@ -39,7 +39,7 @@ pub data Clause {
   conditions: List<Condition>,
   rule: Rule,
   hold: Int? = none,
-  close_enough: List<Int> = [],  // The model notes here the releases that count alike in a step.
+  range: List<Int> = [],  // `Case.ranked` notes here the releases that count alike in a step.
 }
 
 pub data Water { upstream: Int, downstream: Int, inflow: Int }
@@ -216,13 +216,11 @@ pub fn Case.objector(self, clauses: [Int], target: Int, change: Int) -> Size? {
 
 // Lower level bands have no say, and the governing limit's range is close enough for the clauses
 // that the target breaks.
-pub fn Case.steering(self) -> Case {
+pub fn Case.ranked(self) -> Case {
   var case = @with_lower_bands(:neighbors([]))
   (target, governing) = case.target()
   for clause in 0..@clauses.size {
-    if case.release_miss(clause, target) > 0 {
-      case.clauses[clause].close_enough = @range(governing)
-    }
+    if case.release_miss(clause, target) > 0 { case.clauses[clause].range = @range(governing) }
   }
 
   case
@@ -253,7 +251,7 @@ pub fn Case.release_miss(self, clause: Int, release: Int) -> Int {
 
 // The miss by which patterns are ranked.
 pub fn Case.counted_miss(self, clause: Int, release: Int) -> Int {
-  alike = @clauses[clause].close_enough
+  alike = @clauses[clause].range
   if not alike.has(release) { return @release_miss(clause, release) }
   alike.map(flow => @release_miss(clause, flow)).min() else panic("it has the release")
 }
@@ -336,7 +334,7 @@ pub data Place { scored: Scored, flows: List<Int>, reach: List<List<Int>>, best:
 
 // Lists every pattern that the gates have. Each of the case's clauses has to be in force.
 pub fn Case.places(self) -> Map<List<Int>, Place> {
-  (rules, target) = (@steering(), @steering().target().0)
+  (rules, target) = (@ranked(), @ranked().target().0)
   scores = Map.of(@swift().patterns(), pattern => (copy pattern, rules.score(pattern)))
   var found = Map<List<Int>, Place>()
   for pattern, scored in scores {

@@ -11,7 +11,7 @@ import ./walk { best_end, crossing_ends }
 // The highest clause that gives way is put down to a higher one, for which a crossing is
 // worthwhile.
 pub fn check_concession(case: Case, decision: Decision) {
-  rules = case.in_force().steering()
+  rules = case.in_force().ranked()
   best =
     rules.patterns().map(pattern => rules.score(pattern).misses).min() else panic("they can stay")
   misses = rules.score(decision.openings).misses

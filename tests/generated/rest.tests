@@ -11,7 +11,7 @@ pub fn check_rest(case: Case) {
   if case.is_refused() { return }
 
   course = course_of(case)
-  (rest, rules) = (course[course.size - 1], case.in_force().steering())
+  (rest, rules) = (course[course.size - 1], case.in_force().ranked())
 
   // No better pattern lies beyond steps that cost nothing.
   misses = rules.score(rest).misses

@@ -13,7 +13,7 @@ import ./plan_model { model_detour }
 
 // Each of the case's clauses has to be in force.
 pub fn model_decision(case: Case) -> Decision {
-  var decision = case.steering().steer()
+  var decision = case.ranked().steer()
   for clause in 0..case.clauses.size {
     miss = case.release_miss(clause, decision.release)
     if case.is_replaced(clause) and miss + case.release_miss(clause, decision.target) > 0 {

@@ -14,7 +14,7 @@ fn draw_tolerant(edit rng: random.Rng) -> Case {
   loop {
     drawn = if is_stall { draw_stall(edit rng) } else { draw_case(edit rng) }
     case = draw_tolerances(edit rng, drawn)
-    if not case.is_refused() and not case.range(case.in_force().steering().target().1).is_empty() {
+    if not case.is_refused() and not case.range(case.in_force().ranked().target().1).is_empty() {
       return case
     }
   }
