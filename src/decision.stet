@@ -3,12 +3,12 @@
 part decision_proof
 
 import ./calendar { Date, season_on }
-import ./choice { Choice, is_in_reach, present_flow, release_of, total_flow }
+import ./choice { Choice, is_in_reach, present_flow, total_flow }
 import ./clause { Clause, Situation }
 import ./demand { Demand, are_for, beats, have_no_range }
-import ./footprint { every_step_is_small, is_always_small, step_is_small }
+import ./footprint { every_step_is_small, is_always_small }
 import ./gate { GateState }
-import ./giving_way { Step, is_crossing, is_spared, is_worthwhile }
+import ./giving_way { is_crossing, is_spared, is_worthwhile }
 import ./meaning {
   can_move_to, clause_is_meant, demands_at, departs_only_to_cross, describes, gate_passes,
   has_notch, is_best_at, is_crossing_at, is_held, is_memory_after, is_on_table, is_possible,
@@ -16,7 +16,7 @@ import ./meaning {
   range_at, release_at, with_range_at,
 }
 import ./memory { Memory }
-import ./priority { Ranking }
+import ./setting { Setting }
 import ./span { everything }
 import ./target {
   Target, follows_priority, has_aim, highest_aim, is_highest_band, is_replaced, is_settled_from,
@@ -161,9 +161,7 @@ fn steer(asked: [Demand], clauses: [Clause], water: Water) -> (Target, List<Dema
 }
 
 fn resolve(gates: [Choice], asked: [Demand], target: Target, ranked: [Demand]) -> Decision {
-  proved require is_always_small(gates), everything.holds(target.flow)
-  proved require has_aim(asked), have_no_range(asked), are_for(asked, gates.size)
-  proved require stands_for(ranked, asked, target.flow), are_for(ranked, gates.size)
+  proved require is_always_small(gates), can_resolve(gates, asked, target, ranked)
   claim is_in_reach(gates, result.openings)
   claim result.release == total_flow(gates, result.openings)
   claim result.gap == result.release - result.target
@@ -179,66 +177,48 @@ fn resolve(gates: [Choice], asked: [Demand], target: Target, ranked: [Demand]) -
     }
   }
 
-  proof step_is_small(gates, gates)
-  ranking = Ranking.of(gates, ranked)
-  gentlest = ranking.best_pattern(gates, target.flow)
-  best_release = release_of(gates, gentlest)
-  crossing = Step.instead_of(gentlest, gates, ranked, target)
-  openings = if crossing is some(step) {
-    step.openings
-  } else if target.direction_from(best_release, ranked) is some(direction) {
-    ranking.cross(gates, gentlest, direction)
-  } else {
-    gentlest
-  }
-
-  release = release_of(gates, openings)
-  spec best = if crossing is none { openings } else { gentlest }
-
-  var overridden = List<Override>()
-  for clause, demand in asked {
-    // So far, each clause that's named does give way.
-    invariant every override in overridden {
-      override.clause < clause
-        and gives_way(asked[override.clause], target.flow, openings, release)
-        and override.miss == asked[override.clause].missed_by(openings, release)
-    }
-
-    // And each one that gives way is named.
-    invariant every earlier in 0..clause {
-      if gives_way(asked[earlier], target.flow, openings, release) {
-        overridden.any(override => override.clause == earlier)
-      }
-    }
-
-    invariant every earlier in 0..clause {
-      is_excused(earlier, overridden, target.flow, openings, best, gates, ranked)
-    }
-
-    invariant every override in overridden { is_fair(override, gates, asked) }
-
-    miss = demand.miss(openings, release)
-    if demand is :release(replaced) and ranked[clause] is :nothing {
-      if miss > 0 or not replaced.allowed.has(target.flow) {
-        overridden.push(Override { clause, by: :clause(highest_aim(asked).governing), miss })
-      }
-    } else if target.overrider(clause, ranked) is some(winner) {
-      overridden.push(Override { clause, by: :clause(winner), miss })
-    } else if crossing is some(step)
-        and step.overrider(clause, demand, gentlest, gates) is some(served) {
-      overridden.push(Override { clause, by: :clause(served), miss })
-      prove served < clause and is_worthwhile(gates, ranked, served, openings, best)
-    } else if miss > 0 {
-      by = ranking.overrider(clause, gates, ranked).map(winner => Cause.clause(winner)) else :gates
-
-      overridden.push(Override { clause, by, miss })
-    }
-
-    prove is_excused(clause, overridden, target.flow, openings, best, gates, ranked)
-  }
-
+  setting = Setting.choose(gates, ranked, target)
+  overridden = list_overridden(setting, gates, asked, target, ranked)
+  (openings, release) = (setting.openings(), setting.release)
+  prove is_best(gates, ranked, setting.best)
   gap = release - target.flow
   Decision { target: target.flow, governing: target.governing, openings, release, gap, overridden }
+}
+
+// Lists each clause that the target or the setting breaks, with its cause.
+fn list_overridden(
+  setting: Setting,
+  gates: [Choice],
+  asked: [Demand],
+  target: Target,
+  ranked: [Demand],
+) -> List<Override> {
+  proved require setting.is_for(gates, ranked), can_resolve(gates, asked, target, ranked)
+  claim accounts_for(result, asked.size, setting, gates, asked, target.flow, ranked)
+
+  highest_band = highest_aim(asked).governing
+  var overridden = List<Override>()
+  for clause, demand in asked {
+    invariant accounts_for(overridden, clause, setting, gates, asked, target.flow, ranked)
+
+    miss = demand.miss(setting.openings(), setting.release)
+    if miss == 0 and not target.breaks(demand) { continue }
+
+    // Replaced bands had no say in the target or the setting, so neither knows why they're missed.
+    by = if demand.is_band() and clause != highest_band {
+      Cause.clause(highest_band)
+    } else if target.overrider(clause, ranked) is some(winner) {
+      :clause(winner)
+    } else if setting.overrider(clause, gates, ranked) is some(winner) {
+      :clause(winner)
+    } else {
+      :gates
+    }
+
+    overridden.push(Override { clause, by, miss })
+  }
+
+  overridden
 }
 
 // The governing clause is in force, and the target keeps it.

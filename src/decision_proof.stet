@@ -19,6 +19,45 @@ spec fn stands_for(ranked: [Demand], asked: [Demand], target: Int) -> Bool {
     }
 }
 
+spec fn can_resolve(gates: [Choice], asked: [Demand], target: Target, ranked: [Demand]) -> Bool {
+  everything.holds(target.flow)
+    and has_aim(asked)
+    and have_no_range(asked)
+    and are_for(asked, gates.size)
+    and are_for(ranked, gates.size)
+    and stands_for(ranked, asked, target.flow)
+}
+
+// Of the first `count` clauses, just those that give way are listed, each with its miss and a fair
+// cause. Any that's worse off than with the best pattern has an excuse.
+spec fn accounts_for(
+  overridden: [Override],
+  count: Int,
+  setting: Setting,
+  gates: [Choice],
+  asked: [Demand],
+  target: Int,
+  ranked: [Demand],
+) -> Bool {
+  require 0 <= count <= asked.size == ranked.size
+
+  (openings, release) = (setting.openings(), setting.release)
+  (every override in overridden {
+    override.clause < count
+      and gives_way(asked[override.clause], target, openings, release)
+      and override.miss == asked[override.clause].missed_by(openings, release)
+      and is_fair(override, gates, asked)
+  })
+    and (every clause in 0..count {
+      if gives_way(asked[clause], target, openings, release) {
+        overridden.any(override => override.clause == clause)
+      }
+    })
+    and every clause in 0..count {
+      is_excused(clause, overridden, target, openings, setting.best, gates, ranked)
+    }
+}
+
 spec fn is_best(gates: [Choice], ranked: [Demand], best: [Int]) -> Bool {
   is_in_reach(gates, best) and every other: List<Int> {
     if is_in_reach(gates, other) {

@@ -127,6 +127,8 @@ pub fn Demand.is_worse_off(
   }
 }
 
+pub fn Demand.is_band(self) -> Bool { self is :release(limit) and limit.aim is not none }
+
 pub fn Demand.pair_limits(self) -> [PairLimit] {
   if self is :pattern(limits) { limits } else { [] }
 }

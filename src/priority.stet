@@ -25,9 +25,7 @@ pub type Ranking { reachable: Patterns, rounds: List<Round> }
 
 pub fn Ranking.of(gates: [Choice], demands: [Demand]) -> Ranking {
   proved require is_small(gates), every demand in demands { demand.is_for(gates.size) }
-  claim result.is_for(gates)
-    and result.before(result.rounds.size).are_best(gates, demands, demands.size)
-  claim result.has_misses(gates, demands, demands.size)
+  claim result.is_of(gates, demands)
 
   rises = List.filled(gates.size, everything)
   releases = Releases.of(gates, rises)
@@ -60,7 +58,7 @@ pub fn Ranking.of(gates: [Choice], demands: [Demand]) -> Ranking {
 
 pub fn Ranking.best_pattern(self, gates: [Choice], target: Int) -> List<Int> {
   proved require @is_for(gates), everything.holds(target)
-  claim @before(@rounds.size).has(gates, result)
+  claim @leaves(gates, result)
 
   left = @before(@rounds.size)
   gentlest_pattern(gates, left.rises, left.window, target)
@@ -68,8 +66,8 @@ pub fn Ranking.best_pattern(self, gates: [Choice], target: Int) -> List<Int> {
 
 // Moves gates across runs of notches that pass the same flow, as far as that costs no clause.
 pub fn Ranking.cross(self, gates: [Choice], openings: [Int], direction: Direction) -> List<Int> {
-  proved require @is_for(gates), @before(@rounds.size).has(gates, openings)
-  claim @before(@rounds.size).has(gates, result)
+  proved require @is_for(gates), @leaves(gates, openings)
+  claim @leaves(gates, result)
   claim total_flow(gates, result) == total_flow(gates, openings)
 
   cross_runs(gates, @before(@rounds.size).rises, openings, direction)

@@ -23,6 +23,18 @@ pub spec fn Ranking.is_for(self, gates: [Choice]) -> Bool {
   @reachable.is_for(gates) and every round in @rounds { round.patterns.is_for(gates) }
 }
 
+// It's the ranking of these demands.
+pub spec fn Ranking.is_of(self, gates: [Choice], demands: [Demand]) -> Bool {
+  @is_for(gates)
+    and @before(@rounds.size).are_best(gates, demands, demands.size)
+    and @has_misses(gates, demands, demands.size)
+}
+
+// This pattern is left after every clause has had its say.
+pub spec fn Ranking.leaves(self, gates: [Choice], openings: [Int]) -> Bool {
+  @before(@rounds.size).has(gates, openings)
+}
+
 spec fn likes_more(demand: Demand, gates: [Choice], these: [Int], those: [Int]) -> Bool {
   demand.prefers(these, total_flow(gates, these), those, total_flow(gates, those))
 }

@@ -15,8 +15,7 @@ pub fn without_replaced_bands(asked: [Demand]) -> List<Demand> {
 
   highest = highest_aim(asked).governing
   List.filled_by(asked.size, clause => {
-    is_band = asked[clause] is :release(limit) and limit.aim is not none
-    if is_band and clause != highest { Demand.nothing } else { asked[clause] }
+    if asked[clause].is_band() and clause != highest { Demand.nothing } else { asked[clause] }
   })
 }
 
@@ -78,6 +77,10 @@ pub fn Target.overrider(self, clause: Size, demands: [Demand]) -> Size? {
   } else {
     demands.find_where(demand => demand is :release(limit) and limit.allowed.high <= @flow)
   }
+}
+
+pub fn Target.breaks(self, demand: Demand) -> Bool {
+  demand is :release(limit) and not limit.allowed.has(@flow)
 }
 
 // Returns the way to the target, if some clause would be better off there than with this release.
