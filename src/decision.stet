@@ -5,10 +5,11 @@ part decision_proof
 import ./calendar { Date, season_on }
 import ./choice { Choice, is_in_reach, present_flow, total_flow }
 import ./clause { Clause, Situation }
+import ./crossing { is_crossing, is_worthwhile }
 import ./demand { Demand, are_for, beats, have_no_range }
 import ./footprint { every_step_is_small, is_always_small }
 import ./gate { GateState }
-import ./giving_way { is_crossing, is_spared, is_worthwhile }
+import ./giving_way { is_spared }
 import ./meaning {
   can_move_to, clause_is_meant, demands_at, departs_only_to_cross, describes, gate_passes,
   has_notch, is_best_at, is_crossing_at, is_held, is_memory_after, is_on_table, is_possible,

@@ -3,12 +3,13 @@
 
 part giving_way_proof
 
-import ./choice { Choice, is_in_reach, is_one_step, present_flow, release_of, total_flow }
-import ./crossing { Direction, is_one_way, keeps }
+import ./choice { Choice, is_in_reach, present_flow, release_of, total_flow }
+import ./crossing { Crossing, is_crossing, is_worthwhile }
 import ./demand { Demand, are_for, spares }
 import ./footprint { is_always_small }
 import ./leeway { Leeway, are_in }
-import ./plan { Crossing, Plan, gains, spares_limits, spares_neighbors }
+import ./plan { Plan, gains, spares_limits, spares_neighbors }
+import ./runs { Direction }
 import ./span { Span, everything }
 import ./target { Target }
 import ./tie { Tie }
@@ -97,7 +98,7 @@ fn Step.along(
   (release, best_release) = (release_of(gates, openings), release_of(gates, best))
   var losers = List<Size>()
   for clause, demand in demands {
-    invariant every loser in losers { plan.goal().clause < loser < clause }
+    invariant every loser in losers { plan.lowest_goal().clause < loser < clause }
     invariant every earlier in 0..clause {
       is_spared(demands[earlier], gates, openings, best) or losers.has(earlier)
     }
@@ -125,9 +126,9 @@ fn follow(
     is_worthwhile(gates, demands, goal.clause, result.0, plan.start)
   }
 
-  claim every loser in result.1 { plan.goal().clause < loser }
+  claim every loser in result.1 { plan.lowest_goal().clause < loser }
 
-  lowest = plan.goal()
+  lowest = plan.lowest_goal()
   var course = copy plan, crossing = plan.best_crossing(gates, demands, target.flow)
   var leeway = copy plan.runs, losers = List<Size>()
   for clause, demand in demands {
@@ -179,7 +180,7 @@ fn blame(
   }
 
   (release, best_release) = (release_of(gates, plan.start), release_of(gates, best))
-  var concessions = losers.map(clause => Concession { clause, served: plan.goal().clause })
+  var concessions = losers.map(clause => Concession { clause, served: plan.lowest_goal().clause })
   for _, goal in reverse plan.goals[..plan.goals.size - 1] {
     losses = plan.losses(goal, gates, demands)
     for i, clause in losers {
@@ -233,29 +234,4 @@ pub spec fn Step.concedes(self, clause: Int) -> Bool {
 
 pub spec fn is_spared(demand: Demand, gates: [Choice], openings: [Int], best: [Int]) -> Bool {
   demand.is_no_worse(openings, total_flow(gates, openings), best, total_flow(gates, best))
-}
-
-// These two are `is_worthwhile_at` and `is_crossing_at` from meaning.stet, in terms of choices.
-pub spec fn is_worthwhile(
-  gates: [Choice],
-  demands: [Demand],
-  served: Int,
-  openings: [Int],
-  best: [Int],
-) -> Bool {
-  release = total_flow(gates, best)
-  demands.get(served) is some(:release(limit)) and any brink: List<Int>, end: List<Int> {
-    is_crossing(gates, openings, brink, end)
-      and limit.missed_by(total_flow(gates, end)) < limit.missed_by(release)
-      and spares(demands, served, openings, total_flow(gates, openings), best, release)
-      and spares(demands, served, brink, total_flow(gates, brink), best, release)
-      and spares(demands, served, end, total_flow(gates, end), best, release)
-  }
-}
-
-pub spec fn is_crossing(gates: [Choice], from: [Int], brink: [Int], end: [Int]) -> Bool {
-  is_one_way(from, brink, end) and is_one_step(gates, brink, end) and every i, gate in gates {
-    gate.passes(brink[i]) == gate.passes(from[i])
-      and if gate.travel.low == gate.travel.high { brink[i] == from[i] }
-  }
 }

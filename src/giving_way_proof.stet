@@ -53,7 +53,8 @@ proof fn step_is_worthwhile(
   spec release = total_flow(gates, start)
 
   require leeway.is_for(gates), are_for(demands, gates.size), plan.is_worthwhile(gates, demands)
-  require served <= plan.goal().clause, gains(plan.goal().window, release, demands, served)
+  require served <= plan.lowest_goal().clause,
+    gains(plan.lowest_goal().window, release, demands, served)
   require plan.has(crossing, gates),
     are_in(leeway.notches, openings),
     total_flow(gates, openings) == release

@@ -4,11 +4,11 @@
 
 import ./bounds { are_notches, max_notch }
 import ./choice { Choice, is_in_reach, is_one_step, total_flow }
-import ./crossing { Direction, drawn_along, has_other_flow, held_back, keeps, run_at }
 import ./demand { Demand, PairLimit, are_for, are_no_worse, are_pairs_of }
 import ./footprint { is_always_small, is_small, step_is_small }
 import ./neighbors { are_rises, least_possible, tightened }
 import ./releases { Releases }
+import ./runs { Direction, drawn_along, has_other_flow, held_back, keeps, run_at }
 import ./span { Span, everything }
 import ./totals { can_release, is_permitted }
 

@@ -3,9 +3,9 @@
 
 import ./calendar { is_running }
 import ./clause { Amount, Clause, Situation, Standing }
-import ./crossing { is_one_way }
 import ./decision { Decision, Reading, blames, blames_gates_fairly }
 import ./demand { Demand, ReleaseLimit, beats, spares }
+import ./runs { is_one_way }
 import ./span { Span }
 import ./target { Target, follows_priority, is_settled_from, seeks_aim, steering_of, with_range }
 import ./terms { Terms }

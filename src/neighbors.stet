@@ -2,8 +2,8 @@
 // patterns in reach, and a leeway among those on the gates' runs.
 
 import ./bounds { are_notches, max_notch }
-import ./crossing { keeps }
 import ./demand { PairLimit, are_pairs_of }
+import ./runs { keeps }
 import ./span { Span, everything }
 
 // Returns the rises that also miss each limit by no more than its entry in `misses`.

@@ -2,12 +2,13 @@
 // clauses they can't keep. A plan depends as little as it can on how far along their runs the gates
 // are, so that they don't change course halfway.
 
-import ./choice { Choice, is_in_reach, is_one_step, release_of, total_flow }
-import ./crossing { keeps }
+import ./choice { Choice, is_in_reach, release_of, total_flow }
+import ./crossing { Crossing }
 import ./demand { Demand, are_for, are_no_worse, spares }
 import ./footprint { is_always_small }
 import ./gentlest { gentlest_pattern }
 import ./leeway { Leeway }
+import ./runs { keeps }
 import ./span { Span, everything }
 import ./target { Target }
 
@@ -25,9 +26,6 @@ pub data Plan {
   conceded: List<Size>,  // The neighbor clauses that do.
 } where goals.size >= 1
 
-// The gates go along their runs to `brink`, and then one step further to `end`.
-pub data Crossing { brink: List<Int>, end: List<Int> }
-
 // Returns none if no crossing from `start` is worthwhile for any of the first `count` clauses.
 pub fn Plan.of(
   start: [Int],
@@ -40,7 +38,7 @@ pub fn Plan.of(
   proved require are_for(demands, gates.size), everything.holds(target.flow)
   claim if result is some(plan) {
     plan.start == start
-      and plan.goal().clause < count
+      and plan.lowest_goal().clause < count
       and plan.is_for(gates)
       and plan.is_worthwhile(gates, demands)
   }
@@ -107,7 +105,7 @@ pub fn Plan.of(
 }
 
 // Returns the lowest of the goals. A crossing that meets it meets them all.
-pub fn Plan.goal(self) -> Goal { @goals[@goals.size - 1] }
+pub fn Plan.lowest_goal(self) -> Goal { @goals[@goals.size - 1] }
 
 // Gives the miss that each of the first `count` clauses ends with, so that the plan with the lesser
 // list ends better. One that gains nothing counts as missed by the most.
@@ -126,7 +124,7 @@ pub fn Plan.is_free(self, gates: [Choice], demands: [Demand]) -> Bool {
   var leeway = copy @runs
   for demand in demands { leeway = leeway.no_worse_than(@start, demand.pair_limits()) }
 
-  leeway.is_possible(gates, @goal().window)
+  leeway.is_possible(gates, @lowest_goal().window)
 }
 
 // Lists the clauses that would have to give way to this goal, even if no lower one were served.
@@ -176,30 +174,9 @@ pub fn Plan.best_crossing(self, gates: [Choice], demands: [Demand], target: Int)
   proved require @is_for(gates), are_for(demands, gates.size), everything.holds(target)
   claim @has(result, gates)
 
-  best = @leeway.by_priority(demands, gates, @goal().window)
-  end = gentlest_pattern(best.last_step(gates), best.rises, @goal().window, target)
+  best = @leeway.by_priority(demands, gates, @lowest_goal().window)
+  end = gentlest_pattern(best.last_step(gates), best.rises, @lowest_goal().window, target)
   Crossing { brink: best.furthest(), end }
-}
-
-// Says whether the crossing changes what this gate passes.
-pub fn Crossing.needs(self, gate: Size, gates: [Choice]) -> Bool {
-  proved require @is_for(gates), gate < gates.size
-
-  gates[gate].flows[@end[gate]] != gates[gate].flows[@brink[gate]]
-}
-
-// Says whether the leeway keeps a gate that's needed from ever getting to the brink.
-pub fn Crossing.is_blocked_by(self, leeway: Leeway, gates: [Choice]) -> Bool {
-  proved require @is_for(gates), leeway.is_for(gates)
-
-  furthest = leeway.furthest()
-  any i in 0..gates.size {
-    @needs(i, gates) and leeway.direction.is_past(@brink[i], furthest[i])
-  }
-}
-
-pub spec fn Crossing.is_for(self, gates: [Choice]) -> Bool {
-  is_one_step(gates, @brink, @end) and every i, gate in gates { 0 <= @brink[i] < gate.flows.size }
 }
 
 pub spec fn Plan.is_for(self, gates: [Choice]) -> Bool {
@@ -208,7 +185,7 @@ pub spec fn Plan.is_for(self, gates: [Choice]) -> Bool {
     and @runs.has(@start)
     and @runs.has(@settled)
     and @runs.has_part(@leeway)
-    and @leeway.can_meet(@goal().window, gates)
+    and @leeway.can_meet(@lowest_goal().window, gates)
     and every goal in @goals { goal.window.is_bounded() }
 }
 
@@ -217,13 +194,13 @@ pub spec fn Plan.has(self, crossing: Crossing, gates: [Choice]) -> Bool {
     and @leeway.has(crossing.brink)
     and keeps(@leeway.rises, crossing.end)
     and @leeway.direction.leads(crossing.brink, crossing.end)
-    and @goal().window.holds(total_flow(gates, crossing.end))
+    and @lowest_goal().window.holds(total_flow(gates, crossing.end))
 }
 
 // Each of the plan's crossings is worthwhile for the clauses that are served, which are all above
 // those that give way.
 pub spec fn Plan.is_worthwhile(self, gates: [Choice], demands: [Demand]) -> Bool {
-  (lowest, release) = (@goal(), total_flow(gates, @start))
+  (lowest, release) = (@lowest_goal(), total_flow(gates, @start))
   spares_limits(lowest.window, release, demands, lowest.clause + 1)
     and spares_neighbors(@leeway, @start, demands, lowest.clause + 1)
     and (every loser in @conceded { lowest.clause < loser })
@@ -238,7 +215,7 @@ pub spec fn Plan.can_replace(self, best: [Int], gates: [Choice], demands: [Deman
     and @is_worthwhile(gates, demands)
     and spares(
       demands,
-      @goal().clause,
+      @lowest_goal().clause,
       @start,
       total_flow(gates, @start),
       best,

@@ -5,12 +5,12 @@ part priority_proof
 
 import ./bounds { are_notches, max_notch }
 import ./choice { Choice, is_in_reach, total_flow }
-import ./crossing { Direction, cross_runs }
 import ./demand { Demand, PairLimit, ReleaseLimit, are_pairs_of, beats, worst_miss }
 import ./footprint { is_small }
 import ./gentlest { gentlest_pattern }
 import ./neighbors { are_rises, is_within, least_possible, tightened }
 import ./releases { Releases }
+import ./runs { Direction, cross_runs }
 import ./span { Span, everything }
 import ./totals { can_release, is_permitted, last_notch }
 

@@ -1,9 +1,10 @@
 // Chooses a step's openings, and keeps what it takes to say why they miss a clause.
 
 import ./choice { Choice, is_in_reach, present_flow, release_of, total_flow }
+import ./crossing { is_worthwhile }
 import ./demand { Demand, are_for }
 import ./footprint { is_always_small, step_is_small }
-import ./giving_way { Step, is_spared, is_worthwhile }
+import ./giving_way { Step, is_spared }
 import ./priority { Ranking }
 import ./span { everything }
 import ./target { Target }

@@ -1,8 +1,8 @@
 // Settles the target release, which is what the clauses ask for before the gates are considered.
 
 import ./bounds { max_list_size }
-import ./crossing { Direction }
 import ./demand { Demand, ReleaseLimit }
+import ./runs { Direction }
 import ./span { Span, everything }
 
 pub data Target { flow: Int, governing: Size }

@@ -40,7 +40,7 @@ pub fn Tie.yields_to(self, fresh: Plan, gates: [Choice], demands: [Demand]) -> B
 
   // The puller only has to stay as well off as in the best pattern. A higher clause mustn't be
   // conceded there at all, or the gates could go back and forth for ever.
-  goal = @plan.goal()
+  goal = @plan.lowest_goal()
   highest = @plan.losses(goal, gates, demands[..@puller]).first() else @puller
   fresh.conceded.all(clause => clause > highest or clause == @puller)
     and fresh.can_keep(demands[..highest + 1], goal, fresh.start, gates)
