@@ -116,6 +116,17 @@ pub fn Leeway.no_worse_than(self, openings: [Int], limits: [PairLimit]) -> Leewa
   @with_rises(tightened(@rises, limits, limits.map(limit => limit.miss(openings))))
 }
 
+// Does that for all the neighbor clauses among these.
+pub fn Leeway.sparing(self, demands: [Demand], openings: [Int]) -> Leeway {
+  proved require @is_valid(), are_for(demands, @notches.size)
+  proved require openings.size == @notches.size, are_notches(openings)
+  claim @has_part(result)
+
+  var limits = List<PairLimit>()
+  for demand in demands { limits.extend(demand.pair_limits()) }
+  @no_worse_than(openings, limits)
+}
+
 // Keeps the patterns that have each gate in its place. There has to be one.
 pub fn Leeway.within(self, places: [Span]) -> Leeway {
   proved require @is_valid(),

@@ -1,6 +1,19 @@
 // Looks any number of steps ahead, to find which crossings are worthwhile and which neighbor
 // clauses they can't keep. A plan depends as little as it can on how far along their runs the gates
 // are, so that they don't change course halfway.
+//
+// Five functions narrow the runs to the patterns that keep some clauses, and see if a crossing is
+// left. To keep a clause is to leave it no worse off than in some pattern, and each function asks a
+// question that calls for its own:
+// - `Plan.of` asks which clauses the whole crossing costs. Below a goal it goes by `settled`, which
+//   stays the same as the gates go along, so that the next step's plan concedes the same clauses.
+// - `Plan.is_free` asks if the gates can do without a plan. It goes by `start`, since without one
+//   they never leave a clause worse off than that.
+// - `follow`, in giving_way.stet, asks what this one step costs, so it goes by `start` too.
+// - `Plan.conceded_to` asks what a single goal costs. It goes by both, since either `Plan.of` or
+//   `follow` can concede a clause.
+// - `Plan.can_keep` compares two plans. They're on different runs and would settle differently, so
+//   it goes by the step's best pattern. It alone covers lower limits, which can be kept waiting.
 
 import ./choice { Choice, is_in_reach, release_of, total_flow }
 import ./crossing { Crossing }
@@ -70,7 +83,7 @@ pub fn Plan.of(
         and leeway.can_meet(last.window, gates)
         and spares_limits(last.window, release, demands, last.clause + 1)
         and spares_neighbors(leeway, start, demands, last.clause + 1)
-        and (every loser in conceded { last.clause < loser })
+        and (every lower in conceded { last.clause < lower })
         and every goal in goals {
           goal.clause <= last.clause and gains(last.window, release, demands, goal.clause)
         }
@@ -119,21 +132,16 @@ pub fn Plan.end_misses(self, count: Size) -> List<Int> {
 pub fn Plan.is_free(self, gates: [Choice], demands: [Demand]) -> Bool {
   proved require @is_for(gates), are_for(demands, gates.size)
 
-  if not @conceded.is_empty() { return false }
-
-  var leeway = copy @runs
-  for demand in demands { leeway = leeway.no_worse_than(@start, demand.pair_limits()) }
-
-  leeway.is_possible(gates, @lowest_goal().window)
+  @conceded.is_empty() and @runs.sparing(demands, @start).is_possible(gates, @lowest_goal().window)
 }
 
 // Lists the clauses that would have to give way to this goal, even if no lower one were served.
 // That's each one that no crossing leaves as well off as it is now, or as it would be if settled.
-pub fn Plan.losses(self, goal: Goal, gates: [Choice], demands: [Demand]) -> List<Size> {
+pub fn Plan.conceded_to(self, goal: Goal, gates: [Choice], demands: [Demand]) -> List<Size> {
   proved require @is_for(gates), are_for(demands, gates.size), goal.window.is_bounded()
   claim every clause in result { clause < demands.size }
 
-  var as_now = copy @runs, as_settled = copy @runs, losses = List<Size>()
+  var as_now = copy @runs, as_settled = copy @runs, conceded = List<Size>()
   for clause, demand in demands {
     invariant @runs.has_part(as_now) and @runs.has_part(as_settled)
 
@@ -143,11 +151,11 @@ pub fn Plan.losses(self, goal: Goal, gates: [Choice], demands: [Demand]) -> List
     if kept.0.is_possible(gates, goal.window) and kept.1.is_possible(gates, goal.window) {
       (as_now, as_settled) = kept
     } else {
-      losses.push(clause)
+      conceded.push(clause)
     }
   }
 
-  losses
+  conceded
 }
 
 // Says whether a crossing on these runs can meet the goal, which may be another plan's, with none
@@ -157,16 +165,15 @@ pub fn Plan.can_keep(self, kept: [Demand], goal: Goal, best: [Int], gates: [Choi
   proved require are_for(kept, gates.size), goal.window.is_bounded()
 
   (release, best_release) = (release_of(gates, @start), release_of(gates, best))
-  var leeway = copy @runs, window = goal.window
+  var window = goal.window
   for demand in kept {
     if demand.is_worse_off(@start, release, best, best_release) { return false }
-    leeway = leeway.no_worse_than(best, demand.pair_limits())
     if demand is :release(limit) {
       window = window.overlap(limit.within(limit.miss(best_release))) else return false
     }
   }
 
-  leeway.is_possible(gates, window)
+  @runs.sparing(kept, best).is_possible(gates, window)
 }
 
 // Of the crossings that meet the goals, returns the one that misses the neighbor clauses least.
@@ -203,7 +210,7 @@ pub spec fn Plan.is_worthwhile(self, gates: [Choice], demands: [Demand]) -> Bool
   (lowest, release) = (@lowest_goal(), total_flow(gates, @start))
   spares_limits(lowest.window, release, demands, lowest.clause + 1)
     and spares_neighbors(@leeway, @start, demands, lowest.clause + 1)
-    and (every loser in @conceded { lowest.clause < loser })
+    and (every lower in @conceded { lowest.clause < lower })
     and every goal in @goals {
       goal.clause <= lowest.clause and gains(lowest.window, release, demands, goal.clause)
     }

@@ -1,6 +1,7 @@
-// Moves gates across runs of notches that all pass the same flow, as a flap's do while its crest is
-// above the water. Such a move gains nothing in its own step, so the searches never choose it, and
-// a gate that can't get to the end of a run in one step would never leave it.
+// A run is a stretch of a gate's notches that all pass the same flow, as a flap's do while its
+// crest is above the water. A move along one gains nothing in its own step, so the searches never
+// choose it, and a gate that can't get to the end of a run in one step would never leave it. This
+// moves gates along their runs.
 
 import ./bounds { are_notches }
 import ./choice { Choice, is_in_reach }

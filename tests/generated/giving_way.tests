@@ -17,11 +17,11 @@ pub fn check_concession(case: Case, decision: Decision) {
   misses = rules.score(decision.openings).misses
   if misses == best { return }
 
-  loser = decision.overridden.first_where(
+  highest = decision.overridden.first_where(
     override => misses[override.clause] != best[override.clause]
   ) else panic("the clause that gave way isn't named")
-  :clause(served) = loser.by else panic("the gates are blamed")
-  expect served < loser.clause and misses[..loser.clause] == best[..loser.clause]
+  :clause(served) = highest.by else panic("the gates are blamed")
+  expect served < highest.clause and misses[..highest.clause] == best[..highest.clause]
   expect rules.clauses[served].rule is not :neighbors(_)
   expect best_end(rules, decision.openings, served) < best[served][0]
 }
@@ -115,7 +115,7 @@ fn Survey.gains(self, start: Scored, best: Scored, count: Size) -> List<Gain> {
 }
 
 // Lists the clauses that are worse off than with the best pattern, from the highest down.
-fn Move.losers(self) -> List<Size> {
+fn Move.conceded(self) -> List<Size> {
   down_to(@best.misses.size - 1).filter(clause => not @chosen.is_within(@best, clause))
 }
 
@@ -127,7 +127,7 @@ fn cause_of(clause: Size, decision: Decision) -> Size? {
 // Lists each clause that gives way, with the one that it's put down to. A clause that the target
 // breaks is put down as usual, so it's left out.
 fn Survey.concessions(self, move: Move) -> List<(Size, Size)> {
-  move.losers()
+  move.conceded()
     .filter(clause => @case.release_miss(clause, move.decision.target) == 0)
     .map(clause => (clause, cause_of(clause, move.decision) else panic("no clause is named")))
 }
@@ -182,12 +182,12 @@ test "no clause gives way if a crossing that keeps it and those above it would e
 ) {
   survey = Survey.draw(seed)
   for move in survey.moves() {
-    loser = move.losers().first() else continue
-    gains = survey.gains(move.chosen, move.best, loser)
+    highest = move.conceded().first() else continue
+    gains = survey.gains(move.chosen, move.best, highest)
     expect not gains.is_empty()
     for start in [move.present, move.best] {
-      expect not survey.can_gain(gains, start, down_to(loser), move.best)
-        or not survey.keeps_settled(gains, start, loser)
+      expect not survey.can_gain(gains, start, down_to(highest), move.best)
+        or not survey.keeps_settled(gains, start, highest)
     }
   }
 }

@@ -100,46 +100,46 @@ fn Case.is_free(self, prospect: Prospect) -> Bool {
 }
 
 // Lists the clauses that would give way to this goal, if no lower one were served.
-fn Case.losses(self, prospect: Prospect, goal: Size) -> List<Size> {
+fn Case.conceded_to(self, prospect: Prospect, goal: Size) -> List<Size> {
   var as_now = @serving(prospect, goal), as_settled = @serving(prospect, goal)
-  var losses = List<Size>()
+  var conceded = List<Size>()
   for clause in 0..@clauses.size {
     if @pairs(clause).is_empty() { continue }
     standard = if clause < prospect.goals[0].0 { prospect.start } else { prospect.settled }
     now = as_now.filter(route => route.is_within(prospect.start, clause))
     settled = as_settled.filter(route => route.is_within(standard, clause))
     if now.is_empty() or settled.is_empty() {
-      losses.push(clause)
+      conceded.push(clause)
     } else {
       (as_now, as_settled) = (now, settled)
     }
   }
 
-  losses
+  conceded
 }
 
-// Some crossing of the rival's ends as well for this goal of the prospect's, and leaves the clauses
+// Some crossing of the other prospect's ends as well for this one's goal, and leaves the clauses
 // down to `last` no worse off than the best pattern does.
 fn Case.can_keep(
   self,
-  rival: Prospect,
+  other: Prospect,
   last: Size,
   prospect: Prospect,
   goal: Size,
   best: Scored,
 ) -> Bool {
-  rival.all.any(route => {
+  other.all.any(route => {
     @meets(route.end, prospect.start, prospect.goals, goal) and every clause in 0..=last {
-      rival.start.is_within(best, clause) and route.is_within(best, clause)
+      other.start.is_within(best, clause) and route.is_within(best, clause)
     }
   })
 }
 
 // Returns the highest goal that needs this clause to give way.
-fn Case.served(self, clause: Size, prospect: Prospect, rival: Prospect?, best: Scored) -> Size {
+fn Case.served(self, clause: Size, prospect: Prospect, unchosen: Prospect?, best: Scored) -> Size {
   needy = prospect.goals.first_where(((goal, _)) => {
-    (not prospect.start.is_within(best, clause) or @losses(prospect, goal).has(clause))
-      and not (rival is some(other) and @can_keep(other, clause, prospect, goal, best))
+    (not prospect.start.is_within(best, clause) or @conceded_to(prospect, goal).has(clause))
+      and not (unchosen is some(other) and @can_keep(other, clause, prospect, goal, best))
   })
 
   needy?.0 else prospect.lowest_goal()
@@ -155,17 +155,17 @@ fn Prospect.outcome(self, count: Size) -> List<List<Int>> {
   misses
 }
 
-// The crossing from the best pattern ends better than the one that's under way, or as well while it
-// keeps the highest clause that would give way to that one.
-fn Case.takes_over(self, fresh: Prospect, under_way: Prospect, puller: Size) -> Bool {
-  if fresh.outcome(puller) != under_way.outcome(puller) {
-    return fresh.outcome(puller) < under_way.outcome(puller)
+// The crossing from the best pattern ends better than the one from the present openings, or as well
+// while it keeps the highest clause that would give way to that one.
+fn Case.yields_to(self, from_present: Prospect, from_best: Prospect, puller: Size) -> Bool {
+  if from_best.outcome(puller) != from_present.outcome(puller) {
+    return from_best.outcome(puller) < from_present.outcome(puller)
   }
 
-  goal = under_way.lowest_goal()
-  highest = min(@losses(under_way, goal).first() else puller, puller)
-  @can_keep(fresh, highest, under_way, goal, fresh.start)
-    and not fresh.conceded.any(clause => clause <= highest and clause < puller)
+  goal = from_present.lowest_goal()
+  highest = min(@conceded_to(from_present, goal).first() else puller, puller)
+  @can_keep(from_best, highest, from_present, goal, from_best.start)
+    and not from_best.conceded.any(clause => clause <= highest and clause < puller)
 }
 
 // Down to the `last` clause, no limit or band is worse off than at the start, or short of its goal.
@@ -182,18 +182,18 @@ pub data Detour { pattern: List<Int>, served: Map<Size, Size> }
 pub fn model_detour(case: Case, best: Scored, target: Int, all: [Scored]) -> Detour? {
   present = case.score(case.gates.map(gate => gate.state.opening))
   clauses = List<Int>.filled_by(case.clauses.size, i => i)
-  fresh = case.prospect(best, target, case.clauses.size)
+  from_best = case.prospect(best, target, case.clauses.size)
   puller = clauses.find_where(i => present.misses[i] != best.misses[i]) else 0
   is_tie = case.flows(present.pattern) != case.flows(best.pattern)
-  under_way = if is_tie { case.prospect(present, target, puller) } else { none }
-  if under_way is some(prospect)
-      and not (fresh is some(other) and case.takes_over(other, prospect, puller)) {
-    return case.detour_along(prospect, fresh, best, target, all)
+  from_present = if is_tie { case.prospect(present, target, puller) } else { none }
+  if from_present is some(prospect)
+      and not (from_best is some(other) and case.yields_to(prospect, other, puller)) {
+    return case.detour_along(prospect, from_best, best, target, all)
   }
 
-  prospect = try fresh
+  prospect = try from_best
   if case.is_free(prospect) { return none }
-  detour = case.detour_along(prospect, under_way, best, target, all)
+  detour = case.detour_along(prospect, from_present, best, target, all)
   if detour.served.is_empty() { none } else { detour }
 }
 
@@ -214,7 +214,7 @@ fn Case.needed(self, route: Route) -> List<Int> {
 fn Case.detour_along(
   self,
   prospect: Prospect,
-  rival: Prospect?,
+  unchosen: Prospect?,
   best: Scored,
   target: Int,
   all: [Scored],
@@ -232,7 +232,7 @@ fn Case.detour_along(
     })
 
     if prospect.conceded.has(clause) or (not gets_there and others.is_empty()) {
-      served[clause] = @served(clause, prospect, rival, best)
+      served[clause] = @served(clause, prospect, unchosen, best)
     } else {
       (level, routes) = (kept, others)
       if not gets_there { route = @best_route(routes, direction, target) }
@@ -249,7 +249,7 @@ fn Case.detour_along(
 
   for clause in 0..@clauses.size {
     if not chosen.is_within(best, clause) {
-      served[clause] = @served(clause, prospect, rival, best)
+      served[clause] = @served(clause, prospect, unchosen, best)
     }
   }
 
