@@ -170,7 +170,7 @@ pub fn Leeway.by_priority(
 }
 
 // Holds all the limits to the least miss that's possible.
-fn Leeway.closest_to(self, limits: [PairLimit], gates: [Choice], window: Span?) -> Leeway {
+fn Leeway.closest_to(take self, limits: [PairLimit], gates: [Choice], window: Span?) -> Leeway {
   proved require @is_for(gates), are_pairs_of(limits, gates.size), @can_meet(window, gates)
   claim @has_part(result) and result.can_meet(window, gates)
 
@@ -182,7 +182,8 @@ fn Leeway.closest_to(self, limits: [PairLimit], gates: [Choice], window: Span?) 
   })
 
   if least == most { return self }
-  @with_rises(tightened(@rises, limits, List.filled(limits.size, least)))
+  rises = tightened(@rises, limits, List.filled(limits.size, least))
+  Leeway { ..self, rises }
 }
 
 pub fn Leeway.is_possible(self, gates: [Choice], window: Span?) -> Bool {
