@@ -27,7 +27,7 @@ pub fn tightened(rises: [Span], limits: [PairLimit], misses: [Int]) -> List<Span
 
 // Finds the least miss that's possible, by bisection. `most` is taken to be, and isn't tried.
 pub inline fn least_possible(most: Int, is_possible: pure fn(Int) -> Bool) -> Int {
-  proved require 0 <= most <= max_notch
+  require 0 <= most <= max_notch
 
   var too_little = -1, enough = most
   var miss = 0  // This is by far the most common, so it's tried first.

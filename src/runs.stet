@@ -31,12 +31,16 @@ pub fn cross_runs(
     end_of_run(gates[i], openings[i], if direction is :open { reach.high } else { reach.low })
   })
 
+  prove direction.leads(openings, ends) and is_in_reach(gates, ends)
   furthest = held_back(ends, rises, direction)
   wanted = List.filled_by(gates.size, i => {
     if has_other_flow(gates[i], openings[i], direction) { furthest[i] } else { openings[i] }
   })
 
-  drawn_along(wanted, rises, direction)
+  prove direction.leads(openings, wanted) and direction.leads(wanted, furthest)
+  crossed = drawn_along(wanted, rises, direction)
+  prove direction.leads(openings, crossed) and direction.leads(crossed, ends)
+  crossed
 }
 
 // Moves gates against the direction, by as little as it takes to keep `rises`.
