@@ -13,6 +13,7 @@ pub fn keeps_time(agreement: Agreement, readings: [Reading], index: Size) -> Pro
   spec var is_kept = true
   var memory = agreement.fresh_memory(), age = 0
   for step, reading in readings {
+    // The rule has held in each step so far, and the next step will accept the memory.
     invariant is_kept and 0 <= age <= step and is_possible_memory(terms, memory.clauses)
     invariant memory.clauses[index].steps == age
       or (0 < memory.clauses[index].steps < age

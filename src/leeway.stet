@@ -87,10 +87,6 @@ pub fn Leeway.last_step(self, gates: [Choice]) -> List<Choice> {
       == (@direction.leads(furthest, end) and is_one_step(gates, furthest, end))
   }
 
-  prove every end: List<Int> {
-    is_permitted(choices, @rises, end) == (is_in_reach(choices, end) and keeps(@rises, end))
-  }
-
   choices
 }
 

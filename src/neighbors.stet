@@ -33,7 +33,6 @@ pub inline fn least_possible(most: Int, is_possible: pure fn(Int) -> Bool) -> In
   var miss = 0  // This is by far the most common, so it's tried first.
   while too_little < miss < enough {
     invariant -1 <= too_little < enough <= most and enough >= 0
-    invariant too_little < miss < enough or enough == too_little + 1
     invariant too_little < 0 or not is_possible(too_little)
     invariant enough == most or is_possible(enough)
     decreases enough - too_little

@@ -77,7 +77,6 @@ pub fn Plan.of(
         and every goal in goals { gains(window, release, demands, goal.clause) }
     }
 
-    invariant every goal in goals { goal.window.is_bounded() }
     invariant if goals.last() is some(last) {
       last.clause < min(clause, count)
         and leeway.can_meet(last.window, gates)

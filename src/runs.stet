@@ -108,14 +108,17 @@ fn lowered(openings: [Int], rises: [Span]) -> List<Int> {
 
   var notches = copy openings
   for i in 1..notches.size {
-    // So far, no gate is too far above the one before it.
+    // No gate is closed further than it has to be.
     invariant is_lowered(notches, openings, rises)
+
+    // So far, no gate is too far above the one before it.
     invariant every j in 1..min(i, notches.size) { notches[j] - notches[j - 1] <= rises[j].high }
 
     notches[i] = min(notches[i], notches[i - 1] + rises[i].high)
   }
 
   for i in reverse 1..notches.size {
+    // Nor does this pass close one further than it has to be.
     invariant is_lowered(notches, openings, rises)
     invariant every j in 1..notches.size {
       notches[j] - notches[j - 1] <= rises[j].high
