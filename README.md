@@ -1,11 +1,21 @@
 # Floodgate Operating Tables
 
-A library, called from C, that compiles the operating agreement of a river barrier and turns water
-levels into a target release and a permitted pattern of gate openings. It names the clause that
-governed and each one that gave way, and reports the gap between the target and what the gates will
-pass. Your simulator keeps the water and the clock.
+This library lets a flood commission try a river barrier's operating agreement against thousands of imagined
+floods. Your simulator, written in C, keeps the water and the clock. In each step it passes in the levels, the
+inflow and the state of the gates, and the library says what to release and how to set each gate.
 
-## Try it
+An *agreement* is a text that describes the gates and lists *clauses*, each with a priority. A clause has
+*level bands*, which aim for a release according to the upstream level, or a *limit* on the release, or *neighbor
+rules*, which keep gates that are side by side in step. Gates open by whole *notches*, and a *pattern* is an
+opening for each gate.
+
+A *decision* gives the target release, the clause that *governed* it, the next pattern, and the gap between the
+target and what that pattern will pass. When clauses conflict, the higher one wins. The decision names each clause
+that was overridden, and says by how much it's *missed*.
+
+## Run a study
+
+These commands build the library and a small simulator, and then run it. Run them from the top of this project.
 
 ```sh
 stet release floodgate.stet --lib c -o out
@@ -16,7 +26,8 @@ out/simulator examples/altwasser.rules trace 684
 
 The study runs [a made-up agreement](examples/altwasser.rules) through 1,000 imagined floods, and
 counts how often each clause governed or gave way, and how much the gates moved. That's 960,000
-decisions, in about 7 seconds. The trace shows the worst flood, in which a gate jams. Here's part of it:
+decisions, in about 7 seconds. The trace shows the worst flood, in which a gate jams. Here's part of it,
+where `6.1 by 5.2` means that clause 6.1 was overridden by clause 5.2:
 
 ```text
 hour inflow   pool target   gap  clause  openings (* is broken), and what was overridden
@@ -50,6 +61,8 @@ clauses that are held, as in `trace 207`:
 
 ## Call it from C
 
+This program compiles an agreement for two gates, one of which is broken, and decides one step.
+
 ```c
 #include "floodgate.h"
 #include <stdio.h>
@@ -78,7 +91,6 @@ int main(void) {
       .date = {.month = 1, .day = 8}, .upstream = 1000, .downstream = 0, .inflow = 50, .gates = {gates, 2}};
   floodgate_DecisionOrBadReading answer = floodgate_Agreement_decide_with(&compiled.ok, &reading, &memory);
   if (answer.kind == floodgate_DecisionOrBadReading_ok) {
-    // This prints "target 50, gate B to notch 2, gap -20".
     printf("target %d, gate B to notch %d, gap %d\n", (int)answer.ok.target,
            (int)answer.ok.openings.data[1], (int)answer.ok.gap);
     floodgate_drop_Decision(&answer.ok);
@@ -88,16 +100,24 @@ int main(void) {
 }
 ```
 
-In C, levels are whole **millimeters** and flows are whole m³/s. Call `decide_with` **once for each of
-the agreement's steps**, since the gates' speeds and the holds assume that. `floodgate_Agreement_outline`
-gives the step's length, and the gates and clauses that a decision refers to by position. Threads may share
-an agreement, but not a memory. out/floodgate.h describes each field.
+Save it as out/mill.c, beside the library that you built above. It prints `target 50, gate B to notch 2, gap -20`.
 
-**Keep a memory for each run.** Start with a fresh one, and each step brings it up to date. A refusal leaves
-it as it was, and one that the agreement's lines don't allow for is refused as `impossible_memory`. To branch
-in mid-flood, copy it with `floodgate_Memory_clone`, since C's `=` would share its list. An agreement with
-no `until` or `hold` can also use `floodgate_Agreement_decide(&agreement, &reading)`, which refuses any
-other as `needs_memory`.
+```sh
+cc -O2 -iquote out out/mill.c out/libfloodgate.a -pthread -lm -o out/mill
+out/mill
+```
+
+In C, levels are whole **millimeters** and flows are whole m³/s. Call `decide_with` **once for each of
+the agreement's steps**, since the library has no clock, and counts speeds and holds in calls.
+`floodgate_Agreement_outline` gives the step's length, and the gates and clauses that a decision refers to by
+position. Threads may share an agreement, but not a memory. out/floodgate.h describes each field.
+
+**Keep a memory for each run.** It records which clauses were in force, for the `until` and `hold` lines below.
+Start with a fresh one, and each step brings it up to date. A refusal leaves it as it was, and one that the
+agreement's lines don't allow for is refused as `impossible_memory`. To branch in mid-flood, copy it with
+`floodgate_Memory_clone`, since C's `=` would share its list. An agreement with no `until` or `hold` can also use
+`floodgate_Agreement_decide(&agreement, &reading)`. That refuses any other as `needs_memory`, even if its only
+`hold` is of one step or less, which changes no answer.
 
 ## Write an agreement
 
@@ -111,7 +131,7 @@ Declare a name above where it's used.
 | `season melt from Mar 10` | A season, which lasts until the next one starts. |
 | `capacity radial by head` | A capacity table, by `head` (upstream minus downstream) or by `upstream`. Each indented row, such as `at 2.00 flows 113 223 329`, has a flow for each notch from 1 up. Levels between rows are interpolated. |
 | `gate G1 capacity radial opens 1 closes 2` | A gate, and the most notches that it may move in a step. List gates from one bank to the other. |
-| `clause 4.1 Protect Unterau` | A clause's name and title. Its lines are indented below it. |
+| `clause 4.1 Protect Unterau` | A clause's name and title. The title is the whole rest of the line, so a `when` there is no condition. The clause's own lines are indented below it. |
 
 | In a clause | Meaning |
 |-|-|
@@ -127,13 +147,15 @@ Declare a name above where it's used.
 | `tolerance 100` | With level bands, a release this near the aim keeps them. With none, any gap breaks them, and the gates move for every m³/s. |
 | `tolerance 100` | With a limit, it gives a *range* on the safe side: 6400 to 6500 for `at most 6500`, and 400 to 500 for `at least 400`. While that limit governs, a release in its range is close enough to the target. |
 | `neighbors G1 G2 G3 differ by at most 2` | Each is within 2 notches of the next. |
-| `neighbors G3 G2 G1 open in order` | Each is at least as open as the next. End either rule with `unless broken` to let off pairs with a broken gate. |
+| `neighbors G3 G2 G1 open in order` | Each is at least as open as the next. Under either rule a broken gate holds its neighbors back, unless the line ends with `unless broken`. |
 
 A clause has either level bands, one limit or neighbor rules. An amount is a flow, or else `inflow` or
 `N% of inflow` with an optional `+ N` or `- N`. Each season needs level bands that have no `when`.
 
 Whole numbers go up to 1,000,000, and levels to 10,000 m either side of the datum. A barrier is refused
 if one decision could need over 1 GiB, which takes flows, notches or clauses far beyond a real one's.
+
+### Warnings
 
 **Keep notches coarse,** since a decision's time grows with the square of the notches that a gate can
 reach in a step. With 14 gates of 1,100 m³/s each, a decision took 1 ms at 5 notches a step, 50 ms at 45,
@@ -147,6 +169,11 @@ crossing can be slow in the same way, since it searches the step that would end 
 a lower `at least 500` gets 500, but `at least 501` may get 400, since the target breaks it and the whole
 range is then close enough. A tolerance as large as its limit can leave the river dry.
 
+**It can even cost a clause that the target keeps.** Say that gate A has the flows 200 300 and B has 200, and
+that they're at notches (2, 1). From the highest down, the clauses are `at most 500`, `release 800`,
+`neighbors A B differ by at most 0` and `at least 450`. The gates stay, and release 500. With `tolerance 100` on
+the first clause, 400 is close enough, so they go to (1, 1) for the neighbor rule, and miss the last clause by 50.
+
 ## How it decides
 
 The reading and the memory say which clauses are in force, and in which band. Outside its seasons a clause
@@ -159,29 +186,67 @@ memory would have out of force, or in another band. They count like any others i
    lower ones, which have no say in the target or the openings.
 2. **The openings** are chosen from all the patterns that the gates can reach in this step. From the
    highest priority down, each clause keeps only the patterns that miss it least. Of those that are
-   left, the one that moves the fewest notches wins, and then the one nearest the target.
-   If a limit with a tolerance governs, each lower clause that the target breaks counts every release in
-   the range as the best one there, here and in a crossing. So the gates don't move just to come nearer.
-   If a clause still wants more or less water, gates also cross any notches that pass the same
-   flow, toward those that would help, where that costs no clause.
-3. **A lower neighbor clause gives way to a worthwhile crossing.** A *crossing* takes working gates, all
-   one way, along notches that pass the same flow at the reading's levels, and then one step further.
-   It's *worthwhile* for a limit or for level bands if it ends with that clause missed by less than this
-   step can manage, and neither that clause nor a higher one is worse off on the way or at the end. The
-   gates that need to cross then go as fast as they may, and the neighbor clause is named as overridden
-   by the highest clause that needs it to give way. It doesn't give way if a crossing that keeps it would
-   end as well, however much later, even one that starts from the step's best pattern. If either of two
-   would do, the lower gives way.
-4. **A lower limit or neighbor clause waits for a worthwhile crossing** from the present openings, if the
-   step's best pattern is no better than they are for the clause that's served, or for any above it. Its
-   miss is put down to the clause that's served. The gates take the best pattern after all if a crossing
-   from there ends better, or ends as well while keeping that lower clause and those above it.
-5. **Each clause that the target or the openings break is named,** with the full size of the miss and the
+   left, the *best pattern* is the one that moves the fewest notches, and then the one nearest the target.
+   The gates take it, unless they're making a crossing.
+3. **If a limit with a tolerance governs,** each lower clause that the target breaks counts every release in
+   the range as the best one there, both in this step and at the end of a crossing. So the gates don't move,
+   and no neighbor clause gives way, just to come nearer the target.
+4. **Each clause that the target or the openings break is named,** with the full size of the miss and the
    higher clause that overrode it, or with `gates` if they couldn't do better anyway.
 
-[NOTES.md](NOTES.md) has the finer points.
+### Crossings
+
+Sometimes a gate has to move for several steps before its flow changes, as a flap does while its crest is above
+the water. Say that A has one notch, which passes 50, and that B has the flows 0 0 0 80 160. Both start shut, and
+move a notch in a step. The higher clause, *pool*, is `release 130`, and the lower one, *scour*, is
+`neighbors A B differ by at most 1`.
+
+| Step | Notches of A and B | Release | What's overridden |
+|-:|-|-:|-|
+| 1 | (1, 1) | 50 | pool by the gates |
+| 2 | (1, 2) | 50 | pool by the gates |
+| 3 | (1, 3) | 50 | pool by the gates, and scour by pool |
+| 4 | (1, 4) | 130 | scour by pool |
+
+Step 3 breaks scour and gains no water, so a library that looked only at the present step would stop at (1, 2)
+for good. This one sees that pool gains in the end, and has scour give way.
+
+A *run* is a stretch of a gate's notches that pass the same flow at the reading's levels. A *crossing* takes working
+gates along their runs, all one way, and then one step further. It's *worthwhile* for a limit or for level bands
+if it ends with that clause missed by less than this step can manage, and neither that clause nor a higher one is
+worse off on the way or at the end. That clause is then *served*. The rules are these:
+
+- **Gates cross wherever that costs no clause,** as in step 2, if a clause still wants more or less water.
+- **A lower neighbor clause gives way to a worthwhile crossing,** as in step 3. The gates that need to cross go as
+  fast as they may, and the clause is named as overridden by the highest clause that needs it to give way. It
+  doesn't give way if a crossing that keeps it would end as well, however much later, even one that starts from
+  the step's best pattern. If either of two clauses would do, the lower gives way.
+- **A lower limit or neighbor clause waits for a worthwhile crossing** from the present openings, if the
+  step's best pattern is no better than they are for the clause that's served, or for any above it. Its
+  miss is put down to the clause that's served. The gates take the best pattern after all if a crossing
+  from there ends better, or ends as well while keeping that lower clause and those above it.
+
+**Any gain makes a crossing worthwhile,** whatever it costs a lower clause. If A has the flows 1000 1000 1000 1000
+1000 1001 and B has 1000, then under `release 3000` they go from (1, 1) to (6, 1). That misses a lower
+`differ by at most 1` by 4 notches, for 1 m³/s.
+
+**A crossing looks only one step past its runs.** Say that A has the flows 200 200 200 200 200 400 and B has
+100 200 200 200, under `release 200` and a lower `neighbors A B open in order`. From (3, 4) they go by (2, 3) and
+(1, 2) to (0, 2), and rest there with the neighbor clause missed by 2. A crossing that kept it would end at (1, 1)
+with 300. The step after that would get to (1, 0) and keep both clauses, but it isn't looked at. From (3, 3) the
+gates do go by (2, 2) and (1, 1) to (1, 0).
+
+[NOTES.md](NOTES.md) has the finer points, such as how ties are broken.
 
 ## What's proved, and what's tested
+
+In short, it's proved that no gate moves too fast or while it's broken, that the openings follow priority apart
+from three stated exceptions, that each clause which a decision breaks is named, and that no text or reading makes
+a call panic. It's only tested that an agreement is compiled to what its text says, that ties are broken as
+described, and that crossings start and finish when they should.
+`stet prove --thorough` checks the proofs, and `stet test --thorough --scripts` runs the tests.
+
+### Proved
 
 The proofs start from the compiled agreement. The claims are on `Agreement.decide_with` and `Agreement.decide`
 in [floodgate.stet](floodgate.stet), with those about several calls or a tolerance in [floodgate_proof.stet](floodgate_proof.stet).
@@ -197,8 +262,8 @@ These are proved of one step, for every compiled agreement, reading and memory, 
   interpolated and rounded. The gap is the release minus the target.
 - The target breaks a clause only if moving toward it would cost a higher clause. It leaves the aim of
   the highest band in force only if coming nearer would cost some clause.
-- **The openings follow priority.** They serve every clause as well as the *best pattern* in reach, which is
-  one that can't be made better for a clause without making it worse for a higher one. For neighbor rules,
+- **The openings follow priority.** They serve every clause as well as a best pattern, which is one in
+  reach that can't be made better for a clause without making it worse for a higher one. For neighbor rules,
   better means on the worst pair, and then on each pair in turn.
 - A clause is named as overridden exactly when the target or the openings break it, with the size of
   the openings' miss, and it's never put down to a lower clause. It's put down to the gates only if no
@@ -220,7 +285,7 @@ Those have three exceptions, whose extent is proved too:
   reported in full. Any other miss counts as usual, and a tolerance of 0 gives no range. So the limit and the
   clauses above it keep their full priority, and nothing on its wrong side is excused. The target and the
   governing clause don't depend on the tolerance. But any lower clause can end up worse off for it, even one
-  that the target keeps, as [REVIEWS.md](REVIEWS.md) shows.
+  that the target keeps, as the last of the warnings shows.
 
 The proofs cover which season it is, which clauses are in force and in which band, and what each asks for.
 
@@ -240,33 +305,37 @@ These are proved for every text and every reading:
   the same day, and level bands with no `when` for each season.
 - The search for the pattern that moves least needs no more than 1 GiB for its tables.
 
-The rest is only tested:
-- That the compiled agreement says what its text does, including the order of a clause's pairs, and that
-  a good agreement is accepted. [A model](tests/generated/step_model.tests) that tries every pattern of a small barrier
-  is compared with the library through [generated texts](tests/generated/draw.tests), which use every kind of line.
-  It follows whole runs too, with `until` and `hold`. Examples test the other mistakes that are refused,
-  their messages, and the outline.
-- Which of the patterns that the clauses rank equal is chosen, which clause is credited with the target,
-  and which higher clause is blamed for a miss. The model checks all three.
-- That in steady water the gates come to rest, and never where a worthwhile crossing is open to them.
-  A test follows every crossing from where they rest, without a memory. With one, a test checks only that
-  the memory and the gates both come to rest.
-- That a clause does give way or wait when it should, and not if a crossing that keeps it would end as well.
-  Also that it's put down to the highest clause that needs it to, and that the gates then rest with that
-  clause or a higher one better off. [Tests](tests/generated/giving_way.tests) check these from every start of generated
-  barriers of three gates, by following each crossing a step at a time.
-- Which clause gives way and by how much, and how fast the gates cross. The model lists every crossing, and
-  [examples](tests/crossings.tests) go step by step. Another test checks that a crossing's middle steps can
-  spare the higher clauses too.
-- That gates in a limit's range stay there, unless they break a clause that the target keeps. Also that the
-  whole decision is the same as with no tolerance if that's 0, if another clause governs, or if no openings
-  at all are in the range. Generated cases test each, and there are [examples](tests/tolerance.tests).
-- That changing what lower level bands ask for doesn't even change how a tie is broken.
-- Which reason is given for a refusal, apart from the two that name a gate.
-- That the limit of 1 GiB also allows for what's kept after each clause. It leaves out memory that grows
-  no faster than the agreement's text. The largest barriers that are accepted measured 1,016 to 1,027 MiB
+### Only tested
+
+None of what follows is proved. Most of it is tested on [generated agreements](tests/generated/draw.tests), which
+have every kind of line.
+- It's tested that the compiled agreement says what its text does, including the order of a clause's pairs, and
+  that a good agreement is accepted. The library is compared with [a model of a step](tests/generated/step_model.tests),
+  which tries every pattern of a small barrier, and with [a model of the memory](tests/generated/memory.tests) over
+  whole runs. Examples test the other mistakes that are refused, their messages, and the outline.
+- The model of a step also checks which of the patterns that the clauses rank equal is chosen, which clause is
+  credited with the target, and which higher clause is blamed for a miss.
+- In steady water the gates come to rest, and never where a worthwhile crossing is open to them.
+  [A test](tests/generated/rest.tests) follows every crossing from where they rest, without a memory. With one, a
+  test checks only that the memory and the gates both come to rest.
+- A clause gives way or waits when it should, and not if a crossing that keeps it would end as well. It's put
+  down to the highest clause that needs it to, and the gates then rest with that clause or a higher one better
+  off. [Tests](tests/generated/giving_way.tests) check these from every start of barriers of three gates, by
+  following each crossing a step at a time. Another checks that a crossing's middle steps can spare the higher
+  clauses too.
+- [Examples](tests/crossings.tests) and [a model of the plan](tests/generated/plan_model.tests) check which clause
+  gives way and by how much, and how fast the gates cross. That model lists every crossing, but it plans as the
+  library does, so it would share a mistake in the plan.
+- Gates in a limit's range stay there, unless they break a clause that the target keeps. The whole decision is the
+  same as with no tolerance if that's 0, if another clause governs, or if no openings at all are in the range.
+  [Generated cases](tests/generated/tolerance.tests) test each of these, and there are [examples](tests/tolerance.tests).
+- A test checks that changing what lower level bands ask for doesn't even change how a tie is broken.
+- Examples check which reason is given for a refusal. Only the two reasons that name a gate are proved.
+- The limit of 1 GiB also allows for what's kept after each clause, which a test checks. It leaves out memory that
+  grows no faster than the agreement's text. The largest barriers that are accepted measured 1,016 to 1,027 MiB
   for the whole process.
-- The C interface, copying a memory, threads, a barrier of 24 gates, and the simulator.
+- [A script](test/hosts.sh) tests the C interface, copying a memory, threads, a barrier of 24 gates, the simulator
+  and the C program above.
 
 No proof covers a bad pointer from C, or a machine that has less memory than a call needs. A lack of
 memory ends the process, unless the call is inside the header's `floodgate_TRY`.

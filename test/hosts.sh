@@ -9,6 +9,11 @@ done
 
 dist/test
 
+# This is README.md's C program, as it's shown there.
+sed -n '/^```c$/,/^```$/p' README.md | grep -v '^```' > dist/mill.c
+cc -O2 -Wall -Wextra -iquote dist/c dist/mill.c dist/c/libfloodgate.a -pthread -lm -o dist/mill
+test "$(dist/mill)" = 'target 50, gate B to notch 2, gap -20'
+
 # In this flood G4 jams, and the dikes come to outrank both the town and the riverbed.
 dist/simulator examples/altwasser.rules trace 684 > dist/trace.txt
 grep -F '2.1    10  10  10   2* 10  10  2.1 by gates, 4.1 by 2.1, 5.1 by 2.1' dist/trace.txt
