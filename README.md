@@ -52,8 +52,9 @@ adds `tolerance 100` to each of the four limits. Over 300 floods, that saves 48%
 | Changes of governing clause in flood 207 | 102 | 10 | 10 |
 | Jumps of over 500 m³/s in flood 271's release | 95 | 11 | 15 |
 
-The last two rows count every step, where the trace prints one in 12 hours. It ends a line with any
-clauses that are held, as in `trace 207`:
+The last two rows count every step, where the trace prints one in 12 hours. A trace ends a line with any
+clauses that only an `until` or a `hold` keeps in force or in their band. Here's a line from
+`out/simulator examples/altwasser-until.rules trace 207`:
 
 ```text
   96   5177 151.97   4500    -1  4.2     3   5   5   5   3   2  6.2 by 4.2 (held: 4.2)
